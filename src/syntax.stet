@@ -1,0 +1,214 @@
+// Parses a sheet into its formulas.
+import ./tokens { Mistake, Token }
+import ./value { Binary, Finite, Unary }
+
+pub data Sheet { formulas: List<Formula> }
+pub data Formula { name: Text, body: Expr, line: Size }
+
+// A run of operators such as `a + b - c` is one flat list, so a long sum doesn't make a deep tree.
+pub type Expr =
+  | number(Finite)
+  | name(Text)
+  | unary(Unary, Expr)
+  | chain(Expr, List<Link>)
+  | all(List<Expr>)
+  | any(List<Expr>)
+  | choice(Expr, Expr, Expr)
+
+pub data Link { op: Binary, operand: Expr }
+
+pub fn parse(text: Str) -> Sheet {
+  var sheet = Sheet { formulas: [] }
+  for statement in tokens.statements(text) {
+    var parser = Parser { tokens: statement }
+    formula = parser.formula() catch TooDeep(_) {
+      fail Mistake { line: statement[0].line, message: "this formula is nested too deeply" }
+    }
+
+    sheet.formulas.push(formula)
+    if parser.peek() is not none { fail parser.unexpected("an operator or the end of the line") }
+  }
+
+  sheet
+}
+
+table comparison_named(symbol: Str) -> Binary? {
+  "<"  => :less
+  "<=" => :at_most
+  ">"  => :greater
+  ">=" => :at_least
+  "==" => :equal
+  "!=" => :unequal
+  else => none
+}
+
+table sum_named(symbol: Str) -> Binary? {
+  "+"  => :add
+  "-"  => :subtract
+  else => none
+}
+
+table product_named(symbol: Str) -> Binary? {
+  "*"  => :multiply
+  "/"  => :divide
+  else => none
+}
+
+// The methods below go from the operators that bind loosest to those that bind tightest.
+type Parser { tokens: [Token], at: Size = 0 } where tokens.size > 0
+
+fn Parser.formula(edit self) -> Formula {
+  name = @name()
+  @need("=")
+  Formula { name, body: @expression(), line: @tokens[0].line }
+}
+
+fn Parser.expression(edit self) -> Expr {
+  max_depth 500
+
+  if not @eat("if") { return @disjunction() }
+  condition = @expression()
+  @need("then")
+  if_yes = @expression()
+  @need("else")
+  :choice(condition, if_yes, @expression())
+}
+
+fn Parser.disjunction(edit self) -> Expr {
+  var parts: List<Expr> = [@conjunction()]
+  while @eat("or") { parts.push(@conjunction()) }
+  if parts.size == 1 { parts.remove(0) } else { :any(parts) }
+}
+
+fn Parser.conjunction(edit self) -> Expr {
+  var parts: List<Expr> = [@negation()]
+  while @eat("and") { parts.push(@negation()) }
+  if parts.size == 1 { parts.remove(0) } else { :all(parts) }
+}
+
+fn Parser.negation(edit self) -> Expr {
+  max_depth 500
+
+  if @eat("not") { binary(@negation(), :equal, :number(0.0)) } else { @comparison() }
+}
+
+fn Parser.comparison(edit self) -> Expr {
+  left = @sum()
+  op = @eat_operator(comparison_named) else return left
+  right = @sum()
+  if @eat_operator(comparison_named) is not none {
+    fail @mistake("comparisons don't chain, so write `a < b and b < c`")
+  }
+
+  binary(left, op, right)
+}
+
+fn Parser.sum(edit self) -> Expr {
+  first = @product()
+  var links = List<Link>()
+  while @eat_operator(sum_named) is some(op) { links.push(Link { op, operand: @product() }) }
+  chain(first, links)
+}
+
+fn Parser.product(edit self) -> Expr {
+  first = @factor()
+  var links = List<Link>()
+  while @eat_operator(product_named) is some(op) { links.push(Link { op, operand: @factor() }) }
+  chain(first, links)
+}
+
+// As in mathematics, -2^2 is -4, and 2^3^2 is 2^9.
+fn Parser.factor(edit self) -> Expr {
+  max_depth 500
+
+  if @eat("-") { return :unary(:negate, @factor()) }
+  base = @term()
+  if @eat("^") { binary(base, :power, @factor()) } else { base }
+}
+
+fn Parser.term(edit self) -> Expr {
+  if @eat("(") {
+    inner = @expression()
+    @need(")")
+    return inner
+  }
+
+  match @peek()?.kind {
+    some(:number(number)) => {
+      @at += 1
+      :number(number)
+    }
+    some(:name) => {
+      name = @name()
+      if @eat("(") { @call(name) } else { :name(name) }
+    }
+    else => fail @unexpected("a number, a name or `(`")
+  }
+}
+
+fn Parser.call(edit self, function: Str) -> Expr {
+  var arguments: List<Expr> = [@expression()]
+  while @eat(",") { arguments.push(@expression()) }
+  @need(")")
+
+  first = arguments.remove(0)
+  if Unary.from_name(function) is some(op) and op != :negate {
+    if not arguments.is_empty() { fail @mistake("`{function}` takes one value") }
+    return :unary(op, first)
+  }
+
+  match function {
+    "mod" => {
+      [divisor] = arguments else fail @mistake("`mod` takes two values")
+      binary(first, :modulo, divisor)
+    }
+    "min" | "max" => {
+      if arguments.is_empty() { fail @mistake("`{function}` takes two or more values") }
+      op: Binary = if function == "min" { :min } else { :max }
+      chain(first, arguments.map(operand => Link { op, operand }))
+    }
+    else => fail @mistake("there's no function called `{function}`")
+  }
+}
+
+fn binary(take left: Expr, op: Binary, take right: Expr) -> Expr {
+  :chain(left, [Link { op, operand: right }])
+}
+
+fn chain(take first: Expr, take links: List<Link>) -> Expr {
+  if links.is_empty() { first } else { :chain(first, links) }
+}
+
+fn Parser.peek(self) -> Token? { @tokens.get(@at) }
+
+fn Parser.eat(edit self, text: Str) -> Bool {
+  is_next = @peek()?.text == text
+  if is_next { @at += 1 }
+  is_next
+}
+
+fn Parser.eat_operator(edit self, named: fn(Str) -> Binary?) -> Binary? {
+  op = try named(try @peek()?.text)
+  @at += 1
+  op
+}
+
+fn Parser.need(edit self, text: Str) {
+  if not @eat(text) { fail @unexpected("`{text}`") }
+}
+
+fn Parser.name(edit self) -> Text {
+  if @peek()?.kind != :name { fail @unexpected("a name") }
+  @at += 1
+  @tokens[@at - 1].text
+}
+
+// A mistake in the token that was just read.
+fn Parser.mistake(self, message: Str) -> Mistake {
+  Mistake { line: @tokens[@at - 1].line, message }
+}
+
+fn Parser.unexpected(self, wanted: Str) -> Mistake {
+  found = @peek() else return @mistake("expected {wanted}, but the line ends")
+  Mistake { line: found.line, message: "expected {wanted}, but found `{found.text}`" }
+}

@@ -1,0 +1,40 @@
+fn body(formula: Str) -> Expr { parse("x = {formula}").formulas[0].body }
+
+fn refusal(text: Str) -> Text {
+  _ = parse(text) catch mistake { return "{mistake.line}: {mistake.message}" }
+  "accepted"
+}
+
+test "a formula has a name, a body and a line" {
+  sum = Expr.chain(:name("a"), [Link { op: :add, operand: :number(2.0) }])
+  expect parse("\nx = a + 2").formulas == [Formula { name: "x", body: sum, line: 2 }]
+}
+
+test "operators bind as they do in mathematics" {
+  expect body("a + b * c") == body("a + (b * c)")
+  expect body("-a ^ -b ^ c") == body("-(a ^ (-(b ^ c)))")
+  expect body("a + 1 < b or not c == d and e") == body("((a + 1) < b) or ((not (c == d)) and e)")
+  expect body("if a then b else if c then d else e + 1")
+    == body("if a then b else (if c then d else (e + 1))")
+}
+
+test refusal {
+  "x"                     => "1: expected `=`, but the line ends"
+  "if = 1"                => "1: expected a name, but found `if`"
+  "x = 1 +\ny = 2"        => "1: expected a number, a name or `(`, but the line ends"
+  "x = (1\n+ 2"           => "2: expected `)`, but the line ends"
+  "x = 1\nrent 500"       => "2: expected an operator or the end of the line, but found `rent`"
+  "x = if a then 1"       => "1: expected `else`, but the line ends"
+  "x = 1 < a < 3"         => "1: comparisons don't chain, so write `a < b and b < c`"
+  "x = sqrt(1, 2)"        => "1: `sqrt` takes one value"
+  "x = mod(1)"            => "1: `mod` takes two values"
+  "x = min(1)"            => "1: `min` takes two or more values"
+  "x = negate(1)"         => "1: there's no function called `negate`"
+  "x = max(1, 2, abs(3))" => "accepted"
+}
+
+test "deep nesting is refused, but a long sum isn't" {
+  opener = each("(", "-", "not ", "2^", "if 1 then 1 else ")
+  expect refusal("x = {opener.repeat(600)}1") == "1: this formula is nested too deeply"
+  expect refusal("x = 1{" + 1".repeat(5000)}") == "accepted"
+}
