@@ -1,0 +1,100 @@
+// A sheet's arithmetic as a straight list of steps, each of which works out one value.
+import ./value { Binary, Fault, Finite, Unary, Value }
+
+// A position in a list of steps.
+pub type StepId = Size
+
+pub type Step =
+  | number(bits: u64)  // A float can't be a Map's key, but its bits can.
+  | fault(Fault)
+  | unary(Unary, StepId, line: Size)
+  | binary(Binary, StepId, StepId, line: Size)
+  | choice(StepId, StepId, StepId)
+
+pub fn constant(known: Value) -> Step {
+  match known {
+    :number(x) => :number(x.bits())
+    :invalid(fault) => :fault(fault)
+  }
+}
+
+pub fn Step.operands(self) -> List<StepId> {
+  match self {
+    :number(_) | :fault(_) => []
+    :unary(_, a, _) => [a]
+    :binary(_, a, b, _) => [a, b]
+    :choice(a, b, c) => [a, b, c]
+  }
+}
+
+pub fn Step.renumbered(self, new_id: fn(StepId) -> StepId) -> Step {
+  match self {
+    :number(_) | :fault(_) => self
+    :unary(op, a, line) => :unary(op, new_id(a), line)
+    :binary(op, a, b, line) => :binary(op, new_id(a), new_id(b), line)
+    :choice(a, b, c) => :choice(new_id(a), new_id(b), new_id(c))
+  }
+}
+
+fn Step.uses_only_before(self, end: Int) -> Bool {
+  match self {
+    :number(_) | :fault(_) => true
+    :unary(_, a, _) => a < end
+    :binary(_, a, b, _) => a < end and b < end
+    :choice(a, b, c) => a < end and b < end and c < end
+  }
+}
+
+pub type Steps { pub readonly list: List<Step> = [], ids: Map<Step, StepId> = Map() }
+  // No step depends on itself, or on one that hasn't been worked out yet.
+  claim every id, step in @list { step.uses_only_before(id) }
+
+pub fn Steps.new() -> Steps { Steps {} }
+
+// Returns a step that has this one's value. Arithmetic on constants is done at once, and a step
+// that's already in the list isn't added again.
+pub fn Steps.add(edit self, step: Step) -> StepId {
+  require step.uses_only_before(@list.size)
+
+  var simplest = step
+  match step {
+    :unary(op, a, line) => if @known(a) is some(x) { simplest = constant(op.apply(x, line)) }
+    :binary(op, a, b, line) => if @known(a) is some(x) and @known(b) is some(y) {
+      simplest = constant(op.apply(x, y, line))
+    }
+    :choice(condition, if_yes, if_no) => if @known(condition) is some(:number(x)) {
+      return if x != 0.0 { if_yes } else { if_no }
+    }
+    :number(_) | :fault(_) => {}
+  }
+
+  if @ids.get(simplest) is some(id) { return id }
+  @ids[simplest] = @list.size
+  @list.push(simplest)
+  @list.size - 1
+}
+
+fn Steps.known(self, id: StepId) -> Value? {
+  match @list[id] {
+    :number(bits) => :number(F64.from_bits(bits))
+    :fault(fault) => :invalid(fault)
+    else => none
+  }
+}
+
+// Works out the value of every step.
+pub fn Steps.evaluate(self) -> List<Value> {
+  var values = List<Value>()
+  for step in @list { values.push(step.value(values)) }
+  values
+}
+
+fn Step.value(self, earlier: [Value]) -> Value {
+  match self {
+    :number(bits) => :number(F64.from_bits(bits))
+    :fault(fault) => :invalid(fault)
+    :unary(op, a, line) => op.apply(earlier[a], line)
+    :binary(op, a, b, line) => op.apply(earlier[a], earlier[b], line)
+    :choice(a, b, c) => value.choose(earlier[a], earlier[b], earlier[c])
+  }
+}
