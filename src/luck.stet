@@ -1,0 +1,85 @@
+// The random numbers. There's no generator to advance: a draw is a hash of the seed, the trial's
+// number and the input's name. So a trial doesn't depend on the others, or on its lane, and editing
+// one line of a sheet doesn't change the luck of the rest.
+import splitmix
+import xxh
+
+// Trials are numbered from 1.
+pub type Trial = Int where it >= 1
+
+// A draw says where an input falls, on a scale that has its low at 0 and its high at 1.
+pub type Shape =
+  | flat  // evenly between 0 and 1
+  | bell  // normally, with 5% below 0 and 5% above 1
+
+pub data Draw { stream: u64, shape: Shape }
+
+pub fn Draw.of(name: Str, shape: Shape) -> Draw { Draw { stream: xxh.xxh64(name), shape } }
+
+pub fn Draw.in_trial(self, key: u64) -> F64 { @shape.at_fraction(fraction(key, @stream)) }
+
+// All of a trial's luck comes from this number.
+pub inline fn trial_key(seed: u64, trial: u64) -> u64 {
+  splitmix.mix(splitmix.mix(seed) +% trial *% splitmix.increment)
+}
+
+// Returns the middle of one of 2^52 equal parts of the range from 0 to 1, so never 0 or 1 itself.
+pub inline fn fraction(key: u64, stream: u64) -> F64 {
+  from_one_to_two = F64.from_bits((splitmix.mix(key +% stream) >> 12) | 0x3ff0_0000_0000_0000)
+  from_one_to_two - (1.0 - F64.epsilon() / 2.0)
+}
+
+// Returns the position that has this fraction of the draws below it.
+pub inline fn Shape.at_fraction(self, below: F64) -> F64 {
+  match self {
+    :flat => below
+    :bell => 0.5 + normal_quantile(below) * (0.5 / z_95)
+  }
+}
+
+// The 95th percentile of the standard normal distribution.
+const z_95 = 1.6448536269514722
+
+// Peter Acklam's approximation, whose relative error is about 1e-9. Both of its ratios are worked
+// out and one is chosen, so that it has no branch and can be vectorized.
+inline fn normal_quantile(below: F64) -> F64 {
+  centered = below - 0.5
+  square = centered * centered
+  middle_top = centered * polynomial(middle_numerator, square)
+  middle_bottom = polynomial(middle_denominator, square)
+
+  tail = if centered < 0.0 { below } else { 1.0 - below }
+  depth = (-2.0 * tail.ln()).sqrt()
+  tail_top = polynomial(tail_numerator, depth).copysign(centered)
+  tail_bottom = polynomial(tail_denominator, depth)
+
+  is_tail = tail < 0.02425
+  top = if is_tail { tail_top } else { middle_top }
+  bottom = if is_tail { tail_bottom } else { middle_bottom }
+  top / bottom
+}
+
+// The coefficients go from the highest power to the lowest.
+inline fn polynomial(c: [F64; 6], x: F64) -> F64 {
+  ((((c[0] * x + c[1]) * x + c[2]) * x + c[3]) * x + c[4]) * x + c[5]
+}
+
+const middle_numerator = [
+  -39.69683028665376, 220.9460984245205, -275.9285104469687,
+  138.357751867269, -30.66479806614716, 2.506628277459239,
+]
+
+const middle_denominator = [
+  -54.47609879822406, 161.5858368580409, -155.6989798598866,
+  66.80131188771972, -13.28068155288572, 1.0,
+]
+
+const tail_numerator = [
+  -0.007784894002430293, -0.3223964580411365, -2.400758277161838,
+  -2.549732539343734, 4.374664141464968, 2.938163982698783,
+]
+
+const tail_denominator = [
+  0.0, 0.007784695709041462, 0.3224671290700398,
+  2.445134137142996, 3.754408661907416, 1.0,
+]
