@@ -4,7 +4,7 @@
 SPEC.md is a brief, so these were decided here. The owner may want them otherwise.
 
 - **What does a low and a high mean?** `10 to 20` is taken as a 90% range, and not as hard limits.
-  `uniform(10, 20)` gives hard limits.
+  `uniform(10 to 20)` gives hard limits.
 - **Does one bad formula spoil the whole trial?** Only for the answers that use it. A formula that's
   named only in a branch which the trial doesn't take spoils nothing.
 - **At what value is an input pinned?** Nobody knows yet what it will turn out to be, so it's pinned

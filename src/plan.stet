@@ -1,9 +1,10 @@
 // Turns a sheet's formulas into steps, in an order in which they can be worked out.
 import graph
+import ./luck { Draw }
 import ./steps { Step, StepId, Steps }
-import ./syntax { Expr, Formula, Sheet }
+import ./syntax { Expr, Formula, Sheet, Spread }
 import ./tokens { Mistake }
-import ./value { Finite }
+import ./value { Binary, Fault, Finite }
 
 // A value that has a name. Every use of the name refers to its one step.
 pub data Cell { name: Text, line: Size, step: StepId }
@@ -13,9 +14,7 @@ pub data Plan { steps: Steps, cells: List<Cell> }
 pub fn build(sheet: Sheet) -> Plan {
   var draft = Draft {}
   for formula in sheet.formulas { draft.declare(formula) }
-  for cell, formula in sheet.formulas {
-    draft.nodes[cell] = :same_as(draft.lower(formula.body, formula.line))
-  }
+  for cell, formula in sheet.formulas { draft.nodes[cell] = :same_as(draft.lower_formula(formula)) }
 
   draft.put_in_order()
 }
@@ -45,6 +44,59 @@ fn Draft.push(edit self, step: Step) -> NodeId {
 
 fn Draft.number(edit self, x: Finite) -> NodeId { @push(steps.constant(:number(x))) }
 
+fn Draft.binary(edit self, left: NodeId, op: Binary, right: NodeId, line: Size) -> NodeId {
+  @push(:binary(op, left, right, line))
+}
+
+fn Draft.invalid_if(edit self, condition: NodeId, fault: Fault, otherwise: NodeId) -> NodeId {
+  @push(:choice(condition, @push(:fault(fault)), otherwise))
+}
+
+fn Draft.lower_formula(edit self, formula: Formula) -> NodeId {
+  line = formula.line
+  match formula.body {
+    :expression(expr) => @lower(expr, line)
+    :range(spread, low, high) => {
+      draw = Draw.of(formula.name, if spread == :uniform { :flat } else { :bell })
+      @range(spread, @lower(low, line), @lower(high, line), @push(:draw(draw)), line)
+    }
+    :chance(probability) => {
+      @chance(@lower(probability, line), @push(:draw(Draw.of(formula.name, :flat))), line)
+    }
+  }
+}
+
+// A natural range that doesn't include zero is spread by ratios, which makes it lognormal, so that
+// it never changes sign. If the ends are constants, most of these steps are folded away.
+fn Draft.range(
+  edit self,
+  spread: Spread,
+  low: NodeId,
+  high: NodeId,
+  position: NodeId,
+  line: Size,
+) -> NodeId {
+  offset = @binary(@binary(high, :subtract, low, line), :multiply, position, line)
+  var drawn = @binary(low, :add, offset, line)
+  if spread == :natural {
+    log_ratio = @push(:unary(:ln, @binary(high, :divide, low, line), line))
+    factor = @push(:unary(:exp, @binary(log_ratio, :multiply, position, line), line))
+    zero = @number(0.0)
+    is_positive = @binary(low, :greater, zero, line)
+    has_one_sign = @binary(is_positive, :max, @binary(high, :less, zero, line), line)
+    drawn = @push(:choice(has_one_sign, @binary(low, :multiply, factor, line), drawn))
+  }
+
+  @invalid_if(@binary(low, :greater, high, line), Fault { line, reason: :backward_range }, drawn)
+}
+
+fn Draft.chance(edit self, probability: NodeId, position: NodeId, line: Size) -> NodeId {
+  is_negative = @binary(probability, :less, @number(0.0), line)
+  is_outside = @binary(is_negative, :max, @binary(probability, :greater, @number(1.0), line), line)
+  happens = @binary(position, :less, probability, line)
+  @invalid_if(is_outside, Fault { line, reason: :bad_chance }, happens)
+}
+
 fn Draft.lower(edit self, expr: Expr, line: Size) -> NodeId {
   match expr {
     :number(x) => @number(x)
@@ -53,7 +105,7 @@ fn Draft.lower(edit self, expr: Expr, line: Size) -> NodeId {
     :chain(first, links) => {
       var so_far = @lower(first, line)
       for link in links {
-        so_far = @push(:binary(link.op, so_far, @lower(link.operand, line), line))
+        so_far = @binary(so_far, link.op, @lower(link.operand, line), line)
       }
 
       so_far

@@ -3,7 +3,7 @@ import ./value { Value }
 // The value of each cell, or why the sheet is refused.
 fn outcome(text: Str) -> Text {
   plan = build(syntax.parse(text)) catch mistake { return "{mistake.line}: {mistake.message}" }
-  values = plan.steps.evaluate()
+  values = plan.steps.evaluate(1, 1)
   plan.cells.map(cell => "{cell.name}={shown(values[cell.step])}").join(" ")
 }
 
@@ -39,6 +39,59 @@ test "circular definitions are refused, even through a branch that's never taken
 test "a name is defined exactly once" {
   expect outcome("a = 1\nb = c") == "2: `c` isn't defined"
   expect outcome("a = 1\n\na = 2") == "3: `a` is already defined on line 1"
+}
+
+// The first cell's value in each of 10,000 trials, all of which have to be valid.
+fn draws(text: Str) -> List<F64> {
+  plan = build(syntax.parse(text))
+  List.filled_by(10_000, i => {
+    :number(x) = plan.steps.evaluate(1, i + 1)[plan.cells[0].step] else panic("an invalid trial")
+    x
+  })
+}
+
+// The margin is four standard errors.
+fn has_share_below(xs: [F64], limit: F64, share: F64) -> Bool {
+  seen = F64(xs.count(x => x < limit)) / F64(xs.size)
+  (seen - share).abs() <= 4.0 * (share * (1.0 - share) / F64(xs.size)).sqrt()
+}
+
+test "a range has 5% below its low, 5% above its high, and the right middle" {
+  (range, low, middle, high) = each(
+    ("1 to 100", 1.0, 10.0, 100.0),
+    ("-100 to -1", -100.0, -10.0, -1.0),
+    ("0 to 100", 0.0, 50.0, 100.0),
+    ("-100 to 0", -100.0, -50.0, 0.0),
+    ("-10 to 30", -10.0, 10.0, 30.0),
+    ("normal(1 to 99)", 1.0, 50.0, 99.0),
+  )
+
+  xs = draws("x = {range}")
+  expect has_share_below(xs, low, 0.05) and has_share_below(xs, high, 0.95)
+  expect has_share_below(xs, middle, 0.5)
+}
+
+test "uniform ranges and chances" {
+  xs = draws("x = uniform(2 to 6)")
+  expect xs.all(x => 2.0 <= x <= 6.0) and has_share_below(xs, 3.0, 0.25)
+  expect has_share_below(draws("x = chance(30%)"), 0.5, 0.7)
+  expect has_share_below(draws("x = chance(p)\np = uniform(0 to 40%)"), 0.5, 0.8)
+  expect outcome("a = chance(0)\nb = chance(1)\nc = 0.1 to 0.1") == "a=0 b=1 c=0.1"
+}
+
+test "a range or a chance that makes no sense is invalid" {
+  expect outcome("a = 2 to 1\nb = chance(30)\nc = chance(-1%)")
+    == "a=backward_range@1 b=bad_chance@2 c=bad_chance@3"
+}
+
+test "a name has one value within a trial, and two names have two" {
+  expect draws("zero = x - x\nx = 1 to 1000").all(x => x == 0.0)
+  expect draws("zero = y - x\ny = x\nx = -5 to 5").all(x => x == 0.0)
+  expect draws("gap = y - x\ny = 1 to 9\nx = 1 to 9").all(x => x != 0.0)
+}
+
+test "other lines don't change an input's luck" {
+  expect draws("y = x\nx = 1 to 9") == draws("y = x\nother = 1 to 9\n\nx = 1 to 9")
 }
 
 type Few = Int where 0 <= it < 5

@@ -1,4 +1,5 @@
 // A sheet's arithmetic as a straight list of steps, each of which works out one value.
+import ./luck { Draw }
 import ./value { Binary, Fault, Finite, Unary, Value }
 
 // A position in a list of steps.
@@ -7,6 +8,7 @@ pub type StepId = Size
 pub type Step =
   | number(bits: u64)  // A float can't be a Map's key, but its bits can.
   | fault(Fault)
+  | draw(Draw)
   | unary(Unary, StepId, line: Size)
   | binary(Binary, StepId, StepId, line: Size)
   | choice(StepId, StepId, StepId)
@@ -20,7 +22,7 @@ pub fn constant(known: Value) -> Step {
 
 pub fn Step.operands(self) -> List<StepId> {
   match self {
-    :number(_) | :fault(_) => []
+    :number(_) | :fault(_) | :draw(_) => []
     :unary(_, a, _) => [a]
     :binary(_, a, b, _) => [a, b]
     :choice(a, b, c) => [a, b, c]
@@ -29,7 +31,7 @@ pub fn Step.operands(self) -> List<StepId> {
 
 pub fn Step.renumbered(self, new_id: fn(StepId) -> StepId) -> Step {
   match self {
-    :number(_) | :fault(_) => self
+    :number(_) | :fault(_) | :draw(_) => self
     :unary(op, a, line) => :unary(op, new_id(a), line)
     :binary(op, a, b, line) => :binary(op, new_id(a), new_id(b), line)
     :choice(a, b, c) => :choice(new_id(a), new_id(b), new_id(c))
@@ -38,7 +40,7 @@ pub fn Step.renumbered(self, new_id: fn(StepId) -> StepId) -> Step {
 
 fn Step.uses_only_before(self, end: Int) -> Bool {
   match self {
-    :number(_) | :fault(_) => true
+    :number(_) | :fault(_) | :draw(_) => true
     :unary(_, a, _) => a < end
     :binary(_, a, b, _) => a < end and b < end
     :choice(a, b, c) => a < end and b < end and c < end
@@ -65,7 +67,7 @@ pub fn Steps.add(edit self, step: Step) -> StepId {
     :choice(condition, if_yes, if_no) => if @known(condition) is some(:number(x)) {
       return if x != 0.0 { if_yes } else { if_no }
     }
-    :number(_) | :fault(_) => {}
+    :number(_) | :fault(_) | :draw(_) => {}
   }
 
   if @ids.get(simplest) is some(id) { return id }
@@ -82,17 +84,19 @@ fn Steps.known(self, id: StepId) -> Value? {
   }
 }
 
-// Works out the value of every step.
-pub fn Steps.evaluate(self) -> List<Value> {
+// Works out the value of every step in one trial.
+pub fn Steps.evaluate(self, seed: u64, trial: luck.Trial) -> List<Value> {
+  key = luck.trial_key(seed, u64(trial))
   var values = List<Value>()
-  for step in @list { values.push(step.value(values)) }
+  for step in @list { values.push(step.value(values, key)) }
   values
 }
 
-fn Step.value(self, earlier: [Value]) -> Value {
+fn Step.value(self, earlier: [Value], key: u64) -> Value {
   match self {
     :number(bits) => :number(F64.from_bits(bits))
     :fault(fault) => :invalid(fault)
+    :draw(draw) => :number(draw.in_trial(key))
     :unary(op, a, line) => op.apply(earlier[a], line)
     :binary(op, a, b, line) => op.apply(earlier[a], earlier[b], line)
     :choice(a, b, c) => value.choose(earlier[a], earlier[b], earlier[c])

@@ -3,7 +3,13 @@ import ./tokens { Mistake, Token }
 import ./value { Binary, Finite, Unary }
 
 pub data Sheet { formulas: List<Formula> }
-pub data Formula { name: Text, body: Expr, line: Size }
+pub data Formula { name: Text, body: Body, line: Size }
+
+// A range or a chance is an input. It's always a whole formula, so that it has a name to be ranked
+// by, and has just one value in a trial.
+pub type Body = expression(Expr) | range(Spread, low: Expr, high: Expr) | chance(Expr)
+
+pub type Spread = natural | normal | uniform
 
 // A run of operators such as `a + b - c` is one flat list, so a long sum doesn't make a deep tree.
 pub type Expr =
@@ -31,6 +37,9 @@ pub fn parse(text: Str) -> Sheet {
 
   sheet
 }
+
+const input_alone =
+  "a range or a chance needs a name of its own, as in `x = 1 to 5` or `y = (x - 1) to (x + 1)`"
 
 table comparison_named(symbol: Str) -> Binary? {
   "<"  => :less
@@ -60,7 +69,40 @@ type Parser { tokens: [Token], at: Size = 0 } where tokens.size > 0
 fn Parser.formula(edit self) -> Formula {
   name = @name()
   @need("=")
-  Formula { name, body: @expression(), line: @tokens[0].line }
+  Formula { name, body: @body(), line: @tokens[0].line }
+}
+
+fn Parser.body(edit self) -> Body {
+  start = @at
+  input = @input() else {
+    @at = start
+    return :expression(@expression())
+  }
+
+  if @peek() is some(next) and next.kind == :symbol { fail @mistake(input_alone) }
+  input
+}
+
+fn Parser.input(edit self) -> Body? {
+  if @eat_call("chance") {
+    probability = @expression()
+    @need(")")
+    return :chance(probability)
+  }
+
+  for spread in [Spread.normal, :uniform] {
+    if not @eat_call(spread.name) { continue }
+    low = @factor()
+    @need("to")
+    high = @factor()
+    @need(")")
+    return :range(spread, low, high)
+  }
+
+  // The ends are single terms, since `a + 1 to 2` could be read in two ways.
+  if @peek()?.kind == :keyword { return none }
+  low = @factor()
+  if @eat("to") { :range(:natural, low, @factor()) } else { none }
 }
 
 fn Parser.expression(edit self) -> Expr {
@@ -147,6 +189,7 @@ fn Parser.term(edit self) -> Expr {
 }
 
 fn Parser.call(edit self, function: Str) -> Expr {
+  if function is "chance" | "normal" | "uniform" { fail @mistake(input_alone) }
   var arguments: List<Expr> = [@expression()]
   while @eat(",") { arguments.push(@expression()) }
   @need(")")
@@ -187,6 +230,10 @@ fn Parser.eat(edit self, text: Str) -> Bool {
   is_next
 }
 
+fn Parser.eat_call(edit self, function: Str) -> Bool {
+  @tokens.get(@at + 1)?.text == "(" and @eat(function) and @eat("(")
+}
+
 fn Parser.eat_operator(edit self, named: fn(Str) -> Binary?) -> Binary? {
   op = try named(try @peek()?.text)
   @at += 1
@@ -210,5 +257,6 @@ fn Parser.mistake(self, message: Str) -> Mistake {
 
 fn Parser.unexpected(self, wanted: Str) -> Mistake {
   found = @peek() else return @mistake("expected {wanted}, but the line ends")
+  if found.text == "to" { return Mistake { line: found.line, message: input_alone } }
   Mistake { line: found.line, message: "expected {wanted}, but found `{found.text}`" }
 }

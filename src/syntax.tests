@@ -1,4 +1,4 @@
-fn body(formula: Str) -> Expr { parse("x = {formula}").formulas[0].body }
+fn body(formula: Str) -> Body { parse("x = {formula}").formulas[0].body }
 
 fn refusal(text: Str) -> Text {
   _ = parse(text) catch mistake { return "{mistake.line}: {mistake.message}" }
@@ -7,7 +7,7 @@ fn refusal(text: Str) -> Text {
 
 test "a formula has a name, a body and a line" {
   sum = Expr.chain(:name("a"), [Link { op: :add, operand: :number(2.0) }])
-  expect parse("\nx = a + 2").formulas == [Formula { name: "x", body: sum, line: 2 }]
+  expect parse("\nx = a + 2").formulas == [Formula { name: "x", body: :expression(sum), line: 2 }]
 }
 
 test "operators bind as they do in mathematics" {
@@ -16,6 +16,28 @@ test "operators bind as they do in mathematics" {
   expect body("a + 1 < b or not c == d and e") == body("((a + 1) < b) or ((not (c == d)) and e)")
   expect body("if a then b else if c then d else e + 1")
     == body("if a then b else (if c then d else (e + 1))")
+}
+
+test "ranges and chances" {
+  expect body("-1 to a") == :range(:natural, :unary(:negate, :number(1.0)), :name("a"))
+  expect body("uniform(1 to (a))") == :range(:uniform, :number(1.0), :name("a"))
+  expect body("normal(1 to 2)") == :range(:normal, :number(1.0), :number(2.0))
+  expect body("chance(50%)") == :chance(:number(0.5))
+  expect body("chance") == :expression(:name("chance"))
+  expect refusal("x = normal(0, 1)") == "1: expected `to`, but found `,`"
+}
+
+test "an input can't be part of a larger formula" {
+  formula = each(
+    "(1 to 2) * 3",
+    "a + 1 to 2",
+    "1 to 2 + a",
+    "if a then 1 else 2 to 3",
+    "2 * chance(1)",
+    "uniform(1 to 2) * 2",
+  )
+
+  expect refusal("x = {formula}") == "1: {input_alone}"
 }
 
 test refusal {

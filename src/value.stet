@@ -7,6 +7,8 @@ pub table Reason   | message: Str {
   division_by_zero | "division by zero"
   negative_root    | "a root of a negative number"
   bad_logarithm    | "a logarithm of zero or less"
+  backward_range   | "a range whose low is above its high"
+  bad_chance       | "a chance outside 0% to 100%"
 }
 
 // Why a value is invalid, and the line of the formula where that began.
