@@ -1,20 +1,24 @@
 // Turns a sheet's formulas into steps, in an order in which they can be worked out.
 import graph
+import ./cells { Cell, Layout }
 import ./luck { Draw }
 import ./steps { Step, StepId, Steps }
-import ./syntax { Expr, Formula, Sheet, Spread }
+import ./syntax { Expr, Formula, Month, Sheet, Spread, Total }
 import ./tokens { Mistake }
 import ./value { Binary, Fault, Finite }
 
-// A value that has a name. Every use of the name refers to its one step.
-pub data Cell { name: Text, line: Size, step: StepId }
-
-pub data Plan { steps: Steps, cells: List<Cell> }
+pub data Plan {
+  steps: Steps,
+  layout: Layout,
+  cell_steps: List<StepId>,  // Every use of a cell refers to this one step.
+}
 
 pub fn build(sheet: Sheet) -> Plan {
-  var draft = Draft {}
-  for formula in sheet.formulas { draft.declare(formula) }
-  for cell, formula in sheet.formulas { draft.nodes[cell] = :same_as(draft.lower_formula(formula)) }
+  layout = Layout.of(sheet)
+  var draft = Draft { layout, nodes: List.filled(layout.cells.size, Node.pending) }
+  for id, cell in layout.cells {
+    draft.nodes[id] = :same_as(draft.lower_cell(cell, sheet.formulas[cell.formula]))
+  }
 
   draft.put_in_order()
 }
@@ -24,18 +28,16 @@ pub fn build(sheet: Sheet) -> Plan {
 type Node = pending | same_as(NodeId) | step(Step)
 type NodeId = Size
 
-type Draft { nodes: List<Node> = [], cells: List<Cell> = [], names: Map<Text, NodeId> = Map() }
+type Draft {
+  layout: Layout,
+  nodes: List<Node>,
 
-fn Draft.declare(edit self, formula: Formula) {
-  if @names.get(formula.name) is some(earlier) {
-    message = "`{formula.name}` is already defined on line {@cells[earlier].line}"
-    fail Mistake { line: formula.line, message }
-  }
-
-  @names[formula.name] = @nodes.size
-  @cells.push(Cell { name: formula.name, line: formula.line, step: @nodes.size })
-  @nodes.push(:pending)
+  // A monthly formula's total is the same in every month, so it's only added up once.
+  totals: Map<(Total, Text, Size), NodeId> = Map(),
 }
+
+// Where an expression stands. One that's in a branch may never be evaluated.
+type Place { line: Size, month: Int?, is_in_branch: Bool = false }
 
 fn Draft.push(edit self, step: Step) -> NodeId {
   @nodes.push(:step(step))
@@ -52,16 +54,17 @@ fn Draft.invalid_if(edit self, condition: NodeId, fault: Fault, otherwise: NodeI
   @push(:choice(condition, @push(:fault(fault)), otherwise))
 }
 
-fn Draft.lower_formula(edit self, formula: Formula) -> NodeId {
-  line = formula.line
+fn Draft.lower_cell(edit self, cell: Cell, formula: Formula) -> NodeId {
+  line = cell.line
+  place = Place { line, month: cell.month }
   match formula.body {
-    :expression(expr) => @lower(expr, line)
+    :expression(expr) => @lower(expr, place)
     :range(spread, low, high) => {
-      draw = Draw.of(formula.name, if spread == :uniform { :flat } else { :bell })
-      @range(spread, @lower(low, line), @lower(high, line), @push(:draw(draw)), line)
+      draw = Draw.of(cell.title(), if spread == :uniform { :flat } else { :bell })
+      @range(spread, @lower(low, place), @lower(high, place), @push(:draw(draw)), line)
     }
     :chance(probability) => {
-      @chance(@lower(probability, line), @push(:draw(Draw.of(formula.name, :flat))), line)
+      @chance(@lower(probability, place), @push(:draw(Draw.of(cell.title(), :flat))), line)
     }
   }
 }
@@ -97,15 +100,20 @@ fn Draft.chance(edit self, probability: NodeId, position: NodeId, line: Size) ->
   @invalid_if(is_outside, Fault { line, reason: :bad_chance }, happens)
 }
 
-fn Draft.lower(edit self, expr: Expr, line: Size) -> NodeId {
+fn Draft.lower(edit self, expr: Expr, place: Place) -> NodeId {
+  line = place.line
+  branch = Place { ..place, is_in_branch: true }
   match expr {
     :number(x) => @number(x)
-    :name(name) => @names.get(name) else fail Mistake { line, message: "`{name}` isn't defined" }
-    :unary(op, operand) => @push(:unary(op, @lower(operand, line), line))
+    :name(name) => @layout.single(name, line)
+    :in_month(name, month) => @in_month(name, month, place)
+    :current_month => @number(F64(place.month else panic("only a monthly formula has a variable")))
+    :total(total, name) => @total(total, name, line)
+    :unary(op, operand) => @push(:unary(op, @lower(operand, place), line))
     :chain(first, links) => {
-      var so_far = @lower(first, line)
+      var so_far = @lower(first, place)
       for link in links {
-        so_far = @binary(so_far, link.op, @lower(link.operand, line), line)
+        so_far = @binary(so_far, link.op, @lower(link.operand, place), line)
       }
 
       so_far
@@ -113,19 +121,55 @@ fn Draft.lower(edit self, expr: Expr, line: Size) -> NodeId {
     :all(parts) => {
       no = @number(0.0)
       var rest = @number(1.0)
-      for part in reverse parts { rest = @push(:choice(@lower(part, line), rest, no)) }
+      for i, part in reverse parts {
+        rest = @push(:choice(@lower(part, if i == 0 { place } else { branch }), rest, no))
+      }
+
       rest
     }
     :any(parts) => {
       yes = @number(1.0)
       var rest = @number(0.0)
-      for part in reverse parts { rest = @push(:choice(@lower(part, line), yes, rest)) }
+      for i, part in reverse parts {
+        rest = @push(:choice(@lower(part, if i == 0 { place } else { branch }), yes, rest))
+      }
+
       rest
     }
     :choice(condition, if_yes, if_no) => {
-      @push(:choice(@lower(condition, line), @lower(if_yes, line), @lower(if_no, line)))
+      @push(:choice(@lower(condition, place), @lower(if_yes, branch), @lower(if_no, branch)))
     }
   }
+}
+
+// A missing month is sure to be a mistake unless it's in a branch, as it is in
+// `if m > 3 then orders[m - 3] else 0`. There it only spoils a trial that takes the branch.
+fn Draft.in_month(edit self, name: Str, month: Month, place: Place) -> NodeId {
+  number = @layout.month_number(month, place.month, place.line)
+  if place.is_in_branch and not @layout.monthly(name, place.line).has(number) {
+    return @push(:fault(Fault { line: place.line, reason: :no_such_month }))
+  }
+
+  @layout.in_month(name, number, place.line)
+}
+
+table combining_op(total: Total) -> Binary {
+  :sum or :mean => :add
+  :min          => :min
+  :max          => :max
+}
+
+fn Draft.total(edit self, total: Total, name: Text, line: Size) -> NodeId {
+  if @totals.get((total, name, line)) is some(node) { return node }
+  last = @layout.last_month(line)
+  var so_far = @layout.in_month(name, 1, line)
+  for month in 2..=last {
+    so_far = @binary(so_far, combining_op(total), @layout.in_month(name, month, line), line)
+  }
+
+  if total == :mean { so_far = @binary(so_far, :divide, @number(F64(last)), line) }
+  @totals[(total, name, line)] = so_far
+  so_far
 }
 
 fn Draft.put_in_order(self) -> Plan {
@@ -145,10 +189,8 @@ fn Draft.put_in_order(self) -> Plan {
     }
   }
 
-  Plan {
-    steps: ordered,
-    cells: @cells.map(cell => Cell { ..cell, step: step_of(placed, cell.step) }),
-  }
+  cell_steps = List.filled_by(@layout.cells.size, id => step_of(placed, id))
+  Plan { steps: ordered, layout: @layout, cell_steps }
 }
 
 fn step_of(placed: [StepId?], node: NodeId) -> StepId {
@@ -156,7 +198,7 @@ fn step_of(placed: [StepId?], node: NodeId) -> StepId {
 }
 
 fn Draft.circle_mistake(self, cycle: graph.Cycle) -> Mistake {
-  cells = cycle.nodes.filter_map(node => @cells.get(node))
-  path = cells.map(cell => cell.name).join(" -> ")
-  Mistake { line: cells[0].line, message: "circular definition: {path} -> {cells[0].name}" }
+  circle = cycle.nodes.filter_map(node => @layout.cells.get(node))
+  path = circle.map(cell => cell.title()).join(" -> ")
+  Mistake { line: circle[0].line, message: "circular definition: {path} -> {circle[0].title()}" }
 }

@@ -4,7 +4,14 @@ import ./value { Value }
 fn outcome(text: Str) -> Text {
   plan = build(syntax.parse(text)) catch mistake { return "{mistake.line}: {mistake.message}" }
   values = plan.steps.evaluate(1, 1)
-  plan.cells.map(cell => "{cell.name}={shown(values[cell.step])}").join(" ")
+  var parts = List<Text>()
+  for id, cell in plan.layout.cells {
+    if cell.name != "months" {
+      parts.push("{cell.title()}={shown(values[plan.cell_steps[id]])}")
+    }
+  }
+
+  parts.join(" ")
 }
 
 fn shown(cell: Value) -> Text {
@@ -45,7 +52,7 @@ test "a name is defined exactly once" {
 fn draws(text: Str) -> List<F64> {
   plan = build(syntax.parse(text))
   List.filled_by(10_000, i => {
-    :number(x) = plan.steps.evaluate(1, i + 1)[plan.cells[0].step] else panic("an invalid trial")
+    :number(x) = plan.steps.evaluate(1, i + 1)[plan.cell_steps[0]] else panic("an invalid trial")
     x
   })
 }
@@ -92,6 +99,56 @@ test "a name has one value within a trial, and two names have two" {
 
 test "other lines don't change an input's luck" {
   expect draws("y = x\nx = 1 to 9") == draws("y = x\nother = 1 to 9\n\nx = 1 to 9")
+}
+
+test "a recurrence runs forward from its starting value" {
+  expect outcome("months = 3\nx[m] = 2 * x[m - 1] + m\nx[0] = 1") == "x[0]=1 x[1]=3 x[2]=8 x[3]=19"
+  expect outcome("months = 2\nf[-1] = 1\nf[0] = 1\nf[t] = f[t - 1] + f[t - 2]")
+    == "f[-1]=1 f[0]=1 f[1]=2 f[2]=3"
+}
+
+test "a recurrence can run backward, and one month can have its own formula" {
+  expect outcome("months = 3\nx[m] = x[m + 1] / 2\nx[months] = 8") == "x[3]=8 x[1]=2 x[2]=4"
+}
+
+test "monthly formulas can feed each other, and use totals" {
+  expect outcome("months = 2\na[m] = b[m - 1] + 1\nb[m] = a[m] * 2\nb[0] = 0\nend = b[months]")
+    == "b[0]=0 end=6 a[1]=1 b[1]=2 a[2]=3 b[2]=6"
+  expect outcome("months = 2\nx[0] = 99\nx[m] = 2 * m - 1\nshare[m] = x[m] / sum(x)")
+    == "x[0]=99 x[1]=1 share[1]=0.25 x[2]=3 share[2]=0.75"
+  expect outcome("months = 3\na = mean(x)\nb = min(x)\nc = max(x)\nx[m] = m ^ 3")
+    .starts_with("a=12 b=1 c=27 ")
+}
+
+test "a missing month only matters where it's used" {
+  expect outcome("months = 2\nx[m] = if m > 1 then x[m - 1] + 1 else 5") == "x[1]=5 x[2]=6"
+  expect outcome("months = 1\nx[m] = m > 1 and x[m - 1]") == "x[1]=0"
+  expect outcome("months = 1\nx[m] = if 1 then x[m - 1] else 5") == "x[1]=no_such_month@2"
+  expect outcome("months = 2\nx[m] = x[m - 1]")
+    == "2: `x[0]` isn't defined, so give it a line of its own, such as `x[0] = 0`"
+}
+
+test "a circle through the months is refused" {
+  expect outcome("months = 2\nx[m] = x[m] + 1") == "2: circular definition: x[1] -> x[1]"
+  expect outcome("months = 2\nall = sum(x)\nx[m] = all")
+    == "2: circular definition: all -> x[1] -> all"
+}
+
+test "a monthly input is drawn afresh each month, and any other keeps its value" {
+  expect draws("gap = x[1] - x[2]\nmonths = 2\nx[m] = 1 to 9").all(x => x != 0.0)
+  expect draws("gap = x[1] - x[2]\nmonths = 2\nx[m] = y\ny = 1 to 9").all(x => x == 0.0)
+}
+
+test outcome {
+  "x[m] = 1"                            => "1: say how many months there are, as in `months = 12`"
+  "months = 0"                          => "1: `months` has to be a whole number from 1 up, as in `months = 12`"
+  "months = 1 to 5"                     => "1: `months` has to be a whole number from 1 up, as in `months = 12`"
+  "x[1] = 1\ny = x"                     => "2: `x` is monthly, so say which month, as in `x[1]`"
+  "x = 1\ny = x[1]"                     => "2: `x` isn't monthly"
+  "x = 1\nx[1] = 2"                     => "2: `x` is already defined on line 1"
+  "x[1] = 2\nx = 1"                     => "2: `x` is already defined on line 1"
+  "months = 2\nx[2] = 1\nx[months] = 1" => "3: `x[2]` is already defined on line 2"
+  "months = 2\nx[m] = 1\nx[t] = 1"      => "3: `x[t]` is already defined on line 2"
 }
 
 type Few = Int where 0 <= it < 5

@@ -3,7 +3,17 @@ import ./tokens { Mistake, Token }
 import ./value { Binary, Finite, Unary }
 
 pub data Sheet { formulas: List<Formula> }
-pub data Formula { name: Text, body: Body, line: Size }
+
+// `title` is the left side as it was written, such as `users[m]`.
+pub data Formula { name: Text, title: Text, scope: Scope, body: Body, line: Size }
+
+pub type Scope = once | every_month | one_month(Month)
+
+// These are written as in `users[3]`, `users[m - 1]` and `users[months]`.
+pub type Month = numbered(i32) | from_current(i32) | from_last(i32)
+
+// The formula with this name says how many months there are.
+pub const months_name = "months"
 
 // A range or a chance is an input. It's always a whole formula, so that it has a name to be ranked
 // by, and has just one value in a trial.
@@ -15,12 +25,16 @@ pub type Spread = natural | normal | uniform
 pub type Expr =
   | number(Finite)
   | name(Text)
+  | in_month(Text, Month)
+  | current_month
+  | total(Total, Text)
   | unary(Unary, Expr)
   | chain(Expr, List<Link>)
   | all(List<Expr>)
   | any(List<Expr>)
   | choice(Expr, Expr, Expr)
 
+pub type Total = sum | mean | min | max
 pub data Link { op: Binary, operand: Expr }
 
 pub fn parse(text: Str) -> Sheet {
@@ -64,12 +78,57 @@ table product_named(symbol: Str) -> Binary? {
 }
 
 // The methods below go from the operators that bind loosest to those that bind tightest.
-type Parser { tokens: [Token], at: Size = 0 } where tokens.size > 0
+type Parser {
+  tokens: [Token],
+  at: Size = 0,
+  month_variable: Text? = none,  // the `m` of `users[m] = …`
+} where tokens.size > 0
 
 fn Parser.formula(edit self) -> Formula {
   name = @name()
+  scope = @scope()
+  title = @tokens[..@at].map(token => token.text).join("")
   @need("=")
-  Formula { name, body: @body(), line: @tokens[0].line }
+  Formula { name, title, scope, body: @body(), line: @tokens[0].line }
+}
+
+fn Parser.scope(edit self) -> Scope {
+  if not @eat("[") { return :once }
+  if @peek()?.kind != :name or @peek()?.text == months_name { return :one_month(@month()) }
+  @month_variable = @name()
+  @need("]")
+  :every_month
+}
+
+// Reads what follows a `[`.
+fn Parser.month(edit self) -> Month {
+  month: Month = if @eat(months_name) {
+    :from_last(@offset())
+  } else if @month_variable is some(variable) and @eat(variable) {
+    :from_current(@offset())
+  } else {
+    :numbered(if @eat("-") { -@month_count() } else { @month_count() })
+  }
+
+  @need("]")
+  month
+}
+
+fn Parser.offset(edit self) -> i32 {
+  if @eat("+") { @month_count() } else if @eat("-") { -@month_count() } else { 0 }
+}
+
+fn Parser.month_count(edit self) -> i32 {
+  if @peek()?.kind is some(:number(x)) and whole_months(x) is some(count) {
+    @at += 1
+    return count
+  }
+
+  fail @unexpected("a whole number of months")
+}
+
+pub fn whole_months(x: F64) -> i32? {
+  if x == x.floor() { i32(try x.to_int(0, i32.max_value())) } else { none }
 }
 
 fn Parser.body(edit self) -> Body {
@@ -182,7 +241,9 @@ fn Parser.term(edit self) -> Expr {
     }
     some(:name) => {
       name = @name()
-      if @eat("(") { @call(name) } else { :name(name) }
+      if @eat("(") { return @call(name) }
+      if @eat("[") { return :in_month(name, @month()) }
+      if name == @month_variable { :current_month } else { :name(name) }
     }
     else => fail @unexpected("a number, a name or `(`")
   }
@@ -195,6 +256,10 @@ fn Parser.call(edit self, function: Str) -> Expr {
   @need(")")
 
   first = arguments.remove(0)
+  if Total.from_name(function) is some(total) and first is :name(name) and arguments.is_empty() {
+    return :total(total, name)
+  }
+
   if Unary.from_name(function) is some(op) and op != :negate {
     if not arguments.is_empty() { fail @mistake("`{function}` takes one value") }
     return :unary(op, first)
@@ -206,10 +271,14 @@ fn Parser.call(edit self, function: Str) -> Expr {
       binary(first, :modulo, divisor)
     }
     "min" | "max" => {
-      if arguments.is_empty() { fail @mistake("`{function}` takes two or more values") }
+      if arguments.is_empty() {
+        fail @mistake("`{function}` takes a monthly name, or several values")
+      }
+
       op: Binary = if function == "min" { :min } else { :max }
       chain(first, arguments.map(operand => Link { op, operand }))
     }
+    "sum" | "mean" => fail @mistake("`{function}` takes a monthly name, as in `{function}(sales)`")
     else => fail @mistake("there's no function called `{function}`")
   }
 }

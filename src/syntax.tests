@@ -7,7 +7,8 @@ fn refusal(text: Str) -> Text {
 
 test "a formula has a name, a body and a line" {
   sum = Expr.chain(:name("a"), [Link { op: :add, operand: :number(2.0) }])
-  expect parse("\nx = a + 2").formulas == [Formula { name: "x", body: :expression(sum), line: 2 }]
+  expect parse("\nx = a + 2").formulas
+    == [Formula { name: "x", title: "x", scope: :once, body: :expression(sum), line: 2 }]
 }
 
 test "operators bind as they do in mathematics" {
@@ -50,7 +51,11 @@ test refusal {
   "x = 1 < a < 3"         => "1: comparisons don't chain, so write `a < b and b < c`"
   "x = sqrt(1, 2)"        => "1: `sqrt` takes one value"
   "x = mod(1)"            => "1: `mod` takes two values"
-  "x = min(1)"            => "1: `min` takes two or more values"
+  "x = min(1)"            => "1: `min` takes a monthly name, or several values"
+  "x = sum(a, b)"         => "1: `sum` takes a monthly name, as in `sum(sales)`"
+  "x = a[m]"              => "1: expected a whole number of months, but found `m`"
+  "x[m] = a[m - 0.5]"     => "1: expected a whole number of months, but found `0.5`"
+  "x[m + 1] = 1"          => "1: expected `]`, but found `+`"
   "x = negate(1)"         => "1: there's no function called `negate`"
   "x = max(1, 2, abs(3))" => "accepted"
 }

@@ -9,6 +9,7 @@ pub table Reason   | message: Str {
   bad_logarithm    | "a logarithm of zero or less"
   backward_range   | "a range whose low is above its high"
   bad_chance       | "a chance outside 0% to 100%"
+  no_such_month    | "a month that has no value"
 }
 
 // Why a value is invalid, and the line of the formula where that began.
