@@ -91,6 +91,18 @@ fn Layout.fill(edit self, formula: Formula, index: Size, month: Int) {
   @cells.push(Cell { name: formula.name, month, formula: index, line: formula.line })
 }
 
+// Returns every cell, with each name's months together.
+pub fn Layout.in_reading_order(self) -> List<CellId> {
+  var ids = List<CellId>()
+  for _, quantity in @quantities { ids.append(quantity.cells()) }
+  ids
+}
+
+fn Quantity.cells(self) -> List<CellId> {
+  if @single is some(id) { return [id] }
+  @by_month.entry_list().sorted_by(entry => entry.key).map(entry => entry.value)
+}
+
 // Each lookup below is given the line to blame if it fails.
 
 pub fn Layout.last_month(self, line: Size) -> Int {

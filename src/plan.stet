@@ -11,7 +11,14 @@ pub data Plan {
   steps: Steps,
   layout: Layout,
   cell_steps: List<StepId>,  // Every use of a cell refers to this one step.
+  titles: Map<Size, Text>,   // of the formulas, by line
 }
+
+pub fn Plan.describe(self, fault: Fault) -> Text {
+  "line {fault.line}, {@title(fault.line)}: {fault.reason.message}"
+}
+
+pub fn Plan.title(self, line: Size) -> Str { @titles.get(line) else panic("a formula's line") }
 
 pub fn build(sheet: Sheet) -> Plan {
   layout = Layout.of(sheet)
@@ -20,7 +27,9 @@ pub fn build(sheet: Sheet) -> Plan {
     draft.nodes[id] = :same_as(draft.lower_cell(cell, sheet.formulas[cell.formula]))
   }
 
-  draft.put_in_order()
+  (ordered, cell_steps) = draft.put_in_order()
+  titles = Map.of(sheet.formulas, formula => (formula.line, formula.title))
+  Plan { steps: ordered, layout, cell_steps, titles }
 }
 
 // A draft's steps refer to its nodes, which are in no order. The first nodes stand for the cells,
@@ -172,7 +181,8 @@ fn Draft.total(edit self, total: Total, name: Text, line: Size) -> NodeId {
   so_far
 }
 
-fn Draft.put_in_order(self) -> Plan {
+// Returns the steps, and the one for each cell.
+fn Draft.put_in_order(self) -> (Steps, List<StepId>) {
   uses = graph.Graph.of(@nodes, (edges, node) => match node {
     :pending => panic("every cell has a formula")
     :same_as(other) => edges.add(other)
@@ -189,8 +199,7 @@ fn Draft.put_in_order(self) -> Plan {
     }
   }
 
-  cell_steps = List.filled_by(@layout.cells.size, id => step_of(placed, id))
-  Plan { steps: ordered, layout: @layout, cell_steps }
+  (ordered, List.filled_by(@layout.cells.size, id => step_of(placed, id)))
 }
 
 fn step_of(placed: [StepId?], node: NodeId) -> StepId {
