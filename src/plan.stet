@@ -23,11 +23,13 @@ pub fn Plan.title(self, line: Size) -> Str { @titles.get(line) else panic("a for
 pub fn build(sheet: Sheet) -> Plan {
   layout = Layout.of(sheet)
   var draft = Draft { layout, nodes: List.filled(layout.cells.size, Node.pending) }
+  var node_months = List.filled(layout.cells.size, 0)
   for id, cell in layout.cells {
     draft.nodes[id] = :same_as(draft.lower_cell(cell, sheet.formulas[cell.formula]))
+    node_months.grow_to(draft.nodes.size, cell.month else 0)
   }
 
-  (ordered, cell_steps) = draft.put_in_order()
+  (ordered, cell_steps) = draft.put_in_order(node_months)
   titles = Map.of(sheet.formulas, formula => (formula.line, formula.title))
   Plan { steps: ordered, layout, cell_steps, titles }
 }
@@ -182,7 +184,7 @@ fn Draft.total(edit self, total: Total, name: Text, line: Size) -> NodeId {
 }
 
 // Returns the steps, and the one for each cell.
-fn Draft.put_in_order(self) -> (Steps, List<StepId>) {
+fn Draft.put_in_order(self, node_months: [Int]) -> (Steps, List<StepId>) {
   uses = graph.Graph.of(@nodes, (edges, node) => match node {
     :pending => panic("every cell has a formula")
     :same_as(other) => edges.add(other)
@@ -191,7 +193,7 @@ fn Draft.put_in_order(self) -> (Steps, List<StepId>) {
 
   order = uses.reverse_toposort() catch cycle { fail @circle_mistake(cycle) }
   var ordered = Steps.new(), placed: List<StepId?> = List.filled(@nodes.size, none)
-  for node in order {
+  for node in month_by_month(order, uses, node_months) {
     placed[node] = match @nodes[node] {
       :pending => panic("every cell has a formula")
       :same_as(other) => step_of(placed, other)
@@ -200,6 +202,18 @@ fn Draft.put_in_order(self) -> (Steps, List<StepId>) {
   }
 
   (ordered, List.filled_by(@layout.cells.size, id => step_of(placed, id)))
+}
+
+// Moves each node to the first month in which it can be worked out. A running total then keeps pace
+// with the months that it adds up, and few values have to be held at once.
+fn month_by_month(take order: List<u32>, uses: graph.Graph, node_months: [Int]) -> List<u32> {
+  var ready = copy node_months
+  for node in order {
+    for operand in uses.successors(node) { ready[node] = max(ready[node], ready[operand]) }
+  }
+
+  order.sort_by_int(node => ready[node])  // It's stable, so a node still follows its operands.
+  order
 }
 
 fn step_of(placed: [StepId?], node: NodeId) -> StepId {

@@ -1,0 +1,52 @@
+// What one value came to in a run of trials.
+import ./luck { Trial }
+import ./rows { Row }
+import ./value { Fault }
+
+pub data Invalid { trial: Trial, fault: Fault }
+
+// Both lists are in the order of the trials.
+pub type Sample {
+  pub readonly numbers: List<F64> = [],
+  pub readonly invalid: List<Invalid> = [],
+  pub readonly trial_count: Size = 0,
+}
+  // No trial is lost or counted twice.
+  claim @numbers.size + @invalid.size == @trial_count
+
+pub fn Sample.with_room(trial_count: Size) -> Sample {
+  var sample = Sample {}
+  sample.numbers.reserve(trial_count)
+  sample
+}
+
+// Adds the trials in the row's first `count` lanes.
+pub fn Sample.add_row(edit self, row: Row, first_trial: Trial, count: Size) {
+  require count <= rows.width
+
+  claim @trial_count == old @trial_count + count
+
+  if row.has_faults {
+    for lane in 0..count {
+      invariant @numbers.size + @invalid.size == @trial_count + lane
+
+      if row.fault(lane) is some(fault) {
+        @invalid.push(Invalid { trial: first_trial + lane, fault })
+      } else {
+        @numbers.push(row.numbers[lane])
+      }
+    }
+  } else {
+    @numbers.extend(row.numbers[..count])
+  }
+
+  @trial_count += count
+}
+
+pub fn Sample.append(edit self, later: Sample) {
+  claim @trial_count == old @trial_count + later.trial_count
+
+  @numbers.extend(later.numbers)
+  @invalid.extend(later.invalid)
+  @trial_count += later.trial_count
+}
