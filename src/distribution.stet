@@ -1,0 +1,38 @@
+// Percentiles and other statistics of the valid trials.
+import math
+import sorted/numbers
+
+pub type Percent = Int where 1 <= it <= 100
+
+pub type Distribution { pub readonly ascending: List<F64> } where ascending.size > 0
+
+// Returns none if there are no numbers.
+pub fn Distribution.of(take values: List<F64>) -> Distribution? {
+  if values.is_empty() { return none }
+  numbers.sort_floats(edit values)
+  Distribution { ascending: values }
+}
+
+pub fn Distribution.least(self) -> F64 { @ascending[0] }
+pub fn Distribution.greatest(self) -> F64 { @ascending[@ascending.size - 1] }
+
+// This doesn't interpolate, so a percentile is always the result of a trial that can be replayed.
+pub fn Distribution.percentile(self, percent: Percent) -> F64 {
+  @ascending[rank(percent, @ascending.size) - 1]
+}
+
+// The fewest trials that make up at least this percentage of them all.
+fn rank(percent: Percent, count: Size) -> Int {
+  require count > 0
+
+  claim 1 <= result <= count
+  claim (result - 1) * 100 < percent * count <= result * 100
+
+  (percent * count).ceil_div(100)
+}
+
+pub fn Distribution.mean(self) -> F64 {
+  // Dividing first keeps the sum finite, and the clamp only undoes rounding.
+  count = F64(@ascending.size)
+  math.sum_of(@ascending, x => x / count).clamp(@least(), @greatest())
+}
