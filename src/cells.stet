@@ -1,5 +1,5 @@
 // Lays a sheet out as cells. A plain name has one cell, and a monthly name has one for each month.
-import ./syntax { Formula, Month, Sheet, months_name }
+import ./syntax { Formula, Month, Request, Sheet, months_name }
 import ./tokens { Mistake }
 
 // `formula` is a position among the sheet's formulas.
@@ -116,6 +116,13 @@ pub fn Layout.month_number(self, month: Month, current: Int?, line: Size) -> Int
     :from_current(offset) => (current else panic("only a monthly formula has a variable")) + offset
     :from_last(offset) => @last_month(line) + offset
   }
+}
+
+// Returns the cell that a request names, or all the months in order if it names no one month.
+pub fn Layout.requested(self, request: Request) -> List<CellId> {
+  (name, line) = (request.name, request.line)
+  month = request.month else return @quantity(name, line).cells()
+  [@in_month(name, @month_number(month, none, line), line)]
 }
 
 fn Layout.quantity(self, name: Str, line: Size) -> read Quantity {

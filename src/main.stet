@@ -6,17 +6,21 @@ import system
 import ./luck { Trial }
 import ./plan
 import ./replay
+import ./report
 import ./syntax
+
+type TrialCount = Size where it >= 1
 
 // Evaluates a sheet of formulas whose inputs are ranges.
 data Options {
-  sheet: cli.FileOrDash,  // the sheet, or - for standard input
-  seed: u64 = 1,          // another seed gives other trials
-  replay: Trial = 1,      // run just this trial, and print every value in it
+  sheet: cli.FileOrDash,         // the sheet, or - for standard input
+  trials: TrialCount = 100_000,  // how many trials to run
+  seed: u64 = 1,                 // another seed gives other trials
+  replay: Trial?,                // run just this trial, and print every value in it
 }
 
 Options is cli.Cli {
-  sheet as "SHEET", seed as "--seed N", replay as "--replay TRIAL"
+  sheet as "SHEET", trials as "-n --trials N", seed as "--seed N", replay as "--replay TRIAL"
 }
 
 const exit_no_answer: u8 = 1
@@ -38,8 +42,14 @@ fn main() -> u8 {
     return complain(exit_no_answer, "line {mistake.line}: {mistake.message}")
   }
 
-  output = replay.replay(planned, options.seed, options.replay)
-  io.with_stdout(print => print(output)) catch e {
+  if options.replay is some(trial) { return print(replay.replay(planned, options.seed, trial)) }
+  written = report.write(planned, options.seed, options.trials)
+  exit_code = print(written.text)
+  if exit_code == 0 and written.lacks_an_answer { exit_no_answer } else { exit_code }
+}
+
+fn print(text: Str) -> u8 {
+  io.with_stdout(add => add(text)) catch e {
     return complain(exit_output_lost, "the output is incomplete: {e.text()}")
   }
 

@@ -38,13 +38,27 @@ test "what can't be run says why, with its exit code" with scenarios {
     expect run_command("x") == CommandResult { exit_code: 2, stderr: missing }
     expect run_command("-", input: [0xff])
       == CommandResult { exit_code: 2, stderr: "estimate: the sheet isn't UTF-8 text\n" }
-    expect run_command(each("", "sheet --replay 0", "sheet --seed -1")).exit_code == 2
+    expect run_command(each("", "sheet --replay 0", "sheet -n 0", "sheet --seed -1")).exit_code == 2
+  })
+}
+
+test "an answer with no valid trial is reported, and the exit code is 1" with scenarios {
+  expected = """
+    10 trials, seed 1
+
+    a
+      Invalid in 10 trials (100.0%):
+        10  line 1, a: a range whose low is above its high (first in trial 1)
+
+    """
+  with_sheet("a = 9 to 1", () => {
+    expect run_command("sheet --trials 10") == CommandResult { exit_code: 1, stdout: expected }
   })
 }
 
 test "a reader that goes away ends the tool with 141" with scenarios {
   with_sheet("a = 1", () => {
-    process = start_command("sheet")
+    process = start_command("sheet -n 10")
     process.close_output()
     expect process.wait_for_exit(1m) == 141
   })

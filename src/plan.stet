@@ -1,9 +1,9 @@
 // Turns a sheet's formulas into steps, in an order in which they can be worked out.
 import graph
-import ./cells { Cell, Layout }
+import ./cells { Cell, CellId, Layout }
 import ./luck { Draw }
 import ./steps { Step, StepId, Steps }
-import ./syntax { Expr, Formula, Month, Sheet, Spread, Total }
+import ./syntax { Expr, Formula, Month, Request, Sheet, Spread, Total }
 import ./tokens { Mistake }
 import ./value { Binary, Fault, Finite }
 
@@ -12,7 +12,11 @@ pub data Plan {
   layout: Layout,
   cell_steps: List<StepId>,  // Every use of a cell refers to this one step.
   titles: Map<Size, Text>,   // of the formulas, by line
+  answers: List<Answer>,
 }
+
+// What to report on: one cell, or all the months of a name.
+pub type Answer = List<CellId> where it.size > 0
 
 pub fn Plan.describe(self, fault: Fault) -> Text {
   "line {fault.line}, {@title(fault.line)}: {fault.reason.message}"
@@ -31,7 +35,15 @@ pub fn build(sheet: Sheet) -> Plan {
 
   (ordered, cell_steps) = draft.put_in_order(node_months)
   titles = Map.of(sheet.formulas, formula => (formula.line, formula.title))
-  Plan { steps: ordered, layout, cell_steps, titles }
+  answers: List<Answer> = requests(sheet).map(request => layout.requested(request))
+  Plan { steps: ordered, layout, cell_steps, titles, answers }
+}
+
+// A sheet with no `show` line shows its last formula.
+fn requests(sheet: Sheet) -> List<Request> {
+  if not sheet.shown.is_empty() { return sheet.shown }
+  last = sheet.formulas.last() else fail Mistake { line: 1, message: "the sheet has no formulas" }
+  [Request { name: last.name, month: none, line: last.line }]
 }
 
 // A draft's steps refer to its nodes, which are in no order. The first nodes stand for the cells,

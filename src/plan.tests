@@ -139,7 +139,20 @@ test "a monthly input is drawn afresh each month, and any other keeps its value"
   expect draws("gap = x[1] - x[2]\nmonths = 2\nx[m] = y\ny = 1 to 9").all(x => x == 0.0)
 }
 
+test "the answers are those after show, or else the last formula" {
+  sheet = "months = 2\nx[m] = m\nx[0] = 0\ny = 1"
+  expect answers(sheet) == ["y"]
+  expect answers("show x[months], y\n{sheet}\nshow x") == ["x[2]", "y", "x[0] x[1] x[2]"]
+}
+
+fn answers(text: Str) -> List<Text> {
+  plan = build(syntax.parse(text))
+  plan.answers.map(answer => answer.map(id => plan.layout.cells[id].title()).join(" "))
+}
+
 test outcome {
+  "# nothing"                           => "1: the sheet has no formulas"
+  "x = 1\nshow y"                       => "2: `y` isn't defined"
   "x[m] = 1"                            => "1: say how many months there are, as in `months = 12`"
   "months = 0"                          => "1: `months` has to be a whole number from 1 up, as in `months = 12`"
   "months = 1 to 5"                     => "1: `months` has to be a whole number from 1 up, as in `months = 12`"

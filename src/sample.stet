@@ -50,3 +50,27 @@ pub fn Sample.append(edit self, later: Sample) {
   @invalid.extend(later.invalid)
   @trial_count += later.trial_count
 }
+
+// Returns the first trial that came to this number.
+pub fn Sample.trial_with(self, number: F64) -> Trial? {
+  var trial = 1 + (try @numbers.find(number))
+  for skipped in @invalid {
+    if skipped.trial > trial { break }
+    trial += 1
+  }
+
+  trial
+}
+
+pub data Cause { fault: Fault, count: Size, first_trial: Trial }
+
+// Counts the invalid trials by their fault, commonest first.
+pub fn Sample.causes(self) -> List<Cause> {
+  var by_fault = Map<Fault, Cause>()
+  for each in @invalid {
+    first = Cause { fault: each.fault, count: 0, first_trial: each.trial }
+    by_fault.get_or_insert(each.fault, first).count += 1
+  }
+
+  by_fault.values().sorted_by(cause => -cause.count)
+}

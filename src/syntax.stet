@@ -2,7 +2,10 @@
 import ./tokens { Mistake, Token }
 import ./value { Binary, Finite, Unary }
 
-pub data Sheet { formulas: List<Formula> }
+pub data Sheet { formulas: List<Formula>, shown: List<Request> }
+
+// One of the names after `show`.
+pub data Request { name: Text, month: Month?, line: Size }
 
 // `title` is the left side as it was written, such as `users[m]`.
 pub data Formula { name: Text, title: Text, scope: Scope, body: Body, line: Size }
@@ -38,9 +41,16 @@ pub type Total = sum | mean | min | max
 pub data Link { op: Binary, operand: Expr }
 
 pub fn parse(text: Str) -> Sheet {
-  var sheet = Sheet { formulas: [] }
+  var sheet = Sheet { formulas: [], shown: [] }
   for statement in tokens.statements(text) {
     var parser = Parser { tokens: statement }
+    if parser.eat("show") {
+      sheet.shown.push(parser.request())
+      while parser.eat(",") { sheet.shown.push(parser.request()) }
+      if parser.peek() is not none { fail parser.unexpected("`,` or the end of the line") }
+      continue
+    }
+
     formula = parser.formula() catch TooDeep(_) {
       fail Mistake { line: statement[0].line, message: "this formula is nested too deeply" }
     }
@@ -83,6 +93,11 @@ type Parser {
   at: Size = 0,
   month_variable: Text? = none,  // the `m` of `users[m] = …`
 } where tokens.size > 0
+
+fn Parser.request(edit self) -> Request {
+  name = @name()
+  Request { name, month: if @eat("[") { @month() } else { none }, line: @tokens[@at - 1].line }
+}
 
 fn Parser.formula(edit self) -> Formula {
   name = @name()

@@ -42,6 +42,8 @@ test "an input can't be part of a larger formula" {
 }
 
 test refusal {
+  "show"                  => "1: expected a name, but the line ends"
+  "show a + 1"            => "1: expected `,` or the end of the line, but found `+`"
   "x"                     => "1: expected `=`, but the line ends"
   "if = 1"                => "1: expected a name, but found `if`"
   "x = 1 +\ny = 2"        => "1: expected a number, a name or `(`, but the line ends"

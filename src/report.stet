@@ -1,0 +1,91 @@
+// Runs the trials for each of a sheet's answers, and writes up what they came to.
+import unicode
+import ./cells { CellId }
+import ./distribution { Distribution, Percent }
+import ./figures
+import ./machine
+import ./plan { Plan }
+import ./sample { Cause, Sample }
+
+pub data Report { text: Text, lacks_an_answer: Bool }
+
+pub fn write(plan: Plan, seed: u64, trial_count: Size) -> Report {
+  require trial_count > 0
+
+  var writer = Writer { plan, seed, trial_count }
+  writer.text.add("{trials(trial_count)}, seed {seed}\n")
+  for answer in plan.answers { writer.add_cell(answer[answer.size - 1]) }
+  Report { text: writer.text, lacks_an_answer: writer.lacks_an_answer }
+}
+
+type Writer {
+  plan: read Plan,
+  seed: u64,
+  trial_count: Size,
+  text: Text = "",
+  lacks_an_answer: Bool = false,
+}
+
+fn Writer.run(self, cells: [CellId]) -> List<Sample> {
+  machine.compile(@plan.steps, cells.map(cell => @plan.cell_steps[cell])).run(@seed, @trial_count)
+}
+
+fn Writer.add_cell(edit self, cell: CellId) {
+  sample = @run([cell]).remove(0)
+  var paragraphs = List<Text>()
+  if not sample.invalid.is_empty() { paragraphs.push(@invalid_trials(sample)) }
+  match Distribution.of(sample.numbers) {
+    none => @lacks_an_answer = true
+    some(spread) if spread.least() == spread.greatest() => {
+      paragraphs.push("{figures.rounded(spread.least(), 12)} in every valid trial\n")
+    }
+    some(spread) => paragraphs.push(percentiles(spread, sample))
+  }
+
+  @add_section(@plan.layout.cells[cell].title(), paragraphs)
+}
+
+fn Writer.add_section(edit self, title: Str, paragraphs: [Text]) {
+  @text.add("\n{title}\n{indented(paragraphs.join("\n"))}")
+}
+
+fn Writer.invalid_trials(self, sample: Sample) -> Text {
+  count = sample.invalid.size
+  rows: List<List<Text>> =
+    sample.causes().map(cause => [cause.count.with_commas(), @describe(cause)])
+  heading = "Invalid in {trials(count)} ({figures.share(count, sample.trial_count)}):\n"
+  heading + indented(unicode.format_table(rows, [:right]))
+}
+
+fn Writer.describe(self, cause: Cause) -> Text {
+  "{@plan.describe(cause.fault)} (first in trial {cause.first_trial})"
+}
+
+const shown_percentiles: [Percent; 7] = [1, 5, 25, 50, 75, 95, 99]
+
+fn percentiles(spread: Distribution, sample: Sample) -> Text {
+  digits = digits_for(spread)
+  var rows: List<List<Text>> = [["percentile", "value", "as in trial"]]
+  for percent in shown_percentiles {
+    number = spread.percentile(percent)
+    trial = sample.trial_with(number) else panic("a percentile is some trial's result")
+    rows.push(["{percent}%", figures.rounded(number, digits), "{trial}"])
+  }
+
+  rows.push(["mean", figures.rounded(spread.mean(), digits)])
+  unicode.format_table(rows, [:right, :right, :right])
+}
+
+fn digits_for(spread: Distribution) -> figures.Digits {
+  (low, high) = (spread.percentile(5), spread.percentile(95))
+  if low < high { return figures.digits_to_tell_apart(low, high) }
+  figures.digits_to_tell_apart(spread.least(), spread.greatest())
+}
+
+fn trials(count: Size) -> Text {
+  "{count.with_commas()} {if count == 1 { "trial" } else { "trials" }}"
+}
+
+fn indented(text: Str) -> Text {
+  text.lines().map(line => if line.is_empty() { "\n" } else { "  {line}\n" }).join("")
+}

@@ -1,0 +1,59 @@
+import ./syntax
+import ./value { Value }
+
+fn planned(sheet: Str) -> Plan { plan.build(syntax.parse(sheet)) }
+
+fn report(sheet: Str, trial_count: Size = 1000) -> Text {
+  write(planned(sheet), 1, trial_count).text
+}
+
+// The last cell's value in one trial that's run alone.
+fn alone(sheet: Plan, trial: Int) -> Value {
+  sheet.steps.evaluate(1, trial)[sheet.cell_steps[sheet.cell_steps.size - 1]]
+}
+
+test "a name less itself is zero in every trial" {
+  expect report("x = 1 to 1M\nzero = x - x")
+    == "1,000 trials, seed 1\n\nzero\n  0 in every valid trial\n"
+}
+
+const flawed = "x = uniform(-1 to 9)\nroot = sqrt(x)\ny = root / floor(x / 2)"
+
+test "each percentile names a trial that has its value, even among invalid ones" {
+  var checked = 0
+  for line in report(flawed).lines() {
+    [percent, shown, trial] = line.words().list() else continue
+    if not percent.ends_with("%") { continue }
+    expect alone(planned(flawed), trial.to_int() else panic("a trial")) is :number(x)
+      and figures.rounded(x, 3) == shown
+    checked += 1
+  }
+
+  expect checked == shown_percentiles.size
+}
+
+test "invalid trials are counted under the formula where each went wrong" {
+  sheet = planned(flawed)
+  var by_line = List.filled(4, List<Int>())
+  for trial in 1..=1000 {
+    if alone(sheet, trial) is :invalid(fault) { by_line[fault.line].push(trial) }
+  }
+
+  (roots, divisions) = (by_line[2], by_line[3])
+  count = roots.size + divisions.size
+  expect 70 < roots.size < 130 and 160 < divisions.size < 240
+
+  text = report(flawed)
+  expect text.contains("Invalid in {count} trials ({count / 10}.{count % 10}%):\n")
+  expect text.contains(
+    " {divisions.size}  line 3, y: division by zero (first in trial {divisions[0]})\n"
+  )
+  expect text.contains(
+    " {roots.size}  line 2, root: a root of a negative number (first in trial {roots[0]})\n"
+  )
+}
+
+test "a branch that's masked makes no trial invalid" {
+  expect not report("x = -1 to 1\nroot = sqrt(x)\ny = if x >= 0 then root else ln(-x)")
+    .contains("Invalid")
+}
