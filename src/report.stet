@@ -3,6 +3,7 @@ import unicode
 import ./cells { CellId }
 import ./distribution { Distribution, Percent }
 import ./figures
+import ./histogram
 import ./machine
 import ./plan { Plan }
 import ./sample { Cause, Sample }
@@ -39,7 +40,7 @@ fn Writer.add_cell(edit self, cell: CellId) {
     some(spread) if spread.least() == spread.greatest() => {
       paragraphs.push("{figures.rounded(spread.least(), 12)} in every valid trial\n")
     }
-    some(spread) => paragraphs.push(percentiles(spread, sample))
+    some(spread) => paragraphs += [percentiles(spread, sample), histogram.draw(spread)]
   }
 
   @add_section(@plan.layout.cells[cell].title(), paragraphs)

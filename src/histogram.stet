@@ -1,0 +1,144 @@
+// Sorts a distribution into bins with round edges, and draws them as text.
+import unicode
+import ./distribution { Distribution }
+import ./figures
+
+const max_bins = 20
+const longest_bar = 40
+
+data Bin { label: Text, count: Size }
+
+pub fn draw(spread: Distribution) -> Text {
+  bins = bins_for(spread)
+  tallest = bins.map(bin => bin.count).max() else panic("a distribution isn't empty")
+  rows: List<List<Text>> = bins.map(bin => {
+    [bin.label, figures.share(bin.count, spread.ascending.size), bar(F64(bin.count) / F64(tallest))]
+  })
+
+  unicode.format_table(rows, [:right, :right])
+}
+
+const eighths = ["", "▏", "▎", "▍", "▌", "▋", "▊", "▉"]
+
+// Anything above zero gets at least a sliver.
+pub fn bar(fullness: F64) -> Text {
+  length = (fullness * F64(longest_bar * 8)).ceil().to_int_clamped(0, longest_bar * 8)
+  "█".repeat(length / 8) + eighths[length % 8]
+}
+
+fn bins_for(spread: Distribution) -> List<Bin> {
+  if bin_for_each_value(spread) is some(bins) { return bins }
+
+  // The outermost trials go in open bins at the ends, so that they don't squeeze the rest.
+  var low = spread.percentile(1), high = spread.percentile(99)
+  if low == high { (low, high) = (spread.least(), spread.greatest()) }
+  var edges = if low > 0.0 and high / low > 50.0 {
+    ratio_edges(low, high)
+  } else {
+    even_edges(low, high)
+  }
+
+  edges.retain(edge => edge.is_finite())
+  edges.dedup()
+
+  labels = edges.map(edge => figures.rounded(edge, 17))
+  width = labels.map(label => label.size).max() else panic("an edge at one end is finite")
+  var bins = List<Bin>()
+  for i, count in counts_between(spread.ascending, edges) {
+    if i == 0 {
+      if count > 0 {
+        bins.push(Bin { label: "below {labels[0].pad_start(width)}", count })
+      }
+    } else if i == edges.size {
+      if count > 0 {
+        bins.push(Bin { label: "from {labels[i - 1].pad_start(width)}", count })
+      }
+    } else {
+      bins.push(Bin { label: "{labels[i - 1]} to {labels[i].pad_start(width)}", count })
+    }
+  }
+
+  bins
+}
+
+// Returns none if there are too many different values.
+fn bin_for_each_value(spread: Distribution) -> List<Bin>? {
+  digits = max(figures.digits_to_tell_apart(spread.least(), spread.greatest()), 6)
+  var bins = List<Bin>(), rest = spread.ascending[..]
+  while rest.first() is some(number) {
+    if bins.size == max_bins { return none }
+    count = rest.partition_point(x => x <= number)
+    bins.push(Bin { label: figures.rounded(number, digits), count })
+    rest = rest[count..]
+  }
+
+  bins
+}
+
+// Counts the numbers below the first edge, from each edge up to the next, and from the last on.
+fn counts_between(ascending: [F64], edges: [F64]) -> List<Size> {
+  claim result.size == edges.size + 1
+  claim result.sum() == ascending.size
+
+  var counts = List<Size>(), rest = ascending
+  for i, edge in edges {
+    invariant counts.size == i and counts.sum() + rest.size == ascending.size
+
+    count = rest.partition_point(x => x < edge)
+    counts.push(count)
+    rest = rest[count..]
+  }
+
+  counts.push(rest.size)
+  counts
+}
+
+// The edges are multiples of 1, 2 or 5 times a power of ten.
+fn even_edges(low: F64, high: F64) -> List<F64> {
+  span = min(high - low, F64.max_value())
+  exponent = max(whole(span.log10().floor()) - 1, least_exponent)
+  units = span / F64.from_decimal(1, exponent)
+  multiple = if units <= F64(max_bins) { 1 } else if units <= F64(2 * max_bins) { 2 } else { 5 }
+
+  step = F64.from_decimal(multiple, exponent)
+  var edges = List<F64>()
+  for i in whole((low / step).floor())..=whole((high / step).floor()) + 1 {
+    edges.push(F64.from_decimal(i * multiple, exponent))
+  }
+
+  edges
+}
+
+// The least power of ten that an F64 can hold.
+const least_exponent = -323
+
+// For an answer that spans orders of magnitude, each edge is a fixed multiple of the last.
+fn ratio_edges(low: F64, high: F64) -> List<F64> {
+  (first, last) = (whole(low.log10().floor()), whole(high.log10().floor()) + 1)
+  decades = last - first
+  tenths: List<Int> = if decades <= 4 {
+    [10, 16, 25, 40, 63]
+  } else if decades <= 10 {
+    [10, 32]
+  } else {
+    [10]
+  }
+
+  stride = decades.ceil_div(max_bins)
+
+  var edges = List<F64>()
+  for decade in 0..=decades.ceil_div(stride) {
+    for tenth in tenths {
+      edges.push(F64.from_decimal(tenth, first + decade * stride - 1))
+    }
+  }
+
+  // Keep just one edge beyond each end.
+  start = max(edges.partition_point(edge => edge <= low) - 1, 0)
+  end = min(edges.partition_point(edge => edge <= high) + 1, edges.size)
+  copy edges[start..end]
+}
+
+fn whole(x: F64) -> Int {
+  x.to_int() else panic("an F64 has few enough digits and decades")
+}

@@ -1,0 +1,56 @@
+import ./value { Finite }
+
+fn made_of(values: List<F64>) -> Distribution { Distribution.of(values) else panic("it's empty") }
+
+fn bins(values: List<F64>) -> Text {
+  bins_for(made_of(values))
+    .map(bin => "{bin.label.words().list().join(" ")}: {bin.count}")
+    .join(", ")
+}
+
+test "a few values get a bar each" {
+  expect draw(made_of([1.0, 0.0, 0.0, 0.0]))
+    == "0  75.0%  {"█".repeat(40)}\n1  25.0%  {"█".repeat(13)}▍\n"
+}
+
+test "a bin has its low edge and not its high one, and outliers go at the ends" {
+  text = bins(List.filled_by(100, i => F64(i)) + [-1e6, 1e6])
+  expect text.starts_with("below 0: 1, 0 to 5: 5, 5 to 10: 5, ")
+  expect text.ends_with(", 95 to 100: 5, from 100: 1")
+}
+
+test "orders of magnitude get bins of equal ratio" {
+  expect bins(List.filled_by(30, i => 10.0.pow(F64(2 * i + 1) / 20.0)))
+    .starts_with("1 to 1.6: 2, 1.6 to 2.5: 2, 2.5 to 4: 2, 4 to 6.3: 2, 6.3 to 10: 2, 10 to 16: 2")
+}
+
+test "a rare case is drawn though it's beyond the 99th percentile" {
+  expect bins(List.filled(5000, 0.0) + List.filled_by(25, i => F64(100 + i)))
+    .ends_with("90 to 100: 0, 100 to 110: 10, 110 to 120: 10, 120 to 130: 5")
+}
+
+fn check_bins(values: List<F64>) {
+  found = bins_for(made_of(values))
+  expect found.sum(bin => bin.count) == values.size
+  expect found.size <= 2 * max_bins + 4
+  expect not draw(made_of(values)).is_empty()
+}
+
+test "every trial is in one of a few bins, however far apart the numbers are" (
+  a: Finite,
+  b: Finite,
+) {
+  check_bins(List.filled_by(50, i => a / 50.0 * F64(i)) + [b])
+}
+
+test "the ends of what a float can hold" {
+  largest = F64.max_value()
+  start = each(0.0, 5e-324, 1e-300, 1.0, -9.9, 1e22, -largest, 1.797693134862e308)
+  var neighbors: List<F64> = [start]
+  for _ in 0..25 {
+    neighbors.push(neighbors[neighbors.size - 1].nextafter(largest))
+  }
+
+  check_bins(neighbors)
+  check_bins(neighbors + [largest])
+}
