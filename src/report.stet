@@ -1,4 +1,5 @@
 // Runs the trials for each of a sheet's answers, and writes up what they came to.
+import parallel
 import unicode
 import ./cells { CellId }
 import ./distribution { Distribution, Percent }
@@ -7,6 +8,8 @@ import ./histogram
 import ./machine
 import ./plan { Plan }
 import ./sample { Cause, Sample }
+import ./timeline
+import ./value { Fault }
 
 pub data Report { text: Text, lacks_an_answer: Bool }
 
@@ -15,7 +18,11 @@ pub fn write(plan: Plan, seed: u64, trial_count: Size) -> Report {
 
   var writer = Writer { plan, seed, trial_count }
   writer.text.add("{trials(trial_count)}, seed {seed}\n")
-  for answer in plan.answers { writer.add_cell(answer[answer.size - 1]) }
+  for answer in plan.answers {
+    if answer.size > 1 { writer.add_months(answer) }
+    writer.add_cell(answer[answer.size - 1])
+  }
+
   Report { text: writer.text, lacks_an_answer: writer.lacks_an_answer }
 }
 
@@ -29,6 +36,41 @@ type Writer {
 
 fn Writer.run(self, cells: [CellId]) -> List<Sample> {
   machine.compile(@plan.steps, cells.map(cell => @plan.cell_steps[cell])).run(@seed, @trial_count)
+}
+
+// Percentiles need every trial's number. To bound the memory, the trials are run again for each
+// batch of months that has about this many numbers.
+const numbers_in_a_batch = 1 << 24
+
+fn Writer.summarize_months(self, cells: [CellId], batch_size: Size) -> List<timeline.Month> {
+  var months = List<timeline.Month>()
+  for batch in cells.chunks(batch_size) {
+    samples = @run(batch)
+    numbers = batch.map(cell => @plan.layout.cells[cell].month else panic("the name is monthly"))
+    months += parallel.filled_by(batch.size, i => timeline.Month.of(numbers[i], samples[i]))
+  }
+
+  months
+}
+
+fn Writer.add_months(edit self, cells: [CellId]) {
+  months = @summarize_months(cells, numbers_in_a_batch.ceil_div(@trial_count))
+  var traces = "", seen = Set<Fault>()
+  for month in months {
+    if month.band is none { @lacks_an_answer = true }
+    for cause in month.causes {
+      if seen.has(cause.fault) { continue }
+      seen.add(cause.fault)
+      traces.add("{trials(cause.count)} in month {month.number}, from {@describe(cause)}\n")
+    }
+  }
+
+  var paragraphs: List<Text> = [timeline.draw(months)]
+  if not traces.is_empty() {
+    paragraphs.push("Where each kind of invalid trial starts:\n{indented(traces)}")
+  }
+
+  @add_section("{@plan.layout.cells[cells[0]].name}, month by month", paragraphs)
 }
 
 fn Writer.add_cell(edit self, cell: CellId) {

@@ -57,3 +57,45 @@ test "a branch that's masked makes no trial invalid" {
   expect not report("x = -1 to 1\nroot = sqrt(x)\ny = if x >= 0 then root else ln(-x)")
     .contains("Invalid")
 }
+
+test "a monthly answer has a line for each month, and then its last month in full" {
+  expected = """
+    10 trials, seed 1
+
+    x, month by month
+      month    5%   50%   95%  mean  invalid
+          1  -0.5  -0.5  -0.5  -0.5        0           ●
+          2    -1    -1    -1    -1        0  ●
+          3     -     -     -     -       10
+          4     1     1     1     1        0                                     ●
+
+      Where each kind of invalid trial starts:
+        10 trials in month 3, from line 2, x[m]: division by zero (first in trial 1)
+
+    x[4]
+      1 in every valid trial
+
+    """
+  expect write(planned("months = 4\nx[m] = 1 / (m - 3)"), 1, 10)
+    == Report { text: expected, lacks_an_answer: true }
+}
+
+test "a month's line has its percentiles, and the size of a batch makes no difference" {
+  sheet = planned("months = 5\nx[m] = uniform(0 to (100 * m))")
+  writer = Writer { plan: sheet, seed: 1, trial_count: 4000 }
+  months = writer.summarize_months(sheet.answers[0], 5)
+  expect writer.summarize_months(sheet.answers[0], 2) == months
+  for month in months {
+    band = month.band else panic("every trial is valid")
+    for (found, share) in [
+      (band.p5, 5.0),
+      (band.p25, 25.0),
+      (band.p50, 50.0),
+      (band.p75, 75.0),
+      (band.p95, 95.0),
+      (band.mean, 50.0),
+    ] {
+      expect (found / F64(month.number) - share).abs() < 3.0
+    }
+  }
+}
