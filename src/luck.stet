@@ -12,11 +12,27 @@ pub type Shape =
   | flat  // evenly between 0 and 1
   | bell  // normally, with 5% below 0 and 5% above 1
 
-pub data Draw { stream: u64, shape: Shape }
+// `line` is the input's. A monthly input has a draw for each month, each with its own stream.
+pub data Draw { stream: u64, shape: Shape, line: Size }
 
-pub fn Draw.of(name: Str, shape: Shape) -> Draw { Draw { stream: xxh.xxh64(name), shape } }
+pub fn Draw.of(name: Str, shape: Shape, line: Size) -> Draw {
+  Draw { stream: xxh.xxh64(name), shape, line }
+}
 
 pub fn Draw.in_trial(self, key: u64) -> F64 { @shape.at_fraction(fraction(key, @stream)) }
+
+// To rank an input, the trials are split into groups, and it's pinned at one value in each.
+pub const group_count = 64
+pub type Group = Int where 0 <= it < group_count
+
+// The groups take evenly spaced percentiles. Each stream shuffles them in its own way, so that the
+// months of a monthly input aren't all high in the same group.
+pub fn Draw.pinned_in(self, group: Group) -> F64 {
+  own = splitmix.mix(@stream +% u64(group))
+  var place = 0
+  for other in 0..group_count { place += Int(splitmix.mix(@stream +% u64(other)) < own) }
+  @shape.at_fraction((F64(place) + 0.5) / F64(group_count))
+}
 
 // All of a trial's luck comes from this number.
 pub inline fn trial_key(seed: u64, trial: u64) -> u64 {

@@ -21,7 +21,7 @@ test "a fraction is strictly between 0 and 1" (key: u64, stream: u64) {
 }
 
 fn tenth(name: Str, seed: u64, trial: u64) -> Int {
-  (Draw.of(name, :flat).in_trial(trial_key(seed, trial)) * 10.0).to_int() else panic("finite")
+  (Draw.of(name, :flat, 1).in_trial(trial_key(seed, trial)) * 10.0).to_int() else panic("finite")
 }
 
 // Pearson's statistic for pairs of tenths. It has 99 degrees of freedom, so if they're even and
@@ -42,3 +42,13 @@ test "luck is independent across names, trials and seeds" {
   expect looks_independent(trial => (tenth("a", 0, trial), tenth("a", 1, trial)))
   expect looks_independent(trial => (tenth("a", 1, trial + 1), tenth("a", 2, trial)))
 }
+
+fn pins(name: Str) -> List<F64> {
+  List.filled_by(group_count, group => Draw.of(name, :flat, 1).pinned_in(group))
+}
+
+test "the groups are pinned at evenly spaced percentiles" (name: Text) {
+  expect pins(name).sorted() == List.filled_by(64, i => F64(2 * i + 1) / 128.0)
+}
+
+expect pins("x[1]") != pins("x[2]")

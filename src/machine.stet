@@ -1,6 +1,6 @@
 // Compiles steps to instructions on rows, and runs them for many trials.
 import parallel
-import ./luck { Trial }
+import ./luck { Group, Trial }
 import ./rows { Row, width }
 import ./sample { Sample }
 import ./steps { Step, StepId, Steps }
@@ -68,14 +68,21 @@ pub fn Program.run(self, seed: u64, trial_count: Size) -> List<Sample> {
   samples
 }
 
-fn Program.run_part(self, seed: u64, first_trial: Trial, trial_count: Size) -> List<Sample> {
+// Runs some trials on one core. `group` only matters to pinned inputs.
+pub fn Program.run_part(
+  self,
+  seed: u64,
+  first_trial: Trial,
+  trial_count: Size,
+  group: Group = 0,
+) -> List<Sample> {
   var samples = List.filled_by(@output_count, _ => Sample.with_room(trial_count))
   var machine = Machine.new(@row_count)
   for done in 0..trial_count by width {
     rows.trial_keys(edit machine.keys, seed, u64(first_trial + done))
     for instruction in @instructions {
       match instruction {
-        :compute(step, into) => machine.compute(step, into)
+        :compute(step, into) => machine.compute(step, into, group)
         :record(row, output) => {
           samples[output].add_row(
             machine.rows[row],
@@ -98,11 +105,12 @@ fn Machine.new(row_count: Size) -> Machine {
   Machine { rows: List.filled_by(row_count, _ => Box.of(Row.new())), spare: Box.of(Row.new()) }
 }
 
-fn Machine.compute(edit self, step: Step, into: RowId) {
+fn Machine.compute(edit self, step: Step, into: RowId, group: Group) {
   match step {
     :number(bits) => @spare.fill(F64.from_bits(bits))
     :fault(fault) => @spare.spoil(fault)
     :draw(draw) => @spare.draw(draw, @keys)
+    :pinned(draw) => @spare.fill(draw.pinned_in(group))
     :unary(op, a, line) => @spare.unary(op, @rows[a], line)
     :binary(op, a, b, line) => @spare.binary(op, @rows[a], @rows[b], line)
     :choice(a, b, c) => @spare.choose(@rows[a], @rows[b], @rows[c])

@@ -83,11 +83,11 @@ fn Draft.lower_cell(edit self, cell: Cell, formula: Formula) -> NodeId {
   match formula.body {
     :expression(expr) => @lower(expr, place)
     :range(spread, low, high) => {
-      draw = Draw.of(cell.title(), if spread == :uniform { :flat } else { :bell })
+      draw = Draw.of(cell.title(), if spread == :uniform { :flat } else { :bell }, line)
       @range(spread, @lower(low, place), @lower(high, place), @push(:draw(draw)), line)
     }
     :chance(probability) => {
-      @chance(@lower(probability, place), @push(:draw(Draw.of(cell.title(), :flat))), line)
+      @chance(@lower(probability, place), @push(:draw(Draw.of(cell.title(), :flat, line))), line)
     }
   }
 }

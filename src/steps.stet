@@ -1,5 +1,5 @@
 // A sheet's arithmetic as a straight list of steps, each of which works out one value.
-import ./luck { Draw }
+import ./luck { Draw, Group }
 import ./value { Binary, Fault, Finite, Unary, Value }
 
 // A position in a list of steps.
@@ -9,6 +9,7 @@ pub type Step =
   | number(bits: u64)  // A float can't be a Map's key, but its bits can.
   | fault(Fault)
   | draw(Draw)
+  | pinned(Draw)  // the same in all the trials of a group
   | unary(Unary, StepId, line: Size)
   | binary(Binary, StepId, StepId, line: Size)
   | choice(StepId, StepId, StepId)
@@ -22,7 +23,7 @@ pub fn constant(known: Value) -> Step {
 
 pub fn Step.operands(self) -> List<StepId> {
   match self {
-    :number(_) | :fault(_) | :draw(_) => []
+    :number(_) | :fault(_) | :draw(_) | :pinned(_) => []
     :unary(_, a, _) => [a]
     :binary(_, a, b, _) => [a, b]
     :choice(a, b, c) => [a, b, c]
@@ -31,7 +32,7 @@ pub fn Step.operands(self) -> List<StepId> {
 
 pub fn Step.renumbered(self, new_id: fn(StepId) -> StepId) -> Step {
   match self {
-    :number(_) | :fault(_) | :draw(_) => self
+    :number(_) | :fault(_) | :draw(_) | :pinned(_) => self
     :unary(op, a, line) => :unary(op, new_id(a), line)
     :binary(op, a, b, line) => :binary(op, new_id(a), new_id(b), line)
     :choice(a, b, c) => :choice(new_id(a), new_id(b), new_id(c))
@@ -40,7 +41,7 @@ pub fn Step.renumbered(self, new_id: fn(StepId) -> StepId) -> Step {
 
 fn Step.uses_only_before(self, end: Int) -> Bool {
   match self {
-    :number(_) | :fault(_) | :draw(_) => true
+    :number(_) | :fault(_) | :draw(_) | :pinned(_) => true
     :unary(_, a, _) => a < end
     :binary(_, a, b, _) => a < end and b < end
     :choice(a, b, c) => a < end and b < end and c < end
@@ -67,7 +68,7 @@ pub fn Steps.add(edit self, step: Step) -> StepId {
     :choice(condition, if_yes, if_no) => if @known(condition) is some(:number(x)) {
       return if x != 0.0 { if_yes } else { if_no }
     }
-    :number(_) | :fault(_) | :draw(_) => {}
+    :number(_) | :fault(_) | :draw(_) | :pinned(_) => {}
   }
 
   if @ids.get(simplest) is some(id) { return id }
@@ -84,19 +85,62 @@ fn Steps.known(self, id: StepId) -> Value? {
   }
 }
 
+// Returns the steps that this one depends on, in order, and then the step itself.
+fn Steps.needed_for(self, answer: StepId) -> List<StepId> {
+  var is_needed = List.filled(answer + 1, false), needed = List<StepId>()
+  is_needed[answer] = true
+  for id in reverse 0..=answer {
+    if not is_needed[id] { continue }
+    needed.push(id)
+    for operand in @list[id].operands() { is_needed[operand] = true }
+  }
+
+  needed.reversed()
+}
+
+// Returns the lines of the inputs that a step depends on.
+pub fn Steps.inputs_of(self, answer: StepId) -> List<Size> {
+  var lines = Set<Size>()
+  for id in @needed_for(answer) {
+    if @list[id] is :draw(draw) { lines.add(draw.line) }
+  }
+
+  lines.keys().sorted()
+}
+
+// Returns steps that work out an answer once for each of `pins`, with the input on that line
+// pinned, and the step that has each version of the answer. The versions share every step that the
+// pins don't affect, such as the other inputs' draws.
+pub fn Steps.with_pins(self, answer: StepId, pins: [Size?]) -> (Steps, List<StepId>) {
+  var combined = Steps.new(), new_ids: List<List<StepId>> = List.filled(answer + 1, [])
+  for id in @needed_for(answer) {
+    for version, pin in pins {
+      step: Step = match @list[id] {
+        :draw(draw) if pin == draw.line => :pinned(draw)
+        other => other.renumbered(operand => new_ids[operand][version])
+      }
+
+      new_ids[id].push(combined.add(step))
+    }
+  }
+
+  (combined, new_ids[answer])
+}
+
 // Works out the value of every step in one trial.
-pub fn Steps.evaluate(self, seed: u64, trial: luck.Trial) -> List<Value> {
+pub fn Steps.evaluate(self, seed: u64, trial: luck.Trial, group: Group = 0) -> List<Value> {
   key = luck.trial_key(seed, u64(trial))
   var values = List<Value>()
-  for step in @list { values.push(step.value(values, key)) }
+  for step in @list { values.push(step.value(values, key, group)) }
   values
 }
 
-fn Step.value(self, earlier: [Value], key: u64) -> Value {
+fn Step.value(self, earlier: [Value], key: u64, group: Group) -> Value {
   match self {
     :number(bits) => :number(F64.from_bits(bits))
     :fault(fault) => :invalid(fault)
     :draw(draw) => :number(draw.in_trial(key))
+    :pinned(draw) => :number(draw.pinned_in(group))
     :unary(op, a, line) => op.apply(earlier[a], line)
     :binary(op, a, b, line) => op.apply(earlier[a], earlier[b], line)
     :choice(a, b, c) => value.choose(earlier[a], earlier[b], earlier[c])
