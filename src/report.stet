@@ -7,6 +7,7 @@ import ./figures
 import ./histogram
 import ./machine
 import ./plan { Plan }
+import ./ranking
 import ./sample { Cause, Sample }
 import ./timeline
 import ./value { Fault }
@@ -82,7 +83,13 @@ fn Writer.add_cell(edit self, cell: CellId) {
     some(spread) if spread.least() == spread.greatest() => {
       paragraphs.push("{figures.rounded(spread.least(), 12)} in every valid trial\n")
     }
-    some(spread) => paragraphs += [percentiles(spread, sample), histogram.draw(spread)]
+    some(spread) => {
+      paragraphs += [
+        percentiles(spread, sample),
+        histogram.draw(spread),
+        @ranked_inputs(cell, spread),
+      ]
+    }
   }
 
   @add_section(@plan.layout.cells[cell].title(), paragraphs)
@@ -90,6 +97,20 @@ fn Writer.add_cell(edit self, cell: CellId) {
 
 fn Writer.add_section(edit self, title: Str, paragraphs: [Text]) {
   @text.add("\n{title}\n{indented(paragraphs.join("\n"))}")
+}
+
+fn Writer.ranked_inputs(self, cell: CellId, spread: Distribution) -> Text {
+  measure = ranking.measure_for(spread)
+  gains = ranking.rank(@plan.steps, @plan.cell_steps[cell], measure, @seed, @trial_count)
+    else return "Too few valid trials differ for the inputs to be ranked.\n"
+
+  rows: List<List<Text>> = gains.map(gain => {
+    percent = (gain.narrowing * 100.0).round() + 0.0  // Adding zero turns -0 into 0.
+    [@plan.title(gain.line), "{percent}%", histogram.bar(percent / 100.0)]
+  })
+
+  heading = "Pinning down one input would typically narrow the {measure.title} by:\n"
+  heading + indented(unicode.format_table(rows, [:left, :right]))
 }
 
 fn Writer.invalid_trials(self, sample: Sample) -> Text {

@@ -99,3 +99,15 @@ test "a month's line has its percentiles, and the size of a batch makes no diffe
     }
   }
 }
+
+test "the report ends with the inputs, best first" {
+  expected = """
+      Pinning down one input would typically narrow the 90% range by:
+        b  100%  {"█".repeat(40)}
+        a    0%
+
+    """
+  expect report("a = 1 to 9\nb = 1 to 2\ny = a / a * b").ends_with(expected)
+  expect report("wins = chance(30%)").contains("narrow the standard deviation by:\n    wins  100%")
+  expect report("a = uniform(-100 to 1)\ny = sqrt(a)").ends_with("for the inputs to be ranked.\n")
+}

@@ -1,0 +1,80 @@
+import ./plan
+import ./syntax
+
+// Ranks the inputs of the first formula. This is the fewest trials that a ranking ever runs.
+fn ranked(sheet: Str, measure: Measure = :range) -> List<(Text, F64)> {
+  planned = plan.build(syntax.parse(sheet))
+  gains = rank(planned.steps, planned.cell_steps[0], measure, 1, 1) else return []
+  gains.map(gain => (planned.title(gain.line), gain.narrowing))
+}
+
+fn is_close(found: [(Text, F64)], expected: [(Str, F64)]) -> Bool {
+  for i, (name, narrowing) in found {
+    if name != expected[i].0 or (narrowing - expected[i].1).abs() > 0.025 { return false }
+  }
+
+  found.size == expected.size
+}
+
+// Normal spreads add as squares, and 3, 4 and 12 make 13.
+test "a sum narrows as the algebra says" {
+  found = ranked("y = a + b - c\na = -3 to 3\nb = -12 to 12\nc = -4 to 4", each(Measure.all))
+  expect is_close(found, [
+    ("b", 1.0 - 5.0 / 13.0),
+    ("c", 1.0 - 153.0.sqrt() / 13.0),
+    ("a", 1.0 - 160.0.sqrt() / 13.0),
+  ])
+}
+
+test "an input that cancels out narrows nothing, and the only one that's left narrows it all" {
+  expect ranked("y = (big - big) + small\nbig = 1 to 1B\nsmall = 1 to 2\nunused = 1 to 9")
+    == [("small", 1.0), ("big", 0.0)]
+}
+
+test "the widest of several orders of magnitude comes first" {
+  found = ranked("y = a * b * c\na = 1 to 30\nb = 1 to 20k\nc = 1 to 700")
+  expect found.map(gain => gain.0) == ["b", "c", "a"] and found[2].1 > 0.0
+}
+
+// Pinned at its middle, the factor would be 0, and seem to remove all doubt.
+test "an input gets no credit for one lucky value" {
+  expect ranked("y = a * b\na = -1 to 1\nb = -1 to 1").all(gain => 0.2 < gain.1 < 0.4)
+}
+
+test "a monthly input is pinned in all its months" {
+  found = ranked("y = sum(x) + z\nmonths = 16\nx[m] = -1 to 1\nz = -3 to 3")
+  expect is_close(found, [("x[m]", 1.0 - 3.0 / 5.0), ("z", 1.0 - 4.0 / 5.0)])
+}
+
+// Given a, the answer is yes with chance a, and the mean of sqrt(a (1 - a)) is pi / 8.
+test "a yes or a no is ranked by its deviation" {
+  found = ranked("y = b < a\na = uniform(0 to 1)\nb = uniform(0 to 1)", :deviation)
+  expect found.size == 2 and found.all(gain => (gain.1 - (1.0 - math.pi / 4.0)).abs() < 0.02)
+}
+
+test "the measure suits the answer" {
+  expect Distribution.of([0.0, 1.0, 1.0]).map(measure_for) == :deviation
+  expect Distribution.of(List.filled(98, 0.0) + [5.0, 7.0]).map(measure_for) == :deviation
+  expect Distribution.of([0.0, 1.0, 2.0]).map(measure_for) == :range
+}
+
+test "inputs beyond the first program are ranked too" {
+  var sheet = "y = 0", inputs = ""
+  for i in 1..=pins_in_a_program + 2 {
+    sheet.add(" + x{i}")
+    inputs.add("\nx{i} = uniform(0 to {if i == pins_in_a_program + 1 { 1000 } else { 1 }})")
+  }
+
+  found = ranked(sheet + inputs)
+  expect found.size == pins_in_a_program + 2 and found[0].0 == "x{pins_in_a_program + 1}"
+  expect found[0].1 > 0.99 and found[1].1 < 0.01
+}
+
+test "invalid trials are left out, and with too few others there's no ranking" {
+  expect ranked("y = sqrt(a)\na = -1 to 1") == [("a", 1.0)]
+  expect ranked("y = sqrt(a)\na = uniform(-1000 to 1)").is_empty()
+}
+
+test "a spread too wide for a float is still measured" {
+  expect ranked("y = 1.7e308 * a\na = uniform(-1 to 1)", each(Measure.all)) == [("a", 1.0)]
+}
