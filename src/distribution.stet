@@ -16,6 +16,10 @@ pub fn Distribution.of(take values: List<F64>) -> Distribution? {
 pub fn Distribution.least(self) -> F64 { @ascending[0] }
 pub fn Distribution.greatest(self) -> F64 { @ascending[@ascending.size - 1] }
 
+pub fn Distribution.has_only_its_ends(self) -> Bool {
+  @ascending.all(x => x == @least() or x == @greatest())
+}
+
 // This doesn't interpolate, so a percentile is always the result of a trial that can be replayed.
 pub fn Distribution.percentile(self, percent: Percent) -> F64 {
   @ascending[rank(percent, @ascending.size) - 1]

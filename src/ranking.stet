@@ -23,8 +23,8 @@ pub data Gain { line: Size, narrowing: F64 }
 
 // The 90% range says little about a yes or a no, and nothing about a rare event.
 pub fn measure_for(answer: Distribution) -> Measure {
-  is_either_or = answer.ascending.all(x => x == answer.least() or x == answer.greatest())
-  if is_either_or or answer.percentile(5) == answer.percentile(95) { :deviation } else { :range }
+  has_no_range = answer.percentile(5) == answer.percentile(95)
+  if has_no_range or answer.has_only_its_ends() { :deviation } else { :range }
 }
 
 // More trials than this wouldn't move a ranking that's shown in whole percents.

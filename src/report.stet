@@ -84,11 +84,13 @@ fn Writer.add_cell(edit self, cell: CellId) {
       paragraphs.push("{figures.rounded(spread.least(), 12)} in every valid trial\n")
     }
     some(spread) => {
-      paragraphs += [
-        percentiles(spread, sample),
-        histogram.draw(spread),
-        @ranked_inputs(cell, spread),
-      ]
+      if spread.least() == 0.0 and spread.greatest() == 1.0 and spread.has_only_its_ends() {
+        paragraphs.push(odds(sample))
+      } else {
+        paragraphs += [percentiles(spread, sample), histogram.draw(spread)]
+      }
+
+      paragraphs.push(@ranked_inputs(cell, spread))
     }
   }
 
@@ -123,6 +125,23 @@ fn Writer.invalid_trials(self, sample: Sample) -> Text {
 
 fn Writer.describe(self, cause: Cause) -> Text {
   "{@plan.describe(cause.fault)} (first in trial {cause.first_trial})"
+}
+
+// For a condition that came out both ways.
+fn odds(sample: Sample) -> Text {
+  var rows: List<List<Text>> = [["outcome", "share", "as in trial"]]
+  for (label, number) in [("yes (1)", 1.0), ("no (0)", 0.0)] {
+    (count, valid) = (sample.numbers.count(x => x == number), sample.numbers.size)
+    trial = sample.trial_with(number) else panic("it came out both ways")
+    rows.push([
+      label,
+      figures.share(count, valid),
+      "{trial}",
+      histogram.bar(F64(count) / F64(valid)),
+    ])
+  }
+
+  unicode.format_table(rows, [:right, :right, :right])
 }
 
 const shown_percentiles: [Percent; 7] = [1, 5, 25, 50, 75, 95, 99]

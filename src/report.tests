@@ -111,3 +111,14 @@ test "the report ends with the inputs, best first" {
   expect report("wins = chance(30%)").contains("narrow the standard deviation by:\n    wins  100%")
   expect report("a = uniform(-100 to 1)\ny = sqrt(a)").ends_with("for the inputs to be ranked.\n")
 }
+
+test "a condition is shown as its odds" {
+  sheet = "wins = chance(30%)"
+  wins = List.filled_by(1000, i => alone(planned(sheet), i + 1) == :number(1.0))
+  lines = report(sheet).lines().map(line => line.words().list().join(" "))
+  for (line, label, outcome) in [(4, "yes (1)", true), (5, "no (0)", false)] {
+    (count, first) =
+      (wins.count(won => won == outcome), wins.find(outcome) else panic("both occur"))
+    expect lines[line].starts_with("{label} {count / 10}.{count % 10}% {first + 1} █")
+  }
+}
