@@ -49,31 +49,34 @@ pub inline fn fraction(key: u64, stream: u64) -> F64 {
 pub inline fn Shape.at_fraction(self, below: F64) -> F64 {
   match self {
     :flat => below
-    :bell => 0.5 + normal_quantile(below) * (0.5 / z_95)
+    :bell => if is_in_tail(below) { bell_tail(below) } else { bell_middle(below) }
   }
+}
+
+// A bell is Peter Acklam's approximation of the normal quantile, whose relative error is about
+// 1e-9. Its parts are public so that vector code can run the costly one on just the lanes that need
+// it.
+pub inline fn is_in_tail(below: F64) -> Bool { (below - 0.5).abs() > 0.47575 }
+
+pub inline fn bell_middle(below: F64) -> F64 {
+  centered = below - 0.5
+  square = centered * centered
+  position_of(
+    centered * polynomial(middle_numerator, square) / polynomial(middle_denominator, square)
+  )
+}
+
+pub inline fn bell_tail(below: F64) -> F64 {
+  beyond = if below < 0.5 { below } else { 1.0 - below }
+  depth = (-2.0 * beyond.ln()).sqrt()
+  z = polynomial(tail_numerator, depth) / polynomial(tail_denominator, depth)
+  position_of(z.copysign(below - 0.5))
 }
 
 // The 95th percentile of the standard normal distribution.
 const z_95 = 1.6448536269514722
 
-// Peter Acklam's approximation, whose relative error is about 1e-9. Both of its ratios are worked
-// out and one is chosen, so that it has no branch and can be vectorized.
-inline fn normal_quantile(below: F64) -> F64 {
-  centered = below - 0.5
-  square = centered * centered
-  middle_top = centered * polynomial(middle_numerator, square)
-  middle_bottom = polynomial(middle_denominator, square)
-
-  tail = if centered < 0.0 { below } else { 1.0 - below }
-  depth = (-2.0 * tail.ln()).sqrt()
-  tail_top = polynomial(tail_numerator, depth).copysign(centered)
-  tail_bottom = polynomial(tail_denominator, depth)
-
-  is_tail = tail < 0.02425
-  top = if is_tail { tail_top } else { middle_top }
-  bottom = if is_tail { tail_bottom } else { middle_bottom }
-  top / bottom
-}
+inline fn position_of(z: F64) -> F64 { 0.5 + z * (0.5 / z_95) }
 
 // The coefficients go from the highest power to the lowest.
 inline fn polynomial(c: [F64; 6], x: F64) -> F64 {

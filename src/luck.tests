@@ -1,5 +1,6 @@
 import math
 
+fn normal_quantile(below: F64) -> F64 { (Shape.bell.at_fraction(below) - 0.5) * 2.0 * z_95 }
 fn share_below(z: F64) -> F64 { (-z / 2.0.sqrt()).erfc() / 2.0 }
 
 test "the normal quantile undoes the normal distribution, out to the farthest draw" {

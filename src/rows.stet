@@ -87,11 +87,35 @@ pub simd fn trial_keys(edit keys: Keys, seed: u64, first_trial: u64) {
 
 pub simd fn Row.draw(edit self, draw: Draw, keys: Keys) {
   for lane in 0..width { @numbers[lane] = luck.fraction(keys[lane], draw.stream) }
-  if draw.shape == :bell {
-    for lane in 0..width { @numbers[lane] = luck.Shape.bell.at_fraction(@numbers[lane]) }
+  if draw.shape == :bell { bend_into_bell(edit @numbers) }
+  @clear_faults()
+}
+
+// About one fraction in twenty is in a tail, which costs several times what the middle does. So
+// those are packed into a few vectors of their own, and then put back.
+inline fn bend_into_bell(edit numbers: [F64; width]) {
+  var tails = [0.5; width], tail_lanes = [u8(0); width], tail_count = 0
+  for start in 0..width by 32 {
+    var in_tail: u32 = 0
+    for k in 0..32 {
+      in_tail |= if luck.is_in_tail(numbers[start + k]) { u32(1) << k } else { 0 }
+    }
+
+    while in_tail != 0 {
+      lane = start + in_tail.trailing_zeros()
+      (tails[tail_count], tail_lanes[tail_count]) = (numbers[lane], u8(lane))
+      tail_count += 1
+      in_tail &= in_tail - 1
+    }
   }
 
-  @clear_faults()
+  for lane in 0..width { numbers[lane] = luck.bell_middle(numbers[lane]) }
+  for start in 0..tail_count by 16 {
+    edit vector = tails[start..start + 16]
+    for k in 0..16 { vector[k] = luck.bell_tail(vector[k]) }
+  }
+
+  for i in 0..tail_count { numbers[tail_lanes[i]] = tails[i] }
 }
 
 // Each arm names its operation again, so that it's compiled to a loop of its own.

@@ -93,3 +93,12 @@ test "a constant fills every lane" {
   row.spoil(fault)
   expect row.holds(row_of(_ => :invalid(fault)))
 }
+
+test "a row may have no tails, or nothing else" {
+  tail_count = each(0, 1, 16, 17, width)
+  var numbers = [0.3; width]
+  for lane in 0..tail_count { numbers[width - 1 - lane] = F64(lane + 1) * 1e-5 }
+  expected = numbers.map(below => luck.Shape.bell.at_fraction(below))
+  bend_into_bell(edit numbers)
+  expect numbers[..] == expected[..]
+}
