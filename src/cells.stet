@@ -26,10 +26,11 @@ pub type Layout {
 pub fn Layout.of(sheet: Sheet) -> Layout {
   var layout = Layout { month_count: read_month_count(sheet) }
   for index, formula in sheet.formulas { layout.declare(formula, index) }
+  for formula in sheet.formulas { layout.check_variable(formula) }
   if layout.month_count is some(last) {
     for month in 1..=last {
       for index, formula in sheet.formulas {
-        if formula.scope == :every_month { layout.fill(formula, index, month) }
+        if formula.scope is :every_month(_) { layout.fill(formula, index, month) }
       }
     }
   }
@@ -63,7 +64,7 @@ fn Layout.declare(edit self, formula: Formula, index: Size) {
       quantity.single = @cells.size
       @cells.push(Cell { name, month: none, formula: index, line })
     }
-    :every_month => {
+    :every_month(_) => {
       if quantity.every_month_line is some(first) { fail defined_twice(formula.title, line, first) }
       quantity.every_month_line = line
       _ = @last_month(line)
@@ -76,6 +77,14 @@ fn Layout.declare(edit self, formula: Formula, index: Size) {
 
       @fill(formula, index, number)
     }
+  }
+}
+
+// After `n = 3`, the line `x[n] = 1` looks as if it were about one month, and not all of them.
+fn Layout.check_variable(self, formula: Formula) {
+  if formula.scope is :every_month(variable) and @quantities.get(variable) is some(other) {
+    message = "`{variable}` can't stand for the month, since it's defined on line {other.line}"
+    fail Mistake { line: formula.line, message }
   }
 }
 

@@ -151,6 +151,7 @@ fn answers(text: Str) -> List<Text> {
 }
 
 test outcome {
+  "months = 4\nx[n] = 1\nn = 3"         => "2: `n` can't stand for the month, since it's defined on line 3"
   "# nothing"                           => "1: the sheet has no formulas"
   "x = 1\nshow y"                       => "2: `y` isn't defined"
   "x[m] = 1"                            => "1: say how many months there are, as in `months = 12`"

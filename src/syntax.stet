@@ -10,7 +10,7 @@ pub data Request { name: Text, month: Month?, line: Size }
 // `title` is the left side as it was written, such as `users[m]`.
 pub data Formula { name: Text, title: Text, scope: Scope, body: Body, line: Size }
 
-pub type Scope = once | every_month | one_month(Month)
+pub type Scope = once | every_month(variable: Text) | one_month(Month)
 
 // These are written as in `users[3]`, `users[m - 1]` and `users[months]`.
 pub type Month = numbered(i32) | from_current(i32) | from_last(i32)
@@ -110,9 +110,10 @@ fn Parser.formula(edit self) -> Formula {
 fn Parser.scope(edit self) -> Scope {
   if not @eat("[") { return :once }
   if @peek()?.kind != :name or @peek()?.text == months_name { return :one_month(@month()) }
-  @month_variable = @name()
+  variable = @name()
+  @month_variable = variable
   @need("]")
-  :every_month
+  :every_month(variable)
 }
 
 // Reads what follows a `[`.

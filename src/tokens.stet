@@ -77,6 +77,13 @@ fn read_number(edit input: scan.Scanner, line: Size) -> Finite {
   if input.eat(".") { input.skip_while(digits) }
   mantissa = input.text_since(start).replace("_", "")
 
+  // Otherwise `max(1,500, x)` would quietly have three arguments.
+  if input.rest.starts_with(",") and input.rest.skip(1, digits) == 4 {
+    message =
+      "write thousands as in 1_500 or 1.5k, or put a space after a comma between two numbers"
+    fail Mistake { line, message }
+  }
+
   var ending: Text = input.eat_chars_while(c => is_name_char(c) or c == '%')
   if ending == "e" or ending == "E" {
     sign_start = input.offset()

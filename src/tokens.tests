@@ -29,3 +29,8 @@ test "what isn't a token is refused" {
 }
 
 expect statements("a = €5") fails Mistake { line: 1, message: "`€` has no meaning here" }
+
+test "a comma can't separate thousands" {
+  expect statements("a = max(1,500, b)") fails Mistake { line: 1, .. }
+  expect spaced("a = max(1, 500,20,3000)") == ["a = max ( 1 , 500 , 20 , 3000 )"]
+}
