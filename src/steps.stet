@@ -129,10 +129,34 @@ pub fn Steps.with_pins(self, answer: StepId, pins: [Size?]) -> (Steps, List<Step
 
 // Works out the value of every step in one trial.
 pub fn Steps.evaluate(self, seed: u64, trial: luck.Trial, group: Group = 0) -> List<Value> {
+  claim result.size == @list.size
+  claim every id in 0..@list.size { follows_the_rules(@list[id], result[id], result) }
+
   key = luck.trial_key(seed, u64(trial))
   var values = List<Value>()
-  for step in @list { values.push(step.value(values, key, group)) }
+  for id, step in @list {
+    invariant values.size == id
+    invariant every done in 0..id { follows_the_rules(@list[done], values[done], values) }
+
+    values.push(step.value(values, key, group))
+  }
+
   values
+}
+
+// A number less itself is zero, and a choice has the value of the branch that it takes, whatever
+// became of the other.
+spec fn follows_the_rules(step: Step, own: Value, values: [Value]) -> Bool {
+  match step {
+    :binary(:subtract, a, b, _) if a == b and values.get(a) is some(:number(_)) => {
+      own is :number(difference) and difference == 0.0
+    }
+    :choice(condition, if_yes, if_no) if values.get(condition) is some(:number(x)) => {
+      taken = if x != 0.0 { if_yes } else { if_no }
+      taken < values.size and identical(own, values[taken])
+    }
+    else => true
+  }
 }
 
 fn Step.value(self, earlier: [Value], key: u64, group: Group) -> Value {
