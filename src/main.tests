@@ -1,6 +1,8 @@
 // These tests run the real main on a simulated machine.
 import server/scenarios { CommandResult, run_command, start_command }
 
+const bakery: [u8] = embed "../examples/bakery.sheet"
+
 fn with_sheet(sheet: Str, scene: fn()) {
   scenarios.run(main, autostart: false, files: [("sheet", sheet)], scene)
 }
@@ -27,6 +29,13 @@ test "a replay lists each name's values together, in the sheet's order" with sce
   with_sheet(sheet, () => {
     expect run_command("sheet --replay 7 --seed 3") == CommandResult { stdout: expected }
     expect run_command("- --replay 7 --seed 3", input: sheet) == CommandResult { stdout: expected }
+  })
+}
+
+test "the bakery example can be replayed" with scenarios {
+  with_sheet(bakery.utf8_lossy(), () => {
+    run = run_command("sheet --replay 1")
+    expect run.exit_code == 0 and run.stdout.contains("\n  runs_out = 1\n")
   })
 }
 

@@ -31,3 +31,11 @@ expect_text err 'no such file or folder'
 
 expect_exit 0 "$PROGRAM" --help
 expect_text out usage
+
+# A report is the same each time, and another seed gives another.
+bakery=$(dirname "$0")/../examples/bakery.sheet
+"$PROGRAM" "$bakery" > first
+expect_exit 0 "$PROGRAM" "$bakery"
+cmp first out
+expect_exit 0 "$PROGRAM" "$bakery" --seed 2
+[ "$(tail -n +2 first)" != "$(tail -n +2 out)" ]
