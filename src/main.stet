@@ -9,7 +9,7 @@ import ./replay
 import ./report
 import ./syntax
 
-type TrialCount = Size where it >= 1
+type TrialCount = Int where it >= 1
 
 // Evaluates a sheet of formulas whose inputs are ranges.
 data Options {
@@ -43,7 +43,10 @@ fn main() -> u8 {
   }
 
   if options.replay is some(trial) { return print(replay.replay(planned, options.seed, trial)) }
-  written = report.write(planned, options.seed, options.trials)
+  trial_count = Size.of(options.trials)
+    else return cli.report(cli.invalid("estimate", "--trials is more than any memory could hold"))
+
+  written = report.write(planned, options.seed, trial_count)
   exit_code = print(written.text)
   if exit_code == 0 and written.lacks_an_answer { exit_no_answer } else { exit_code }
 }

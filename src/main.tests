@@ -65,6 +65,12 @@ test "an answer with no valid trial is reported, and the exit code is 1" with sc
   })
 }
 
+test "a count of trials that no list could hold is refused" with scenarios {
+  with_sheet("a = 1", () => {
+    expect run_command("sheet -n {Int.max_value()}").exit_code == 2
+  })
+}
+
 test "a reader that goes away ends the tool with 141" with scenarios {
   with_sheet("a = 1", () => {
     process = start_command("sheet -n 10")
