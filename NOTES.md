@@ -22,3 +22,31 @@ SPEC.md is a brief, so these were decided here. The owner may want them otherwis
    luck has nothing to do with another's.
 7. The input at the top of the ranking is the one that's most worth pinning down, and one that can't
    change the answer narrows it by nothing.
+
+## Other rules
+- A range or a chance has to be a whole formula, so that it has a name to be ranked by. A range's ends
+  are single terms, so `a + 1 to 2` is refused.
+- An input's luck depends only on the seed, the trial's number, its name and its month. The seed is 1
+  by default, and the number of cores makes no difference.
+- A range whose low is above its high, or a chance outside 0% to 100%, makes the trial invalid.
+- If both sides of an operator are invalid, the left one is blamed. `and` and `or` stop at the part
+  that settles them.
+- A circle is refused even if it goes through a branch that's never taken.
+- Using a month that has no value refuses the sheet. Inside a branch, it only makes the trials that
+  take the branch invalid.
+- The month's variable can have any name that the sheet doesn't define.
+- `1,500` is refused, so that `max(1,500, x)` can't be misread.
+- A formula that's nested about 500 deep is refused.
+- A percentile is the least result with that share of the valid trials at or below it.
+- A histogram's bin includes its low edge. A positive answer whose 99th percentile is over 50 times
+  its first gets bins of equal ratio, and one with at most 20 different values gets a bar for each.
+- An answer that's always 0 or 1, and is sometimes each, is shown as the odds of a yes.
+- To rank an input, 64 groups of trials each pin it at a different percentile. The widths of the
+  answer's 90% range in the middle half of those groups are averaged, and compared with the same trials
+  unpinned. So a risk that's rarer than 5% hardly counts, and a narrowing can be negative.
+- An answer with only two values, or whose 90% range has no width, is ranked by its mean standard
+  deviation in all the groups instead.
+- A ranking runs from 16,384 to 131,072 trials for each input, by how many were asked for. It leaves
+  out a group with fewer than 21 valid trials, and doesn't list an input that the answer never uses.
+- Pinning a monthly input pins all its months. Pinning an input whose ends or chance are uncertain
+  pins only its own luck, and the inputs behind those are ranked separately.
