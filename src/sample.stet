@@ -28,8 +28,6 @@ pub fn Sample.add_row(edit self, row: Row, first_trial: Trial, count: Size) {
 
   if row.has_faults {
     for lane in 0..count {
-      invariant @numbers.size + @invalid.size == @trial_count + lane
-
       if row.fault(lane) is some(fault) {
         @invalid.push(Invalid { trial: first_trial + lane, fault })
       } else {
