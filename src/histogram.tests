@@ -24,6 +24,13 @@ test "orders of magnitude get bins of equal ratio" {
     .starts_with("1 to 1.6: 2, 1.6 to 2.5: 2, 2.5 to 4: 2, 4 to 6.3: 2, 6.3 to 10: 2, 10 to 16: 2")
 }
 
+test "with many orders of magnitude, the ratio is larger" {
+  expect bins(List.filled_by(32, i => 10.0.pow(F64(2 * i + 1) / 8.0)))
+    .starts_with("1 to 3.2: 2, 3.2 to 10: 2, ")
+  expect bins(List.filled_by(30, i => 5.0 * 10.0.powi(i)))
+    .starts_with("1 to 100: 2, 100 to 10k: 2, ")
+}
+
 test "a rare case is drawn though it's beyond the 99th percentile" {
   expect bins(List.filled(5000, 0.0) + List.filled_by(25, i => F64(100 + i)))
     .ends_with("90 to 100: 0, 100 to 110: 10, 110 to 120: 10, 120 to 130: 5")

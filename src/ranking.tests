@@ -75,6 +75,10 @@ test "invalid trials are left out, and with too few others there's no ranking" {
   expect ranked("y = sqrt(a)\na = uniform(-1000 to 1)").is_empty()
 }
 
+test "an answer that never varies has no ranking" {
+  expect ranked("y = a - a\na = 1 to 2", each(Measure.all)).is_empty()
+}
+
 test "a spread too wide for a float is still measured" {
   expect ranked("y = 1.7e308 * a\na = uniform(-1 to 1)", each(Measure.all)) == [("a", 1.0)]
 }

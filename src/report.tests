@@ -1,5 +1,5 @@
 import ./syntax
-import ./value { Value }
+import ./value { Finite, Value }
 
 fn planned(sheet: Str) -> Plan { plan.build(syntax.parse(sheet)) }
 
@@ -121,4 +121,22 @@ test "a condition is shown as its odds" {
       (wins.count(won => won == outcome), wins.find(outcome) else panic("both occur"))
     expect lines[line].starts_with("{label} {count / 10}.{count % 10}% {first + 1} █")
   }
+}
+
+test "a fault that lasts for months is traced once, to the month where it starts" {
+  text = report("months = 3\nx[0] = 1\nx[m] = x[m - 1] / (2 - m)", 1)
+  expect text.contains(
+    "starts:\n    1 trial in month 2, from line 3, x[m]: division by zero (first in trial 1)\n\n"
+  )
+}
+
+test "a rare event is ranked, though the 90% range doesn't show it" {
+  text = report("fire = chance(2%)\ndamage = 100 to 110\nloss = if fire then damage else 0")
+  expect text.contains("standard deviation by:\n    fire ")
+}
+
+test "any range at all gets a report" (a: Finite, b: Finite, is_uniform: Bool) {
+  range = "{min(a, b)} to {max(a, b)}"
+  text = report("months = 2\nx[m] = {if is_uniform { "uniform({range})" } else { range }}", 50)
+  expect text.contains("\nx[2]\n") and not text.contains("NaN") and not text.contains("inf")
 }
