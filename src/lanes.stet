@@ -1,0 +1,112 @@
+// The rows that the engine works on, and what it does to a whole row at a time.
+//
+// A lane is invalid if its number isn't finite. It doesn't say why, so there's nothing to keep
+// track of while all goes well.
+import masks
+import cpu/filters
+import cpu/simd512
+import ./luck { Draw }
+import ./value { Binary, Unary }
+
+// With AVX-512, a row fills half of the registers.
+pub const width = 128
+
+pub type Lane = Int where 0 <= it < width
+pub type Lanes = [F64; width]
+pub type Keys = [u64; width]
+pub type RowId = u32
+
+pub simd fn trial_keys(edit keys: Keys, seed: u64, first_trial: u64) {
+  simd512.enable()
+  for lane in 0..width { keys[lane] = luck.trial_key(seed, first_trial +% u64(lane)) }
+}
+
+// Each arm names its operation again, so that it's compiled to a loop of its own.
+pub simd fn apply_unary(edit row: Lanes, op: Unary) {
+  simd512.enable()
+  match op {
+    :negate => compute(edit row, :negate)
+    :abs => compute(edit row, :abs)
+    :sqrt => compute(edit row, :sqrt)
+    :exp => compute(edit row, :exp)
+    :ln => compute(edit row, :ln)
+    :log10 => compute(edit row, :log10)
+    :floor => compute(edit row, :floor)
+    :ceil => compute(edit row, :ceil)
+    :round => compute(edit row, :round)
+  }
+}
+
+inline fn compute(edit row: Lanes, op: Unary) {
+  for edit x in row { x = op.compute(x) }
+}
+
+pub simd fn apply_power(edit row: Lanes, exponents: Lanes) {
+  simd512.enable()
+  for lane in 0..width { row[lane] = Binary.power.compute(row[lane], exponents[lane]) }
+}
+
+pub fn apply_modulo(edit row: Lanes, divisors: Lanes) {
+  for lane in 0..width { row[lane] = Binary.modulo.compute(row[lane], divisors[lane]) }
+}
+
+// Some operations have a quick way that suits most lanes. They fill a batch of rows together, and
+// pack the other lanes of all those rows into a few full vectors.
+pub const batch_size = 16
+const batch_lanes = batch_size * width
+
+// A place is a row's position in the batch times the width, plus a lane.
+pub type Leftovers {
+  places: [u32; batch_lanes + 16] = [0; batch_lanes + 16],
+  numbers: [F64; batch_lanes] = [0.0; batch_lanes],
+}
+
+pub fn Leftovers.new() -> Leftovers { Leftovers {} }
+
+// Adds those of 16 places that are in the mask to the `count` that it has, and returns the new
+// count.
+inline fn Leftovers.add(edit self, count: Int, first_place: u32, mask: u16) -> Int {
+  var places = [u32(0); 16]
+  for k in 0..16 { places[k] = first_place +% u32(k) }
+  filters.append_selected_u32(places, u64(mask), edit @places, count)
+}
+
+pub data DrawInto { draw: Draw, row: RowId }
+
+// About one fraction in twenty is in a bell's tail, which costs several times what the middle does.
+pub simd fn draw(edit rows: [Lanes], batch: [DrawInto], keys: Keys, edit tails: Leftovers) {
+  require batch.size <= batch_size
+
+  simd512.enable()
+  var count = 0
+  for position, target in batch {
+    edit row = rows[target.row]
+    stream = target.draw.stream
+    for lane in 0..width { row[lane] = luck.fraction(keys[lane], stream) }
+    if target.draw.shape == :flat { continue }
+    for start in 0..width by 16 {
+      var below = [0.0; 16], bent = [0.0; 16]
+      for k in 0..16 { below[k] = row[start + k] }
+      for k in 0..16 { bent[k] = luck.bell_middle(below[k]) }
+      for k in 0..16 {
+        row[start + k] = if luck.is_in_tail(below[k]) { below[k] } else { bent[k] }
+      }
+
+      in_tail = masks.bitmask_x16(k => luck.is_in_tail(below[k]))
+      count = tails.add(count, u32(position * width + start), in_tail)
+    }
+  }
+
+  for i, place in tails.places[..count] {
+    tails.numbers[i] = rows[batch[place / width].row][place % width]
+  }
+
+  for start in 0..count by 8 {
+    edit vector = tails.numbers[start..start + 8]
+    for k in 0..8 { vector[k] = luck.bell_tail(vector[k]) }
+  }
+
+  for i, place in tails.places[..count] {
+    rows[batch[place / width].row][place % width] = tails.numbers[i]
+  }
+}
