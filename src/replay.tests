@@ -2,6 +2,8 @@
 // formulas and arithmetic. It looks a name up afresh at each use, and only enters the branch that a
 // trial takes. All that it gets from the program is what the inputs drew.
 import random
+import ./compiler
+import ./engine { Engine }
 import ./machine
 import ./sample { Sample }
 import ./syntax
@@ -140,6 +142,9 @@ test "a trial comes to what the model says, alone or in its lane" (seed: u64) {
   lines = shuffled_lines(edit rng, formulas)
   sheet = plan.build(syntax.parse(lines.join("\n")))
   samples = machine.compile(sheet.steps, sheet.cell_steps).run(seed, 12)
+  program = compiler.compile(sheet.steps, sheet.cell_steps)
+  var engine = Engine.new(program, seed), rows = List.filled(sheet.cell_steps.size, List<F64>())
+  engine.run(1, (output, row) => rows[output].extend(row))
 
   for trial in 1..=12 {
     values = sheet.steps.evaluate(seed, trial)
@@ -158,10 +163,11 @@ test "a trial comes to what the model says, alone or in its lane" (seed: u64) {
       expected = model.cell(name, month) catch blame {
         expect in_lane is :invalid(fault) and lines[fault.line - 1].starts_with("v{blame.name}[m]")
         expect printed.contains("  {cell.title()} = invalid")
+        expect not rows[id][trial - 1].is_finite()
         continue
       }
 
-      expect in_lane == :number(expected)
+      expect in_lane == :number(expected) and rows[id][trial - 1] == expected
       expect printed.contains("  {cell.title()} = {expected + 0.0}\n")
     }
   }

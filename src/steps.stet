@@ -85,11 +85,11 @@ fn Steps.known(self, id: StepId) -> Value? {
   }
 }
 
-// Returns the steps that this one depends on, in order, and then the step itself.
-fn Steps.needed_for(self, answer: StepId) -> List<StepId> {
-  var is_needed = List.filled(answer + 1, false), needed = List<StepId>()
-  is_needed[answer] = true
-  for id in reverse 0..=answer {
+// Returns these steps and all that they depend on, in order.
+pub fn Steps.needed_for(self, answers: [StepId]) -> List<StepId> {
+  var is_needed = List.filled(@list.size, false), needed = List<StepId>()
+  for answer in answers { is_needed[answer] = true }
+  for id in reverse 0..@list.size {
     if not is_needed[id] { continue }
     needed.push(id)
     for operand in @list[id].operands() { is_needed[operand] = true }
@@ -101,7 +101,7 @@ fn Steps.needed_for(self, answer: StepId) -> List<StepId> {
 // Returns the lines of the inputs that a step depends on.
 pub fn Steps.inputs_of(self, answer: StepId) -> List<Size> {
   var lines = Set<Size>()
-  for id in @needed_for(answer) {
+  for id in @needed_for([answer]) {
     if @list[id] is :draw(draw) { lines.add(draw.line) }
   }
 
@@ -113,7 +113,7 @@ pub fn Steps.inputs_of(self, answer: StepId) -> List<Size> {
 // pins don't affect, such as the other inputs' draws.
 pub fn Steps.with_pins(self, answer: StepId, pins: [Size?]) -> (Steps, List<StepId>) {
   var combined = Steps.new(), new_ids: List<List<StepId>> = List.filled(answer + 1, [])
-  for id in @needed_for(answer) {
+  for id in @needed_for([answer]) {
     for version, pin in pins {
       step: Step = match @list[id] {
         :draw(draw) if pin == draw.line => :pinned(draw)

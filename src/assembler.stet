@@ -1,0 +1,89 @@
+// Turns actions on named values into a program, by giving each value a row.
+import ./accumulator { Instruction, Op }
+import ./engine { Program, Task }
+import ./lanes { DrawInto, RowId }
+import ./luck { Draw }
+import ./steps { StepId }
+import ./value { Unary }
+
+pub type Name = Size
+
+// These are the engine's instructions and tasks, with names in place of rows.
+pub type Action =
+  | with_row(Op, Name)
+  | with_scalar(Op, StepId)
+  | store(Name)
+  | set_condition(Name)
+  | draw(List<(Draw, Name)>)
+  | unary(Unary, Name)
+  | power(Name, exponents: Name)
+  | modulo(Name, divisors: Name)
+  | record(Name, output: Size)
+
+// It works from the end of the program to the start. A value takes a row at its last use, and gives
+// it up where it's stored, so a long recurrence needs no more rows than a short one.
+pub type Assembler {
+  tasks: List<Task> = [],
+  code: List<Instruction> = [],
+  row_of: Map<Name, RowId> = Map(),
+  free: List<RowId> = [],
+  row_count: Size = 0,
+}
+
+pub fn Assembler.new() -> Assembler { Assembler {} }
+
+pub fn Assembler.prepend(edit self, actions: [Action]) {
+  for action in reverse actions {
+    match action {
+      :with_row(op, name) => @add(:with_row(op, @hold(name)))
+      :with_scalar(op, id) => @add(:with_scalar(op, u32(id)))
+      // A value that's only read from the accumulator isn't stored.
+      :store(name) => if @row_of.has(name) { @add(:store(@release(name))) }
+      :set_condition(name) => @add(:set_condition(@hold(name)))
+      :draw(batch) => {
+        targets = batch.map(((draw, name)) => DrawInto { draw, row: @release(name) })
+        @tasks.push(:draw(targets))
+      }
+      :unary(op, name) => @tasks.push(:unary(op, @hold(name)))
+      :power(name, exponents) => @tasks.push(:power(@hold(name), @hold(exponents)))
+      :modulo(name, divisors) => @tasks.push(:modulo(@hold(name), @hold(divisors)))
+      :record(name, output) => @tasks.push(:record(@hold(name), output))
+    }
+  }
+}
+
+pub fn Assembler.finish(take self, take scalars: List<F64>) -> Program {
+  require @row_of.is_empty()
+
+  Assembler { tasks, code, row_count, .. } = take self
+  var program = Program { tasks, code, scalars, row_count }
+  program.tasks.reverse()
+  program.code.reverse()
+  program
+}
+
+fn Assembler.add(edit self, instruction: Instruction) {
+  @code.push(instruction)
+  if edit @tasks.last() is some(:arithmetic(count)) {
+    count += 1
+  } else {
+    @tasks.push(:arithmetic(1))
+  }
+}
+
+fn Assembler.hold(edit self, name: Name) -> RowId {
+  if @row_of.get(name) is some(row) { return row }
+  row = @free.pop() else {
+    @row_count += 1
+    u32(@row_count - 1)
+  }
+
+  @row_of[name] = row
+  row
+}
+
+fn Assembler.release(edit self, name: Name) -> RowId {
+  row = @row_of.swap_remove(name) else panic("only what's needed is worked out")
+  @free.push(row)
+  row
+}
