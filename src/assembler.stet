@@ -3,7 +3,8 @@ import ./accumulator { Instruction, Op }
 import ./engine { Program, Task }
 import ./lanes { DrawInto, RowId }
 import ./luck { Draw }
-import ./steps { StepId }
+import ./pins { Version }
+import ./steps { StepId, Steps }
 import ./value { Unary }
 
 pub type Name = Size
@@ -18,7 +19,7 @@ pub type Action =
   | unary(Unary, Name)
   | power(Name, exponents: Name)
   | modulo(Name, divisors: Name)
-  | record(Name, output: Size)
+  | record(Name, output: Size, Version)
 
 // It works from the end of the program to the start. A value takes a row at its last use, and gives
 // it up where it's stored, so a long recurrence needs no more rows than a short one.
@@ -47,16 +48,16 @@ pub fn Assembler.prepend(edit self, actions: [Action]) {
       :unary(op, name) => @tasks.push(:unary(op, @hold(name)))
       :power(name, exponents) => @tasks.push(:power(@hold(name), @hold(exponents)))
       :modulo(name, divisors) => @tasks.push(:modulo(@hold(name), @hold(divisors)))
-      :record(name, output) => @tasks.push(:record(@hold(name), output))
+      :record(name, output, version) => @tasks.push(:record(@hold(name), output, version))
     }
   }
 }
 
-pub fn Assembler.finish(take self, take scalars: List<F64>) -> Program {
+pub fn Assembler.finish(take self, steps: Steps, take still: List<StepId>) -> Program {
   require @row_of.is_empty()
 
   Assembler { tasks, code, row_count, .. } = take self
-  var program = Program { tasks, code, scalars, row_count }
+  var program = Program { tasks, code, row_count, steps, still }
   program.tasks.reverse()
   program.code.reverse()
   program

@@ -1,60 +1,113 @@
 // Compiles steps to a program for the engine.
 import ./accumulator { Op }
-import ./assembler { Action, Assembler }
+import ./assembler { Action, Assembler, Name }
 import ./engine { Program }
 import ./lanes { batch_size }
+import ./pins { Reach, Version, unpinned }
 import ./steps { StepId, Steps }
 import ./value { Binary }
 
-// Leaves out the steps that no output needs.
-pub fn compile(steps: Steps, outputs: [StepId]) -> Program {
-  var outputs_of = Map<StepId, List<Size>>()
-  for output, id in outputs { outputs_of.get_or_insert(id, []).push(output) }
+// A ranked output is also recorded in each version that changes it.
+pub data Output { step: StepId, is_ranked: Bool = false }
 
-  needed = steps.needed_for(outputs)
-  var batch_at = Map<StepId, List<StepId>>()
-  for batch in needed.filter(id => steps.list[id] is :draw(_)).chunks(batch_size) {
-    batch_at[batch[0]] = copy batch
+// Leaves out the steps that no output needs. `pinned` has the line of the input that each version
+// pins.
+pub fn compile(steps: Steps, outputs: [Output], pinned: [Size] = []) -> Program {
+  require pinned.size <= pins.most_pins
+
+  reach = Reach.of(steps, outputs.filter(each => each.is_ranked).map(each => each.step), pinned)
+  needed = steps.needed_for(outputs.map(output => output.step))
+  var writer = Writer { steps, reach, outputs }, assembler = Assembler.new()
+  for position, output in outputs {
+    writer.outputs_of.get_or_insert(output.step, []).push(position)
   }
 
-  var writer = Writer { steps }
-  for id in needed {
-    if batch_at.get(id) is some(batch) { writer.draw(batch) }
-    writer.compute(id)
-    if outputs_of.get(id) is some(its_outputs) {
-      for output in its_outputs { writer.record(id, output) }
+  for batch in needed.filter(id => steps.list[id] is :draw(_)).chunks(batch_size) {
+    writer.batch_at[batch[0]] = copy batch
+  }
+
+  var by_version = List.filled(pinned.size + 1, List<StepId>())
+  for block in reverse blocks(needed, reach) {
+    by_version[unpinned].extend(block)
+    for id in block {
+      reach.versions_of(id).each(version => by_version[version].push(id))
+    }
+
+    for version, edit ids in by_version {
+      writer.write(ids, version)
+      ids.clear()
+    }
+
+    assembler.prepend(writer.actions)
+    writer.actions.clear()
+  }
+
+  assembler.finish(steps, reach.still_steps())
+}
+
+// The versions take turns at a block of steps. It's long enough for a version to keep its values in
+// the accumulator for a while, and short enough for the rows that they share to stay in the
+// first-level cache.
+const busy_steps_in_a_block = 24
+const versions_of_a_busy_step = 9
+
+fn blocks(ids: [StepId], reach: Reach) -> List<[StepId]> {
+  var found = List<[StepId]>(), start = 0, busy = 0
+  for i, id in ids {
+    busy += Int(reach.versions_of(id).count() >= versions_of_a_busy_step)
+    if busy == busy_steps_in_a_block or i == ids.size - 1 {
+      found.push(ids[start..i + 1])
+      (start, busy) = (i + 1, 0)
     }
   }
 
-  var assembler = Assembler.new()
-  assembler.prepend(writer.actions)
-  assembler.finish(steps.list.map(step => {
-    if step is :number(bits) { F64.from_bits(bits) } else { F64.nan() }
-  }))
+  found
 }
 
-// `held` is the step whose value is in the accumulator.
-type Writer { steps: read Steps, actions: List<Action> = [], held: StepId? = none }
+type Writer {
+  steps: read Steps,
+  reach: read Reach,
+  outputs: [Output],
+  outputs_of: Map<StepId, List<Size>> = Map(),
+  batch_at: Map<StepId, List<StepId>> = Map(),  // by its first step
+  actions: List<Action> = [],
+  version: Version = unpinned,
+  held: StepId? = none,  // the step whose value is in the accumulator
+}
 
-fn Writer.draw(edit self, batch: [StepId]) {
+fn Writer.write(edit self, ids: [StepId], version: Version) {
+  (@version, @held) = (version, none)
+  for id in ids {
+    if not @is_scalar(id) { @compute(id) }
+    for output in copy (@outputs_of.get(id) else continue) {
+      if version != unpinned and not @outputs[output].is_ranked { continue }
+      @put_in_a_row(id)
+      @add_task(:record(@name(id), output, version))
+    }
+  }
+}
+
+// A version shares the values that its pin doesn't change.
+fn Writer.name(self, id: StepId) -> Name {
+  id * (pins.most_pins + 1) + if @reach.changes(id, @version) { @version } else { unpinned }
+}
+
+fn Writer.draw(edit self, first: StepId) {
+  batch = @batch_at.get(first) else return
   @add_task(:draw(batch.map(id => {
     :draw(draw) = @steps.list[id] else panic("the batch is of draws")
-    (draw, id)
+    (draw, @name(id))
   })))
-}
-
-fn Writer.record(edit self, id: StepId, output: Size) {
-  @put_in_a_row(id)
-  @add_task(:record(id, output))
 }
 
 fn Writer.compute(edit self, id: StepId) {
   match @steps.list[id] {
-    :number(_) | :fault(_) | :draw(_) | :pinned(_) => {}
+    :number(_) | :fault(_) | :pinned(_) => {}
+    :draw(_) => @draw(id)
     :unary(op, a, _) => {
       @load(a)
       @store(id)
-      @add_task(:unary(op, id))
+      @add_task(:unary(op, @name(id)))
       if op == :exp { @taint_stored(id, [a]) }
     }
     :binary(op, a, b, _) => @binary(id, op, a, b)
@@ -84,7 +137,7 @@ fn Writer.binary(edit self, id: StepId, op: Binary, a: StepId, b: StepId) {
     @put_in_a_row(b)
     @load(a)
     @store(id)
-    @add_task(if op == :power { :power(id, b) } else { :modulo(id, b) })
+    @add_task(if op == :power { :power(@name(id), @name(b)) } else { :modulo(@name(id), @name(b)) })
     return @taint_stored(id, [a, b])
   }
 
@@ -108,7 +161,7 @@ fn Writer.binary(edit self, id: StepId, op: Binary, a: StepId, b: StepId) {
 // Both branches have been worked out in every lane, and the condition masks one of them.
 fn Writer.choice(edit self, id: StepId, condition: StepId, if_yes: StepId, if_no: StepId) {
   @put_in_a_row(condition)
-  @actions.push(:set_condition(condition))
+  @actions.push(:set_condition(@name(condition)))
   if @held == if_no {
     @apply(:load_where_yes, if_yes)
   } else {
@@ -137,7 +190,9 @@ fn Writer.taint_stored(edit self, id: StepId, operands: [StepId]) {
   @store(id)
 }
 
-fn Writer.is_scalar(self, id: StepId) -> Bool { @steps.list[id] is :number(_) | :fault(_) }
+fn Writer.is_scalar(self, id: StepId) -> Bool {
+  @steps.list[id] is :number(_) | :fault(_) or @reach.holds_still(id, @version)
+}
 
 fn Writer.put_in_a_row(edit self, id: StepId) {
   if not @is_scalar(id) { return }
@@ -151,12 +206,12 @@ fn Writer.load(edit self, id: StepId) {
 }
 
 fn Writer.apply(edit self, op: Op, id: StepId) {
-  @actions.push(if @is_scalar(id) { :with_scalar(op, id) } else { :with_row(op, id) })
+  @actions.push(if @is_scalar(id) { :with_scalar(op, id) } else { :with_row(op, @name(id)) })
   @held = none
 }
 
 fn Writer.store(edit self, id: StepId) {
-  @actions.push(:store(id))
+  @actions.push(:store(@name(id)))
   @held = id
 }
 

@@ -11,12 +11,12 @@ fn agrees(in_lane: F64, alone: Value) -> Bool {
 fn check_against_replays(sheet: Str, count: Size) {
   planned = plan.build(syntax.parse(sheet))
   outputs = planned.cell_steps.first_items(count)
-  program = compile(planned.steps, outputs)
+  program = compile(planned.steps, outputs.map(step => Output { step }))
   alone = List.filled_by(lanes.width, lane => planned.steps.evaluate(5, 301 + lane))
 
   var engine = Engine.new(program, 5), recorded = List<Size>()
-  engine.run(1, (_, _) => {})  // What the rows held before mustn't show through.
-  engine.run(301, (output, row) => {
+  engine.run(1, (_, _, _) => {})  // What the rows held before mustn't show through.
+  engine.run(301, (output, _, row) => {
     recorded.push(output)
     for lane, x in row { expect agrees(x, alone[lane][outputs[output]]) }
   })
@@ -73,17 +73,58 @@ test "so do months, constants, and inputs whose ends are uncertain" {
   check_against_replays(sheet, each(1, 2, 100))
 }
 
-fn program_for_first_cell(sheet: Str) -> Program {
+// Returns how many rows it needs, and whether it draws anything.
+fn needs_of_first_cell(sheet: Str) -> (Size, Bool) {
   planned = plan.build(syntax.parse(sheet))
-  compile(planned.steps, planned.cell_steps[..1])
+  program = compile(planned.steps, [Output { step: planned.cell_steps[0] }])
+  (program.row_count, program.tasks.any(task => task is :draw(_)))
 }
 
 test "what no output needs isn't run" {
-  expect not program_for_first_cell("x = 2 * 3\ny = 1 to 2").tasks.any(task => task is :draw(_))
+  expect needs_of_first_cell("x = 2 * 3\ny = 1 to 2") == (1, false)
 }
 
 test "a long recurrence needs only a few rows, besides a batch of draws" {
   recurrence = "months = 500\nx[0] = 1\ngrowth[m] = 0.9 to 1.1\nx[m] = growth[m] * x[m - 1]"
   answer = each("y = sum(x)", "y = x[months]", "y = sum(x) + max(growth)")
-  expect program_for_first_cell("{answer}\n{recurrence}").row_count < batch_size + 10
+  expect needs_of_first_cell("{answer}\n{recurrence}").0 < batch_size + 10
+}
+
+// Every cell is an output, and every other one is ranked.
+fn check_versions(sheet: Str) {
+  planned = plan.build(syntax.parse(sheet))
+  var outputs = List<Output>()
+  for i, step in planned.cell_steps { outputs.push(Output { step, is_ranked: i % 2 == 0 }) }
+  lines = planned.steps.inputs_of(planned.cell_steps[0])
+  program = compile(planned.steps, outputs, lines)
+  var engine = Engine.new(program, 5, group: 9), rows = Map<(Size, Version), lanes.Lanes>()
+  engine.run(101, (output, version, row) => { rows[(output, version)] = row })
+
+  for i, output in outputs {
+    for version in 1..=lines.size {
+      line = lines[version - 1]
+      row = rows.get((i, version)) else {
+        expect not output.is_ranked or not planned.steps.inputs_of(output.step).has(line)
+        continue
+      }
+
+      (pinned, answers) = planned.steps.with_pins(output.step, [line])
+      for lane in 0..lanes.width by 9 {
+        expect agrees(row[lane], pinned.evaluate(5, 101 + lane, group: 9)[answers[0]])
+      }
+    }
+  }
+}
+
+test "a version gives the results of the sheet with that input pinned" {
+  formula = each("a + b", "a / b", "a ^ b", "mod(a, b)", "exp(a) * min(b, p)", "if a then b else q")
+  check_versions("y = {formula}\n{odd_inputs}")
+}
+
+test "versions keep their values from one block to the next" {
+  var sheet = "y = sum(x) + max(x)\nmonths = 12\nx[0] = 1 to 2\nnoise[m] = 0.9 to (1 + rate)\n"
+  sheet.add("rate = 1% to 20%\nx[m] = x[m - 1] * noise[m] + (1 + rate) ^ m")
+  for i in 1..=8 { sheet.add(" + (if z{i} then m else {i})") }
+  for i in 1..=8 { sheet.add("\nz{i} = chance(50%)") }
+  check_versions(sheet)
 }

@@ -1,7 +1,9 @@
 // Runs a compiled sheet, a row of trials at a time.
 import ./accumulator { Instruction }
 import ./lanes { DrawInto, Keys, Lanes, Leftovers, RowId }
-import ./luck { Trial }
+import ./luck { Group, Trial }
+import ./pins { Version }
+import ./steps { StepId, Steps }
 import ./value { Unary }
 
 // The costly operations need all the registers, so they work on a row in memory, in place.
@@ -11,39 +13,55 @@ pub type Task =
   | unary(Unary, RowId)
   | power(RowId, exponents: RowId)
   | modulo(RowId, divisors: RowId)
-  | record(RowId, output: Size)
+  | record(RowId, output: Size, Version)
 
-// Each `arithmetic` task runs the next instructions of `code`. There's a scalar for each step.
-pub data Program { tasks: List<Task>, code: List<Instruction>, scalars: List<F64>, row_count: Size }
+// Each `arithmetic` task runs the next instructions of `code`.
+pub data Program {
+  tasks: List<Task>,
+  code: List<Instruction>,
+  row_count: Size,
+  steps: read Steps,
+  still: List<StepId>,  // the steps that a pin makes into scalars
+}
 
 // One core's working memory.
 pub type Engine {
   program: read Program,
   seed: u64,
   rows: List<Lanes>,
+  scalars: List<F64>,  // by step
   keys: Keys = [0; lanes.width],
   leftovers: Box<Leftovers> = Box.of(Leftovers.new()),
 }
 
-pub fn Engine.new(program: Program, seed: u64) -> Engine {
-  Engine { program, seed, rows: List.filled(program.row_count, [0.0; lanes.width]) }
+// `group` only matters to pinned inputs.
+pub fn Engine.new(program: Program, seed: u64, group: Group = 0) -> Engine {
+  var scalars = program.steps.list.map(step => {
+    if step is :number(bits) { F64.from_bits(bits) } else { F64.nan() }
+  })
+
+  for id in program.still {
+    scalars[id] = pins.still_value(program.steps.list[id], scalars, group)
+  }
+
+  Engine { program, seed, scalars, rows: List.filled(program.row_count, [0.0; lanes.width]) }
 }
 
-// Runs one row of trials, and passes each output to `record`.
-pub fn Engine.run(edit self, first_trial: Trial, record: fn(Size, Lanes)) {
+// Runs one row of trials, and passes each version of each output to `record`.
+pub fn Engine.run(edit self, first_trial: Trial, record: fn(Size, Version, Lanes)) {
   lanes.trial_keys(edit @keys, @seed, u64(first_trial))
   var code = @program.code[..]
   for task in @program.tasks {
     match task {
       :arithmetic(count) => {
-        accumulator.run(code[..count], edit @rows, @program.scalars)
+        accumulator.run(code[..count], edit @rows, @scalars)
         code = code[count..]
       }
       :draw(batch) => lanes.draw(edit @rows, batch, @keys, edit @leftovers)
       :unary(op, row) => lanes.apply_unary(edit @rows[row], op)
       :power(row, exponents) => lanes.apply_power(edit @rows[row], copy @rows[exponents])
       :modulo(row, divisors) => lanes.apply_modulo(edit @rows[row], copy @rows[divisors])
-      :record(row, output) => record(output, @rows[row])
+      :record(row, output, version) => record(output, version, @rows[row])
     }
   }
 }

@@ -200,7 +200,7 @@ fn Draft.put_in_order(self, node_months: [Int]) -> (Steps, List<StepId>) {
   uses = graph.Graph.of(@nodes, (edges, node) => match node {
     :pending => panic("every cell has a formula")
     :same_as(other) => edges.add(other)
-    :step(step) => for operand in step.operands() { edges.add(operand) }
+    :step(step) => step.each_operand(operand => edges.add(operand))
   })
 
   order = uses.reverse_toposort() catch cycle { fail @circle_mistake(cycle) }

@@ -6,11 +6,12 @@
 // nothing.
 import math
 import parallel
+import ./compiler { Output }
 import ./distribution { Distribution }
+import ./engine { Engine }
+import ./lanes
 import ./luck { group_count }
-import ./machine
-import ./rows
-import ./sample { Sample }
+import ./pins
 import ./steps { StepId, Steps }
 
 pub table Measure | title: Str {
@@ -29,9 +30,7 @@ pub fn measure_for(answer: Distribution) -> Measure {
 
 // More trials than this wouldn't move a ranking that's shown in whole percents.
 const largest_group = 2048
-
-// This bounds a program's size, while its inputs still share most of their work.
-const pins_in_a_program = 32
+const group_size_step = 256
 
 // Returns the greatest gain first, or none if the groups have too few valid trials, or no spread,
 // to measure.
@@ -44,24 +43,31 @@ pub fn rank(
 ) -> List<Gain>? {
   require trial_count > 0
 
-  group_size = min(trial_count.ceil_div(group_count).round_up(rows.width), largest_group)
+  group_size = min(trial_count.ceil_div(group_count).round_up(group_size_step), largest_group)
   inputs = steps.inputs_of(answer)
-  var pins: List<Size?> = [none], spreads = List<F64>()
-  for line in inputs { pins.push(line) }
-  for batch in pins.chunks(pins_in_a_program) {
-    (pinned_steps, versions) = steps.with_pins(answer, batch)
-    program = machine.compile(pinned_steps, versions)
+  var spreads = List<F64>()
+  for batch in inputs.chunks(pins.most_pins) {
+    program = compiler.compile(steps, [Output { step: answer, is_ranked: true }], batch)
     by_group = parallel.filled_by(group_count, group => {
-      samples = program.run_part(seed, group * group_size + 1, group_size, group)
-      samples.map(sample => measure.within(sample))
+      var engine = Engine.new(program, seed, group)
+      var valid = List.filled(batch.size + 1, List<F64>())
+      for done in 0..group_size by lanes.width {
+        engine.run(group * group_size + done + 1, (_, version, row) => {
+          for x in row {
+            if x.is_finite() { valid[version].push(x) }
+          }
+        })
+      }
+
+      valid.map(numbers => measure.within(numbers))
     })
 
-    for version in 0..batch.size {
+    for version in Int(not spreads.is_empty())..=batch.size {
       spreads.push(try measure.typical(by_group.filter_map(group => group[version])))
     }
   }
 
-  if spreads[0] == 0.0 { return none }
+  if inputs.is_empty() or spreads[0] == 0.0 { return none }
   var gains = List<Gain>()
   for i, line in inputs {
     gains.push(Gain { line, narrowing: 1.0 - spreads[i + 1] / spreads[0] })
@@ -75,9 +81,9 @@ pub fn rank(
 const fewest_valid = 21
 
 // Only ratios of spreads are used, so both measures are halved, which keeps them finite.
-fn Measure.within(self, group: Sample) -> F64? {
-  if group.numbers.size < fewest_valid { return none }
-  spread = try Distribution.of(group.numbers)
+fn Measure.within(self, take group: List<F64>) -> F64? {
+  if group.size < fewest_valid { return none }
+  spread = try Distribution.of(group)
   match self {
     :range => spread.percentile(95) / 2.0 - spread.percentile(5) / 2.0
     :deviation => half_deviation(spread)

@@ -60,13 +60,13 @@ test "the measure suits the answer" {
 
 test "inputs beyond the first program are ranked too" {
   var sheet = "y = 0", inputs = ""
-  for i in 1..=pins_in_a_program + 2 {
+  for i in 1..=pins.most_pins + 2 {
     sheet.add(" + x{i}")
-    inputs.add("\nx{i} = uniform(0 to {if i == pins_in_a_program + 1 { 1000 } else { 1 }})")
+    inputs.add("\nx{i} = uniform(0 to {if i == pins.most_pins + 1 { 10_000 } else { 1 }})")
   }
 
   found = ranked(sheet + inputs)
-  expect found.size == pins_in_a_program + 2 and found[0].0 == "x{pins_in_a_program + 1}"
+  expect found.size == pins.most_pins + 2 and found[0].0 == "x{pins.most_pins + 1}"
   expect found[0].1 > 0.99 and found[1].1 < 0.01
 }
 

@@ -142,9 +142,9 @@ test "a trial comes to what the model says, alone or in its lane" (seed: u64) {
   lines = shuffled_lines(edit rng, formulas)
   sheet = plan.build(syntax.parse(lines.join("\n")))
   samples = machine.compile(sheet.steps, sheet.cell_steps).run(seed, 12)
-  program = compiler.compile(sheet.steps, sheet.cell_steps)
+  program = compiler.compile(sheet.steps, sheet.cell_steps.map(step => compiler.Output { step }))
   var engine = Engine.new(program, seed), rows = List.filled(sheet.cell_steps.size, List<F64>())
-  engine.run(1, (output, row) => rows[output].extend(row))
+  engine.run(1, (output, _, row) => rows[output].extend(row))
 
   for trial in 1..=12 {
     values = sheet.steps.evaluate(seed, trial)

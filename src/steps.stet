@@ -21,12 +21,12 @@ pub fn constant(known: Value) -> Step {
   }
 }
 
-pub fn Step.operands(self) -> List<StepId> {
+pub inline fn Step.each_operand(self, visit: fn(StepId)) {
   match self {
-    :number(_) | :fault(_) | :draw(_) | :pinned(_) => []
-    :unary(_, a, _) => [a]
-    :binary(_, a, b, _) => [a, b]
-    :choice(a, b, c) => [a, b, c]
+    :number(_) | :fault(_) | :draw(_) | :pinned(_) => {}
+    :unary(_, a, _) => visit(a)
+    :binary(_, a, b, _) => for operand in [a, b] { visit(operand) }
+    :choice(a, b, c) => for operand in [a, b, c] { visit(operand) }
   }
 }
 
@@ -92,7 +92,7 @@ pub fn Steps.needed_for(self, answers: [StepId]) -> List<StepId> {
   for id in reverse 0..@list.size {
     if not is_needed[id] { continue }
     needed.push(id)
-    for operand in @list[id].operands() { is_needed[operand] = true }
+    @list[id].each_operand(operand => { is_needed[operand] = true })
   }
 
   needed.reversed()
