@@ -4,6 +4,7 @@ import ./engine { Program, Task }
 import ./lanes { DrawInto, RowId }
 import ./luck { Draw }
 import ./pins { Version }
+import ./powers { Exponent, PowerInto }
 import ./steps { StepId, Steps }
 import ./value { Unary }
 
@@ -18,6 +19,7 @@ pub type Action =
   | draw(List<(Draw, Name)>)
   | unary(Unary, Name)
   | power(Name, exponents: Name)
+  | whole_powers(base: Name, List<(Exponent, Name)>)
   | modulo(Name, divisors: Name)
   | record(Name, output: Size, Version)
 
@@ -47,6 +49,10 @@ pub fn Assembler.prepend(edit self, actions: [Action]) {
       }
       :unary(op, name) => @tasks.push(:unary(op, @hold(name)))
       :power(name, exponents) => @tasks.push(:power(@hold(name), @hold(exponents)))
+      :whole_powers(base, batch) => {
+        targets = batch.map(((exponent, name)) => PowerInto { exponent, row: @release(name) })
+        @tasks.push(:whole_powers(@hold(base), targets))
+      }
       :modulo(name, divisors) => @tasks.push(:modulo(@hold(name), @hold(divisors)))
       :record(name, output, version) => @tasks.push(:record(@hold(name), output, version))
     }

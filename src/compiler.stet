@@ -4,6 +4,7 @@ import ./assembler { Action, Assembler, Name }
 import ./engine { Program }
 import ./lanes { batch_size }
 import ./pins { Reach, Version, unpinned }
+import ./powers { Exponent }
 import ./steps { StepId, Steps }
 import ./value { Binary }
 
@@ -17,15 +18,12 @@ pub fn compile(steps: Steps, outputs: [Output], pinned: [Size] = []) -> Program 
 
   reach = Reach.of(steps, outputs.filter(each => each.is_ranked).map(each => each.step), pinned)
   needed = steps.needed_for(outputs.map(output => output.step))
-  var writer = Writer { steps, reach, outputs }, assembler = Assembler.new()
+  var writer = Writer { steps, reach, outputs, batch_at: batches(steps, needed) }
   for position, output in outputs {
     writer.outputs_of.get_or_insert(output.step, []).push(position)
   }
 
-  for batch in needed.filter(id => steps.list[id] is :draw(_)).chunks(batch_size) {
-    writer.batch_at[batch[0]] = copy batch
-  }
-
+  var assembler = Assembler.new()
   var by_version = List.filled(pinned.size + 1, List<StepId>())
   for block in reverse blocks(needed, reach) {
     by_version[unpinned].extend(block)
@@ -43,6 +41,27 @@ pub fn compile(steps: Steps, outputs: [Output], pinned: [Size] = []) -> Program 
   }
 
   assembler.finish(steps, reach.still_steps())
+}
+
+// Draws, and whole powers of one base, are worked out in batches. Returns each batch under the
+// first of its steps.
+fn batches(steps: Steps, ids: [StepId]) -> Map<StepId, List<StepId>> {
+  var powers_of = Map<StepId, List<StepId>>(), batch_at = Map<StepId, List<StepId>>()
+  for id in ids {
+    if whole_power(steps, id) is some((base, _)) { powers_of.get_or_insert(base, []).push(id) }
+  }
+
+  for alike in powers_of.values() + [ids.filter(id => steps.list[id] is :draw(_))] {
+    for batch in alike.chunks(batch_size) { batch_at[batch[0]] = copy batch }
+  }
+
+  batch_at
+}
+
+fn whole_power(steps: Steps, id: StepId) -> (StepId, Exponent)? {
+  :binary(:power, base, exponent, _) = steps.list[id] else return none
+  :number(bits) = steps.list[exponent] else return none
+  (base, try powers.whole_exponent(F64.from_bits(bits)))
 }
 
 // The versions take turns at a block of steps. It's long enough for a version to keep its values in
@@ -69,7 +88,7 @@ type Writer {
   reach: read Reach,
   outputs: [Output],
   outputs_of: Map<StepId, List<Size>> = Map(),
-  batch_at: Map<StepId, List<StepId>> = Map(),  // by its first step
+  batch_at: Map<StepId, List<StepId>>,
   actions: List<Action> = [],
   version: Version = unpinned,
   held: StepId? = none,  // the step whose value is in the accumulator
@@ -100,6 +119,17 @@ fn Writer.draw(edit self, first: StepId) {
   })))
 }
 
+fn Writer.raise(edit self, base: StepId, first: StepId) {
+  batch = @batch_at.get(first) else return
+  targets = batch.map(id => {
+    (_, exponent) = whole_power(@steps, id) else panic("the batch is of whole powers")
+    (exponent, @name(id))
+  })
+
+  @put_in_a_row(base)
+  @add_task(:whole_powers(@name(base), targets.sorted()))
+}
+
 fn Writer.compute(edit self, id: StepId) {
   match @steps.list[id] {
     :number(_) | :fault(_) | :pinned(_) => {}
@@ -110,6 +140,7 @@ fn Writer.compute(edit self, id: StepId) {
       @add_task(:unary(op, @name(id)))
       if op == :exp { @taint_stored(id, [a]) }
     }
+    :binary(_, base, _, _) if whole_power(@steps, id) is not none => @raise(base, id)
     :binary(op, a, b, _) => @binary(id, op, a, b)
     :choice(condition, if_yes, if_no) => @choice(id, condition, if_yes, if_no)
   }

@@ -47,6 +47,14 @@ test "a binary operation gives each lane its replay's result, and hides no inval
   }
 }
 
+test "so do whole powers, in any order" {
+  exponent = each("m", "(41 - m)", "(m - 3)", "(m * m * m)", "(m / 2)")
+  check_against_replays(
+    "y = sum(x)\nmonths = 40\nx[m] = (1 + b / 1k) ^ {exponent}\n{odd_inputs}",
+    50,
+  )
+}
+
 test "so does a unary one" {
   op = each(Unary.all)
   check_against_replays("y = {if op == :negate { "-" } else { op.name }}(a)\n{odd_inputs}", 1)

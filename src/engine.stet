@@ -3,6 +3,7 @@ import ./accumulator { Instruction }
 import ./lanes { DrawInto, Keys, Lanes, Leftovers, RowId }
 import ./luck { Group, Trial }
 import ./pins { Version }
+import ./powers { PowerInto }
 import ./steps { StepId, Steps }
 import ./value { Unary }
 
@@ -12,6 +13,7 @@ pub type Task =
   | draw(List<DrawInto>)
   | unary(Unary, RowId)
   | power(RowId, exponents: RowId)
+  | whole_powers(base: RowId, List<PowerInto>)
   | modulo(RowId, divisors: RowId)
   | record(RowId, output: Size, Version)
 
@@ -60,6 +62,7 @@ pub fn Engine.run(edit self, first_trial: Trial, record: fn(Size, Version, Lanes
       :draw(batch) => lanes.draw(edit @rows, batch, @keys, edit @leftovers)
       :unary(op, row) => lanes.apply_unary(edit @rows[row], op)
       :power(row, exponents) => lanes.apply_power(edit @rows[row], copy @rows[exponents])
+      :whole_powers(base, batch) => powers.raise(edit @rows, base, batch, edit @leftovers)
       :modulo(row, divisors) => lanes.apply_modulo(edit @rows[row], copy @rows[divisors])
       :record(row, output, version) => record(output, version, @rows[row])
     }

@@ -4,6 +4,7 @@
 // track of while all goes well.
 import masks
 import cpu/filters
+import cpu/simd
 import cpu/simd512
 import ./luck { Draw }
 import ./value { Binary, Unary }
@@ -41,9 +42,12 @@ inline fn compute(edit row: Lanes, op: Unary) {
   for edit x in row { x = op.compute(x) }
 }
 
-pub simd fn apply_power(edit row: Lanes, exponents: Lanes) {
+pub simd fn apply_power(edit bases: [F64], exponents: [F64]) {
+  require bases.size == exponents.size
+
   simd512.enable()
-  for lane in 0..width { row[lane] = Binary.power.compute(row[lane], exponents[lane]) }
+  simd.enable_gathers()
+  for i in 0..bases.size { bases[i] = Binary.power.compute(bases[i], exponents[i]) }
 }
 
 pub fn apply_modulo(edit row: Lanes, divisors: Lanes) {
@@ -56,19 +60,24 @@ pub const batch_size = 16
 const batch_lanes = batch_size * width
 
 // A place is a row's position in the batch times the width, plus a lane.
-pub type Leftovers {
+pub data Leftovers {
   places: [u32; batch_lanes + 16] = [0; batch_lanes + 16],
   numbers: [F64; batch_lanes] = [0.0; batch_lanes],
+  exponents: [F64; batch_lanes] = [0.0; batch_lanes],
 }
 
 pub fn Leftovers.new() -> Leftovers { Leftovers {} }
 
 // Adds those of 16 places that are in the mask to the `count` that it has, and returns the new
 // count.
-inline fn Leftovers.add(edit self, count: Int, first_place: u32, mask: u16) -> Int {
+pub inline fn Leftovers.add(edit self, count: Int, first_place: u32, mask: u16) -> Int {
   var places = [u32(0); 16]
   for k in 0..16 { places[k] = first_place +% u32(k) }
   filters.append_selected_u32(places, u64(mask), edit @places, count)
+}
+
+pub inline fn Leftovers.put_back(self, count: Int, edit rows: [Lanes], row_at: fn(Int) -> RowId) {
+  for i, place in @places[..count] { rows[row_at(place / width)][place % width] = @numbers[i] }
 }
 
 pub data DrawInto { draw: Draw, row: RowId }
@@ -106,7 +115,5 @@ pub simd fn draw(edit rows: [Lanes], batch: [DrawInto], keys: Keys, edit tails: 
     for k in 0..8 { vector[k] = luck.bell_tail(vector[k]) }
   }
 
-  for i, place in tails.places[..count] {
-    rows[batch[place / width].row][place % width] = tails.numbers[i]
-  }
+  tails.put_back(count, edit rows, position => batch[position].row)
 }

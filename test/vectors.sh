@@ -11,6 +11,7 @@ set -eu
   echo 'wins = chance(1 / (1 + a))'
   echo 'checksum = mod(0'
   for formula in a b c d 'a * b - c / d' 'sqrt(a)' 'exp(b)' 'ln(a)' 'log10(a)' 'a ^ b' \
+    'a ^ 2' 'a ^ 3' '(1 + b / 100) ^ 119' '(1 + b / 100) ^ 120' \
     'floor(c) + ceil(d) + round(b)' 'min(a, c) + max(b, d) + abs(-c)' 'mod(c, a)' \
     '(a < c) + 2 * (a <= d) + 4 * (b > d) + 8 * (c >= d) + 16 * (wins == 1) + 32 * (wins != 1)' \
     'if b > 0 then ln(b) else if wins then sqrt(c) else sqrt(-b)'; do
