@@ -1,8 +1,17 @@
 // Percentiles and other statistics of the valid trials.
 import math
 import sorted/numbers
+import ./luck { Trial }
 
 pub type Percent = Int where 1 <= it <= 100
+
+// A number that some trials came to.
+pub data Outcome { number: F64, count: Size, first_trial: Trial }
+
+// `results` has a number for each trial, in order.
+pub fn first_trial_with(results: [F64], number: F64) -> Trial {
+  1 + (results.find(number) else panic("it's some trial's result"))
+}
 
 pub type Distribution { pub readonly ascending: List<F64> } where ascending.size > 0
 
@@ -16,17 +25,13 @@ pub fn Distribution.of(take values: List<F64>) -> Distribution? {
 pub fn Distribution.least(self) -> F64 { @ascending[0] }
 pub fn Distribution.greatest(self) -> F64 { @ascending[@ascending.size - 1] }
 
-pub fn Distribution.has_only_its_ends(self) -> Bool {
-  @ascending.all(x => x == @least() or x == @greatest())
-}
-
 // This doesn't interpolate, so a percentile is always the result of a trial that can be replayed.
 pub fn Distribution.percentile(self, percent: Percent) -> F64 {
   @ascending[rank(percent, @ascending.size) - 1]
 }
 
 // The fewest trials that make up at least this percentage of them all.
-fn rank(percent: Percent, count: Size) -> Int {
+pub fn rank(percent: Percent, count: Size) -> Int {
   require count > 0
 
   claim 1 <= result <= count

@@ -1,18 +1,29 @@
 // Sorts a distribution into bins with round edges, and draws them as text.
 import unicode
-import ./distribution { Distribution }
+import ./distribution { Distribution, Outcome }
 import ./figures
 
-const max_bins = 20
+pub const max_bins = 20
 const longest_bar = 40
+
+// How the valid trials fall. Both lists are in ascending order.
+pub type Counts = each_value(List<Outcome>) | between(edges: List<F64>, counts: List<Size>)
+
+// `results` has the same numbers as `spread`, and those of the invalid trials, in trial order.
+pub fn Counts.of(spread: Distribution, results: [F64]) -> Counts {
+  if each_value(spread, results) is some(outcomes) { return :each_value(outcomes) }
+  edges = edges_for(spread.least(), spread.percentile(1), spread.percentile(99), spread.greatest())
+  :between(edges, counts_between(spread.ascending, edges))
+}
 
 data Bin { label: Text, count: Size }
 
-pub fn draw(spread: Distribution) -> Text {
-  bins = bins_for(spread)
+pub fn draw(counts: Counts) -> Text {
+  bins = bins_for(counts)
+  total = bins.sum(bin => bin.count)
   tallest = bins.map(bin => bin.count).max() else panic("a distribution isn't empty")
   rows: List<List<Text>> = bins.map(bin => {
-    [bin.label, figures.share(bin.count, spread.ascending.size), bar(F64(bin.count) / F64(tallest))]
+    [bin.label, figures.share(bin.count, total), bar(F64(bin.count) / F64(tallest))]
   })
 
   unicode.format_table(rows, [:right, :right])
@@ -26,12 +37,16 @@ pub fn bar(fullness: F64) -> Text {
   "█".repeat(length / 8) + eighths[length % 8]
 }
 
-fn bins_for(spread: Distribution) -> List<Bin> {
-  if bin_for_each_value(spread) is some(bins) { return bins }
+fn bins_for(counts: Counts) -> List<Bin> {
+  match counts {
+    :each_value(outcomes) => bin_for_each_value(outcomes)
+    :between(edges, between) => bins_between(edges, between)
+  }
+}
 
-  // The outermost trials go in open bins at the ends, so that they don't squeeze the rest.
-  var low = spread.percentile(1), high = spread.percentile(99)
-  if low == high { (low, high) = (spread.least(), spread.greatest()) }
+// The outermost trials go in open bins at the ends, so that they don't squeeze the rest.
+pub fn edges_for(least: F64, p1: F64, p99: F64, greatest: F64) -> List<F64> {
+  (low, high) = if p1 == p99 { (least, greatest) } else { (p1, p99) }
   var edges = if low > 0.0 and high / low > 50.0 {
     ratio_edges(low, high)
   } else {
@@ -40,11 +55,14 @@ fn bins_for(spread: Distribution) -> List<Bin> {
 
   edges.retain(edge => edge.is_finite())
   edges.dedup()
+  edges
+}
 
+fn bins_between(edges: [F64], counts: [Size]) -> List<Bin> {
   labels = edges.map(edge => figures.rounded(edge, 17))
   width = labels.map(label => label.size).max() else panic("an edge at one end is finite")
   var bins = List<Bin>()
-  for i, count in counts_between(spread.ascending, edges) {
+  for i, count in counts {
     if i == 0 {
       if count > 0 {
         bins.push(Bin { label: "below {labels[0].pad_start(width)}", count })
@@ -61,18 +79,25 @@ fn bins_for(spread: Distribution) -> List<Bin> {
   bins
 }
 
+fn bin_for_each_value(outcomes: [Outcome]) -> List<Bin> {
+  (least, greatest) = (outcomes[0].number, outcomes[outcomes.size - 1].number)
+  digits = max(figures.digits_to_tell_apart(least, greatest), 6)
+  outcomes.map(each => Bin { label: figures.rounded(each.number, digits), count: each.count })
+}
+
 // Returns none if there are too many different values.
-fn bin_for_each_value(spread: Distribution) -> List<Bin>? {
-  digits = max(figures.digits_to_tell_apart(spread.least(), spread.greatest()), 6)
-  var bins = List<Bin>(), rest = spread.ascending[..]
+fn each_value(spread: Distribution, results: [F64]) -> List<Outcome>? {
+  var runs = List<(F64, Size)>(), rest = spread.ascending[..]
   while rest.first() is some(number) {
-    if bins.size == max_bins { return none }
+    if runs.size == max_bins { return none }
     count = rest.partition_point(x => x <= number)
-    bins.push(Bin { label: figures.rounded(number, digits), count })
+    runs.push((number, count))
     rest = rest[count..]
   }
 
-  bins
+  runs.map(((number, count)) => {
+    Outcome { number, count, first_trial: distribution.first_trial_with(results, number) }
+  })
 }
 
 // Counts the numbers below the first edge, from each edge up to the next, and from the last on.

@@ -1,6 +1,8 @@
 import ./value { Finite }
 
-fn made_of(values: List<F64>) -> Distribution { Distribution.of(values) else panic("it's empty") }
+fn made_of(values: List<F64>) -> Counts {
+  Counts.of(Distribution.of(values) else panic("it's empty"), values)
+}
 
 fn bins(values: List<F64>) -> Text {
   bins_for(made_of(values))

@@ -13,6 +13,7 @@ import ./lanes
 import ./luck { group_count }
 import ./pins
 import ./steps { StepId, Steps }
+import ./summary { Summary }
 
 pub table Measure | title: Str {
   range           | "90% range"
@@ -23,7 +24,7 @@ pub table Measure | title: Str {
 pub data Gain { line: Size, narrowing: F64 }
 
 // The 90% range says little about a yes or a no, and nothing about a rare event.
-pub fn measure_for(answer: Distribution) -> Measure {
+pub fn measure_for(answer: Summary) -> Measure {
   has_no_range = answer.percentile(5) == answer.percentile(95)
   if has_no_range or answer.has_only_its_ends() { :deviation } else { :range }
 }

@@ -53,9 +53,9 @@ test "a yes or a no is ranked by its deviation" {
 }
 
 test "the measure suits the answer" {
-  expect Distribution.of([0.0, 1.0, 1.0]).map(measure_for) == :deviation
-  expect Distribution.of(List.filled(98, 0.0) + [5.0, 7.0]).map(measure_for) == :deviation
-  expect Distribution.of([0.0, 1.0, 2.0]).map(measure_for) == :range
+  expect Summary.of([0.0, 1.0, 1.0]).map(measure_for) == :deviation
+  expect Summary.of(List.filled(98, 0.0) + [5.0, 7.0]).map(measure_for) == :deviation
+  expect Summary.of([0.0, 1.0, 2.0]).map(measure_for) == :range
 }
 
 test "inputs beyond the first program are ranked too" {

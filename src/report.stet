@@ -2,13 +2,13 @@
 import parallel
 import unicode
 import ./cells { CellId }
-import ./distribution { Distribution, Percent }
 import ./figures
 import ./histogram
 import ./machine
 import ./plan { Plan }
 import ./ranking
 import ./sample { Cause, Sample }
+import ./summary { Summary }
 import ./timeline
 import ./value { Fault }
 
@@ -78,16 +78,16 @@ fn Writer.add_cell(edit self, cell: CellId) {
   sample = @run([cell]).remove(0)
   var paragraphs = List<Text>()
   if not sample.invalid.is_empty() { paragraphs.push(@invalid_trials(sample)) }
-  match Distribution.of(sample.numbers) {
+  match Summary.of(sample.results()) {
     none => @lacks_an_answer = true
-    some(spread) if spread.least() == spread.greatest() => {
-      paragraphs.push("{figures.rounded(spread.least(), 12)} in every valid trial\n")
+    some(spread) if spread.least == spread.greatest => {
+      paragraphs.push("{figures.rounded(spread.least, 12)} in every valid trial\n")
     }
     some(spread) => {
-      if spread.least() == 0.0 and spread.greatest() == 1.0 and spread.has_only_its_ends() {
-        paragraphs.push(odds(sample))
+      if spread.is_yes_or_no() {
+        paragraphs.push(odds(spread))
       } else {
-        paragraphs += [percentiles(spread, sample), histogram.draw(spread)]
+        paragraphs += [percentiles(spread), histogram.draw(spread.counts)]
       }
 
       paragraphs.push(@ranked_inputs(cell, spread))
@@ -101,7 +101,7 @@ fn Writer.add_section(edit self, title: Str, paragraphs: [Text]) {
   @text.add("\n{title}\n{indented(paragraphs.join("\n"))}")
 }
 
-fn Writer.ranked_inputs(self, cell: CellId, spread: Distribution) -> Text {
+fn Writer.ranked_inputs(self, cell: CellId, spread: Summary) -> Text {
   measure = ranking.measure_for(spread)
   gains = ranking.rank(@plan.steps, @plan.cell_steps[cell], measure, @seed, @trial_count)
     else return "Too few valid trials differ for the inputs to be ranked.\n"
@@ -128,41 +128,31 @@ fn Writer.describe(self, cause: Cause) -> Text {
 }
 
 // For a condition that came out both ways.
-fn odds(sample: Sample) -> Text {
+fn odds(spread: Summary) -> Text {
+  :each_value([no, yes]) = spread.counts else panic("it came out both ways")
+  valid = no.count + yes.count
   var rows: List<List<Text>> = [["outcome", "share", "as in trial"]]
-  for (label, number) in [("yes (1)", 1.0), ("no (0)", 0.0)] {
-    (count, valid) = (sample.numbers.count(x => x == number), sample.numbers.size)
-    trial = sample.trial_with(number) else panic("it came out both ways")
+  for (label, outcome) in [("yes (1)", yes), ("no (0)", no)] {
     rows.push([
       label,
-      figures.share(count, valid),
-      "{trial}",
-      histogram.bar(F64(count) / F64(valid)),
+      figures.share(outcome.count, valid),
+      "{outcome.first_trial}",
+      histogram.bar(F64(outcome.count) / F64(valid)),
     ])
   }
 
   unicode.format_table(rows, [:right, :right, :right])
 }
 
-const shown_percentiles: [Percent; 7] = [1, 5, 25, 50, 75, 95, 99]
-
-fn percentiles(spread: Distribution, sample: Sample) -> Text {
-  digits = digits_for(spread)
+fn percentiles(spread: Summary) -> Text {
+  digits = spread.digits()
   var rows: List<List<Text>> = [["percentile", "value", "as in trial"]]
-  for percent in shown_percentiles {
-    number = spread.percentile(percent)
-    trial = sample.trial_with(number) else panic("a percentile is some trial's result")
-    rows.push(["{percent}%", figures.rounded(number, digits), "{trial}"])
+  for each in spread.percentiles {
+    rows.push(["{each.percent}%", figures.rounded(each.number, digits), "{each.trial}"])
   }
 
-  rows.push(["mean", figures.rounded(spread.mean(), digits)])
+  rows.push(["mean", figures.rounded(spread.mean, digits)])
   unicode.format_table(rows, [:right, :right, :right])
-}
-
-fn digits_for(spread: Distribution) -> figures.Digits {
-  (low, high) = (spread.percentile(5), spread.percentile(95))
-  if low < high { return figures.digits_to_tell_apart(low, high) }
-  figures.digits_to_tell_apart(spread.least(), spread.greatest())
 }
 
 fn trials(count: Size) -> Text {

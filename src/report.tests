@@ -29,7 +29,7 @@ test "each percentile names a trial that has its value, even among invalid ones"
     checked += 1
   }
 
-  expect checked == shown_percentiles.size
+  expect checked == summary.shown_percents.size
 }
 
 test "invalid trials are counted under the formula where each went wrong" {

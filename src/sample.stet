@@ -49,15 +49,16 @@ pub fn Sample.append(edit self, later: Sample) {
   @trial_count += later.trial_count
 }
 
-// Returns the first trial that came to this number.
-pub fn Sample.trial_with(self, number: F64) -> Trial? {
-  var trial = 1 + (try @numbers.find(number))
-  for skipped in @invalid {
-    if skipped.trial > trial { break }
-    trial += 1
+// Returns each trial's number, in order, or a NaN if it's invalid.
+pub fn Sample.results(self) -> List<F64> {
+  var results = List<F64>()
+  for skipped, each in @invalid {
+    results.extend(@numbers[results.size - skipped..each.trial - 1 - skipped])
+    results.push(F64.nan())
   }
 
-  trial
+  results.extend(@numbers[results.size - @invalid.size..])
+  results
 }
 
 pub data Cause { fault: Fault, count: Size, first_trial: Trial }

@@ -9,17 +9,26 @@ pub data Month { number: Int, band: Band?, causes: List<Cause> }
 
 pub data Band { p5: F64, p25: F64, p50: F64, p75: F64, p95: F64, mean: F64 }
 
-pub fn Month.of(number: Int, sample: Sample) -> Month {
-  band = Distribution.of(sample.numbers).map(spread => Band {
+// Returns none if there are no numbers.
+pub fn Band.of(take numbers: List<F64>) -> Band? {
+  spread = try Distribution.of(numbers)
+  Band {
     p5: spread.percentile(5),
     p25: spread.percentile(25),
     p50: spread.percentile(50),
     p75: spread.percentile(75),
     p95: spread.percentile(95),
     mean: spread.mean(),
-  })
+  }
+}
 
-  Month { number, band, causes: sample.causes() }
+// How many significant digits its figures are shown to.
+pub fn Band.digits(self) -> figures.Digits {
+  if @p5 < @p95 { figures.digits_to_tell_apart(@p5, @p95) } else { 6 }
+}
+
+pub fn Month.of(number: Int, sample: Sample) -> Month {
+  Month { number, band: Band.of(sample.numbers), causes: sample.causes() }
 }
 
 pub fn draw(months: [Month]) -> Text {
@@ -44,8 +53,7 @@ pub fn draw(months: [Month]) -> Text {
 }
 
 fn Band.figures(self) -> List<Text> {
-  digits = if @p5 < @p95 { figures.digits_to_tell_apart(@p5, @p95) } else { 6 }
-  [@p5, @p50, @p95, @mean].map(x => figures.rounded(x, digits))
+  [@p5, @p50, @p95, @mean].map(x => figures.rounded(x, @digits()))
 }
 
 const sketch_width = 36

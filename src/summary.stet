@@ -1,0 +1,56 @@
+// All that the report says about the valid trials of one answer.
+import ./distribution { Distribution, Percent }
+import ./figures
+import ./histogram { Counts }
+import ./luck { Trial }
+
+pub const shown_percents: [Percent; 7] = [1, 5, 25, 50, 75, 95, 99]
+
+// `trial` is the first that came to this number.
+pub data Percentile { percent: Percent, number: F64, trial: Trial }
+
+pub data Summary {
+  least: F64,
+  greatest: F64,
+  mean: F64,
+  percentiles: List<Percentile>,
+  counts: Counts,
+}
+
+// `results` has a number for each trial, in order, which isn't finite if the trial is invalid.
+// Returns none if they all are.
+pub fn Summary.of(results: [F64]) -> Summary? {
+  spread = try Distribution.of(results.filter(x => x.is_finite()))
+  percentiles = shown_percents.map(percent => {
+    number = spread.percentile(percent)
+    Percentile { percent, number, trial: distribution.first_trial_with(results, number) }
+  })
+
+  Summary {
+    least: spread.least(),
+    greatest: spread.greatest(),
+    mean: spread.mean(),
+    percentiles,
+    counts: Counts.of(spread, results),
+  }
+}
+
+pub fn Summary.percentile(self, percent: Percent) -> F64 {
+  @percentiles.first_where(each => each.percent == percent)?.number
+    else panic("it's one that's shown")
+}
+
+pub fn Summary.has_only_its_ends(self) -> Bool {
+  @counts is :each_value(outcomes) and outcomes.size <= 2
+}
+
+pub fn Summary.is_yes_or_no(self) -> Bool {
+  @least == 0.0 and @greatest == 1.0 and @has_only_its_ends()
+}
+
+// How many significant digits its percentiles and its mean are shown to.
+pub fn Summary.digits(self) -> figures.Digits {
+  (low, high) = (@percentile(5), @percentile(95))
+  if low < high { return figures.digits_to_tell_apart(low, high) }
+  figures.digits_to_tell_apart(@least, @greatest)
+}
