@@ -8,6 +8,15 @@ pub type Percent = Int where 1 <= it <= 100
 // A number that some trials came to.
 pub data Outcome { number: F64, count: Size, first_trial: Trial }
 
+pub fn Outcome.unseen(number: F64) -> Outcome {
+  Outcome { number, count: 0, first_trial: Int.max_value() }
+}
+
+pub fn Outcome.add(edit self, same: Outcome) {
+  @count += same.count
+  @first_trial = min(@first_trial, same.first_trial)
+}
+
 // `results` has a number for each trial, in order.
 pub fn first_trial_with(results: [F64], number: F64) -> Trial {
   1 + (results.find(number) else panic("it's some trial's result"))
