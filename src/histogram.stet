@@ -47,13 +47,45 @@ fn bins_for(counts: Counts) -> List<Bin> {
 // The outermost trials go in open bins at the ends, so that they don't squeeze the rest.
 pub fn edges_for(least: F64, p1: F64, p99: F64, greatest: F64) -> List<F64> {
   (low, high) = if p1 == p99 { (least, greatest) } else { (p1, p99) }
-  var edges = if low > 0.0 and high / low > 50.0 {
-    ratio_edges(low, high)
+  var edges = if has_ratio_edges(low, high) {
+    ratio_edges(low, high, decades_of(low, high))
   } else {
-    even_edges(low, high)
+    Step.to_cover(min(high - low, F64.max_value())).edges(low, high)
   }
 
   edges.retain(edge => edge.is_finite())
+  edges.dedup()
+  edges
+}
+
+fn has_ratio_edges(low: F64, high: F64) -> Bool { low > 0.0 and high / low > 50.0 }
+
+// Guesses every edge that a histogram might have, given the least and the most that its 1st and its
+// 99th percentiles might be.
+pub fn possible_edges(p1: (F64, F64), p99: (F64, F64)) -> List<F64> {
+  if not (p1.0 <= p1.1 < p99.0 <= p99.1 and (p99.1 - p1.0).is_finite()) { return [] }
+  var edges = List<F64>()
+  if not (p1.0 > 0.0 and has_ratio_edges(p1.1, p99.0)) {
+    // Each size of step suits spans that differ by a factor of two or more. There are three sizes
+    // to a decade, and only the widest few decades are worth counting for.
+    var span = p99.1 - p1.0
+    for _ in 0..12 {
+      step = Step.to_cover(span)
+      reach = F64(max_bins) * step.size()
+      edges += step.edges(max(p1.0, p99.0 - reach), min(p99.1, p1.1 + reach))
+      span = max(span / 1.9, p99.0 - p1.1)
+    }
+  }
+
+  // Ratio edges are nearly always among those of a narrower or a wider range.
+  lowest = if p1.0 > 0.0 { p1.0 } else { p1.1 / 1000.0 }
+  if has_ratio_edges(lowest, p99.1) {
+    for (low, high) in [(p1.1, p99.0), (lowest, p99.0), (lowest, p99.1)] {
+      edges += ratio_edges(lowest, p99.1, decades_of(low, high))
+    }
+  }
+
+  edges.sort()
   edges.dedup()
   edges
 }
@@ -118,17 +150,22 @@ fn counts_between(ascending: [F64], edges: [F64]) -> List<Size> {
   counts
 }
 
-// The edges are multiples of 1, 2 or 5 times a power of ten.
-fn even_edges(low: F64, high: F64) -> List<F64> {
-  span = min(high - low, F64.max_value())
+// Even edges are multiples of 1, 2 or 5 times a power of ten.
+type Step { multiple: Int, exponent: Int }
+
+fn Step.to_cover(span: F64) -> Step {
   exponent = max(whole(span.log10().floor()) - 1, least_exponent)
   units = span / F64.from_decimal(1, exponent)
   multiple = if units <= F64(max_bins) { 1 } else if units <= F64(2 * max_bins) { 2 } else { 5 }
+  Step { multiple, exponent }
+}
 
-  step = F64.from_decimal(multiple, exponent)
+fn Step.size(self) -> F64 { F64.from_decimal(@multiple, @exponent) }
+
+fn Step.edges(self, low: F64, high: F64) -> List<F64> {
   var edges = List<F64>()
-  for i in whole((low / step).floor())..=whole((high / step).floor()) + 1 {
-    edges.push(F64.from_decimal(i * multiple, exponent))
+  for i in whole((low / @size()).floor())..=whole((high / @size()).floor()) + 1 {
+    edges.push(F64.from_decimal(i * @multiple, @exponent))
   }
 
   edges
@@ -137,10 +174,14 @@ fn even_edges(low: F64, high: F64) -> List<F64> {
 // The least power of ten that an F64 can hold.
 const least_exponent = -323
 
-// For an answer that spans orders of magnitude, each edge is a fixed multiple of the last.
-fn ratio_edges(low: F64, high: F64) -> List<F64> {
-  (first, last) = (whole(low.log10().floor()), whole(high.log10().floor()) + 1)
-  decades = last - first
+fn decades_of(low: F64, high: F64) -> Int {
+  whole(high.log10().floor()) + 1 - whole(low.log10().floor())
+}
+
+// For an answer that spans orders of magnitude, each edge is a fixed multiple of the last. The
+// more `decades` there are, the larger it is.
+fn ratio_edges(low: F64, high: F64, decades: Int) -> List<F64> {
+  first = whole(low.log10().floor())
   tenths: List<Int> = if decades <= 4 {
     [10, 16, 25, 40, 63]
   } else if decades <= 10 {
@@ -152,7 +193,7 @@ fn ratio_edges(low: F64, high: F64) -> List<F64> {
   stride = decades.ceil_div(max_bins)
 
   var edges = List<F64>()
-  for decade in 0..=decades.ceil_div(stride) {
+  for decade in 0..=decades_of(low, high).ceil_div(stride) {
     for tenth in tenths {
       edges.push(F64.from_decimal(tenth, first + decade * stride - 1))
     }

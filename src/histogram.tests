@@ -63,3 +63,25 @@ test "the ends of what a float can hold" {
   check_bins(neighbors)
   check_bins(neighbors + [largest])
 }
+
+test "a guess at the edges is short, whatever the numbers" (
+  a: Finite,
+  b: Finite,
+  c: Finite,
+  d: Finite,
+) {
+  ends = [a, b, c, d].sorted()
+  expect possible_edges((ends[0], ends[1]), (ends[2], ends[3])).size < 4000
+}
+
+test "a guess has the edges of each histogram within its bounds" {
+  (p1, p99) =
+    each(((1.0, 3.0), (9.0, 45.0)), ((-9.0, -2.0), (0.1, 7.0)), ((0.02, 2.0), (300.0, 5e4)))
+  possible = possible_edges(p1, p99)
+  for i in 0..=8 {
+    for j in 0..=8 {
+      (low, high) = (p1.0 + (p1.1 - p1.0) * F64(i) / 8.0, p99.0 + (p99.1 - p99.0) * F64(j) / 8.0)
+      expect edges_for(low, low, high, high).all(edge => possible.has(edge))
+    }
+  }
+}
