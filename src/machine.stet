@@ -1,5 +1,5 @@
-// Compiles steps to instructions on rows, and runs them for many trials.
-import parallel
+// Runs steps on rows that keep track of each lane's fault. It's slower than the engine, so it only
+// gets the trials that were invalid there.
 import ./luck { Group, Trial }
 import ./rows { Row, width }
 import ./sample { Sample }
@@ -49,47 +49,16 @@ fn RowPool.hold(edit self, id: StepId) -> RowId {
   row
 }
 
-// Enough to keep many cores busy. The results don't depend on it.
-const part_count = 64
-
-// Runs trials 1 to `trial_count` on all cores, and returns a sample for each output.
-pub fn Program.run(self, seed: u64, trial_count: Size) -> List<Sample> {
-  var samples = List.filled_by(@output_count, _ => Sample.with_room(trial_count))
-  part_size = max(trial_count.ceil_div(part_count), 1).round_up(width)
-  parts = parallel.filled_by(trial_count.ceil_div(part_size), part => {
-    done = part * part_size
-    @run_part(seed, done + 1, min(part_size, trial_count - done))
-  })
-
-  for part in take parts {
-    for output, later in part { samples[output].append(later) }
-  }
-
-  samples
-}
-
-// Runs some trials on one core. `group` only matters to pinned inputs.
-pub fn Program.run_part(
-  self,
-  seed: u64,
-  first_trial: Trial,
-  trial_count: Size,
-  group: Group = 0,
-) -> List<Sample> {
-  var samples = List.filled_by(@output_count, _ => Sample.with_room(trial_count))
+// Returns a sample of these trials for each output. `group` only matters to pinned inputs.
+pub fn Program.run(self, seed: u64, trials: [Trial], group: Group = 0) -> List<Sample> {
+  var samples = List.filled_by(@output_count, _ => Sample.with_room(trials.size))
   var machine = Machine.new(@row_count)
-  for done in 0..trial_count by width {
-    rows.trial_keys(edit machine.keys, seed, u64(first_trial + done))
+  for in_row in trials.chunks(width) {
+    rows.trial_keys(edit machine.keys, seed, in_row)
     for instruction in @instructions {
       match instruction {
         :compute(step, into) => machine.compute(step, into, group)
-        :record(row, output) => {
-          samples[output].add_row(
-            machine.rows[row],
-            first_trial + done,
-            min(width, trial_count - done),
-          )
-        }
+        :record(row, output) => samples[output].add_row(machine.rows[row], in_row)
       }
     }
   }

@@ -15,10 +15,12 @@ const sheet = """
   total = sum(size)
   """
 
-test "every trial has the result that it has alone, wherever rows and parts end" {
+fn trials(first: Trial, count: Size) -> List<Trial> { List.filled_by(count, i => first + i) }
+
+test "every trial has the result that it has alone, wherever rows end" {
   trial_count = each(1, width - 1, width, width + 1, 3 * width + 7)
   planned = plan.build(syntax.parse(sheet))
-  samples = compile(planned.steps, planned.cell_steps).run(5, trial_count)
+  samples = compile(planned.steps, planned.cell_steps).run(5, trials(1, trial_count))
   alone = List.filled_by(trial_count, i => planned.steps.evaluate(5, i + 1))
   for cell, step in planned.cell_steps {
     var numbers = List<F64>(), invalid = List<Invalid>()
@@ -38,11 +40,10 @@ fn program_for_first_cell(text: Str) -> Program {
   compile(planned.steps, planned.cell_steps[..1])
 }
 
-test "a longer run begins with the trials of a shorter one" {
+test "a trial doesn't depend on which others are run" {
   program = program_for_first_cell("x = uniform(0 to 1)")
-  long = program.run(1, part_count * width + 1)[0]  // Each of its parts has two rows of trials.
-  expect long.trial_count == part_count * width + 1
-  expect long.numbers[..2000] == program.run(1, 2000)[0].numbers
+  long = program.run(1, trials(1, 2000))[0]
+  expect program.run(1, [3, 700, 2000])[0].numbers == [2, 699, 1999].map(i => long.numbers[i])
 }
 
 test "what no output needs isn't run" {
@@ -64,7 +65,7 @@ test "a pin holds one input still within a group, and leaves the others' luck al
 
   (steps, versions) = planned.steps.with_pins(sum, [none, 2])
   [free, pinned] =
-    compile(steps, versions).run_part(5, 101, 300, group: 9) else panic("two outputs")
+    compile(steps, versions).run(5, trials(101, 300), group: 9) else panic("two outputs")
   pin = luck.Draw.of("a", :flat, 2).pinned_in(9)
   for i in 0..300 {
     alone = planned.steps.evaluate(5, 101 + i)

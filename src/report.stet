@@ -1,14 +1,13 @@
 // Runs the trials for each of a sheet's answers, and writes up what they came to.
-import parallel
 import unicode
 import ./cells { CellId }
 import ./figures
 import ./histogram
-import ./machine
 import ./plan { Plan }
 import ./ranking
-import ./sample { Cause, Sample }
+import ./sample { Cause }
 import ./summary { Summary }
+import ./survey { Finding, Subject, Survey }
 import ./timeline
 import ./value { Fault }
 
@@ -17,14 +16,34 @@ pub data Report { text: Text, lacks_an_answer: Bool }
 pub fn write(plan: Plan, seed: u64, trial_count: Size) -> Report {
   require trial_count > 0
 
-  var writer = Writer { plan, seed, trial_count }
+  findings = Survey { steps: plan.steps, seed, trial_count }.findings(subjects_of(plan))
+  var writer = Writer { plan, seed, trial_count }, rest = findings[..]
   writer.text.add("{trials(trial_count)}, seed {seed}\n")
   for answer in plan.answers {
-    if answer.size > 1 { writer.add_months(answer) }
-    writer.add_cell(answer[answer.size - 1])
+    if answer.size > 1 {
+      writer.add_months(answer, rest[..answer.size])
+      rest = rest[answer.size..]
+    }
+
+    writer.add_cell(answer[answer.size - 1], rest[0])
+    rest = rest[1..]
   }
 
   Report { text: writer.text, lacks_an_answer: writer.lacks_an_answer }
+}
+
+// A monthly answer has a band for each month, and then a summary of the last.
+fn subjects_of(plan: Plan) -> List<Subject> {
+  var subjects = List<Subject>()
+  for answer in plan.answers {
+    if answer.size > 1 {
+      subjects += answer.map(cell => Subject { step: plan.cell_steps[cell], detail: :band })
+    }
+
+    subjects.push(Subject { step: plan.cell_steps[answer[answer.size - 1]], detail: :summary })
+  }
+
+  subjects
 }
 
 type Writer {
@@ -35,27 +54,13 @@ type Writer {
   lacks_an_answer: Bool = false,
 }
 
-fn Writer.run(self, cells: [CellId]) -> List<Sample> {
-  machine.compile(@plan.steps, cells.map(cell => @plan.cell_steps[cell])).run(@seed, @trial_count)
-}
+fn Writer.add_months(edit self, cells: [CellId], findings: [Finding]) {
+  months = List.filled_by(cells.size, i => timeline.Month {
+    number: @plan.layout.cells[cells[i]].month else panic("the name is monthly"),
+    band: findings[i].band,
+    causes: findings[i].causes,
+  })
 
-// Percentiles need every trial's number. To bound the memory, the trials are run again for each
-// batch of months that has about this many numbers.
-const numbers_in_a_batch = 1 << 24
-
-fn Writer.summarize_months(self, cells: [CellId], batch_size: Size) -> List<timeline.Month> {
-  var months = List<timeline.Month>()
-  for batch in cells.chunks(batch_size) {
-    samples = @run(batch)
-    numbers = batch.map(cell => @plan.layout.cells[cell].month else panic("the name is monthly"))
-    months += parallel.filled_by(batch.size, i => timeline.Month.of(numbers[i], samples[i]))
-  }
-
-  months
-}
-
-fn Writer.add_months(edit self, cells: [CellId]) {
-  months = @summarize_months(cells, numbers_in_a_batch.ceil_div(@trial_count))
   var traces = "", seen = Set<Fault>()
   for month in months {
     if month.band is none { @lacks_an_answer = true }
@@ -74,11 +79,10 @@ fn Writer.add_months(edit self, cells: [CellId]) {
   @add_section("{@plan.layout.cells[cells[0]].name}, month by month", paragraphs)
 }
 
-fn Writer.add_cell(edit self, cell: CellId) {
-  sample = @run([cell]).remove(0)
+fn Writer.add_cell(edit self, cell: CellId, finding: Finding) {
   var paragraphs = List<Text>()
-  if not sample.invalid.is_empty() { paragraphs.push(@invalid_trials(sample)) }
-  match Summary.of(sample.results()) {
+  if not finding.causes.is_empty() { paragraphs.push(@invalid_trials(finding.causes)) }
+  match finding.summary {
     none => @lacks_an_answer = true
     some(spread) if spread.least == spread.greatest => {
       paragraphs.push("{figures.rounded(spread.least, 12)} in every valid trial\n")
@@ -115,11 +119,10 @@ fn Writer.ranked_inputs(self, cell: CellId, spread: Summary) -> Text {
   heading + indented(unicode.format_table(rows, [:left, :right]))
 }
 
-fn Writer.invalid_trials(self, sample: Sample) -> Text {
-  count = sample.invalid.size
-  rows: List<List<Text>> =
-    sample.causes().map(cause => [cause.count.with_commas(), @describe(cause)])
-  heading = "Invalid in {trials(count)} ({figures.share(count, sample.trial_count)}):\n"
+fn Writer.invalid_trials(self, causes: [Cause]) -> Text {
+  count = causes.sum(cause => cause.count)
+  rows: List<List<Text>> = causes.map(cause => [cause.count.with_commas(), @describe(cause)])
+  heading = "Invalid in {trials(count)} ({figures.share(count, @trial_count)}):\n"
   heading + indented(unicode.format_table(rows, [:right]))
 }
 

@@ -82,10 +82,10 @@ test "a monthly answer has a line for each month, and then its last month in ful
 
 test "a month's line has its percentiles, and the size of a batch makes no difference" {
   sheet = planned("months = 5\nx[m] = uniform(0 to (100 * m))")
-  writer = Writer { plan: sheet, seed: 1, trial_count: 4000 }
-  months = writer.summarize_months(sheet.answers[0], 5)
-  expect writer.summarize_months(sheet.answers[0], 2) == months
-  for month in months {
+  survey = Survey { steps: sheet.steps, seed: 1, trial_count: 4000 }
+  months = survey.findings(subjects_of(sheet))
+  expect Survey { ..survey, numbers_at_once: 8000 }.findings(subjects_of(sheet)) == months
+  for i, month in months[..5] {
     band = month.band else panic("every trial is valid")
     for (found, share) in [
       (band.p5, 5.0),
@@ -95,7 +95,7 @@ test "a month's line has its percentiles, and the size of a batch makes no diffe
       (band.p95, 95.0),
       (band.mean, 50.0),
     ] {
-      expect (found / F64(month.number) - share).abs() < 3.0
+      expect (found / F64(i + 1) - share).abs() < 3.0
     }
   }
 }

@@ -1,6 +1,6 @@
 // The vector code. A row holds one step's value in many trials, one in each lane, and each function
 // here does to every lane what the value module does to a single value.
-import ./luck { Draw }
+import ./luck { Draw, Trial }
 import ./value { Binary, Fault, Reason, Unary }
 
 // A row is many vectors long, so that choosing the next instruction costs little beside running it,
@@ -81,8 +81,10 @@ pub fn Row.spoil(edit self, fault: Fault) {
   @set_faults((_, _) => encode(fault.line, fault.reason))
 }
 
-pub simd fn trial_keys(edit keys: Keys, seed: u64, first_trial: u64) {
-  for lane in 0..width { keys[lane] = luck.trial_key(seed, first_trial +% u64(lane)) }
+pub simd fn trial_keys(edit keys: Keys, seed: u64, trials: [Trial]) {
+  require trials.size <= width
+
+  for lane, trial in trials { keys[lane] = luck.trial_key(seed, u64(trial)) }
 }
 
 pub simd fn Row.draw(edit self, draw: Draw, keys: Keys) {

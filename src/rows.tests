@@ -80,9 +80,11 @@ test "a lane only sees the branch that it takes" {
 
 test "a lane draws what its trial does alone" (seed: u64, first: u32, draw: Draw) {
   var keys = [u64(0); width], row = used_row()
-  trial_keys(edit keys, seed, first)
+  trial_keys(edit keys, seed, List.filled_by(width, lane => Int(first) + 1 + lane))
   row.draw(draw, keys)
-  expect row.holds(row_of(lane => :number(draw.in_trial(luck.trial_key(seed, u64(first + lane))))))
+  expect row.holds(
+    row_of(lane => :number(draw.in_trial(luck.trial_key(seed, u64(first + lane + 1)))))
+  )
 }
 
 test "a constant fills every lane" {

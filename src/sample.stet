@@ -20,45 +20,25 @@ pub fn Sample.with_room(trial_count: Size) -> Sample {
   sample
 }
 
-// Adds the trials in the row's first `count` lanes.
-pub fn Sample.add_row(edit self, row: Row, first_trial: Trial, count: Size) {
-  require count <= rows.width
+// Adds these trials, which are in the row's first lanes.
+pub fn Sample.add_row(edit self, row: Row, trials: [Trial]) {
+  require trials.size <= rows.width
 
-  claim @trial_count == old @trial_count + count
+  claim @trial_count == old @trial_count + trials.size
 
   if row.has_faults {
-    for lane in 0..count {
+    for lane, trial in trials {
       if row.fault(lane) is some(fault) {
-        @invalid.push(Invalid { trial: first_trial + lane, fault })
+        @invalid.push(Invalid { trial, fault })
       } else {
         @numbers.push(row.numbers[lane])
       }
     }
   } else {
-    @numbers.extend(row.numbers[..count])
+    @numbers.extend(row.numbers[..trials.size])
   }
 
-  @trial_count += count
-}
-
-pub fn Sample.append(edit self, later: Sample) {
-  claim @trial_count == old @trial_count + later.trial_count
-
-  @numbers.extend(later.numbers)
-  @invalid.extend(later.invalid)
-  @trial_count += later.trial_count
-}
-
-// Returns each trial's number, in order, or a NaN if it's invalid.
-pub fn Sample.results(self) -> List<F64> {
-  var results = List<F64>()
-  for skipped, each in @invalid {
-    results.extend(@numbers[results.size - skipped..each.trial - 1 - skipped])
-    results.push(F64.nan())
-  }
-
-  results.extend(@numbers[results.size - @invalid.size..])
-  results
+  @trial_count += trials.size
 }
 
 pub data Cause { fault: Fault, count: Size, first_trial: Trial }

@@ -2,7 +2,7 @@
 import unicode
 import ./distribution { Distribution }
 import ./figures
-import ./sample { Cause, Sample }
+import ./sample { Cause }
 
 // All that's kept of a month's trials. It has no band if none of them was valid.
 pub data Month { number: Int, band: Band?, causes: List<Cause> }
@@ -25,10 +25,6 @@ pub fn Band.of(take numbers: List<F64>) -> Band? {
 // How many significant digits its figures are shown to.
 pub fn Band.digits(self) -> figures.Digits {
   if @p5 < @p95 { figures.digits_to_tell_apart(@p5, @p95) } else { 6 }
-}
-
-pub fn Month.of(number: Int, sample: Sample) -> Month {
-  Month { number, band: Band.of(sample.numbers), causes: sample.causes() }
 }
 
 pub fn draw(months: [Month]) -> Text {

@@ -1,0 +1,76 @@
+import ./figures
+import ./machine
+import ./plan
+import ./syntax
+
+// The plain way: the machine that keeps track of faults runs every trial, and all are kept.
+fn Survey.plain_findings(self, subjects: [Subject]) -> List<Finding> {
+  program = machine.compile(@steps, subjects.map(subject => subject.step))
+  var findings = List<Finding>()
+  for i, sample in program.run(@seed, List.filled_by(@trial_count, done => done + 1)) {
+    var results = copy sample.numbers
+    for each in sample.invalid { results.insert(each.trial - 1, F64.nan()) }
+    findings.push(match subjects[i].detail {
+      :band => Finding { causes: sample.causes(), band: Band.of(sample.numbers) }
+      :summary => Finding { causes: sample.causes(), summary: Summary.of(results) }
+    })
+  }
+
+  findings
+}
+
+// A mean only has to be right as far as it's shown.
+fn as_shown(take finding: Finding) -> (Finding, Text) {
+  var mean = ""
+  if edit finding.band is some(band) {
+    mean = figures.rounded(replace(edit band.mean, 0.0), band.digits())
+  }
+
+  if edit finding.summary is some(found) {
+    number = replace(edit found.mean, 0.0)
+    if not found.is_yes_or_no() { mean = figures.rounded(number, found.digits()) }
+  }
+
+  (finding, mean)
+}
+
+fn check_survey(survey: Survey, cell_steps: [StepId]) {
+  subjects = cell_steps.flat_map(step => Detail.all.map(detail => Subject { step, detail }))
+  plain = survey.plain_findings(subjects)
+  found = survey.findings(subjects)
+  expect found.size == plain.size
+  for i in 0..plain.size { expect as_shown(found[i]) == as_shown(plain[i]) }
+}
+
+// The means of `narrow` and `huge` are beyond a tally.
+const sheet = """
+  months = 2
+  x = -1 to 4
+  wins = chance(40%)
+  never = 1 / 0
+  masked = if x > 0 then sqrt(x) else if wins then never else ln(x + 1)
+  growth[m] = 0.9 to (1.5 + x)
+  size[0] = uniform(1 to 2)
+  size[m] = size[m - 1] * growth[m] ^ 2 + masked
+  steps = floor(x)
+  rare = max(x - 5, 0)
+  narrow = 1 + x * 1e-14
+  huge = 1.7e308 / (1 + abs(x))
+  seldom_valid = sqrt(x - 5.5)
+  """
+
+test "a survey finds what keeping every trial does, wherever rows, parts and rounds end" {
+  planned = plan.build(syntax.parse(sheet))
+  trial_count = each(1, width - 1, width, width + 1, 1025, 5000)
+  check_survey(
+    Survey { steps: planned.steps, seed: 5, trial_count, pilot_size: 256 },
+    planned.cell_steps,
+  )
+}
+
+test "the sizes of the pilot and of a batch make no difference" {
+  planned = plan.build(syntax.parse(sheet))
+  (pilot_size, numbers_at_once) = each((1, 1 << 24), (700, 1), (100, 4000))
+  survey = Survey { steps: planned.steps, seed: 2, trial_count: 900, pilot_size, numbers_at_once }
+  check_survey(survey, planned.cell_steps)
+}
