@@ -4,105 +4,161 @@
 // different percentile. The answer's spread within the groups is compared with its spread in the
 // very same trials with nothing pinned, so an input that makes no difference narrows it by exactly
 // nothing.
-import math
 import parallel
 import ./compiler { Output }
 import ./distribution { Distribution }
-import ./engine { Engine }
-import ./lanes
-import ./luck { group_count }
-import ./pins
+import ./engine { Engine, Program }
+import ./gauge { Gauge, Measure }
+import ./lanes { Lanes, width }
+import ./luck { Group, Trial, group_count }
+import ./pins { unpinned }
 import ./steps { StepId, Steps }
-import ./summary { Summary }
-
-pub table Measure | title: Str {
-  range           | "90% range"
-  deviation       | "standard deviation"
-}
 
 // `narrowing` is the share of the spread that would go. It's negative if the spread would grow.
 pub data Gain { line: Size, narrowing: F64 }
 
-// The 90% range says little about a yes or a no, and nothing about a rare event.
-pub fn measure_for(answer: Summary) -> Measure {
-  has_no_range = answer.percentile(5) == answer.percentile(95)
-  if has_no_range or answer.has_only_its_ends() { :deviation } else { :range }
-}
-
 // More trials than this wouldn't move a ranking that's shown in whole percents.
 const largest_group = 2048
-const group_size_step = 256
+
+pub fn group_size_for(trial_count: Size) -> Size {
+  min(trial_count.ceil_div(group_count).round_up(256), largest_group)
+}
+
+// One answer's ranking, as far as it's been worked out.
+pub type Ranking {
+  pub readonly answer: StepId,
+  pub readonly measure: Measure,
+  usual: F64,
+  inputs: List<Size>,
+
+  // The typical spread with the input on each line pinned, or with none.
+  spreads: Map<Size?, F64?> = Map(),
+}
+
+// `usual` is a guess at the answer's commonest number.
+pub fn Ranking.new(steps: Steps, answer: StepId, measure: Measure, usual: F64) -> Ranking {
+  Ranking { answer, measure, usual, inputs: steps.inputs_of(answer) }
+}
+
+fn Ranking.inputs_left(self) -> List<Size> { @inputs.filter(line => not @spreads.has(line)) }
 
 // Returns the greatest gain first, or none if the groups have too few valid trials, or no spread,
 // to measure.
-pub fn rank(
-  steps: Steps,
-  answer: StepId,
-  measure: Measure,
-  seed: u64,
-  trial_count: Size,
-) -> List<Gain>? {
-  require trial_count > 0
-
-  group_size = min(trial_count.ceil_div(group_count).round_up(group_size_step), largest_group)
-  inputs = steps.inputs_of(answer)
-  var spreads = List<F64>()
-  for batch in inputs.chunks(pins.most_pins) {
-    program = compiler.compile(steps, [Output { step: answer, is_ranked: true }], batch)
-    by_group = parallel.filled_by(group_count, group => {
-      var engine = Engine.new(program, seed, group)
-      var valid = List.filled(batch.size + 1, List<F64>())
-      for done in 0..group_size by lanes.width {
-        engine.run(group * group_size + done + 1, (_, version, row) => {
-          for x in row {
-            if x.is_finite() { valid[version].push(x) }
-          }
-        })
-      }
-
-      valid.map(numbers => measure.within(numbers))
-    })
-
-    for version in Int(not spreads.is_empty())..=batch.size {
-      spreads.push(try measure.typical(by_group.filter_map(group => group[version])))
-    }
-  }
-
-  if inputs.is_empty() or spreads[0] == 0.0 { return none }
+pub fn Ranking.gains(self) -> List<Gain>? {
+  if @inputs.is_empty() { return none }
+  whole = try (@spreads.get(none) else panic("it's finished"))
+  if whole == 0.0 { return none }
   var gains = List<Gain>()
-  for i, line in inputs {
-    gains.push(Gain { line, narrowing: 1.0 - spreads[i + 1] / spreads[0] })
+  for line in @inputs {
+    pinned = try (@spreads.get(line) else panic("it's finished"))
+    gains.push(Gain { line, narrowing: 1.0 - pinned / whole })
   }
 
   gains.sort_by(gain => -gain.narrowing)
   gains
 }
 
-// With fewer, the 5th and 95th percentiles are just the ends.
-const fewest_valid = 21
-
-// Only ratios of spreads are used, so both measures are halved, which keeps them finite.
-fn Measure.within(self, take group: List<F64>) -> F64? {
-  if group.size < fewest_valid { return none }
-  spread = try Distribution.of(group)
-  match self {
-    :range => spread.percentile(95) / 2.0 - spread.percentile(5) / 2.0
-    :deviation => half_deviation(spread)
+// Runs as many passes as the rankings still need.
+pub fn finish(edit rankings: [Ranking], steps: Steps, seed: u64, group_size: Size) {
+  while Pass.next(rankings, steps, [], seed, group_size) is some(pass) {
+    pass.record(edit rankings, parallel.filled_by(group_count, g => pass.run(g, (_, _, _) => {})))
   }
 }
 
-fn half_deviation(spread: Distribution) -> F64 {
-  scale = spread.greatest() / 2.0 - spread.least() / 2.0
-  if scale == 0.0 { return 0.0 }
-  half_mean = spread.mean() / 2.0
-  squares = math.sum_of(spread.ascending, x => ((x / 2.0 - half_mean) / scale).powi(2))
-  scale * (squares / F64(spread.ascending.size)).sqrt()
+// This bounds the memory that a pass needs.
+const rankings_in_a_pass = 8
+
+// One run of all the groups, for several rankings and many pins at once. The program's first
+// outputs are the rankings' answers, and the rest are only watched.
+pub type Pass {
+  program: Program,
+  seed: u64,
+  group_size: Size,
+  positions: List<Size>,  // of its rankings, among them all
+  gauges: List<Gauge>,    // an empty one for each
+  pinned: List<Size>,
+}
+
+// Returns none if the rankings are all finished.
+pub fn Pass.next(
+  rankings: [Ranking],
+  steps: Steps,
+  watched: [StepId],
+  seed: u64,
+  group_size: Size,
+) -> Pass? {
+  from steps
+
+  var positions = List<Size>(), lines = Set<Size>()
+  for position, ranking in rankings {
+    left = ranking.inputs_left()
+    if left.is_empty() or positions.size == rankings_in_a_pass { continue }
+    positions.push(position)
+    lines.extend(left)
+  }
+
+  if positions.is_empty() { return none }
+  pinned = copy lines.keys().first_items(pins.most_pins)
+  outputs = positions.map(i => Output { step: rankings[i].answer, is_ranked: true })
+    + watched.map(step => Output { step })
+  gauges = positions.map(i => Gauge.new(rankings[i].measure, rankings[i].usual, group_size))
+  Pass {
+    program: compiler.compile(steps, outputs, pinned),
+    seed,
+    group_size,
+    positions,
+    gauges,
+    pinned,
+  }
+}
+
+// A group's spread for each of a pass's rankings, in each version.
+pub type Spreads = List<List<F64?>>
+
+// Passes each row of each watched step to `watch`, with its first trial. They have nothing pinned.
+pub fn Pass.run(self, group: Group, watch: fn(Size, Lanes, Trial)) -> Spreads {
+  @measure(group, is_trimmed: true, watch) catch _ {
+    @measure(group, is_trimmed: false, (_, _, _) => {}) catch _ { panic("nothing was trimmed") }
+  }
+}
+
+fn Pass.measure(self, group: Group, is_trimmed: Bool, watch: fn(Size, Lanes, Trial)) -> Spreads {
+  var engine = Engine.new(@program, @seed, group)
+  var gauges = @gauges.map(empty => List.filled(@pinned.size + 1, empty))
+  for done in 0..@group_size by width {
+    first_trial = group * @group_size + done + 1
+    engine.run(first_trial, (output, version, row) => {
+      if output >= gauges.size { return watch(output - gauges.size, row, first_trial) }
+      edit gauge = gauges[output][version]
+      gauge.add_row(row)
+      if is_trimmed { gauge.trim() }
+    })
+  }
+
+  var spreads: Spreads = List.filled(gauges.size, [])
+  for output, edit versions in gauges {
+    for edit gauge in versions { spreads[output].push(gauge.spread()) }
+  }
+
+  spreads
+}
+
+// `by_group` has what `run` returned for every group.
+pub fn Pass.record(self, edit rankings: [Ranking], by_group: [Spreads]) {
+  for output, position in @positions {
+    edit ranking = rankings[position]
+    for version in 0..=@pinned.size {
+      line = if version == unpinned { none } else { @pinned[version - 1] }
+      spreads = by_group.filter_map(group => group[output][version])
+      ranking.spreads[line] = typical(spreads, ranking.measure)
+    }
+  }
 }
 
 // For ranges, this is the mean of the middle half. When inputs span orders of magnitude, the plain
 // mean is swamped by the few groups that were pinned high, and puts the widest input last.
-fn Measure.typical(self, take spreads: List<F64>) -> F64? {
+fn typical(take spreads: List<F64>, measure: Measure) -> F64? {
   spreads.sort()
-  trimmed = if self == :range { spreads.size / 4 } else { 0 }
+  trimmed = if measure == :range { spreads.size / 4 } else { 0 }
   Distribution.of(copy spreads[trimmed..spreads.size - trimmed])?.mean()
 }

@@ -1,10 +1,13 @@
+import math
 import ./plan
 import ./syntax
 
 // Ranks the inputs of the first formula. This is the fewest trials that a ranking ever runs.
 fn ranked(sheet: Str, measure: Measure = :range) -> List<(Text, F64)> {
   planned = plan.build(syntax.parse(sheet))
-  gains = rank(planned.steps, planned.cell_steps[0], measure, 1, 1) else return []
+  var rankings = [Ranking.new(planned.steps, planned.cell_steps[0], measure, 0.0)]
+  finish(edit rankings, planned.steps, 1, group_size_for(1))
+  gains = rankings[0].gains() else return []
   gains.map(gain => (planned.title(gain.line), gain.narrowing))
 }
 
@@ -50,12 +53,6 @@ test "a monthly input is pinned in all its months" {
 test "a yes or a no is ranked by its deviation" {
   found = ranked("y = b < a\na = uniform(0 to 1)\nb = uniform(0 to 1)", :deviation)
   expect found.size == 2 and found.all(gain => (gain.1 - (1.0 - math.pi / 4.0)).abs() < 0.02)
-}
-
-test "the measure suits the answer" {
-  expect Summary.of([0.0, 1.0, 1.0]).map(measure_for) == :deviation
-  expect Summary.of(List.filled(98, 0.0) + [5.0, 7.0]).map(measure_for) == :deviation
-  expect Summary.of([0.0, 1.0, 2.0]).map(measure_for) == :range
 }
 
 test "inputs beyond the first program are ranked too" {

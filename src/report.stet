@@ -2,6 +2,7 @@
 import unicode
 import ./cells { CellId }
 import ./figures
+import ./gauge
 import ./histogram
 import ./plan { Plan }
 import ./ranking
@@ -106,9 +107,13 @@ fn Writer.add_section(edit self, title: Str, paragraphs: [Text]) {
 }
 
 fn Writer.ranked_inputs(self, cell: CellId, spread: Summary) -> Text {
-  measure = ranking.measure_for(spread)
-  gains = ranking.rank(@plan.steps, @plan.cell_steps[cell], measure, @seed, @trial_count)
-    else return "Too few valid trials differ for the inputs to be ranked.\n"
+  measure = gauge.measure_for(spread)
+  var rankings = [
+    ranking.Ranking.new(@plan.steps, @plan.cell_steps[cell], measure, spread.percentile(50)),
+  ]
+  ranking.finish(edit rankings, @plan.steps, @seed, ranking.group_size_for(@trial_count))
+  gains =
+    rankings[0].gains() else return "Too few valid trials differ for the inputs to be ranked.\n"
 
   rows: List<List<Text>> = gains.map(gain => {
     percent = (gain.narrowing * 100.0).round() + 0.0  // Adding zero turns -0 into 0.

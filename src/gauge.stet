@@ -1,0 +1,104 @@
+// Measures an answer's spread within one group of trials, and keeps only the numbers that it needs.
+import math
+import cpu/simd512
+import sorted/numbers
+import ./distribution { Distribution }
+import ./lanes { Lanes, width }
+import ./summary { Summary }
+import ./window { lanes_where }
+
+pub table Measure | title: Str {
+  range           | "90% range"
+  deviation       | "standard deviation"
+}
+
+// The 90% range says little about a yes or a no, and nothing about a rare event.
+pub fn measure_for(answer: Summary) -> Measure {
+  has_no_range = answer.percentile(5) == answer.percentile(95)
+  if has_no_range or answer.has_only_its_ends() { :deviation } else { :range }
+}
+
+// Valid numbers between the cuts are only counted. A range needs just the two ends of the group, so
+// its cuts move out as the ends become clear. A deviation's cuts are on either side of one number.
+pub type Gauge {
+  measure: Measure,
+  usual: F64,
+  group_size: Size,
+  low_cut: F64 = F64.infinity(),
+  high_cut: F64 = -F64.infinity(),
+  kept: List<F64> = [],
+  valid_count: Size = 0,
+  trial_count: Size = 0,
+}
+
+// `usual` is a guess at the commonest number, which only saves memory.
+pub fn Gauge.new(measure: Measure, usual: F64, group_size: Size) -> Gauge {
+  var gauge = Gauge { measure, usual, group_size }
+  if measure == :deviation {
+    gauge.low_cut = usual.nextafter(-F64.infinity())
+    gauge.high_cut = usual.nextafter(F64.infinity())
+  }
+
+  gauge
+}
+
+pub simd fn Gauge.add_row(edit self, row: Lanes) {
+  simd512.enable()
+  (low_cut, high_cut) = (@low_cut, @high_cut)
+  for start in 0..width by 64 {
+    valid = lanes_where(row, start, x => x.is_finite())
+    @valid_count += valid.count_ones()
+    var outer = valid & lanes_where(row, start, x => (x <= low_cut) | (x >= high_cut))
+    while outer != 0 {
+      @kept.push(row[start + outer.trailing_zeros()])
+      outer &= outer - 1
+    }
+  }
+
+  @trial_count += width
+}
+
+// Lets go of the numbers that are very unlikely to be at the ends of the whole group.
+pub fn Gauge.trim(edit self) {
+  if @measure == :deviation or @trial_count / width is not (1 | 3 | 7) { return }
+  share_done = min(F64(@trial_count) / F64(@group_size), 1.0)
+  (_, at_each_end) = window.likely_ranks(5, @valid_count, share_done)
+  if 2 * at_each_end >= @kept.size { return }
+
+  numbers.sort_floats(edit @kept)
+  @low_cut = min(@low_cut, @kept[at_each_end - 1])
+  @high_cut = max(@high_cut, @kept[@kept.size - at_each_end])
+  start = @kept.partition_point(x => x <= @low_cut)
+  @kept.remove_range(start, max(start, @kept.partition_point(x => x < @high_cut)))
+}
+
+// The gauge has trimmed away a number that it needs.
+pub data Overtrimmed {}
+
+// With fewer, the 5th and 95th percentiles are just the ends.
+const fewest_valid = 21
+
+// Returns none if there are too few valid trials. Only ratios of spreads are used, so both measures
+// are halved, which keeps them finite.
+pub fn Gauge.spread(edit self) -> F64? {
+  if @valid_count < fewest_valid { return none }
+  if @measure == :deviation {
+    all_valid = @kept + List.filled(@valid_count - @kept.size, @usual)
+    return half_deviation(try Distribution.of(all_valid))
+  }
+
+  numbers.sort_floats(edit @kept)
+  above_p95 = @valid_count - distribution.rank(95, @valid_count)
+  p5 = @kept.get(distribution.rank(5, @valid_count) - 1) else fail Overtrimmed {}
+  p95 = @kept.get(@kept.size - 1 - above_p95) else fail Overtrimmed {}
+  if @kept.size < @valid_count and (p5 > @low_cut or p95 < @high_cut) { fail Overtrimmed {} }
+  p95 / 2.0 - p5 / 2.0
+}
+
+fn half_deviation(spread: Distribution) -> F64 {
+  scale = spread.greatest() / 2.0 - spread.least() / 2.0
+  if scale == 0.0 { return 0.0 }
+  half_mean = spread.mean() / 2.0
+  squares = math.sum_of(spread.ascending, x => ((x / 2.0 - half_mean) / scale).powi(2))
+  scale * (squares / F64(spread.ascending.size)).sqrt()
+}

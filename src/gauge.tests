@@ -1,0 +1,47 @@
+import random
+
+fn gauged(results: [F64], measure: Measure, usual: F64) -> F64? {
+  var gauge = Gauge.new(measure, usual, results.size), row = [0.0; width]
+  for numbers_in_row in results.chunks(width) {
+    row.copy_from(numbers_in_row)
+    gauge.add_row(row)
+    gauge.trim()
+  }
+
+  gauge.spread()
+}
+
+fn plain_spread(results: [F64], measure: Measure) -> F64? {
+  valid = results.filter(x => x.is_finite())
+  if valid.size < 21 { return none }
+  spread = try Distribution.of(valid)
+  match measure {
+    :range => spread.percentile(95) / 2.0 - spread.percentile(5) / 2.0
+    :deviation => half_deviation(spread)
+  }
+}
+
+test "a gauge gives the spread that all the numbers would" (
+  seed: u64,
+  measure: Measure,
+  usual: i8,
+) {
+  var rng = random.new(seed)
+  (values, invalid) = ([2, 5, 100, 1 << 40][rng.below(4)], [0.0, 0.3, 0.98][rng.below(3)])
+  results = List.filled_by(width * (1 + rng.below(16)), _ => {
+    if rng.float() < invalid { -F64.infinity() } else { F64(rng.below(values) - 1) }
+  })
+
+  expect gauged(results, measure, F64(usual % 3)) == plain_spread(results, measure)
+}
+
+test "it says so if the first trials misled it" {
+  sign = each(1.0, -1.0)
+  expect gauged(List.filled_by(2048, i => sign * F64(i)), :range, 0.0) fails Overtrimmed {}
+}
+
+test "the measure suits the answer" {
+  expect Summary.of([0.0, 1.0, 1.0]).map(measure_for) == :deviation
+  expect Summary.of(List.filled(98, 0.0) + [5.0, 7.0]).map(measure_for) == :deviation
+  expect Summary.of([0.0, 1.0, 2.0]).map(measure_for) == :range
+}
