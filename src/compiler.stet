@@ -132,7 +132,7 @@ fn Writer.raise(edit self, base: StepId, first: StepId) {
 
 fn Writer.compute(edit self, id: StepId) {
   match @steps.list[id] {
-    :number(_) | :fault(_) | :pinned(_) => {}
+    :number(_) | :fault(_) => {}
     :draw(_) => @draw(id)
     :unary(op, a, _) => {
       @load(a)

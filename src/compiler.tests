@@ -1,4 +1,5 @@
 import ./engine { Engine }
+import ./plain
 import ./plan
 import ./syntax
 import ./value { Unary, Value }
@@ -116,9 +117,9 @@ fn check_versions(sheet: Str) {
         continue
       }
 
-      (pinned, answers) = planned.steps.with_pins(output.step, [line])
+      (pinned, answer) = plain.with_pin(planned.steps, output.step, line, 9)
       for lane in 0..lanes.width by 9 {
-        expect agrees(row[lane], pinned.evaluate(5, 101 + lane, group: 9)[answers[0]])
+        expect agrees(row[lane], pinned.evaluate(5, 101 + lane)[answer])
       }
     }
   }

@@ -1,4 +1,5 @@
 import random
+import ./plain
 
 fn gauged(results: [F64], measure: Measure, usual: F64) -> F64? {
   var gauge = Gauge.new(measure, usual, results.size), row = [0.0; width]
@@ -9,16 +10,6 @@ fn gauged(results: [F64], measure: Measure, usual: F64) -> F64? {
   }
 
   gauge.spread()
-}
-
-fn plain_spread(results: [F64], measure: Measure) -> F64? {
-  valid = results.filter(x => x.is_finite())
-  if valid.size < 21 { return none }
-  spread = try Distribution.of(valid)
-  match measure {
-    :range => spread.percentile(95) / 2.0 - spread.percentile(5) / 2.0
-    :deviation => half_deviation(spread)
-  }
 }
 
 test "a gauge gives the spread that all the numbers would" (
@@ -32,7 +23,8 @@ test "a gauge gives the spread that all the numbers would" (
     if rng.float() < invalid { -F64.infinity() } else { F64(rng.below(values) - 1) }
   })
 
-  expect gauged(results, measure, F64(usual % 3)) == plain_spread(results, measure)
+  expect gauged(results, measure, F64(usual % 3))
+    == plain.spread(results.filter(x => x.is_finite()), measure)
 }
 
 test "it says so if the first trials misled it" {

@@ -1,6 +1,6 @@
 // Runs steps on rows that keep track of each lane's fault. It's slower than the engine, so it only
 // gets the trials that were invalid there.
-import ./luck { Group, Trial }
+import ./luck { Trial }
 import ./rows { Row, width }
 import ./sample { Sample }
 import ./steps { Step, StepId, Steps }
@@ -49,15 +49,15 @@ fn RowPool.hold(edit self, id: StepId) -> RowId {
   row
 }
 
-// Returns a sample of these trials for each output. `group` only matters to pinned inputs.
-pub fn Program.run(self, seed: u64, trials: [Trial], group: Group = 0) -> List<Sample> {
+// Returns a sample of these trials for each output.
+pub fn Program.run(self, seed: u64, trials: [Trial]) -> List<Sample> {
   var samples = List.filled_by(@output_count, _ => Sample.with_room(trials.size))
   var machine = Machine.new(@row_count)
   for in_row in trials.chunks(width) {
     rows.trial_keys(edit machine.keys, seed, in_row)
     for instruction in @instructions {
       match instruction {
-        :compute(step, into) => machine.compute(step, into, group)
+        :compute(step, into) => machine.compute(step, into)
         :record(row, output) => samples[output].add_row(machine.rows[row], in_row)
       }
     }
@@ -74,12 +74,11 @@ fn Machine.new(row_count: Size) -> Machine {
   Machine { rows: List.filled_by(row_count, _ => Box.of(Row.new())), spare: Box.of(Row.new()) }
 }
 
-fn Machine.compute(edit self, step: Step, into: RowId, group: Group) {
+fn Machine.compute(edit self, step: Step, into: RowId) {
   match step {
     :number(bits) => @spare.fill(F64.from_bits(bits))
     :fault(fault) => @spare.spoil(fault)
     :draw(draw) => @spare.draw(draw, @keys)
-    :pinned(draw) => @spare.fill(draw.pinned_in(group))
     :unary(op, a, line) => @spare.unary(op, @rows[a], line)
     :binary(op, a, b, line) => @spare.binary(op, @rows[a], @rows[b], line)
     :choice(a, b, c) => @spare.choose(@rows[a], @rows[b], @rows[c])

@@ -56,21 +56,3 @@ test "a long recurrence needs only a few rows" {
     "{each("y = sum(x)", "y = x[months]", "y = sum(x) + max(growth)")}\n{recurrence}"
   ).row_count < 10
 }
-
-test "a pin holds one input still within a group, and leaves the others' luck alone" {
-  planned =
-    plan.build(syntax.parse("sum = a + b\na = uniform(0 to 1)\nb = 1 to 9\nunused = 1 to 2"))
-  [sum, _, b, _] = planned.cell_steps else panic("there are four cells")
-  expect planned.steps.inputs_of(sum) == [2, 3]
-
-  (steps, versions) = planned.steps.with_pins(sum, [none, 2])
-  [free, pinned] =
-    compile(steps, versions).run(5, trials(101, 300), group: 9) else panic("two outputs")
-  pin = luck.Draw.of("a", :flat, 2).pinned_in(9)
-  for i in 0..300 {
-    alone = planned.steps.evaluate(5, 101 + i)
-    expect alone[sum] == :number(free.numbers[i])
-    expect alone[b] is :number(x) and pinned.numbers[i] == pin + x
-    expect steps.evaluate(5, 101 + i, group: 9)[versions[1]] == :number(pinned.numbers[i])
-  }
-}

@@ -95,7 +95,7 @@ pub fn Reach.still_steps(self) -> List<StepId> {
 // Works out a step that's held still. A value that isn't finite is invalid, as in a lane.
 pub fn still_value(step: Step, earlier: [F64], group: Group) -> F64 {
   match step {
-    :draw(draw) | :pinned(draw) => draw.pinned_in(group)
+    :draw(draw) => draw.pinned_in(group)
     :unary(op, a, _) if earlier[a].is_finite() => op.compute(earlier[a])
     :binary(op, a, b, _) if earlier[a].is_finite() and earlier[b].is_finite() => {
       op.compute(earlier[a], earlier[b])

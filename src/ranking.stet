@@ -13,6 +13,7 @@ import ./lanes { Lanes, width }
 import ./luck { Group, Trial, group_count }
 import ./pins { unpinned }
 import ./steps { StepId, Steps }
+import ./summary { Summary }
 
 // `narrowing` is the share of the spread that would go. It's negative if the spread would grow.
 pub data Gain { line: Size, narrowing: F64 }
@@ -35,8 +36,9 @@ pub type Ranking {
   spreads: Map<Size?, F64?> = Map(),
 }
 
-// `usual` is a guess at the answer's commonest number.
-pub fn Ranking.new(steps: Steps, answer: StepId, measure: Measure, usual: F64) -> Ranking {
+// `found` may be a summary of just the first trials.
+pub fn Ranking.new(steps: Steps, answer: StepId, found: Summary) -> Ranking {
+  (measure, usual) = (gauge.measure_for(found), found.percentile(50))
   Ranking { answer, measure, usual, inputs: steps.inputs_of(answer) }
 }
 

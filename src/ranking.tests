@@ -5,7 +5,8 @@ import ./syntax
 // Ranks the inputs of the first formula. This is the fewest trials that a ranking ever runs.
 fn ranked(sheet: Str, measure: Measure = :range) -> List<(Text, F64)> {
   planned = plan.build(syntax.parse(sheet))
-  var rankings = [Ranking.new(planned.steps, planned.cell_steps[0], measure, 0.0)]
+  answer = planned.cell_steps[0]
+  var rankings = [Ranking { answer, measure, usual: 0.0, inputs: planned.steps.inputs_of(answer) }]
   finish(edit rankings, planned.steps, 1, group_size_for(1))
   gains = rankings[0].gains() else return []
   gains.map(gain => (planned.title(gain.line), gain.narrowing))
@@ -78,4 +79,31 @@ test "an answer that never varies has no ranking" {
 
 test "a spread too wide for a float is still measured" {
   expect ranked("y = 1.7e308 * a\na = uniform(-1 to 1)", each(Measure.all)) == [("a", 1.0)]
+}
+
+test "answers beyond the first pass are ranked too" {
+  planned = plan.build(syntax.parse("months = {rankings_in_a_pass + 1}\nx[m] = 1 to 2"))
+  found = Summary.of([1.0, 2.0, 3.0]) else panic("they're valid")
+  var rankings = planned.cell_steps[1..].map(step => Ranking.new(planned.steps, step, found))
+  finish(edit rankings, planned.steps, 1, group_size_for(1))
+  expect rankings.all(ranking => ranking.gains() == [Gain { line: 2, narrowing: 1.0 }])
+}
+
+test "a group whose gauges trim too much is run again, and is only watched once" {
+  planned = plan.build(syntax.parse("x = 1 to 2"))
+  answer = planned.cell_steps[0]
+  rankings = [Ranking { answer, measure: :range, usual: 0.0, inputs: [1] }]
+  pass = Pass.next(rankings, planned.steps, [answer], 1, 2048) else panic("it isn't finished")
+
+  // This gauge expects a tiny group, so it leaves almost no margin.
+  hasty = Pass { ..pass, gauges: [Gauge.new(:range, 0.0, 1)] }
+  var reruns = 0
+  for group in 0..8 {
+    var rows_watched = 0
+    expect hasty.run(group, (_, _, _) => { rows_watched += 1 }) == pass.run(group, (_, _, _) => {})
+    expect rows_watched == 2048 / width
+    _ = hasty.measure(group, is_trimmed: true, (_, _, _) => {}) catch _ { reruns += 1 }
+  }
+
+  expect reruns > 0
 }

@@ -5,7 +5,7 @@ import ./figures
 import ./gauge
 import ./histogram
 import ./plan { Plan }
-import ./ranking
+import ./ranking { Gain }
 import ./sample { Cause }
 import ./summary { Summary }
 import ./survey { Finding, Subject, Survey }
@@ -18,7 +18,7 @@ pub fn write(plan: Plan, seed: u64, trial_count: Size) -> Report {
   require trial_count > 0
 
   findings = Survey { steps: plan.steps, seed, trial_count }.findings(subjects_of(plan))
-  var writer = Writer { plan, seed, trial_count }, rest = findings[..]
+  var writer = Writer { plan, trial_count }, rest = findings[..]
   writer.text.add("{trials(trial_count)}, seed {seed}\n")
   for answer in plan.answers {
     if answer.size > 1 {
@@ -47,13 +47,7 @@ fn subjects_of(plan: Plan) -> List<Subject> {
   subjects
 }
 
-type Writer {
-  plan: read Plan,
-  seed: u64,
-  trial_count: Size,
-  text: Text = "",
-  lacks_an_answer: Bool = false,
-}
+type Writer { plan: read Plan, trial_count: Size, text: Text = "", lacks_an_answer: Bool = false }
 
 fn Writer.add_months(edit self, cells: [CellId], findings: [Finding]) {
   months = List.filled_by(cells.size, i => timeline.Month {
@@ -95,7 +89,7 @@ fn Writer.add_cell(edit self, cell: CellId, finding: Finding) {
         paragraphs += [percentiles(spread), histogram.draw(spread.counts)]
       }
 
-      paragraphs.push(@ranked_inputs(cell, spread))
+      paragraphs.push(@ranked_inputs(finding.gains, gauge.measure_for(spread)))
     }
   }
 
@@ -106,14 +100,8 @@ fn Writer.add_section(edit self, title: Str, paragraphs: [Text]) {
   @text.add("\n{title}\n{indented(paragraphs.join("\n"))}")
 }
 
-fn Writer.ranked_inputs(self, cell: CellId, spread: Summary) -> Text {
-  measure = gauge.measure_for(spread)
-  var rankings = [
-    ranking.Ranking.new(@plan.steps, @plan.cell_steps[cell], measure, spread.percentile(50)),
-  ]
-  ranking.finish(edit rankings, @plan.steps, @seed, ranking.group_size_for(@trial_count))
-  gains =
-    rankings[0].gains() else return "Too few valid trials differ for the inputs to be ranked.\n"
+fn Writer.ranked_inputs(self, found: List<Gain>?, measure: gauge.Measure) -> Text {
+  gains = found else return "Too few valid trials differ for the inputs to be ranked.\n"
 
   rows: List<List<Text>> = gains.map(gain => {
     percent = (gain.narrowing * 100.0).round() + 0.0  // Adding zero turns -0 into 0.

@@ -1,5 +1,5 @@
 // A sheet's arithmetic as a straight list of steps, each of which works out one value.
-import ./luck { Draw, Group }
+import ./luck { Draw }
 import ./value { Binary, Fault, Finite, Unary, Value }
 
 // A position in a list of steps.
@@ -9,7 +9,6 @@ pub type Step =
   | number(bits: u64)  // A float can't be a Map's key, but its bits can.
   | fault(Fault)
   | draw(Draw)
-  | pinned(Draw)  // the same in all the trials of a group
   | unary(Unary, StepId, line: Size)
   | binary(Binary, StepId, StepId, line: Size)
   | choice(StepId, StepId, StepId)
@@ -23,7 +22,7 @@ pub fn constant(known: Value) -> Step {
 
 pub inline fn Step.each_operand(self, visit: fn(StepId)) {
   match self {
-    :number(_) | :fault(_) | :draw(_) | :pinned(_) => {}
+    :number(_) | :fault(_) | :draw(_) => {}
     :unary(_, a, _) => visit(a)
     :binary(_, a, b, _) => for operand in [a, b] { visit(operand) }
     :choice(a, b, c) => for operand in [a, b, c] { visit(operand) }
@@ -32,7 +31,7 @@ pub inline fn Step.each_operand(self, visit: fn(StepId)) {
 
 pub fn Step.renumbered(self, new_id: fn(StepId) -> StepId) -> Step {
   match self {
-    :number(_) | :fault(_) | :draw(_) | :pinned(_) => self
+    :number(_) | :fault(_) | :draw(_) => self
     :unary(op, a, line) => :unary(op, new_id(a), line)
     :binary(op, a, b, line) => :binary(op, new_id(a), new_id(b), line)
     :choice(a, b, c) => :choice(new_id(a), new_id(b), new_id(c))
@@ -41,7 +40,7 @@ pub fn Step.renumbered(self, new_id: fn(StepId) -> StepId) -> Step {
 
 fn Step.uses_only_before(self, end: Int) -> Bool {
   match self {
-    :number(_) | :fault(_) | :draw(_) | :pinned(_) => true
+    :number(_) | :fault(_) | :draw(_) => true
     :unary(_, a, _) => a < end
     :binary(_, a, b, _) => a < end and b < end
     :choice(a, b, c) => a < end and b < end and c < end
@@ -68,7 +67,7 @@ pub fn Steps.add(edit self, step: Step) -> StepId {
     :choice(condition, if_yes, if_no) => if @known(condition) is some(:number(x)) {
       return if x != 0.0 { if_yes } else { if_no }
     }
-    :number(_) | :fault(_) | :draw(_) | :pinned(_) => {}
+    :number(_) | :fault(_) | :draw(_) => {}
   }
 
   if @ids.get(simplest) is some(id) { return id }
@@ -108,27 +107,8 @@ pub fn Steps.inputs_of(self, answer: StepId) -> List<Size> {
   lines.keys().sorted()
 }
 
-// Returns steps that work out an answer once for each of `pins`, with the input on that line
-// pinned, and the step that has each version of the answer. The versions share every step that the
-// pins don't affect, such as the other inputs' draws.
-pub fn Steps.with_pins(self, answer: StepId, pins: [Size?]) -> (Steps, List<StepId>) {
-  var combined = Steps.new(), new_ids: List<List<StepId>> = List.filled(answer + 1, [])
-  for id in @needed_for([answer]) {
-    for version, pin in pins {
-      step: Step = match @list[id] {
-        :draw(draw) if pin == draw.line => :pinned(draw)
-        other => other.renumbered(operand => new_ids[operand][version])
-      }
-
-      new_ids[id].push(combined.add(step))
-    }
-  }
-
-  (combined, new_ids[answer])
-}
-
 // Works out the value of every step in one trial.
-pub fn Steps.evaluate(self, seed: u64, trial: luck.Trial, group: Group = 0) -> List<Value> {
+pub fn Steps.evaluate(self, seed: u64, trial: luck.Trial) -> List<Value> {
   claim result.size == @list.size
   claim every id in 0..@list.size { follows_the_rules(@list[id], result[id], result) }
 
@@ -138,7 +118,7 @@ pub fn Steps.evaluate(self, seed: u64, trial: luck.Trial, group: Group = 0) -> L
     invariant values.size == id
     invariant every done in 0..id { follows_the_rules(@list[done], values[done], values) }
 
-    values.push(step.value(values, key, group))
+    values.push(step.value(values, key))
   }
 
   values
@@ -159,12 +139,11 @@ spec fn follows_the_rules(step: Step, own: Value, values: [Value]) -> Bool {
   }
 }
 
-fn Step.value(self, earlier: [Value], key: u64, group: Group) -> Value {
+fn Step.value(self, earlier: [Value], key: u64) -> Value {
   match self {
     :number(bits) => :number(F64.from_bits(bits))
     :fault(fault) => :invalid(fault)
     :draw(draw) => :number(draw.in_trial(key))
-    :pinned(draw) => :number(draw.pinned_in(group))
     :unary(op, a, line) => op.apply(earlier[a], line)
     :binary(op, a, b, line) => op.apply(earlier[a], earlier[b], line)
     :choice(a, b, c) => value.choose(earlier[a], earlier[b], earlier[c])

@@ -3,8 +3,10 @@ import parallel
 import ./compiler { Output }
 import ./distribution { Distribution }
 import ./engine { Engine, Program }
-import ./lanes { width }
-import ./luck { Trial }
+import ./gauge
+import ./lanes { Lanes, width }
+import ./luck { Trial, group_count }
+import ./ranking { Gain, Pass, Ranking }
 
 import ./sample { Cause }
 import ./steps { StepId, Steps }
@@ -16,7 +18,12 @@ import ./tracer { Tracer }
 pub data Subject { step: StepId, detail: Detail }
 
 // It has the detail that was asked for, unless no trial was valid. Causes come commonest first.
-pub data Finding { causes: List<Cause>, band: Band? = none, summary: Summary? = none }
+pub data Finding {
+  causes: List<Cause>,
+  band: Band? = none,
+  summary: Summary? = none,
+  gains: List<Gain>? = none,  // if it has a summary, and its inputs could be ranked
+}
 
 // To bound the memory, the trials are run again for each batch of subjects that needs about
 // `numbers_at_once` numbers to be kept.
@@ -35,26 +42,77 @@ pub fn Survey.findings(self, subjects: [Subject]) -> List<Finding> {
 
 fn Survey.run(self, subjects: [Subject]) -> List<Finding> {
   program = @compile(subjects)
-  var progress = Progress {
-    tallies: @pilot(program, subjects),
-    tracer: Tracer.new(subjects.map(subject => subject.step)),
-  }
+  var progress = @pilot(program, subjects)
+  @run_groups(edit progress, subjects)
 
   // The tallies narrow after each round, so each can be longer than the last.
   while progress.done < @trial_count {
-    size = min(max(progress.done / 2, 4 * @pilot_size), @trial_count - progress.done)
-    part_size = size.ceil_div(parts_in_a_round).round_up(width)
-    parts = parallel.filled_by(size.ceil_div(part_size), i => {
-      var part = Part.new(progress.tallies), engine = Engine.new(program, @seed)
-      first = progress.done + i * part_size + 1
-      part.run(edit engine, first, min(part_size, size - i * part_size))
+    start = progress.done
+    end = min(start + max(start / 2, 4 * @pilot_size), @trial_count)
+    part_size = (end - start).ceil_div(parts_in_a_round).round_up(width)
+    parts = parallel.filled_by((end - start).ceil_div(part_size), i => {
+      done = start + i * part_size
+      var part = Part.new(progress.tallies, done + 1, min(done + part_size, end))
+      var engine = Engine.new(program, @seed)
+      for first in part.first..=part.last by width {
+        engine.run(first, (output, _, row) => part.add_row(output, row, first))
+      }
+
       part
     })
 
-    @finish_round(edit progress, parts, size)
+    @finish_round(edit progress, parts, end)
   }
 
-  @conclude(subjects, progress)
+  var findings = @conclude(subjects, progress)
+  @rank(edit findings, subjects, progress.rankings)
+  findings
+}
+
+// The groups at which rounds end.
+const rounds_of_groups = [8, 20, 40, group_count]
+
+// A ranking's groups are the run's first trials, so its pass feeds the tallies too.
+fn Survey.run_groups(self, edit progress: Progress, subjects: [Subject]) {
+  group_size = ranking.group_size_for(@trial_count)
+  watched = subjects.map(subject => subject.step)
+  pass = Pass.next(progress.rankings, @steps, watched, @seed, group_size) else return
+  var by_group = List<ranking.Spreads>()
+  for end in rounds_of_groups {
+    start = by_group.size
+    ran = parallel.filled_by(end - start, i => {
+      done = (start + i) * group_size
+      var part = Part.new(progress.tallies, done + 1, min(done + group_size, @trial_count))
+      spreads = pass.run(start + i, (output, row, first) => part.add_row(output, row, first))
+      (part, spreads)
+    })
+
+    var parts = List<Part>()
+    for (part, spreads) in take ran {
+      parts.push(part)
+      by_group.push(spreads)
+    }
+
+    @finish_round(edit progress, parts, min(end * group_size, @trial_count))
+  }
+
+  pass.record(edit progress.rankings, by_group)
+}
+
+// Ranks each answer that varies. The pilot's rankings are kept if it guessed their measures.
+fn Survey.rank(self, edit findings: [Finding], subjects: [Subject], guessed: [Ranking]) {
+  var rankings = List<Ranking>(), positions = List<Size>()
+  for position, finding in findings {
+    found = finding.summary else continue
+    if found.least == found.greatest { continue }
+    (answer, measure) = (subjects[position].step, gauge.measure_for(found))
+    begun = guessed.first_where(each => each.answer == answer and each.measure == measure)
+    rankings.push(if begun is some(same) { same } else { Ranking.new(@steps, answer, found) })
+    positions.push(position)
+  }
+
+  ranking.finish(edit rankings, @steps, @seed, ranking.group_size_for(@trial_count))
+  for i, position in positions { findings[position].gains = rankings[i].gains() }
 }
 
 // Enough to keep the cores busy. The results don't depend on it.
@@ -64,12 +122,26 @@ fn Survey.compile(self, subjects: [Subject]) -> Program {
   compiler.compile(@steps, subjects.map(subject => Output { step: subject.step }))
 }
 
-fn Survey.pilot(self, program: Program, subjects: [Subject]) -> List<Tally> {
+// The first few trials say how to set up the tallies, and how each answer is likely to be ranked.
+fn Survey.pilot(self, program: Program, subjects: [Subject]) -> Progress {
   size = min(@pilot_size, @trial_count)
-  @with_results(program, subjects.size, size, (i, results) => {
+  guesses = @with_results(program, subjects.size, size, (i, results) => {
     valid = Distribution.of(results.filter(x => x.is_finite()))
-    Tally.after_pilot(valid, subjects[i].detail, F64(size) / F64(@trial_count))
+    tally = Tally.after_pilot(valid, subjects[i].detail, F64(size) / F64(@trial_count))
+    (tally, if subjects[i].detail == :summary { Summary.of(results) } else { none })
   })
+
+  // An answer that hasn't varied yet may be a rare event, but it isn't worth a pass of its own.
+  any_varies = guesses.any(((_, found)) => found?.least != found?.greatest)
+  var progress = Progress { tracer: Tracer.new(subjects.map(subject => subject.step)) }
+  for i, (tally, guess) in take guesses {
+    progress.tallies.push(tally)
+    if any_varies and guess is some(found) {
+      progress.rankings.push(Ranking.new(@steps, subjects[i].step, found))
+    }
+  }
+
+  progress
 }
 
 // Runs the first `count` trials, and passes `use` each output's number in every one of them.
@@ -98,38 +170,52 @@ fn Survey.with_results<T: Owned>(
   })
 }
 
-type Progress { done: Size = 0, tallies: List<Tally>, tracer: Tracer }
-
-// One core's share of a round. `invalid` has the trials in which any subject was.
-type Part { tallies: List<Tally>, invalid: List<Trial> = [] }
-
-fn Part.new(tallies: [Tally]) -> Part { Part { tallies: tallies.map(tally => tally.blank()) } }
-
-fn Part.run(edit self, edit engine: Engine, first_trial: Trial, count: Size) {
-  for done in 0..count by width {
-    (first, used) = (first_trial + done, min(width, count - done))
-    var is_invalid = [false; width]
-    engine.run(first, (output, _, row) => {
-      if @tallies[output].add_row(row, first, used) { return }
-      for lane in 0..used { is_invalid[lane] |= not row[lane].is_finite() }
-    })
-
-    if not is_invalid.has(true) { continue }
-    for lane in 0..used {
-      if is_invalid[lane] { @invalid.push(first + lane) }
-    }
-  }
+type Progress {
+  done: Size = 0,
+  tallies: List<Tally> = [],
+  rankings: List<Ranking> = [],
+  tracer: Tracer,
 }
 
-fn Survey.finish_round(self, edit progress: Progress, parts: [Part], size: Size) {
-  progress.done += size
+// One core's share of a round.
+type Part {
+  first: Trial,
+  last: Size,
+  tallies: List<Tally>,
+  is_invalid: List<Bool> = [],  // for any subject, as far as the last trial that was
+}
+
+fn Part.new(tallies: [Tally], first: Trial, last: Size) -> Part {
+  Part { first, last, tallies: tallies.map(tally => tally.blank()) }
+}
+
+// Leaves out any trials beyond its last.
+fn Part.add_row(edit self, output: Size, row: Lanes, first_trial: Trial) {
+  count = min(@last - first_trial + 1, width)
+  if count <= 0 or @tallies[output].add_row(row, first_trial, count) { return }
+  start = first_trial - @first
+  if @is_invalid.size < start + count { @is_invalid.grow_to(start + count, false) }
+  for lane, x in row[..count] { @is_invalid[start + lane] |= not x.is_finite() }
+}
+
+fn Part.invalid_trials(self) -> List<Trial> {
+  var trials = List<Trial>()
+  for i, is_invalid in @is_invalid {
+    if is_invalid { trials.push(@first + i) }
+  }
+
+  trials
+}
+
+fn Survey.finish_round(self, edit progress: Progress, parts: [Part], done: Size) {
+  progress.done = done
   share_done = F64(progress.done) / F64(@trial_count)
   progress.tallies.parallel_each((i, edit tally) => {
     for part in parts { tally.append(part.tallies[i]) }
     tally.narrow(share_done)
   })
 
-  progress.tracer.trace(@steps, @seed, parts.flat_map(part => part.invalid))
+  progress.tracer.trace(@steps, @seed, parts.flat_map(part => part.invalid_trials()))
 }
 
 fn Survey.conclude(self, subjects: [Subject], progress: Progress) -> List<Finding> {

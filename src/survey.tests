@@ -1,5 +1,6 @@
 import ./figures
 import ./machine
+import ./plain
 import ./plan
 import ./syntax
 
@@ -36,10 +37,12 @@ fn as_shown(take finding: Finding) -> (Finding, Text) {
 
 fn check_survey(survey: Survey, cell_steps: [StepId]) {
   subjects = cell_steps.flat_map(step => Detail.all.map(detail => Subject { step, detail }))
-  plain = survey.plain_findings(subjects)
+  expected = survey.plain_findings(subjects)
   found = survey.findings(subjects)
-  expect found.size == plain.size
-  for i in 0..plain.size { expect as_shown(found[i]) == as_shown(plain[i]) }
+  expect found.size == expected.size
+  for i in 0..expected.size {
+    expect as_shown(Finding { ..found[i], gains: none }) == as_shown(expected[i])
+  }
 }
 
 // The means of `narrow` and `huge` are beyond a tally.
@@ -73,4 +76,32 @@ test "the sizes of the pilot and of a batch make no difference" {
   (pilot_size, numbers_at_once) = each((1, 1 << 24), (700, 1), (100, 4000))
   survey = Survey { steps: planned.steps, seed: 2, trial_count: 900, pilot_size, numbers_at_once }
   check_survey(survey, planned.cell_steps)
+}
+
+// In a pilot of ten trials, `rare` and `seldom_high` seem to need other measures than they do.
+const ranked_sheet = """
+  months = 3
+  rate = -5% to 20%
+  noise[m] = 0.5 to 2
+  x[0] = uniform(0 to 1)
+  x[m] = x[m - 1] * noise[m] + (1 + rate) ^ m
+  root = sqrt(rate) * x[1]
+  is_high = x[3] > 4
+  rare = max(rate - 0.17, 0) * x[0]
+  seldom_high = if x[0] > 0.93 then rate else 0
+  show x[3], root, is_high, rare, seldom_high
+  """
+
+test "the gains are those of running the whole sheet again for each pin" {
+  set_time_limit(120s)
+  planned = plan.build(syntax.parse(ranked_sheet))
+  subjects =
+    planned.answers.map(cells => Subject { step: planned.cell_steps[cells[0]], detail: :summary })
+  (trial_count, pilot_size) = each((1000, 10), (20_000, 2048))
+  findings = Survey { steps: planned.steps, seed: 3, trial_count, pilot_size }.findings(subjects)
+  for i, finding in findings {
+    measure = gauge.measure_for(finding.summary else panic("some trials are valid"))
+    expect finding.gains is not none
+    expect finding.gains == plain.rank(planned.steps, subjects[i].step, measure, 3, trial_count)
+  }
 }
