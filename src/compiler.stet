@@ -1,6 +1,7 @@
 // Compiles steps to a program for the engine.
 import ./accumulator { Op }
 import ./assembler { Action, Assembler, Name }
+import ./bounds
 import ./engine { Program }
 import ./lanes { batch_size }
 import ./pins { Reach, Version, unpinned }
@@ -18,7 +19,14 @@ pub fn compile(steps: Steps, outputs: [Output], pinned: [Size] = []) -> Program 
 
   reach = Reach.of(steps, outputs.filter(each => each.is_ranked).map(each => each.step), pinned)
   needed = steps.needed_for(outputs.map(output => output.step))
-  var writer = Writer { steps, reach, outputs, batch_at: batches(steps, needed) }
+  var writer = Writer {
+    steps,
+    reach,
+    outputs,
+    spans: bounds.spans(steps),
+    batch_at: batches(steps, needed),
+  }
+
   for position, output in outputs {
     writer.outputs_of.get_or_insert(output.step, []).push(position)
   }
@@ -87,6 +95,7 @@ type Writer {
   steps: read Steps,
   reach: read Reach,
   outputs: [Output],
+  spans: List<bounds.Span?>,
   outputs_of: Map<StepId, List<Size>> = Map(),
   batch_at: Map<StepId, List<StepId>>,
   actions: List<Action> = [],
@@ -204,9 +213,7 @@ fn Writer.choice(edit self, id: StepId, condition: StepId, if_yes: StepId, if_no
   @store(id)
 }
 
-fn Writer.may_be_invalid(self, id: StepId) -> Bool {
-  @steps.list[id] is not (:number(_) | :draw(_))
-}
+fn Writer.may_be_invalid(self, id: StepId) -> Bool { @spans[id] is none }
 
 fn Writer.taint(edit self, operands: [StepId]) {
   for operand in operands {
