@@ -21,16 +21,29 @@ pub type Op =
   | at_least
   | equal
   | unequal
-  | load_where_yes  // in the lanes where the condition isn't 0
-  | load_where_no
-  | taint  // makes it invalid in the lanes where the operand is
+  | load_masked  // in just the lanes that pass the mask's test
+  | taint        // makes it invalid in the lanes where the operand is
+
+pub type Test = nonzero | zero | positive | not_positive | negative | not_negative
+
+// For valid numbers.
+pub table Test.opposite(self) -> Test {
+  :nonzero      => :zero
+  :zero         => :nonzero
+  :positive     => :not_positive
+  :not_positive => :positive
+  :negative     => :not_negative
+  :not_negative => :negative
+}
+
+type Mask { test: Test, row: RowId }
 
 // A scalar is the same in every lane.
 pub type Instruction =
   | with_row(Op, RowId)
   | with_scalar(Op, u32)
   | store(RowId)
-  | set_condition(RowId)
+  | set_mask(Test, RowId)
 
 const vector_size = 8
 const vector_count = width / vector_size
@@ -38,16 +51,16 @@ type Accumulator = [[F64; vector_size]; vector_count]
 
 pub simd fn run(code: [Instruction], edit rows: [Lanes], scalars: [F64]) {
   simd512.enable()
-  var held: Accumulator = [[0.0; vector_size]; vector_count], condition: RowId = 0
+  var held: Accumulator = [[0.0; vector_size]; vector_count], mask = Mask { test: :zero, row: 0 }
   for instruction in code {
     match instruction {
       :with_row(op, id) => {
         row = rows[id]
-        apply(edit held, op, lane => row[lane], rows, condition)
+        apply(edit held, op, lane => row[lane], rows, mask)
       }
       :with_scalar(op, id) => {
         scalar = scalars[id]
-        apply(edit held, op, _ => scalar, rows, condition)
+        apply(edit held, op, _ => scalar, rows, mask)
       }
       :store(id) => {
         edit row = rows[id]
@@ -55,7 +68,7 @@ pub simd fn run(code: [Instruction], edit rows: [Lanes], scalars: [F64]) {
           for k in 0..vector_size { row[v * vector_size + k] = held[v][k] }
         }
       }
-      :set_condition(id) => condition = id
+      :set_mask(test, row) => mask = Mask { test, row }
     }
   }
 }
@@ -65,7 +78,7 @@ inline fn apply(
   op: Op,
   operand: fn(Lane) -> F64,
   rows: [Lanes],
-  condition: RowId,
+  mask: Mask,
 ) {
   match op {
     :load => update(edit held, (_, lane) => operand(lane))
@@ -83,21 +96,27 @@ inline fn apply(
     :at_least => combine(edit held, :at_least, operand)
     :equal => combine(edit held, :equal, operand)
     :unequal => combine(edit held, :unequal, operand)
-    :load_where_yes => {
-      mask = rows[condition]
-      update(edit held, (x, lane) => pick(mask[lane] != 0.0, operand(lane), x))
-    }
-    :load_where_no => {
-      mask = rows[condition]
-      update(edit held, (x, lane) => pick(mask[lane] == 0.0, operand(lane), x))
+    :load_masked => {
+      subject = rows[mask.row]
+      match mask.test {
+        :nonzero => load_where(edit held, lane => subject[lane] != 0.0, operand)
+        :zero => load_where(edit held, lane => subject[lane] == 0.0, operand)
+        :positive => load_where(edit held, lane => subject[lane] > 0.0, operand)
+        :not_positive => load_where(edit held, lane => subject[lane] <= 0.0, operand)
+        :negative => load_where(edit held, lane => subject[lane] < 0.0, operand)
+        :not_negative => load_where(edit held, lane => subject[lane] >= 0.0, operand)
+      }
     }
     // A number less itself is zero if it's finite, and otherwise NaN.
     :taint => update(edit held, (x, lane) => x - (operand(lane) - operand(lane)))
   }
 }
 
-inline fn pick(condition: Bool, if_yes: F64, if_no: F64) -> F64 {
-  if condition { if_yes } else { if_no }
+inline fn load_where(edit held: Accumulator, passes: fn(Lane) -> Bool, operand: fn(Lane) -> F64) {
+  update(edit held, (x, lane) => {
+    loaded = operand(lane)
+    if passes(lane) { loaded } else { x }
+  })
 }
 
 inline fn combine(edit held: Accumulator, op: Binary, operand: fn(Lane) -> F64) {

@@ -11,8 +11,7 @@ fn plainly(x: F64, op: Op, y: F64, condition: F64) -> F64 {
     :load => y
     :subtract_from => y - x
     :divide_into => y / x
-    :load_where_yes => if condition != 0.0 { y } else { x }
-    :load_where_no => if condition != 0.0 { x } else { y }
+    :load_masked => if condition != 0.0 { y } else { x }
     :taint => if y.is_finite() { x } else { F64.nan() }
     else => (Binary.from_name(op.name) else panic("it's arithmetic")).compute(x, y)
   }
@@ -30,8 +29,34 @@ test "an instruction does the same to each lane, with a row or with a scalar" {
   }
 
   var rows: List<Lanes> = [left, right, condition]
-  run([:with_row(:load, 0), :set_condition(2), instruction, :store(0)], edit rows, some_numbers)
+  run(
+    [:with_row(:load, 0), :set_mask(:nonzero, 2), instruction, :store(0)],
+    edit rows,
+    some_numbers,
+  )
   for lane, x in rows[0] {
     expect x.bits() == plainly(left[lane], op, right[lane], condition[lane]).bits()
   }
+}
+
+test "a test and its opposite each load the lanes that the other leaves" {
+  (test, passes) = each(
+    (Test.nonzero, [1.0, 0.0, 1.0]),
+    (:positive, [0.0, 0.0, 1.0]),
+    (:negative, [1.0, 0.0, 0.0]),
+  )
+
+  var rows: List<Lanes> = [row_of(lane => F64(lane % 3 - 1)), [9.0; width], [9.0; width]]
+  for (mask, into) in [(test, u32(1)), (test.opposite(), u32(2))] {
+    code: List<Instruction> = [
+      :with_scalar(:load, 0),
+      :set_mask(mask, 0),
+      :with_scalar(:load_masked, 1),
+      :store(into),
+    ]
+    run(code, edit rows, [0.0, 1.0])
+  }
+
+  expect rows[1] == row_of(lane => passes[lane % 3])
+  expect rows[2] == row_of(lane => 1.0 - passes[lane % 3]) and test.opposite().opposite() == test
 }

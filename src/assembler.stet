@@ -1,8 +1,7 @@
 // Turns actions on named values into a program, by giving each value a row.
-import ./accumulator { Instruction, Op }
+import ./accumulator { Instruction, Op, Test }
 import ./engine { Program, Task }
-import ./lanes { DrawInto, RowId }
-import ./luck { Draw }
+import ./lanes { DrawInto, Input, RowId }
 import ./pins { Version }
 import ./powers { Exponent, PowerInto }
 import ./steps { StepId, Steps }
@@ -15,8 +14,8 @@ pub type Action =
   | with_row(Op, Name)
   | with_scalar(Op, StepId)
   | store(Name)
-  | set_condition(Name)
-  | draw(List<(Draw, Name)>)
+  | set_mask(Test, Name)
+  | draw(List<(Input, Name)>)
   | unary(Unary, Name)
   | power(Name, exponents: Name)
   | whole_powers(base: Name, List<(Exponent, Name)>)
@@ -42,9 +41,9 @@ pub fn Assembler.prepend(edit self, actions: [Action]) {
       :with_scalar(op, id) => @add(:with_scalar(op, u32(id)))
       // A value that's only read from the accumulator isn't stored.
       :store(name) => if @row_of.has(name) { @add(:store(@release(name))) }
-      :set_condition(name) => @add(:set_condition(@hold(name)))
+      :set_mask(test, name) => @add(:set_mask(test, @hold(name)))
       :draw(batch) => {
-        targets = batch.map(((draw, name)) => DrawInto { draw, row: @release(name) })
+        targets = batch.map(((input, name)) => DrawInto { input, row: @release(name) })
         @tasks.push(:draw(targets))
       }
       :unary(op, name) => @tasks.push(:unary(op, @hold(name)))

@@ -1,11 +1,11 @@
 // Compiles steps to a program for the engine.
-import ./accumulator { Op }
+import ./accumulator { Op, Test }
 import ./assembler { Action, Assembler, Name }
 import ./bounds
 import ./engine { Program }
+import ./forms { form_of }
 import ./lanes { batch_size }
 import ./pins { Reach, Version, unpinned }
-import ./powers { Exponent }
 import ./steps { StepId, Steps }
 import ./value { Binary }
 
@@ -18,7 +18,7 @@ pub fn compile(steps: Steps, outputs: [Output], pinned: [Size] = []) -> Program 
   require pinned.size <= pins.most_pins
 
   reach = Reach.of(steps, outputs.filter(each => each.is_ranked).map(each => each.step), pinned)
-  needed = steps.needed_for(outputs.map(output => output.step))
+  needed = forms.needed_for(steps, outputs.map(output => output.step))
   var writer = Writer {
     steps,
     reach,
@@ -51,25 +51,22 @@ pub fn compile(steps: Steps, outputs: [Output], pinned: [Size] = []) -> Program 
   assembler.finish(steps, reach.still_steps())
 }
 
-// Draws, and whole powers of one base, are worked out in batches. Returns each batch under the
+// Inputs, and whole powers of one base, are worked out in batches. Returns each batch under the
 // first of its steps.
 fn batches(steps: Steps, ids: [StepId]) -> Map<StepId, List<StepId>> {
-  var powers_of = Map<StepId, List<StepId>>(), batch_at = Map<StepId, List<StepId>>()
+  var inputs = List<StepId>(), powers_of = Map<StepId, List<StepId>>()
   for id in ids {
-    if whole_power(steps, id) is some((base, _)) { powers_of.get_or_insert(base, []).push(id) }
+    form = form_of(steps, id)
+    if form is :input(_) { inputs.push(id) }
+    if form is :whole_power(base, _) { powers_of.get_or_insert(base, []).push(id) }
   }
 
-  for alike in powers_of.values() + [ids.filter(id => steps.list[id] is :draw(_))] {
+  var batch_at = Map<StepId, List<StepId>>()
+  for alike in powers_of.values() + [inputs] {
     for batch in alike.chunks(batch_size) { batch_at[batch[0]] = copy batch }
   }
 
   batch_at
-}
-
-fn whole_power(steps: Steps, id: StepId) -> (StepId, Exponent)? {
-  :binary(:power, base, exponent, _) = steps.list[id] else return none
-  :number(bits) = steps.list[exponent] else return none
-  (base, try powers.whole_exponent(F64.from_bits(bits)))
 }
 
 // The versions take turns at a block of steps. It's long enough for a version to keep its values in
@@ -123,15 +120,15 @@ fn Writer.name(self, id: StepId) -> Name {
 fn Writer.draw(edit self, first: StepId) {
   batch = @batch_at.get(first) else return
   @add_task(:draw(batch.map(id => {
-    :draw(draw) = @steps.list[id] else panic("the batch is of draws")
-    (draw, @name(id))
+    :input(input) = form_of(@steps, id) else panic("the batch is of inputs")
+    (input, @name(id))
   })))
 }
 
 fn Writer.raise(edit self, base: StepId, first: StepId) {
   batch = @batch_at.get(first) else return
   targets = batch.map(id => {
-    (_, exponent) = whole_power(@steps, id) else panic("the batch is of whole powers")
+    :whole_power(_, exponent) = form_of(@steps, id) else panic("the batch is of whole powers")
     (exponent, @name(id))
   })
 
@@ -140,18 +137,21 @@ fn Writer.raise(edit self, base: StepId, first: StepId) {
 }
 
 fn Writer.compute(edit self, id: StepId) {
-  match @steps.list[id] {
-    :number(_) | :fault(_) => {}
-    :draw(_) => @draw(id)
-    :unary(op, a, _) => {
+  match form_of(@steps, id) {
+    :constant => {}
+    :input(_) => @draw(id)
+    :unary(op, a) => {
       @load(a)
       @store(id)
       @add_task(:unary(op, @name(id)))
       if op == :exp { @taint_stored(id, [a]) }
     }
-    :binary(_, base, _, _) if whole_power(@steps, id) is not none => @raise(base, id)
-    :binary(op, a, b, _) => @binary(id, op, a, b)
-    :choice(condition, if_yes, if_no) => @choice(id, condition, if_yes, if_no)
+    :binary(op, a, b) => @binary(id, op, a, b)
+    :whole_power(base, _) => @raise(base, id)
+    :choice(test, subject, if_yes, if_no) => {
+      @choose(test, subject, if_yes, if_no)
+      @store(id)
+    }
   }
 }
 
@@ -198,19 +198,19 @@ fn Writer.binary(edit self, id: StepId, op: Binary, a: StepId, b: StepId) {
   @store(id)
 }
 
-// Both branches have been worked out in every lane, and the condition masks one of them.
-fn Writer.choice(edit self, id: StepId, condition: StepId, if_yes: StepId, if_no: StepId) {
-  @put_in_a_row(condition)
-  @actions.push(:set_condition(@name(condition)))
-  if @held == if_no {
-    @apply(:load_where_yes, if_yes)
+// Both branches have been worked out in every lane, and a test of the subject masks one of them.
+fn Writer.choose(edit self, test: Test, subject: StepId, if_yes: StepId, if_no: StepId) {
+  @put_in_a_row(subject)
+  (first, second, where_second) = if @held == if_no {
+    (if_no, if_yes, test)
   } else {
-    @load(if_yes)
-    @apply(:load_where_no, if_no)
+    (if_yes, if_no, test.opposite())
   }
 
-  @taint([condition])
-  @store(id)
+  @load(first)
+  @actions.push(:set_mask(where_second, @name(subject)))
+  @apply(:load_masked, second)
+  @taint([subject])
 }
 
 fn Writer.may_be_invalid(self, id: StepId) -> Bool { @spans[id] is none }

@@ -61,8 +61,12 @@ test "so does a unary one" {
   check_against_replays("y = {if op == :negate { "-" } else { op.name }}(a)\n{odd_inputs}", 1)
 }
 
+const conditions = [
+  "a", "b", "0 > a", "a > 1", "a > 0", "a >= 0", "a < 0", "a <= 0", "a == 0", "a != 0",
+]
+
 test "a lane only sees the branch that it takes" {
-  formula = "if {each("a", "b", "a > 0", "0 > a")} then {each(operands)} else {each(operands)}"
+  formula = "if {each(conditions)} then {each(operands)} else {each(operands)}"
   check_against_replays("y = {formula}\n{odd_inputs}", 1)
 }
 
@@ -126,7 +130,15 @@ fn check_versions(sheet: Str) {
 }
 
 test "a version gives the results of the sheet with that input pinned" {
-  formula = each("a + b", "a / b", "a ^ b", "mod(a, b)", "exp(a) * min(b, p)", "if a then b else q")
+  formula = each(
+    "a + b",
+    "a / b",
+    "a ^ b",
+    "mod(a, b)",
+    "exp(a) * min(b, p)",
+    "if a then b else q",
+    "if a > 0 then a * q else b",
+  )
   check_versions("y = {formula}\n{odd_inputs}")
 }
 

@@ -2,6 +2,7 @@
 //
 // A lane is invalid if its number isn't finite. It doesn't say why, so there's nothing to keep
 // track of while all goes well.
+import hint
 import masks
 import cpu/filters
 import cpu/simd
@@ -39,7 +40,7 @@ pub simd fn apply_unary(edit row: Lanes, op: Unary) {
 }
 
 inline fn compute(edit row: Lanes, op: Unary) {
-  for edit x in row { x = op.compute(x) }
+  for lane in 0..width { row[lane] = op.compute(row[lane]) }
 }
 
 pub simd fn apply_power(edit bases: [F64], exponents: [F64]) {
@@ -61,6 +62,7 @@ const batch_lanes = batch_size * width
 
 // A place is a row's position in the batch times the width, plus a lane.
 pub data Leftovers {
+  drawn: [Lanes; batch_size] = [[0.0; width]; batch_size],
   places: [u32; batch_lanes + 16] = [0; batch_lanes + 16],
   numbers: [F64; batch_lanes] = [0.0; batch_lanes],
   exponents: [F64; batch_lanes] = [0.0; batch_lanes],
@@ -76,44 +78,67 @@ pub inline fn Leftovers.add(edit self, count: Int, first_place: u32, mask: u16) 
   filters.append_selected_u32(places, u64(mask), edit @places, count)
 }
 
-pub inline fn Leftovers.put_back(self, count: Int, edit rows: [Lanes], row_at: fn(Int) -> RowId) {
-  for i, place in @places[..count] { rows[row_at(place / width)][place % width] = @numbers[i] }
-}
+// An input comes to `low * exp(log_ratio * draw)` if it's lognormal, and otherwise to its draw.
+pub data Input { draw: Draw, lognormal: Lognormal? = none }
+pub data Lognormal { low: F64, log_ratio: F64 }
+pub data DrawInto { input: Input, row: RowId }
 
-pub data DrawInto { draw: Draw, row: RowId }
-
-// About one fraction in twenty is in a bell's tail, which costs several times what the middle does.
 pub simd fn draw(edit rows: [Lanes], batch: [DrawInto], keys: Keys, edit tails: Leftovers) {
   require batch.size <= batch_size
 
   simd512.enable()
   var count = 0
   for position, target in batch {
-    edit row = rows[target.row]
-    stream = target.draw.stream
+    edit row = tails.drawn[position]
+    stream = target.input.draw.stream
     for lane in 0..width { row[lane] = luck.fraction(keys[lane], stream) }
-    if target.draw.shape == :flat { continue }
-    for start in 0..width by 16 {
-      var below = [0.0; 16], bent = [0.0; 16]
-      for k in 0..16 { below[k] = row[start + k] }
-      for k in 0..16 { bent[k] = luck.bell_middle(below[k]) }
-      for k in 0..16 {
-        row[start + k] = if luck.is_in_tail(below[k]) { below[k] } else { bent[k] }
-      }
+    if target.input.draw.shape == :bell { count = tails.bend_middle(position, count) }
+  }
 
-      in_tail = masks.bitmask_x16(k => luck.is_in_tail(below[k]))
-      count = tails.add(count, u32(position * width + start), in_tail)
+  tails.bend_tails(count)
+  for position, target in batch {
+    edit row = rows[target.row]
+    drawn = tails.drawn[position]
+    if target.input.lognormal is some(range) {
+      spread_by_ratio(edit row, drawn, range.low, range.log_ratio)
+    } else {
+      for lane in 0..width { row[lane] = drawn[lane] }
     }
   }
+}
 
-  for i, place in tails.places[..count] {
-    tails.numbers[i] = rows[batch[place / width].row][place % width]
+// About one fraction in twenty is in a bell's tail, which costs several times what the middle does.
+// Those are left as they are, and added to the `count` places that it has. Returns the new count.
+inline fn Leftovers.bend_middle(edit self, position: Int, count: Int) -> Int {
+  var so_far = count
+  for start in 0..width by 16 {
+    var below = [0.0; 16], bent = [0.0; 16]
+    for k in 0..16 { below[k] = @drawn[position][start + k] }
+    for k in 0..16 { bent[k] = luck.bell_middle(below[k]) }
+    for k in 0..16 {
+      @drawn[position][start + k] = if luck.is_in_tail(below[k]) { below[k] } else { bent[k] }
+    }
+
+    in_tail = masks.bitmask_x16(k => luck.is_in_tail(below[k]))
+    so_far = @add(so_far, u32(position * width + start), in_tail)
   }
 
+  so_far
+}
+
+inline fn Leftovers.bend_tails(edit self, count: Int) {
+  for i in 0..count { @numbers[i] = @drawn[@places[i] / width][@places[i] % width] }
   for start in 0..count by 8 {
-    edit vector = tails.numbers[start..start + 8]
+    edit vector = @numbers[start..start + 8]
     for k in 0..8 { vector[k] = luck.bell_tail(vector[k]) }
   }
 
-  tails.put_back(count, edit rows, position => batch[position].row)
+  for i in 0..count { @drawn[@places[i] / width][@places[i] % width] = @numbers[i] }
+}
+
+// On its own, it has the registers for all of the constants in `exp`.
+simd fn spread_by_ratio(edit row: Lanes, drawn: Lanes, low: F64, log_ratio: F64) {
+  hint.no_inline()
+  simd512.enable()
+  for lane in 0..width { row[lane] = low * (log_ratio * drawn[lane]).exp() }
 }

@@ -1,6 +1,7 @@
 test "a lane draws what its trial does alone" (seed: u64, first: u32, draws: List<Draw>) {
   batch = List.filled_by(min(draws.size, batch_size), i => {
-    DrawInto { draw: draws[i], row: u32(batch_size - 1 - i) }
+    lognormal = if i % 3 == 0 { Lognormal { low: -2.5, log_ratio: F64(i) } } else { none }
+    DrawInto { input: Input { draw: draws[i], lognormal }, row: u32(batch_size - 1 - i) }
   })
 
   var keys: Keys = [0; width], rows = List.filled(batch_size, [9.0; width]), tails = Leftovers.new()
@@ -8,7 +9,8 @@ test "a lane draws what its trial does alone" (seed: u64, first: u32, draws: Lis
   draw(edit rows, batch, keys, edit tails)
   for target in batch {
     for lane, x in rows[target.row] {
-      expect x == target.draw.in_trial(luck.trial_key(seed, u64(first + lane)))
+      drawn = target.input.draw.in_trial(luck.trial_key(seed, u64(first + lane)))
+      expect x == (target.input.lognormal.map(r => r.low * (r.log_ratio * drawn).exp()) else drawn)
     }
   }
 }
@@ -19,7 +21,7 @@ test "a batch may have no tails, or nothing else" {
   while luck.is_in_tail(luck.fraction(key, bell.stream)) != is_in_tail { key += 1 }
 
   var rows = List.filled(batch_size, [9.0; width]), tails = Leftovers.new()
-  batch = List.filled_by(batch_size, i => DrawInto { draw: bell, row: u32(i) })
+  batch = List.filled_by(batch_size, i => DrawInto { input: Input { draw: bell }, row: u32(i) })
   draw(edit rows, batch, [key; width], edit tails)
   expect rows.all(row => row.all(x => x == bell.in_trial(key)))
 }

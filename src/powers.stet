@@ -48,7 +48,9 @@ pub simd fn raise(edit rows: [Lanes], base_row: RowId, batch: [PowerInto], edit 
   }
 
   lanes.apply_power(edit unsure.numbers[..count.round_up(8)], unsure.exponents[..count.round_up(8)])
-  unsure.put_back(count, edit rows, position => batch[position].row)
+  for i, place in unsure.places[..count] {
+    rows[batch[place / width].row][place % width] = unsure.numbers[i]
+  }
 }
 
 // The products lose precision near the least floats. A NaN or an infinity isn't near one either.
