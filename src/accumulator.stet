@@ -1,7 +1,7 @@
 // Runs plain arithmetic on a row of trials that stays in the vector registers. A formula's
 // operations follow one another there, and only a value that's needed later goes to memory.
 import cpu/simd512
-import ./lanes { Lane, Lanes, RowId, width }
+import ./lanes { Lane, Row, RowId, width }
 import ./value { Binary }
 
 // What an instruction does to the accumulator, with its operand.
@@ -49,7 +49,7 @@ const vector_size = 8
 const vector_count = width / vector_size
 type Accumulator = [[F64; vector_size]; vector_count]
 
-pub simd fn run(code: [Instruction], edit rows: [Lanes], scalars: [F64]) {
+pub simd fn run(code: [Instruction], edit rows: [Row], scalars: [F64]) {
   simd512.enable()
   var held: Accumulator = [[0.0; vector_size]; vector_count], mask = Mask { test: :zero, row: 0 }
   for instruction in code {
@@ -73,13 +73,7 @@ pub simd fn run(code: [Instruction], edit rows: [Lanes], scalars: [F64]) {
   }
 }
 
-inline fn apply(
-  edit held: Accumulator,
-  op: Op,
-  operand: fn(Lane) -> F64,
-  rows: [Lanes],
-  mask: Mask,
-) {
+inline fn apply(edit held: Accumulator, op: Op, operand: fn(Lane) -> F64, rows: [Row], mask: Mask) {
   match op {
     :load => update(edit held, (_, lane) => operand(lane))
     :add => combine(edit held, :add, operand)

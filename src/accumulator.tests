@@ -1,3 +1,5 @@
+import ./lanes { Lanes }
+
 const some_numbers = [0.0, 1.0, -2.5, 3.0, 1e308, -1e-310, F64.infinity(), 0.1]
 
 fn row_of(number_in: fn(Lane) -> F64) -> Lanes {
@@ -28,7 +30,7 @@ test "an instruction does the same to each lane, with a row or with a scalar" {
     :with_scalar(op, u32(scalar))
   }
 
-  var rows: List<Lanes> = [left, right, condition]
+  var rows = [left, right, condition].map(row => Box.of(row))
   run(
     [:with_row(:load, 0), :set_mask(:nonzero, 2), instruction, :store(0)],
     edit rows,
@@ -46,7 +48,7 @@ test "a test and its opposite each load the lanes that the other leaves" {
     (:negative, [1.0, 0.0, 0.0]),
   )
 
-  var rows: List<Lanes> = [row_of(lane => F64(lane % 3 - 1)), [9.0; width], [9.0; width]]
+  var rows = List.filled(3, Box.of(row_of(lane => F64(lane % 3 - 1))))
   for (mask, into) in [(test, u32(1)), (test.opposite(), u32(2))] {
     code: List<Instruction> = [
       :with_scalar(:load, 0),
@@ -57,6 +59,7 @@ test "a test and its opposite each load the lanes that the other leaves" {
     run(code, edit rows, [0.0, 1.0])
   }
 
-  expect rows[1] == row_of(lane => passes[lane % 3])
-  expect rows[2] == row_of(lane => 1.0 - passes[lane % 3]) and test.opposite().opposite() == test
+  expect rows[1] == Box.of(row_of(lane => passes[lane % 3]))
+  expect rows[2] == Box.of(row_of(lane => 1.0 - passes[lane % 3]))
+  expect test.opposite().opposite() == test
 }

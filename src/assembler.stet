@@ -58,11 +58,20 @@ pub fn Assembler.prepend(edit self, actions: [Action]) {
   }
 }
 
-pub fn Assembler.finish(take self, steps: Steps, take still: List<StepId>) -> Program {
+pub fn Assembler.finish(take self, steps: Steps, still: [StepId]) -> Program {
   require @row_of.is_empty()
 
   Assembler { tasks, code, row_count, .. } = take self
-  var program = Program { tasks, code, row_count, steps, still }
+  constants =
+    steps.list.map(step => if step is :number(bits) { F64.from_bits(bits) } else { F64.nan() })
+  var program = Program {
+    tasks,
+    code,
+    row_count,
+    constants,
+    still: still.map(id => (id, steps.list[id])),
+  }
+
   program.tasks.reverse()
   program.code.reverse()
   program

@@ -72,7 +72,7 @@ fn batches(steps: Steps, ids: [StepId]) -> Map<StepId, List<StepId>> {
 // The versions take turns at a block of steps. It's long enough for a version to keep its values in
 // the accumulator for a while, and short enough for the rows that they share to stay in the
 // first-level cache.
-const busy_steps_in_a_block = 24
+const busy_steps_in_a_block = 16
 const versions_of_a_busy_step = 9
 
 fn blocks(ids: [StepId], reach: Reach) -> List<[StepId]> {

@@ -4,7 +4,7 @@ import ./lanes { DrawInto, Keys, Lanes, Leftovers, RowId }
 import ./luck { Group, Trial }
 import ./pins { Version }
 import ./powers { PowerInto }
-import ./steps { StepId, Steps }
+import ./steps { Step, StepId }
 import ./value { Unary }
 
 // The costly operations need all the registers, so they work on a row in memory, in place.
@@ -22,31 +22,28 @@ pub data Program {
   tasks: List<Task>,
   code: List<Instruction>,
   row_count: Size,
-  steps: read Steps,
-  still: List<StepId>,  // the steps that a pin makes into scalars
+  constants: List<F64>,         // by step
+  still: List<(StepId, Step)>,  // the steps that a pin makes into scalars
 }
 
 // One core's working memory.
 pub type Engine {
   program: read Program,
   seed: u64,
-  rows: List<Lanes>,
+  rows: List<lanes.Row>,
   scalars: List<F64>,  // by step
   keys: Keys = [0; lanes.width],
   leftovers: Box<Leftovers> = Box.of(Leftovers.new()),
 }
 
-// `group` only matters to pinned inputs.
-pub fn Engine.new(program: Program, seed: u64, group: Group = 0) -> Engine {
-  var scalars = program.steps.list.map(step => {
-    if step is :number(bits) { F64.from_bits(bits) } else { F64.nan() }
-  })
-
-  for id in program.still {
-    scalars[id] = pins.still_value(program.steps.list[id], scalars, group)
+// A program that pins inputs needs a group.
+pub fn Engine.new(program: Program, seed: u64, group: Group? = none) -> Engine {
+  var scalars = copy program.constants
+  if group is some(pinned) {
+    for (id, step) in program.still { scalars[id] = pins.still_value(step, scalars, pinned) }
   }
 
-  Engine { program, seed, scalars, rows: List.filled(program.row_count, [0.0; lanes.width]) }
+  Engine { program, seed, scalars, rows: lanes.new_rows(program.row_count) }
 }
 
 // Runs one row of trials, and passes each version of each output to `record`.
@@ -61,9 +58,9 @@ pub fn Engine.run(edit self, first_trial: Trial, record: fn(Size, Version, Lanes
       }
       :draw(batch) => lanes.draw(edit @rows, batch, @keys, edit @leftovers)
       :unary(op, row) => lanes.apply_unary(edit @rows[row], op)
-      :power(row, exponents) => lanes.apply_power(edit @rows[row], copy @rows[exponents])
+      :power(row, exponents) => lanes.apply_power(edit @rows[row], @rows[exponents])
       :whole_powers(base, batch) => powers.raise(edit @rows, base, batch, edit @leftovers)
-      :modulo(row, divisors) => lanes.apply_modulo(edit @rows[row], copy @rows[divisors])
+      :modulo(row, divisors) => lanes.apply_modulo(edit @rows[row], @rows[divisors])
       :record(row, output, version) => record(output, version, @rows[row])
     }
   }

@@ -18,6 +18,11 @@ pub type Lanes = [F64; width]
 pub type Keys = [u64; width]
 pub type RowId = u32
 
+// An instruction that reads through a pointer is quicker than one that needs an index too.
+pub type Row = Box<Lanes>
+
+pub fn new_rows(count: Size) -> List<Row> { List.filled_by(count, _ => Box.of([0.0; width])) }
+
 pub simd fn trial_keys(edit keys: Keys, seed: u64, first_trial: u64) {
   simd512.enable()
   for lane in 0..width { keys[lane] = luck.trial_key(seed, first_trial +% u64(lane)) }
@@ -83,7 +88,7 @@ pub data Input { draw: Draw, lognormal: Lognormal? = none }
 pub data Lognormal { low: F64, log_ratio: F64 }
 pub data DrawInto { input: Input, row: RowId }
 
-pub simd fn draw(edit rows: [Lanes], batch: [DrawInto], keys: Keys, edit tails: Leftovers) {
+pub simd fn draw(edit rows: [Row], batch: [DrawInto], keys: Keys, edit tails: Leftovers) {
   require batch.size <= batch_size
 
   simd512.enable()

@@ -4,7 +4,7 @@ test "a lane draws what its trial does alone" (seed: u64, first: u32, draws: Lis
     DrawInto { input: Input { draw: draws[i], lognormal }, row: u32(batch_size - 1 - i) }
   })
 
-  var keys: Keys = [0; width], rows = List.filled(batch_size, [9.0; width]), tails = Leftovers.new()
+  var keys: Keys = [0; width], rows = new_rows(batch_size), tails = Leftovers.new()
   trial_keys(edit keys, seed, first)
   draw(edit rows, batch, keys, edit tails)
   for target in batch {
@@ -20,7 +20,7 @@ test "a batch may have no tails, or nothing else" {
   var key: u64 = 0
   while luck.is_in_tail(luck.fraction(key, bell.stream)) != is_in_tail { key += 1 }
 
-  var rows = List.filled(batch_size, [9.0; width]), tails = Leftovers.new()
+  var rows = new_rows(batch_size), tails = Leftovers.new()
   batch = List.filled_by(batch_size, i => DrawInto { input: Input { draw: bell }, row: u32(i) })
   draw(edit rows, batch, [key; width], edit tails)
   expect rows.all(row => row.all(x => x == bell.in_trial(key)))

@@ -6,7 +6,7 @@
 // lanes.
 import masks
 import cpu/simd512
-import ./lanes { Lanes, Leftovers, RowId, batch_size, width }
+import ./lanes { Lanes, Leftovers, Row, RowId, batch_size, width }
 
 // Up to here, the products' error is under a ten-thousandth of a gap.
 pub type Exponent = Int where 1 <= it <= 1 << 16
@@ -21,13 +21,14 @@ pub data PowerInto { exponent: Exponent, row: RowId }
 type Power { high: Lanes, low: Lanes = [0.0; width], exponent: Exponent = 1 }
 
 // It's quickest if each exponent is just above the last.
-pub simd fn raise(edit rows: [Lanes], base_row: RowId, batch: [PowerInto], edit unsure: Leftovers) {
+pub simd fn raise(edit rows: [Row], base_row: RowId, batch: [PowerInto], edit unsure: Leftovers) {
   require batch.size <= batch_size
 
   simd512.enable()
-  base = copy rows[base_row]
-  var power = Power { high: base }, count = 0
+  base: Lanes = copy rows[base_row]
+  var power = Power { high: base }, count = 0, exponent_at = [0.0; batch_size]
   for position, target in batch {
+    exponent_at[position] = F64(target.exponent)
     power.advance(base, target.exponent)
     edit row = rows[target.row]
     for start in 0..width by 16 {
@@ -44,7 +45,7 @@ pub simd fn raise(edit rows: [Lanes], base_row: RowId, batch: [PowerInto], edit 
 
   for i, place in unsure.places[..count] {
     unsure.numbers[i] = base[place % width]
-    unsure.exponents[i] = F64(batch[place / width].exponent)
+    unsure.exponents[i] = exponent_at[place / width]
   }
 
   lanes.apply_power(edit unsure.numbers[..count.round_up(8)], unsure.exponents[..count.round_up(8)])

@@ -1,7 +1,7 @@
 import random
 
 fn check_powers(base: Lanes, exponents: [Exponent]) {
-  var rows = List.filled(batch_size, base), unsure = Leftovers.new()
+  var rows = List.filled(batch_size, Box.of(base)), unsure = Leftovers.new()
 
   // The first result replaces the base.
   batch = List.filled_by(exponents.size, i => PowerInto { exponent: exponents[i], row: u32(i) })

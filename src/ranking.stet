@@ -89,8 +89,6 @@ pub fn Pass.next(
   seed: u64,
   group_size: Size,
 ) -> Pass? {
-  from steps
-
   var positions = List<Size>(), lines = Set<Size>()
   for position, ranking in rankings {
     left = ranking.inputs_left()
