@@ -41,7 +41,13 @@ fn around(numbers: [F64]) -> Span? {
 }
 
 fn Span.has_zero(self) -> Bool { @low <= 0.0 <= @high }
-fn Span.farthest(self) -> F64 { max(@low.abs(), @high.abs()) }
+
+// How far it gets from zero, and how near.
+pub fn Span.farthest(self) -> F64 { max(@low.abs(), @high.abs()) }
+
+pub fn Span.nearest(self) -> F64 {
+  if @has_zero() { 0.0 } else { min(@low.abs(), @high.abs()) }
+}
 
 // For the functions that aren't rounded exactly, and so may be slightly out of order.
 fn Span.widened(self) -> Span? {
