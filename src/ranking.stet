@@ -14,9 +14,13 @@ import ./luck { Group, Trial, group_count }
 import ./pins { unpinned }
 import ./steps { StepId, Steps }
 import ./summary { Summary }
+import ./sums
 
 // `narrowing` is the share of the spread that would go. It's negative if the spread would grow.
 pub data Gain { line: Size, narrowing: F64 }
+
+// As it's shown. Adding zero turns -0 into 0.
+pub fn Gain.percent(self) -> F64 { (@narrowing * 100.0).round() + 0.0 }
 
 // More trials than this wouldn't move a ranking that's shown in whole percents.
 const largest_group = 2048
@@ -34,6 +38,11 @@ pub type Ranking {
 
   // The typical spread with the input on each line pinned, or with none.
   spreads: Map<Size?, F64?> = Map(),
+
+  // Spreads may be measured on an estimate of the answer, and then each is within `error` of the
+  // real one. Any that could change the report by that are measured again, exactly.
+  error: F64 = 0.0,
+  may_estimate: Bool = true,
 }
 
 // `found` may be a summary of just the first trials.
@@ -60,6 +69,30 @@ pub fn Ranking.gains(self) -> List<Gain>? {
   gains
 }
 
+// Forgets the spreads that might be in another order, or show another percent, without their error.
+fn Ranking.drop_doubtful(edit self) {
+  @may_estimate = false
+  if @error == 0.0 { return }
+  whole = @estimated_spread(none)
+  ordered = @inputs.map(line => (@estimated_spread(line), line)).sorted_by(each => each.0)
+  for i, (spread, line) in ordered {
+    neighbors = ordered[max(i - 1, 0)..min(i + 2, ordered.size)]
+    is_apart = neighbors.all(other => other.1 == line or (other.0 - spread).abs() > 2.0 * @error)
+    if not (is_apart and has_one_percent(spread, whole, @error)) { _ = @spreads.swap_remove(line) }
+  }
+}
+
+fn Ranking.estimated_spread(self, line: Size?) -> F64 {
+  (@spreads.get(line) else none) else panic("an answer that has an estimate is always valid")
+}
+
+fn has_one_percent(pinned: F64, whole: F64, error: F64) -> Bool {
+  if whole <= 2.0 * error { return false }
+  least = Gain { line: 0, narrowing: 1.0 - (pinned + error) / (whole - error) }
+  most = Gain { line: 0, narrowing: 1.0 - (pinned - error) / (whole + error) }
+  least.percent() == most.percent()
+}
+
 // Runs as many passes as the rankings still need.
 pub fn finish(edit rankings: [Ranking], steps: Steps, seed: u64, group_size: Size) {
   while Pass.next(rankings, steps, [], seed, group_size) is some(pass) {
@@ -78,6 +111,7 @@ pub type Pass {
   group_size: Size,
   positions: List<Size>,  // of its rankings, among them all
   gauges: List<Gauge>,    // an empty one for each
+  errors: List<F64>,      // of each one's spreads
   pinned: List<Size>,
 }
 
@@ -99,17 +133,38 @@ pub fn Pass.next(
 
   if positions.is_empty() { return none }
   pinned = copy lines.keys().first_items(pins.most_pins)
-  outputs = positions.map(i => Output { step: rankings[i].answer, is_ranked: true })
+  entered = positions.map(i => rankings[i])
+  (program, errors) = compile_pass(entered, steps, watched, pinned)
+  gauges = entered.map(ranking => Gauge.new(ranking.measure, ranking.usual, group_size))
+  Pass { program, seed, group_size, positions, gauges, errors, pinned }
+}
+
+// Returns the program, and how far each ranking's spreads may be from the real ones.
+fn compile_pass(
+  rankings: [Ranking],
+  steps: Steps,
+  watched: [StepId],
+  pinned: [Size],
+) -> (Program, List<F64>) {
+  var outputs = rankings.map(ranking => Output { step: ranking.answer, is_ranked: true })
     + watched.map(step => Output { step })
-  gauges = positions.map(i => Gauge.new(rankings[i].measure, rankings[i].usual, group_size))
-  Pass {
-    program: compiler.compile(steps, outputs, pinned),
-    seed,
-    group_size,
-    positions,
-    gauges,
-    pinned,
+  var errors = List.filled(rankings.size, 0.0)
+  willing = List
+    .filled_by(rankings.size, i => i)
+    .filter(i => rankings[i].may_estimate and rankings[i].measure == :range)
+  regrouped = sums.regroup(steps, willing.map(i => rankings[i].answer), pinned)
+    else return (compiler.compile(steps, outputs, pinned), errors)
+
+  for k, i in willing {
+    estimate = regrouped.estimates[k] else continue
+    outputs[i].step = estimate.step
+
+    // No percentile moves by more than the numbers do, so neither does half a range, or a mean of
+    // those. The second term is for the rounding in them, and in the gains.
+    errors[i] = estimate.error + 100.0 * F64.epsilon() * (estimate.size + estimate.error)
   }
+
+  (compiler.compile(regrouped.steps, outputs, pinned), errors)
 }
 
 // A group's spread for each of a pass's rankings, in each version.
@@ -152,6 +207,9 @@ pub fn Pass.record(self, edit rankings: [Ranking], by_group: [Spreads]) {
       spreads = by_group.filter_map(group => group[output][version])
       ranking.spreads[line] = typical(spreads, ranking.measure)
     }
+
+    ranking.error = max(ranking.error, @errors[output])
+    if ranking.may_estimate and ranking.inputs_left().is_empty() { ranking.drop_doubtful() }
   }
 }
 

@@ -104,8 +104,7 @@ fn Writer.ranked_inputs(self, found: List<Gain>?, measure: gauge.Measure) -> Tex
   gains = found else return "Too few valid trials differ for the inputs to be ranked.\n"
 
   rows: List<List<Text>> = gains.map(gain => {
-    percent = (gain.narrowing * 100.0).round() + 0.0  // Adding zero turns -0 into 0.
-    [@plan.title(gain.line), "{percent}%", histogram.bar(percent / 100.0)]
+    [@plan.title(gain.line), "{gain.percent()}%", histogram.bar(gain.percent() / 100.0)]
   })
 
   heading = "Pinning down one input would typically narrow the {measure.title} by:\n"
