@@ -44,6 +44,7 @@ pub fn Gauge.new(measure: Measure, usual: F64, group_size: Size) -> Gauge {
 
 pub simd fn Gauge.add_row(edit self, row: Lanes) {
   simd512.enable()
+  if @trial_count == 0 and @measure == :range { @kept.reserve(max(@group_size * 3 / 16, width)) }
   (low_cut, high_cut) = (@low_cut, @high_cut)
   for start in 0..width by 64 {
     valid = lanes_where(row, start, x => x.is_finite())

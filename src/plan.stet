@@ -213,6 +213,7 @@ fn Draft.put_in_order(self, node_months: [Int]) -> (Steps, List<StepId>) {
     }
   }
 
+  ordered.drop_index()
   (ordered, List.filled_by(@layout.cells.size, id => step_of(placed, id)))
 }
 

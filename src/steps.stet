@@ -76,6 +76,9 @@ pub fn Steps.add(edit self, step: Step) -> StepId {
   @list.size - 1
 }
 
+// Frees the index that finds repeated steps. Any that are added later may repeat earlier ones.
+pub fn Steps.drop_index(edit self) { @ids = Map() }
+
 fn Steps.known(self, id: StepId) -> Value? {
   match @list[id] {
     :number(bits) => :number(F64.from_bits(bits))

@@ -48,7 +48,7 @@ fn Survey.run(self, subjects: [Subject]) -> List<Finding> {
   // The tallies narrow after each round, so each can be longer than the last.
   while progress.done < @trial_count {
     start = progress.done
-    end = min(start + max(start / 2, 4 * @pilot_size), @trial_count)
+    end = min(start + max(start / 4, 4 * @pilot_size), @trial_count)
     part_size = (end - start).ceil_div(parts_in_a_round).round_up(width)
     parts = parallel.filled_by((end - start).ceil_div(part_size), i => {
       done = start + i * part_size
@@ -212,7 +212,7 @@ fn Survey.finish_round(self, edit progress: Progress, parts: [Part], done: Size)
   share_done = F64(progress.done) / F64(@trial_count)
   progress.tallies.parallel_each((i, edit tally) => {
     for part in parts { tally.append(part.tallies[i]) }
-    tally.narrow(share_done)
+    if done < @trial_count { tally.narrow(share_done) }
   })
 
   progress.tracer.trace(@steps, @seed, parts.flat_map(part => part.invalid_trials()))

@@ -109,19 +109,24 @@ pub fn Window.narrow(edit self, low_rank: Int, high_rank: Int) {
   low = @number_at(low_rank, ascending) else @low.number
   high = @number_at(high_rank, ascending) else @high.number
 
-  var narrower = Window.new(low, high, @trials is not none)
-  narrower.below = @below
-  narrower.add(@low)
-  for i, number in @inside {
-    narrower.add(Outcome {
-      number,
-      count: 1,
-      first_trial: if @trials is some(all) { all[i] } else { 1 },
-    })
+  var outside = Window.new(low, high, keeps_trials: false), kept = 0
+  for end in [@low, @high] { outside.add(end) }
+  for i in 0..@inside.size {
+    number = @inside[i]
+    first_trial = if @trials is some(trials) { trials[i] } else { 1 }
+    if low < number < high {
+      @inside[kept] = number
+      if edit @trials is some(trials) { trials[kept] = first_trial }
+      kept += 1
+    } else {
+      outside.add(Outcome { number, count: 1, first_trial })
+    }
   }
 
-  narrower.add(@high)
-  self = narrower
+  @inside.truncate(kept)
+  @inside.shrink_to_fit()
+  if edit @trials is some(trials) { trials.truncate(kept) }
+  (@below, @low, @high) = (@below + outside.below, outside.low, outside.high)
 }
 
 // Returns the number with this rank among the valid trials, or none if that's outside the window.
