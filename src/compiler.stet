@@ -33,7 +33,7 @@ pub fn compile(steps: Steps, outputs: [Output], pinned: [Size] = []) -> Program 
 
   var assembler = Assembler.new()
   var by_version = List.filled(pinned.size + 1, List<StepId>())
-  for block in reverse blocks(needed, reach) {
+  for block in reverse blocks(steps, needed, reach) {
     by_version[unpinned].extend(block)
     for id in block {
       reach.versions_of(id).each(version => by_version[version].push(id))
@@ -72,20 +72,45 @@ fn batches(steps: Steps, ids: [StepId]) -> Map<StepId, List<StepId>> {
 // The versions take turns at a block of steps. It's long enough for a version to keep its values in
 // the accumulator for a while, and short enough for the rows that they share to stay in the
 // first-level cache.
-const busy_steps_in_a_block = 16
+const fewest_busy_steps = 12
+const most_busy_steps = 36
 const versions_of_a_busy_step = 9
 
-fn blocks(ids: [StepId], reach: Reach) -> List<[StepId]> {
-  var found = List<[StepId]>(), start = 0, busy = 0
-  for i, id in ids {
-    busy += Int(reach.versions_of(id).count() >= versions_of_a_busy_step)
-    if busy == busy_steps_in_a_block or i == ids.size - 1 {
-      found.push(ids[start..i + 1])
-      (start, busy) = (i + 1, 0)
+// Within those limits, a block ends where the versions have the fewest values to carry over.
+fn blocks(steps: Steps, ids: [StepId], reach: Reach) -> List<[StepId]> {
+  carried = carried_after(steps, ids, reach)
+  var found = List<[StepId]>(), start = 0
+  while start < ids.size {
+    var last = start, best: Int? = none, busy = 0
+    while last < ids.size and busy < most_busy_steps {
+      busy += Int(reach.versions_of(ids[last]).count() >= versions_of_a_busy_step)
+      if busy >= fewest_busy_steps and carried[last] <= carried[best else last] { best = last }
+      last += 1
     }
+
+    end = if last < ids.size and best is some(cut) { cut + 1 } else { last }
+    found.push(ids[start..end])
+    start = end
   }
 
   found
+}
+
+// For each of these steps, counts the versions' values that are still needed after it.
+fn carried_after(steps: Steps, ids: [StepId], reach: Reach) -> List<Int> {
+  var is_read_later = List.filled(steps.list.size, false), carried = List.filled(ids.size, 0)
+  var count = 0
+  for i, id in reverse ids {
+    carried[i] = count
+    if is_read_later[id] { count -= reach.versions_of(id).count() }
+    form_of(steps, id).each_operand(operand => {
+      if not replace(edit is_read_later[operand], true) {
+        count += reach.versions_of(operand).count()
+      }
+    })
+  }
+
+  carried
 }
 
 type Writer {

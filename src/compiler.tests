@@ -149,3 +149,27 @@ test "versions keep their values from one block to the next" {
   for i in 1..=8 { sheet.add("\nz{i} = chance(50%)") }
   check_versions(sheet)
 }
+
+test "a block ends where a month does, and not in the middle of one" {
+  var sheet =
+    "y = sum(c)\nmonths = 30\na[m] = total * m\nb[m] = a[m] * a[m] + a[m]\nc[m] = b[m] - a[m]"
+  sheet.add("\ntotal = 0")
+  for i in 1..=10 { sheet.add(" + x{i}") }
+  for i in 1..=10 { sheet.add("\nx{i} = 1 to 2") }
+  planned = plan.build(syntax.parse(sheet))
+  answer = planned.cell_steps[0]
+  needed = forms.needed_for(planned.steps, [answer])
+  found = blocks(
+    planned.steps,
+    needed,
+    Reach.of(planned.steps, [answer], planned.steps.inputs_of(answer)),
+  )
+
+  expect found.size > 4 and found.flat_map(block => copy block) == needed
+
+  // Line 1 is the sum over the months. Just as little is carried before the first and in the last.
+  for block in found[1..found.size - 2] {
+    last = block.map(id => planned.steps.list[id]).last_where(step => step is not :number(_))
+    expect last is some(:binary(:add, _, _, 1))
+  }
+}

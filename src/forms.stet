@@ -28,6 +28,15 @@ pub fn form_of(steps: Steps, id: StepId) -> Form {
   }
 }
 
+pub inline fn Form.each_operand(self, visit: fn(StepId)) {
+  match self {
+    :constant | :input(_) => {}
+    :unary(_, a) | :whole_power(a, _) => visit(a)
+    :binary(_, a, b) => for operand in [a, b] { visit(operand) }
+    :choice(_, a, b, c) => for operand in [a, b, c] { visit(operand) }
+  }
+}
+
 // Returns the outputs and the steps that their forms need, in order.
 pub fn needed_for(steps: Steps, outputs: [StepId]) -> List<StepId> {
   var is_needed = List.filled(steps.list.size, false), needed = List<StepId>()
@@ -35,12 +44,7 @@ pub fn needed_for(steps: Steps, outputs: [StepId]) -> List<StepId> {
   for id in reverse 0..steps.list.size {
     if not is_needed[id] { continue }
     needed.push(id)
-    match form_of(steps, id) {
-      :constant | :input(_) => {}
-      :unary(_, a) | :whole_power(a, _) => is_needed[a] = true
-      :binary(_, a, b) => for operand in [a, b] { is_needed[operand] = true }
-      :choice(_, a, b, c) => for operand in [a, b, c] { is_needed[operand] = true }
-    }
+    form_of(steps, id).each_operand(operand => { is_needed[operand] = true })
   }
 
   needed.reverse()

@@ -2,6 +2,7 @@
 // formulas and arithmetic. It looks a name up afresh at each use, and only enters the branch that a
 // trial takes. All that it gets from the program is what the inputs drew.
 import random
+import ./bounds
 import ./compiler
 import ./engine { Engine }
 import ./machine
@@ -145,9 +146,16 @@ test "a trial comes to what the model says, alone or in its lane" (seed: u64) {
   program = compiler.compile(sheet.steps, sheet.cell_steps.map(step => compiler.Output { step }))
   var engine = Engine.new(program, seed), rows = List.filled(sheet.cell_steps.size, List<F64>())
   engine.run(1, (output, _, row) => rows[output].extend(row))
+  spans = bounds.spans(sheet.steps)
 
   for trial in 1..=12 {
     values = sheet.steps.evaluate(seed, trial)
+    for id, known in spans {
+      if known is some(span) {
+        expect values[id] is :number(x) and span.low <= x <= span.high
+      }
+    }
+
     printed = replay(sheet, seed, trial)
     var model = Model { formulas, drawn: Map() }
     for id, cell in sheet.layout.cells {
