@@ -2,7 +2,6 @@
 //
 // A lane is invalid if its number isn't finite. It doesn't say why, so there's nothing to keep
 // track of while all goes well.
-import hint
 import masks
 import cpu/filters
 import cpu/simd
@@ -141,9 +140,7 @@ inline fn Leftovers.bend_tails(edit self, count: Int) {
   for i in 0..count { @drawn[@places[i] / width][@places[i] % width] = @numbers[i] }
 }
 
-// On its own, it has the registers for all of the constants in `exp`.
 simd fn spread_by_ratio(edit row: Lanes, drawn: Lanes, low: F64, log_ratio: F64) {
-  hint.no_inline()
   simd512.enable()
   for lane in 0..width { row[lane] = low * (log_ratio * drawn[lane]).exp() }
 }
