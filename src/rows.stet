@@ -1,5 +1,5 @@
-// The vector code. A row holds one step's value in many trials, one in each lane, and each function
-// here does to every lane what the value module does to a single value.
+// The vector code that traces faults. A row holds one step's value in many trials, one in each
+// lane, and each function here does to every lane what the value module does to a single value.
 import ./luck { Draw, Trial }
 import ./value { Binary, Fault, Reason, Unary }
 

@@ -13,5 +13,6 @@ expect_report() {
 }
 
 expect_report company 100000 '1672285726 19805'
+expect_report company 1000000 '3522910199 19820'
 expect_report project 100000 '1681086509 12679'
 expect_report project 1000000 '2811345155 12683'
