@@ -24,7 +24,7 @@ pub fn compile(steps: Steps, outputs: [Output], pinned: [Size] = []) -> Program 
     reach,
     outputs,
     spans: bounds.spans(steps),
-    batch_at: batches(steps, needed),
+    batch_at: batches(steps, needed, reach),
   }
 
   for position, output in outputs {
@@ -52,13 +52,17 @@ pub fn compile(steps: Steps, outputs: [Output], pinned: [Size] = []) -> Program 
 }
 
 // Inputs, and whole powers of one base, are worked out in batches. Returns each batch under the
-// first of its steps.
-fn batches(steps: Steps, ids: [StepId]) -> Map<StepId, List<StepId>> {
-  var inputs = List<StepId>(), powers_of = Map<StepId, List<StepId>>()
+// first of its steps. A version works out all of a batch or none of it, so the powers that no
+// version needs are kept apart.
+fn batches(steps: Steps, ids: [StepId], reach: Reach) -> Map<StepId, List<StepId>> {
+  var inputs = List<StepId>(), powers_of = Map<(StepId, Bool), List<StepId>>()
   for id in ids {
     form = form_of(steps, id)
     if form is :input(_) { inputs.push(id) }
-    if form is :whole_power(base, _) { powers_of.get_or_insert(base, []).push(id) }
+    if form is :whole_power(base, _) {
+      has_versions = reach.versions_of(id).count() > 0
+      powers_of.get_or_insert((base, has_versions), []).push(id)
+    }
   }
 
   var batch_at = Map<StepId, List<StepId>>()

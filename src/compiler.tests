@@ -1,3 +1,4 @@
+import random
 import ./engine { Engine }
 import ./plain
 import ./plan
@@ -111,7 +112,18 @@ fn check_versions(sheet: Str) {
   lines = planned.steps.inputs_of(planned.cell_steps[0])
   program = compile(planned.steps, outputs, lines)
   var engine = Engine.new(program, 5, group: 9), rows = Map<(Size, Version), lanes.Lanes>()
-  engine.run(101, (output, version, row) => { rows[(output, version)] = row })
+  engine.run(101, (output, version, row) => {
+    expect not rows.has((output, version))
+    rows[(output, version)] = row
+  })
+
+  for lane in 0..lanes.width by 9 {
+    alone = planned.steps.evaluate(5, 101 + lane)
+    for i, output in outputs {
+      row = rows.get((i, unpinned)) else panic("every output is recorded")
+      expect agrees(row[lane], alone[output.step])
+    }
+  }
 
   for i, output in outputs {
     for version in 1..=lines.size {
@@ -140,6 +152,47 @@ test "a version gives the results of the sheet with that input pinned" {
     "if a > 0 then a * q else b",
   )
   check_versions("y = {formula}\n{odd_inputs}")
+}
+
+test "one power of a base may be ranked while another is only watched" {
+  formulas = each(
+    "y = g ^ 2\nwatched = g ^ 3",
+    "y = g ^ 2 + g ^ 4\nwatched = g ^ 3",
+    "y = g\nwatched = g ^ 3\nranked = g ^ 2",
+  )
+  check_versions("{formulas}\ng = a * b\na = 1 to 2\nb = 1 to 2")
+}
+
+// It favors what the compiler has a shortcut for: whole powers, tests of a sign, and constants.
+fn any_formula(edit rng: random.Rng, names: [Text], depth: Int) -> Text {
+  name = names[rng.below(names.size)]
+  if depth == 0 {
+    return if rng.below(4) > 0 { name } else { ["0", "2", "0.5", "1e300", "(1 / 0)"][rng.below(5)] }
+  }
+
+  a = any_formula(edit rng, names, depth - 1)
+  b = any_formula(edit rng, names, rng.below(depth))
+  comparison = ["<", "<=", ">", ">=", "==", "!="][rng.below(6)]
+  match rng.below(9) {
+    0 => "{Unary.all[1 + rng.below(Unary.all.size - 1)].name}(-{a})"
+    1 => "{["min", "max", "mod"][rng.below(3)]}({b}, {a})"
+    2 => "({a} + {name} ^ {1 + rng.below(4)})"
+    3 => "(if {name} {comparison} 0 then {a} else {b})"
+    4 => "(if {a} then {b} else {any_formula(edit rng, names, 0)})"
+    5 => "({a} {comparison} {b})"
+    else => "({a} {["+", "-", "*", "/", "^"][rng.below(5)]} {b})"
+  }
+}
+
+test "every version of a random sheet gives the results of its replays" (seed: u64) {
+  var rng = random.new(seed), names: List<Text> = ["p", "q", "r", "g"]
+  var sheet = "y = g + r\np = uniform(-3 to 4)\nq = 0.5 to 900\nr = chance(50%)\ng = p * q"
+  for i in 0..7 {
+    sheet.add("\nv{i} = {any_formula(edit rng, names, rng.below(4))}")
+    names.push("v{i}")
+  }
+
+  check_versions(sheet)
 }
 
 test "versions keep their values from one block to the next" {

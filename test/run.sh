@@ -39,3 +39,8 @@ expect_exit 0 "$PROGRAM" "$bakery"
 cmp first out
 expect_exit 0 "$PROGRAM" "$bakery" --seed 2
 [ "$(tail -n +2 first)" != "$(tail -n +2 out)" ]
+
+# Only the last month's power is ranked, and the others are only in the table.
+printf 'months = 3\na = 1 to 2\nb = 1 to 4\ng = a * b\nx[m] = g ^ m\n' > powers
+expect_exit 0 "$PROGRAM" powers
+grep -A1 'Pinning down' out | grep -q ' b '
