@@ -1,5 +1,6 @@
 // A sheet's arithmetic as a straight list of steps, each of which works out one value.
 import ./luck { Draw }
+import ./meaning { Run }
 import ./value { Binary, Fault, Finite, Unary, Value }
 
 // A position in a list of steps.
@@ -38,7 +39,7 @@ pub fn Step.renumbered(self, new_id: fn(StepId) -> StepId) -> Step {
   }
 }
 
-fn Step.uses_only_before(self, end: Int) -> Bool {
+pub fn Step.uses_only_before(self, end: Int) -> Bool {
   match self {
     :number(_) | :fault(_) | :draw(_) => true
     :unary(_, a, _) => a < end
@@ -50,6 +51,7 @@ fn Step.uses_only_before(self, end: Int) -> Bool {
 pub type Steps { pub readonly list: List<Step> = [], ids: Map<Step, StepId> = Map() }
   // No step depends on itself, or on one that hasn't been worked out yet.
   claim every id, step in @list { step.uses_only_before(id) }
+  claim every step, id in @ids { id < @list.size and @list[id] == step }
 
 pub fn Steps.new() -> Steps { Steps {} }
 
@@ -57,6 +59,13 @@ pub fn Steps.new() -> Steps { Steps {} }
 // that's already in the list isn't added again.
 pub fn Steps.add(edit self, step: Step) -> StepId {
   require step.uses_only_before(@list.size)
+
+  claim result < @list.size and (old @list).is_prefix_of(@list)
+
+  // Folding and sharing keep the value, or the fault, in every trial and whatever is pinned.
+  claim every run: Run {
+    if run.follows(@list) { identical(run.at(result), run.result_of(step)) }
+  }
 
   var simplest = step
   match step {
@@ -114,12 +123,14 @@ pub fn Steps.inputs_of(self, answer: StepId) -> List<Size> {
 pub fn Steps.evaluate(self, seed: u64, trial: luck.Trial) -> List<Value> {
   claim result.size == @list.size
   claim every id in 0..@list.size { follows_the_rules(@list[id], result[id], result) }
+  claim Run { key: luck.trial_key(seed, u64(trial)), pin: none, values: result }.follows(@list)
 
   key = luck.trial_key(seed, u64(trial))
   var values = List<Value>()
   for id, step in @list {
     invariant values.size == id
     invariant every done in 0..id { follows_the_rules(@list[done], values[done], values) }
+    invariant Run { key, pin: none, values }.follows(@list[..id])
 
     values.push(step.value(values, key))
   }
@@ -143,6 +154,8 @@ spec fn follows_the_rules(step: Step, own: Value, values: [Value]) -> Bool {
 }
 
 fn Step.value(self, earlier: [Value], key: u64) -> Value {
+  claim identical(result, Run { key, pin: none, values: earlier }.result_of(self))
+
   match self {
     :number(bits) => :number(F64.from_bits(bits))
     :fault(fault) => :invalid(fault)

@@ -1,0 +1,43 @@
+// What the steps mean, for claims to refer to. None of this is run.
+import ./luck { Draw, Group }
+import ./steps { Step }
+import ./value { Fault, Value }
+
+// The input on this line has its group's value, in place of its own luck.
+pub data Pin { line: Size, group: Group }
+
+// One trial's luck, and a value for each step.
+pub spec data Run { key: u64, pin: Pin?, values: List<Value> }
+
+// Each step has the value that it should, given those of its operands.
+pub spec fn Run.follows(self, list: [Step]) -> Bool {
+  every id in 0..list.size { identical(@at(id), @result_of(list[id])) }
+}
+
+pub spec fn Run.at(self, id: Int) -> Value { @values.get(id) else :number(0.0) }
+
+pub spec fn Run.result_of(self, step: Step) -> Value {
+  match step {
+    :number(bits) => as_value(F64.from_bits(bits))
+    :fault(fault) => :invalid(fault)
+    :draw(draw) => as_value(drawn(draw, @key, @group_for(draw)))
+    :unary(op, a, line) => op.apply(@at(a), line)
+    :binary(op, a, b, line) => op.apply(@at(a), @at(b), line)
+    :choice(a, b, c) => value.choose(@at(a), @at(b), @at(c))
+  }
+}
+
+pub spec fn Run.group_for(self, draw: Draw) -> Group? {
+  if @pin is some(pin) and pin.line == draw.line { pin.group } else { none }
+}
+
+pub spec fn drawn(draw: Draw, key: u64, pinned: Group?) -> F64 {
+  opaque
+
+  if pinned is some(group) { draw.pinned_in(group) } else { draw.in_trial(key) }
+}
+
+// Constants and draws are always finite, so no sheet gets this fault.
+pub spec fn as_value(x: F64) -> Value {
+  if x.is_finite() { :number(x) } else { :invalid(Fault { line: 0, reason: :too_large }) }
+}
