@@ -112,6 +112,12 @@ fn Quantity.cells(self) -> List<CellId> {
   @by_month.entry_list().sorted_by(entry => entry.key).map(entry => entry.value)
 }
 
+// The cell that a name stands for, wherever it's used.
+pub spec fn Layout.cell_of(self, name: Str, month: Int?) -> CellId? {
+  quantity = try @quantities.get(name)
+  if month is some(number) { quantity.by_month.get(number) } else { quantity.single }
+}
+
 // Each lookup below is given the line to blame if it fails.
 
 pub fn Layout.last_month(self, line: Size) -> Int {

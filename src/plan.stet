@@ -2,6 +2,7 @@
 import graph
 import ./cells { Cell, CellId, Layout }
 import ./luck { Draw }
+import ./meaning { Run }
 import ./steps { Step, StepId, Steps }
 import ./syntax { Expr, Formula, Month, Request, Sheet, Spread, Total }
 import ./tokens { Mistake }
@@ -33,7 +34,8 @@ pub fn build(sheet: Sheet) -> Plan {
     node_months.grow_to(draft.nodes.size, cell.month else 0)
   }
 
-  (ordered, cell_steps) = draft.put_in_order(node_months)
+  (ordered, placed) = draft.put_in_order(node_months)
+  cell_steps = List.filled_by(layout.cells.size, id => step_of(placed, id))
   titles = Map.of(sheet.formulas, formula => (formula.line, formula.title))
   answers: List<Answer> = requests(sheet).map(request => layout.requested(request))
   Plan { steps: ordered, layout, cell_steps, titles, answers }
@@ -124,6 +126,11 @@ fn Draft.chance(edit self, probability: NodeId, position: NodeId, line: Size) ->
 }
 
 fn Draft.lower(edit self, expr: Expr, place: Place) -> NodeId {
+  claim identical(@layout, old @layout)
+
+  // Every use of a name is that name's cell, and not a copy of its formula.
+  claim if succeeds and expr is :name(name) { result == @layout.cell_of(name, none) }
+
   line = place.line
   branch = Place { ..place, is_in_branch: true }
   match expr {
@@ -168,6 +175,13 @@ fn Draft.lower(edit self, expr: Expr, place: Place) -> NodeId {
 // A missing month is sure to be a mistake unless it's in a branch, as it is in
 // `if m > 3 then orders[m - 3] else 0`. There it only spoils a trial that takes the branch.
 fn Draft.in_month(edit self, name: Str, month: Month, place: Place) -> NodeId {
+  // However a month is written, every use of it is the same cell.
+  claim if succeeds
+      and @layout.month_number(month, place.month, place.line) returns wanted
+      and @layout.cell_of(name, wanted) is some(cell) {
+    result == cell
+  }
+
   number = @layout.month_number(month, place.month, place.line)
   if place.is_in_branch and not @layout.monthly(name, place.line).has(number) {
     return @push(:fault(Fault { line: place.line, reason: :no_such_month }))
@@ -195,8 +209,11 @@ fn Draft.total(edit self, total: Total, name: Text, line: Size) -> NodeId {
   so_far
 }
 
-// Returns the steps, and the one for each cell.
-fn Draft.put_in_order(self, node_months: [Int]) -> (Steps, List<StepId>) {
+// Returns the steps, and the one for each node.
+fn Draft.put_in_order(self, node_months: [Int]) -> (Steps, List<StepId?>) {
+  // A node has one step, which all of its readers use, and which has the value that was written.
+  claim if succeeds { are_placed(@nodes, result.1, result.0.list) }
+
   uses = graph.Graph.of(@nodes, (edges, node) => match node {
     :pending => panic("every cell has a formula")
     :same_as(other) => edges.add(other)
@@ -206,15 +223,61 @@ fn Draft.put_in_order(self, node_months: [Int]) -> (Steps, List<StepId>) {
   order = uses.reverse_toposort() catch cycle { fail @circle_mistake(cycle) }
   var ordered = Steps.new(), placed: List<StepId?> = List.filled(@nodes.size, none)
   for node in month_by_month(order, uses, node_months) {
-    placed[node] = match @nodes[node] {
-      :pending => panic("every cell has a formula")
-      :same_as(other) => step_of(placed, other)
-      :step(step) => ordered.add(step.renumbered(operand => step_of(placed, operand)))
-    }
+    invariant are_placed(@nodes, placed, ordered.list)
+
+    place_node(@nodes, node, edit placed, edit ordered)
   }
 
   ordered.drop_index()
-  (ordered, List.filled_by(@layout.cells.size, id => step_of(placed, id)))
+  (ordered, placed)
+}
+
+fn place_node(nodes: [Node], node: NodeId, edit placed: [StepId?], edit ordered: Steps) {
+  require placed[node] is none
+  proved require are_placed(nodes, placed, ordered.list)
+
+  claim are_placed(nodes, placed, ordered.list)
+
+  placed[node] = match nodes[node] {
+    :pending => panic("every cell has a formula")
+    :same_as(other) => step_of(placed, other)
+    :step(step) => ordered.add(step.renumbered(operand => step_of(placed, operand)))
+  }
+
+  prove every run: Run {
+    if run.follows(ordered.list) { run.follows(old ordered.list) }
+  }
+}
+
+spec fn are_placed(nodes: [Node], placed: [StepId?], list: [Step]) -> Bool {
+  placed.size == nodes.size and every run: Run {
+    every node in 0..nodes.size {
+      if run.follows(list) and placed[node] is some(id) { has_value(nodes[node], id, placed, run) }
+    }
+  }
+}
+
+// Step `id` has this node's value.
+spec fn has_value(node: Node, id: StepId, placed: [StepId?], run: Run) -> Bool {
+  match node {
+    :pending => false
+    :same_as(other) => place_of(placed, other) == id
+    :step(step) =>
+      on_steps(step, placed) is some(same) and identical(run.at(id), run.result_of(same))
+  }
+}
+
+spec fn place_of(placed: [StepId?], node: NodeId) -> StepId? { placed.get(node) else none }
+
+spec fn on_steps(step: Step, placed: [StepId?]) -> Step? {
+  match step {
+    :number(_) | :fault(_) | :draw(_) => step
+    :unary(op, a, line) => :unary(op, try place_of(placed, a), line)
+    :binary(op, a, b, line) => :binary(op, try place_of(placed, a), try place_of(placed, b), line)
+    :choice(a, b, c) => {
+      :choice(try place_of(placed, a), try place_of(placed, b), try place_of(placed, c))
+    }
+  }
 }
 
 // Moves each node to the first month in which it can be worked out. A running total then keeps pace
