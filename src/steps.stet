@@ -1,6 +1,6 @@
 // A sheet's arithmetic as a straight list of steps, each of which works out one value.
 import ./luck { Draw }
-import ./meaning { Run }
+import ./meaning { Run, depends_on }
 import ./value { Binary, Fault, Finite, Unary, Value }
 
 // A position in a list of steps.
@@ -45,6 +45,24 @@ pub fn Step.uses_only_before(self, end: Int) -> Bool {
     :unary(_, a, _) => a < end
     :binary(_, a, b, _) => a < end and b < end
     :choice(a, b, c) => a < end and b < end and c < end
+  }
+}
+
+pub spec fn Step.reads(self, id: Int) -> Bool {
+  match self {
+    :number(_) | :fault(_) | :draw(_) => false
+    :unary(_, a, _) => id == a
+    :binary(_, a, b, _) => id == a or id == b
+    :choice(a, b, c) => id == a or id == b or id == c
+  }
+}
+
+// From `start` on, a step that's marked has its operands marked too.
+pub spec fn marks_operands(list: [Step], is_marked: [Bool], start: Int) -> Bool {
+  is_marked.size == list.size and every id in 0..list.size {
+    every operand in 0..id {
+      if id >= start and is_marked[id] and list[id].reads(operand) { is_marked[operand] }
+    }
   }
 }
 
@@ -96,24 +114,52 @@ fn Steps.known(self, id: StepId) -> Value? {
   }
 }
 
-// Returns these steps and all that they depend on, in order.
-pub fn Steps.needed_for(self, answers: [StepId]) -> List<StepId> {
-  var is_needed = List.filled(@list.size, false), needed = List<StepId>()
+// Marks these steps and all that they depend on.
+pub fn Steps.marks_for(self, answers: [StepId]) -> List<Bool> {
+  claim marks_operands(@list, result, 0)
+  claim every answer in answers { result.get(answer) == true }
+
+  var is_needed = List.filled(@list.size, false)
   for answer in answers { is_needed[answer] = true }
   for id in reverse 0..@list.size {
-    if not is_needed[id] { continue }
-    needed.push(id)
-    @list[id].each_operand(operand => { is_needed[operand] = true })
+    invariant marks_operands(@list, is_needed, id)
+    invariant every answer in answers { is_needed.get(answer) == true }
+
+    if is_needed[id] {
+      @list[id].each_operand(operand => { is_needed[operand] = true })
+    }
   }
 
-  needed.reversed()
+  is_needed
+}
+
+// Returns these steps and all that they depend on, in order.
+pub fn Steps.needed_for(self, answers: [StepId]) -> List<StepId> {
+  var needed = List<StepId>()
+  for id, is_needed in @marks_for(answers) {
+    if is_needed { needed.push(id) }
+  }
+
+  needed
 }
 
 // Returns the lines of the inputs that a step depends on.
 pub fn Steps.inputs_of(self, answer: StepId) -> List<Size> {
+  // No input that could change the answer is left out of its ranking.
+  claim every line: Size {
+    if depends_on(@list, answer, line) { result.has(line) }
+  }
+
+  is_needed = @marks_for([answer])
   var lines = Set<Size>()
-  for id in @needed_for([answer]) {
-    if @list[id] is :draw(draw) { lines.add(draw.line) }
+  for id, step in @list {
+    invariant every line: Size {
+      every done in 0..id {
+        if is_needed[done] and depends_on(@list, done, line) { lines.has(line) }
+      }
+    }
+
+    if is_needed[id] and step is :draw(draw) { lines.add(draw.line) }
   }
 
   lines.keys().sorted()
