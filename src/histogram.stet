@@ -2,12 +2,31 @@
 import unicode
 import ./distribution { Distribution, Outcome }
 import ./figures
+import ./ranks
 
 pub const max_bins = 20
 const longest_bar = 40
 
 // How the valid trials fall. Both lists are in ascending order.
 pub type Counts = each_value(List<Outcome>) | between(edges: List<F64>, counts: List<Size>)
+
+pub spec fn Counts.total(self) -> Int {
+  match self {
+    :each_value(outcomes) => outcomes.sum(outcome => outcome.count)
+    :between(_, counts) => counts.sum()
+  }
+}
+
+// The bars below any edge, or any value, count just the numbers that are below it.
+pub spec fn Counts.divides(self, valid: [F64]) -> Bool {
+  match self {
+    :each_value(outcomes) => every cut: ranks.Cut {
+      cut.count_outcomes(outcomes) == cut.count(valid)
+    }
+    :between(edges, counts) => counts.size == edges.size + 1
+      and every i, edge in edges { counts[..i + 1].sum() == ranks.before(edge).count(valid) }
+  }
+}
 
 // `results` has the same numbers as `spread`, and those of the invalid trials, in trial order.
 pub fn Counts.of(spread: Distribution, results: [F64]) -> Counts {

@@ -1,5 +1,6 @@
 // What it means for a number to have a rank, and the lemmas for counting a row by its masks.
 import sorted/numbers
+import ./distribution { Outcome, Percent }
 import ./lanes { Lanes, width }
 
 // The numbers below this one, and perhaps those that equal it.
@@ -15,6 +16,17 @@ pub spec fn Cut.count(self, xs: [F64]) -> Int { xs.count(x => @has(x)) }
 // Of `count` copies of a number.
 pub spec fn Cut.count_copies(self, x: F64, count: Int) -> Int {
   if @has(x) { count } else { 0 }
+}
+
+pub spec fn Cut.count_outcomes(self, outcomes: [Outcome]) -> Int {
+  outcomes.sum(outcome => @count_copies(outcome.number, outcome.count))
+}
+
+pub spec fn valid_among(results: [F64]) -> [F64] { results.filter(x => x.is_finite()) }
+
+// It's the least number that has this share of them at or below it.
+pub spec fn is_percentile(xs: [F64], percent: Percent, number: F64) -> Bool {
+  100 * before(number).count(xs) < percent * xs.size <= 100 * through(number).count(xs)
 }
 
 // If the numbers were sorted, this one would be at that position, counting from 1.

@@ -3,6 +3,7 @@ import ./distribution { Distribution, Percent }
 import ./figures
 import ./histogram { Counts }
 import ./luck { Trial }
+import ./ranks
 
 pub const shown_percents: [Percent; 7] = [1, 5, 25, 50, 75, 95, 99]
 
@@ -15,6 +16,12 @@ pub data Summary {
   mean: F64,
   percentiles: List<Percentile>,
   counts: Counts,
+}
+
+// Its percentiles are those of these numbers, and its histogram counts them all.
+pub spec fn Summary.is_true_of(self, valid: [F64]) -> Bool {
+  @counts.total() == valid.size
+    and every each in @percentiles { ranks.is_percentile(valid, each.percent, each.number) }
 }
 
 // `results` has a number for each trial, in order, which isn't finite if the trial is invalid.

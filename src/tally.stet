@@ -8,6 +8,7 @@ import ./figures
 import ./histogram { Counts }
 import ./lanes { Lanes, width }
 import ./luck { Trial }
+import ./ranks { Cut, valid_among }
 import ./summary { Percentile, Summary }
 import ./timeline { Band }
 import ./window { Window, lanes_where }
@@ -22,11 +23,23 @@ pub type Tally {
   watches: List<Watch>,
   outcomes: List<Outcome>? = none,  // while there are few enough to get a bar each
   edges: List<Edge> = [],           // all that the histogram might have
+
+  // The valid results that it has been given.
+  pub readonly numbers: ProofOnly<List<F64>> = proof_only([]),
 }
+  claim @totals.count == @numbers.size
+  claim every x in @numbers { x.is_finite() }
+  claim every watch in @watches { watch.window.stands_for(@numbers) }
+  claim every edge in @edges { edge.stands_for(@numbers) }
+  claim if @outcomes is some(outcomes) {
+    are_numbers(outcomes) and every cut: Cut { cut.count_outcomes(outcomes) == cut.count(@numbers) }
+  }
 
 // A window without a percentile never narrows.
 type Watch { percent: Percent?, window: Window }
 type Edge { number: F64, count_below: Size = 0 }
+
+spec fn Edge.stands_for(self, xs: [F64]) -> Bool { @count_below == ranks.before(@number).count(xs) }
 
 type Totals {
   count: Size = 0,
@@ -47,6 +60,8 @@ fn Totals.add(edit self, more: Totals) {
 // Returns an empty tally. `pilot` has the valid ones among the first trials, which are this share
 // of the run.
 pub fn Tally.after_pilot(pilot: Distribution?, detail: Detail, share_done: F64) -> Tally {
+  claim result.numbers.is_empty()
+
   ascending: [F64] = if pilot is some(spread) { spread.ascending } else { [] }
   percents: [Percent] = if detail == :band { band_percents } else { summary.shown_percents }
   var tally = Tally {
@@ -63,6 +78,10 @@ pub fn Tally.after_pilot(pilot: Distribution?, detail: Detail, share_done: F64) 
 }
 
 fn Tally.prepare_histogram(edit self, pilot: [F64]) {
+  proved require @numbers.is_empty()
+
+  claim @numbers.is_empty()
+
   @outcomes = []
   usual = @window_for(1).high.number
   if usual < @window_for(99).low.number {
@@ -90,6 +109,8 @@ fn Tally.possible_edges(self, least: F64, greatest: F64) -> List<F64> {
 
 // An empty tally that can be appended to this one.
 pub fn Tally.blank(self) -> Tally {
+  claim result.numbers.is_empty()
+
   Tally {
     watches: @watches.map(watch => Watch { percent: watch.percent, window: watch.window.blank() }),
     outcomes: if @outcomes is none { none } else { [] },
@@ -98,37 +119,67 @@ pub fn Tally.blank(self) -> Tally {
 }
 
 // How many valid trials it has.
-pub fn Tally.count(self) -> Size { @totals.count }
+pub fn Tally.count(self) -> Size {
+  claim result == @numbers.size
+
+  @totals.count
+}
 
 // Adds the valid trials in the row's first `count` lanes, and returns whether they all were.
 pub simd fn Tally.add_row(edit self, row: Lanes, first_trial: Trial, count: Size) -> Bool {
   require count <= width
 
+  claim identical(@numbers, old @numbers + valid_among(row[..count]))
+  claim if result {
+    every x in row[..count] { x.is_finite() }
+  }
+
   simd512.enable()
   whole = totals_of(row)
   if count == width and whole.sum.is_finite() {
-    @totals.add(whole)
-    @sift(row, first_trial)
+    prove identical(valid_among(row[..count]), row[..])
+    @sift(row, first_trial, whole, proof_only(valid_among(row[..count])))
     return true
   }
 
   var cleaned = [F64.nan(); width], valid = Totals {}
   for lane, x in row[..count] {
+    invariant valid.count == valid_among(row[..lane]).size
+    invariant every later in lane..width { cleaned[later].is_nan() }
+    invariant holds_just(cleaned, valid_among(row[..lane]))
+
     if not x.is_finite() { continue }
     cleaned[lane] = x
     valid.add(Totals { count: 1, least: x, greatest: x, sum: x })
   }
 
-  @totals.add(Totals { ..valid, additions: 0 })
-  @sift(cleaned, first_trial)
+  @sift(
+    cleaned,
+    first_trial,
+    Totals { ..valid, additions: 0 },
+    proof_only(valid_among(row[..count])),
+  )
   valid.count == count
 }
 
 inline fn totals_of(row: Lanes) -> Totals {
+  claim result.count == width
+
+  // An invalid lane can't hide in the sum.
+  claim if result.sum.is_finite() {
+    every lane in 0..width { row[lane].is_finite() }
+  }
+
   var sums = [0.0; 8], lows = [F64.infinity(); 8], highs = [-F64.infinity(); 8]
-  for start in 0..width by 8 {
+  for v in 0..width / 8 {
+    invariant every lane in 0..v * 8 { row[lane].is_finite() or not sums[lane % 8].is_finite() }
+
     for k in 0..8 {
-      x = row[start + k]
+      invariant every lane in 0..v * 8 + k {
+        row[lane].is_finite() or not sums[lane % 8].is_finite()
+      }
+
+      x = row[v * 8 + k]
       sums[k] += x
       lows[k] = if x < lows[k] { x } else { lows[k] }
       highs[k] = if x > highs[k] { x } else { highs[k] }
@@ -137,6 +188,9 @@ inline fn totals_of(row: Lanes) -> Totals {
 
   var totals = Totals { count: width }
   for k in 0..8 {
+    invariant totals.count == width
+    invariant every done in 0..k { sums[done].is_finite() or not totals.sum.is_finite() }
+
     totals.sum += sums[k]
     totals.least = if lows[k] < totals.least { lows[k] } else { totals.least }
     totals.greatest = if highs[k] > totals.greatest { highs[k] } else { totals.greatest }
@@ -145,53 +199,230 @@ inline fn totals_of(row: Lanes) -> Totals {
   totals
 }
 
-// An invalid lane has to be a NaN.
-inline fn Tally.sift(edit self, row: Lanes, first_trial: Trial) {
-  for edit watch in @watches { watch.window.add_row(row, first_trial) }
-  for start in 0..width by 64 {
-    for edit edge in @edges {
-      number = edge.number
-      edge.count_below += lanes_where(row, start, x => x < number).count_ones()
+// The row has these numbers, and its other lanes are NaNs.
+spec fn holds_just(row: Lanes, valid: [F64]) -> Bool {
+  every cut: Cut { cut.count(row) == cut.count(valid) }
+}
+
+inline fn Tally.sift(
+  edit self,
+  row: Lanes,
+  first_trial: Trial,
+  totals: Totals,
+  valid: ProofOnly<List<F64>>,
+) {
+  proved require holds_just(row, valid), totals.count == valid.size
+  proved require every x in valid { x.is_finite() }
+
+  claim identical(@numbers, old @numbers + valid)
+
+  spec all = @numbers + valid
+  prove every cut: Cut { cut.count(all) == cut.count(@numbers) + cut.count(row) }
+  @totals.add(totals)
+  for i, edit watch in @watches {
+    invariant @watches.size == old @watches.size
+    invariant every j, each in @watches {
+      if j < i { each.window.stands_for(all) } else { each.window.stands_for(@numbers) }
     }
 
-    if @outcomes is none { continue }
-    var left = lanes_where(row, start, x => not x.is_nan())
-    while left != 0 and @outcomes is not none {
-      lane = start + left.trailing_zeros()
-      number = row[lane]
-      same = lanes_where(row, start, x => x == number)
-      @add_outcome(Outcome { number, count: same.count_ones(), first_trial: first_trial + lane })
-      left &= ~same
+    watch.window.add_row(row, first_trial)
+  }
+
+  for i, edit edge in @edges {
+    invariant @edges.size == old @edges.size
+    invariant every j, each in @edges {
+      if j < i { each.stands_for(all) } else { each.stands_for(@numbers) }
     }
+
+    edge.count_below += lanes_below(row, edge.number)
+  }
+
+  for part in 0..width / 64 {
+    invariant if @outcomes is some(outcomes) {
+      are_numbers(outcomes) and every cut: Cut {
+        cut.count_outcomes(outcomes) == cut.count(@numbers) + cut.count(row[..part * 64])
+      }
+    }
+
+    if @outcomes is not none { add_64_outcomes(edit @outcomes, row, part * 64, first_trial) }
+  }
+
+  @numbers = proof_only(all)
+}
+
+inline fn lanes_below(row: Lanes, number: F64) -> Int {
+  claim result == ranks.before(number).count(row)
+
+  var count = 0
+  for part in 0..width / 64 {
+    invariant count == ranks.before(number).count(row[..part * 64])
+
+    below = lanes_where(row, part * 64, x => x < number)
+    proof ranks.no_lanes(ranks.before(number), row, part * 64)
+    proof ranks.by_masks(ranks.before(number), row, part * 64, below, 0)
+    count += below.count_ones()
+  }
+
+  count
+}
+
+spec fn are_numbers(outcomes: [Outcome]) -> Bool {
+  every outcome in outcomes { not outcome.number.is_nan() }
+}
+
+// Unless it has given up, the list has gained this many trials within the cut.
+spec fn has_gained(now: List<Outcome>?, earlier: List<Outcome>?, cut: Cut, count: Int) -> Bool {
+  outcomes = now else return true
+  earlier is some(had) and cut.count_outcomes(outcomes) == cut.count_outcomes(had) + count
+}
+
+inline fn add_64_outcomes(
+  edit outcomes: List<Outcome>?,
+  row: Lanes,
+  start: Int,
+  first_trial: Trial,
+) {
+  require 0 <= start <= width - 64
+  proved require if outcomes is some(list) { are_numbers(list) }
+
+  claim if outcomes is some(list) { are_numbers(list) }
+  claim every cut: Cut {
+    has_gained(outcomes, old outcomes, cut, cut.count(row[..start + 64]) - cut.count(row[..start]))
+  }
+
+  var left = lanes_where(row, start, x => not x.is_nan())
+  spec valid = left
+  prove every k in 0..64 { has_bit(valid, k) == not row[start + k].is_nan() }
+  while left != 0 and outcomes is not none {
+    invariant if outcomes is some(list) { are_numbers(list) }
+    invariant every k in 0..64 {
+      if has_bit(left, k) { not row[start + k].is_nan() }
+    }
+
+    // Equal lanes leave the mask together.
+    invariant every j in 0..64 {
+      every k in 0..64 {
+        if has_bit(left, j) and row[start + j] == row[start + k] { has_bit(left, k) }
+      }
+    }
+
+    invariant every cut: Cut {
+      has_gained(
+        outcomes,
+        old outcomes,
+        cut,
+        cut.count_masked(row, start, valid) - cut.count_masked(row, start, left),
+      )
+    }
+
+    spec earlier = left
+    lane = start + left.trailing_zeros()
+    number = row[lane]
+    prove has_bit(left, left.trailing_zeros())
+    same = lanes_where(row, start, x => x == number)
+    prove every k in 0..64 { has_bit(same, k) == (row[start + k] == number) }
+    add_outcome(edit outcomes, Outcome {
+      number,
+      count: same.count_ones(),
+      first_trial: first_trial + lane,
+    })
+
+    left &= ~same
+    prove every k in 0..64 {
+      has_bit(left, k) == (has_bit(earlier, k) and not has_bit(same, k))
+    }
+
+    prove every cut: Cut {
+      cut.count_masked(row, start, earlier)
+        == cut.count_masked(row, start, left) + cut.count_copies(number, same.count_ones())
+    } by {
+      ranks.without_lanes(cut, row, start, earlier, same, number)
+    }
+  }
+
+  prove every cut: Cut {
+    has_gained(outcomes, old outcomes, cut, cut.count(row[..start + 64]) - cut.count(row[..start]))
+  } by {
+    ranks.no_lanes(cut, row, start)
+    ranks.by_masks(cut, row, start, 0, valid)
   }
 }
 
-fn Tally.add_outcome(edit self, outcome: Outcome) {
-  edit outcomes = @outcomes else return
-  if edit outcomes.first_where(each => each.number == outcome.number) is some(same) {
-    same.add(outcome)
-  } else if outcomes.size < histogram.max_bins {
-    outcomes.push(outcome)
+// Gives up on the list once it has too many for a bar each.
+fn add_outcome(edit outcomes: List<Outcome>?, outcome: Outcome) {
+  proved require not outcome.number.is_nan(), if outcomes is some(list) { are_numbers(list) }
+
+  claim if outcomes is some(list) { are_numbers(list) }
+  claim every cut: Cut {
+    has_gained(outcomes, old outcomes, cut, cut.count_copies(outcome.number, outcome.count))
+  }
+
+  edit list = outcomes else return
+  if list.find_where(each => each.number == outcome.number) is some(same) {
+    list[same].add(outcome)
+  } else if list.size < histogram.max_bins {
+    list.push(outcome)
   } else {
-    @outcomes = none
+    outcomes = none
   }
 }
 
 // `later` began as a blank of this tally, and has the next trials.
 pub fn Tally.append(edit self, later: Tally) {
+  require later.edges.size == @edges.size
+  require every i in 0..@edges.size { later.edges[i].number == @edges[i].number }
+
+  claim identical(@numbers, old @numbers + later.numbers)
+
+  spec all = @numbers + later.numbers
+  prove every cut: Cut {
+    cut.count(all) == cut.count(@numbers) + cut.count(later.numbers)
+  }
+
   @totals.add(later.totals)
-  for i, edit watch in @watches { watch.window.append(later.watches[i].window) }
-  for i, edit edge in @edges { edge.count_below += later.edges[i].count_below }
-  if later.outcomes is some(outcomes) {
-    for outcome in outcomes { @add_outcome(outcome) }
+  for i, edit watch in @watches {
+    invariant @watches.size == old @watches.size
+    invariant every j, each in @watches {
+      if j < i { each.window.stands_for(all) } else { each.window.stands_for(@numbers) }
+    }
+
+    watch.window.append(later.watches[i].window)
+  }
+
+  for i, edit edge in @edges {
+    invariant @edges.size == old @edges.size
+    invariant every j, each in @edges {
+      if j < i { each.stands_for(all) } else { identical(each, (old @edges)[j]) }
+    }
+
+    prove ranks.before(edge.number).count(later.numbers)
+      == ranks.before(later.edges[i].number).count(later.numbers)
+    edge.count_below += later.edges[i].count_below
+  }
+
+  if later.outcomes is some(more) {
+    for i, outcome in more {
+      invariant if @outcomes is some(list) { are_numbers(list) }
+      invariant every cut: Cut {
+        has_gained(@outcomes, old @outcomes, cut, cut.count_outcomes(more[..i]))
+      }
+
+      add_outcome(edit @outcomes, outcome)
+    }
   } else {
     @outcomes = none
   }
+
+  @numbers = proof_only(all)
 }
 
 // Lets go of what the rest of the run is very unlikely to need.
 pub fn Tally.narrow(edit self, share_done: F64) {
+  claim identical(@numbers, old @numbers)
+
   for edit watch in @watches {
+    invariant every each in @watches { each.window.stands_for(@numbers) }
+
     percent = watch.percent else continue
     (low_rank, high_rank) = window.likely_ranks(percent, @totals.count, share_done)
     watch.window.narrow(low_rank, high_rank)
@@ -205,6 +436,8 @@ pub fn Tally.narrow(edit self, share_done: F64) {
 // Each answer below is none if the tally doesn't know it, or has no valid trials.
 
 pub fn Tally.band(self) -> Band? {
+  claim if result is some(band) { band.is_true_of(@numbers) }
+
   if @totals.count == 0 { return none }
   var band = Band {
     p5: try @percentile(5),
@@ -220,9 +453,15 @@ pub fn Tally.band(self) -> Band? {
 }
 
 pub fn Tally.summary(self) -> Summary? {
+  claim if result is some(found) {
+    found.is_true_of(@numbers) and found.counts.divides(@numbers)
+  }
+
   if @totals.count == 0 { return none }
   var percentiles = List<Percentile>()
   for percent in summary.shown_percents {
+    invariant every each in percentiles { ranks.is_percentile(@numbers, each.percent, each.number) }
+
     number = try @percentile(percent)
     trial = try @window_for(percent).first_trial_with(number)
     percentiles.push(Percentile { percent, number, trial })
@@ -240,14 +479,29 @@ pub fn Tally.summary(self) -> Summary? {
 fn Tally.percentile(self, percent: Percent) -> F64? {
   require @totals.count > 0
 
+  claim if result is some(number) { ranks.is_percentile(@numbers, percent, number) }
+
   @window_for(percent).number_with_rank(distribution.rank(percent, @totals.count))
 }
 
 fn Tally.counts(self, p1: F64, p99: F64) -> Counts? {
-  if @outcomes is some(outcomes) { return :each_value(outcomes.sorted_by(each => each.number)) }
+  claim if result is some(counts) { counts.total() == @numbers.size and counts.divides(@numbers) }
+
+  if @outcomes is some(outcomes) {
+    spec everything = ranks.through(F64.infinity())
+    prove everything.count(@numbers) == @numbers.size
+    prove everything.count_outcomes(outcomes) == outcomes.sum(outcome => outcome.count)
+    return :each_value(outcomes.sorted_by(each => each.number))
+  }
+
   edges = histogram.edges_for(@totals.least, p1, p99, @totals.greatest)
   var counts = List<Size>(), so_far = 0
-  for edge in edges {
+  for i, edge in edges {
+    invariant counts.size == i and counts.sum() == so_far
+    invariant every done in 0..i {
+      counts[..done + 1].sum() == ranks.before(edges[done]).count(@numbers)
+    }
+
     below = try @count_below(edge)
     counts.push(below - so_far)
     so_far = below
@@ -258,6 +512,8 @@ fn Tally.counts(self, p1: F64, p99: F64) -> Counts? {
 }
 
 fn Tally.count_below(self, number: F64) -> Size? {
+  claim if result is some(count) { count == ranks.before(number).count(@numbers) }
+
   @edges.first_where(edge => edge.number == number)?.count_below
     else @watches.filter_map(watch => watch.window.count_below(number)).first()
 }

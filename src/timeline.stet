@@ -2,12 +2,21 @@
 import unicode
 import ./distribution { Distribution }
 import ./figures
+import ./ranks { is_percentile }
 import ./sample { Cause }
 
 // All that's kept of a month's trials. It has no band if none of them was valid.
 pub data Month { number: Int, band: Band?, causes: List<Cause> }
 
 pub data Band { p5: F64, p25: F64, p50: F64, p75: F64, p95: F64, mean: F64 }
+
+pub spec fn Band.is_true_of(self, valid: [F64]) -> Bool {
+  is_percentile(valid, 5, @p5)
+    and is_percentile(valid, 25, @p25)
+    and is_percentile(valid, 50, @p50)
+    and is_percentile(valid, 75, @p75)
+    and is_percentile(valid, 95, @p95)
+}
 
 // Returns none if there are no numbers.
 pub fn Band.of(take numbers: List<F64>) -> Band? {

@@ -54,7 +54,11 @@ pub fn Window.new(low: F64, high: F64, keeps_trials: Bool) -> Window {
 }
 
 // The same window, with no trials in it.
-pub fn Window.blank(self) -> Window { Window.new(@low.number, @high.number, @trials is not none) }
+pub fn Window.blank(self) -> Window {
+  claim result.stands_for([])
+
+  Window.new(@low.number, @high.number, @trials is not none)
+}
 
 // A percentile falls outside this many standard errors about once in two million times.
 const standard_errors = 5.0
