@@ -1,7 +1,7 @@
 // Percentiles and other statistics of the valid trials.
 import math
-import sorted/numbers
 import ./luck { Trial }
+import ./ranks
 
 pub type Percent = Int where 1 <= it <= 100
 
@@ -24,10 +24,19 @@ pub fn first_trial_with(results: [F64], number: F64) -> Trial {
 
 pub type Distribution { pub readonly ascending: List<F64> } where ascending.size > 0
 
+pub spec fn Distribution.sorts(self, xs: [F64]) -> Bool {
+  @ascending.size == xs.size and every i, x in @ascending { ranks.has_rank(xs, x, i + 1) }
+}
+
 // Returns none if there are no numbers.
 pub fn Distribution.of(take values: List<F64>) -> Distribution? {
+  claim (result is none) == (old values).is_empty()
+  claim if result is some(spread) and every x in old values { not x.is_nan() } {
+    spread.sorts(old values)
+  }
+
   if values.is_empty() { return none }
-  numbers.sort_floats(edit values)
+  ranks.sort(edit values)
   Distribution { ascending: values }
 }
 

@@ -30,6 +30,8 @@ pub spec fn Counts.divides(self, valid: [F64]) -> Bool {
 
 // `results` has the same numbers as `spread`, and those of the invalid trials, in trial order.
 pub fn Counts.of(spread: Distribution, results: [F64]) -> Counts {
+  claim result.total() == spread.ascending.size
+
   if each_value(spread, results) is some(outcomes) { return :each_value(outcomes) }
   edges = edges_for(spread.least(), spread.percentile(1), spread.percentile(99), spread.greatest())
   :between(edges, counts_between(spread.ascending, edges))
@@ -138,8 +140,14 @@ fn bin_for_each_value(outcomes: [Outcome]) -> List<Bin> {
 
 // Returns none if there are too many different values.
 fn each_value(spread: Distribution, results: [F64]) -> List<Outcome>? {
+  claim if result is some(outcomes) {
+    outcomes.sum(outcome => outcome.count) == spread.ascending.size
+  }
+
   var runs = List<(F64, Size)>(), rest = spread.ascending[..]
   while rest.first() is some(number) {
+    invariant runs.sum(run => run.1) + rest.size == spread.ascending.size
+
     if runs.size == max_bins { return none }
     count = rest.partition_point(x => x <= number)
     runs.push((number, count))

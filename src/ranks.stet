@@ -35,16 +35,22 @@ pub spec fn has_rank(xs: [F64], number: F64, rank: Int) -> Bool {
 }
 
 pub fn sort(edit xs: [F64]) {
-  proved require every x in xs { not x.is_nan() }
-
   claim is_permutation(xs, old xs)
-  claim every i in 1..xs.size { xs[i - 1] <= xs[i] }
-  claim every i, x in xs { has_rank(old xs, x, i + 1) }
+  claim if every x in old xs { not x.is_nan() } {
+    (every i in 1..xs.size { xs[i - 1] <= xs[i] })
+      and every i, x in xs { has_rank(old xs, x, i + 1) }
+  }
 
   numbers.sort_floats(edit xs)
   prove is_permutation(xs, old xs)
-  prove every x in xs { not x.is_nan() }
-  prove every i, x in xs { has_rank(old xs, x, i + 1) } by {
+  spec has_no_nan = every x in old xs { not x.is_nan() }
+  prove if has_no_nan {
+    every x in xs { not x.is_nan() }
+  }
+
+  prove every i, x in xs {
+    if has_no_nan { has_rank(old xs, x, i + 1) }
+  } by {
     sorted_has_rank(xs, i)
     order_is_ignored(before(x), xs, old xs)
     order_is_ignored(through(x), xs, old xs)

@@ -27,6 +27,11 @@ pub spec fn Summary.is_true_of(self, valid: [F64]) -> Bool {
 // `results` has a number for each trial, in order, which isn't finite if the trial is invalid.
 // Returns none if they all are.
 pub fn Summary.of(results: [F64]) -> Summary? {
+  claim match result {
+    some(found) => found.is_true_of(ranks.valid_among(results))
+    none => ranks.valid_among(results).is_empty()
+  }
+
   spread = try Distribution.of(results.filter(x => x.is_finite()))
   percentiles = shown_percents.map(percent => {
     number = spread.percentile(percent)

@@ -20,6 +20,11 @@ pub spec fn Band.is_true_of(self, valid: [F64]) -> Bool {
 
 // Returns none if there are no numbers.
 pub fn Band.of(take numbers: List<F64>) -> Band? {
+  claim (result is none) == (old numbers).is_empty()
+  claim if result is some(band) and every x in old numbers { x.is_finite() } {
+    band.is_true_of(old numbers)
+  }
+
   spread = try Distribution.of(numbers)
   Band {
     p5: spread.percentile(5),
