@@ -11,9 +11,13 @@ test "the farthest draws are within their bounds" {
   expect span.holds(:number(shape.at_fraction(fraction)))
 }
 
+fn span_around(numbers: [Finite]) -> Span {
+  ascending = numbers.sorted()
+  Span { low: ascending[0], high: ascending[ascending.size - 1] }
+}
+
 fn check_span(a: [Finite], b: [Finite]) {
-  (left, right) = (around(a.map(x => F64(x))), around(b.map(x => F64(x))))
-  (some(of_a), some(of_b)) = (left, right) else panic("they're finite")
+  (of_a, of_b) = (span_around(a), span_around(b))
   for x in a {
     for op in Unary.all {
       if unary(op, of_a) is some(span) { expect span.holds(op.apply(:number(x), 1)) }

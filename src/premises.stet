@@ -1,0 +1,65 @@
+// Facts about single numbers that the prover can't establish, since it doesn't follow `exp`, `ln`
+// or `pow`. Some claims are only made on condition that they hold. Each is an ordinary function, so
+// that the tests try the very same statement. The program never calls them.
+import ./luck { Draw, Group }
+import ./meaning
+import ./value { Finite, Unary }
+
+pub spec fn hold() -> Bool {
+  opaque
+
+  (every at: DrawAt {
+    draw_is_in_range(at.draw, meaning.drawn(at.draw, at.key, at.pinned))
+  })
+    and (every op: Unary {
+      every x: Between { keeps_order(op, x) }
+    })
+    and (every x: Between {
+      every y: Between { power_keeps_order(x, y) }
+    })
+    and (every x: Finite {
+      every y: Finite { remainder_is_small(x, y) }
+    })
+}
+
+pub data DrawAt { draw: Draw, key: u64, pinned: Group? }
+
+pub data Between { low: Finite, number: Finite, high: Finite } where low <= number <= high
+
+pub fn draw_is_in_range(draw: Draw, x: F64) -> Bool {
+  if draw.shape == :flat { 0.0 <= x <= 1.0 } else { -2.1 <= x <= 3.1 }
+}
+
+pub fn keeps_order(op: Unary, x: Between) -> Bool {
+  (first, y, last) = (op.compute(x.low), op.compute(x.number), op.compute(x.high))
+  if not (first.is_finite() and last.is_finite()) { return true }
+  match op {
+    :round => first <= y <= last
+    :exp | :ln | :log10 => is_nearly_between(min(first, last), y, max(first, last))
+    else => true
+  }
+}
+
+// A power of a positive base is least and greatest at the corners.
+pub fn power_keeps_order(x: Between, y: Between) -> Bool {
+  (a, b, c, d) = (x.low.pow(y.low), x.low.pow(y.high), x.high.pow(y.low), x.high.pow(y.high))
+  if not (x.low > 0.0 and a.is_finite() and b.is_finite() and c.is_finite() and d.is_finite()) {
+    return true
+  }
+
+  is_nearly_between(min(min(min(a, b), c), d), x.number.pow(y.number), max(max(max(a, b), c), d))
+}
+
+pub fn remainder_is_small(x: Finite, y: Finite) -> Bool {
+  y == 0.0 or x.floor_mod(y).abs() <= y.abs()
+}
+
+pub fn is_nearly_between(low: F64, x: F64, high: F64) -> Bool {
+  low - low.abs() * 1e-9 - 1e-300 <= x <= high + high.abs() * 1e-9 + 1e-300
+}
+
+pub proof fn of_draw(at: DrawAt) {
+  require hold()
+
+  claim draw_is_in_range(at.draw, meaning.drawn(at.draw, at.key, at.pinned))
+}
