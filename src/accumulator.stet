@@ -1,7 +1,7 @@
 // Runs plain arithmetic on a row of trials that stays in the vector registers. A formula's
 // operations follow one another there, and only a value that's needed later goes to memory.
 import cpu/simd512
-import ./lanes { Lane, Row, RowId, width }
+import ./lanes { Lane, Row, RowId, cell, column, width }
 import ./value { Binary }
 
 // What an instruction does to the accumulator, with its operand.
@@ -14,7 +14,9 @@ pub type Op =
   | divide
   | divide_into
   | min
+  | min_from  // Of two zeros, it picks the other one's sign.
   | max
+  | max_from
   | less
   | at_most
   | greater
@@ -36,7 +38,8 @@ pub table Test.opposite(self) -> Test {
   :not_negative => :negative
 }
 
-type Mask { test: Test, row: RowId }
+pub data Mask { test: Test, row: RowId }
+pub const first_mask = Mask { test: :zero, row: 0 }
 
 // A scalar is the same in every lane.
 pub type Instruction =
@@ -49,31 +52,157 @@ const vector_size = 8
 const vector_count = width / vector_size
 type Accumulator = [[F64; vector_size]; vector_count]
 
+// What the instructions do in just one lane. `cells` has its number in each row.
+pub spec data OneLane { held: F64, mask: Mask, cells: List<F64> }
+
+pub spec fn OneLane.after(self, instruction: Instruction, scalars: [F64]) -> OneLane {
+  is_masked = @mask.test.passes(cell(@cells, @mask.row))
+  match instruction {
+    :with_row(op, id) => OneLane { ..self, held: op.of(@held, cell(@cells, id), is_masked) }
+    :with_scalar(op, id) => OneLane { ..self, held: op.of(@held, cell(scalars, id), is_masked) }
+    :store(id) => OneLane { ..self, cells: lanes.with_cell(@cells, id, @held) }
+    :set_mask(test, row) => OneLane { ..self, mask: Mask { test, row } }
+  }
+}
+
+pub spec fn in_one_lane(code: [Instruction], count: Int, cells: [F64], scalars: [F64]) -> OneLane {
+  decreases count
+  claim result.cells.size == cells.size
+
+  last = code.get(count - 1) else return OneLane { held: 0.0, mask: first_mask, cells }
+  in_one_lane(code, count - 1, cells, scalars).after(last, scalars)
+}
+
+pub spec fn Op.of(self, held: F64, operand: F64, is_masked: Bool) -> F64 {
+  opaque
+
+  if @arithmetic() is some((op, is_swapped)) {
+    return if is_swapped { op.compute(operand, held) } else { op.compute(held, operand) }
+  }
+
+  if self == :taint { return held - (operand - operand) }
+  if self == :load or is_masked { operand } else { held }
+}
+
+pub spec fn Test.passes(self, x: F64) -> Bool {
+  match self {
+    :nonzero => x != 0.0
+    :zero => x == 0.0
+    :positive => x > 0.0
+    :not_positive => x <= 0.0
+    :negative => x < 0.0
+    :not_negative => x >= 0.0
+  }
+}
+
+// The operation that it does, and whether the accumulator is that one's right operand.
+pub table Op.arithmetic(self) -> (Binary, Bool)? {
+  :add                            => (:add, false)
+  :subtract                       => (:subtract, false)
+  :subtract_from                  => (:subtract, true)
+  :multiply                       => (:multiply, false)
+  :divide                         => (:divide, false)
+  :divide_into                    => (:divide, true)
+  :min                            => (:min, false)
+  :min_from                       => (:min, true)
+  :max                            => (:max, false)
+  :max_from                       => (:max, true)
+  :less                           => (:less, false)
+  :at_most                        => (:at_most, false)
+  :greater                        => (:greater, false)
+  :at_least                       => (:at_least, false)
+  :equal                          => (:equal, false)
+  :unequal                        => (:unequal, false)
+  :load or :load_masked or :taint => none
+}
+
 pub simd fn run(code: [Instruction], edit rows: [Row], scalars: [F64]) {
+  // No lane affects another.
+  claim every lane: Lane {
+    identical(
+      column(rows, lane),
+      in_one_lane(code, code.size, column(old rows, lane), scalars).cells,
+    )
+  }
+
   simd512.enable()
-  var held: Accumulator = [[0.0; vector_size]; vector_count], mask = Mask { test: :zero, row: 0 }
-  for instruction in code {
-    match instruction {
-      :with_row(op, id) => {
-        row = rows[id]
-        apply(edit held, op, lane => row[lane], rows, mask)
-      }
-      :with_scalar(op, id) => {
-        scalar = scalars[id]
-        apply(edit held, op, _ => scalar, rows, mask)
-      }
-      :store(id) => {
-        edit row = rows[id]
-        for v in 0..vector_count {
-          for k in 0..vector_size { row[v * vector_size + k] = held[v][k] }
-        }
-      }
-      :set_mask(test, row) => mask = Mask { test, row }
+  var held: Accumulator = [[0.0; vector_size]; vector_count], mask = first_mask
+  for i, instruction in code {
+    invariant every lane: Lane {
+      identical(
+        one_lane(held, mask, rows, lane),
+        in_one_lane(code, i, column(old rows, lane), scalars),
+      )
     }
+
+    execute(instruction, edit held, edit mask, edit rows, scalars)
+  }
+}
+
+spec fn in_lane(held: Accumulator, lane: Lane) -> F64 {
+  held[lane / vector_size][lane % vector_size]
+}
+
+spec fn one_lane(held: Accumulator, mask: Mask, rows: [Row], lane: Lane) -> OneLane {
+  OneLane { held: in_lane(held, lane), mask, cells: column(rows, lane) }
+}
+
+inline fn execute(
+  instruction: Instruction,
+  edit held: Accumulator,
+  edit mask: Mask,
+  edit rows: [Row],
+  scalars: [F64],
+) {
+  claim every lane: Lane {
+    identical(
+      one_lane(held, mask, rows, lane),
+      one_lane(old held, old mask, old rows, lane).after(instruction, scalars),
+    )
+  }
+
+  match instruction {
+    :with_row(op, id) => {
+      row = rows[id]
+      apply(edit held, op, lane => row[lane], rows, mask)
+    }
+    :with_scalar(op, id) => {
+      scalar = scalars[id]
+      apply(edit held, op, _ => scalar, rows, mask)
+    }
+    :store(id) => {
+      store(held, edit rows[id])
+      prove every lane: Lane {
+        identical(
+          column(rows, lane),
+          lanes.with_cell(column(old rows, lane), id, in_lane(held, lane)),
+        )
+      }
+    }
+    :set_mask(test, row) => mask = Mask { test, row }
+  }
+}
+
+inline fn store(held: Accumulator, edit row: lanes.Lanes) {
+  claim every lane: Lane { identical(row[lane], in_lane(held, lane)) }
+
+  for v in 0..vector_count {
+    for k in 0..vector_size { row[v * vector_size + k] = held[v][k] }
   }
 }
 
 inline fn apply(edit held: Accumulator, op: Op, operand: fn(Lane) -> F64, rows: [Row], mask: Mask) {
+  claim every lane: Lane {
+    identical(
+      in_lane(held, lane),
+      op.of(
+        in_lane(old held, lane),
+        operand(lane),
+        mask.test.passes(cell(column(rows, lane), mask.row)),
+      ),
+    )
+  }
+
   match op {
     :load => update(edit held, (_, lane) => operand(lane))
     :add => combine(edit held, :add, operand)
@@ -83,7 +212,9 @@ inline fn apply(edit held: Accumulator, op: Op, operand: fn(Lane) -> F64, rows: 
     :divide => combine(edit held, :divide, operand)
     :divide_into => update(edit held, (x, lane) => operand(lane) / x)
     :min => combine(edit held, :min, operand)
+    :min_from => update(edit held, (x, lane) => Binary.min.compute(operand(lane), x))
     :max => combine(edit held, :max, operand)
+    :max_from => update(edit held, (x, lane) => Binary.max.compute(operand(lane), x))
     :less => combine(edit held, :less, operand)
     :at_most => combine(edit held, :at_most, operand)
     :greater => combine(edit held, :greater, operand)
@@ -118,7 +249,18 @@ inline fn combine(edit held: Accumulator, op: Binary, operand: fn(Lane) -> F64) 
 }
 
 inline fn update(edit held: Accumulator, new_value: fn(F64, Lane) -> F64) {
+  claim every lane: Lane {
+    identical(in_lane(held, lane), new_value(in_lane(old held, lane), lane))
+  }
+
   for v in 0..vector_count {
+    invariant every later in v..vector_count { identical(held[later], (old held)[later]) }
+    invariant every done in 0..v {
+      every k in 0..vector_size {
+        identical(held[done][k], new_value((old held)[done][k], done * vector_size + k))
+      }
+    }
+
     for k in 0..vector_size { held[v][k] = new_value(held[v][k], v * vector_size + k) }
   }
 }

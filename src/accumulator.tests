@@ -13,6 +13,8 @@ fn plainly(x: F64, op: Op, y: F64, condition: F64) -> F64 {
     :load => y
     :subtract_from => y - x
     :divide_into => y / x
+    :min_from => if x < y { x } else { y }
+    :max_from => if x > y { x } else { y }
     :load_masked => if condition != 0.0 { y } else { x }
     :taint => if y.is_finite() { x } else { F64.nan() }
     else => (Binary.from_name(op.name) else panic("it's arithmetic")).compute(x, y)

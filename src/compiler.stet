@@ -190,8 +190,8 @@ table instructions_for(op: Binary) -> (Op, Op)? {
   :subtract         => (:subtract, :subtract_from)
   :multiply         => (:multiply, :multiply)
   :divide           => (:divide, :divide_into)
-  :min              => (:min, :min)
-  :max              => (:max, :max)
+  :min              => (:min, :min_from)
+  :max              => (:max, :max_from)
   :less             => (:less, :greater)
   :at_most          => (:at_most, :at_least)
   :greater          => (:greater, :less)

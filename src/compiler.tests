@@ -6,7 +6,7 @@ import ./syntax
 import ./value { Unary, Value }
 
 fn agrees(in_lane: F64, alone: Value) -> Bool {
-  if alone is :number(x) { in_lane == x } else { not in_lane.is_finite() }
+  if alone is :number(x) { in_lane.bits() == x.bits() } else { not in_lane.is_finite() }
 }
 
 // The outputs are the first `count` cells. With few of them, more values stay in the accumulator.

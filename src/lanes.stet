@@ -22,6 +22,15 @@ pub type Row = Box<Lanes>
 
 pub fn new_rows(count: Size) -> List<Row> { List.filled_by(count, _ => Box.of([0.0; width])) }
 
+// One lane's number in each row.
+pub spec fn column(rows: [Row], lane: Lane) -> [F64] { rows.map(row => row[lane]) }
+
+pub spec fn cell(cells: [F64], at: Int) -> F64 { cells.get(at) else F64.nan() }
+
+pub spec fn with_cell(cells: [F64], at: Int, x: F64) -> [F64] {
+  if 0 <= at < cells.size { cells.with_item_at(at, x) } else { cells }
+}
+
 pub simd fn trial_keys(edit keys: Keys, seed: u64, first_trial: u64) {
   simd512.enable()
   for lane in 0..width { keys[lane] = luck.trial_key(seed, first_trial +% u64(lane)) }
