@@ -7,6 +7,7 @@ import cpu/filters
 import cpu/simd
 import cpu/simd512
 import ./luck { Draw }
+import ./meaning
 import ./value { Binary, Unary }
 
 // With AVX-512, a row fills half of the registers.
@@ -32,12 +33,16 @@ pub spec fn with_cell(cells: [F64], at: Int, x: F64) -> [F64] {
 }
 
 pub simd fn trial_keys(edit keys: Keys, seed: u64, first_trial: u64) {
+  claim every lane: Lane { keys[lane] == luck.trial_key(seed, first_trial +% u64(lane)) }
+
   simd512.enable()
   for lane in 0..width { keys[lane] = luck.trial_key(seed, first_trial +% u64(lane)) }
 }
 
 // Each arm names its operation again, so that it's compiled to a loop of its own.
 pub simd fn apply_unary(edit row: Lanes, op: Unary) {
+  claim every lane: Lane { identical(row[lane], op.compute((old row)[lane])) }
+
   simd512.enable()
   match op {
     :negate => compute(edit row, :negate)
@@ -53,11 +58,15 @@ pub simd fn apply_unary(edit row: Lanes, op: Unary) {
 }
 
 inline fn compute(edit row: Lanes, op: Unary) {
+  claim every lane: Lane { identical(row[lane], op.compute((old row)[lane])) }
+
   for lane in 0..width { row[lane] = op.compute(row[lane]) }
 }
 
 pub simd fn apply_power(edit bases: [F64], exponents: [F64]) {
   require bases.size == exponents.size
+
+  claim every i in 0..bases.size { identical(bases[i], (old bases)[i].pow(exponents[i])) }
 
   simd512.enable()
   simd.enable_gathers()
@@ -65,6 +74,10 @@ pub simd fn apply_power(edit bases: [F64], exponents: [F64]) {
 }
 
 pub fn apply_modulo(edit row: Lanes, divisors: Lanes) {
+  claim every lane: Lane {
+    identical(row[lane], (old row)[lane].floor_mod(divisors[lane]))
+  }
+
   for lane in 0..width { row[lane] = Binary.modulo.compute(row[lane], divisors[lane]) }
 }
 
@@ -83,9 +96,24 @@ pub data Leftovers {
 
 pub fn Leftovers.new() -> Leftovers { Leftovers {} }
 
+pub spec fn Leftovers.lists(self, count: Int, place: Int) -> Bool {
+  opaque
+
+  any i in 0..@places.size { i < count and @places[i] == place }
+}
+
 // Adds those of 16 places that are in the mask to the `count` that it has, and returns the new
 // count.
 pub inline fn Leftovers.add(edit self, count: Int, first_place: u32, mask: u16) -> Int {
+  proved require 0 <= count <= first_place <= batch_lanes - 16
+
+  claim count <= result <= count + 16
+  claim every place: Int {
+    @lists(result, place)
+      == ((old self).lists(count, place)
+        or (first_place <= place < first_place + 16 and has_bit(mask, place - first_place)))
+  }
+
   var places = [u32(0); 16]
   for k in 0..16 { places[k] = first_place +% u32(k) }
   filters.append_selected_u32(places, u64(mask), edit @places, count)
@@ -96,20 +124,35 @@ pub data Input { draw: Draw, lognormal: Lognormal? = none }
 pub data Lognormal { low: F64, log_ratio: F64 }
 pub data DrawInto { input: Input, row: RowId }
 
+pub spec fn Input.in_trial(self, key: u64) -> F64 {
+  drawn = meaning.drawn(@draw, key, none)
+  if @lognormal is some(range) { range.low * (range.log_ratio * drawn).exp() } else { drawn }
+}
+
+// One lane's cells, after the first `count` inputs of a batch.
+pub spec fn with_draws(cells: [F64], batch: [DrawInto], count: Int, key: u64) -> [F64] {
+  decreases count
+  claim result.size == cells.size
+
+  last = batch.get(count - 1) else return cells
+  with_cell(with_draws(cells, batch, count - 1, key), last.row, last.input.in_trial(key))
+}
+
 pub simd fn draw(edit rows: [Row], batch: [DrawInto], keys: Keys, edit tails: Leftovers) {
   require batch.size <= batch_size
 
-  simd512.enable()
-  var count = 0
-  for position, target in batch {
-    edit row = tails.drawn[position]
-    stream = target.input.draw.stream
-    for lane in 0..width { row[lane] = luck.fraction(keys[lane], stream) }
-    if target.input.draw.shape == :bell { count = tails.bend_middle(position, count) }
+  claim every lane: Lane {
+    identical(column(rows, lane), with_draws(column(old rows, lane), batch, batch.size, keys[lane]))
   }
 
-  tails.bend_tails(count)
+  simd512.enable()
+  tails.draw(batch, keys)
   for position, target in batch {
+    invariant every lane: Lane {
+      identical(column(rows, lane), with_draws(column(old rows, lane), batch, position, keys[lane]))
+    }
+
+    spec earlier = rows
     edit row = rows[target.row]
     drawn = tails.drawn[position]
     if target.input.lognormal is some(range) {
@@ -117,39 +160,186 @@ pub simd fn draw(edit rows: [Row], batch: [DrawInto], keys: Keys, edit tails: Le
     } else {
       for lane in 0..width { row[lane] = drawn[lane] }
     }
+
+    prove every lane: Lane {
+      identical(
+        column(rows, lane),
+        with_cell(column(earlier, lane), target.row, target.input.in_trial(keys[lane])),
+      )
+    }
   }
+}
+
+inline fn Leftovers.draw(edit self, batch: [DrawInto], keys: Keys) {
+  require batch.size <= batch_size
+
+  claim every position, target in batch {
+    every lane: Lane {
+      identical(@drawn[position][lane], meaning.drawn(target.input.draw, keys[lane], none))
+    }
+  }
+
+  var count = 0
+  for position, target in batch {
+    invariant 0 <= count <= position * width
+    invariant every place: Int {
+      if @lists(count, place) { place < position * width }
+    }
+
+    invariant every done in 0..position {
+      every lane: Lane {
+        identical(
+          @finished(count, done, lane),
+          meaning.drawn(batch[done].input.draw, keys[lane], none),
+        )
+      }
+    }
+
+    fill_with_fractions(edit @drawn[position], keys, target.input.draw.stream)
+    if target.input.draw.shape == :bell { count = @bend_middle(position, count) }
+  }
+
+  prove every i in 0..count { @lists(count, @places[i]) }
+  prove every i in 0..count { @places[i] < batch_lanes } by { prove @lists(count, @places[i]) }
+  @bend_tails(count)
+}
+
+inline fn fill_with_fractions(edit row: Lanes, keys: Keys, stream: u64) {
+  claim every lane: Lane { identical(row[lane], luck.fraction(keys[lane], stream)) }
+
+  for lane in 0..width { row[lane] = luck.fraction(keys[lane], stream) }
+}
+
+pub type Position = Int where 0 <= it < batch_size
+
+// What a lane will hold once the tails are bent.
+spec fn Leftovers.finished(self, count: Int, position: Position, lane: Lane) -> F64 {
+  x = @drawn[position][lane]
+  if @lists(count, position * width + lane) { luck.bell_tail(x) } else { x }
+}
+
+// In these lanes of one row, each fraction is now either bent or listed. Nothing else has changed.
+spec fn Leftovers.has_bent(
+  self,
+  count: Int,
+  earlier: Leftovers,
+  had: Int,
+  position: Position,
+  start: Int,
+  end: Int,
+) -> Bool {
+  (every other: Position {
+    every lane: Lane {
+      identical(
+        @drawn[other][lane],
+        if other == position and start <= lane < end {
+          bent_unless_tail(earlier.drawn[other][lane])
+        } else {
+          earlier.drawn[other][lane]
+        },
+      )
+    }
+  })
+    and every place: Int {
+      @lists(count, place)
+        == (earlier.lists(had, place)
+          or (start <= place - position * width < end
+            and earlier.drawn[position].get(place - position * width) is some(x)
+            and luck.is_in_tail(x)))
+    }
+}
+
+spec fn bent_unless_tail(x: F64) -> F64 {
+  if luck.is_in_tail(x) { x } else { luck.bell_middle(x) }
 }
 
 // About one fraction in twenty is in a bell's tail, which costs several times what the middle does.
 // Those are left as they are, and added to the `count` places that it has. Returns the new count.
-inline fn Leftovers.bend_middle(edit self, position: Int, count: Int) -> Int {
-  var so_far = count
-  for start in 0..width by 16 {
-    var below = [0.0; 16], bent = [0.0; 16]
-    for k in 0..16 { below[k] = @drawn[position][start + k] }
-    for k in 0..16 { bent[k] = luck.bell_middle(below[k]) }
-    for k in 0..16 {
-      @drawn[position][start + k] = if luck.is_in_tail(below[k]) { below[k] } else { bent[k] }
-    }
+inline fn Leftovers.bend_middle(edit self, position: Position, count: Int) -> Int {
+  proved require 0 <= count <= position * width
 
-    in_tail = masks.bitmask_x16(k => luck.is_in_tail(below[k]))
-    so_far = @add(so_far, u32(position * width + start), in_tail)
+  claim count <= result <= count + width
+  claim @has_bent(result, old self, count, position, 0, width)
+
+  var so_far = count
+  for part in 0..width / 16 {
+    invariant count <= so_far <= count + part * 16
+    invariant @has_bent(so_far, old self, count, position, 0, part * 16)
+
+    in_tail = bend_16_lanes(edit @drawn[position], part * 16)
+    so_far = @add(so_far, u32(position * width + part * 16), in_tail)
   }
 
   so_far
 }
 
-inline fn Leftovers.bend_tails(edit self, count: Int) {
-  for i in 0..count { @numbers[i] = @drawn[@places[i] / width][@places[i] % width] }
-  for start in 0..count by 8 {
-    edit vector = @numbers[start..start + 8]
-    for k in 0..8 { vector[k] = luck.bell_tail(vector[k]) }
+// Returns a bit for each that's in a tail.
+inline fn bend_16_lanes(edit row: Lanes, start: Int) -> u16 {
+  require 0 <= start <= width - 16
+
+  claim every k in 0..16 { has_bit(result, k) == luck.is_in_tail((old row)[start + k]) }
+  claim every lane: Lane {
+    identical(
+      row[lane],
+      if start <= lane < start + 16 { bent_unless_tail((old row)[lane]) } else { (old row)[lane] },
+    )
   }
 
-  for i in 0..count { @drawn[@places[i] / width][@places[i] % width] = @numbers[i] }
+  var below = [0.0; 16], bent = [0.0; 16]
+  for k in 0..16 { below[k] = row[start + k] }
+  for k in 0..16 { bent[k] = luck.bell_middle(below[k]) }
+  for k in 0..16 {
+    row[start + k] = if luck.is_in_tail(below[k]) { below[k] } else { bent[k] }
+  }
+
+  masks.bitmask_x16(k => luck.is_in_tail(below[k]))
+}
+
+inline fn Leftovers.bend_tails(edit self, count: Int) {
+  proved require 0 <= count <= batch_lanes, every i in 0..count { @places[i] < batch_lanes }
+
+  claim every position: Position {
+    every lane: Lane {
+      identical(@drawn[position][lane], (old self).finished(count, position, lane))
+    }
+  }
+
+  for i in 0..count { @numbers[i] = @drawn[@places[i] / width][@places[i] % width] }
+  spec gathered = @numbers
+  prove every i in 0..count {
+    identical(gathered[i], @drawn[@places[i] / width][@places[i] % width])
+  }
+
+  for part in 0..count.ceil_div(8) {
+    invariant every i in 0..batch_lanes {
+      identical(@numbers[i], if i < part * 8 { luck.bell_tail(gathered[i]) } else { gathered[i] })
+    }
+
+    bend_8_tails(edit @numbers[part * 8..part * 8 + 8])
+  }
+
+  for i in 0..count {
+    invariant every position: Position {
+      every lane: Lane {
+        identical(@drawn[position][lane], (old self).finished(i, position, lane))
+      }
+    }
+
+    @drawn[@places[i] / width][@places[i] % width] = @numbers[i]
+  }
+}
+
+inline fn bend_8_tails(edit vector: [F64]) {
+  require vector.size == 8
+
+  claim every k in 0..8 { identical(vector[k], luck.bell_tail((old vector)[k])) }
+
+  for k in 0..8 { vector[k] = luck.bell_tail(vector[k]) }
 }
 
 simd fn spread_by_ratio(edit row: Lanes, drawn: Lanes, low: F64, log_ratio: F64) {
+  claim every lane: Lane { identical(row[lane], low * (log_ratio * drawn[lane]).exp()) }
+
   simd512.enable()
   for lane in 0..width { row[lane] = low * (log_ratio * drawn[lane]).exp() }
 }
