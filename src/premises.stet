@@ -20,6 +20,9 @@ pub spec fn hold() -> Bool {
     and (every x: Finite {
       every y: Finite { remainder_is_small(x, y) }
     })
+    and (every chain: Chain {
+      is_exact_if_sure(chain.base, chain.exponent(), chain.product())
+    })
 }
 
 pub data DrawAt { draw: Draw, key: u64, pinned: Group? }
@@ -62,4 +65,51 @@ pub proof fn of_draw(at: DrawAt) {
   require hold()
 
   claim draw_is_in_range(at.draw, meaning.drawn(at.draw, at.key, at.pinned))
+}
+
+// `high + low` is a power of some base, with twice a float's precision.
+pub data Product { high: F64, low: F64 }
+
+pub fn Product.times(self, x: F64) -> Product {
+  Product { high: @high * x, low: @low.mul_add(x, @high.mul_add(x, -(@high * x))) }
+}
+
+pub fn Product.squared(self) -> Product {
+  Product {
+    high: @high * @high,
+    low: @low.mul_add(@high + @high, @high.mul_add(@high, -(@high * @high))),
+  }
+}
+
+// It's within 0.44 of a gap of one float.
+pub fn Product.is_sure(self) -> Bool {
+  nearest = @high + @low
+  (@low - (nearest - @high)).mul_add(0.5 / 0.4395, nearest) == nearest and nearest.abs() > 1e-250
+}
+
+pub fn is_exact_if_sure(base: F64, exponent: Int?, product: Product) -> Bool {
+  whole = exponent else return true
+  not product.is_sure() or (product.high + product.low).bits() == base.pow(F64(whole)).bits()
+}
+
+// It starts from the base, and at each link either squares or multiplies by the base.
+pub spec data Chain { base: F64, is_square: List<Bool> }
+
+pub spec fn Chain.product(self) -> Product {
+  decreases @is_square.size
+
+  is_square = @is_square.last() else return Product { high: @base, low: 0.0 }
+  earlier = Chain { ..self, is_square: @is_square[..@is_square.size - 1] }.product()
+  if is_square { earlier.squared() } else { earlier.times(@base) }
+}
+
+// Nothing is supposed of an exponent above 65,536.
+pub spec fn Chain.exponent(self) -> Int? {
+  decreases @is_square.size
+  claim if result is some(whole) { 1 <= whole <= 65_536 }
+
+  is_square = @is_square.last() else return 1
+  earlier = try Chain { ..self, is_square: @is_square[..@is_square.size - 1] }.exponent()
+  whole = if is_square { 2 * earlier } else { earlier + 1 }
+  if whole <= 65_536 { whole } else { none }
 }

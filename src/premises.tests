@@ -1,3 +1,5 @@
+import random
+
 fn between(numbers: [Finite]) -> Between {
   ascending = numbers.sorted()
   Between { low: ascending[0], number: ascending[1], high: ascending[2] }
@@ -51,5 +53,31 @@ test "a draw is in range, pinned or not" (draw: Draw, key: u64, group: Group) {
     and draw_is_in_range(draw, draw.pinned_in(group))
   for fraction in [F64.epsilon() / 2.0, 1.0 - F64.epsilon() / 2.0] {
     expect draw_is_in_range(draw, draw.shape.at_fraction(fraction))
+  }
+}
+
+test "a product that's sure is what pow gives, however it was reached" (seed: u64, any_base: F64) {
+  var rng = random.new(seed)
+  near_one = List.filled_by(60, i => 1.0 + (rng.float() - 0.5) * 0.5.powi(i / 2 - 4))
+  for base in near_one + [any_base] {
+    var product = Product { high: base, low: 0.0 }, exponent = 1
+    odds = [2, 10, 100][rng.below(3)]
+    while exponent <= 65_536 {
+      expect is_exact_if_sure(base, exponent, product)
+      (product, exponent) = if rng.below(odds) == 0 {
+        (product.squared(), 2 * exponent)
+      } else {
+        (product.times(base), exponent + 1)
+      }
+    }
+  }
+}
+
+test "even by the longest chain" {
+  base = each(1.0000001, 0.9937, -1.0101)
+  var product = Product { high: base, low: 0.0 }
+  for exponent in 1..=65_536 {
+    expect is_exact_if_sure(base, exponent, product)
+    product = product.times(base)
   }
 }
