@@ -1,6 +1,6 @@
 // Turns actions on named values into a program, by giving each value a row.
 import ./accumulator { Instruction, Op, Test }
-import ./engine { Program, Task }
+import ./engine { Program, Record, Task }
 import ./lanes { DrawInto, Input, RowId }
 import ./pins { Version }
 import ./powers { Exponent, PowerInto }
@@ -53,7 +53,8 @@ pub fn Assembler.prepend(edit self, actions: [Action]) {
         @tasks.push(:whole_powers(@hold(base), targets))
       }
       :modulo(name, divisors) => @tasks.push(:modulo(@hold(name), @hold(divisors)))
-      :record(name, output, version) => @tasks.push(:record(@hold(name), output, version))
+      :record(name, output, version) =>
+        @tasks.push(:record(Record { row: @hold(name), output, version }))
     }
   }
 }

@@ -1,11 +1,12 @@
 // Runs a compiled sheet, a row of trials at a time.
 import ./accumulator { Instruction }
-import ./lanes { DrawInto, Keys, Lanes, Leftovers, RowId }
+import ./lanes { DrawInto, Keys, Lane, Lanes, Leftovers, Row, RowId, cell, column, with_cell }
 import ./luck { Group, Trial }
 import ./pins { Version }
 import ./powers { PowerInto }
+import ./premises
 import ./steps { Step, StepId }
-import ./value { Unary }
+import ./value { Binary, Unary }
 
 // The costly operations need all the registers, so they work on a row in memory, in place.
 pub type Task =
@@ -15,7 +16,10 @@ pub type Task =
   | power(RowId, exponents: RowId)
   | whole_powers(base: RowId, List<PowerInto>)
   | modulo(RowId, divisors: RowId)
-  | record(RowId, output: Size, Version)
+  | record(Record)
+
+// This row now holds one version of one output.
+pub data Record { row: RowId, output: Size, version: Version }
 
 // Each `arithmetic` task runs the next instructions of `code`.
 pub data Program {
@@ -26,42 +30,221 @@ pub data Program {
   still: List<(StepId, Step)>,  // the steps that a pin makes into scalars
 }
 
+// What a program does in just one lane, whose cells are its numbers in each row.
+
+pub spec fn Program.scalars_after(self, count: Int, group: Group) -> [F64] {
+  decreases count
+  claim result.size == @constants.size
+
+  (id, step) = @still.get(count - 1) else return @constants
+  earlier = @scalars_after(count - 1, group)
+  with_cell(earlier, id, pins.scalar_for(step, earlier, group))
+}
+
+pub spec fn Program.code_before(self, count: Int) -> Int {
+  decreases count
+  claim result >= 0
+
+  last = @tasks.get(count - 1) else return 0
+  @code_before(count - 1) + if last is :arithmetic(size) { size } else { 0 }
+}
+
+// The cells hold whatever an earlier trial left in them.
+pub spec data Start { key: u64, group: Group, cells: List<F64> }
+
+pub spec fn Program.cells_after(self, count: Int, start: Start) -> [F64] {
+  decreases count
+  claim result.size == start.cells.size
+
+  last = @tasks.get(count - 1) else return start.cells
+  cells = @cells_after(count - 1, start)
+  match last {
+    :arithmetic(size) => {
+      from = @code_before(count - 1)
+      if from + size > @code.size { return cells }
+      scalars = @scalars_after(@still.size, start.group)
+      accumulator.in_one_lane(@code[from..from + size], size, cells, scalars).cells
+    }
+    :draw(batch) => lanes.with_draws(cells, batch, batch.size, start.key)
+    :unary(op, row) => with_cell(cells, row, op.compute(cell(cells, row)))
+    :power(row, other) =>
+      with_cell(cells, row, Binary.power.compute(cell(cells, row), cell(cells, other)))
+    :whole_powers(base, batch) => powers.with_powers(cells, cell(cells, base), batch, batch.size)
+    :modulo(row, other) =>
+      with_cell(cells, row, Binary.modulo.compute(cell(cells, row), cell(cells, other)))
+    :record(_) => cells
+  }
+}
+
+pub spec fn Program.keeps_powers_apart(self, count: Int) -> Bool {
+  every i, task in @tasks {
+    if i < count and task is :whole_powers(_, batch) { powers.has_own_rows(batch) }
+  }
+}
+
+// How many of the first `count` tasks record this output with nothing pinned.
+pub spec fn Program.times_recorded(self, output: Int, count: Int) -> Int {
+  decreases count
+  claim result >= 0
+
+  last = @tasks.get(count - 1) else return 0
+  @times_recorded(output, count - 1)
+    + Int(last is :record(record) and record.output == output and record.version == pins.unpinned)
+}
+
 // One core's working memory.
 pub type Engine {
-  program: read Program,
-  seed: u64,
-  rows: List<lanes.Row>,
+  pub readonly program: read Program,
+  pub readonly seed: u64,
+  pub readonly group: Group,
+  pub readonly first_trial: Trial = 1,
+  pub readonly tasks_done: Size = 0,
+  code_done: Size = 0,
   scalars: List<F64>,  // by step
-  keys: Keys = [0; lanes.width],
+  rows: List<Row>,
+  first_rows: ProofOnly<List<Row>>,
+  keys: Keys,
   leftovers: Box<Leftovers> = Box.of(Leftovers.new()),
 }
-
-// A program that pins inputs needs a group.
-pub fn Engine.new(program: Program, seed: u64, group: Group? = none) -> Engine {
-  var scalars = copy program.constants
-  if group is some(pinned) {
-    for (id, step) in program.still { scalars[id] = pins.still_value(step, scalars, pinned) }
+  claim @tasks_done <= @program.tasks.size and @code_done == @program.code_before(@tasks_done)
+  claim @rows.size == @program.row_count and @first_rows.size == @program.row_count
+  claim identical(@scalars[..], @program.scalars_after(@program.still.size, @group))
+  claim every lane: Lane {
+    @keys[lane] == luck.trial_key(@seed, u64(@first_trial) +% u64(lane))
   }
 
-  Engine { program, seed, scalars, rows: lanes.new_rows(program.row_count) }
-}
-
-// Runs one row of trials, and passes each version of each output to `record`.
-pub fn Engine.run(edit self, first_trial: Trial, record: fn(Size, Version, Lanes)) {
-  lanes.trial_keys(edit @keys, @seed, u64(first_trial))
-  var code = @program.code[..]
-  for task in @program.tasks {
-    match task {
-      :arithmetic(count) => {
-        accumulator.run(code[..count], edit @rows, @scalars)
-        code = code[count..]
-      }
-      :draw(batch) => lanes.draw(edit @rows, batch, @keys, edit @leftovers)
-      :unary(op, row) => lanes.apply_unary(edit @rows[row], op)
-      :power(row, exponents) => lanes.apply_power(edit @rows[row], @rows[exponents])
-      :whole_powers(base, batch) => powers.raise(edit @rows, base, batch, edit @leftovers)
-      :modulo(row, divisors) => lanes.apply_modulo(edit @rows[row], @rows[divisors])
-      :record(row, output, version) => record(output, version, @rows[row])
+  // Each lane holds what the program would make of its trial alone.
+  claim if premises.hold() and @program.keeps_powers_apart(@program.tasks.size) {
+    every lane: Lane {
+      identical(
+        column(@rows, lane),
+        @program.cells_after(@tasks_done, Start {
+          key: @keys[lane],
+          group: @group,
+          cells: column(@first_rows, lane),
+        }),
+      )
     }
   }
+
+pub spec fn Engine.start_of(self, lane: Lane) -> Start {
+  Start { key: @keys[lane], group: @group, cells: column(@first_rows, lane) }
+}
+
+// The group only matters to a program that pins inputs.
+pub fn Engine.new(program: Program, seed: u64, group: Group = 0) -> Engine {
+  claim identical(result.program, program) and result.seed == seed and result.group == group
+
+  var scalars = copy program.constants, keys: Keys = [0; lanes.width]
+  for i, (id, step) in program.still {
+    invariant identical(scalars[..], program.scalars_after(i, group))
+
+    scalars[id] = pins.still_value(step, scalars, group)
+  }
+
+  lanes.trial_keys(edit keys, seed, 1)
+  rows = lanes.new_rows(program.row_count)
+  Engine { program, seed, group, scalars, keys, first_rows: proof_only(rows), rows }
+}
+
+// Begins a row of trials.
+pub fn Engine.start(edit self, first_trial: Trial) {
+  claim @tasks_done == 0 and @first_trial == first_trial
+
+  lanes.trial_keys(edit @keys, @seed, u64(first_trial))
+  (@first_trial, @tasks_done, @code_done) = (first_trial, 0, 0)
+  @first_rows = proof_only(@rows)
+}
+
+// Runs as far as the next record, or returns none at the end of the program.
+pub fn Engine.next(edit self) -> Record? {
+  claim match result {
+    some(record) => @program.tasks.get(@tasks_done - 1) is some(:record(last)) and last == record
+    none => @tasks_done == @program.tasks.size
+  }
+
+  // It passes over no record.
+  claim every output: Size {
+    @program.times_recorded(output, @tasks_done)
+      == @program.times_recorded(output, old @tasks_done) + Int(
+        result is some(record) and record.output == output and record.version == pins.unpinned
+      )
+  }
+
+  while @program.tasks.get(@tasks_done) is some(task) {
+    invariant every output: Size {
+      @program.times_recorded(output, @tasks_done)
+        == @program.times_recorded(output, old @tasks_done)
+    }
+
+    found: Record? = if task is :record(record) { record } else { none }
+    @run_task()
+    if found is not none { return found }
+  }
+
+  none
+}
+
+inline fn Engine.run_task(edit self) {
+  claim @tasks_done == old @tasks_done + 1
+
+  match @program.tasks[@tasks_done] {
+    :arithmetic(count) => {
+      accumulator.run(@program.code[@code_done..@code_done + count], edit @rows, @scalars)
+      @code_done += count
+    }
+    :draw(batch) => lanes.draw(edit @rows, batch, @keys, edit @leftovers)
+    :unary(op, row) => unary(edit @rows, op, row)
+    :power(row, exponents) => power_or_modulo(edit @rows, :power, row, exponents)
+    :whole_powers(base, batch) => powers.raise(edit @rows, base, batch, edit @leftovers)
+    :modulo(row, divisors) => power_or_modulo(edit @rows, :modulo, row, divisors)
+    :record(_) => {}
+  }
+
+  @tasks_done += 1
+}
+
+inline fn unary(edit rows: [Row], op: Unary, row: RowId) {
+  claim every lane: Lane {
+    cells = column(old rows, lane)
+    identical(column(rows, lane), with_cell(cells, row, op.compute(cell(cells, row))))
+  }
+
+  lanes.apply_unary(edit rows[row], op)
+}
+
+inline fn power_or_modulo(edit rows: [Row], op: Binary, row: RowId, other: RowId) {
+  proved require op is :power | :modulo
+
+  claim every lane: Lane {
+    cells = column(old rows, lane)
+    identical(
+      column(rows, lane),
+      with_cell(cells, row, op.compute(cell(cells, row), cell(cells, other))),
+    )
+  }
+
+  operands: Lanes = copy rows[other]
+  if op == :power {
+    lanes.apply_power(edit rows[row], operands)
+  } else {
+    lanes.apply_modulo(edit rows[row], operands)
+  }
+}
+
+// For the record that `next` has just returned.
+pub fn Engine.row(self, record: Record) -> read Lanes {
+  claim if premises.hold() and @program.keeps_powers_apart(@program.tasks.size) {
+    every lane: Lane {
+      identical(result[lane], cell(@program.cells_after(@tasks_done, @start_of(lane)), record.row))
+    }
+  }
+
+  @rows[record.row]
+}
+
+// Runs one row of trials, and passes each version of each output to `visit`.
+pub fn Engine.run(edit self, first_trial: Trial, visit: fn(Size, Version, Lanes)) {
+  @start(first_trial)
+  while @next() is some(record) { visit(record.output, record.version, @row(record)) }
 }

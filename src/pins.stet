@@ -1,6 +1,7 @@
 // To rank the inputs, a sheet is run in many versions at once. Each version pins one input, and
 // only works out the steps that depend on it. It shares the rest with the version that pins
 // nothing.
+import ./lanes { cell }
 import ./luck { Group }
 import ./meaning { depends_on }
 import ./steps { Step, StepId, Steps }
@@ -177,6 +178,8 @@ pub fn Reach.still_steps(self) -> List<StepId> {
 
 // Works out a step that's held still. A value that isn't finite is invalid, as in a lane.
 pub fn still_value(step: Step, earlier: [F64], group: Group) -> F64 {
+  claim identical(result, scalar_for(step, earlier, group))
+
   match step {
     :draw(draw) => draw.pinned_in(group)
     :unary(op, a, _) if earlier[a].is_finite() => op.compute(earlier[a])
@@ -184,6 +187,22 @@ pub fn still_value(step: Step, earlier: [F64], group: Group) -> F64 {
       op.compute(earlier[a], earlier[b])
     }
     :choice(a, b, c) if earlier[a].is_finite() => earlier[if earlier[a] != 0.0 { b } else { c }]
+    :number(bits) => F64.from_bits(bits)
+    else => F64.nan()
+  }
+}
+
+pub spec fn scalar_for(step: Step, earlier: [F64], group: Group) -> F64 {
+  opaque
+
+  match step {
+    :draw(draw) => meaning.drawn(draw, 0, group)
+    :unary(op, a, _) if cell(earlier, a).is_finite() => op.compute(cell(earlier, a))
+    :binary(op, a, b, _) if cell(earlier, a).is_finite() and cell(earlier, b).is_finite() => {
+      op.compute(cell(earlier, a), cell(earlier, b))
+    }
+    :choice(a, b, c) if cell(earlier, a).is_finite() =>
+      cell(earlier, if cell(earlier, a) != 0.0 { b } else { c })
     :number(bits) => F64.from_bits(bits)
     else => F64.nan()
   }
