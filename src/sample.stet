@@ -43,10 +43,16 @@ pub fn Sample.add_row(edit self, row: Row, trials: [Trial]) {
 
 pub data Cause { fault: Fault, count: Size, first_trial: Trial }
 
+pub spec fn total(causes: [Cause]) -> Int { causes.sum(cause => cause.count) }
+
 // Counts the invalid trials by their fault, commonest first.
 pub fn Sample.causes(self) -> List<Cause> {
+  claim total(result) == @invalid.size
+
   var by_fault = Map<Fault, Cause>()
-  for each in @invalid {
+  for i, each in @invalid {
+    invariant total(by_fault.values()) == i
+
     first = Cause { fault: each.fault, count: 0, first_trial: each.trial }
     by_fault.get_or_insert(each.fault, first).count += 1
   }

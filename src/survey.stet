@@ -8,6 +8,7 @@ import ./lanes { Lanes, width }
 import ./luck { Trial, group_count }
 import ./ranking { Gain, Pass, Ranking }
 
+import ./ranks { valid_among }
 import ./sample { Cause }
 import ./steps { StepId, Steps }
 import ./summary { Summary }
@@ -191,16 +192,43 @@ fn Part.new(tallies: [Tally], first: Trial, last: Size) -> Part {
 
 // Leaves out any trials beyond its last.
 fn Part.add_row(edit self, output: Size, row: Lanes, first_trial: Trial) {
+  // Each trial is either tallied, if it's valid, or else marked to be traced. No mark is lost.
+  spec size = max(min((old @last) - first_trial + 1, width), 0)
+  claim size == 0
+    or identical(
+      @tallies[output].numbers,
+      (old @tallies)[output].numbers + valid_among(row[..size]),
+    )
+  claim every lane in 0..size { row[lane].is_finite() or @is_marked(first_trial + lane) }
+  claim every trial: Trial {
+    if (old self).is_marked(trial) { @is_marked(trial) }
+  }
+
   count = min(@last - first_trial + 1, width)
   if count <= 0 or @tallies[output].add_row(row, first_trial, count) { return }
   start = first_trial - @first
   if @is_invalid.size < start + count { @is_invalid.grow_to(start + count, false) }
-  for lane, x in row[..count] { @is_invalid[start + lane] |= not x.is_finite() }
+  for lane, x in row[..count] {
+    invariant every done in 0..lane { row[done].is_finite() or @is_marked(first_trial + done) }
+    invariant every trial: Trial {
+      if (old self).is_marked(trial) { @is_marked(trial) }
+    }
+
+    @is_invalid[start + lane] |= not x.is_finite()
+  }
 }
 
+spec fn Part.is_marked(self, trial: Int) -> Bool { @is_invalid.get(trial - @first) == true }
+
 fn Part.invalid_trials(self) -> List<Trial> {
+  claim every trial: Trial { result.count_of(trial) == Int(@is_marked(trial)) }
+
   var trials = List<Trial>()
   for i, is_invalid in @is_invalid {
+    invariant every trial: Trial {
+      trials.count_of(trial) == Int(trial < @first + i and @is_marked(trial))
+    }
+
     if is_invalid { trials.push(@first + i) }
   }
 

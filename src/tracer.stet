@@ -4,7 +4,7 @@ import parallel
 import ./luck { Trial }
 import ./machine { Program }
 import ./rows
-import ./sample { Cause }
+import ./sample { Cause, total }
 import ./steps { StepId, Steps }
 
 // Most sheets have no invalid trials, so there's no program until there's one.
@@ -43,7 +43,11 @@ pub fn Tracer.trace(edit self, steps: Steps, seed: u64, trials: [Trial]) {
 }
 
 fn add(edit causes: List<Cause>, later: [Cause]) {
-  for cause in later {
+  claim total(causes) == total(old causes) + total(later)
+
+  for i, cause in later {
+    invariant total(causes) == total(old causes) + total(later[..i])
+
     if edit causes.first_where(each => each.fault == cause.fault) is some(same) {
       same.count += cause.count
     } else {
@@ -54,5 +58,7 @@ fn add(edit causes: List<Cause>, later: [Cause]) {
 
 // Commonest first.
 pub fn Tracer.causes_of(self, output: Size) -> List<Cause> {
+  claim total(result) == total(@causes[output])
+
   @causes[output].sorted_by(cause => (-cause.count, cause.first_trial))
 }
