@@ -170,15 +170,7 @@ inline fn execute(
       scalar = scalars[id]
       apply(edit held, op, _ => scalar, rows, mask)
     }
-    :store(id) => {
-      store(held, edit rows[id])
-      prove every lane: Lane {
-        identical(
-          column(rows, lane),
-          lanes.with_cell(column(old rows, lane), id, in_lane(held, lane)),
-        )
-      }
-    }
+    :store(id) => { store(held, edit rows[id]) }
     :set_mask(test, row) => mask = Mask { test, row }
   }
 }

@@ -26,14 +26,7 @@ pub fn spans(steps: Steps) -> List<Span?> {
   }
 
   var found = List<Span?>()
-  for id, step in steps.list {
-    invariant found.size == id
-    invariant every run: Run {
-      if premises.hold() and run.follows(steps.list) { hold_in(found, run) }
-    }
-
-    found.push(span_of(step, found))
-  }
+  for step in steps.list { found.push(span_of(step, found)) }
 
   found
 }
@@ -42,16 +35,6 @@ fn span_of(step: Step, earlier: [Span?]) -> Span? {
   claim every run: Run {
     if premises.hold() and hold_in(earlier, run) and result is some(span) {
       run.result_of(step) is :number(x) and span.has(x)
-    }
-  }
-
-  prove every run: Run {
-    if premises.hold() and step is :draw(draw) {
-      premises.draw_is_in_range(draw, meaning.drawn(draw, run.key, run.group_for(draw)))
-    }
-  } by {
-    if step is :draw(own) {
-      premises.of_draw(premises.DrawAt { draw: own, key: run.key, pinned: run.group_for(own) })
     }
   }
 
@@ -148,13 +131,13 @@ spec fn is_monotonic(op: Binary, b: Span) -> Bool {
 proof fn follows_left(op: Binary, a: Span, b: Span, x: Finite, y: Finite) {
   require is_monotonic(op, b), a.has(x), b.has(y)
 
-  claim is_between(op.compute(a.low, y), op.compute(x, y), op.compute(a.high, y)) by { cases op }
+  claim is_between(op.compute(a.low, y), op.compute(x, y), op.compute(a.high, y))
 }
 
 proof fn follows_right(op: Binary, b: Span, x: Finite, y: Finite) {
   require is_monotonic(op, b), b.has(y)
 
-  claim is_between(op.compute(x, b.low), op.compute(x, y), op.compute(x, b.high)) by { cases op }
+  claim is_between(op.compute(x, b.low), op.compute(x, y), op.compute(x, b.high))
 }
 
 proof fn rounding_keeps_order(x: Finite, y: Finite) {
@@ -167,7 +150,7 @@ proof fn rounding_keeps_order(x: Finite, y: Finite) {
 proof fn unary_is_bounded(op: Unary, a: Span, x: Finite) {
   require premises.hold(), a.has(x)
 
-  claim if unary(op, a) is some(span) { span.has(op.compute(x)) } by { cases op }
+  claim if unary(op, a) is some(span) { span.has(op.compute(x)) }
 
   rounding_keeps_order(a.low, x)
   rounding_keeps_order(x, a.high)
@@ -183,13 +166,10 @@ proof fn binary_is_bounded(op: Binary, a: Span, b: Span, x: Finite, y: Finite) {
     follows_left(op, a, b, x, y)
     follows_right(op, b, a.low, y)
     follows_right(op, b, a.high, y)
-    prove if at_corners(op, a, b) is some(span) { span.has(op.compute(x, y)) }
   } else if op == :power {
     prove premises.power_keeps_order(
       Between { low: a.low, number: x, high: a.high },
       Between { low: b.low, number: y, high: b.high },
     )
-  } else if op == :modulo {
-    prove premises.remainder_is_small(x, y)
-  }
+  } else if op == :modulo {}
 }

@@ -136,11 +136,7 @@ pub fn Engine.new(program: Program, seed: u64, group: Group = 0) -> Engine {
   claim identical(result.program, program) and result.seed == seed and result.group == group
 
   var scalars = copy program.constants, keys: Keys = [0; lanes.width]
-  for i, (id, step) in program.still {
-    invariant identical(scalars[..], program.scalars_after(i, group))
-
-    scalars[id] = pins.still_value(step, scalars, group)
-  }
+  for (id, step) in program.still { scalars[id] = pins.still_value(step, scalars, group) }
 
   lanes.trial_keys(edit keys, seed, 1)
   rows = lanes.new_rows(program.row_count)

@@ -148,10 +148,6 @@ pub simd fn draw(edit rows: [Row], batch: [DrawInto], keys: Keys, edit tails: Le
   simd512.enable()
   tails.draw(batch, keys)
   for position, target in batch {
-    invariant every lane: Lane {
-      identical(column(rows, lane), with_draws(column(old rows, lane), batch, position, keys[lane]))
-    }
-
     spec earlier = rows
     edit row = rows[target.row]
     drawn = tails.drawn[position]

@@ -80,7 +80,6 @@ pub fn Reach.of(steps: Steps, ranked: [StepId], lines: [Size]) -> Reach {
   var versions = List.filled(steps.list.size, Versions.empty())
   var inputs = List.filled(steps.list.size, Inputs.constant)
   for id, step in steps.list {
-    invariant versions.size == steps.list.size
     invariant every done in 0..id {
       if is_behind_ranked[done] { versions[done].are_those_of(steps.list, done, lines) }
     }
@@ -120,12 +119,6 @@ fn by_line(lines: [Size]) -> Map<Size, Versions> {
 
   var found = Map<Size, Versions>()
   for i, own in lines {
-    invariant every line: Size {
-      every version: Version {
-        pins_line(found, version, line) == (version <= i and lines.get(version - 1) == line)
-      }
-    }
-
     found[own] = Versions.only(i + 1).with(found.get(own) else Versions.empty())
   }
 

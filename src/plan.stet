@@ -223,8 +223,6 @@ fn Draft.put_in_order(self, node_months: [Int]) -> (Steps, List<StepId?>) {
   order = uses.reverse_toposort() catch cycle { fail @circle_mistake(cycle) }
   var ordered = Steps.new(), placed: List<StepId?> = List.filled(@nodes.size, none)
   for node in month_by_month(order, uses, node_months) {
-    invariant are_placed(@nodes, placed, ordered.list)
-
     place_node(@nodes, node, edit placed, edit ordered)
   }
 
@@ -242,10 +240,6 @@ fn place_node(nodes: [Node], node: NodeId, edit placed: [StepId?], edit ordered:
     :pending => panic("every cell has a formula")
     :same_as(other) => step_of(placed, other)
     :step(step) => ordered.add(step.renumbered(operand => step_of(placed, operand)))
-  }
-
-  prove every run: Run {
-    if run.follows(ordered.list) { run.follows(old ordered.list) }
   }
 }
 

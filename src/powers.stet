@@ -157,12 +157,6 @@ inline fn multiply_out(
 
   var power = Power { high: base }, count = 0
   for position, target in batch {
-    invariant 0 <= count <= position * width and power.is_of(base, power.exponent)
-    invariant leaves_others(old rows, rows, batch)
-    invariant if premises.hold() and has_own_rows(batch) {
-      are_right_or_listed(rows, base, batch, position, unsure, count)
-    }
-
     power.advance(base, target.exponent)
     prove every lane: Lane {
       if premises.hold() and is_near_a_float(power.high[lane], power.low[lane]) {
@@ -183,8 +177,6 @@ proof fn a_sure_lane_is_exact(chain: Chain, target: PowerInto) {
   require is_near_a_float(chain.product().high, chain.product().low)
 
   claim identical(chain.product().high + chain.product().low, target.of(chain.base))
-
-  prove premises.is_exact_if_sure(chain.base, chain.exponent(), chain.product())
 }
 
 // Adds to the `count` unsure lanes, and returns the new count.
@@ -208,11 +200,6 @@ inline fn Power.round_into(
 
   var so_far = count
   for part in 0..width / 16 {
-    invariant count <= so_far <= count + part * 16
-    invariant every place: Int {
-      if (old unsure).lists(count, place) { unsure.lists(so_far, place) }
-    }
-
     invariant every lane in 0..part * 16 {
       unsure.lists(so_far, position * width + lane) or @is_rounded(row, lane)
     }

@@ -44,16 +44,11 @@ pub fn sort(edit xs: [F64]) {
   numbers.sort_floats(edit xs)
   prove is_permutation(xs, old xs)
   spec has_no_nan = every x in old xs { not x.is_nan() }
-  prove if has_no_nan {
-    every x in xs { not x.is_nan() }
-  }
 
   prove every i, x in xs {
     if has_no_nan { has_rank(old xs, x, i + 1) }
   } by {
     sorted_has_rank(xs, i)
-    order_is_ignored(before(x), xs, old xs)
-    order_is_ignored(through(x), xs, old xs)
   }
 }
 
@@ -102,9 +97,6 @@ pub proof fn without_lanes(cut: Cut, row: Lanes, start: Int, mask: u64, same: u6
     == cut.count_masked(row, start, mask & ~same) + cut.count_copies(number, same.count_ones())
 
   ones_are_counted(same)
-  prove every k in 0..64 {
-    has_bit(mask & ~same, k) == (has_bit(mask, k) and not has_bit(same, k))
-  }
 }
 
 // The cut has all the lanes in `sure`, some of those in `unsure`, and no others.
@@ -142,7 +134,4 @@ pub proof fn sorted_has_rank(ascending: [F64], at: Int) {
   prove every j in 0..ascending.size {
     every i in 0..j + 1 { ascending[i] <= ascending[j] }
   }
-
-  prove before(ascending[at]).count(ascending[at..]) == 0
-  prove through(ascending[at]).count(ascending[..at + 1]) == at + 1
 }

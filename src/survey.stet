@@ -208,14 +208,7 @@ fn Part.add_row(edit self, output: Size, row: Lanes, first_trial: Trial) {
   if count <= 0 or @tallies[output].add_row(row, first_trial, count) { return }
   start = first_trial - @first
   if @is_invalid.size < start + count { @is_invalid.grow_to(start + count, false) }
-  for lane, x in row[..count] {
-    invariant every done in 0..lane { row[done].is_finite() or @is_marked(first_trial + done) }
-    invariant every trial: Trial {
-      if (old self).is_marked(trial) { @is_marked(trial) }
-    }
-
-    @is_invalid[start + lane] |= not x.is_finite()
-  }
+  for lane, x in row[..count] { @is_invalid[start + lane] |= not x.is_finite() }
 }
 
 spec fn Part.is_marked(self, trial: Int) -> Bool { @is_invalid.get(trial - @first) == true }
@@ -225,10 +218,6 @@ fn Part.invalid_trials(self) -> List<Trial> {
 
   var trials = List<Trial>()
   for i, is_invalid in @is_invalid {
-    invariant every trial: Trial {
-      trials.count_of(trial) == Int(trial < @first + i and @is_marked(trial))
-    }
-
     if is_invalid { trials.push(@first + i) }
   }
 

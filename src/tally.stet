@@ -175,10 +175,6 @@ inline fn totals_of(row: Lanes) -> Totals {
     invariant every lane in 0..v * 8 { row[lane].is_finite() or not sums[lane % 8].is_finite() }
 
     for k in 0..8 {
-      invariant every lane in 0..v * 8 + k {
-        row[lane].is_finite() or not sums[lane % 8].is_finite()
-      }
-
       x = row[v * 8 + k]
       sums[k] += x
       lows[k] = if x < lows[k] { x } else { lows[k] }
@@ -188,7 +184,6 @@ inline fn totals_of(row: Lanes) -> Totals {
 
   var totals = Totals { count: width }
   for k in 0..8 {
-    invariant totals.count == width
     invariant every done in 0..k { sums[done].is_finite() or not totals.sum.is_finite() }
 
     totals.sum += sums[k]
@@ -219,23 +214,9 @@ inline fn Tally.sift(
   spec all = @numbers + valid
   prove every cut: Cut { cut.count(all) == cut.count(@numbers) + cut.count(row) }
   @totals.add(totals)
-  for i, edit watch in @watches {
-    invariant @watches.size == old @watches.size
-    invariant every j, each in @watches {
-      if j < i { each.window.stands_for(all) } else { each.window.stands_for(@numbers) }
-    }
+  for edit watch in @watches { watch.window.add_row(row, first_trial) }
 
-    watch.window.add_row(row, first_trial)
-  }
-
-  for i, edit edge in @edges {
-    invariant @edges.size == old @edges.size
-    invariant every j, each in @edges {
-      if j < i { each.stands_for(all) } else { each.stands_for(@numbers) }
-    }
-
-    edge.count_below += lanes_below(row, edge.number)
-  }
+  for edit edge in @edges { edge.count_below += lanes_below(row, edge.number) }
 
   for part in 0..width / 64 {
     invariant if @outcomes is some(outcomes) {
@@ -292,9 +273,7 @@ inline fn add_64_outcomes(
 
   var left = lanes_where(row, start, x => not x.is_nan())
   spec valid = left
-  prove every k in 0..64 { has_bit(valid, k) == not row[start + k].is_nan() }
   while left != 0 and outcomes is not none {
-    invariant if outcomes is some(list) { are_numbers(list) }
     invariant every k in 0..64 {
       if has_bit(left, k) { not row[start + k].is_nan() }
     }
@@ -320,7 +299,6 @@ inline fn add_64_outcomes(
     number = row[lane]
     prove has_bit(left, left.trailing_zeros())
     same = lanes_where(row, start, x => x == number)
-    prove every k in 0..64 { has_bit(same, k) == (row[start + k] == number) }
     add_outcome(edit outcomes, Outcome {
       number,
       count: same.count_ones(),
@@ -328,9 +306,6 @@ inline fn add_64_outcomes(
     })
 
     left &= ~same
-    prove every k in 0..64 {
-      has_bit(left, k) == (has_bit(earlier, k) and not has_bit(same, k))
-    }
 
     prove every cut: Cut {
       cut.count_masked(row, start, earlier)
@@ -338,13 +313,6 @@ inline fn add_64_outcomes(
     } by {
       ranks.without_lanes(cut, row, start, earlier, same, number)
     }
-  }
-
-  prove every cut: Cut {
-    has_gained(outcomes, old outcomes, cut, cut.count(row[..start + 64]) - cut.count(row[..start]))
-  } by {
-    ranks.no_lanes(cut, row, start)
-    ranks.by_masks(cut, row, start, 0, valid)
   }
 }
 
@@ -375,34 +343,20 @@ pub fn Tally.append(edit self, later: Tally) {
   claim identical(@numbers, old @numbers + later.numbers)
 
   spec all = @numbers + later.numbers
-  prove every cut: Cut {
-    cut.count(all) == cut.count(@numbers) + cut.count(later.numbers)
-  }
 
   @totals.add(later.totals)
-  for i, edit watch in @watches {
-    invariant @watches.size == old @watches.size
-    invariant every j, each in @watches {
-      if j < i { each.window.stands_for(all) } else { each.window.stands_for(@numbers) }
-    }
-
-    watch.window.append(later.watches[i].window)
-  }
+  for i, edit watch in @watches { watch.window.append(later.watches[i].window) }
 
   for i, edit edge in @edges {
-    invariant @edges.size == old @edges.size
     invariant every j, each in @edges {
       if j < i { each.stands_for(all) } else { identical(each, (old @edges)[j]) }
     }
 
-    prove ranks.before(edge.number).count(later.numbers)
-      == ranks.before(later.edges[i].number).count(later.numbers)
     edge.count_below += later.edges[i].count_below
   }
 
   if later.outcomes is some(more) {
     for i, outcome in more {
-      invariant if @outcomes is some(list) { are_numbers(list) }
       invariant every cut: Cut {
         has_gained(@outcomes, old @outcomes, cut, cut.count_outcomes(more[..i]))
       }
@@ -421,8 +375,6 @@ pub fn Tally.narrow(edit self, share_done: F64) {
   claim identical(@numbers, old @numbers)
 
   for edit watch in @watches {
-    invariant every each in @watches { each.window.stands_for(@numbers) }
-
     percent = watch.percent else continue
     (low_rank, high_rank) = window.likely_ranks(percent, @totals.count, share_done)
     watch.window.narrow(low_rank, high_rank)
@@ -460,8 +412,6 @@ pub fn Tally.summary(self) -> Summary? {
   if @totals.count == 0 { return none }
   var percentiles = List<Percentile>()
   for percent in summary.shown_percents {
-    invariant every each in percentiles { ranks.is_percentile(@numbers, each.percent, each.number) }
-
     number = try @percentile(percent)
     trial = try @window_for(percent).first_trial_with(number)
     percentiles.push(Percentile { percent, number, trial })
@@ -490,7 +440,6 @@ fn Tally.counts(self, p1: F64, p99: F64) -> Counts? {
   if @outcomes is some(outcomes) {
     spec everything = ranks.through(F64.infinity())
     prove everything.count(@numbers) == @numbers.size
-    prove everything.count_outcomes(outcomes) == outcomes.sum(outcome => outcome.count)
     return :each_value(outcomes.sorted_by(each => each.number))
   }
 

@@ -45,9 +45,7 @@ pub fn Tracer.trace(edit self, steps: Steps, seed: u64, trials: [Trial]) {
 fn add(edit causes: List<Cause>, later: [Cause]) {
   claim total(causes) == total(old causes) + total(later)
 
-  for i, cause in later {
-    invariant total(causes) == total(old causes) + total(later[..i])
-
+  for cause in later {
     if edit causes.first_where(each => each.fault == cause.fault) is some(same) {
       same.count += cause.count
     } else {

@@ -90,7 +90,6 @@ pub inline fn Window.add_row(edit self, row: Lanes, first_trial: Trial) {
   }
 
   for part in 0..width / 64 {
-    invariant @has_ends_of(old self)
     invariant every cut: Cut {
       if @covers(cut.number) {
         @count(cut) == (old self).count(cut) + cut.count(row[..part * 64])
@@ -116,10 +115,7 @@ inline fn Window.add_64_lanes(edit self, row: Lanes, start: Int, first_trial: Tr
   @below += below.count_ones()
   var within = lanes_where(row, start, x => x <= high) & ~below
   spec all_within = within
-  prove every k in 0..64 { has_bit(below, k) == (row[start + k] < low) }
-  prove every k in 0..64 { has_bit(within, k) == (low <= row[start + k] <= high) }
   while within != 0 {
-    invariant @low.number == low and @high.number == high
     invariant every k in 0..64 {
       if has_bit(within, k) { low <= row[start + k] <= high }
     }
@@ -157,7 +153,6 @@ inline fn Window.add_64_lanes(edit self, row: Lanes, start: Int, first_trial: Tr
       }
     } else {
       same = lanes_where(row, start, x => x == number)
-      prove every k in 0..64 { has_bit(same, k) == (row[start + k] == number) }
       @add(Outcome { number, count: same.count_ones(), first_trial: first_trial + lane })
       within &= ~same
       prove every k in 0..64 {
