@@ -1,3 +1,4 @@
+import random
 import ./plan { Plan }
 import ./syntax
 
@@ -62,4 +63,25 @@ test "a sum is left alone if it's short, or if each pin changes all its terms" {
   sheet = "months = 100\nrate = 0.5 to 2\nx[m] = rate * m\na = 1 to 2\nb = 1 to 2"
   formula = each("sum(x)", "a + b + rate")
   expect regrouped(plan.build(syntax.parse("y = {formula}\n{sheet}"))) is none
+}
+
+test "the error holds for terms of any sizes, and formulas that magnify it" (seed: u64) {
+  var rng = random.new(seed), inputs = ""
+  formulas = ["total", "total * 1e9", "total / 1e-9", "(total - x1) * 1e6", "max(total, 0) - x1"]
+  var sheet = "y = {formulas[rng.below(formulas.size)]}\ntotal = x1"
+  for i in 1..=60 {
+    if i > 1 { sheet.add(" {["+", "-"][rng.below(2)]} x{i}") }
+    decade = if rng.below(12) == 0 { 16 } else { rng.below(6) - 3 }
+    inputs.add("\nx{i} = uniform(1e{decade} to 1.001e{decade})")
+  }
+
+  planned = plan.build(syntax.parse(sheet + inputs))
+  found = regrouped(planned) else panic("it's worth it")
+  estimate = found.estimates[0] else panic("it's the only answer")
+  for trial in 1..=20 {
+    values = found.steps.evaluate(seed, trial)
+    (:number(exact), :number(near)) =
+      (values[planned.cell_steps[0]], values[estimate.step]) else panic("both are valid")
+    expect (exact - near).abs() <= estimate.error and exact.abs() <= estimate.size
+  }
 }

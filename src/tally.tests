@@ -101,3 +101,16 @@ test "a value that's first seen at the very end is counted" {
   results[trial_count - 1] = 5e6 / 3.0
   expect is_known(results)
 }
+
+test "a mean that's within rounding of a tie is never shown wrongly" (seed: u64) {
+  var rng = random.new(seed), results = List<F64>()
+  scale = 10.0.powi(rng.below(12))
+  middle = 12.35 + scale * F64.epsilon() * (rng.float() - 0.5) * 4.0.powi(rng.below(9) - 2)
+  for _ in 0..trial_count / 2 {
+    offset = scale * 20.0 * rng.float()
+    results += [middle + offset, middle - offset]
+  }
+
+  rng.shuffle(edit results)
+  _ = is_known(results)
+}
