@@ -50,6 +50,13 @@ test "a monthly input is pinned in all its months" {
   expect is_close(found, [("x[m]", 1.0 - 3.0 / 5.0), ("z", 1.0 - 4.0 / 5.0)])
 }
 
+// Seven trials in ten have a quake, so knowing the quakes leaves most of the doubt.
+test "a monthly chance that's rare in any one month still happens when it's pinned" {
+  found =
+    ranked("y = max(quake) * damage\nmonths = 240\nquake[m] = chance(0.5%)\ndamage = 1k to 1M")
+  expect found.map(gain => gain.0) == ["damage", "quake[m]"] and found[1].1 < 0.25
+}
+
 // Given a, the answer is yes with chance a, and the mean of sqrt(a (1 - a)) is pi / 8.
 test "a yes or a no is ranked by its deviation" {
   found = ranked("y = b < a\na = uniform(0 to 1)\nb = uniform(0 to 1)", :deviation)
