@@ -139,6 +139,26 @@ test "a monthly input is drawn afresh each month, and any other keeps its value"
   expect draws("gap = x[1] - x[2]\nmonths = 2\nx[m] = y\ny = 1 to 9").all(x => x == 0.0)
 }
 
+// The margin is four standard errors of real draws, and one more for rounding.
+test "a monthly input's pins are spread as its draws are, even far into the tails" (
+  name: u16,
+  extra_months: u8,
+) {
+  plan = build(syntax.parse("months = {1 + Int(extra_months)}\nx{name}[m] = uniform(0 to 1)"))
+  var pins = List<F64>()
+  for step in plan.steps.list {
+    :draw(draw) = step else continue
+    for group in 0..luck.group_count { pins.push(draw.pinned_in(group)) }
+  }
+
+  for share in [0.001, 0.005, 0.008, 0.02, 0.05, 0.3] {
+    expected = share * F64(pins.size)
+    for seen in [pins.count(x => x < share), pins.count(x => x > 1.0 - share)] {
+      expect (F64(seen) - expected).abs() <= 1.0 + 4.0 * (expected * (1.0 - share)).sqrt()
+    }
+  }
+}
+
 test "the answers are those after show, or else the last formula" {
   sheet = "months = 2\nx[m] = m\nx[0] = 0\ny = 1"
   expect answers(sheet) == ["y"]
