@@ -48,5 +48,7 @@ SPEC.md is a brief, so these were decided here. The owner may want them otherwis
   deviation in all the groups instead.
 - A ranking runs from 16,384 to 131,072 trials for each input, by how many were asked for. It leaves
   out a group with fewer than 21 valid trials, and doesn't list an input that the answer never uses.
-- Pinning a monthly input pins all its months. Pinning an input whose ends or chance are uncertain
-  pins only its own luck, and the inputs behind those are ranked separately.
+- Pinning a monthly input pins all its months, each at 64 percentiles of its own, so that what's rare
+  in one month happens as often over the months as it does unpinned.
+- Pinning an input whose ends or chance are uncertain pins only its own luck, and the inputs behind
+  those are ranked separately.
