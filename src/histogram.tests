@@ -15,6 +15,11 @@ test "a few values get a bar each" {
     == "0  75.0%  {"█".repeat(40)}\n1  25.0%  {"█".repeat(13)}▍\n"
 }
 
+test "values that are close get enough digits to tell their bars apart" {
+  expect bins([0.0, 1.0, 5e6, 5e6 + 1.0]) == "0: 1, 1: 1, 5M: 1, 5.000001M: 1"
+  expect bins([0.3, 0.1 + 0.2, 2.0 / 3.0]) == "0.3: 1, 0.30000000000000004: 1, 0.666667: 1"
+}
+
 test "a bin has its low edge and not its high one, and outliers go at the ends" {
   text = bins(List.filled_by(100, i => F64(i)) + [-1e6, 1e6])
   expect text.starts_with("below 0: 1, 0 to 5: 5, 5 to 10: 5, ")
