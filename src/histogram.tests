@@ -20,6 +20,20 @@ test "values that are close get enough digits to tell their bars apart" {
   expect bins([0.3, 0.1 + 0.2, 2.0 / 3.0]) == "0.3: 1, 0.30000000000000004: 1, 0.666667: 1"
 }
 
+test "the bars' labels read as rising numbers, however close the values are" (
+  middle: Finite,
+  other: Finite,
+  halvings: [u8; 4],
+) {
+  values = [middle, other] + halvings.map(n => middle - middle * 0.5.powi(n % 56))
+  labels = bins_for(made_of(values)).map(bin => {
+    spelled = bin.label.replace("k", "e3").replace("M", "e6").replace("B", "e9")
+    spelled.to_float() else panic("a label is a number")
+  })
+
+  for i in 1..labels.size { expect labels[i - 1] < labels[i] }
+}
+
 test "a bin has its low edge and not its high one, and outliers go at the ends" {
   text = bins(List.filled_by(100, i => F64(i)) + [-1e6, 1e6])
   expect text.starts_with("below 0: 1, 0 to 5: 5, 5 to 10: 5, ")
