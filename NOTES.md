@@ -40,6 +40,7 @@ SPEC.md is a brief, so these were decided here. The owner may want them otherwis
 - A percentile is the least result with that share of the valid trials at or below it.
 - A histogram's bin includes its low edge. A positive answer whose 99th percentile is over 50 times
   its first gets bins of equal ratio, and one with at most 20 different values gets a bar for each.
+  Those bars' labels have enough digits to differ, even for `0.3` and `0.1 + 0.2`.
 - An answer that's always 0 or 1, and is sometimes each, is shown as the odds of a yes.
 - To rank an input, 64 groups of trials each pin it at a different percentile. The widths of the
   answer's 90% range in the middle half of those groups are averaged, and compared with the same trials

@@ -135,7 +135,17 @@ fn bins_between(edges: [F64], counts: [Size]) -> List<Bin> {
 fn bin_for_each_value(outcomes: [Outcome]) -> List<Bin> {
   (least, greatest) = (outcomes[0].number, outcomes[outcomes.size - 1].number)
   digits = max(figures.digits_to_tell_apart(least, greatest), 6)
-  outcomes.map(each => Bin { label: figures.rounded(each.number, digits), count: each.count })
+  outcomes.map(each => Bin { label: own_label(each.number, outcomes, digits), count: each.count })
+}
+
+// Adds digits until no other outcome would be written the same way.
+fn own_label(number: F64, outcomes: [Outcome], fewest: figures.Digits) -> Text {
+  for digits in fewest..=17 {
+    label = figures.rounded(number, digits)
+    if outcomes.count(each => figures.rounded(each.number, digits) == label) == 1 { return label }
+  }
+
+  panic("17 digits tell any two floats apart")
 }
 
 // Returns none if there are too many different values.
