@@ -128,6 +128,11 @@ test "a missing month only matters where it's used" {
     == "2: `x[0]` isn't defined, so give it a line of its own, such as `x[0] = 0`"
 }
 
+test "a total that lacks a month only matters where it's used" {
+  expect outcome("months = 2\nx[1] = 3\ny = if 0 then sum(x) else 5") == "x[1]=3 y=5"
+  expect outcome("months = 2\nx[1] = 3\ny = if 1 then sum(x) else 5") == "x[1]=3 y=no_such_month@3"
+}
+
 test "a circle through the months is refused" {
   expect outcome("months = 2\nx[m] = x[m] + 1") == "2: circular definition: x[1] -> x[1]"
   expect outcome("months = 2\nall = sum(x)\nx[m] = all")
