@@ -133,6 +133,34 @@ test "a total that lacks a month only matters where it's used" {
   expect outcome("months = 2\nx[1] = 3\ny = if 1 then sum(x) else 5") == "x[1]=3 y=no_such_month@3"
 }
 
+test "a total is its months written out, wherever it stands and whichever are missing" {
+  var sheet = "months = 3\nx[0] = 9\n"
+  for month in 1..=3 {
+    if each(true, false) { sheet.add("x[{month}] = {month * month}\n") }
+  }
+
+  (total, written_out) = each(
+    ("sum(x)", "(x[1] + x[2] + x[3])"),
+    ("mean(x)", "((x[1] + x[2] + x[3]) / 3)"),
+    ("min(x)", "min(x[1], x[2], x[3])"),
+    ("max(x)", "max(x[1], x[2], x[3])"),
+  )
+
+  sheet.add(
+    each(
+      "y = ?",
+      "y = if ? then 1 else 2",
+      "y = if 0 then ? else 2",
+      "y = if 0 then 1 else ?",
+      "y = 0 and ?",
+      "y = 0 or ?",
+      "y = (if 0 then ? else 2) + ?",
+    )
+  )
+
+  expect outcome(sheet.replace("?", total)) == outcome(sheet.replace("?", written_out))
+}
+
 test "a circle through the months is refused" {
   expect outcome("months = 2\nx[m] = x[m] + 1") == "2: circular definition: x[1] -> x[1]"
   expect outcome("months = 2\nall = sum(x)\nx[m] = all")
