@@ -58,7 +58,7 @@ type Draft {
   nodes: List<Node>,
 
   // A monthly formula's total is the same in every month, so it's only added up once.
-  totals: Map<(Total, Text, Size), NodeId> = Map(),
+  totals: Map<(Total, Text, Place), NodeId> = Map(),
 }
 
 // Where an expression stands. One that's in a branch may never be evaluated.
@@ -143,7 +143,7 @@ fn Draft.lower(edit self, expr: Expr, place: Place) -> NodeId {
     :name(name) => @layout.single(name, line)
     :in_month(name, month) => @in_month(name, month, place)
     :current_month => @number(F64(place.month else panic("only a monthly formula has a variable")))
-    :total(total, name) => @total(total, name, line)
+    :total(total, name) => @total(total, name, Place { ..place, month: none })
     :unary(op, operand) => @push(:unary(op, @lower(operand, place), line))
     :chain(first, links) => {
       var so_far = @lower(first, place)
@@ -201,16 +201,18 @@ table combining_op(total: Total) -> Binary {
   :max          => :max
 }
 
-fn Draft.total(edit self, total: Total, name: Text, line: Size) -> NodeId {
-  if @totals.get((total, name, line)) is some(node) { return node }
+fn Draft.total(edit self, total: Total, name: Text, place: Place) -> NodeId {
+  if @totals.get((total, name, place)) is some(node) { return node }
+  line = place.line
   last = @layout.last_month(line)
-  var so_far = @layout.in_month(name, 1, line)
+  var so_far = @in_month(name, :numbered(1), place)
   for month in 2..=last {
-    so_far = @binary(so_far, combining_op(total), @layout.in_month(name, month, line), line)
+    term = @in_month(name, :numbered(i32(month)), place)
+    so_far = @binary(so_far, combining_op(total), term, line)
   }
 
   if total == :mean { so_far = @binary(so_far, :divide, @number(F64(last)), line) }
-  @totals[(total, name, line)] = so_far
+  @totals[(total, name, place)] = so_far
   so_far
 }
 
