@@ -17,3 +17,7 @@ test "the mean, even of numbers whose sum would overflow" {
   expect made_of([4.0, 1.0, -3.0, 10.0]).mean() == 3.0
   expect made_of(List.filled(3, F64.max_value())).mean() == F64.max_value()
 }
+
+test "gains and losses that cancel have a mean of zero" {
+  expect made_of(List.filled(75, -1.0) + List.filled(25, 3.0)).mean() == 0.0
+}
