@@ -1,3 +1,5 @@
+import ./value { Finite }
+
 fn made_of(values: List<F64>) -> Distribution { Distribution.of(values) else panic("it's empty") }
 
 expect Distribution.of([]) is none
@@ -20,4 +22,12 @@ test "the mean, even of numbers whose sum would overflow" {
 
 test "gains and losses that cancel have a mean of zero" {
   expect made_of(List.filled(75, -1.0) + List.filled(25, 3.0)).mean() == 0.0
+}
+
+test "the mean of whole numbers is right to the last bit, whatever else cancels" (
+  wholes: List<i32>,
+  large: Finite,
+) {
+  values = wholes.map(n => F64(n)) + [large, large, -large, -large]
+  expect made_of(values).mean() == F64(wholes.sum(n => Int(n))) / F64(values.size)
 }
