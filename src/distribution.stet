@@ -58,8 +58,14 @@ pub fn rank(percent: Percent, count: Size) -> Int {
   (percent * count).ceil_div(100)
 }
 
+// The sum is exact, so numbers that cancel leave nothing behind.
 pub fn Distribution.mean(self) -> F64 {
-  // Dividing first keeps the sum finite, and the clamp only undoes rounding.
   count = F64(@ascending.size)
-  math.sum_of(@ascending, x => x / count).clamp(@least(), @greatest())
+  var mean = math.exact_sum(@ascending) / count
+  if not mean.is_finite() {
+    scale = 2.0.powi(64)
+    mean = math.exact_sum(@ascending.map(x => x / scale)) / count * scale
+  }
+
+  mean.clamp(@least(), @greatest())  // This only undoes rounding.
 }
