@@ -114,3 +114,16 @@ test "a mean that's within rounding of a tie is never shown wrongly" (seed: u64)
   rng.shuffle(edit results)
   _ = is_known(results)
 }
+
+// The mean of a run whose rows all alternate between two numbers, if a tally knows it.
+fn long_run_mean(low: F64, high: F64, row_count: Size) -> Text? {
+  pilot = List.filled_by(2048, i => if i % 2 == 0 { low } else { high })
+  var row = [0.0; width], tally = Tally.after_pilot(Distribution.of(pilot), :band, 0.0)
+  row.copy_from(pilot[..width])
+  for done in 0..row_count { _ = tally.add_row(row, done * width + 1, width) }
+  figures.rounded(try tally.band()?.mean, 3)
+}
+
+test "a million trials don't have to be kept for the sake of a small mean" {
+  expect long_run_mean(-1.0, 1.0 + 2.46e-10, 8000) == "1.23e-10"
+}
