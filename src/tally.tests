@@ -127,3 +127,12 @@ fn long_run_mean(low: F64, high: F64, row_count: Size) -> Text? {
 test "a million trials don't have to be kept for the sake of a small mean" {
   expect long_run_mean(-1.0, 1.0 + 2.46e-10, 8000) == "1.23e-10"
 }
+
+type ThreeDigits = Int where 100 <= it <= 999
+
+test "a mean that's clear in one row is still known after many" (digits: ThreeDigits, decades: i8) {
+  (mean, spread) = (F64.from_decimal(digits, Int(decades) - 11), F64.from_decimal(1, decades))
+  for row_count in [1, 100, 10_000] {
+    expect long_run_mean(mean - spread, mean + spread, row_count) == figures.rounded(mean, 3)
+  }
+}
