@@ -46,7 +46,7 @@ type Totals {
   least: F64 = F64.infinity(),
   greatest: F64 = -F64.infinity(),
   sum: F64 = 0.0,
-  additions: Size = 0,
+  error: F64 = 0.0,  // the most that rounding has moved the sum
 }
 
 fn Totals.add(edit self, more: Totals) {
@@ -54,7 +54,7 @@ fn Totals.add(edit self, more: Totals) {
   @least = min(@least, more.least)
   @greatest = max(@greatest, more.greatest)
   @sum += more.sum
-  @additions += more.additions + 1
+  @error += more.error + F64.epsilon() * @sum.abs()
 }
 
 // Returns an empty tally. `pilot` has the valid ones among the first trials, which are this share
@@ -153,12 +153,7 @@ pub simd fn Tally.add_row(edit self, row: Lanes, first_trial: Trial, count: Size
     valid.add(Totals { count: 1, least: x, greatest: x, sum: x })
   }
 
-  @sift(
-    cleaned,
-    first_trial,
-    Totals { ..valid, additions: 0 },
-    proof_only(valid_among(row[..count])),
-  )
+  @sift(cleaned, first_trial, valid, proof_only(valid_among(row[..count])))
   valid.count == count
 }
 
@@ -191,6 +186,10 @@ inline fn totals_of(row: Lanes) -> Totals {
     totals.greatest = if highs[k] > totals.greatest { highs[k] } else { totals.greatest }
   }
 
+  // No lane goes through more additions than this.
+  additions = width / 8 + 8
+  totals.error =
+    F64(additions * width) * F64.epsilon() * max(totals.least.abs(), totals.greatest.abs())
   totals
 }
 
@@ -469,15 +468,14 @@ fn Tally.count_below(self, number: F64) -> Size? {
 
 fn Totals.mean(self) -> F64 { @sum / F64(@count) }
 
-// The report's mean is a distribution's, which adds the numbers in ascending order, so its last
-// bits differ from this one's. Returns a mean that's written just as that one is, if rounding can't
-// have made a difference to so many digits.
+// The report's mean is a distribution's, which adds the numbers exactly, so its last bits differ
+// from this one's. Returns a mean that's written just as that one is, if rounding can't have made a
+// difference to so many digits.
 fn Totals.mean_to(self, digits: figures.Digits) -> F64? {
   if @least == @greatest { return @least }
 
-  // A distribution keeps 32 running sums. The last term is for what underflows.
-  roundings = F64(@additions + @count / 32 + 2 * width)
-  error = roundings * F64.epsilon() * max(@least.abs(), @greatest.abs()) + 1e-300
+  // The second term is for rounding the two means themselves, and the last for what underflows.
+  error = @error / F64(@count) + 4.0 * F64.epsilon() * @mean().abs() + 1e-300
   (low, high) = (@mean() - error, @mean() + error)
   if not (low.is_finite() and high.is_finite()) { return none }
   if figures.rounded(low, digits) == figures.rounded(high, digits) { @mean() } else { none }

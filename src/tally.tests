@@ -1,3 +1,4 @@
+import math
 import random
 
 const pilot_size = 512
@@ -135,4 +136,11 @@ test "a mean that's clear in one row is still known after many" (digits: ThreeDi
   for row_count in [1, 100, 10_000] {
     expect long_run_mean(mean - spread, mean + spread, row_count) == figures.rounded(mean, 3)
   }
+}
+
+test "a sum is within its error of the exact one" (shape: Shape, seed: u64) {
+  results = results_of(shape, seed)
+  totals = tallied(results, :band).totals
+  off_by = math.exact_sum(results.filter(x => x.is_finite()) + [-totals.sum])
+  expect off_by.abs() <= totals.error
 }
