@@ -45,13 +45,24 @@ pub data Cause { fault: Fault, count: Size, first_trial: Trial }
 
 pub spec fn total(causes: [Cause]) -> Int { causes.sum(cause => cause.count) }
 
+pub spec fn blamed_on(causes: [Cause], fault: Fault) -> Int {
+  causes.sum(cause => if cause.fault == fault { cause.count } else { 0 })
+}
+
 // Counts the invalid trials by their fault, commonest first.
 pub fn Sample.causes(self) -> List<Cause> {
   claim total(result) == @invalid.size
+  claim every fault: Fault {
+    blamed_on(result, fault) == @invalid.count(bad => bad.fault == fault)
+  }
 
   var by_fault = Map<Fault, Cause>()
   for i, each in @invalid {
     invariant total(by_fault.values()) == i
+    invariant every fault, cause in by_fault { cause.fault == fault }
+    invariant every fault: Fault {
+      blamed_on(by_fault.values(), fault) == @invalid[..i].count(bad => bad.fault == fault)
+    }
 
     first = Cause { fault: each.fault, count: 0, first_trial: each.trial }
     by_fault.get_or_insert(each.fault, first).count += 1

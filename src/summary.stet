@@ -18,9 +18,10 @@ pub data Summary {
   counts: Counts,
 }
 
-// Its percentiles are those of these numbers, and its histogram counts them all.
+// It has each percentile of these numbers that's shown, and its histogram counts them all.
 pub spec fn Summary.is_true_of(self, valid: [F64]) -> Bool {
   @counts.total() == valid.size
+    and @percentiles.map(each => each.percent) == shown_percents[..]
     and every each in @percentiles { ranks.is_percentile(valid, each.percent, each.number) }
 }
 

@@ -194,11 +194,11 @@ fn Part.new(tallies: [Tally], first: Trial, last: Size) -> Part {
 fn Part.add_row(edit self, output: Size, row: Lanes, first_trial: Trial) {
   // Each trial is either tallied, if it's valid, or else marked to be traced. No mark is lost.
   spec size = max(min((old @last) - first_trial + 1, width), 0)
-  claim size == 0
-    or identical(
-      @tallies[output].numbers,
-      (old @tallies)[output].numbers + valid_among(row[..size]),
-    )
+  claim @tallies.size == old @tallies.size and every i, tally in @tallies {
+    added = if i == output { size } else { 0 }
+    identical(tally.numbers, (old @tallies)[i].numbers + valid_among(row[..added]))
+  }
+
   claim every lane in 0..size { row[lane].is_finite() or @is_marked(first_trial + lane) }
   claim every trial: Trial {
     if (old self).is_marked(trial) { @is_marked(trial) }

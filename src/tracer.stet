@@ -4,8 +4,9 @@ import parallel
 import ./luck { Trial }
 import ./machine { Program }
 import ./rows
-import ./sample { Cause, total }
+import ./sample { Cause, blamed_on, total }
 import ./steps { StepId, Steps }
+import ./value { Fault }
 
 // Most sheets have no invalid trials, so there's no program until there's one.
 pub type Tracer { outputs: List<StepId>, program: Program? = none, causes: Causes }
@@ -44,6 +45,9 @@ pub fn Tracer.trace(edit self, steps: Steps, seed: u64, trials: [Trial]) {
 
 fn add(edit causes: List<Cause>, later: [Cause]) {
   claim total(causes) == total(old causes) + total(later)
+  claim every fault: Fault {
+    blamed_on(causes, fault) == blamed_on(old causes, fault) + blamed_on(later, fault)
+  }
 
   for cause in later {
     if edit causes.first_where(each => each.fault == cause.fault) is some(same) {
@@ -57,6 +61,9 @@ fn add(edit causes: List<Cause>, later: [Cause]) {
 // Commonest first.
 pub fn Tracer.causes_of(self, output: Size) -> List<Cause> {
   claim total(result) == total(@causes[output])
+  claim every fault: Fault {
+    blamed_on(result, fault) == blamed_on(@causes[output], fault)
+  }
 
   @causes[output].sorted_by(cause => (-cause.count, cause.first_trial))
 }
