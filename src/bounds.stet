@@ -171,5 +171,5 @@ proof fn binary_is_bounded(op: Binary, a: Span, b: Span, x: Finite, y: Finite) {
       Between { low: a.low, number: x, high: a.high },
       Between { low: b.low, number: y, high: b.high },
     )
-  } else if op == :modulo {}
+  }
 }

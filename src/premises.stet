@@ -61,12 +61,6 @@ pub fn is_nearly_between(low: F64, x: F64, high: F64) -> Bool {
   low - low.abs() * 1e-9 - 1e-300 <= x <= high + high.abs() * 1e-9 + 1e-300
 }
 
-pub proof fn of_draw(at: DrawAt) {
-  require hold()
-
-  claim draw_is_in_range(at.draw, meaning.drawn(at.draw, at.key, at.pinned))
-}
-
 // `high + low` is a power of some base, with twice a float's precision.
 pub data Product { high: F64, low: F64 }
 
