@@ -9,6 +9,14 @@ SPEC.md is a brief, so these were decided here. The owner may want them otherwis
   named only in a branch which the trial doesn't take spoils nothing.
 - **At what value is an input pinned?** Nobody knows yet what it will turn out to be, so it's pinned
   at many values across its range, and the typical narrowing is reported.
+- **Should rare one-off chances be ranked more finely?** The 64 pins round a chance to the nearest 1/64,
+  which can break rule 7. For `a and b`, with chances of 1% and 2.3%, b is put first, though a would
+  narrow it by 90% and b by 85%. Pinning a chance at yes and at no, weighted by its odds, would mend
+  that, but needs a second way of ranking.
+- **Which month does a monthly answer report in full?** The latest that has a value, even if that's a
+  closing value such as `x[months + 1] = 0`. It could be `x[months]` instead.
+- **Should `months` have a limit?** Any number up to 2,147,483,647 is accepted, so a slip such as
+  `months = 12M` can use up the memory.
 
 ## Rules that must always hold
 1. A name has one value within a trial, so subtracting it from itself gives exactly zero.
@@ -29,12 +37,15 @@ SPEC.md is a brief, so these were decided here. The owner may want them otherwis
 - An input's luck depends only on the seed, the trial's number, its name and its month. The seed is 1
   by default, and the number of cores makes no difference.
 - A range whose low is above its high, or a chance outside 0% to 100%, makes the trial invalid.
+- A range or a `mean` is invalid if its working overflows, even where its value would fit. That takes
+  numbers near 1e308, or ends that are over about 100 powers of ten apart, as in `1e-150 to 1e150`.
 - If both sides of an operator are invalid, the left one is blamed. `and` and `or` stop at the part
   that settles them.
 - A circle is refused even if it goes through a branch that's never taken.
 - Using a month that has no value refuses the sheet. Inside a branch, it only makes the trials that
   take the branch invalid.
 - The month's variable can have any name that the sheet doesn't define.
+- A line ends at LF or CR LF, and not at a CR alone.
 - `1,500` is refused, so that `max(1,500, x)` can't be misread.
 - A formula that's nested about 500 deep is refused.
 - A percentile is the least result with that share of the valid trials at or below it.
