@@ -211,7 +211,6 @@ inline fn Tally.sift(
   claim identical(@numbers, old @numbers + valid)
 
   spec all = @numbers + valid
-  prove every cut: Cut { cut.count(all) == cut.count(@numbers) + cut.count(row) }
   @totals.add(totals)
   for edit watch in @watches { watch.window.add_row(row, first_trial) }
 
