@@ -57,6 +57,12 @@ test "a monthly chance that's rare in any one month still happens when it's pinn
   expect found.map(gain => gain.0) == ["damage", "quake[m]"] and found[1].1 < 0.25
 }
 
+test "but it stays rare for an answer that uses only one month" {
+  sheet = "y = quake[10] * damage\nmonths = 24\nquake[m] = chance(0.1%)\ndamage = 1k to 1M"
+  found = ranked(sheet, :deviation)
+  expect found[0].0 == "quake[m]" and found[0].1 > 0.9
+}
+
 // Given a, the answer is yes with chance a, and the mean of sqrt(a (1 - a)) is pi / 8.
 test "a yes or a no is ranked by its deviation" {
   found = ranked("y = b < a\na = uniform(0 to 1)\nb = uniform(0 to 1)", :deviation)
