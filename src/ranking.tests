@@ -63,6 +63,24 @@ test "but it stays rare for an answer that uses only one month" {
   expect found[0].0 == "quake[m]" and found[0].1 > 0.9
 }
 
+// A month has the same luck whether or not it has a line of its own.
+test "one month is ranked as a lone input is, whatever else is ranked with it" {
+  (month, input) = (each(1..=6), each("chance(0.5%)", "1 to 100"))
+  narrowings = ["m", "{month}"].map(scope => {
+    total = if scope == "m" { "sum(x)" } else { "z" }
+    sheet = "all = {total}\ny = x[{month}] * z\nmonths = 6\nx[{scope}] = {input}\nz = 1 to 9"
+    planned = plan.build(syntax.parse(sheet))
+    var rankings = planned.cell_steps[..2].map(answer => {
+      Ranking { answer, measure: :deviation, usual: 0.0, inputs: planned.steps.inputs_of(answer) }
+    })
+
+    finish(edit rankings, planned.steps, 1, group_size_for(1))
+    rankings[1].gains() else panic("it varies")
+  })
+
+  expect narrowings[0] == narrowings[1]
+}
+
 // Given a, the answer is yes with chance a, and the mean of sqrt(a (1 - a)) is pi / 8.
 test "a yes or a no is ranked by its deviation" {
   found = ranked("y = b < a\na = uniform(0 to 1)\nb = uniform(0 to 1)", :deviation)
