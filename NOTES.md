@@ -13,6 +13,9 @@ SPEC.md is a brief, so these were decided here. The owner may want them otherwis
   which can break rule 7. For `a and b`, with chances of 1% and 2.3%, b is put first, though a would
   narrow it by 90% and b by 85%. Pinning a chance at yes and at no, weighted by its odds, would mend
   that, but needs a second way of ranking.
+- **Is the 90% range the right measure for a risk just over 5%?** The range then ends among the risk's
+  smallest losses, so pinning the loss's size widens it, and can be shown as -1000%. Such an answer
+  could be ranked by its standard deviation, as a rarer risk is.
 - **Which month does a monthly answer report in full?** The latest that has a value, even if that's a
   closing value such as `x[months + 1] = 0`. It could be `x[months]` instead.
 - **Should `months` have a limit?** Any number up to 2,147,483,647 is accepted, so a slip such as
@@ -60,7 +63,7 @@ SPEC.md is a brief, so these were decided here. The owner may want them otherwis
   deviation in all the groups instead.
 - A ranking runs from 16,384 to 131,072 trials for each input, by how many were asked for. It leaves
   out a group with fewer than 21 valid trials, and doesn't list an input that the answer never uses.
-- Pinning a monthly input pins all its months, each at 64 percentiles of its own, so that what's rare
-  in one month happens as often over the months as it does unpinned.
+- Pinning a monthly input pins all the months that the answer uses, each at 64 percentiles of its own,
+  so that what's rare in one month happens about as often over those months as it does unpinned.
 - Pinning an input whose ends or chance are uncertain pins only its own luck, and the inputs behind
   those are ranked separately.

@@ -13,10 +13,11 @@ pub type Shape =
   | bell  // normally, with 5% below 0 and 5% above 1
 
 // `line` is the input's. A monthly input has a draw for each month, each with its own stream.
-pub data Draw { stream: u64, shape: Shape, line: Size, earlier_months: u32 }
+// Those that are pinned together each get a `turn`, from 0 up, which only affects their pins.
+pub data Draw { stream: u64, shape: Shape, line: Size, turn: u32 = 0 }
 
-pub fn Draw.of(name: Str, shape: Shape, line: Size, earlier_months: u32 = 0) -> Draw {
-  Draw { stream: xxh.xxh64(name), shape, line, earlier_months }
+pub fn Draw.of(name: Str, shape: Shape, line: Size) -> Draw {
+  Draw { stream: xxh.xxh64(name), shape, line }
 }
 
 pub fn Draw.in_trial(self, key: u64) -> F64 { @shape.at_fraction(fraction(key, @stream)) }
@@ -39,9 +40,9 @@ const offset_count = 1_346_269
 const offset_stride = 832_040
 
 // Where each pin is within its group's share of the percentiles. It starts in the middle, and moves
-// on by the golden ratio each month, so that the months fill the gaps evenly and reach the tails.
+// on by the golden ratio each turn, so that the months fill the gaps evenly and reach the tails.
 fn Draw.pin_offset(self) -> F64 {
-  offset = (offset_count / 2 + Int(@earlier_months) * offset_stride) % offset_count
+  offset = (offset_count / 2 + Int(@turn) * offset_stride) % offset_count
   (F64(offset) + 0.5) / F64(offset_count)
 }
 

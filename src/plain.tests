@@ -36,13 +36,14 @@ pub fn spread(take valid: List<F64>, measure: Measure) -> F64? {
 }
 
 pub fn rank(
-  free: Steps,
+  planned: Steps,
   answer: StepId,
   measure: Measure,
   seed: u64,
   trial_count: Size,
 ) -> List<Gain>? {
   group_size = min(trial_count.ceil_div(group_count).round_up(256), 2048)
+  free = planned.with_turns(planned.turns_for(answer))
   inputs = free.inputs_of(answer)
   var pins: List<Size?> = [none], typical = List<F64>()
   for line in inputs { pins.push(line) }

@@ -85,18 +85,13 @@ fn Draft.lower_cell(edit self, cell: Cell, formula: Formula) -> NodeId {
   match formula.body {
     :expression(expr) => @lower(expr, place)
     :range(spread, low, high) => {
-      draw = draw_for(cell, formula, if spread == :uniform { :flat } else { :bell })
+      draw = Draw.of(cell.title(), if spread == :uniform { :flat } else { :bell }, line)
       @range(spread, @lower(low, place), @lower(high, place), @push(:draw(draw)), line)
     }
     :chance(probability) => {
-      @chance(@lower(probability, place), @push(:draw(draw_for(cell, formula, :flat))), line)
+      @chance(@lower(probability, place), @push(:draw(Draw.of(cell.title(), :flat, line))), line)
     }
   }
-}
-
-fn draw_for(cell: Cell, formula: Formula, shape: luck.Shape) -> Draw {
-  month = if formula.scope is :every_month(_) and cell.month is some(own) { own } else { 1 }
-  Draw.of(cell.title(), shape, cell.line, earlier_months: u32(month - 1))
 }
 
 // A natural range that doesn't include zero is spread by ratios, which makes it lognormal, so that

@@ -177,9 +177,10 @@ test "a monthly input's pins are spread as its draws are, even far into the tail
   name: u16,
   extra_months: u8,
 ) {
-  plan = build(syntax.parse("months = {1 + Int(extra_months)}\nx{name}[m] = uniform(0 to 1)"))
+  sheet = "y = sum(x{name})\nmonths = {1 + Int(extra_months)}\nx{name}[m] = uniform(0 to 1)"
+  plan = build(syntax.parse(sheet))
   var pins = List<F64>()
-  for step in plan.steps.list {
+  for step in plan.steps.with_turns(plan.steps.turns_for(plan.cell_steps[0])).list {
     :draw(draw) = step else continue
     for group in 0..luck.group_count { pins.push(draw.pinned_in(group)) }
   }

@@ -12,7 +12,7 @@ import ./gauge { Gauge, Measure }
 import ./lanes { Lanes, width }
 import ./luck { Group, Trial, group_count }
 import ./pins { unpinned }
-import ./steps { StepId, Steps }
+import ./steps { StepId, Steps, Turns }
 import ./summary { Summary }
 import ./sums
 
@@ -123,10 +123,15 @@ pub fn Pass.next(
   seed: u64,
   group_size: Size,
 ) -> Pass? {
-  var positions = List<Size>(), lines = Set<Size>()
+  var positions = List<Size>(), lines = Set<Size>(), turns: Turns = Map()
   for position, ranking in rankings {
     left = ranking.inputs_left()
     if left.is_empty() or positions.size == rankings_in_a_pass { continue }
+
+    // Rankings can only share a pass if they pin each draw in the same way.
+    own = steps.turns_for(ranking.answer)
+    if own.any((id, turn) => turns.get(id) is some(other) and other != turn) { break }
+    for id, turn in own { turns[id] = turn }
     positions.push(position)
     lines.extend(left)
   }
@@ -134,7 +139,7 @@ pub fn Pass.next(
   if positions.is_empty() { return none }
   pinned = copy lines.keys().first_items(pins.most_pins)
   entered = positions.map(i => rankings[i])
-  (program, errors) = compile_pass(entered, steps, watched, pinned)
+  (program, errors) = compile_pass(entered, steps.with_turns(turns), watched, pinned)
   gauges = entered.map(ranking => Gauge.new(ranking.measure, ranking.usual, group_size))
   Pass { program, seed, group_size, positions, gauges, errors, pinned }
 }

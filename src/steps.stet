@@ -165,6 +165,33 @@ pub fn Steps.inputs_of(self, answer: StepId) -> List<Size> {
   lines.keys().sorted()
 }
 
+pub type Turns = Map<StepId, u32>
+
+// Gives a turn to each draw that an answer uses, so that an input's pins are spread evenly over
+// just those months. The latest comes first, since answers that end in the same month then tend to
+// agree.
+pub fn Steps.turns_for(self, answer: StepId) -> Turns {
+  var turns: Turns = Map(), taken_by_line = Map<Size, u32>()
+  for id in reverse @needed_for([answer]) {
+    :draw(draw) = @list[id] else continue
+    edit taken = taken_by_line.get_or_insert(draw.line, 0)
+    turns[id] = taken
+    taken += 1
+  }
+
+  turns
+}
+
+// Every step keeps its id.
+pub fn Steps.with_turns(self, turns: Turns) -> Steps {
+  Steps {
+    list: List.filled_by(@list.size, id => match @list[id] {
+      :draw(draw) if turns.get(id) is some(turn) => Step.draw(Draw { ..draw, turn })
+      other => other
+    }),
+  }
+}
+
 // Works out the value of every step in one trial.
 pub fn Steps.evaluate(self, seed: u64, trial: luck.Trial) -> List<Value> {
   claim result.size == @list.size
