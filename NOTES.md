@@ -3,12 +3,6 @@
 ## Open questions about the spec
 SPEC.md is a brief, so these were decided here. The owner may want them otherwise.
 
-- **What does a low and a high mean?** `10 to 20` is taken as a 90% range, and not as hard limits.
-  `uniform(10 to 20)` gives hard limits.
-- **Does one bad formula spoil the whole trial?** Only for the answers that use it. A formula that's
-  named only in a branch which the trial doesn't take spoils nothing.
-- **At what value is an input pinned?** Nobody knows yet what it will turn out to be, so it's pinned
-  at many values across its range, and the typical narrowing is reported.
 - **Should rare one-off chances be ranked more finely?** The 64 pins round a chance to the nearest 1/64,
   which can break rule 7. For `a and b`, with chances of 1% and 2.3%, b is put first, though a would
   narrow it by 90% and b by 85%. Pinning a chance at yes and at no, weighted by its odds, would mend
@@ -33,8 +27,16 @@ SPEC.md is a brief, so these were decided here. The owner may want them otherwis
    luck has nothing to do with another's.
 7. The input at the top of the ranking is the one that's most worth pinning down, and one that can't
    change the answer narrows it by nothing.
+8. A change to the program leaves every trial with the values that it had before.
 
 ## Other rules
+- A low and a high, as in `10 to 20`, are a 90% range. Only `uniform(10 to 20)` gives hard limits.
+- An invalid formula spoils only the answers that use it. One that's named only in a branch which the
+  trial doesn't take spoils nothing.
+- Nobody knows yet what an input will turn out to be, so it's pinned at many values, and the typical
+  narrowing is reported.
+- The count of trials has no limit. The times and memory that README.md states are accepted, and
+  testing is enough for what it lists as only tested.
 - A range or a chance has to be a whole formula, so that it has a name to be ranked by. A range's ends
   are single terms, so `a + 1 to 2` is refused.
 - An input's luck depends only on the seed, the trial's number, its name and its month. The seed is 1
