@@ -140,3 +140,22 @@ test "any range at all gets a report" (a: Finite, b: Finite, is_uniform: Bool) {
   text = report("months = 2\nx[m] = {if is_uniform { "uniform({range})" } else { range }}", 50)
   expect text.contains("\nx[2]\n") and not text.contains("NaN") and not text.contains("inf")
 }
+
+// What the last ranking in a full-size report is by, and each input's percent, in order.
+fn ranking_in(sheet: Str) -> (Text, List<(Text, Int)>) {
+  lines = report(sheet, 100_000).lines().map(line => "{line.trim()}")
+  at = lines.find_last_where(line => line.starts_with("Pinning")) else panic("it's ranked")
+  percents: List<(Text, Int)> = lines[at + 1..].map(line => {
+    [name, percent, ..] = line.words().list() else panic("a row of the ranking")
+    ("{name}", percent.trim_suffix("%").to_int() else panic("a percent"))
+  })
+
+  measure = lines[at].trim_prefix("Pinning down one input would typically narrow the ")
+  ("{measure.trim_suffix(" by:")}", percents)
+}
+
+test "the rarer of two safeguards comes first" {
+  (pump, backup, percent) = each(("0.8%", "2%", 91), ("1%", "2.3%", 90), ("0.7%", "30%", 93))
+  (_, found) = ranking_in("pump = chance({pump})\nbackup = chance({backup})\ny = pump and backup")
+  expect found[0].0 == "pump" and (found[0].1 - percent).abs() <= 2
+}
