@@ -2,12 +2,13 @@ import math
 import ./plan
 import ./syntax
 
-// Ranks the inputs of the first formula. This is the fewest trials that a ranking ever runs.
-fn ranked(sheet: Str, measure: Measure = :range) -> List<(Text, F64)> {
+// Ranks the inputs of the first formula. By default, it's with the fewest trials that a ranking
+// runs.
+fn ranked(sheet: Str, measure: Measure = :range, trial_count: Size = 1) -> List<(Text, F64)> {
   planned = plan.build(syntax.parse(sheet))
   answer = planned.cell_steps[0]
   var rankings = [Ranking { answer, measure, usual: 0.0, inputs: planned.steps.inputs_of(answer) }]
-  finish(edit rankings, planned.steps, 1, group_size_for(1))
+  finish(edit rankings, planned.steps, 1, group_size_for(trial_count))
   gains = rankings[0].gains() else return []
   gains.map(gain => (planned.title(gain.line), gain.narrowing))
 }
@@ -85,6 +86,48 @@ test "one month is ranked as a lone input is, whatever else is ranked with it" {
 test "a yes or a no is ranked by its deviation" {
   found = ranked("y = b < a\na = uniform(0 to 1)\nb = uniform(0 to 1)", :deviation)
   expect found.size == 2 and found.all(gain => (gain.1 - (1.0 - math.pi / 4.0)).abs() < 0.02)
+}
+
+// What knowing one of two chances really gains. `y` is the answer for each outcome of it, and then
+// of the other.
+fn real_narrowing(own: F64, other: F64, y: [[F64; 2]; 2]) -> F64 {
+  var mean = 0.0, square = 0.0, left = 0.0
+  for i, share in [1.0 - own, own] {
+    mean += share * ((1.0 - other) * y[i][0] + other * y[i][1])
+    square += share * ((1.0 - other) * y[i][0].powi(2) + other * y[i][1].powi(2))
+    left += share * (y[i][1] - y[i][0]).abs() * (other * (1.0 - other)).sqrt()
+  }
+
+  1.0 - left / (square - mean * mean).sqrt()
+}
+
+// In 100,000 trials, the rarest still comes out each way about a hundred times.
+type PerMille = Int where 1 <= it <= 999
+
+test "any two chances narrow any answer by about what they really would" (
+  a: PerMille,
+  b: PerMille,
+  y: [i8; 4],
+) {
+  if y.all(each => each == y[0]) { return }
+  sheet = """
+    y = if a then (if b then {y[3]} else {y[2]}) else (if b then {y[1]} else {y[0]})
+    a = chance({a} / 1k)
+    b = chance({b} / 1k)
+    """
+  (p, q, outcomes) = (F64(a) / 1000.0, F64(b) / 1000.0, y.map(each => F64(each)))
+  by_a = real_narrowing(p, q, [[outcomes[0], outcomes[1]], [outcomes[2], outcomes[3]]])
+  by_b = real_narrowing(q, p, [[outcomes[0], outcomes[2]], [outcomes[1], outcomes[3]]])
+
+  found = ranked(sheet, :deviation, 100_000)
+  expect found.size == 2
+  for (name, narrowing) in found {
+    expect (narrowing - if name == "a" { by_a } else { by_b }).abs() < 0.04
+  }
+
+  if (by_a - by_b).abs() > 0.05 {
+    expect found[0].0 == if by_a > by_b { "a" } else { "b" }
+  }
 }
 
 test "inputs beyond the first program are ranked too" {
