@@ -3,10 +3,6 @@
 ## Open questions about the spec
 SPEC.md is a brief, so these were decided here. The owner may want them otherwise.
 
-- **Should rare one-off chances be ranked more finely?** The 64 pins round a chance to the nearest 1/64,
-  which can break rule 7. For `a and b`, with chances of 1% and 2.3%, b is put first, though a would
-  narrow it by 90% and b by 85%. Pinning a chance at yes and at no, weighted by its odds, would mend
-  that, but needs a second way of ranking.
 - **Is the 90% range the right measure for a risk just over 5%?** The range then ends among the risk's
   smallest losses, so pinning the loss's size widens it, and can be shown as -1000%. Such an answer
   could be ranked by its standard deviation, as a rarer risk is.
@@ -26,7 +22,8 @@ SPEC.md is a brief, so these were decided here. The owner may want them otherwis
 6. My ranges mean what I wrote: 5% of trials fall below the low and 5% above the high, and one input's
    luck has nothing to do with another's.
 7. The input at the top of the ranking is the one that's most worth pinning down, and one that can't
-   change the answer narrows it by nothing.
+   change the answer narrows it by nothing. Of two chances, the one that's clearly more worth pinning
+   down comes first in a ranking by standard deviation.
 8. A change to the program leaves every trial with the values that it had before.
 
 ## Other rules
@@ -63,6 +60,10 @@ SPEC.md is a brief, so these were decided here. The owner may want them otherwis
   unpinned. So a risk that's rarer than 5% hardly counts, and a narrowing can be negative.
 - An answer with only two values, or whose 90% range has no width, is ranked by its mean standard
   deviation in all the groups instead.
+- A chance that's weighed by its odds has no groups. All of the ranking's trials are run with it as yes
+  and again as no, and the two deviations are compared with that of both outcomes mixed by the odds.
+  If only one outcome has valid trials, it narrows the answer by nothing. With fewer than 21 valid
+  results in the two runs, the answer isn't ranked.
 - A ranking runs from 16,384 to 131,072 trials for each input, by how many were asked for. It leaves
   out a group with fewer than 21 valid trials, and doesn't list an input that the answer never uses.
 - Pinning a monthly input pins all the months that the answer uses, each at 64 percentiles of its own,

@@ -77,7 +77,7 @@ pub fn Gauge.trim(edit self) {
 pub data Overtrimmed {}
 
 // With fewer, the 5th and 95th percentiles are just the ends.
-const fewest_valid = 21
+pub const fewest_valid = 21
 
 // Returns none if there are too few valid trials. Only ratios of spreads are used, so both measures
 // are halved, which keeps them finite.

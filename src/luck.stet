@@ -14,7 +14,13 @@ pub type Shape =
 
 // `line` is the input's. A monthly input has a draw for each month, each with its own stream.
 // Those that are pinned together each get a `turn`, from 0 up, which only affects their pins.
-pub data Draw { stream: u64, shape: Shape, line: Size, turn: u32 = 0 }
+pub data Draw {
+  stream: u64,
+  shape: Shape,
+  line: Size,
+  turn: u32 = 0,
+  is_pinned_at_ends: Bool = false,
+}
 
 pub fn Draw.of(name: Str, shape: Shape, line: Size) -> Draw {
   Draw { stream: xxh.xxh64(name), shape, line }
@@ -26,9 +32,18 @@ pub fn Draw.in_trial(self, key: u64) -> F64 { @shape.at_fraction(fraction(key, @
 pub const group_count = 64
 pub type Group = Int where 0 <= it < group_count
 
-// The groups take evenly spaced percentiles. Each stream shuffles them in its own way, so that the
-// months of a monthly input aren't all high in the same group.
+// A draw that's pinned at its ends is as low as it can be in the one, and as high in the other.
+pub const lowest_group: Group = 0
+pub const highest_group: Group = 1
+
+// Otherwise the groups take evenly spaced percentiles. Each stream shuffles them in its own way, so
+// that the months of a monthly input aren't all high in the same group.
 pub fn Draw.pinned_in(self, group: Group) -> F64 {
+  if @is_pinned_at_ends {
+    margin = F64.epsilon() / 2.0
+    return @shape.at_fraction(if group == lowest_group { margin } else { 1.0 - margin })
+  }
+
   own = splitmix.mix(@stream +% u64(group))
   var place = 0
   for other in 0..group_count { place += Int(splitmix.mix(@stream +% u64(other)) < own) }

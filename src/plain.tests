@@ -3,17 +3,21 @@
 import math
 import ./distribution { Distribution }
 import ./gauge { Measure }
-import ./luck { Group, Trial, group_count }
+import ./luck { Draw, Group, Trial, group_count }
 import ./machine
 import ./ranking { Gain }
 import ./steps { StepId, Steps }
 
 // Returns steps in which the input on this line is a constant, and the answer's step among them.
 pub fn with_pin(free: Steps, answer: StepId, line: Size?, group: Group) -> (Steps, StepId) {
+  with_draws(free, answer, line, draw => draw.pinned_in(group))
+}
+
+fn with_draws(free: Steps, answer: StepId, line: Size?, fixed: fn(Draw) -> F64) -> (Steps, StepId) {
   var pinned = Steps.new(), new_ids = List<StepId>()
   for step in free.list[..answer + 1] {
     new_ids.push(pinned.add(match step {
-      :draw(draw) if line == draw.line => steps.constant(:number(draw.pinned_in(group)))
+      :draw(draw) if line == draw.line => steps.constant(:number(fixed(draw)))
       other => other.renumbered(operand => new_ids[operand])
     }))
   }
@@ -35,6 +39,23 @@ pub fn spread(take valid: List<F64>, measure: Measure) -> F64? {
   scale * (squares / F64(group.ascending.size)).sqrt()
 }
 
+// What knowing the chance on this line would gain, over the first `count` trials.
+pub fn weigh(free: Steps, answer: StepId, line: Size, odds: F64, seed: u64, count: Size) -> F64 {
+  trials: List<Trial> = List.filled_by(count, i => i + 1)
+  var left = 0.0, weight = 0.0, sum = 0.0, squares = 0.0
+  for (position, share) in [(0.0, odds), (1.0, 1.0 - odds)] {
+    (pinned, id) = with_draws(free, answer, line, _ => position)
+    valid = machine.compile(pinned, [id]).run(seed, trials).remove(0).numbers
+    left += share * 2.0 * (spread(valid, :deviation) else panic("each outcome has valid trials"))
+    weight += share * F64(valid.size)
+    sum += share * math.sum(valid)
+    squares += share * math.sum_of(valid, x => x * x)
+  }
+
+  1.0 - left / (squares / weight - (sum / weight).powi(2)).sqrt()
+}
+
+// It pins every input at percentiles, even a chance.
 pub fn rank(
   planned: Steps,
   answer: StepId,

@@ -3,8 +3,9 @@
 // Nobody knows yet what an input will turn out to be, so each group of trials pins it at a
 // different percentile. The answer's spread within the groups is compared with its spread in the
 // very same trials with nothing pinned, so an input that makes no difference narrows it by exactly
-// nothing.
+// nothing. In a ranking by standard deviation, a chance with fixed odds is weighed by them instead.
 import parallel
+import ./chances { Chance }
 import ./compiler { Output }
 import ./distribution { Distribution }
 import ./engine { Engine, Program }
@@ -36,6 +37,10 @@ pub type Ranking {
   usual: F64,
   inputs: List<Size>,
 
+  // Those of the inputs that are weighed by their odds, and the narrowing for each one's line.
+  chances: List<Chance>,
+  weighed: Map<Size, F64?> = Map(),
+
   // The typical spread with the input on each line pinned, or with none.
   spreads: Map<Size?, F64?> = Map(),
 
@@ -47,26 +52,41 @@ pub type Ranking {
 
 // `found` may be a summary of just the first trials.
 pub fn Ranking.new(steps: Steps, answer: StepId, found: Summary) -> Ranking {
-  (measure, usual) = (gauge.measure_for(found), found.percentile(50))
-  Ranking { answer, measure, usual, inputs: steps.inputs_of(answer) }
+  Ranking.by_measure(steps, answer, gauge.measure_for(found), found.percentile(50))
 }
 
-fn Ranking.inputs_left(self) -> List<Size> { @inputs.filter(line => not @spreads.has(line)) }
+fn Ranking.by_measure(steps: Steps, answer: StepId, measure: Measure, usual: F64) -> Ranking {
+  Ranking {
+    answer,
+    measure,
+    usual,
+    inputs: steps.inputs_of(answer),
+    chances: if measure == :deviation { chances.with_fixed_odds(steps, answer) } else { [] },
+  }
+}
+
+// The inputs that a pass still has to pin.
+fn Ranking.inputs_left(self) -> List<Size> {
+  to_weigh = Set.of(@chances.map(chance => chance.line))
+  @inputs.filter(line => not (@spreads.has(line) or to_weigh.has(line)))
+}
 
 // Returns the greatest gain first, or none if the groups have too few valid trials, or no spread,
 // to measure.
 pub fn Ranking.gains(self) -> List<Gain>? {
   if @inputs.is_empty() { return none }
-  whole = try (@spreads.get(none) else panic("it's finished"))
-  if whole == 0.0 { return none }
   var gains = List<Gain>()
-  for line in @inputs {
-    pinned = try (@spreads.get(line) else panic("it's finished"))
-    gains.push(Gain { line, narrowing: 1.0 - pinned / whole })
-  }
-
+  for line in @inputs { gains.push(Gain { line, narrowing: try @narrowing(line) }) }
   gains.sort_by(gain => -gain.narrowing)
   gains
+}
+
+fn Ranking.narrowing(self, line: Size) -> F64? {
+  if @weighed.get(line) is some(found) { return found }
+  whole = try (@spreads.get(none) else panic("it's finished"))
+  if whole == 0.0 { return none }
+  pinned = try (@spreads.get(line) else panic("it's finished"))
+  1.0 - pinned / whole
 }
 
 // Forgets the spreads that might be in another order, or show another percent, without their error.
@@ -93,10 +113,14 @@ fn has_one_percent(pinned: F64, whole: F64, error: F64) -> Bool {
   least.percent() == most.percent()
 }
 
-// Runs as many passes as the rankings still need.
+// Runs as many passes as the rankings still need, and weighs their chances.
 pub fn finish(edit rankings: [Ranking], steps: Steps, seed: u64, group_size: Size) {
   while Pass.next(rankings, steps, [], seed, group_size) is some(pass) {
     pass.record(edit rankings, parallel.filled_by(group_count, g => pass.run(g, (_, _, _) => {})))
+  }
+
+  for edit ranking in rankings {
+    ranking.weighed = chances.narrowings(steps, ranking.answer, ranking.chances, seed, group_size)
   }
 }
 

@@ -7,7 +7,7 @@ import ./syntax
 fn ranked(sheet: Str, measure: Measure = :range, trial_count: Size = 1) -> List<(Text, F64)> {
   planned = plan.build(syntax.parse(sheet))
   answer = planned.cell_steps[0]
-  var rankings = [Ranking { answer, measure, usual: 0.0, inputs: planned.steps.inputs_of(answer) }]
+  var rankings = [Ranking.by_measure(planned.steps, answer, measure, 0.0)]
   finish(edit rankings, planned.steps, 1, group_size_for(trial_count))
   gains = rankings[0].gains() else return []
   gains.map(gain => (planned.title(gain.line), gain.narrowing))
@@ -72,7 +72,7 @@ test "one month is ranked as a lone input is, whatever else is ranked with it" {
     sheet = "all = {total}\ny = x[{month}] * z\nmonths = 6\nx[{scope}] = {input}\nz = 1 to 9"
     planned = plan.build(syntax.parse(sheet))
     var rankings = planned.cell_steps[..2].map(answer => {
-      Ranking { answer, measure: :deviation, usual: 0.0, inputs: planned.steps.inputs_of(answer) }
+      Ranking.by_measure(planned.steps, answer, :deviation, 0.0)
     })
 
     finish(edit rankings, planned.steps, 1, group_size_for(1))
@@ -130,6 +130,47 @@ test "any two chances narrow any answer by about what they really would" (
   }
 }
 
+// Most groups never see `a`, so their mean deviation would make too little of it.
+test "a rare and costly risk comes before a common one that matters less" {
+  found = ranked("y = 1M * a + 100k * b\na = chance(0.05%)\nb = chance(3%)", :deviation, 100_000)
+  expect is_close(found, [("a", 0.39), ("b", 0.21)])
+}
+
+test "a chance that can't change the answer narrows it by exactly nothing" {
+  (formula, odds) = each(
+    ("x + 0 * a", "0.3%"),
+    ("x + (a - a)", "37%"),
+    ("if a then x else x", "99.9%"),
+    ("if a then 1 / 0 else x", "37%"),
+    ("if a then x else 1 / 0", "37%"),
+    ("x + a", "0%"),
+    ("x + a", "100%"),
+  )
+
+  sheet = "y = {formula}\na = chance({odds})\nx = {each("1 to 9", "chance(1%)")}"
+  expect ranked(sheet, :deviation) == [("x", 1.0), ("a", 0.0)]
+}
+
+test "a chance is ranked at any size, but not with no spread or too few valid trials" {
+  expect ranked("y = if a then 1.7e308 else -1.7e308\na = chance(1%)", :deviation) == [("a", 1.0)]
+  formula = each("a - a", "a / 0", "if b and c then a else 1 / 0")
+  sheet = "y = {formula}\na = chance(50%)\nb = chance(1%)\nc = chance(1%)"
+  expect ranked(sheet, :deviation).is_empty()
+}
+
+test "chances beyond the first program are weighed too" {
+  set_time_limit(120s)
+  var sheet = "y = 0", inputs = ""
+  for i in 1..=pins.most_pins + 2 {
+    sheet.add(" + x{i}")
+    inputs.add("\nx{i} = chance({if i == pins.most_pins + 1 { "1%" } else { "0%" }})")
+  }
+
+  found = ranked(sheet + inputs, :deviation)
+  expect found.size == pins.most_pins + 2 and found[0] == ("x{pins.most_pins + 1}", 1.0)
+  expect found[1..].all(gain => gain.1 == 0.0)
+}
+
 test "inputs beyond the first program are ranked too" {
   var sheet = "y = 0", inputs = ""
   for i in 1..=pins.most_pins + 2 {
@@ -166,7 +207,7 @@ test "answers beyond the first pass are ranked too" {
 test "a group whose gauges trim too much is run again, and is only watched once" {
   planned = plan.build(syntax.parse("x = 1 to 2"))
   answer = planned.cell_steps[0]
-  rankings = [Ranking { answer, measure: :range, usual: 0.0, inputs: [1] }]
+  rankings = [Ranking.by_measure(planned.steps, answer, :range, 0.0)]
   pass = Pass.next(rankings, planned.steps, [answer], 1, 2048) else panic("it isn't finished")
 
   // This gauge expects a tiny group, so it leaves almost no margin.
@@ -190,9 +231,9 @@ fn long_sum_as_shown(more: Str, may_estimate: Bool) -> (List<(Size, F64)>, Int) 
   for i in 1..=40 { sheet.add("\nx{i} = uniform(0 to {i})") }
   planned = plan.build(syntax.parse(sheet))
   answer = planned.cell_steps[3]
-  inputs = planned.steps.inputs_of(answer)
+  by_range = Ranking.by_measure(planned.steps, answer, :range, 0.0)
 
-  var rankings = [Ranking { answer, measure: :range, usual: 0.0, inputs, may_estimate }], passes = 0
+  var rankings = [Ranking { ..by_range, may_estimate }], passes = 0
   while Pass.next(rankings, planned.steps, [], 1, 256) is some(pass) {
     pass.record(
       edit rankings,

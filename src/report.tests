@@ -159,3 +159,25 @@ test "the rarer of two safeguards comes first" {
   (_, found) = ranking_in("pump = chance({pump})\nbackup = chance({backup})\ny = pump and backup")
   expect found[0].0 == "pump" and (found[0].1 - percent).abs() <= 2
 }
+
+test "a rare chance that makes no difference is shown at 0%" {
+  sheet = """
+    pump = chance(0.8%)
+    backup = chance(2%)
+    flood = pump + backup * 0
+    """
+  expected = """
+    100,000 trials, seed 1
+
+    flood
+      outcome  share  as in trial
+      yes (1)   0.8%          120  ▍
+       no (0)  99.2%            1  ███████████████████████████████████████▊
+
+      Pinning down one input would typically narrow the standard deviation by:
+        pump    100%  ████████████████████████████████████████
+        backup    0%
+
+    """
+  expect report(sheet, 100_000) == expected
+}

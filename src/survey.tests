@@ -105,3 +105,46 @@ test "the gains are those of running the whole sheet again for each pin" {
     expect finding.gains == plain.rank(planned.steps, subjects[i].step, measure, 3, trial_count)
   }
 }
+
+const sheet_of_chances = """
+  months = 3
+  fixed = chance(3 * share)
+  monthly[m] = chance(m * 4%)
+  unsure = chance(luck)
+  luck = uniform(0 to 1)
+  share = 2%
+  one_month = fixed and monthly[2] or unsure and luck < 10%
+  all_months = max(monthly) and not fixed
+  flawed = (if fixed then sqrt(luck - 0.5) else 1) * monthly[1] * monthly[1]
+  by_range = fixed + monthly[2] + 9 * luck
+  show one_month, all_months, flawed, by_range
+  """
+
+test "only a lone draw with fixed odds is weighed by them, and only for a standard deviation" {
+  set_time_limit(120s)
+  planned = plan.build(syntax.parse(sheet_of_chances))
+  subjects =
+    planned.answers.map(cells => Subject { step: planned.cell_steps[cells[0]], detail: :summary })
+  findings = Survey { steps: planned.steps, seed: 3, trial_count: 1000 }.findings(subjects)
+
+  cases: List<(gauge.Measure, List<(Size, F64)>)> = [
+    (:deviation, [(2, 0.06), (3, 0.08)]),
+    (:deviation, [(2, 0.06)]),
+    (:deviation, [(2, 0.06), (3, 0.04)]),
+    (:range, []),
+  ]
+  for i, (measure, odds_by_line) in cases {
+    answer = subjects[i].step
+    gains = findings[i].gains else panic("it varies")
+    pinned = plain.rank(planned.steps, answer, measure, 3, 1000) else panic("it varies")
+    expect gains.size == pinned.size
+    for gain in gains {
+      if Map.of_pairs(odds_by_line).get(gain.line) is some(odds) {
+        weighed = plain.weigh(planned.steps, answer, gain.line, odds, 3, 16_384)
+        expect (gain.narrowing - weighed).abs() < 1e-9
+      } else {
+        expect pinned.has(gain)
+      }
+    }
+  }
+}

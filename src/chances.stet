@@ -1,0 +1,96 @@
+// Works out how much knowing a chance would narrow an answer's standard deviation.
+//
+// Evenly spaced pins would round its odds to the nearest 1/64. So all of a ranking's trials are run
+// with it as yes and again as no, and each outcome counts by its odds. The groups are taken
+// together, since in most of them a rare risk never happens.
+import parallel
+import ./compiler { Output }
+import ./engine { Engine, Program }
+import ./gauge
+import ./lanes { width }
+import ./luck { Group, group_count }
+import ./moments { Moments }
+import ./pins { unpinned }
+import ./steps { StepId, Steps }
+
+pub data Chance { line: Size, odds: F64 }
+
+// Returns the chances whose odds depend on no input, and of which the answer uses just one draw.
+pub fn with_fixed_odds(steps: Steps, answer: StepId) -> List<Chance> {
+  var found = List<Chance>(), draws_by_line = Map<Size, Int>()
+  for id in steps.needed_for([answer]) {
+    if steps.list[id] is :draw(draw) { draws_by_line.increment(draw.line) }
+
+    // The plan writes a chance as `draw < odds`, and compares no other input's bare draw.
+    if steps.list[id] is :binary(:less, a, b, _)
+        and steps.list[a] is :draw(draw)
+        and steps.list[b] is :number(bits) {
+      found.push(Chance { line: draw.line, odds: F64.from_bits(bits) })
+    }
+  }
+
+  found.filter(chance => draws_by_line.get(chance.line) == 1)
+}
+
+// Returns the narrowing for each chance's line. It's none if there are too few valid trials, or no
+// spread, to measure.
+pub fn narrowings(
+  steps: Steps,
+  answer: StepId,
+  chances: [Chance],
+  seed: u64,
+  group_size: Size,
+) -> Map<Size, F64?> {
+  var found = Map<Size, F64?>()
+  for batch in chances.chunks(pins.most_pins) {
+    output = Output { step: answer, is_ranked: true }
+    program = compiler.compile(steps.with_pins_at_ends(), [output], batch.map(each => each.line))
+    if_yes = measure(program, batch.size, luck.lowest_group, seed, group_size)
+    if_no = measure(program, batch.size, luck.highest_group, seed, group_size)
+    for i, chance in batch {
+      found[chance.line] = narrowing(chance.odds, if_yes[i], if_no[i])
+    }
+  }
+
+  found
+}
+
+// Runs the trials of all the groups with one group's pins, and returns the answer's moments for
+// each of the pinned inputs.
+fn measure(
+  program: Program,
+  pinned_count: Size,
+  pinned_as: Group,
+  seed: u64,
+  group_size: Size,
+) -> List<Moments> {
+  by_group = parallel.filled_by(group_count, group => {
+    var engine = Engine.new(program, seed, pinned_as), own = List.filled(pinned_count, Moments {})
+    for done in 0..group_size by width {
+      engine.run(group * group_size + done + 1, (_, version, row) => {
+        if version != unpinned { own[version - 1] = own[version - 1].with(Moments.of(row)) }
+      })
+    }
+
+    own
+  })
+
+  var joined = List.filled(pinned_count, Moments {})
+  for own in by_group {
+    for i, edit so_far in joined { so_far = so_far.with(own[i]) }
+  }
+
+  joined
+}
+
+// The unpinned spread is that of the two outcomes together, so it doesn't hang on how often a rare
+// one happened to come up. If they're the same, the narrowing is exactly nothing.
+fn narrowing(odds: F64, if_yes: Moments, if_no: Moments) -> F64? {
+  if if_yes.count + if_no.count < F64(gauge.fewest_valid) { return none }
+  whole = if_yes.times(odds).with(if_no.times(1.0 - odds)).half_deviation
+  if whole == 0.0 { return none }
+
+  // An outcome with no valid trial is left out, and then only the other remains.
+  if if_yes.count == 0.0 or if_no.count == 0.0 { return 0.0 }
+  1.0 - moments.blend(if_no.half_deviation, if_yes.half_deviation, odds) / whole
+}
