@@ -181,3 +181,121 @@ test "a rare chance that makes no difference is shown at 0%" {
     """
   expect report(sheet, 100_000) == expected
 }
+
+test "the size of a loss is worth pinning down when its risk is just over 5%" {
+  (measure, found) =
+    ranking_in("risk = chance(6%)\nloss = 100k to 5M\ny = if risk then loss else 0")
+  expect measure == "standard deviation" and found.map(each => each.0) == ["risk", "loss"]
+  expect (found[0].1 - 78).abs() <= 2 and (found[1].1 - 54).abs() <= 2
+}
+
+test "each answer's measure is decided on its own" {
+  sheet = """
+    luck = uniform(0 to 1)
+    loss = 100k to 5M
+    cost = if luck < 6% then loss else 0
+    show cost, loss
+    """
+  expected = """
+    100,000 trials, seed 1
+
+    cost
+      percentile  value  as in trial
+              1%      0            1
+              5%      0            1
+             25%      0            1
+             50%      0            1
+             75%      0            1
+             95%   197k        16565
+             99%  2.15M        39032
+            mean  82.4k
+
+         0 to 200k  95.0%  ████████████████████████████████████████
+      200k to 400k   1.0%  ▌
+      400k to 600k   0.8%  ▍
+      600k to 800k   0.6%  ▎
+      800k to   1M   0.4%  ▎
+        1M to 1.2M   0.4%  ▎
+      1.2M to 1.4M   0.3%  ▏
+      1.4M to 1.6M   0.2%  ▏
+      1.6M to 1.8M   0.2%  ▏
+      1.8M to   2M   0.1%  ▏
+        2M to 2.2M   0.1%  ▏
+         from 2.2M   1.0%  ▌
+
+      Pinning down one input would typically narrow the standard deviation by:
+        luck  75%  ██████████████████████████████
+        loss  48%  ███████████████████▎
+
+    loss
+      percentile  value  as in trial
+              1%  43.7k        65481
+              5%   100k         7191
+             25%   319k        87832
+             50%   712k        29262
+             75%  1.58M        45520
+             95%  4.99M        39617
+             99%  11.4M        50115
+            mean  1.44M
+
+        below  40k   0.8%  ██▏
+       40k to  63k   1.3%  ███▌
+       63k to 100k   2.8%  ███████▌
+      100k to 160k   5.5%  ██████████████▍
+      160k to 250k   8.5%  ██████████████████████▎
+      250k to 400k  12.5%  ████████████████████████████████▋
+      400k to 630k  14.6%  ██████████████████████████████████████▏
+      630k to   1M  15.3%  ████████████████████████████████████████
+        1M to 1.6M  13.9%  ████████████████████████████████████▎
+      1.6M to 2.5M  10.2%  ██████████████████████████▋
+      2.5M to   4M   7.3%  ███████████████████
+        4M to 6.3M   4.0%  ██████████▌
+      6.3M to  10M   1.9%  █████▏
+       10M to  16M   0.9%  ██▎
+         from  16M   0.5%  █▎
+
+      Pinning down one input would typically narrow the 90% range by:
+        loss  100%  ████████████████████████████████████████
+
+    """
+  expect report(sheet, 100_000) == expected
+}
+
+test "a commoner risk is still ranked by the 90% range" {
+  sheet = """
+    risk = chance(15%)
+    loss = 100k to 5M
+    cost = if risk then loss else 0
+    """
+  expected = """
+    100,000 trials, seed 1
+
+    cost
+      percentile  value  as in trial
+              1%      0            3
+              5%      0            3
+             25%      0            3
+             50%      0            3
+             75%      0            3
+             95%  1.19M        63738
+             99%  4.21M        99434
+            mean   221k
+
+         0 to 500k  90.7%  ████████████████████████████████████████
+      500k to   1M   3.5%  █▋
+        1M to 1.5M   1.8%  ▉
+      1.5M to   2M   1.1%  ▌
+        2M to 2.5M   0.7%  ▍
+      2.5M to   3M   0.5%  ▎
+        3M to 3.5M   0.4%  ▎
+      3.5M to   4M   0.3%  ▏
+        4M to 4.5M   0.2%  ▏
+         from 4.5M   0.9%  ▌
+
+      Pinning down one input would typically narrow the 90% range by:
+        risk  100%  ████████████████████████████████████████
+        loss   34%  █████████████▋
+
+    """
+  expect report(sheet, 100_000) == expected
+}
