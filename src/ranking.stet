@@ -23,6 +23,11 @@ pub data Gain { line: Size, narrowing: F64 }
 // As it's shown. Adding zero turns -0 into 0.
 pub fn Gain.percent(self) -> F64 { (@narrowing * 100.0).round() + 0.0 }
 
+// A finished ranking, with the greatest gain first.
+pub type Ranked { pub readonly measure: Measure, pub readonly gains: List<Gain> }
+  // No report shows the 90% range as widened by 10% or more.
+  claim @measure == :deviation or every gain in @gains { gain.percent() > -10.0 }
+
 // More trials than this wouldn't move a ranking that's shown in whole percents.
 const largest_group = 2048
 
@@ -73,7 +78,7 @@ fn Ranking.inputs_left(self) -> List<Size> {
 
 // Returns the greatest gain first, or none if the groups have too few valid trials, or no spread,
 // to measure.
-pub fn Ranking.gains(self) -> List<Gain>? {
+fn Ranking.gains(self) -> List<Gain>? {
   if @inputs.is_empty() { return none }
   var gains = List<Gain>()
   for line in @inputs { gains.push(Gain { line, narrowing: try @narrowing(line) }) }
@@ -113,8 +118,19 @@ fn has_one_percent(pinned: F64, whole: F64, error: F64) -> Bool {
   least.percent() == most.percent()
 }
 
+// Finishes the rankings, and returns what to show for each, if it can be measured.
+pub fn conclude(
+  take rankings: List<Ranking>,
+  steps: Steps,
+  seed: u64,
+  group_size: Size,
+) -> List<Ranked?> {
+  finish(edit rankings, steps, seed, group_size)
+  rankings.map(ranking => Ranked { measure: ranking.measure, gains: try ranking.gains() })
+}
+
 // Runs as many passes as the rankings still need, and weighs their chances.
-pub fn finish(edit rankings: [Ranking], steps: Steps, seed: u64, group_size: Size) {
+fn finish(edit rankings: [Ranking], steps: Steps, seed: u64, group_size: Size) {
   while Pass.next(rankings, steps, [], seed, group_size) is some(pass) {
     pass.record(edit rankings, parallel.filled_by(group_count, g => pass.run(g, (_, _, _) => {})))
   }

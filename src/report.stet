@@ -2,10 +2,9 @@
 import unicode
 import ./cells { CellId }
 import ./figures
-import ./gauge
 import ./histogram
 import ./plan { Plan }
-import ./ranking { Gain }
+import ./ranking { Ranked }
 import ./sample { Cause }
 import ./summary { Summary }
 import ./survey { Finding, Subject, Survey }
@@ -89,7 +88,7 @@ fn Writer.add_cell(edit self, cell: CellId, finding: Finding) {
         paragraphs += [percentiles(spread), histogram.draw(spread.counts)]
       }
 
-      paragraphs.push(@ranked_inputs(finding.gains, gauge.measure_for(spread)))
+      paragraphs.push(@ranked_inputs(finding.ranked))
     }
   }
 
@@ -100,14 +99,14 @@ fn Writer.add_section(edit self, title: Str, paragraphs: [Text]) {
   @text.add("\n{title}\n{indented(paragraphs.join("\n"))}")
 }
 
-fn Writer.ranked_inputs(self, found: List<Gain>?, measure: gauge.Measure) -> Text {
-  gains = found else return "Too few valid trials differ for the inputs to be ranked.\n"
+fn Writer.ranked_inputs(self, found: Ranked?) -> Text {
+  ranked = found else return "Too few valid trials differ for the inputs to be ranked.\n"
 
-  rows: List<List<Text>> = gains.map(gain => {
+  rows: List<List<Text>> = ranked.gains.map(gain => {
     [@plan.title(gain.line), "{gain.percent()}%", histogram.bar(gain.percent() / 100.0)]
   })
 
-  heading = "Pinning down one input would typically narrow the {measure.title} by:\n"
+  heading = "Pinning down one input would typically narrow the {ranked.measure.title} by:\n"
   heading + indented(unicode.format_table(rows, [:left, :right]))
 }
 

@@ -6,7 +6,7 @@ import ./engine { Engine, Program }
 import ./gauge
 import ./lanes { Lanes, width }
 import ./luck { Trial, group_count }
-import ./ranking { Gain, Pass, Ranking }
+import ./ranking { Pass, Ranked, Ranking }
 
 import ./ranks { valid_among }
 import ./sample { Cause }
@@ -23,7 +23,7 @@ pub data Finding {
   causes: List<Cause>,
   band: Band? = none,
   summary: Summary? = none,
-  gains: List<Gain>? = none,  // if it has a summary, and its inputs could be ranked
+  ranked: Ranked? = none,  // if it has a summary, and its inputs could be ranked
 }
 
 // To bound the memory, the trials are run again for each batch of subjects that needs about
@@ -112,8 +112,8 @@ fn Survey.rank(self, edit findings: [Finding], subjects: [Subject], guessed: [Ra
     positions.push(position)
   }
 
-  ranking.finish(edit rankings, @steps, @seed, ranking.group_size_for(@trial_count))
-  for i, position in positions { findings[position].gains = rankings[i].gains() }
+  ranked = ranking.conclude(rankings, @steps, @seed, ranking.group_size_for(@trial_count))
+  for i, position in positions { findings[position].ranked = ranked[i] }
 }
 
 // Enough to keep the cores busy. The results don't depend on it.

@@ -41,7 +41,7 @@ fn check_survey(survey: Survey, cell_steps: [StepId]) {
   found = survey.findings(subjects)
   expect found.size == expected.size
   for i in 0..expected.size {
-    expect as_shown(Finding { ..found[i], gains: none }) == as_shown(expected[i])
+    expect as_shown(Finding { ..found[i], ranked: none }) == as_shown(expected[i])
   }
 }
 
@@ -100,10 +100,36 @@ test "the gains are those of running the whole sheet again for each pin" {
   (trial_count, pilot_size) = each((1000, 10), (20_000, 2048))
   findings = Survey { steps: planned.steps, seed: 3, trial_count, pilot_size }.findings(subjects)
   for i, finding in findings {
-    measure = gauge.measure_for(finding.summary else panic("some trials are valid"))
-    expect finding.gains is not none
-    expect finding.gains == plain.rank(planned.steps, subjects[i].step, measure, 3, trial_count)
+    check_ranking(planned.steps, subjects[i].step, finding, 3, trial_count)
   }
+}
+
+// It's by standard deviation if an input would be shown to narrow the 90% range by -10% or less.
+fn check_ranking(steps: Steps, answer: StepId, finding: Finding, seed: u64, trial_count: Size) {
+  var measure = gauge.measure_for(finding.summary else panic("some trials are valid"))
+  var gains = plain.rank(steps, answer, measure, seed, trial_count) else panic("it varies")
+  if measure == :range and gains.any(gain => (100.0 * gain.narrowing).round() <= -10.0) {
+    measure = :deviation
+    gains = plain.rank(steps, answer, measure, seed, trial_count) else panic("it varies")
+  }
+
+  expect finding.ranked is some(ranked) and ranked.measure == measure and ranked.gains == gains
+}
+
+// The loss's narrowing of the range passes -10% among these risks.
+test "a risk's ranking is by standard deviation just when the 90% range would mislead" (
+  seed: u64,
+  per_mille: u8,
+) {
+  text = """
+    y = if luck < {55 + per_mille % 64} / 1k then loss else 0
+    luck = uniform(0 to 1)
+    loss = 100k to 5M
+    """
+  planned = plan.build(syntax.parse(text))
+  subject = Subject { step: planned.cell_steps[0], detail: :summary }
+  findings = Survey { steps: planned.steps, seed, trial_count: 4000 }.findings([subject])
+  check_ranking(planned.steps, subject.step, findings[0], seed, 4000)
 }
 
 const sheet_of_chances = """
@@ -135,7 +161,7 @@ test "only a lone draw with fixed odds is weighed by them, and only for a standa
   ]
   for i, (measure, odds_by_line) in cases {
     answer = subjects[i].step
-    gains = findings[i].gains else panic("it varies")
+    gains = findings[i].ranked?.gains else panic("it varies")
     pinned = plain.rank(planned.steps, answer, measure, 3, 1000) else panic("it varies")
     expect gains.size == pinned.size
     for gain in gains {
