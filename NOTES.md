@@ -3,9 +3,6 @@
 ## Open questions about the spec
 SPEC.md is a brief, so these were decided here. The owner may want them otherwise.
 
-- **Is the 90% range the right measure for a risk just over 5%?** The range then ends among the risk's
-  smallest losses, so pinning the loss's size widens it, and can be shown as -1000%. Such an answer
-  could be ranked by its standard deviation, as a rarer risk is.
 - **Which month does a monthly answer report in full?** The latest that has a value, even if that's a
   closing value such as `x[months + 1] = 0`. It could be `x[months]` instead.
 - **Should `months` have a limit?** Any number up to 2,147,483,647 is accepted, so a slip such as
@@ -25,6 +22,7 @@ SPEC.md is a brief, so these were decided here. The owner may want them otherwis
    change the answer narrows it by nothing. Of two chances, the one that's clearly more worth pinning
    down comes first in a ranking by standard deviation.
 8. A change to the program leaves every trial with the values that it had before.
+9. No report shows the 90% range as widened by 10% or more.
 
 ## Other rules
 - A low and a high, as in `10 to 20`, are a 90% range. Only `uniform(10 to 20)` gives hard limits.
@@ -57,9 +55,8 @@ SPEC.md is a brief, so these were decided here. The owner may want them otherwis
 - An answer that's always 0 or 1, and is sometimes each, is shown as the odds of a yes.
 - To rank an input, 64 groups of trials each pin it at a different percentile. The widths of the
   answer's 90% range in the middle half of those groups are averaged, and compared with the same trials
-  unpinned. So a risk that's rarer than 5% hardly counts, and a narrowing can be negative.
-- An answer with only two values, or whose 90% range has no width, is ranked by its mean standard
-  deviation in all the groups instead.
+  unpinned. So a narrowing can be negative.
+- A ranking by standard deviation takes the mean of all the groups' deviations instead.
 - A chance that's weighed by its odds has no groups. All of the ranking's trials are run with it as yes
   and again as no, and the two deviations are compared with that of both outcomes mixed by the odds.
   If only one outcome has valid trials, it narrows the answer by nothing. With fewer than 21 valid

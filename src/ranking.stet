@@ -119,6 +119,9 @@ fn has_one_percent(pinned: F64, whole: F64, error: F64) -> Bool {
 }
 
 // Finishes the rankings, and returns what to show for each, if it can be measured.
+//
+// With a risk just over 5%, the 90% range ends among the smallest losses, and pinning their size
+// widens it. An answer whose range misleads like that is ranked again, by its standard deviation.
 pub fn conclude(
   take rankings: List<Ranking>,
   steps: Steps,
@@ -126,7 +129,25 @@ pub fn conclude(
   group_size: Size,
 ) -> List<Ranked?> {
   finish(edit rankings, steps, seed, group_size)
-  rankings.map(ranking => Ranked { measure: ranking.measure, gains: try ranking.gains() })
+  var shown: List<Ranked?> = List.filled(rankings.size, none)
+  var again = List<Ranking>(), positions = List<Size>()
+  for position, ranking in rankings {
+    gains = ranking.gains() else continue
+    if ranking.measure == :deviation or gains.all(gain => gain.percent() > -10.0) {
+      shown[position] = Ranked { measure: ranking.measure, gains }
+    } else {
+      again.push(Ranking.by_measure(steps, ranking.answer, :deviation, ranking.usual))
+      positions.push(position)
+    }
+  }
+
+  finish(edit again, steps, seed, group_size)
+  for i, position in positions {
+    gains = again[i].gains() else continue
+    shown[position] = Ranked { measure: :deviation, gains }
+  }
+
+  shown
 }
 
 // Runs as many passes as the rankings still need, and weighs their chances.

@@ -299,3 +299,11 @@ test "a commoner risk is still ranked by the 90% range" {
     """
   expect report(sheet, 100_000) == expected
 }
+
+// At the first of these odds, the loss narrows the 90% range by a share that only rounds to -10%.
+test "the measure changes at -10% as it's shown, and not at -9%" {
+  sheet = "loss = 100k to 5M\ny = if risk then loss else 0"
+  expect ranking_in("risk = chance(10.14%)\n{sheet}").0 == "standard deviation"
+  expect ranking_in("risk = chance(10.17%)\n{sheet}")
+    == ("90% range", [("risk", 100), ("loss", -9)])
+}
