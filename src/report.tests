@@ -307,3 +307,80 @@ test "the measure changes at -10% as it's shown, and not at -9%" {
   expect ranking_in("risk = chance(10.17%)\n{sheet}")
     == ("90% range", [("risk", 100), ("loss", -9)])
 }
+
+test "a closing value is in the table, but month `months` is the one that's reported in full" {
+  sheet = """
+    months = 3
+    profit[m] = 10 to 20
+    worth[months + 1] = 0
+    worth[m] = worth[m + 1] / 1.01 + profit[m]
+    show worth
+    """
+  expected = """
+    100,000 trials, seed 1
+
+    worth, month by month
+      month    5%   50%   95%  mean
+          1  34.9  42.7  52.2    43                          ───━━●━━────
+          2  22.3  28.5  36.4  28.8                 ──━━●━━────
+          3    10  14.2    20  14.5        ──━●━━──
+          4     0     0     0     0  ●
+
+    worth[3]
+      percentile  value  as in trial
+              1%   8.71         5067
+              5%     10        10376
+             25%   12.3        61127
+             50%   14.2        29839
+             75%   16.3        47784
+             95%     20        33407
+             99%   23.1        63414
+            mean   14.5
+
+      below  8   0.3%  █
+       8 to  9   1.2%  ███▊
+       9 to 10   3.4%  ██████████▏
+      10 to 11   6.6%  ███████████████████▌
+      11 to 12  10.0%  █████████████████████████████▊
+      12 to 13  12.5%  █████████████████████████████████████
+      13 to 14  13.5%  ████████████████████████████████████████
+      14 to 15  13.0%  ██████████████████████████████████████▋
+      15 to 16  11.3%  █████████████████████████████████▌
+      16 to 17   8.9%  ██████████████████████████▎
+      17 to 18   6.6%  ███████████████████▊
+      18 to 19   4.5%  █████████████▍
+      19 to 20   3.1%  █████████▏
+      20 to 21   2.0%  ██████
+      21 to 22   1.3%  ███▉
+      22 to 23   0.7%  ██▎
+      23 to 24   0.4%  █▍
+       from 24   0.6%  █▉
+
+      Pinning down one input would typically narrow the 90% range by:
+        profit[m]  100%  ████████████████████████████████████████
+
+    """
+  expect report(sheet, 100_000) == expected
+}
+
+test "without a value for month `months`, the latest is reported in full" {
+  sheet = """
+    months = 3
+    x[0] = 1
+    x[5] = 2
+    show x
+    """
+  expected = """
+    100,000 trials, seed 1
+
+    x, month by month
+      month  5%  50%  95%  mean
+          0   1    1    1     1  ●
+          5   2    2    2     2                                     ●
+
+    x[5]
+      2 in every valid trial
+
+    """
+  expect report(sheet, 100_000) == expected
+}
