@@ -384,3 +384,19 @@ test "without a value for month `months`, the latest is reported in full" {
     """
   expect report(sheet, 100_000) == expected
 }
+
+test "whichever months have values, all are listed, and the right one is reported in full" {
+  months = [-1, 1, 2, 3, 20_270].filter(_ => each(true, false))
+  latest = months.last() else return
+  has_count = each(true, false)
+  var sheet = if has_count { "months = 2\n" } else { "" }
+  for month in reverse months { sheet.add("x[{month}] = {month} / 10\n") }
+
+  text = report(sheet + each("", "show x"), 1)
+  in_full = if has_count and months.has(2) { 2 } else { latest }
+  expect text.ends_with("\nx[{in_full}]\n  {F64(in_full) / 10.0} in every valid trial\n")
+  listed =
+    text.lines().filter(line => line.ends_with("●")).map(line => line.words().first()?.to_int())
+  if months.size > 1 { expect listed == months.map(month => some(month)) }
+  expect report("{sheet}show x[{latest}]", 1).contains("\nx[{latest}]\n")
+}
