@@ -3,8 +3,6 @@
 ## Open questions about the spec
 SPEC.md is a brief, so these were decided here. The owner may want them otherwise.
 
-- **Which month does a monthly answer report in full?** The latest that has a value, even if that's a
-  closing value such as `x[months + 1] = 0`. It could be `x[months]` instead.
 - **Should `months` have a limit?** Any number up to 2,147,483,647 is accepted, so a slip such as
   `months = 12M` can use up the memory.
 

@@ -112,6 +112,14 @@ fn Quantity.cells(self) -> List<CellId> {
   @by_month.entry_list().sorted_by(entry => entry.key).map(entry => entry.value)
 }
 
+// Returns the one of an answer's cells to report in full. It's month `months`, since a later one is
+// usually just a closing value, or else the last of them.
+pub fn Layout.reported_in_full(self, answer: [CellId]) -> CellId {
+  require not answer.is_empty()
+
+  answer.first_where(id => @cells[id].month == @month_count) else answer[answer.size - 1]
+}
+
 // The cell that a name stands for, wherever it's used.
 pub spec fn Layout.cell_of(self, name: Str, month: Int?) -> CellId? {
   quantity = try @quantities.get(name)

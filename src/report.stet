@@ -25,14 +25,14 @@ pub fn write(plan: Plan, seed: u64, trial_count: Size) -> Report {
       rest = rest[answer.size..]
     }
 
-    writer.add_cell(answer[answer.size - 1], rest[0])
+    writer.add_cell(plan.layout.reported_in_full(answer), rest[0])
     rest = rest[1..]
   }
 
   Report { text: writer.text, lacks_an_answer: writer.lacks_an_answer }
 }
 
-// A monthly answer has a band for each month, and then a summary of the last.
+// A monthly answer has a band for each month, and then a summary of one.
 fn subjects_of(plan: Plan) -> List<Subject> {
   var subjects = List<Subject>()
   for answer in plan.answers {
@@ -40,7 +40,10 @@ fn subjects_of(plan: Plan) -> List<Subject> {
       subjects += answer.map(cell => Subject { step: plan.cell_steps[cell], detail: :band })
     }
 
-    subjects.push(Subject { step: plan.cell_steps[answer[answer.size - 1]], detail: :summary })
+    subjects.push(Subject {
+      step: plan.cell_steps[plan.layout.reported_in_full(answer)],
+      detail: :summary,
+    })
   }
 
   subjects
