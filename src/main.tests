@@ -51,6 +51,21 @@ test "what can't be run says why, with its exit code" with scenarios {
   })
 }
 
+test "over 12,000 months are refused, for a report or a replay" with scenarios {
+  with_sheet("x[m] = m\nmonths = 12_001\ntotal = sum(x)\n", () => {
+    refusal = "estimate: line 2: `months` can't be over 12,000\n"
+    expect run_command(each("sheet", "sheet --replay 1"))
+      == CommandResult { exit_code: 1, stderr: refusal }
+  })
+}
+
+test "12,000 months are allowed" with scenarios {
+  with_sheet("months = 12_000\nx[m] = m\ntotal = sum(x)\n", () => {
+    expected = "100,000 trials, seed 1\n\ntotal\n  72.006M in every valid trial\n"
+    expect run_command("sheet") == CommandResult { stdout: expected }
+  })
+}
+
 test "an answer with no valid trial is reported, and the exit code is 1" with scenarios {
   expected = """
     10 trials, seed 1
