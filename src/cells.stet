@@ -22,6 +22,8 @@ pub type Layout {
   month_count: Int?,
   quantities: Map<Text, Quantity> = Map(),
 }
+  // No formula is ever laid out over more than 12,000 months.
+  claim if @month_count is some(count) { count <= 12_000 }
 
 pub fn Layout.of(sheet: Sheet) -> Layout {
   var layout = Layout { month_count: read_month_count(sheet) }
