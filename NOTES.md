@@ -1,10 +1,7 @@
 # Notes
 
 ## Open questions about the spec
-SPEC.md is a brief, so these were decided here. The owner may want them otherwise.
-
-- **Should `months` have a limit?** Any number up to 2,147,483,647 is accepted, so a slip such as
-  `months = 12M` can use up the memory.
+None.
 
 ## Rules that must always hold
 1. A name has one value within a trial, so subtracting it from itself gives exactly zero.

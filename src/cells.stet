@@ -40,13 +40,17 @@ pub fn Layout.of(sheet: Sheet) -> Layout {
   layout
 }
 
+const most_months = 12_000
+
 fn read_month_count(sheet: Sheet) -> Int? {
   formula = try sheet.formulas.first_where(each => each.name == months_name)
-  if formula.scope == :once
-      and formula.body is :expression(:number(x))
-      and syntax.whole_months(x) is some(count)
-      and count >= 1 {
-    return Int(count)
+  if formula.scope == :once and formula.body is :expression(:number(x)) {
+    if x > F64(most_months) {
+      message = "`months` can't be over {most_months.with_commas()}"
+      fail Mistake { line: formula.line, message }
+    }
+
+    if syntax.whole_months(x) is some(count) and count >= 1 { return Int(count) }
   }
 
   message = "`months` has to be a whole number from 1 up, as in `months = 12`"

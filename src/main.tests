@@ -52,8 +52,13 @@ test "what can't be run says why, with its exit code" with scenarios {
 }
 
 test "over 12,000 months are refused, for a report or a replay" with scenarios {
-  with_sheet("x[m] = m\nmonths = 12_001\ntotal = sum(x)\n", () => {
-    refusal = "estimate: line 2: `months` can't be over 12,000\n"
+  (sheet, line) = each(
+    ("x[m] = m\nmonths = 12_001\ntotal = sum(x)\n", 2),
+    ("months = 12M\nx[m] = 1 to 2\ntotal = sum(x)\n", 1),
+  )
+
+  with_sheet(sheet, () => {
+    refusal = "estimate: line {line}: `months` can't be over 12,000\n"
     expect run_command(each("sheet", "sheet --replay 1"))
       == CommandResult { exit_code: 1, stderr: refusal }
   })

@@ -210,6 +210,10 @@ test outcome {
   "x = 1\nshow y"                       => "2: `y` isn't defined"
   "x[m] = 1"                            => "1: say how many months there are, as in `months = 12`"
   "months = 0"                          => "1: `months` has to be a whole number from 1 up, as in `months = 12`"
+  "months = 12_000.5"                   => "1: `months` can't be over 12,000"
+  "months = 3B"                         => "1: `months` can't be over 12,000"
+  "months = 1e300"                      => "1: `months` can't be over 12,000"
+  "months = 2\nx[20270] = 1"            => "x[20270]=1"
   "months = 1 to 5"                     => "1: `months` has to be a whole number from 1 up, as in `months = 12`"
   "x[1] = 1\ny = x"                     => "2: `x` is monthly, so say which month, as in `x[1]`"
   "x = 1\ny = x[1]"                     => "2: `x` isn't monthly"

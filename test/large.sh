@@ -18,6 +18,13 @@ printf 'months = 2500\nstep[m] = -1 to 1\nx[0] = 0\nx[m] = x[m - 1] + step[m]\ns
 expect_line '^ +2500 +-(48|49|50|51)[.0-9]* +[-.0-9e]+ +(48|49|50|51)[.0-9]* '
 expect_line '^ +step\[m\] +100%'
 
+# The most months that a sheet can have, with a closing value after them.
+printf 'months = 12_000\nstep[m] = 1 to 2\nx[months + 1] = 0\nx[m] = x[m + 1] + step[m]\nshow x\n' > longest
+"$PROGRAM" longest --trials 1000 > out
+expect_line '^ +12001 +0 '
+expect_line '^x\[12000\]$'
+expect_line '^ +step\[m\] +100%'
+
 {
   seq 1 300 | sed 's/.*/x& = 1 to 2/'
   echo 'wide = 1 to 100'
