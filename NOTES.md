@@ -1,7 +1,10 @@
 # Notes
 
 ## Open questions about the spec
-None.
+- **Should a ranking seek out a risk that never comes up in its trials?** Such a chance gets its own
+  percent right, but is missed while another input is measured, which can break rule 7. For
+  `1M * a + b`, with chances of 0.001% and 2%, some seeds show both at 100%, with b first, though b
+  hardly matters. Mending it needs runs that pin two inputs at once.
 
 ## Rules that must always hold
 1. A name has one value within a trial, so subtracting it from itself gives exactly zero.
