@@ -1,10 +1,9 @@
 # Notes
 
 ## Open questions about the spec
-- **Should a ranking seek out a risk that never comes up in its trials?** Such a chance gets its own
-  percent right, but is missed while another input is measured, which can break rule 7. For
-  `1M * a + b`, with chances of 0.001% and 2%, some seeds show both at 100%, with b first, though b
-  hardly matters. Mending it needs runs that pin two inputs at once.
+- **What should a member follow in a month where its link has a formula of its own?** With
+  `weather[m] = link(70%)` and `weather[3] = 0.9`, month 3 has no link. The sheet is refused, at the
+  member's line, unless the member has its own formula for that month too.
 
 ## Rules that must always hold
 1. A name has one value within a trial, so subtracting it from itself gives exactly zero.
@@ -14,13 +13,19 @@
    went wrong. An invalid value never turns back into a number.
 5. Each formula is worked out after the ones that it uses, in whatever order I wrote them, and a
    circular definition is refused.
-6. My ranges mean what I wrote: 5% of trials fall below the low and 5% above the high, and one input's
-   luck has nothing to do with another's.
+6. My ranges mean what I wrote: 5% of trials fall below the low and 5% above the high. A link changes
+   only how inputs move together: each keeps its own range or odds, and inputs that share no link are
+   independent.
 7. The input at the top of the ranking is the one that's most worth pinning down, and one that can't
-   change the answer narrows it by nothing. Of two chances, the one that's clearly more worth pinning
-   down comes first in a ranking by standard deviation.
+   change the answer, and shares no link with one that can, narrows it by nothing. Of two chances, the
+   one that's clearly more worth pinning down comes first in a ranking by standard deviation. The
+   limit is that a ranking needn't seek out a risk that never comes up in its trials.
 8. A change to the program leaves every trial with the values that it had before.
 9. No report shows the 90% range as widened by 10% or more.
+10. Linking or unlinking one input changes no other input's luck.
+11. At 0%, a member has exactly the values that it would have unlinked. At 100%, it's at the link's
+    percentile, or the opposite one, and two that are written alike are exactly equal.
+12. An invalid member spoils neither its link nor the other members.
 
 ## Other rules
 - A low and a high, as in `10 to 20`, are a 90% range. Only `uniform(10 to 20)` gives hard limits.
@@ -30,10 +35,12 @@
   narrowing is reported.
 - The count of trials has no limit. The times and memory that README.md states are accepted, and
   testing is enough for what it lists as only tested.
-- A range or a chance has to be a whole formula, so that it has a name to be ranked by. A range's ends
-  are single terms, so `a + 1 to 2` is refused.
-- An input's luck depends only on the seed, the trial's number, its name and its month. The seed is 1
-  by default, and the number of cores makes no difference.
+- A range, a chance or a link has to be a whole formula, so that it has a name to be ranked by. A
+  range's ends are single terms, so `a + 1 to 2` is refused.
+- An input's own luck depends only on the seed, the trial's number, its name and its month, and a
+  member mixes that with its link's. The seed is 1 by default, and the number of cores makes no
+  difference.
+- A member names the link itself. After `same = market`, `with same` is refused.
 - A range whose low is above its high, or a chance outside 0% to 100%, makes the trial invalid.
 - A range or a `mean` is invalid if its working overflows, even where its value would fit. That takes
   numbers near 1e308, or ends that are over about 100 powers of ten apart, as in `1e-150 to 1e150`.
@@ -63,5 +70,8 @@
   out a group with fewer than 21 valid trials, and doesn't list an input that the answer never uses.
 - Pinning a monthly input pins all the months that the answer uses, each at 64 percentiles of its own,
   so that what's rare in one month happens about as often over those months as it does unpinned.
-- Pinning an input whose ends or chance are uncertain pins only its own luck, and the inputs behind
-  those are ranked separately.
+  Pinning a monthly member makes its link lean in just those months.
+- Pinning an input whose ends or chance are uncertain pins only its luck, and the inputs behind those
+  are ranked separately. A member's luck is the percentile that it falls at, so its link leans by that,
+  even for a chance.
+- A link at 0% is still listed if the answer uses one of its members.
