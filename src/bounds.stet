@@ -102,6 +102,8 @@ fn unary(op: Unary, a: Span) -> Span? {
     :negate | :sqrt | :floor | :ceil | :round => at_ends
     :abs => if a.has_zero() { around(0.0, at_ends.high) } else { at_ends }
     :exp | :ln | :log10 => at_ends.widened()
+    :flat_to_bell => around(-2.1, 3.1)
+    :bell_to_flat => around(0.0, 1.0)
   }
 }
 

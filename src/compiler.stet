@@ -173,7 +173,7 @@ fn Writer.compute(edit self, id: StepId) {
       @load(a)
       @store(id)
       @add_task(:unary(op, @name(id)))
-      if op == :exp { @taint_stored(id, [a]) }
+      if op is :exp | :flat_to_bell | :bell_to_flat { @taint_stored(id, [a]) }
     }
     :binary(op, a, b) => @binary(id, op, a, b)
     :whole_power(base, _) => @raise(base, id)

@@ -11,7 +11,10 @@ fn agrees(in_lane: F64, alone: Value) -> Bool {
 
 // The outputs are the first `count` cells. With few of them, more values stay in the accumulator.
 fn check_against_replays(sheet: Str, count: Size) {
-  planned = plan.build(syntax.parse(sheet))
+  check_plan_against_replays(plan.build(syntax.parse(sheet)), count)
+}
+
+fn check_plan_against_replays(planned: plan.Plan, count: Size) {
   outputs = planned.cell_steps.first_items(count)
   program = compile(planned.steps, outputs.map(step => Output { step }))
   alone = List.filled_by(lanes.width, lane => planned.steps.evaluate(5, 301 + lane))
@@ -57,9 +60,11 @@ test "so do whole powers, in any order" {
   )
 }
 
+// Not all of these can be written in a sheet.
 test "so does a unary one" {
-  op = each(Unary.all)
-  check_against_replays("y = {if op == :negate { "-" } else { op.name }}(a)\n{odd_inputs}", 1)
+  var planned = plan.build(syntax.parse("y = a\n{odd_inputs}"))
+  planned.cell_steps[0] = planned.steps.add(:unary(each(Unary.all), planned.cell_steps[0], 1))
+  check_plan_against_replays(planned, 1)
 }
 
 const conditions = [
@@ -173,8 +178,9 @@ fn any_formula(edit rng: random.Rng, names: [Text], depth: Int) -> Text {
   a = any_formula(edit rng, names, depth - 1)
   b = any_formula(edit rng, names, rng.below(depth))
   comparison = ["<", "<=", ">", ">=", "==", "!="][rng.below(6)]
+  functions = Unary.all.filter(op => op.is_function())
   match rng.below(9) {
-    0 => "{Unary.all[1 + rng.below(Unary.all.size - 1)].name}(-{a})"
+    0 => "{functions[rng.below(functions.size)].name}(-{a})"
     1 => "{["min", "max", "mod"][rng.below(3)]}({b}, {a})"
     2 => "({a} + {name} ^ {1 + rng.below(4)})"
     3 => "(if {name} {comparison} 0 then {a} else {b})"

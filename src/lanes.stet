@@ -54,6 +54,8 @@ pub simd fn apply_unary(edit row: Lanes, op: Unary) {
     :floor => compute(edit row, :floor)
     :ceil => compute(edit row, :ceil)
     :round => compute(edit row, :round)
+    :flat_to_bell => compute(edit row, :flat_to_bell)
+    :bell_to_flat => compute(edit row, :bell_to_flat)
   }
 }
 

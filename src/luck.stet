@@ -100,6 +100,31 @@ pub inline fn bell_tail(below: F64) -> F64 {
   position_of(z.copysign(below - 0.5))
 }
 
+// These two turn a position into the one that's at the same percentile of the other shape. Like a
+// draw, a fraction is never 0 or 1 itself, so a bell is finite and a chance of 100% is always yes.
+pub inline fn flat_to_bell(below: F64) -> F64 {
+  inside = within(least_fraction, below, 1.0 - least_fraction)
+  (middle, tail) = (bell_middle(inside), bell_tail(inside))
+  if is_in_tail(inside) { tail } else { middle }
+}
+
+// This is John Hart's approximation, whose relative error is about 1e-8 in the farthest tail.
+// Unlike `erfc`, it runs in vectors.
+pub inline fn bell_to_flat(position: F64) -> F64 {
+  depth = within(0.0, (position - 0.5).abs() * (2.0 * z_95), z_beyond_any_draw)
+  ratio = long_polynomial(share_numerator, depth) / long_polynomial(share_denominator, depth)
+  beyond = within(least_fraction, (-0.5 * depth * depth).exp() * ratio, 0.5)
+  if position < 0.5 { beyond } else { 1.0 - beyond }
+}
+
+const least_fraction = F64.epsilon() / 2.0
+const z_beyond_any_draw = 9.0
+
+inline fn within(low: F64, x: F64, high: F64) -> F64 {
+  raised = if x > low { x } else { low }
+  if raised < high { raised } else { high }
+}
+
 // The 95th percentile of the standard normal distribution.
 const z_95 = 1.6448536269514722
 
@@ -108,6 +133,10 @@ inline fn position_of(z: F64) -> F64 { 0.5 + z * (0.5 / z_95) }
 // The coefficients go from the highest power to the lowest.
 inline fn polynomial(c: [F64; 6], x: F64) -> F64 {
   ((((c[0] * x + c[1]) * x + c[2]) * x + c[3]) * x + c[4]) * x + c[5]
+}
+
+inline fn long_polynomial(c: [F64; 8], x: F64) -> F64 {
+  (polynomial([c[0], c[1], c[2], c[3], c[4], c[5]], x) * x + c[6]) * x + c[7]
 }
 
 const middle_numerator = [
@@ -128,4 +157,14 @@ const tail_numerator = [
 const tail_denominator = [
   0.0, 0.007784695709041462, 0.3224671290700398,
   2.445134137142996, 3.754408661907416, 1.0,
+]
+
+const share_numerator = [
+  0.0, 0.0352624965998911, 0.700383064443688, 6.37396220353165,
+  33.912866078383, 112.079291497871, 221.213596169931, 220.206867912376,
+]
+
+const share_denominator = [
+  0.0883883476483184, 1.75566716318264, 16.064177579207, 86.7807322029461,
+  296.564248779674, 637.333633378831, 793.826512519948, 440.413735824752,
 ]

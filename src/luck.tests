@@ -17,6 +17,23 @@ test "a bell has 5% below the low and 5% above the high" {
   expect (Shape.bell.at_fraction(0.95) - 1.0).abs() < 1e-9
 }
 
+test "a bell's position becomes the share of draws below it, out to the farthest draw" {
+  for hundredths in 0..=820 {
+    z = F64(hundredths) / 100.0
+    expect (bell_to_flat(position_of(-z)) / share_below(-z) - 1.0).abs() < 2e-8
+    expect (bell_to_flat(position_of(z)) - share_below(z)).abs() < 1e-14
+  }
+}
+
+test "any position becomes a fraction that's strictly between 0 and 1" (position: F64) {
+  for x in [position, -4.0, 5.0] { expect 0.0 < bell_to_flat(x) < 1.0 }
+}
+
+test "a flat draw becomes exactly the bell that has its luck" (key: u64, stream: u64) {
+  flat = Draw { stream, shape: :flat, line: 1 }
+  expect flat_to_bell(flat.in_trial(key)) == Draw { ..flat, shape: :bell }.in_trial(key)
+}
+
 test "a fraction is strictly between 0 and 1" (key: u64, stream: u64) {
   expect 0.0 < fraction(key, stream) < 1.0
 }

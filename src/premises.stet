@@ -14,6 +14,7 @@ pub spec fn hold() -> Bool {
     and (every op: Unary {
       every x: Between { keeps_order(op, x) }
     })
+    and (every x: Finite { bell_is_in_range(x) })
     and (every x: Between {
       every y: Between { power_keeps_order(x, y) }
     })
@@ -32,6 +33,8 @@ pub data Between { low: Finite, number: Finite, high: Finite } where low <= numb
 pub fn draw_is_in_range(draw: Draw, x: F64) -> Bool {
   if draw.shape == :flat { 0.0 <= x <= 1.0 } else { -2.1 <= x <= 3.1 }
 }
+
+pub fn bell_is_in_range(below: Finite) -> Bool { -2.1 <= luck.flat_to_bell(below) <= 3.1 }
 
 pub fn keeps_order(op: Unary, x: Between) -> Bool {
   (first, y, last) = (op.compute(x.low), op.compute(x.number), op.compute(x.high))

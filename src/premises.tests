@@ -12,6 +12,7 @@ fn neighbors(x: Finite) -> Between {
 
 fn check(x: Between, y: Between) {
   for op in Unary.all { expect keeps_order(op, x) }
+  expect bell_is_in_range(x.number)
   expect power_keeps_order(x, y) and remainder_is_small(x.number, y.number)
 }
 

@@ -132,6 +132,8 @@ pub simd fn Row.unary(edit self, op: Unary, a: Row, line: Size) {
     :floor => @compute_unary(:floor, a)
     :ceil => @compute_unary(:ceil, a)
     :round => @compute_unary(:round, a)
+    :flat_to_bell => @compute_unary(:flat_to_bell, a)
+    :bell_to_flat => @compute_unary(:bell_to_flat, a)
   }
 
   if is_finite and not a.has_faults { return @clear_faults() }

@@ -276,7 +276,7 @@ fn Parser.call(edit self, function: Str) -> Expr {
     return :total(total, name)
   }
 
-  if Unary.from_name(function) is some(op) and op != :negate {
+  if Unary.from_name(function) is some(op) and op.is_function() {
     if not arguments.is_empty() { fail @mistake("`{function}` takes one value") }
     return :unary(op, first)
   }

@@ -59,6 +59,7 @@ test refusal {
   "x[m] = a[m - 0.5]"     => "1: expected a whole number of months, but found `0.5`"
   "x[m + 1] = 1"          => "1: expected `]`, but found `+`"
   "x = negate(1)"         => "1: there's no function called `negate`"
+  "x = flat_to_bell(1)"   => "1: there's no function called `flat_to_bell`"
   "x = max(1, 2, abs(3))" => "accepted"
 }
 

@@ -1,4 +1,5 @@
 // What a formula's operations mean in a single trial.
+import ./luck
 
 pub type Finite = F64 where it.is_finite()
 
@@ -18,7 +19,21 @@ pub data Fault { line: Size, reason: Reason }
 // A condition is a number too: 0 means no, and anything else means yes.
 pub type Value = number(Finite) | invalid(Fault)
 
-pub type Unary = negate | abs | sqrt | exp | ln | log10 | floor | ceil | round
+pub type Unary =
+  | negate
+  | abs
+  | sqrt
+  | exp
+  | ln
+  | log10
+  | floor
+  | ceil
+  | round
+  | flat_to_bell
+  | bell_to_flat
+
+// Whether a sheet can call it by its name.
+pub fn Unary.is_function(self) -> Bool { self is not (:negate | :flat_to_bell | :bell_to_flat) }
 
 pub type Binary =
   | add
@@ -48,6 +63,8 @@ pub inline fn Unary.compute(self, x: F64) -> F64 {
     :floor => x.floor()
     :ceil => x.ceil()
     :round => x.round()
+    :flat_to_bell => luck.flat_to_bell(x)
+    :bell_to_flat => luck.bell_to_flat(x)
   }
 }
 
