@@ -91,6 +91,10 @@ fn Draft.lower_cell(edit self, cell: Cell, formula: Formula) -> NodeId {
     :chance(probability) => {
       @chance(@lower(probability, place), @push(:draw(Draw.of(cell.title(), :flat, line))), line)
     }
+    :link(_) => {
+      draw = Draw.of(cell.title(), :flat, line)
+      @range(:uniform, @number(0.0), @number(1.0), @push(:draw(draw)), line)
+    }
   }
 }
 

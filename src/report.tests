@@ -112,6 +112,12 @@ test "the report ends with the inputs, best first" {
   expect report("a = uniform(-100 to 1)\ny = sqrt(a)").ends_with("for the inputs to be ranked.\n")
 }
 
+// A comparison with it mustn't be taken for a chance.
+test "a link is reported and ranked as `uniform(0 to 1)` is" {
+  sheet = "months = 2\nk = ?\nw[m] = ?\ny = k < 30% and w[2] < 90%\nshow k, w, y"
+  expect report(sheet.replace("?", "link(60%)")) == report(sheet.replace("?", "uniform(0 to 1)"))
+}
+
 test "a condition is shown as its odds" {
   sheet = "wins = chance(30%)"
   wins = List.filled_by(1000, i => alone(planned(sheet), i + 1) == :number(1.0))

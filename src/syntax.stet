@@ -18,11 +18,18 @@ pub type Month = numbered(i32) | from_current(i32) | from_last(i32)
 // The formula with this name says how many months there are.
 pub const months_name = "months"
 
-// A range or a chance is an input. It's always a whole formula, so that it has a name to be ranked
-// by, and has just one value in a trial.
-pub type Body = expression(Expr) | range(Spread, low: Expr, high: Expr) | chance(Expr)
+// A range, a chance or a link is an input. It's always a whole formula, so that it has a name to be
+// ranked by, and has just one value in a trial.
+pub type Body =
+  | expression(Expr)
+  | range(Spread, low: Expr, high: Expr)
+  | chance(Expr)
+  | link(Strength)
 
 pub type Spread = natural | normal | uniform
+
+// The correlation between two of a link's members.
+pub type Strength = F64 where 0.0 <= it <= 1.0
 
 // A run of operators such as `a + b - c` is one flat list, so a long sum doesn't make a deep tree.
 pub type Expr =
@@ -65,6 +72,8 @@ pub fn parse(text: Str) -> Sheet {
 const input_alone =
   "a range or a chance needs a name of its own, as in `x = 1 to 5` or `y = (x - 1) to (x + 1)`"
 
+const link_alone = "a link needs a name of its own, as in `market = link(50%)`"
+
 table comparison_named(symbol: Str) -> Binary? {
   "<"  => :less
   "<=" => :at_most
@@ -104,7 +113,13 @@ fn Parser.formula(edit self) -> Formula {
   scope = @scope()
   title = @tokens[..@at].map(token => token.text).join("")
   @need("=")
-  Formula { name, title, scope, body: @body(), line: @tokens[0].line }
+  (body, line) = (@body(), @tokens[0].line)
+  if body is :link(_) and scope is :one_month(_) {
+    message = "a link can't be for one month alone, so write `{name}` or `{name}[m]`"
+    fail Mistake { line, message }
+  }
+
+  Formula { name, title, scope, body, line }
 }
 
 fn Parser.scope(edit self) -> Scope {
@@ -154,11 +169,20 @@ fn Parser.body(edit self) -> Body {
     return :expression(@expression())
   }
 
-  if @peek() is some(next) and next.kind == :symbol { fail @mistake(input_alone) }
+  if @peek() is some(next) and next.kind == :symbol {
+    fail @mistake(if input is :link(_) { link_alone } else { input_alone })
+  }
+
   input
 }
 
 fn Parser.input(edit self) -> Body? {
+  if @eat_call("link") {
+    strength = @strength()
+    @need(")")
+    return :link(strength)
+  }
+
   if @eat_call("chance") {
     probability = @expression()
     @need(")")
@@ -178,6 +202,11 @@ fn Parser.input(edit self) -> Body? {
   if @peek()?.kind == :keyword { return none }
   low = @factor()
   if @eat("to") { :range(:natural, low, @factor()) } else { none }
+}
+
+fn Parser.strength(edit self) -> Strength {
+  if @expression() is :number(x) and Strength.of(x) is some(strength) { return strength }
+  fail @mistake("a link's strength has to be a plain number from 0% to 100%, as in `link(50%)`")
 }
 
 fn Parser.expression(edit self) -> Expr {
@@ -267,6 +296,7 @@ fn Parser.term(edit self) -> Expr {
 
 fn Parser.call(edit self, function: Str) -> Expr {
   if function is "chance" | "normal" | "uniform" { fail @mistake(input_alone) }
+  if function == "link" { fail @mistake(link_alone) }
   var arguments: List<Expr> = [@expression()]
   while @eat(",") { arguments.push(@expression()) }
   @need(")")

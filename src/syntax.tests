@@ -41,6 +41,25 @@ test "an input can't be part of a larger formula" {
   expect refusal("x = {formula}") == "1: {input_alone}"
 }
 
+test "a link has a strength, and `link` is still a name" {
+  expect body("link(0)") == :link(0.0) and body("link(100%)") == :link(1.0)
+  expect body("link") == :expression(:name("link"))
+  expect refusal("link[m] = link(0.7)") == "accepted"
+}
+
+test "a link's strength is a plain number from 0% to 100%" {
+  strength = each("100.1%", "50", "-1%", "a", "1 / 2", "abs(0.5)")
+  expect refusal("a = 0.5\nk = link({strength})")
+    == "2: a link's strength has to be a plain number from 0% to 100%, as in `link(50%)`"
+}
+
+test "a link is a whole formula, and isn't for one month alone" {
+  formula = each("2 * link(1)", "link(1) + 1", "(link(1))", "0 to link(1)", "chance(link(1))")
+  expect refusal("x = {formula}") == "1: {link_alone}"
+  expect refusal("x[{each("3", "months")}] = link(1)")
+    == "1: a link can't be for one month alone, so write `x` or `x[m]`"
+}
+
 test refusal {
   "show"                  => "1: expected a name, but the line ends"
   "show a + 1"            => "1: expected `,` or the end of the line, but found `+`"
