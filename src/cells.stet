@@ -15,6 +15,7 @@ type Quantity {
   single: CellId? = none,
   by_month: Map<Int, CellId> = Map(),
   every_month_line: Size? = none,
+  is_link: Bool = false,
 }
 
 pub type Layout {
@@ -28,7 +29,11 @@ pub type Layout {
 pub fn Layout.of(sheet: Sheet) -> Layout {
   var layout = Layout { month_count: read_month_count(sheet) }
   for index, formula in sheet.formulas { layout.declare(formula, index) }
-  for formula in sheet.formulas { layout.check_variable(formula) }
+  for formula in sheet.formulas {
+    layout.check_variable(formula)
+    layout.check_tie(formula)
+  }
+
   if layout.month_count is some(last) {
     for month in 1..=last {
       for index, formula in sheet.formulas {
@@ -65,6 +70,7 @@ fn Layout.declare(edit self, formula: Formula, index: Size) {
   }
 
   edit quantity = @quantities.get_or_insert(name, Quantity { line })
+  if formula.body is :link(_) { quantity.is_link = true }
   match formula.scope {
     :once => {
       quantity.single = @cells.size
@@ -91,6 +97,23 @@ fn Layout.check_variable(self, formula: Formula) {
   if formula.scope is :every_month(variable) and @quantities.get(variable) is some(other) {
     message = "`{variable}` can't stand for the month, since it's defined on line {other.line}"
     fail Mistake { line: formula.line, message }
+  }
+}
+
+fn Layout.check_tie(self, formula: Formula) {
+  (name, line) = (formula.tie?.link else return, formula.line)
+  followed = @quantity(name, line)
+  if not followed.is_link {
+    fail Mistake { line, message: "`{name}` isn't a link, such as `link(50%)`" }
+  }
+
+  if formula.scope is :every_month(_) {
+    _ = @monthly(name, line)
+  } else if followed.single is none {
+    fail Mistake {
+      line,
+      message: "`{name}` is monthly, so only an input for every month can follow it",
+    }
   }
 }
 

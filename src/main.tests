@@ -98,3 +98,159 @@ test "a reader that goes away ends the tool with 141" with scenarios {
     expect process.wait_for_exit(1m) == 141
   })
 }
+
+test "at 100%, members are at the link's percentile" with scenarios {
+  sheet = """
+    steel = 10 to 20 with market
+    copper = 10 to 20 with market
+    up = uniform(0 to 1) with market
+    down = uniform(0 to 1) against market
+    market = link(100%)
+    gap = steel - copper
+    both = round(1000 * (up + down))
+    apart = round(1000 * (up - market))
+    show gap, both, apart
+    """
+  expected = """
+    100,000 trials, seed 1
+
+    gap
+      0 in every valid trial
+
+    both
+      1000 in every valid trial
+
+    apart
+      0 in every valid trial
+
+    """
+  with_sheet(sheet, () => {
+    expect run_command("sheet") == CommandResult { stdout: expected }
+  })
+}
+
+test "a linked chance is yes when its link is high, or low" with scenarios {
+  sheet = """
+    market = link(100%)
+    strike = chance(30%) with market
+    rebate = chance(30%) against market
+    high = if strike then market > 69.9% else market < 70.1%
+    low = if rebate then market < 30.1% else market > 29.9%
+    show high, low
+    """
+  expected = """
+    100,000 trials, seed 1
+
+    high
+      1 in every valid trial
+
+    low
+      1 in every valid trial
+
+    """
+  with_sheet(sheet, () => {
+    expect run_command("sheet") == CommandResult { stdout: expected }
+  })
+}
+
+test "`link`, `with` and `against` are still names, and 0% changes nothing" with scenarios {
+  sheet = """
+    link = link(0%)
+    with = 10 to 20 with link
+    against = uniform(1 to 3) against link
+    strike = chance(50%) with link
+    cost = with * against + strike + link
+    """
+  expected = """
+    Trial 7, seed 1
+      link = 0.6832304704512956
+      with = 12.964329688048437
+      against = 2.175782073924009
+      strike = 0
+      cost = 28.890786606147927
+
+    """
+  with_sheet(sheet, () => {
+    expect run_command("sheet --replay 7") == CommandResult { stdout: expected }
+  })
+}
+
+test "a monthly link is drawn afresh each month" with scenarios {
+  sheet = """
+    months = 3
+    weather[m] = link(100%)
+    ices[m] = 80 to 120 with weather[m]
+    drinks[m] = 80 to 120 with weather[m]
+    gap[m] = abs(ices[m] - drinks[m])
+    same = sum(gap) == 0
+    afresh = ices[1] != ices[2]
+    show same, afresh
+    """
+  expected = """
+    100,000 trials, seed 1
+
+    same
+      1 in every valid trial
+
+    afresh
+      1 in every valid trial
+
+    """
+  with_sheet(sheet, () => {
+    expect run_command("sheet") == CommandResult { stdout: expected }
+  })
+}
+
+test "over 12,000 months, members have their correlation, range and odds" with scenarios {
+  sheet = """
+    months = 12_000
+    w[m] = link(60%)
+    a[m] = normal(-1.645 to 1.645) with w[m]
+    b[m] = normal(-1.645 to 1.645) against w[m]
+    price[m] = 10 to 20 with w[m]
+    late[m] = chance(20%) with w[m]
+    ab[m] = a[m] * b[m]
+    under[m] = price[m] < 10
+    correlation = round(10 * mean(ab)) / 10
+    below = round(40 * mean(under)) / 40
+    odds = round(20 * mean(late)) / 20
+    show correlation, below, odds
+    """
+  expected = """
+    10 trials, seed 1
+
+    correlation
+      -0.6 in every valid trial
+
+    below
+      0.05 in every valid trial
+
+    odds
+      0.2 in every valid trial
+
+    """
+  with_sheet(sheet, () => {
+    expect run_command("sheet -n 10") == CommandResult { stdout: expected }
+  })
+}
+
+test "a wrong link is refused, with its line" with scenarios {
+  (sheet, refusal) = each(
+    (
+      "steel = 10 to 20 with market\nmarket = link(120%)\ncost = steel * 2\n",
+      "line 2: a link's strength has to be a plain number from 0% to 100%, as in `link(50%)`",
+    ),
+    (
+      "months = 3\nmarket = link(50%)\nsales[m] = 80 to 120 with market\ntotal = sum(sales)\n",
+      "line 3: an input for every month needs a monthly link in the same month, as in `market[m]`",
+    ),
+    (
+      "market = uniform(0 to 1)\nsteel = 10 to 20 with market\ncost = steel * 2\n",
+      "line 2: `market` isn't a link, such as `link(50%)`",
+    ),
+  )
+
+  with_sheet(sheet, () => {
+    expect run_command("sheet") == CommandResult { exit_code: 1, stderr: "estimate: {refusal}\n" }
+  })
+}

@@ -1,7 +1,8 @@
 // Turns a sheet's formulas into steps, in an order in which they can be worked out.
 import graph
 import ./cells { Cell, CellId, Layout }
-import ./luck { Draw }
+import ./links { Position }
+import ./luck { Draw, Shape }
 import ./meaning { Run }
 import ./steps { Step, StepId, Steps }
 import ./syntax { Expr, Formula, Month, Request, Sheet, Spread, Total }
@@ -30,7 +31,7 @@ pub fn build(sheet: Sheet) -> Plan {
   var draft = Draft { layout, nodes: List.filled(layout.cells.size, Node.pending) }
   var node_months = List.filled(layout.cells.size, 0)
   for id, cell in layout.cells {
-    draft.nodes[id] = :same_as(draft.lower_cell(cell, sheet.formulas[cell.formula]))
+    draft.nodes[id] = :same_as(draft.lower_cell(cell, sheet))
     node_months.grow_to(draft.nodes.size, cell.month else 0)
   }
 
@@ -79,23 +80,48 @@ fn Draft.invalid_if(edit self, condition: NodeId, fault: Fault, otherwise: NodeI
   @push(:choice(condition, @push(:fault(fault)), otherwise))
 }
 
-fn Draft.lower_cell(edit self, cell: Cell, formula: Formula) -> NodeId {
+fn Draft.lower_cell(edit self, cell: Cell, sheet: Sheet) -> NodeId {
   line = cell.line
   place = Place { line, month: cell.month }
-  match formula.body {
+  match sheet.formulas[cell.formula].body {
     :expression(expr) => @lower(expr, place)
     :range(spread, low, high) => {
-      draw = Draw.of(cell.title(), if spread == :uniform { :flat } else { :bell }, line)
-      @range(spread, @lower(low, place), @lower(high, place), @push(:draw(draw)), line)
+      shape: Shape = if spread == :uniform { :flat } else { :bell }
+      @range(spread, @lower(low, place), @lower(high, place), @position(cell, shape, sheet), line)
     }
-    :chance(probability) => {
-      @chance(@lower(probability, place), @push(:draw(Draw.of(cell.title(), :flat, line))), line)
-    }
-    :link(_) => {
-      draw = Draw.of(cell.title(), :flat, line)
-      @range(:uniform, @number(0.0), @number(1.0), @push(:draw(draw)), line)
-    }
+    :chance(probability) => @chance(@lower(probability, place), @position(cell, :flat, sheet), line)
+    :link(_) => @range(:uniform, @number(0.0), @number(1.0), @draw(cell, :flat), line)
   }
+}
+
+fn Draft.draw(edit self, cell: Cell, shape: Shape) -> NodeId {
+  @push(:draw(Draw.of(cell.title(), shape, cell.line)))
+}
+
+// Where an input falls. A member's position uses nothing but draws, so it's never invalid.
+fn Draft.position(edit self, cell: Cell, shape: Shape, sheet: Sheet) -> NodeId {
+  formula = sheet.formulas[cell.formula]
+  tie = formula.tie else return @draw(cell, shape)
+  link = @layout.cells[
+    if formula.scope is :every_month(_) and cell.month is some(month) {
+      @layout.in_month(tie.link, month, cell.line)
+    } else {
+      @layout.single(tie.link, cell.line)
+    }
+  ]
+
+  :link(strength) = sheet.formulas[link.formula].body else {
+    message = "`{link.title()}` isn't a link, since it has its own formula on line {link.line}"
+    fail Mistake { line: cell.line, message }
+  }
+
+  // A chance is yes when its position is low.
+  is_opposite = tie.is_against != (formula.body is :chance(_))
+  pull = if is_opposite { -strength.sqrt() } else { strength.sqrt() }
+  leader = Position { step: @draw(link, :flat), shape: :flat }
+  own = Position { step: @draw(cell, :flat), shape: :flat }
+  mixed = links.mix(leader, own, pull, link.line, step => @push(step))
+  mixed.shaped(shape, link.line, step => @push(step))
 }
 
 // A natural range that doesn't include zero is spread by ratios, which makes it lognormal, so that

@@ -223,6 +223,22 @@ test outcome {
   "months = 2\nx[m] = 1\nx[t] = 1"      => "3: `x[t]` is already defined on line 2"
 }
 
+test "a member has to name a link of the right kind" {
+  (member, refusal) = each(
+    ("x = 1 to 2 with nothing", "`nothing` isn't defined"),
+    ("x = 1 to 2 with same", "`same` isn't a link, such as `link(50%)`"),
+    ("x = 1 to 2 with x", "`x` isn't a link, such as `link(50%)`"),
+    ("x = 1 to 2 with w", "`w` is monthly, so only an input for every month can follow it"),
+    ("x[1] = 1 to 2 with w", "`w` is monthly, so only an input for every month can follow it"),
+    ("x[m] = 1 to 2 with k[m]", "`k` isn't monthly"),
+    ("x[m] = 1 to 2 with k[m]\nx[1] = 0\nx[2] = 0", "`k` isn't monthly"),
+    ("x[m] = 1 to 2 with w[m]", "`w[2]` isn't a link, since it has its own formula on line 5"),
+  )
+
+  sheet = "months = 2\nk = link(50%)\nsame = k\nw[m] = link(50%)\nw[2] = 0.9"
+  expect outcome("{sheet}\n{member}") == "6: {refusal}"
+}
+
 type Few = Int where 0 <= it < 5
 
 test "a sheet is refused exactly when its names go round in a circle" (uses: List<(Few, Few)>) {

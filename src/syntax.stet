@@ -8,7 +8,10 @@ pub data Sheet { formulas: List<Formula>, shown: List<Request> }
 pub data Request { name: Text, month: Month?, line: Size }
 
 // `title` is the left side as it was written, such as `users[m]`.
-pub data Formula { name: Text, title: Text, scope: Scope, body: Body, line: Size }
+pub data Formula { name: Text, title: Text, scope: Scope, body: Body, tie: Tie? = none, line: Size }
+
+// An ending such as `with market`, which makes a range or a chance a member of that link.
+pub data Tie { link: Text, is_against: Bool }
 
 pub type Scope = once | every_month(variable: Text) | one_month(Month)
 
@@ -119,7 +122,33 @@ fn Parser.formula(edit self) -> Formula {
     fail Mistake { line, message }
   }
 
-  Formula { name, title, scope, body, line }
+  Formula { name, title, scope, body, tie: @tie(body), line }
+}
+
+// `with` and `against` aren't keywords, since no name can come just after a formula.
+fn Parser.tie(edit self, body: Body) -> Tie? {
+  is_against = @eat("against")
+  if not (is_against or @eat("with")) { return none }
+  if body is :expression(_) | :link(_) {
+    fail @mistake("only a range or a chance can follow a link")
+  }
+
+  link = @name()
+  if copy @month_variable is some(variable) {
+    if not (@eat("[") and @eat(variable) and @eat("]")) {
+      fail @mistake(
+        "an input for every month needs a monthly link in the same month, as in `{link}[{variable}]`"
+      )
+    }
+  } else if @eat("[") {
+    fail @mistake("only an input for every month can follow a monthly link")
+  }
+
+  if @peek() is not none {
+    fail @mistake("an input can follow just one link, which ends its line")
+  }
+
+  Tie { link, is_against }
 }
 
 fn Parser.scope(edit self) -> Scope {

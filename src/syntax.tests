@@ -60,6 +60,33 @@ test "a link is a whole formula, and isn't for one month alone" {
     == "1: a link can't be for one month alone, so write `x` or `x[m]`"
 }
 
+fn tie(text: Str) -> Tie? { parse(text).formulas[0].tie }
+
+test "any range or chance can end in a link, whatever its name" {
+  input = each("1 to 2", "normal(1 to 2)", "uniform(1 to 2)", "chance(1%)", "with to against")
+  (word, link) = (each("with", "against"), each("k", "link", "with", "against"))
+  expected = Tie { link, is_against: word == "against" }
+  expect tie("x = {input} {word} {link}") == expected
+  expect tie("x[3] = {input}\n  {word} {link}") == expected
+  expect tie("x[t] = {input} {word} {link}[t]") == expected
+  expect body("{input} {word} {link}") == body(input) and tie("x = {input}") is none
+}
+
+test "nothing else can, and none can have two" {
+  expect refusal("x = {each("5", "a + b", "link(1)", "if a then 1 else 2")} with k")
+    == "1: only a range or a chance can follow a link"
+  expect refusal("x = 1 to 2 with k {each("with j", "against k", ", j", "and j", "* 2", "(1)")}")
+    == "1: an input can follow just one link, which ends its line"
+  expect refusal("x = 1 to 2 with") == "1: expected a name, but the line ends"
+}
+
+test "only an input for every month names a link's month, and it's the same month" {
+  expect refusal("x[m] = 1 to 2 with {each("w", "w[m - 1]", "w[3]", "w[months]", "w[t]")}")
+    == "1: an input for every month needs a monthly link in the same month, as in `w[m]`"
+  expect refusal("{each("x", "x[3]")} = 1 to 2 with {each("w[m]", "w[3]")}")
+    == "1: only an input for every month can follow a monthly link"
+}
+
 test refusal {
   "show"                  => "1: expected a name, but the line ends"
   "show a + 1"            => "1: expected `,` or the end of the line, but found `+`"

@@ -1,0 +1,155 @@
+import math
+import ./luck { Draw }
+import ./machine
+import ./plan
+import ./syntax
+
+// Each name's valid values, in the first trials.
+fn run(sheet: Str, trial_count: Size, seed: u64 = 1) -> Map<Text, List<F64>> {
+  planned = plan.build(syntax.parse(sheet))
+  program = machine.compile(planned.steps, planned.cell_steps)
+  var values = Map<Text, List<F64>>()
+  for id, sample in program.run(seed, List.filled_by(trial_count, i => i + 1)) {
+    values[planned.layout.cells[id].title()] = sample.numbers
+  }
+
+  values
+}
+
+fn of(values: Map<Text, List<F64>>, name: Str) -> [F64] { values.get(name) else panic("a name") }
+
+fn correlation(xs: [F64], ys: [F64]) -> F64 {
+  (x_mean, y_mean) = (math.sum(xs) / F64(xs.size), math.sum(ys) / F64(ys.size))
+  products = List.filled_by(xs.size, i => (xs[i] - x_mean) * (ys[i] - y_mean))
+  math.sum(products)
+    / (
+      math.sum_of(xs, x => (x - x_mean).powi(2)) * math.sum_of(ys, y => (y - y_mean).powi(2))
+    ).sqrt()
+}
+
+// The margins here and below are four standard errors.
+test "the strength is the correlation between normal members, and others are independent" {
+  strength = each(0.0, 0.1, 0.5, 0.9, 1.0)
+  sheet = """
+    months = 2
+    k = link({strength})
+    w[m] = link({strength})
+    a = normal(0 to 10) with k
+    b = -7 to 1 with k
+    c = normal(5 to 6) against k
+    d[2] = -1 to 1 against k
+    x[m] = -1 to 1 with w[m]
+    y[m] = -1 to 1 with w[m]
+    alone = -1 to 1
+    """
+  values = run(sheet, 40_000)
+  for (first, second, sign) in [
+    ("a", "b", 1.0),
+    ("a", "c", -1.0),
+    ("c", "d[2]", 1.0),
+    ("x[2]", "y[2]", 1.0),
+    ("x[1]", "y[2]", 0.0),
+    ("x[1]", "x[2]", 0.0),
+    ("a", "x[1]", 0.0),
+    ("a", "alone", 0.0),
+  ] {
+    expect (correlation(of(values, first), of(values, second)) - sign * strength).abs() < 0.02
+  }
+}
+
+test "a member keeps its own range or odds" {
+  (input, limits) = each(
+    ("1 to 100", [(1.0, 0.05), (10.0, 0.5), (100.0, 0.95)]),
+    ("-100 to -1", [(-100.0, 0.05), (-10.0, 0.5), (-1.0, 0.95)]),
+    ("normal(1 to 99)", [(1.0, 0.05), (50.0, 0.5), (99.0, 0.95)]),
+    ("uniform(2 to 6)", [(2.0, 0.0), (3.0, 0.25), (6.0, 1.0)]),
+    ("chance(0.5%)", [(0.0, 0.0), (0.5, 0.995), (1.5, 1.0)]),
+    ("chance(100%)", [(0.0, 0.0), (0.5, 0.0), (1.5, 1.0)]),
+  )
+
+  sheet = "x = {input} {each("with", "against")} k\nk = link({each("30%", "99%", "100%")})"
+  xs = of(run(sheet, 20_000), "x")
+  expect xs.size == 20_000
+  for (limit, share) in limits {
+    seen = F64(xs.count(x => x < limit)) / 20_000.0
+    expect (seen - share).abs() <= 4.0 * (share * (1.0 - share) / 20_000.0).sqrt()
+  }
+}
+
+fn share_below(z: F64) -> F64 { (-z / 2.0.sqrt()).erfc() / 2.0 }
+
+fn normal_quantile(share: F64) -> F64 {
+  var low = -9.0, high = 9.0
+  for _ in 0..60 {
+    middle = (low + high) / 2.0
+    if share_below(middle) < share { low = middle } else { high = middle }
+  }
+
+  low
+}
+
+type Percent = Int where 0 <= it <= 100
+
+// The model gets nothing from the program but each name's own luck.
+test "every shape falls at the percentile that a normal range would" (
+  seed: u64,
+  percent: Percent,
+  is_against: Bool,
+) {
+  (sign, strength) = (if is_against { -1.0 } else { 1.0 }, F64(percent) / 100.0)
+  tie = "{if is_against { "against" } else { "with" }} k\nk = link({percent}%)"
+  found = ["normal(-1 to 1)", "1 to 100", "-100 to -1", "uniform(2 to 6)", "chance(30%)"].map(
+    input => copy of(run("x = {input} {tie}", 20, seed), "x")
+  )
+  for i in 0..20 {
+    key = luck.trial_key(seed, u64(i + 1))
+    link = sign * strength.sqrt() * normal_quantile(Draw.of("k", :flat, 0).in_trial(key))
+    own = (1.0 - strength).sqrt() * normal_quantile(Draw.of("x", :flat, 0).in_trial(key))
+    in_range = (link + own) / normal_quantile(0.95)
+    expect (found[0][i] - in_range).abs() < 1e-7
+    expect (found[1][i].log10() - (1.0 + in_range)).abs() < 1e-7
+    expect ((-found[2][i]).log10() - (1.0 - in_range)).abs() < 1e-7
+    expect (found[3][i] - (2.0 + 4.0 * share_below(link + own))).abs() < 1e-7
+
+    // Unlinked, a chance is yes when its own luck is low.
+    expect (found[4][i] == 1.0) == (share_below(link - own) > 0.7)
+  }
+}
+
+const inputs = ["1 to 9", "-1 to 9", "uniform(1 to 9)", "chance(30%)", "z to 9", "chance(z)"]
+
+test "at 0%, a member has exactly the values that it has unlinked" (seed: u64) {
+  for input in inputs {
+    sheet = "k = link(0%)\nz = uniform(0 to 1)\nx = {input}"
+    for word in ["with", "against"] {
+      expect run("{sheet} {word} k", 300, seed) == run(sheet, 300, seed)
+    }
+  }
+}
+
+test "at 100%, members are exactly at the link's percentile, or the opposite one" (seed: u64) {
+  sheet = "k = link(100%)\nup = uniform(0 to 1) with k\ndown = uniform(0 to 1) against k"
+  ends = run("{sheet}\nopposite = 1 - k", 300, seed)
+  expect of(ends, "up") == of(ends, "k") and of(ends, "down") == of(ends, "opposite")
+  for input in inputs {
+    for word in ["with", "against"] {
+      members = "x = {input} {word} k\ny = {input} {word} k"
+      values = run("k = link(100%)\nz = uniform(0 to 1)\n{members}", 300, seed)
+      expect of(values, "x") == of(values, "y")
+    }
+  }
+}
+
+test "no other input changes when one is linked, unlinked or invalid" (percent: Percent) {
+  others = """
+    k = link({percent}%)
+    z = uniform(0 to 1)
+    a = 1 to 9 with k
+    b = chance(40%) against k
+    """
+  expected = run(others, 100)
+  for input in inputs[..] + ["9 to 1", "0.5 to z", "chance(2 * z)", "1 to (1 / 0)"] {
+    values = run("x = {input} with k\n{others}", 100)
+    expect expected.all((name, numbers) => numbers.size == 100 and of(values, name) == numbers)
+  }
+}
