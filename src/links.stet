@@ -1,10 +1,39 @@
 // Makes inputs move together. A member's position is a mix of its link's luck and its own, and is
 // shaped just as its own alone would be, so the rest of its formula is that of any other input.
 import ./luck { Shape }
-import ./steps { Step, StepId }
+import ./steps { Step, StepId, Steps }
+
+// A plain member, or one month of a monthly one. `link` and `own` are the two flat draws that its
+// position is mixed from.
+pub data Member {
+  line: Size,
+  link: StepId,
+  own: StepId,
+  pull: Pull,
+  position: StepId,
+  shape: Shape,
+  odds: StepId?,  // if it's a chance
+}
+
+pub fn Member.renumbered(self, new_id: fn(StepId) -> StepId) -> Member {
+  Member {
+    ..self,
+    link: new_id(@link),
+    own: new_id(@own),
+    position: new_id(@position),
+    odds: @odds.map(id => new_id(id)),
+  }
+}
+
+// Returns none unless it's a chance whose odds depend on no input.
+pub fn Member.fixed_odds(self, planned: Steps) -> F64? {
+  if planned.list[try @odds] is :number(bits) { F64.from_bits(bits) } else { none }
+}
 
 // A step whose value says where something falls, on the scale that a draw of this shape has.
 pub data Position { step: StepId, shape: Shape }
+
+pub fn Position.flat(step: StepId) -> Position { Position { step, shape: :flat } }
 
 // The correlation of a position with the one that it follows, when both are bells. Between two
 // members, it's the product of their pulls.
@@ -13,8 +42,7 @@ pub type Pull = F64 where -1.0 <= it <= 1.0
 // At 0% and at 100%, a mix is just one of its parts, or its opposite.
 fn is_all_or_nothing(pull: Pull) -> Bool { pull == 0.0 or pull.abs() == 1.0 }
 
-// The two have to be independent. The result uses both, even if one has no weight. `line` is the
-// link's, so that its members share the steps that they have in common.
+// The two have to be independent. The result uses both, even if one has no weight.
 pub fn mix(
   leader: Position,
   own: Position,
@@ -37,4 +65,4 @@ pub fn Position.shaped(self, shape: Shape, line: Size, add: fn(Step) -> StepId) 
   add(:unary(if shape == :bell { :flat_to_bell } else { :bell_to_flat }, @step, line))
 }
 
-fn number(x: F64, add: fn(Step) -> StepId) -> StepId { add(steps.constant(:number(x))) }
+pub fn number(x: F64, add: fn(Step) -> StepId) -> StepId { add(steps.constant(:number(x))) }

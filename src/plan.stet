@@ -1,7 +1,7 @@
 // Turns a sheet's formulas into steps, in an order in which they can be worked out.
 import graph
 import ./cells { Cell, CellId, Layout }
-import ./links { Position }
+import ./links { Member, Position }
 import ./luck { Draw, Shape }
 import ./meaning { Run }
 import ./steps { Step, StepId, Steps }
@@ -35,7 +35,8 @@ pub fn build(sheet: Sheet) -> Plan {
     node_months.grow_to(draft.nodes.size, cell.month else 0)
   }
 
-  (ordered, placed) = draft.put_in_order(node_months)
+  var (ordered, placed) = draft.put_in_order(node_months)
+  ordered.members = draft.members.map(member => member.renumbered(node => step_of(placed, node)))
   cell_steps = List.filled_by(layout.cells.size, id => step_of(placed, id))
   titles = Map.of(sheet.formulas, formula => (formula.line, formula.title))
   answers: List<Answer> = requests(sheet).map(request => layout.requested(request))
@@ -57,6 +58,7 @@ type NodeId = Size
 type Draft {
   layout: Layout,
   nodes: List<Node>,
+  members: List<Member> = [],
 
   // A monthly formula's total is the same in every month, so it's only added up once.
   totals: Map<(Total, Text, Place), NodeId> = Map(),
@@ -89,7 +91,10 @@ fn Draft.lower_cell(edit self, cell: Cell, sheet: Sheet) -> NodeId {
       shape: Shape = if spread == :uniform { :flat } else { :bell }
       @range(spread, @lower(low, place), @lower(high, place), @position(cell, shape, sheet), line)
     }
-    :chance(probability) => @chance(@lower(probability, place), @position(cell, :flat, sheet), line)
+    :chance(probability) => {
+      odds = @lower(probability, place)
+      @chance(odds, @position(cell, :flat, sheet, odds), line)
+    }
     :link(_) => @range(:uniform, @number(0.0), @number(1.0), @draw(cell, :flat), line)
   }
 }
@@ -99,7 +104,13 @@ fn Draft.draw(edit self, cell: Cell, shape: Shape) -> NodeId {
 }
 
 // Where an input falls. A member's position uses nothing but draws, so it's never invalid.
-fn Draft.position(edit self, cell: Cell, shape: Shape, sheet: Sheet) -> NodeId {
+fn Draft.position(
+  edit self,
+  cell: Cell,
+  shape: Shape,
+  sheet: Sheet,
+  odds: NodeId? = none,
+) -> NodeId {
   formula = sheet.formulas[cell.formula]
   tie = formula.tie else return @draw(cell, shape)
   link = @layout.cells[
@@ -116,12 +127,15 @@ fn Draft.position(edit self, cell: Cell, shape: Shape, sheet: Sheet) -> NodeId {
   }
 
   // A chance is yes when its position is low.
-  is_opposite = tie.is_against != (formula.body is :chance(_))
+  is_opposite = tie.is_against != (odds is not none)
   pull = if is_opposite { -strength.sqrt() } else { strength.sqrt() }
-  leader = Position { step: @draw(link, :flat), shape: :flat }
-  own = Position { step: @draw(cell, :flat), shape: :flat }
-  mixed = links.mix(leader, own, pull, link.line, step => @push(step))
-  mixed.shaped(shape, link.line, step => @push(step))
+  (leader, own) = (@draw(link, :flat), @draw(cell, :flat))
+
+  // With the link's line, the steps that its members have in common are shared.
+  mixed = links.mix(Position.flat(leader), Position.flat(own), pull, link.line, step => @push(step))
+  position = mixed.shaped(shape, link.line, step => @push(step))
+  @members.push(Member { line: cell.line, link: leader, own, pull, position, shape, odds })
+  position
 }
 
 // A natural range that doesn't include zero is spread by ratios, which makes it lognormal, so that

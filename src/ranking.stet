@@ -11,6 +11,7 @@ import ./distribution { Distribution }
 import ./engine { Engine, Program }
 import ./gauge { Gauge, Measure }
 import ./lanes { Lanes, width }
+import ./leaning
 import ./luck { Group, Trial, group_count }
 import ./pins { unpinned }
 import ./steps { StepId, Steps, Turns }
@@ -189,9 +190,8 @@ pub fn Pass.next(
     left = ranking.inputs_left()
     if left.is_empty() or positions.size == rankings_in_a_pass { continue }
 
-    // Rankings can only share a pass if they pin each draw in the same way.
     own = steps.turns_for(ranking.answer)
-    if own.any((id, turn) => turns.get(id) is some(other) and other != turn) { break }
+    if not steps.pins_agree(own, turns) { break }
     for id, turn in own { turns[id] = turn }
     positions.push(position)
     lines.extend(left)
@@ -208,17 +208,18 @@ pub fn Pass.next(
 // Returns the program, and how far each ranking's spreads may be from the real ones.
 fn compile_pass(
   rankings: [Ranking],
-  steps: Steps,
+  take free: Steps,
   watched: [StepId],
   pinned: [Size],
 ) -> (Program, List<F64>) {
   var outputs = rankings.map(ranking => Output { step: ranking.answer, is_ranked: true })
     + watched.map(step => Output { step })
+  steps = leaning.for_pins(free, edit outputs, pinned)
   var errors = List.filled(rankings.size, 0.0)
   willing = List
     .filled_by(rankings.size, i => i)
     .filter(i => rankings[i].may_estimate and rankings[i].measure == :range)
-  regrouped = sums.regroup(steps, willing.map(i => rankings[i].answer), pinned)
+  regrouped = sums.regroup(steps, willing.map(i => outputs[i].step), pinned)
     else return (compiler.compile(steps, outputs, pinned), errors)
 
   for k, i in willing {

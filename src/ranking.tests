@@ -259,3 +259,92 @@ test "a long sum is ranked as it would be exactly, and only what's in doubt is r
 }
 
 expect has_one_percent(0.9, 1.0, 1e-3) and not has_one_percent(0.9049, 1.0, 1e-3)
+
+const two_members = "a = normal(0 to 10) with k\nb = normal(0 to 10) with k"
+
+fn is_close_by_name(found: [(Text, F64)], expected: [(Str, F64)]) -> Bool {
+  found.size == expected.size and is_close(found.sorted_by(gain => gain.0[..]), expected)
+}
+
+// The variance of the sum is 2 + 2s. Knowing `a` leaves 1 - s^2, and knowing `k` leaves 2 - 2s.
+test "a link and its members narrow a sum as the algebra says" {
+  (strength, sign) = (each(0.0, 0.2, 0.6, 0.95), each(1.0, -1.0))
+  sheet = """
+    y = a + b
+    k = link({strength})
+    a = normal(0 to 10) with k
+    b = normal(0 to 10) {if sign > 0.0 { "with" } else { "against" }} k
+    """
+  found = ranked(sheet, each(Measure.all))
+  whole = 2.0 + 2.0 * sign * strength
+  by_member = 1.0 - ((1.0 - strength * strength) / whole).sqrt()
+  by_link = 1.0 - ((2.0 - 2.0 * strength) / whole).sqrt()
+  expect is_close_by_name(found, [("a", by_member), ("b", by_member), ("k", by_link)])
+}
+
+test "at 100%, a quote settles everything, and a chance says which half it's in" {
+  found = ranked("y = a + c * 0\nk = link(100%)\nc = chance(50%) with k\n{two_members}")
+  expect found[..2] == [("k", 1.0), ("a", 1.0)] and is_close(found[2..], [("c", 0.42)])
+}
+
+test "members that are alike at 100% stay exactly equal when one is pinned" {
+  (input, word) = (each("1 to 9", "uniform(1 to 9)", "chance(30%)"), each("with", "against"))
+  sheet = """
+    y = z + sum(gap)
+    months = 3
+    k[m] = link(100%)
+    a[m] = {input} {word} k[m]
+    b[m] = {input} {word} k[m]
+    gap[m] = a[m] != b[m]
+    z = 1 to 2
+    """
+  expect ranked(sheet) == [("z", 1.0), ("k[m]", 0.0), ("a[m]", 0.0), ("b[m]", 0.0)]
+}
+
+test "a link at 0% is listed, and leaves the ranking as it is unlinked" {
+  sheet = "y = a * b + 9 * c\nk = link(0%)\na = 1 to 9 ?\nb = uniform(1 to 2) ?\nc = chance(30%) ?"
+  expect ranked(sheet.replace("?", "with k")) == ranked(sheet.replace("?", "")) + [("k", 0.0)]
+}
+
+test "what can't change the answer, and shares no link with what can, narrows it by nothing" {
+  sheet = """
+    y = x + 0 * (a + b + c)
+    x = 1 to 9 with j
+    j = link(50%)
+    k = link({each("40%", "100%")})
+    {two_members}
+    c = chance(30%) against k
+    unused = 1 to 9 with j
+    """
+  found = ranked(sheet, each(Measure.all))
+  expect found.size == 6 and found[0] == ("x", 1.0) and found[1].0 == "j"
+  expect found[2..] == [("k", 0.0), ("a", 0.0), ("b", 0.0), ("c", 0.0)]
+}
+
+test "a monthly link only leans in the months of a member that the answer uses" {
+  sheet = """
+    y = w[2] + 0 * x[1]
+    other = x[2]
+    months = 2
+    w[m] = link(90%)
+    x[m] = 1 to 9 with w[m]
+    """
+  planned = plan.build(syntax.parse(sheet))
+  var rankings = planned.cell_steps[..2].map(answer => {
+    Ranking.by_measure(planned.steps, answer, :range, 0.0)
+  })
+
+  finish(edit rankings, planned.steps, 1, group_size_for(1))
+  expect rankings[0].gains() == [Gain { line: 4, narrowing: 1.0 }, Gain { line: 5, narrowing: 0.0 }]
+}
+
+test "a monthly member and its link are pinned in all their months" {
+  sheet = """
+    y = sum(a) + sum(b)
+    months = 12
+    k[m] = link(60%)
+    a[m] = normal(0 to 10) with k[m]
+    b[m] = normal(0 to 10) with k[m]
+    """
+  expect is_close_by_name(ranked(sheet), [("a[m]", 0.553), ("b[m]", 0.553), ("k[m]", 0.5)])
+}

@@ -1,4 +1,5 @@
 // A sheet's arithmetic as a straight list of steps, each of which works out one value.
+import ./links { Member }
 import ./luck { Draw }
 import ./meaning { Run, depends_on }
 import ./value { Binary, Fault, Finite, Unary, Value }
@@ -66,7 +67,11 @@ pub spec fn marks_operands(list: [Step], is_marked: [Bool], start: Int) -> Bool 
   }
 }
 
-pub type Steps { pub readonly list: List<Step> = [], ids: Map<Step, StepId> = Map() }
+pub type Steps {
+  pub readonly list: List<Step> = [],
+  pub members: List<Member> = [],  // of the sheet's links
+  ids: Map<Step, StepId> = Map(),
+}
   // No step depends on itself, or on one that hasn't been worked out yet.
   claim every id, step in @list { step.uses_only_before(id) }
   claim every step, id in @ids { id < @list.size and @list[id] == step }
@@ -112,6 +117,11 @@ fn Steps.known(self, id: StepId) -> Value? {
     :fault(fault) => :invalid(fault)
     else => none
   }
+}
+
+pub fn Steps.draw_at(self, id: StepId) -> Draw {
+  :draw(draw) = @list[id] else panic("the step is a draw")
+  draw
 }
 
 // Marks these steps and all that they depend on.
@@ -182,6 +192,14 @@ pub fn Steps.turns_for(self, answer: StepId) -> Turns {
   turns
 }
 
+// Whether answers with these turns can be pinned together. Each draw that both use needs the same
+// turn, and each link that both use has to lean for the same members.
+pub fn Steps.pins_agree(self, a: Turns, b: Turns) -> Bool {
+  a.all((id, turn) => (b.get(id) else turn) == turn) and @members.all(member => {
+    not (a.has(member.link) and b.has(member.link)) or a.has(member.own) == b.has(member.own)
+  })
+}
+
 // Every step keeps its id.
 pub fn Steps.with_turns(self, turns: Turns) -> Steps {
   Steps {
@@ -189,6 +207,7 @@ pub fn Steps.with_turns(self, turns: Turns) -> Steps {
       :draw(draw) if turns.get(id) is some(turn) => Step.draw(Draw { ..draw, turn })
       other => other
     }),
+    members: @members,
   }
 }
 
@@ -199,6 +218,7 @@ pub fn Steps.with_pins_at_ends(self) -> Steps {
       :draw(draw) => Step.draw(Draw { ..draw, is_pinned_at_ends: true })
       other => other
     }),
+    members: @members,
   }
 }
 

@@ -1,0 +1,93 @@
+// Pinning a member is like getting a quote: its link leans as it does in the trials where the
+// member came out so, and the other members follow. A pin only replaces draws, so this writes the
+// steps out again, with a choice at each link and member that's only taken while that member is
+// pinned.
+import ./compiler { Output }
+import ./links { Member, Position }
+import ./luck { Draw }
+import ./steps { Step, StepId, Steps }
+
+// Returns steps in which the inputs on these lines can be pinned, and moves the outputs to them. A
+// monthly member is only pinned in the months that a ranked output uses.
+pub fn for_pins(take free: Steps, edit outputs: [Output], lines: [Size]) -> Steps {
+  if free.members.is_empty() { return free }
+  is_used = free.marks_for(outputs.filter(each => each.is_ranked).map(each => each.step))
+  pinned_lines = Set.of(lines)
+  var changes = Map<StepId, List<Member>>()
+  for member in free.members {
+    if member.pull == 0.0 or not (is_used[member.own] and pinned_lines.has(member.line)) {
+      continue
+    }
+
+    changes.get_or_insert(member.link, []).push(member)
+
+    // At 100% it just follows its link, and so stays exactly equal to any that's written alike.
+    if member.pull.abs() < 1.0 { changes.get_or_insert(member.position, []).push(member) }
+  }
+
+  (written, ids) = rewrite(free, changes)
+  for edit output in outputs { output.step = ids[output.step] }
+  written
+}
+
+// `changes` has the members whose pins change each step. Returns the new step for each one.
+fn rewrite(free: Steps, changes: Map<StepId, List<Member>>) -> (Steps, List<StepId>) {
+  var written = Steps.new(), ids = List<StepId>()
+  for id, original in free.list {
+    usual = written.add(original.renumbered(operand => ids[operand]))
+    var chosen = usual
+    for member in changes.get(id) else [] {
+      luck = Luck.of(free.draw_at(member.own), edit written)
+      if_pinned = if id == member.link {
+        leaned_link(member, luck, usual, free, step => written.add(step))
+      } else {
+        Position.flat(luck.pinned).shaped(member.shape, member.line, step => written.add(step))
+      }
+
+      chosen = written.add(:choice(luck.is_pinned, if_pinned, chosen))
+    }
+
+    ids.push(chosen)
+  }
+
+  written.drop_index()
+  (written, ids)
+}
+
+// A member's own draw, and the same one out of reach of any pin. They differ while it's pinned.
+data Luck { pinned: StepId, free: StepId, is_pinned: StepId }
+
+// Lines are numbered from 1, so nothing pins this one.
+const no_line = 0
+
+fn Luck.of(draw: Draw, edit written: Steps) -> Luck {
+  pinned = written.add(:draw(draw))
+  free = written.add(:draw(Draw { ..draw, line: no_line }))
+  Luck { pinned, free, is_pinned: written.add(:binary(:unequal, pinned, free, draw.line)) }
+}
+
+// A correlation goes both ways, so the link follows what's known just as a member follows its link.
+fn leaned_link(
+  member: Member,
+  luck: Luck,
+  link: StepId,
+  free: Steps,
+  add: fn(Step) -> StepId,
+) -> StepId {
+  (pull, line) = (member.pull, member.line)
+  var known = Position.flat(luck.pinned), unknown = Position.flat(link)
+
+  // Only yes or no is known of a chance, so the position that it would have had is squeezed into
+  // that side of its odds. The link keeps the part of its luck that's independent of that position.
+  if member.fixed_odds(free) is some(odds) {
+    (leader, own) = (Position.flat(link), Position.flat(luck.free))
+    usual = links.mix(leader, own, pull, line, add).shaped(:flat, line, add)
+    (yes, no) = (links.number(odds, add), links.number(1.0 - odds, add))
+    if_yes = add(:binary(:multiply, usual, yes, line))
+    if_no = add(:binary(:add, add(:binary(:multiply, usual, no, line)), yes, line))
+    known = Position.flat(add(:choice(add(:binary(:less, luck.pinned, yes, line)), if_yes, if_no)))
+    unknown = links.mix(own, leader, -pull, line, add)
+  }
+
+  links.mix(known, unknown, pull, line, add).shaped(:flat, line, add)
+}
