@@ -8,6 +8,7 @@ import ./compiler { Output }
 import ./engine { Engine, Program }
 import ./gauge
 import ./lanes { width }
+import ./leaning
 import ./luck { Group, group_count }
 import ./moments { Moments }
 import ./pins { unpinned }
@@ -18,10 +19,14 @@ pub data Chance { line: Size, odds: F64 }
 // Returns the chances whose odds depend on no input, and of which the answer uses just one draw.
 pub fn with_fixed_odds(steps: Steps, answer: StepId) -> List<Chance> {
   var found = List<Chance>(), draws_by_line = Map<Size, Int>()
+  members = Map.of(steps.members, member => (member.own, member))
   for id in steps.needed_for([answer]) {
     if steps.list[id] is :draw(draw) { draws_by_line.increment(draw.line) }
+    if members.get(id) is some(member) and member.fixed_odds(steps) is some(odds) {
+      found.push(Chance { line: member.line, odds })
+    }
 
-    // The plan writes a chance as `draw < odds`, and compares no other input's bare draw.
+    // The plan writes any other chance as `draw < odds`, and compares no other input's bare draw.
     if steps.list[id] is :binary(:less, a, b, _)
         and steps.list[a] is :draw(draw)
         and steps.list[b] is :number(bits) {
@@ -43,8 +48,10 @@ pub fn narrowings(
 ) -> Map<Size, F64?> {
   var found = Map<Size, F64?>()
   for batch in chances.chunks(pins.most_pins) {
-    output = Output { step: answer, is_ranked: true }
-    program = compiler.compile(steps.with_pins_at_ends(), [output], batch.map(each => each.line))
+    var outputs = [Output { step: answer, is_ranked: true }]
+    lines = batch.map(each => each.line)
+    pinnable = leaning.for_pins(steps.with_pins_at_ends(), edit outputs, lines)
+    program = compiler.compile(pinnable, outputs, lines)
     if_yes = measure(program, batch.size, luck.lowest_group, seed, group_size)
     if_no = measure(program, batch.size, luck.highest_group, seed, group_size)
     for i, chance in batch {

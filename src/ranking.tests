@@ -348,3 +348,19 @@ test "a monthly member and its link are pinned in all their months" {
     """
   expect is_close_by_name(ranked(sheet), [("a[m]", 0.553), ("b[m]", 0.553), ("k[m]", 0.5)])
 }
+
+// At 100%, `a` is only yes when `b` is. The 64 pins would never make `a` yes.
+test "a linked chance is weighed by its odds" {
+  sheet = "y = 3 * a + b\nk = link(100%)\na = chance(0.5%) with k\nb = chance(2%) with k"
+  whole = (0.005 * 16.0 + 0.015 - 0.035.powi(2)).sqrt()
+  by_a = 1.0 - (0.015 * 0.98).sqrt() / whole
+  by_b = 1.0 - 0.02 * 3.0 * (0.25 * 0.75).sqrt() / whole
+  found = ranked(sheet, :deviation, 100_000)
+  expect is_close(found, [("k", 1.0), ("b", by_b), ("a", by_a)])
+}
+
+test "a linked chance that's certain tells nothing" {
+  sheet = "y = a + c\nk = link(80%)\nc = chance({each("0%", "100%")}) with k\n{two_members}"
+  expect ranked(sheet, :deviation).last() == ("c", 0.0)
+  expect ranked(sheet).last() is some(("c", narrowing)) and narrowing.abs() < 1e-6
+}
