@@ -81,13 +81,13 @@ fn leaned_link(
   // that side of its odds. The link keeps the part of its luck that's independent of that position.
   if member.fixed_odds(free) is some(odds) {
     (leader, own) = (Position.flat(link), Position.flat(luck.free))
-    usual = links.mix(leader, own, pull, line, add).shaped(:flat, line, add)
+    usual = links.mix(leader, own, pull, :flat, line, add).step
     (yes, no) = (links.number(odds, add), links.number(1.0 - odds, add))
     if_yes = add(:binary(:multiply, usual, yes, line))
     if_no = add(:binary(:add, add(:binary(:multiply, usual, no, line)), yes, line))
     known = Position.flat(add(:choice(add(:binary(:less, luck.pinned, yes, line)), if_yes, if_no)))
-    unknown = links.mix(own, leader, -pull, line, add)
+    unknown = links.mix(own, leader, -pull, :bell, line, add)
   }
 
-  links.mix(known, unknown, pull, line, add).shaped(:flat, line, add)
+  links.mix(known, unknown, pull, :flat, line, add).step
 }

@@ -39,24 +39,25 @@ pub fn Position.flat(step: StepId) -> Position { Position { step, shape: :flat }
 // members, it's the product of their pulls.
 pub type Pull = F64 where -1.0 <= it <= 1.0
 
-// At 0% and at 100%, a mix is just one of its parts, or its opposite.
-fn is_all_or_nothing(pull: Pull) -> Bool { pull == 0.0 or pull.abs() == 1.0 }
-
-// The two have to be independent. The result uses both, even if one has no weight.
+// Returns a position of this shape. The two have to be independent, and it uses both, even if one
+// has no weight.
 pub fn mix(
   leader: Position,
   own: Position,
   pull: Pull,
+  shape: Shape,
   line: Size,
   add: fn(Step) -> StepId,
 ) -> Position {
-  // Only bells add up to their own shape, but the way there and back isn't exact.
-  shape: Shape = if is_all_or_nothing(pull) { :flat } else { :bell }
+  // Only bells add up to their own shape, but the way there and back isn't exact. At 0% and at 100%
+  // there's no need for it, since the mix is just one of its parts, or its opposite.
+  scale: Shape = if pull == 0.0 or pull.abs() == 1.0 { shape } else { :bell }
   rest = (1.0 - pull * pull).sqrt()
-  weighed_own = add(:binary(:multiply, own.shaped(shape, line, add), number(rest, add), line))
+  weighed_own = add(:binary(:multiply, own.shaped(scale, line, add), number(rest, add), line))
   centered = add(:binary(:add, weighed_own, number((1.0 - pull - rest) / 2.0, add), line))
-  led = add(:binary(:multiply, leader.shaped(shape, line, add), number(pull, add), line))
-  Position { step: add(:binary(:add, led, centered, line)), shape }
+  led = add(:binary(:multiply, leader.shaped(scale, line, add), number(pull, add), line))
+  mixed = Position { step: add(:binary(:add, led, centered, line)), shape: scale }
+  Position { step: mixed.shaped(shape, line, add), shape }
 }
 
 // Returns a step that's at the same percentile of this shape.

@@ -129,12 +129,20 @@ fn Draft.position(
   // A chance is yes when its position is low.
   is_opposite = tie.is_against != (odds is not none)
   pull = if is_opposite { -strength.sqrt() } else { strength.sqrt() }
-  (leader, own) = (@draw(link, :flat), @draw(cell, :flat))
+  (leader, own) = (Position.flat(@draw(link, :flat)), Position.flat(@draw(cell, :flat)))
 
   // With the link's line, the steps that its members have in common are shared.
-  mixed = links.mix(Position.flat(leader), Position.flat(own), pull, link.line, step => @push(step))
-  position = mixed.shaped(shape, link.line, step => @push(step))
-  @members.push(Member { line: cell.line, link: leader, own, pull, position, shape, odds })
+  position = links.mix(leader, own, pull, shape, link.line, step => @push(step)).step
+  @members.push(Member {
+    line: cell.line,
+    link: leader.step,
+    own: own.step,
+    pull,
+    position,
+    shape,
+    odds,
+  })
+
   position
 }
 
