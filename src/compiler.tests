@@ -1,5 +1,6 @@
 import random
 import ./engine { Engine }
+import ./leaning
 import ./plain
 import ./plan
 import ./syntax
@@ -231,4 +232,18 @@ test "a block ends where a month does, and not in the middle of one" {
     last = block.map(id => planned.steps.list[id]).last_where(step => step is not :number(_))
     expect last is some(:binary(:add, _, _, 1))
   }
+}
+
+// Each member has a value for each pin, so holding them all would take 10,000 rows.
+test "a ranking holds only a few members at once, wherever the sheet uses them" {
+  names = List.filled_by(100, i => "p{i}")
+  totals = "total = {names.reversed().join(" + ")}\nworst = max({names.reversed().join(", ")})"
+  members = names.map(name => "{name} = 100 to 200 with k").join("\n")
+  sheet = each("{members}\n{totals}", "{totals}\n{members}")
+  planned = plan.build(syntax.parse("{sheet}\nk = link(50%)\nshow total, worst"))
+  var outputs =
+    planned.answers.map(cells => Output { step: planned.cell_steps[cells[0]], is_ranked: true })
+  lines = planned.steps.inputs_of(outputs[0].step)
+  pinnable = leaning.for_pins(planned.steps, edit outputs, lines)
+  expect compile(pinnable, outputs, lines).row_count < 1500
 }

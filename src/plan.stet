@@ -274,9 +274,12 @@ fn Draft.put_in_order(self, node_months: [Int]) -> (Steps, List<StepId?>) {
     :step(step) => step.each_operand(operand => edges.add(operand))
   })
 
-  order = uses.reverse_toposort() catch cycle { fail @circle_mistake(cycle) }
+  var order = uses.reverse_toposort() catch cycle { fail @circle_mistake(cycle) }
+  if not @members.is_empty() { order = @draw_by_draw(order, uses) }
   var ordered = Steps.new(), placed: List<StepId?> = List.filled(@nodes.size, none)
-  for node in month_by_month(order, uses, node_months) {
+
+  // A running total keeps pace with the months that it adds up, so few values are held at once.
+  for node in soonest_first(order, uses, node_months) {
     place_node(@nodes, node, edit placed, edit ordered)
   }
 
@@ -328,10 +331,24 @@ spec fn on_steps(step: Step, placed: [StepId?]) -> Step? {
   }
 }
 
-// Moves each node to the first month in which it can be worked out. A running total then keeps pace
-// with the months that it adds up, and few values have to be held at once.
-fn month_by_month(take order: List<u32>, uses: graph.Graph, node_months: [Int]) -> List<u32> {
-  var ready = copy node_months
+// Pinning one member changes all the others, so a ranking would hold each of them once for each
+// pin. This puts off a draw until a formula needs it, and then works out all that was waiting for
+// it.
+fn Draft.draw_by_draw(self, order: [u32], uses: graph.Graph) -> List<u32> {
+  // allow(slow-guard): it's checked once for a sheet.
+  as_needed = uses.postorder(order.reversed().map(node => Int(node)))
+  var stages = List.filled(@nodes.size, 0)
+  for position, node in as_needed {
+    if @nodes[node] is :step(:draw(_)) { stages[node] = position }
+  }
+
+  soonest_first(as_needed, uses, stages)
+}
+
+// Moves each node to the first stage, such as a month, in which it can be worked out. That's never
+// before its own.
+fn soonest_first(take order: List<u32>, uses: graph.Graph, stages: [Int]) -> List<u32> {
+  var ready = copy stages
   for node in order {
     for operand in uses.successors(node) { ready[node] = max(ready[node], ready[operand]) }
   }
