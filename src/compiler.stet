@@ -80,6 +80,12 @@ const fewest_busy_steps = 12
 const most_busy_steps = 36
 const versions_of_a_busy_step = 9
 
+// A link has many rows for the versions to share, even if there are few versions.
+fn is_busy(steps: Steps, id: StepId, reach: Reach) -> Bool {
+  reach.versions_of(id).count() >= versions_of_a_busy_step
+    or steps.list[id] is :unary(:flat_to_bell | :bell_to_flat, _, _)
+}
+
 // Within those limits, a block ends where the versions have the fewest values to carry over.
 fn blocks(steps: Steps, ids: [StepId], reach: Reach) -> List<[StepId]> {
   carried = carried_after(steps, ids, reach)
@@ -87,7 +93,7 @@ fn blocks(steps: Steps, ids: [StepId], reach: Reach) -> List<[StepId]> {
   while start < ids.size {
     var last = start, best: Int? = none, busy = 0
     while last < ids.size and busy < most_busy_steps {
-      busy += Int(reach.versions_of(ids[last]).count() >= versions_of_a_busy_step)
+      busy += Int(is_busy(steps, ids[last], reach))
       if busy >= fewest_busy_steps and carried[last] <= carried[best else last] { best = last }
       last += 1
     }

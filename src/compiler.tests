@@ -234,16 +234,32 @@ test "a block ends where a month does, and not in the middle of one" {
   }
 }
 
+// For a pass that ranks all the answers, and pins the first one's inputs.
+fn rows_to_rank(sheet: Str) -> Size {
+  planned = plan.build(syntax.parse(sheet))
+  var outputs =
+    planned.answers.map(cells => Output { step: planned.cell_steps[cells[0]], is_ranked: true })
+  lines = planned.steps.inputs_of(outputs[0].step)
+  pinnable = leaning.for_pins(planned.steps, edit outputs, lines)
+  compile(pinnable, outputs, lines).row_count
+}
+
 // Each member has a value for each pin, so holding them all would take 10,000 rows.
 test "a ranking holds only a few members at once, wherever the sheet uses them" {
   names = List.filled_by(100, i => "p{i}")
   totals = "total = {names.reversed().join(" + ")}\nworst = max({names.reversed().join(", ")})"
   members = names.map(name => "{name} = 100 to 200 with k").join("\n")
   sheet = each("{members}\n{totals}", "{totals}\n{members}")
-  planned = plan.build(syntax.parse("{sheet}\nk = link(50%)\nshow total, worst"))
-  var outputs =
-    planned.answers.map(cells => Output { step: planned.cell_steps[cells[0]], is_ranked: true })
-  lines = planned.steps.inputs_of(outputs[0].step)
-  pinnable = leaning.for_pins(planned.steps, edit outputs, lines)
-  expect compile(pinnable, outputs, lines).row_count < 1500
+  expect rows_to_rank("{sheet}\nk = link(50%)\nshow total, worst") < 1500
+}
+
+test "and only a few months of a monthly link" {
+  sheet = """
+    months = 500
+    w[m] = link(60%)
+    a[m] = 1 to 2 with w[m]
+    b[m] = chance(20%) against w[m]
+    y = sum(a) + sum(b)
+    """
+  expect rows_to_rank(sheet) < 200
 }

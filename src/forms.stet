@@ -1,6 +1,7 @@
 // Recognizes the patterns of steps that the engine has a quicker way to work out.
 import ./accumulator { Test }
 import ./lanes { Input }
+import ./luck { Draw }
 import ./powers { Exponent }
 import ./steps { StepId, Steps }
 import ./value { Binary, Unary }
@@ -17,6 +18,9 @@ pub fn form_of(steps: Steps, id: StepId) -> Form {
   match steps.list[id] {
     :number(_) | :fault(_) => :constant
     :draw(draw) => :input(Input { draw })
+    :unary(:flat_to_bell, a, _) if steps.list[a] is :draw(draw) and draw.shape == :flat => {
+      :input(Input { draw: Draw { ..draw, shape: :bell } })
+    }
     :unary(op, a, _) => :unary(op, a)
     :binary(:multiply, a, b, _) if lognormal(steps, a, b) is some(input) => :input(input)
     :binary(:power, a, b, _) if whole_exponent(steps, b) is some(n) => :whole_power(a, n)
