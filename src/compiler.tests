@@ -112,10 +112,11 @@ test "a long recurrence needs only a few rows, besides a batch of draws" {
 
 // Every cell is an output, and every other one is ranked.
 fn check_versions(sheet: Str) {
-  planned = plan.build(syntax.parse(sheet))
+  var planned = plan.build(syntax.parse(sheet))
   var outputs = List<Output>()
   for i, step in planned.cell_steps { outputs.push(Output { step, is_ranked: i % 2 == 0 }) }
   lines = planned.steps.inputs_of(planned.cell_steps[0])
+  planned.steps = leaning.for_pins(planned.steps, edit outputs, lines)
   program = compile(planned.steps, outputs, lines)
   var engine = Engine.new(program, 5, group: 9), rows = Map<(Size, Version), lanes.Lanes>()
   engine.run(101, (output, version, row) => {
@@ -158,6 +159,23 @@ test "a version gives the results of the sheet with that input pinned" {
     "if a > 0 then a * q else b",
   )
   check_versions("y = {formula}\n{odd_inputs}")
+}
+
+test "so does one that pins a link or a member" {
+  strength = each("0%", "60%", "100%")
+  sheet = """
+    y = a * b + c + d + k + sum(x)
+    k = link({strength})
+    a = 1 to 9 with k
+    b = uniform(a to 5) against k
+    c = chance(30%) with k
+    d = chance(w[1]) against k
+    months = 9
+    w[m] = link({strength})
+    x[m] = -1 to 1 against w[m]
+    """
+  check_versions(sheet)
+  check_against_replays(sheet, each(1, 100))
 }
 
 test "one power of a base may be ranked while another is only watched" {

@@ -364,3 +364,17 @@ test "a linked chance that's certain tells nothing" {
   expect ranked(sheet, :deviation).last() == ("c", 0.0)
   expect ranked(sheet).last() is some(("c", narrowing)) and narrowing.abs() < 1e-6
 }
+
+// Given the percentile of `x`, `a` has 1 - 0.8^2 of its variance left.
+test "a member with uncertain ends or odds has its percentile pinned, and its link leans by that" {
+  member = each("z to 9", "uniform(z to 9)", "chance(z)")
+  sheet = """
+    y = a + 0 * x
+    k = link(80%)
+    a = normal(0 to 10) with k
+    x = {member} against k
+    z = uniform(0 to 1)
+    """
+  found = ranked(sheet, each(Measure.all))
+  expect is_close(found, [("a", 1.0), ("k", 0.553), ("x", 0.4), ("z", 0.0)])
+}
