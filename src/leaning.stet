@@ -5,6 +5,8 @@
 import ./compiler { Output }
 import ./links { Member, Position }
 import ./luck { Draw }
+import ./meaning { Run }
+import ./premises
 import ./steps { Step, StepId, Steps }
 
 // Returns steps in which the inputs on these lines can be pinned, and moves the outputs to them. A
@@ -32,26 +34,76 @@ pub fn for_pins(take free: Steps, edit outputs: [Output], lines: [Size]) -> Step
 
 // `changes` has the members whose pins change each step. Returns the new step for each one.
 fn rewrite(free: Steps, changes: Map<StepId, List<Member>>) -> (Steps, List<StepId>) {
+  // With nothing pinned, every step keeps its value, or its fault, in every trial.
+  claim result.1.size == free.list.size and keeps_values(free.list, result.1, result.0.list)
+
   var written = Steps.new(), ids = List<StepId>()
   for id, original in free.list {
+    invariant ids.size == id and keeps_values(free.list, ids, written.list)
+
     usual = written.add(original.renumbered(operand => ids[operand]))
-    var chosen = usual
-    for member in changes.get(id) else [] {
-      luck = Luck.of(free.draw_at(member.own), edit written)
-      if_pinned = if id == member.link {
-        leaned_link(member, luck, usual, free, step => written.add(step))
-      } else {
-        Position.flat(luck.pinned).shaped(member.shape, member.line, step => written.add(step))
-      }
-
-      chosen = written.add(:choice(luck.is_pinned, if_pinned, chosen))
-    }
-
-    ids.push(chosen)
+    ids.push(with_choices(edit written, usual, changes.get(id) else [], id, free))
   }
 
   written.drop_index()
   (written, ids)
+}
+
+spec fn is_unpinned(run: Run, list: [Step]) -> Bool {
+  premises.hold() and run.pin is none and run.follows(list)
+}
+
+// The step that stands for each of the first originals has that one's value.
+spec fn keeps_values(originals: [Step], ids: [StepId], list: [Step]) -> Bool {
+  ids.size <= originals.size and every run: Run {
+    every id in 0..ids.size {
+      if is_unpinned(run, list) {
+        moved(originals[id], ids) is some(same) and identical(run.at(ids[id]), run.result_of(same))
+      }
+    }
+  }
+}
+
+spec fn moved(step: Step, ids: [StepId]) -> Step? {
+  match step {
+    :number(_) | :fault(_) | :draw(_) => step
+    :unary(op, a, line) => :unary(op, try ids.get(a), line)
+    :binary(op, a, b, line) => :binary(op, try ids.get(a), try ids.get(b), line)
+    :choice(a, b, c) => :choice(try ids.get(a), try ids.get(b), try ids.get(c))
+  }
+}
+
+// Returns a step that's `usual` unless one of these members is pinned. `id` is the original's.
+fn with_choices(
+  edit written: Steps,
+  usual: StepId,
+  members: [Member],
+  id: StepId,
+  free: Steps,
+) -> StepId {
+  claim (old written.list).is_prefix_of(written.list)
+  claim every run: Run {
+    if is_unpinned(run, written.list) { identical(run.at(result), run.at(usual)) }
+  }
+
+  var chosen = usual
+  for member in members {
+    invariant (old written.list).is_prefix_of(written.list)
+    invariant every run: Run {
+      if is_unpinned(run, written.list) { identical(run.at(chosen), run.at(usual)) }
+    }
+
+    luck = Luck.of(free.draw_at(member.own), edit written)
+    if_pinned = if id == member.link {
+      leaned_link(member, luck, usual, free, step => written.add(step))
+    } else {
+      Position.flat(luck.pinned).shaped(member.shape, member.line, step => written.add(step))
+    }
+
+    chosen = written.add(:choice(luck.is_pinned, if_pinned, chosen))
+  }
+
+  chosen
 }
 
 // A member's own draw, and the same one out of reach of any pin. They differ while it's pinned.
@@ -61,6 +113,11 @@ data Luck { pinned: StepId, free: StepId, is_pinned: StepId }
 const no_line = 0
 
 fn Luck.of(draw: Draw, edit written: Steps) -> Luck {
+  claim (old written.list).is_prefix_of(written.list)
+  claim every run: Run {
+    if is_unpinned(run, written.list) { run.at(result.is_pinned) == :number(0.0) }
+  }
+
   pinned = written.add(:draw(draw))
   free = written.add(:draw(Draw { ..draw, line: no_line }))
   Luck { pinned, free, is_pinned: written.add(:binary(:unequal, pinned, free, draw.line)) }
