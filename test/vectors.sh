@@ -14,10 +14,16 @@ set -eu
     'a ^ 2' 'a ^ 3' '(1 + b / 100) ^ 119' '(1 + b / 100) ^ 120' \
     'floor(c) + ceil(d) + round(b)' 'min(a, c) + max(b, d) + abs(-c)' 'mod(c, a)' \
     '(a < c) + 2 * (a <= d) + 4 * (b > d) + 8 * (c >= d) + 16 * (wins == 1) + 32 * (wins != 1)' \
-    'if b > 0 then ln(b) else if wins then sqrt(c) else sqrt(-b)'; do
+    'if b > 0 then ln(b) else if wins then sqrt(c) else sqrt(-b)' \
+    k linked opposed strike; do
     echo "  + floor(mod(($formula) * 2 ^ 80, 997))"
   done
   echo '  , 997)'
+  echo 'k = link(60%)'
+  echo 'linked = 1 to 9 with k'
+  echo 'opposed = uniform(1 to 9) against k'
+  echo 'strike = chance(k) with k'
+  echo 'show checksum'
 } > sheet
 
 replays_as() {
