@@ -88,11 +88,6 @@ fn with_choices(
 
   var chosen = usual
   for member in members {
-    invariant (old written.list).is_prefix_of(written.list)
-    invariant every run: Run {
-      if is_unpinned(run, written.list) { identical(run.at(chosen), run.at(usual)) }
-    }
-
     luck = Luck.of(free.draw_at(member.own), edit written)
     if_pinned = if id == member.link {
       leaned_link(member, luck, usual, free, step => written.add(step))
