@@ -1,9 +1,10 @@
 # Notes
 
 ## Open questions about the spec
-- **What should a member follow in a month where its link has a formula of its own?** With
-  `weather[m] = link(70%)` and `weather[3] = 0.9`, month 3 has no link. The sheet is refused, at the
-  member's line, unless the member has its own formula for that month too.
+- **What should a limit do if it's at or inside its range's ends,** as in `0 to 10 at least 0` or
+  `10 to 20 at most 15`? No values can keep both rule 6, which puts 5% beyond that end, and rule 13. So
+  the trial is invalid, and is traced to that line. With ends that are formulas, that's just the trials
+  in which an end reaches the limit. Giving those trials values would take an exception to rule 6.
 
 ## Rules that must always hold
 1. A name has one value within a trial, so subtracting it from itself gives exactly zero.
@@ -13,9 +14,9 @@
    went wrong. An invalid value never turns back into a number.
 5. Each formula is worked out after the ones that it uses, in whatever order I wrote them, and a
    circular definition is refused.
-6. My ranges mean what I wrote: 5% of trials fall below the low and 5% above the high. A link changes
-   only how inputs move together: each keeps its own range or odds, and inputs that share no link are
-   independent.
+6. My ranges mean what I wrote: 5% of trials fall below the low and 5% above the high, with or
+   without limits. A link changes only how inputs move together: each keeps its own range or odds, and
+   inputs that share no link are independent.
 7. The input at the top of the ranking is the one that's most worth pinning down, and one that can't
    change the answer, and shares no link with one that can, narrows it by nothing. Of two chances, the
    one that's clearly more worth pinning down comes first in a ranking by standard deviation. The
@@ -26,9 +27,16 @@
 11. At 0%, a member has exactly the values that it would have unlinked. At 100%, it's at the link's
     percentile, or the opposite one, and two that are written alike are exactly equal.
 12. An invalid member spoils neither its link nor the other members.
+13. No range has a value beyond its limits, in a report, a ranking or a replay.
+14. Adding, changing or removing a limit changes no other input's luck.
 
 ## Other rules
-- A low and a high, as in `10 to 20`, are a 90% range. Only `uniform(10 to 20)` gives hard limits.
+- A low and a high, as in `10 to 20`, are a 90% range. Only `uniform(10 to 20)`, `at least` and
+  `at most` give hard limits.
+- What would have passed a limit is spread between the nearer end and that limit, and doesn't heap up
+  on it. Trials keep their order, and one that's between the ends keeps its value.
+- A range whose ends are equal is that one value, even on a limit. Beyond one, it's invalid.
+- A limit is a number with at most a minus sign before it, so `at most (5)` is refused.
 - An invalid formula spoils only the answers that use it. One that's named only in a branch which the
   trial doesn't take spoils nothing.
 - Nobody knows yet what an input will turn out to be, so it's pinned at many values, and the typical
@@ -41,6 +49,8 @@
   member mixes that with its link's. The seed is 1 by default, and the number of cores makes no
   difference.
 - A member names the link itself. After `same = market`, `with same` is refused.
+- A member that would follow a month in which its link has a formula of its own, as after
+  `weather[3] = 0.9`, is refused at the member's line, unless it has its own formula for that month too.
 - A range whose low is above its high, or a chance outside 0% to 100%, makes the trial invalid.
 - A range or a `mean` is invalid if its working overflows, even where its value would fit. That takes
   numbers near 1e308, or ends that are over about 100 powers of ten apart, as in `1e-150 to 1e150`.
