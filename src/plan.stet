@@ -1,11 +1,13 @@
 // Turns a sheet's formulas into steps, in an order in which they can be worked out.
+part limits
+
 import graph
 import ./cells { Cell, CellId, Layout }
 import ./links { Member, Position }
 import ./luck { Draw, Shape }
 import ./meaning { Run }
 import ./steps { Step, StepId, Steps }
-import ./syntax { Expr, Formula, Month, Request, Sheet, Spread, Total }
+import ./syntax { Expr, Formula, Limits, Month, Request, Sheet, Spread, Total }
 import ./tokens { Mistake }
 import ./value { Binary, Fault, Finite }
 
@@ -89,7 +91,15 @@ fn Draft.lower_cell(edit self, cell: Cell, sheet: Sheet) -> NodeId {
     :expression(expr) => @lower(expr, place)
     :range(spread, low, high) => {
       shape: Shape = if spread == :uniform { :flat } else { :bell }
-      @range(spread, @lower(low, place), @lower(high, place), @position(cell, shape, sheet), line)
+      range = Range {
+        spread,
+        low: @lower(low, place),
+        high: @lower(high, place),
+        position: @position(cell, shape, sheet),
+        line,
+      }
+
+      @limited_range(range, sheet.formulas[cell.formula].limits)
     }
     :chance(probability) => {
       odds = @lower(probability, place)
@@ -161,13 +171,16 @@ fn Draft.range(
   if spread == :natural {
     log_ratio = @push(:unary(:ln, @binary(high, :divide, low, line), line))
     factor = @push(:unary(:exp, @binary(log_ratio, :multiply, position, line), line))
-    zero = @number(0.0)
-    is_positive = @binary(low, :greater, zero, line)
-    has_one_sign = @binary(is_positive, :max, @binary(high, :less, zero, line), line)
+    has_one_sign = @has_one_sign(low, high, line)
     drawn = @push(:choice(has_one_sign, @binary(low, :multiply, factor, line), drawn))
   }
 
   @invalid_if(@binary(low, :greater, high, line), Fault { line, reason: :backward_range }, drawn)
+}
+
+fn Draft.has_one_sign(edit self, low: NodeId, high: NodeId, line: Size) -> NodeId {
+  zero = @number(0.0)
+  @binary(@binary(low, :greater, zero, line), :max, @binary(high, :less, zero, line), line)
 }
 
 fn Draft.chance(edit self, probability: NodeId, position: NodeId, line: Size) -> NodeId {

@@ -8,7 +8,19 @@ pub data Sheet { formulas: List<Formula>, shown: List<Request> }
 pub data Request { name: Text, month: Month?, line: Size }
 
 // `title` is the left side as it was written, such as `users[m]`.
-pub data Formula { name: Text, title: Text, scope: Scope, body: Body, tie: Tie? = none, line: Size }
+pub data Formula {
+  name: Text,
+  title: Text,
+  scope: Scope,
+  body: Body,
+  limits: Limits = Limits {},
+  tie: Tie? = none,
+  line: Size,
+}
+
+// The numbers after a range's `at least` and `at most`.
+pub data Limits { least: Finite? = none, most: Finite? = none }
+  where if least is some(lower) and most is some(upper) { lower < upper } else { true }
 
 // An ending such as `with market`, which makes a range or a chance a member of that link.
 pub data Tie { link: Text, is_against: Bool }
@@ -77,6 +89,9 @@ const input_alone =
 
 const link_alone = "a link needs a name of its own, as in `market = link(50%)`"
 
+const limits_in_order =
+  "a range can have one `at least` and then one `at most`, which go before any link"
+
 table comparison_named(symbol: Str) -> Binary? {
   "<"  => :less
   "<=" => :at_most
@@ -122,7 +137,35 @@ fn Parser.formula(edit self) -> Formula {
     fail Mistake { line, message }
   }
 
-  Formula { name, title, scope, body, tie: @tie(body), line }
+  Formula { name, title, scope, body, limits: @limits(body), tie: @tie(body), line }
+}
+
+// `at`, `least` and `most` aren't keywords, since no name can come just after a formula.
+fn Parser.limits(edit self, body: Body) -> Limits {
+  (least, most) = (@limit("least", body), @limit("most", body))
+  if least is some(lower) and most is some(upper) and lower >= upper {
+    fail @mistake("`at least` has to be below `at most`")
+  }
+
+  if @eat("at") { fail @mistake(limits_in_order) }
+  Limits { least, most }
+}
+
+fn Parser.limit(edit self, word: Str, body: Body) -> Finite? {
+  if not (@tokens.get(@at + 1)?.text == word and @eat("at") and @eat(word)) { return none }
+  if body is not :range(:natural | :normal, _, _) {
+    fail @mistake("only a range can have a limit, and not a `uniform` one")
+  }
+
+  is_negative = @eat("-")
+  if @peek()?.kind is some(:number(x)) {
+    @at += 1
+    if @peek() is none or @peek()?.kind == :name {
+      return if is_negative { -x } else { x }
+    }
+  }
+
+  fail @mistake("a limit has to be a plain number, as in `at {word} 100`")
 }
 
 // `with` and `against` aren't keywords, since no name can come just after a formula.
@@ -144,6 +187,7 @@ fn Parser.tie(edit self, body: Body) -> Tie? {
     fail @mistake("only an input for every month can follow a monthly link")
   }
 
+  if @eat("at") { fail @mistake(limits_in_order) }
   if @peek() is not none {
     fail @mistake("an input can follow just one link, which ends its line")
   }

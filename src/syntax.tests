@@ -87,6 +87,56 @@ test "only an input for every month names a link's month, and it's the same mont
     == "1: only an input for every month can follow a monthly link"
 }
 
+fn limits(text: Str) -> Limits { parse(text).formulas[0].limits }
+
+test "a range can have either limit or both, before any link" {
+  range = each("1 to 2", "normal(1 to 2)", "(a - 1) to b[3]", "at to least", "most to at")
+  (name, link) = each(("x", ""), ("at", "with at"), ("x[3]", "against k"), ("x[at]", "with k[at]"))
+  for (written, expected) in [
+    ("", Limits {}),
+    ("at least -2.5k", Limits { least: -2500.0 }),
+    ("at most 100%", Limits { most: 1.0 }),
+    ("at least -2\n  at most -1", Limits { least: -2.0, most: -1.0 }),
+  ] {
+    text = "{name} = {range} {written} {link}"
+    expect limits(text) == expected and tie(text) == tie("{name} = {range} {link}")
+  }
+}
+
+test "nothing else can have a limit" {
+  formula =
+    each("5", "at", "a + b", "uniform(1 to 2)", "chance(1%)", "link(1)", "if a then 1 else 2")
+  expect refusal("x = {formula} at {each("least", "most")} 0")
+    == "1: only a range can have a limit, and not a `uniform` one"
+}
+
+test "a limit is a plain number" {
+  limit = each("", "a", "-a", "m", "--3", "+3", "(3)", "3 + 1", "3 ^ 2", "3 to 4", "abs(3)")
+  word = each("least", "most")
+  expect refusal("a = 3\nx[m] = 1 to 2 at {word} {limit}")
+    == "2: a limit has to be a plain number, as in `at {word} 100`"
+}
+
+test "limits aren't repeated or out of order" {
+  ending = each(
+    "at least 0 at least 0",
+    "at most 3 at most 4",
+    "at most 3 at least 0",
+    "at least 0 at most 3 at least 0",
+    "with k at most 3",
+    "at least 0 with k at most 3",
+    "at 3",
+  )
+
+  expect refusal("x = 1 to 2 {ending}") == "1: {limits_in_order}"
+}
+
+test "the lower limit is below the upper one" {
+  (least, most) = each(("3", "0"), ("1", "100%"), ("-0", "0"), ("-1", "-2"))
+  expect refusal("x = 1 to 2 at least {least} at most {most}")
+    == "1: `at least` has to be below `at most`"
+}
+
 test refusal {
   "show"                  => "1: expected a name, but the line ends"
   "show a + 1"            => "1: expected `,` or the end of the line, but found `+`"

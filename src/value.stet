@@ -9,6 +9,7 @@ pub table Reason   | message: Str {
   negative_root    | "a root of a negative number"
   bad_logarithm    | "a logarithm of zero or less"
   backward_range   | "a range whose low is above its high"
+  no_room          | "a range whose low or high isn't strictly inside its limits"
   bad_chance       | "a chance outside 0% to 100%"
   no_such_month    | "a month that has no value"
 }
