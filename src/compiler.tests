@@ -178,6 +178,21 @@ test "so does one that pins a link or a member" {
   check_against_replays(sheet, each(1, 100))
 }
 
+test "so does one that pins a range with limits, or its ends" {
+  sheet = """
+    y = a + b + sum(c) + (if d then e else 0)
+    k = link({each("0%", "60%", "100%")})
+    a = 1 to 9 at least 0.5 at most 9.000001
+    b = normal(-1 to a) at least -2 at most 6 against k
+    months = 3
+    c[m] = (b - m) to a at least -4 at most 12
+    d = chance(e)
+    e = 60% to 95% at most 100% with k
+    """
+  check_versions(sheet)
+  check_against_replays(sheet, each(1, 100))
+}
+
 test "one power of a base may be ranked while another is only watched" {
   formulas = each(
     "y = g ^ 2\nwatched = g ^ 3",

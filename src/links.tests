@@ -61,6 +61,7 @@ test "a member keeps its own range or odds" {
   (input, limits) = each(
     ("1 to 100", [(1.0, 0.05), (10.0, 0.5), (100.0, 0.95)]),
     ("-100 to -1", [(-100.0, 0.05), (-10.0, 0.5), (-1.0, 0.95)]),
+    ("1 to 100 at least 0.9 at most 150", [(0.9, 0.0), (1.0, 0.05), (100.0, 0.95), (150.0, 1.0)]),
     ("normal(1 to 99)", [(1.0, 0.05), (50.0, 0.5), (99.0, 0.95)]),
     ("uniform(2 to 6)", [(2.0, 0.0), (3.0, 0.25), (6.0, 1.0)]),
     ("chance(0.5%)", [(0.0, 0.0), (0.5, 0.995), (1.5, 1.0)]),
@@ -116,7 +117,15 @@ test "every shape falls at the percentile that a normal range would" (
   }
 }
 
-const inputs = ["1 to 9", "-1 to 9", "uniform(1 to 9)", "chance(30%)", "z to 9", "chance(z)"]
+const inputs = [
+  "1 to 9",
+  "-1 to 9",
+  "uniform(1 to 9)",
+  "chance(30%)",
+  "z to 9",
+  "chance(z)",
+  "z to 9 at least 0 at most 10",
+]
 
 test "at 0%, a member has exactly the values that it has unlinked" (seed: u64) {
   for input in inputs {
@@ -151,5 +160,16 @@ test "no other input changes when one is linked, unlinked or invalid" (percent: 
   for input in inputs[..] + ["9 to 1", "0.5 to z", "chance(2 * z)", "1 to (1 / 0)"] {
     values = run("x = {input} with k\n{others}", 100)
     expect expected.all((name, numbers) => numbers.size == 100 and of(values, name) == numbers)
+  }
+}
+
+test "no other input changes when one gains, changes or loses a limit" (seed: u64) {
+  others = "k = link(60%)\nz = uniform(2 to 9)\na = 1 to 9 at most 10 with k\nb = chance(40%)"
+  expected = run(others, 100, seed)
+  for limits in ["", "at least 0.5", "at most 5", "at least 0.9 at most 20", "at least 30"] {
+    for tie in ["", "with k"] {
+      values = run("x = 1 to z {limits} {tie}\n{others}", 100, seed)
+      expect expected.all((name, numbers) => of(values, name) == numbers)
+    }
   }
 }

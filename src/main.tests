@@ -254,3 +254,161 @@ test "a wrong link is refused, with its line" with scenarios {
     expect run_command("sheet") == CommandResult { exit_code: 1, stderr: "estimate: {refusal}\n" }
   })
 }
+
+test "a limit keeps a chance and a root valid" with scenarios {
+  sheet = """
+    yield = 60% to 95% at most 100%
+    delay = normal(2 to 20) at least 0
+    passes = chance(yield)
+    under = yield < 100%
+    later = delay > 0
+    nothing = passes * 0 + sqrt(delay) * 0
+    show under, later, nothing
+    """
+  expected = """
+    100,000 trials, seed 1
+
+    under
+      1 in every valid trial
+
+    later
+      1 in every valid trial
+
+    nothing
+      0 in every valid trial
+
+    """
+  with_sheet(sheet, () => {
+    expect run_command("sheet") == CommandResult { stdout: expected }
+  })
+}
+
+test "limits go on a monthly member, and on a range whose end is a formula" with scenarios {
+  sheet = """
+    months = 24
+    season[m] = 0.8 to 1.2 at least 0.75 at most 1.3 with weather[m]
+    weather[m] = link(70%)
+    top = uniform(-12 to -10)
+    loss = -20 to top at least -22
+    inside = min(season) > 0.75 and max(season) < 1.3 and loss > -22
+    afresh = season[1] != season[2]
+    show inside, afresh
+    """
+  expected = """
+    100,000 trials, seed 1
+
+    inside
+      1 in every valid trial
+
+    afresh
+      1 in every valid trial
+
+    """
+  with_sheet(sheet, () => {
+    expect run_command("sheet") == CommandResult { stdout: expected }
+  })
+}
+
+test "at 100%, members with the same limits are equal, and stay near their ends" with scenarios {
+  sheet = """
+    k = link(100%)
+    free = 60% to 95% with k
+    a = 60% to 95% at most 100% with k
+    b = 60% to 95% at most 100% with k
+    gap = a - b
+    kept = a < 100% and (free < 100% or a > 90%)
+    show gap, kept
+    """
+  expected = """
+    100,000 trials, seed 1
+
+    gap
+      0 in every valid trial
+
+    kept
+      1 in every valid trial
+
+    """
+  with_sheet(sheet, () => {
+    expect run_command("sheet") == CommandResult { stdout: expected }
+  })
+}
+
+test "`at`, `least` and `most` are still names, and equal ends are one value" with scenarios {
+  sheet = """
+    at = 1 to 2
+    least = at to 3
+    fixed = 5 to 5 at least 0 at most 10
+    most = least + fixed
+    """
+  expected = """
+    Trial 7, seed 1
+      at = 1.364029899556815
+      least = 1.7007975653878136
+      fixed = 5
+      most = 6.700797565387814
+
+    """
+  with_sheet(sheet, () => {
+    expect run_command("sheet --replay 7") == CommandResult { stdout: expected }
+  })
+}
+
+test "a limit changes no other input's luck" with scenarios {
+  sheet = """
+    price = 10 to 20
+    yield = 60% to 95% at most 100%
+    dear = price > 15
+    show dear
+    """
+  expected = """
+    100,000 trials, seed 1
+
+    dear
+      outcome  share  as in trial
+      yes (1)  38.9%            3  ███████████████▋
+       no (0)  61.1%            1  ████████████████████████▌
+
+      Pinning down one input would typically narrow the standard deviation by:
+        price  100%  ████████████████████████████████████████
+
+    """
+  with_sheet(sheet, () => {
+    expect run_command("sheet") == CommandResult { stdout: expected }
+  })
+}
+
+test "a wrong limit is refused, with its line" with scenarios {
+  (sheet, refusal) = each(
+    (
+      "price = 10 to 20\nshare = uniform(10% to 30%) at most 50%\nincome = price * share\n",
+      "line 2: only a range can have a limit, and not a `uniform` one",
+    ),
+    (
+      "cap = 30\nunits = 5 to 8\nprice = 10 to 20 at most cap\nincome = price * units\n",
+      "line 3: a limit has to be a plain number, as in `at most 100`",
+    ),
+    (
+      "units = 5 to 8\nprice = 10 to 20 at most 30 at least 5\nincome = price * units\n",
+      "line 2: a range can have one `at least` and then one `at most`, which go before any link",
+    ),
+  )
+
+  with_sheet(sheet, () => {
+    expect run_command("sheet") == CommandResult { exit_code: 1, stderr: "estimate: {refusal}\n" }
+  })
+}
+
+test "a limit that leaves no room for 5% of the trials gives no answer" with scenarios {
+  expected = """
+    10 trials, seed 1
+
+    a
+      Invalid in 10 trials (100.0%):
+        10  line 1, a: a range whose low or high isn't strictly inside its limits (first in trial 1)
+
+    """
+  with_sheet(each("a = 0 to 10 at least 0", "a = 10 to 20 at most 15"), () => {
+    expect run_command("sheet --trials 10") == CommandResult { exit_code: 1, stdout: expected }
+  })
+}
