@@ -63,6 +63,8 @@
 - A line ends at LF or CR LF, and not at a CR alone.
 - `1,500` is refused, so that `max(1,500, x)` can't be misread.
 - A formula that's nested about 500 deep is refused.
+- A range's figures get more digits if they'd otherwise be rounded past one of its limits. The edges of
+  a histogram's bins are round numbers, and not values, so the outermost may lie beyond a limit.
 - A percentile is the least result with that share of the valid trials at or below it.
 - A histogram's bin includes its low edge. A positive answer whose 99th percentile is over 50 times
   its first gets bins of equal ratio, and one with at most 20 different values gets a bar for each.

@@ -9,14 +9,15 @@ pub fn digits_to_tell_apart(low: F64, high: F64) -> Digits {
 }
 
 // Uses the same suffixes as a sheet does, as in 0.25, 1230, 45.6k, 7M and 1.5e20.
-pub fn rounded(x: F64, significant: Digits) -> Text {
-  (all_digits, exponent) = x.abs().decimal_digits() else panic("a valid value is finite")
-  if all_digits == 0 { return "0" }
-  dropped = max("{all_digits}".size - significant, 0)
-  unit = 10.pow(dropped)
-  digits = "{(all_digits + unit / 2) / unit}"
+// It has more digits if it would otherwise be rounded past one of these limits.
+pub fn rounded(x: F64, significant: Digits, limits: [F64] = []) -> Text {
+  if x == 0.0 { return "0" }
+  var enough = significant
+  while enough < 17 and limits.any(limit => rounds_past(x, enough, limit)) { enough += 1 }
+  (leading, exponent) = leading_digits(x, enough)
+  digits = "{leading}"
 
-  magnitude = digits.size - 1 + dropped + exponent
+  magnitude = digits.size - 1 + exponent
   (scale, suffix) = match magnitude {
     -4..=3 => (0, "")
     4..=5 => (3, "k")
@@ -26,6 +27,20 @@ pub fn rounded(x: F64, significant: Digits) -> Text {
   }
 
   "{if x < 0.0 { "-" } else { "" }}{with_point(digits, magnitude - scale + 1)}{suffix}"
+}
+
+// Returns them without a sign, and the power of ten to multiply them by.
+fn leading_digits(x: F64, significant: Digits) -> (Int, Int) {
+  (all_digits, exponent) = x.abs().decimal_digits() else panic("a valid value is finite")
+  dropped = max("{all_digits}".size - significant, 0)
+  unit = 10.pow(dropped)
+  ((all_digits + unit / 2) / unit, exponent + dropped)
+}
+
+fn rounds_past(x: F64, significant: Digits, limit: F64) -> Bool {
+  (leading, exponent) = leading_digits(x, significant)
+  shown = F64.from_decimal(leading, exponent).copysign(x)
+  x <= limit < shown or shown < limit <= x
 }
 
 fn with_point(digits: Str, whole_digits: Int) -> Text {

@@ -19,6 +19,13 @@ test "a narrow range gets more digits" {
   expect rounded(2027.345, digits_to_tell_apart(2025.0, 2030.0)) == "2027.3"
 }
 
+test "a number gets more digits only if it would be rounded past a limit" {
+  expect rounded(0.99972, 3) == "1" and rounded(0.99972, 3, [0.0, 1.0]) == "1"
+  expect rounded(0.99972, 3, [0.0, 0.9999]) == "0.9997"
+  expect rounded(-1007.2, 3, [-1009.0]) == "-1007" and rounded(1004.0, 3, [1001.0]) == "1004"
+  expect rounded(1004.0, 3, [1009.0]) == "1000" and rounded(12.345, 3, [12.345]) == "12.345"
+}
+
 test share {
   0, 5         => "0.0%"
   1, 3         => "33.3%"

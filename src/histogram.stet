@@ -39,8 +39,8 @@ pub fn Counts.of(spread: Distribution, results: [F64]) -> Counts {
 
 data Bin { label: Text, count: Size }
 
-pub fn draw(counts: Counts) -> Text {
-  bins = bins_for(counts)
+pub fn draw(counts: Counts, limits: [F64] = []) -> Text {
+  bins = bins_for(counts, limits)
   total = bins.sum(bin => bin.count)
   tallest = bins.map(bin => bin.count).max() else panic("a distribution isn't empty")
   rows: List<List<Text>> = bins.map(bin => {
@@ -58,9 +58,9 @@ pub fn bar(fullness: F64) -> Text {
   "█".repeat(length / 8) + eighths[length % 8]
 }
 
-fn bins_for(counts: Counts) -> List<Bin> {
+fn bins_for(counts: Counts, limits: [F64] = []) -> List<Bin> {
   match counts {
-    :each_value(outcomes) => bin_for_each_value(outcomes)
+    :each_value(outcomes) => bin_for_each_value(outcomes, limits)
     :between(edges, between) => bins_between(edges, between)
   }
 }
@@ -132,17 +132,21 @@ fn bins_between(edges: [F64], counts: [Size]) -> List<Bin> {
   bins
 }
 
-fn bin_for_each_value(outcomes: [Outcome]) -> List<Bin> {
+fn bin_for_each_value(outcomes: [Outcome], limits: [F64]) -> List<Bin> {
   (least, greatest) = (outcomes[0].number, outcomes[outcomes.size - 1].number)
   digits = max(figures.digits_to_tell_apart(least, greatest), 6)
-  outcomes.map(each => Bin { label: own_label(each.number, outcomes, digits), count: each.count })
+  outcomes.map(each => {
+    Bin { label: own_label(each.number, outcomes, digits, limits), count: each.count }
+  })
 }
 
 // Adds digits until no other outcome would be written the same way.
-fn own_label(number: F64, outcomes: [Outcome], fewest: figures.Digits) -> Text {
+fn own_label(number: F64, outcomes: [Outcome], fewest: figures.Digits, limits: [F64]) -> Text {
   for digits in fewest..=17 {
-    label = figures.rounded(number, digits)
-    if outcomes.count(each => figures.rounded(each.number, digits) == label) == 1 { return label }
+    label = figures.rounded(number, digits, limits)
+    if outcomes.count(each => figures.rounded(each.number, digits, limits) == label) == 1 {
+      return label
+    }
   }
 
   panic("17 digits tell any two floats apart")

@@ -104,3 +104,7 @@ test "a guess has the edges of each histogram within its bounds" {
     }
   }
 }
+
+test "a value's own bar isn't labeled past a limit" {
+  expect bins_for(made_of([5.0, 99.999985]), [99.99999]).map(bin => bin.label) == ["5", "99.99999"]
+}

@@ -17,6 +17,7 @@ pub data Plan {
   cell_steps: List<StepId>,  // Every use of a cell refers to this one step.
   titles: Map<Size, Text>,   // of the formulas, by line
   answers: List<Answer>,
+  limits: Map<StepId, List<F64>>,  // of each range that has any
 }
 
 // What to report on: one cell, or all the months of a name.
@@ -27,6 +28,9 @@ pub fn Plan.describe(self, fault: Fault) -> Text {
 }
 
 pub fn Plan.title(self, line: Size) -> Str { @titles.get(line) else panic("a formula's line") }
+
+// A name that only stands for a range has the same step, and so the same limits.
+pub fn Plan.limits_of(self, cell: CellId) -> [F64] { @limits.get(@cell_steps[cell]) else [] }
 
 pub fn build(sheet: Sheet) -> Plan {
   layout = Layout.of(sheet)
@@ -42,7 +46,15 @@ pub fn build(sheet: Sheet) -> Plan {
   cell_steps = List.filled_by(layout.cells.size, id => step_of(placed, id))
   titles = Map.of(sheet.formulas, formula => (formula.line, formula.title))
   answers: List<Answer> = requests(sheet).map(request => layout.requested(request))
-  Plan { steps: ordered, layout, cell_steps, titles, answers }
+  var limits = Map<StepId, List<F64>>()
+  for id, cell in layout.cells {
+    own = sheet.formulas[cell.formula].limits
+    for limit in [own.least, own.most] {
+      if limit is some(x) { limits.get_or_insert(cell_steps[id], []).push_unique(x) }
+    }
+  }
+
+  Plan { steps: ordered, layout, cell_steps, titles, answers, limits }
 }
 
 // A sheet with no `show` line shows its last formula.

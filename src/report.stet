@@ -56,6 +56,7 @@ fn Writer.add_months(edit self, cells: [CellId], findings: [Finding]) {
     number: @plan.layout.cells[cells[i]].month else panic("the name is monthly"),
     band: findings[i].band,
     causes: findings[i].causes,
+    limits: @plan.limits_of(cells[i]),
   })
 
   var traces = "", seen = Set<Fault>()
@@ -77,18 +78,19 @@ fn Writer.add_months(edit self, cells: [CellId], findings: [Finding]) {
 }
 
 fn Writer.add_cell(edit self, cell: CellId, finding: Finding) {
+  limits = @plan.limits_of(cell)
   var paragraphs = List<Text>()
   if not finding.causes.is_empty() { paragraphs.push(@invalid_trials(finding.causes)) }
   match finding.summary {
     none => @lacks_an_answer = true
     some(spread) if spread.least == spread.greatest => {
-      paragraphs.push("{figures.rounded(spread.least, 12)} in every valid trial\n")
+      paragraphs.push("{figures.rounded(spread.least, 12, limits)} in every valid trial\n")
     }
     some(spread) => {
       if spread.is_yes_or_no() {
         paragraphs.push(odds(spread))
       } else {
-        paragraphs += [percentiles(spread), histogram.draw(spread.counts)]
+        paragraphs += [percentiles(spread, limits), histogram.draw(spread.counts, limits)]
       }
 
       paragraphs.push(@ranked_inputs(finding.ranked))
@@ -141,14 +143,14 @@ fn odds(spread: Summary) -> Text {
   unicode.format_table(rows, [:right, :right, :right])
 }
 
-fn percentiles(spread: Summary) -> Text {
+fn percentiles(spread: Summary, limits: [F64]) -> Text {
   digits = spread.digits()
   var rows: List<List<Text>> = [["percentile", "value", "as in trial"]]
   for each in spread.percentiles {
-    rows.push(["{each.percent}%", figures.rounded(each.number, digits), "{each.trial}"])
+    rows.push(["{each.percent}%", figures.rounded(each.number, digits, limits), "{each.trial}"])
   }
 
-  rows.push(["mean", figures.rounded(spread.mean, digits)])
+  rows.push(["mean", figures.rounded(spread.mean, digits, limits)])
   unicode.format_table(rows, [:right, :right, :right])
 }
 

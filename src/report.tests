@@ -406,3 +406,27 @@ test "whichever months have values, all are listed, and the right one is reporte
   if months.size > 1 { expect listed == months.map(month => some(month)) }
   expect report("{sheet}show x[{latest}]", 1).contains("\nx[{latest}]\n")
 }
+
+test "no figure is rounded past a range's limits" {
+  (sheet, trial_count, least, most) = each(
+    ("x = 50.04 to 99.97 at least 50.02 at most 99.99", 1000, 50.02, 99.99),
+    ("x = 50.04 to 99.97 at least 50.02 at most 99.99\nsame = x", 1000, 50.02, 99.99),
+    ("months = 3\nx[m] = 50.04 to 99.97 at least 50.02 at most 99.99", 1000, 50.02, 99.99),
+    ("x = 0.9999999999999 to 0.9999999999999 at most 0.9999999999999", 10, 0.0, 0.9999999999999),
+  )
+
+  shown = report(sheet, trial_count).lines().flat_map(line => values_shown(line.words().list()))
+  expect not shown.is_empty() and shown.all(x => least <= x <= most)
+}
+
+// A percentile, a mean, a month's figures, a bar for one value, or the only value.
+fn values_shown(words: [Str]) -> List<F64> {
+  numbers = words.filter_map(word => word.to_float())
+  match words {
+    [percent, _, _] if percent.ends_with("%") => copy numbers.first_items(1)
+    ["mean", _] | [_, "in", "every", "valid", "trial"] => numbers
+    [_, _, _, _, _, ..] if numbers.size == 5 => copy numbers[1..]
+    [_, share, _] if share.ends_with("%") => numbers
+    else => []
+  }
+}

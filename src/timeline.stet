@@ -6,7 +6,7 @@ import ./ranks { is_percentile }
 import ./sample { Cause }
 
 // All that's kept of a month's trials. It has no band if none of them was valid.
-pub data Month { number: Int, band: Band?, causes: List<Cause> }
+pub data Month { number: Int, band: Band?, causes: List<Cause>, limits: List<F64> = [] }
 
 pub data Band { p5: F64, p25: F64, p50: F64, p75: F64, p95: F64, mean: F64 }
 
@@ -50,7 +50,7 @@ pub fn draw(months: [Month]) -> Text {
   if has_invalid { rows[0].push("invalid") }
   for month in months {
     var row: List<Text> = ["{month.number}"]
-    row += if month.band is some(band) { band.figures() } else { ["-", "-", "-", "-"] }
+    row += if month.band is some(band) { band.figures(month.limits) } else { ["-", "-", "-", "-"] }
     if has_invalid {
       row.push(month.causes.sum(cause => cause.count).with_commas())
     }
@@ -62,8 +62,8 @@ pub fn draw(months: [Month]) -> Text {
   unicode.format_table(rows, List.filled(rows[0].size, unicode.Align.right))
 }
 
-fn Band.figures(self) -> List<Text> {
-  [@p5, @p50, @p95, @mean].map(x => figures.rounded(x, @digits()))
+fn Band.figures(self, limits: [F64]) -> List<Text> {
+  [@p5, @p50, @p95, @mean].map(x => figures.rounded(x, @digits(), limits))
 }
 
 const sketch_width = 36
