@@ -13,6 +13,11 @@ table Side | end: F64 | outward: F64 | inner: Binary {
 }
 
 fn Draft.limited_range(edit self, range: Range, limits: Limits) -> NodeId {
+  // In every trial, and whatever is pinned, it's either invalid or within its limits.
+  claim every run: Run {
+    if follows_nodes(run, @nodes) and run.at(result) is :number(x) { is_within(x, limits) }
+  }
+
   line = range.line
   var drawn = @range(range.spread, range.low, range.high, range.position, line)
   if limits.least is some(limit) { drawn = @squeeze(drawn, range, :lower, limit) }
@@ -22,6 +27,17 @@ fn Draft.limited_range(edit self, range: Range, limits: Limits) -> NodeId {
   if limits.least is some(limit) { drawn = @binary(drawn, :max, @number(limit), line) }
   if limits.most is some(limit) { drawn = @binary(drawn, :min, @number(limit), line) }
   drawn
+}
+
+spec fn is_within(x: F64, limits: Limits) -> Bool {
+  (if limits.least is some(least) { x >= least }) and (if limits.most is some(most) { x <= most })
+}
+
+// The run has a value for each node, as `put_in_order` gives it.
+spec fn follows_nodes(run: Run, nodes: [Node]) -> Bool {
+  every id, node in nodes {
+    if node is :step(step) { identical(run.at(id), run.result_of(step)) }
+  }
 }
 
 // A trial in the tail is pulled in to its place between the end and the limit. For any other, that
