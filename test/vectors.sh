@@ -15,7 +15,7 @@ set -eu
     'floor(c) + ceil(d) + round(b)' 'min(a, c) + max(b, d) + abs(-c)' 'mod(c, a)' \
     '(a < c) + 2 * (a <= d) + 4 * (b > d) + 8 * (c >= d) + 16 * (wins == 1) + 32 * (wins != 1)' \
     'if b > 0 then ln(b) else if wins then sqrt(c) else sqrt(-b)' \
-    k linked opposed strike; do
+    k linked opposed strike capped floored; do
     echo "  + floor(mod(($formula) * 2 ^ 80, 997))"
   done
   echo '  , 997)'
@@ -23,6 +23,8 @@ set -eu
   echo 'linked = 1 to 9 with k'
   echo 'opposed = uniform(1 to 9) against k'
   echo 'strike = chance(k) with k'
+  echo 'capped = 1 to 9 at least 0.5 at most 10 with k'
+  echo 'floored = b to 9 at least -50 at most 9.5'
   echo 'show checksum'
 } > sheet
 
