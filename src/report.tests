@@ -148,8 +148,8 @@ test "any range at all gets a report" (a: Finite, b: Finite, is_uniform: Bool) {
 }
 
 // What the last ranking in a full-size report is by, and each input's percent, in order.
-fn ranking_in(sheet: Str) -> (Text, List<(Text, Int)>) {
-  lines = report(sheet, 100_000).lines().map(line => "{line.trim()}")
+fn ranking_in(sheet: Str, seed: u64 = 1, trial_count: Size = 100_000) -> (Text, List<(Text, Int)>) {
+  lines = write(planned(sheet), seed, trial_count).text.lines().map(line => "{line.trim()}")
   at = lines.find_last_where(line => line.starts_with("Pinning")) else panic("it's ranked")
   percents: List<(Text, Int)> = lines[at + 1..].map(line => {
     [name, percent, ..] = line.words().list() else panic("a row of the ranking")
@@ -312,6 +312,18 @@ test "the measure changes at -10% as it's shown, and not at -9%" {
   expect ranking_in("risk = chance(10.14%)\n{sheet}").0 == "standard deviation"
   expect ranking_in("risk = chance(10.17%)\n{sheet}")
     == ("90% range", [("risk", 100), ("loss", -9)])
+}
+
+test "a large risk just under 5% doesn't lead a ranking by the 90% range" {
+  set_time_limit(120s)
+  (risk, trial_count) = each(
+    ("risk = chance(4.8%)\ncost = base + risk * 5M", 100_000),
+    ("risk = chance(4.5%)\ncost = base + risk * 5M", 16_384),
+    ("months = 12\nrisk[m] = chance(0.4%)\ncost = base + sum(risk) * 5M", 100_000),
+  )
+
+  (measure, found) = ranking_in("base = 100k to 200k\n{risk}", u64(each(1..=20)), trial_count)
+  expect (found[0].0 == "base") == (measure == "90% range")
 }
 
 test "a closing value is in the table, but month `months` is the one that's reported in full" {
