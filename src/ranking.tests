@@ -1,4 +1,5 @@
 import math
+import random
 import ./plan
 import ./syntax
 
@@ -138,6 +139,64 @@ test "any two chances narrow any answer by about what they really would" (
   if (by_a - by_b).abs() > 0.05 {
     expect found[0].0 == if by_a > by_b { "a" } else { "b" }
   }
+}
+
+data Risk { odds: F64, loss: F64 }
+
+// The real spread of `uniform(0 to size)` plus these risks, from their odds and not from trials.
+fn real_spread(size: F64, risks: [Risk], measure: Measure) -> F64 {
+  if measure == :range {
+    return real_quantile(size, risks, 0.95) - real_quantile(size, risks, 0.05)
+  }
+
+  (size * size / 12.0 + math.sum_of(risks, r => r.odds * (1.0 - r.odds) * r.loss * r.loss)).sqrt()
+}
+
+fn real_quantile(size: F64, risks: [Risk], share: F64) -> F64 {
+  var low = -1e6, high = 1e6
+  for _ in 0..60 {
+    middle = (low + high) / 2.0
+    if real_share_below(middle, size, risks) < share { low = middle } else { high = middle }
+  }
+
+  low
+}
+
+fn real_share_below(y: F64, size: F64, risks: [Risk]) -> F64 {
+  risk = risks.first() else return if y >= size { 1.0 } else if y <= 0.0 { 0.0 } else { y / size }
+  (1.0 - risk.odds) * real_share_below(y, size, risks[1..])
+    + risk.odds * real_share_below(y - risk.loss, size, risks[1..])
+}
+
+// From half as large as the base to 64 times, and either a loss or a gain.
+fn any_risk(edit rng: random.Rng, odds: F64) -> Risk {
+  Risk { odds, loss: [50.0, -50.0][rng.below(2)] * (7.0 * rng.float()).exp2() }
+}
+
+// The answer may jump near either end of its range, or only do so once another input is pinned.
+test "the top input is the one most worth pinning by the heading's measure, wherever it jumps" {
+  set_time_limit(120s)
+  seed = u64(each(0..400))
+  var rng = random.new(seed)
+  (near, other) = (0.04 + 0.015 * rng.float(), 0.5 * rng.float().powi(3))
+  (a, b) = (any_risk(edit rng, near), any_risk(edit rng, other))
+  sheet = """
+    y = base + {a.loss} * a + {b.loss} * b
+    base = uniform(0 to 100)
+    a = chance({a.odds})
+    b = chance({b.odds})
+    """
+  planned = plan.build(syntax.parse(sheet))
+  by_range = Ranking.by_measure(planned.steps, planned.cell_steps[0], :range, 0.0)
+  group_size = group_size_for(each(16_384, 100_000))
+  [some(shown)] = conclude([by_range], planned.steps, seed, group_size) else panic("it varies")
+
+  whole = real_spread(100.0, [a, b], shown.measure)
+  left = [(0.0, [a, b][..]), (100.0, [b][..]), (100.0, [a][..])].map(((size, risks)) => {
+    real_spread(size, risks, shown.measure) / whole
+  })
+
+  expect left.all(share => left[shown.gains[0].line - 2] < share + 0.1)
 }
 
 // Most groups never see `a`, so their mean deviation would make too little of it.
