@@ -17,10 +17,11 @@
 6. My ranges mean what I wrote: 5% of trials fall below the low and 5% above the high, with or
    without limits. A link changes only how inputs move together: each keeps its own range or odds, and
    inputs that share no link are independent.
-7. The input at the top of the ranking is the one that's most worth pinning down, and one that can't
-   change the answer, and shares no link with one that can, narrows it by nothing. Of two chances, the
-   one that's clearly more worth pinning down comes first in a ranking by standard deviation. The
-   limit is that a ranking needn't seek out a risk that never comes up in its trials.
+7. The input at the top of a ranking is the one that's most worth pinning down, by the measure that its
+   heading names. One that can't change the answer, and shares no link with one that can, narrows it by
+   nothing. Of two chances, the one that's clearly more worth pinning down comes first in a ranking by
+   standard deviation. The limits are those that README.md states, such as that a ranking needn't seek
+   out a risk that never comes up in its trials.
 8. A change to the program leaves every trial with the values that it had before.
 9. No report shows the 90% range as widened by 10% or more.
 10. Linking or unlinking one input changes no other input's luck.
@@ -73,6 +74,8 @@
 - To rank an input, 64 groups of trials each pin it at a different percentile. The widths of the
   answer's 90% range in the middle half of those groups are averaged, and compared with the same trials
   unpinned. So a narrowing can be negative.
+- A jump is just inside or outside a group's range if it's within half the root of the group's valid
+  count of an end, counted in trials. It has to be over half of both that range and the unpinned one.
 - A ranking by standard deviation takes the mean of all the groups' deviations instead.
 - A chance that's weighed by its odds has no groups. All of the ranking's trials are run with it as yes
   and again as no, and the two deviations are compared with that of both outcomes mixed by the odds.

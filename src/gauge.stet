@@ -3,6 +3,7 @@ import math
 import cpu/simd512
 import sorted/numbers
 import ./distribution { Distribution }
+import ./jumps { Gaps }
 import ./lanes { Lanes, width }
 import ./summary { Summary }
 import ./window { lanes_where }
@@ -63,7 +64,11 @@ pub simd fn Gauge.add_row(edit self, row: Lanes) {
 pub fn Gauge.trim(edit self) {
   if @measure == :deviation or @trial_count / width is not (1 | 3 | 7) { return }
   share_done = min(F64(@trial_count) / F64(@group_size), 1.0)
-  (_, at_each_end) = window.likely_ranks(5, @valid_count, share_done)
+  (_, to_the_end) = window.likely_ranks(5, @valid_count, share_done)
+
+  // These trials have only their share of the results that are near an end of the whole group.
+  near = jumps.reach(@valid_count * min(@trial_count, @group_size) / @group_size)
+  at_each_end = to_the_end + near
   if 2 * at_each_end >= @kept.size { return }
 
   numbers.sort_floats(edit @kept)
@@ -79,21 +84,29 @@ pub data Overtrimmed {}
 // With fewer, the 5th and 95th percentiles are just the ends.
 pub const fewest_valid = 21
 
-// Returns none if there are too few valid trials. Only ratios of spreads are used, so both measures
-// are halved, which keeps them finite.
-pub fn Gauge.spread(edit self) -> F64? {
+// Only ratios of spreads are used, so both measures are halved, which keeps them finite. Only a
+// range has gaps.
+pub data Spread { size: F64, gaps: Gaps = Gaps {} }
+
+// Returns none if there are too few valid trials.
+pub fn Gauge.spread(edit self) -> Spread? {
   if @valid_count < fewest_valid { return none }
   if @measure == :deviation {
     all_valid = @kept + List.filled(@valid_count - @kept.size, @usual)
-    return half_deviation(try Distribution.of(all_valid))
+    return Spread { size: half_deviation(try Distribution.of(all_valid)) }
   }
 
   numbers.sort_floats(edit @kept)
   above_p95 = @valid_count - distribution.rank(95, @valid_count)
-  p5 = @kept.get(distribution.rank(5, @valid_count) - 1) else fail Overtrimmed {}
-  p95 = @kept.get(@kept.size - 1 - above_p95) else fail Overtrimmed {}
-  if @kept.size < @valid_count and (p5 > @low_cut or p95 < @high_cut) { fail Overtrimmed {} }
-  p95 / 2.0 - p5 / 2.0
+  (low, high) = (distribution.rank(5, @valid_count) - 1, @kept.size - 1 - above_p95)
+  near = jumps.reach(@valid_count)
+  inner_low = @kept.get(low + near) else fail Overtrimmed {}
+  inner_high = @kept.get(high - near) else fail Overtrimmed {}
+  if @kept.size < @valid_count and (inner_low > @low_cut or inner_high < @high_cut) {
+    fail Overtrimmed {}
+  }
+
+  Spread { size: @kept[high] / 2.0 - @kept[low] / 2.0, gaps: Gaps.near(@kept, low, high, near) }
 }
 
 fn half_deviation(spread: Distribution) -> F64 {

@@ -1,7 +1,7 @@
 import random
 import ./plain
 
-fn gauged(results: [F64], measure: Measure, usual: F64) -> F64? {
+fn gauged(results: [F64], measure: Measure, usual: F64) -> Spread? {
   var gauge = Gauge.new(measure, usual, results.size), row = [0.0; width]
   for numbers_in_row in results.chunks(width) {
     row.copy_from(numbers_in_row)
@@ -23,8 +23,9 @@ test "a gauge gives the spread that all the numbers would" (
     if rng.float() < invalid { -F64.infinity() } else { F64(rng.below(values) - 1) }
   })
 
-  expect gauged(results, measure, F64(usual % 3))
-    == plain.spread(results.filter(x => x.is_finite()), measure)
+  (found, valid) = (gauged(results, measure, F64(usual % 3)), results.filter(x => x.is_finite()))
+  expect found?.size == plain.spread(valid, measure)
+  if measure == :range and found is some(spread) { expect spread.gaps == plain.gaps(valid) }
 }
 
 test "it says so if the first trials misled it" {

@@ -3,6 +3,7 @@
 import math
 import ./distribution { Distribution }
 import ./gauge { Measure }
+import ./jumps { Gaps }
 import ./luck { Draw, Group, Trial, group_count }
 import ./machine
 import ./ranking { Gain }
@@ -39,6 +40,20 @@ pub fn spread(take valid: List<F64>, measure: Measure) -> F64? {
   scale * (squares / F64(group.ascending.size)).sqrt()
 }
 
+// The widest gaps between neighbors that are within half the root of their count of an end.
+pub fn gaps(valid: [F64]) -> Gaps {
+  (ascending, near) = (valid.sorted(), valid.size.isqrt() / 2)
+  (low, high) = ((5 * valid.size).ceil_div(100), (95 * valid.size).ceil_div(100))
+  var found = Gaps {}
+  for below in 1..valid.size {
+    if not (low - near <= below < low + near or high - near <= below < high + near) { continue }
+    edit widest = if low <= below < high { found.inside } else { found.outside }
+    widest = max(widest, ascending[below] / 2.0 - ascending[below - 1] / 2.0)
+  }
+
+  found
+}
+
 // What knowing the chance on this line would gain, over the first `count` trials.
 pub fn weigh(free: Steps, answer: StepId, line: Size, odds: F64, seed: u64, count: Size) -> F64 {
   trials: List<Trial> = List.filled_by(count, i => i + 1)
@@ -55,6 +70,29 @@ pub fn weigh(free: Steps, answer: StepId, line: Size, odds: F64, seed: u64, coun
   1.0 - left / (squares / weight - (sum / weight).powi(2)).sqrt()
 }
 
+// The valid results of each group that has enough, with nothing pinned and then with each input.
+fn by_pin(planned: Steps, answer: StepId, seed: u64, trial_count: Size) -> List<List<List<F64>>> {
+  group_size = min(trial_count.ceil_div(group_count).round_up(256), 2048)
+  free = planned.with_turns(planned.turns_for(answer))
+  var pins: List<Size?> = [none]
+  for line in free.inputs_of(answer) { pins.push(line) }
+  pins.map(pin => {
+    groups = List.filled_by(group_count, group => {
+      (pinned, id) = with_pin(free, answer, pin, group)
+      trials: List<Trial> = List.filled_by(group_size, i => group * group_size + i + 1)
+      machine.compile(pinned, [id]).run(seed, trials).remove(0).numbers
+    })
+
+    groups.filter(valid => valid.size >= 21)
+  })
+}
+
+fn typical(groups: [List<F64>], measure: Measure) -> F64? {
+  spreads = groups.filter_map(valid => spread(valid, measure)).sorted()
+  trimmed = if measure == :range { spreads.size / 4 } else { 0 }
+  Distribution.of(copy spreads[trimmed..spreads.size - trimmed])?.mean()
+}
+
 // It pins every input at percentiles, even a chance.
 pub fn rank(
   planned: Steps,
@@ -63,29 +101,29 @@ pub fn rank(
   seed: u64,
   trial_count: Size,
 ) -> List<Gain>? {
-  group_size = min(trial_count.ceil_div(group_count).round_up(256), 2048)
-  free = planned.with_turns(planned.turns_for(answer))
-  inputs = free.inputs_of(answer)
-  var pins: List<Size?> = [none], typical = List<F64>()
-  for line in inputs { pins.push(line) }
-  for pin in pins {
-    var spreads = List<F64>()
-    for group in 0..group_count {
-      (pinned, id) = with_pin(free, answer, pin, group)
-      trials: List<Trial> = List.filled_by(group_size, i => group * group_size + i + 1)
-      sample = machine.compile(pinned, [id]).run(seed, trials).remove(0)
-      if spread(sample.numbers, measure) is some(width) { spreads.push(width) }
-    }
-
-    trimmed = if measure == :range { spreads.size / 4 } else { 0 }
-    middle = try Distribution.of(copy spreads.sorted()[trimmed..spreads.size - trimmed])
-    typical.push(middle.mean())
+  pins = by_pin(planned, answer, seed, trial_count)
+  whole = try typical(pins[0], measure)
+  if whole == 0.0 { return none }
+  var gains = List<Gain>()
+  for i, line in planned.inputs_of(answer) {
+    gains.push(Gain { line, narrowing: 1.0 - (try typical(pins[i + 1], measure)) / whole })
   }
 
-  if typical[0] == 0.0 { return none }
-  gains = List.filled_by(inputs.size, i => {
-    Gain { line: inputs[i], narrowing: 1.0 - typical[i + 1] / typical[0] }
-  })
-
   gains.sorted_by(gain => -gain.narrowing)
+}
+
+pub fn is_near_a_jump(planned: Steps, answer: StepId, seed: u64, trial_count: Size) -> Bool {
+  pins = by_pin(planned, answer, seed, trial_count)
+  whole = typical(pins[0], :range) else panic("it's ranked")
+  pins.any(groups => {
+    var inside = 0, outside = 0
+    for valid in groups {
+      range = max(whole, spread(valid, :range) else panic("there are enough"))
+      found = gaps(valid)
+      inside += Int(found.inside > range / 2.0)
+      outside += Int(found.outside > range / 2.0)
+    }
+
+    5 * min(inside, outside) >= groups.size
+  })
 }

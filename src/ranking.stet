@@ -9,7 +9,8 @@ import ./chances { Chance }
 import ./compiler { Output }
 import ./distribution { Distribution }
 import ./engine { Engine, Program }
-import ./gauge { Gauge, Measure }
+import ./gauge { Gauge, Measure, Spread }
+import ./jumps
 import ./lanes { Lanes, width }
 import ./leaning
 import ./luck { Group, Trial, group_count }
@@ -49,6 +50,9 @@ pub type Ranking {
 
   // The typical spread with the input on each line pinned, or with none.
   spreads: Map<Size?, F64?> = Map(),
+
+  // For each of those, this is positive if the range ends too near a jump.
+  jump_excess: Map<Size?, F64> = Map(),
 
   // Spreads may be measured on an estimate of the answer, and then each is within `error` of the
   // real one. Any that could change the report by that are measured again, exactly.
@@ -95,7 +99,8 @@ fn Ranking.narrowing(self, line: Size) -> F64? {
   1.0 - pinned / whole
 }
 
-// Forgets the spreads that might be in another order, or show another percent, without their error.
+// Forgets the spreads that might be in another order, show another percent or be judged otherwise
+// for a jump, without their error.
 fn Ranking.drop_doubtful(edit self) {
   @may_estimate = false
   if @error == 0.0 { return }
@@ -104,8 +109,15 @@ fn Ranking.drop_doubtful(edit self) {
   for i, (spread, line) in ordered {
     neighbors = ordered[max(i - 1, 0)..min(i + 2, ordered.size)]
     is_apart = neighbors.all(other => other.1 == line or (other.0 - spread).abs() > 2.0 * @error)
-    if not (is_apart and has_one_percent(spread, whole, @error)) { _ = @spreads.swap_remove(line) }
+    is_judged = @is_clear_about_jumps(none) and @is_clear_about_jumps(line)
+    if not (is_apart and is_judged and has_one_percent(spread, whole, @error)) {
+      _ = @spreads.swap_remove(line)
+    }
   }
+}
+
+fn Ranking.is_clear_about_jumps(self, line: Size?) -> Bool {
+  (@jump_excess.get(line) else panic("it has a spread")).abs() > 2.0 * @error
 }
 
 fn Ranking.estimated_spread(self, line: Size?) -> F64 {
@@ -122,7 +134,8 @@ fn has_one_percent(pinned: F64, whole: F64, error: F64) -> Bool {
 // Finishes the rankings, and returns what to show for each, if it can be measured.
 //
 // With a risk just over 5%, the 90% range ends among the smallest losses, and pinning their size
-// widens it. An answer whose range misleads like that is ranked again, by its standard deviation.
+// widens it. With one very near 5%, the range can't be measured. An answer whose range misleads in
+// either way is ranked again, by its standard deviation.
 pub fn conclude(
   take rankings: List<Ranking>,
   steps: Steps,
@@ -134,7 +147,9 @@ pub fn conclude(
   var again = List<Ranking>(), positions = List<Size>()
   for position, ranking in rankings {
     gains = ranking.gains() else continue
-    if ranking.measure == :deviation or gains.all(gain => gain.percent() > -10.0) {
+    is_near_a_jump = ranking.jump_excess.any((_, excess) => excess > 0.0)
+    is_sound = not is_near_a_jump and gains.all(gain => gain.percent() > -10.0)
+    if ranking.measure == :deviation or is_sound {
       shown[position] = Ranked { measure: ranking.measure, gains }
     } else {
       again.push(Ranking.by_measure(steps, ranking.answer, :deviation, ranking.usual))
@@ -235,7 +250,7 @@ fn compile_pass(
 }
 
 // A group's spread for each of a pass's rankings, in each version.
-pub type Spreads = List<List<F64?>>
+pub type Spreads = List<List<Spread?>>
 
 // Passes each row of each watched step to `watch`, with its first trial. They have nothing pinned.
 pub fn Pass.run(self, group: Group, watch: fn(Size, Lanes, Trial)) -> Spreads {
@@ -272,7 +287,10 @@ pub fn Pass.record(self, edit rankings: [Ranking], by_group: [Spreads]) {
     for version in 0..=@pinned.size {
       line = if version == unpinned { none } else { @pinned[version - 1] }
       spreads = by_group.filter_map(group => group[output][version])
-      ranking.spreads[line] = typical(spreads, ranking.measure)
+      ranking.spreads[line] = typical(spreads.map(each => each.size), ranking.measure)
+      if ranking.spreads.get(none) is some(some(whole)) and not spreads.is_empty() {
+        ranking.jump_excess[line] = jumps.excess(spreads, whole)
+      }
     }
 
     ranking.error = max(ranking.error, @errors[output])

@@ -282,7 +282,7 @@ test "a group whose gauges trim too much is run again, and is only watched once"
   // This gauge expects a tiny group, so it leaves almost no margin.
   hasty = Pass { ..pass, gauges: [Gauge.new(:range, 0.0, 1)] }
   var reruns = 0
-  for group in 0..8 {
+  for group in 0..group_count {
     var rows_watched = 0
     expect hasty.run(group, (_, _, _) => { rows_watched += 1 }) == pass.run(group, (_, _, _) => {})
     expect rows_watched == 2048 / width

@@ -326,6 +326,19 @@ test "a large risk just under 5% doesn't lead a ranking by the 90% range" {
   expect (found[0].0 == "base") == (measure == "90% range")
 }
 
+test "a jump that's clear of the ends, or a long tail, is still ranked by the 90% range" {
+  (formula, trial_count) = each(
+    ("base + (luck < 4%) * 5M", 100_000),
+    ("base + (luck < 6%) * 5M", 100_000),
+    ("base - (luck < 3%) * 5M", 1000),
+    ("base + (luck < 4.8%) * 20k", 100_000),
+    ("base * wide", 1000),
+  )
+
+  sheet = "base = 100k to 200k\nluck = uniform(0 to 1)\nwide = 1 to 1B\ny = {formula}"
+  expect ranking_in(sheet, u64(each(1..=5)), trial_count).0 == "90% range"
+}
+
 test "a closing value is in the table, but month `months` is the one that's reported in full" {
   sheet = """
     months = 3

@@ -104,11 +104,13 @@ test "the gains are those of running the whole sheet again for each pin" {
   }
 }
 
-// It's by standard deviation if an input would be shown to narrow the 90% range by -10% or less.
+// It's by standard deviation if an input would be shown to narrow the 90% range by -10% or less, or
+// if that range ends too near a jump.
 fn check_ranking(steps: Steps, answer: StepId, finding: Finding, seed: u64, trial_count: Size) {
   var measure = gauge.measure_for(finding.summary else panic("some trials are valid"))
   var gains = plain.rank(steps, answer, measure, seed, trial_count) else panic("it varies")
-  if measure == :range and gains.any(gain => (100.0 * gain.narrowing).round() <= -10.0) {
+  is_widened = gains.any(gain => (100.0 * gain.narrowing).round() <= -10.0)
+  if measure == :range and (is_widened or plain.is_near_a_jump(steps, answer, seed, trial_count)) {
     measure = :deviation
     gains = plain.rank(steps, answer, measure, seed, trial_count) else panic("it varies")
   }
@@ -130,6 +132,19 @@ test "a risk's ranking is by standard deviation just when the 90% range would mi
   subject = Subject { step: planned.cell_steps[0], detail: :summary }
   findings = Survey { steps: planned.steps, seed, trial_count: 4000 }.findings([subject])
   check_ranking(planned.steps, subject.step, findings[0], seed, 4000)
+}
+
+test "a ranking is by standard deviation just when its range ends too near a jump" {
+  set_time_limit(120s)
+  text = """
+    y = base + (luck < {each(3, 4, 5, 6, 7)}%) * {each(-5000, 50, 150)}
+    base = 100 to 200
+    luck = uniform(0 to 1)
+    """
+  planned = plan.build(syntax.parse(text))
+  subject = Subject { step: planned.cell_steps[0], detail: :summary }
+  findings = Survey { steps: planned.steps, seed: 1, trial_count: 4000 }.findings([subject])
+  check_ranking(planned.steps, subject.step, findings[0], 1, 4000)
 }
 
 const sheet_of_chances = """
