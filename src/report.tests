@@ -339,6 +339,15 @@ test "a jump that's clear of the ends, or a long tail, is still ranked by the 90
   expect ranking_in(sheet, u64(each(1..=5)), trial_count).0 == "90% range"
 }
 
+test "a small count is ranked by standard deviation" {
+  expect ranking_in("pump = chance(6%)\ngrid = chance(40%)\noutages = pump + grid")
+    == ("standard deviation", [("grid", 56), ("pump", 10)])
+
+  sheet = "idle = 1 to 2\npump = chance(6%)\ngrid = chance(40%)\noutages = pump + grid + 0 * idle"
+  expect ranking_in(sheet, 1, each(10_000, 100_000))
+    == ("standard deviation", [("grid", 56), ("pump", 10), ("idle", 0)])
+}
+
 test "a closing value is in the table, but month `months` is the one that's reported in full" {
   sheet = """
     months = 3
