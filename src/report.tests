@@ -1,3 +1,4 @@
+import random
 import ./syntax
 import ./value { Finite, Value }
 
@@ -346,6 +347,28 @@ test "a small count is ranked by standard deviation" {
   sheet = "idle = 1 to 2\npump = chance(6%)\ngrid = chance(40%)\noutages = pump + grid + 0 * idle"
   expect ranking_in(sheet, 1, each(10_000, 100_000))
     == ("standard deviation", [("grid", 56), ("pump", 10), ("idle", 0)])
+}
+
+// Variances add, so the input with the largest is the one that's most worth pinning.
+test "any answer that gets a bar for each value is led by the input that varies it most" {
+  var rng = random.new(u64(each(0..60))), sheet = "idle = 1 to 2\n", formula = "0 * idle"
+  var variances = Map<Text, F64>()
+  for name in ["a", "b", "c", "d"] {
+    (odds, weight) = (F64(1 + rng.below(99)) / 100.0, F64(1 + rng.below(3)))
+    sheet.add("{name} = chance({odds})\n")
+    formula.add(" + {weight} * {name}")
+    variances[name] = weight * weight * odds * (1.0 - odds)
+  }
+
+  (measure, found) = ranking_in("{sheet}y = {formula}")
+  top = variances.get(found[0].0) else 0.0
+  expect variances.all((_, variance) => variance < 1.05 * top) and measure == "standard deviation"
+}
+
+test "twenty values are ranked by standard deviation, and twenty-one by the 90% range" {
+  (count, measure) = each((20, "standard deviation"), (21, "90% range"))
+  (by, found) = ranking_in("u = uniform(0 to 1)\ny = floor({count} * u)")
+  expect by == measure and found == [("u", 100)]
 }
 
 test "a closing value is in the table, but month `months` is the one that's reported in full" {
