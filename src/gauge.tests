@@ -34,7 +34,12 @@ test "it says so if the first trials misled it" {
 }
 
 test "the measure suits the answer" {
-  expect Summary.of([0.0, 1.0, 1.0]).map(measure_for) == :deviation
-  expect Summary.of(List.filled(98, 0.0) + [5.0, 7.0]).map(measure_for) == :deviation
-  expect Summary.of([0.0, 1.0, 2.0]).map(measure_for) == :range
+  (results, measure) = each(
+    (List.filled_by(3, i => F64(min(i, 1))), Measure.deviation),
+    (List.filled_by(20, i => F64(i)), Measure.deviation),
+    (List.filled_by(21, i => F64(i)), Measure.range),
+    (List.filled(980, 0.0) + List.filled_by(30, i => F64(i)), Measure.deviation),
+  )
+
+  expect Summary.of(results).map(found => measure_for(found)) == measure
 }

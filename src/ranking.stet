@@ -16,7 +16,6 @@ import ./leaning
 import ./luck { Group, Trial, group_count }
 import ./pins { unpinned }
 import ./steps { StepId, Steps, Turns }
-import ./summary { Summary }
 import ./sums
 
 // `narrowing` is the share of the spread that would go. It's negative if the spread would grow.
@@ -60,12 +59,8 @@ pub type Ranking {
   may_estimate: Bool = true,
 }
 
-// `found` may be a summary of just the first trials.
-pub fn Ranking.new(steps: Steps, answer: StepId, found: Summary) -> Ranking {
-  Ranking.by_measure(steps, answer, gauge.measure_for(found), found.percentile(50))
-}
-
-fn Ranking.by_measure(steps: Steps, answer: StepId, measure: Measure, usual: F64) -> Ranking {
+// `usual` is a guess at the answer's commonest number.
+pub fn Ranking.by_measure(steps: Steps, answer: StepId, measure: Measure, usual: F64) -> Ranking {
   Ranking {
     answer,
     measure,

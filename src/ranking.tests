@@ -267,8 +267,8 @@ test "a spread too wide for a float is still measured" {
 
 test "answers beyond the first pass are ranked too" {
   planned = plan.build(syntax.parse("months = {rankings_in_a_pass + 1}\nx[m] = 1 to 2"))
-  found = Summary.of([1.0, 2.0, 3.0]) else panic("they're valid")
-  var rankings = planned.cell_steps[1..].map(step => Ranking.new(planned.steps, step, found))
+  var rankings =
+    planned.cell_steps[1..].map(step => Ranking.by_measure(planned.steps, step, :range, 0.0))
   finish(edit rankings, planned.steps, 1, group_size_for(1))
   expect rankings.all(ranking => ranking.gains() == [Gain { line: 2, narrowing: 1.0 }])
 }

@@ -53,12 +53,14 @@ pub fn Summary.percentile(self, percent: Percent) -> F64 {
     else panic("it's one that's shown")
 }
 
-pub fn Summary.has_only_its_ends(self) -> Bool {
-  @counts is :each_value(outcomes) and outcomes.size <= 2
+pub fn Summary.has_values_at_most(self, count: Size) -> Bool {
+  require count <= histogram.max_bins
+
+  @counts is :each_value(outcomes) and outcomes.size <= count
 }
 
 pub fn Summary.is_yes_or_no(self) -> Bool {
-  @least == 0.0 and @greatest == 1.0 and @has_only_its_ends()
+  @least == 0.0 and @greatest == 1.0 and @has_values_at_most(2)
 }
 
 // How many significant digits its percentiles and its mean are shown to.

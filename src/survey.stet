@@ -4,6 +4,7 @@ import ./compiler { Output }
 import ./distribution { Distribution }
 import ./engine { Engine, Program }
 import ./gauge
+import ./histogram
 import ./lanes { Lanes, width }
 import ./luck { Trial, group_count }
 import ./ranking { Pass, Ranked, Ranking }
@@ -108,7 +109,14 @@ fn Survey.rank(self, edit findings: [Finding], subjects: [Subject], guessed: [Ra
     if found.least == found.greatest { continue }
     (answer, measure) = (subjects[position].step, gauge.measure_for(found))
     begun = guessed.first_where(each => each.answer == answer and each.measure == measure)
-    rankings.push(if begun is some(same) { same } else { Ranking.new(@steps, answer, found) })
+    rankings.push(
+      if begun is some(same) {
+        same
+      } else {
+        Ranking.by_measure(@steps, answer, measure, found.percentile(50))
+      }
+    )
+
     positions.push(position)
   }
 
@@ -138,7 +146,10 @@ fn Survey.pilot(self, program: Program, subjects: [Subject]) -> Progress {
   for i, (tally, guess) in take guesses {
     progress.tallies.push(tally)
     if any_varies and guess is some(found) {
-      progress.rankings.push(Ranking.new(@steps, subjects[i].step, found))
+      // A count tends to have more values in the whole run than in its first trials.
+      measure = gauge.measure_for(found, few: histogram.max_bins / 2)
+      begun = Ranking.by_measure(@steps, subjects[i].step, measure, found.percentile(50))
+      progress.rankings.push(begun)
     }
   }
 
