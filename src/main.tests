@@ -255,6 +255,74 @@ test "a wrong link is refused, with its line" with scenarios {
   })
 }
 
+test "a linked chance whose odds use its link is refused, for a report or a replay" with scenarios {
+  (sheet, refusal) = each(
+    (
+      """
+        market = link(90%)
+        odds = uniform(60% to 90%) with market
+        win = chance(odds) with market
+        """,
+      "line 3: `win` can't follow `market`, since its odds use that link's member `odds`",
+    ),
+    (
+      """
+        months = 3
+        weather[m] = link(50%)
+        rain[m] = 10 to 20 with weather[m]
+        odds[m] = if rain[m] > 15 then 60% else 10%
+        late[m] = chance(odds[m]) against weather[m]
+        delays = sum(late)
+        """,
+      "line 5: `late[1]` can't follow `weather[1]`, since its odds use that link's member `rain[1]`",
+    ),
+    (
+      "market = link(90%)\nwin = chance(market) against market",
+      "line 2: `win` can't follow `market`, since its odds use that link",
+    ),
+  )
+
+  with_sheet(sheet, () => {
+    stderr = "estimate: {refusal}, so it might not be yes as often as they say\n"
+    expect run_command(each("sheet", "sheet --replay 1")) == CommandResult { exit_code: 1, stderr }
+  })
+}
+
+test "a linked chance's odds can use last month's members, and a link at 0%" with scenarios {
+  sheet = """
+    months = 2
+    weather[m] = link(50%)
+    wet[0] = 20%
+    wet[m] = uniform(10% to 60%) with weather[m]
+    late[m] = chance(wet[m - 1]) with weather[m]
+    off = link(0%)
+    market = link(70%)
+    odds = uniform(60% to 90%) with off
+    win = chance(odds) with off
+    bid = chance(odds) with market
+    """
+  expected = """
+    Trial 7, seed 1
+      months = 2
+      weather[1] = 0.2962338784655433
+      weather[2] = 0.43695065630582774
+      wet[0] = 0.2
+      wet[1] = 0.30704945807217576
+      wet[2] = 0.22347995999275982
+      late[1] = 0
+      late[2] = 0
+      off = 0.30712723674314646
+      market = 0.41886209875635616
+      odds = 0.6788962131235281
+      win = 1
+      bid = 0
+
+    """
+  with_sheet(sheet, () => {
+    expect run_command("sheet --replay 7") == CommandResult { stdout: expected }
+  })
+}
+
 test "a limit keeps a chance and a root valid" with scenarios {
   sheet = """
     yield = 60% to 95% at most 100%
