@@ -1,4 +1,5 @@
 import math
+import random
 import ./luck { Draw }
 import ./machine
 import ./plan
@@ -75,6 +76,45 @@ test "a member keeps its own range or odds" {
     seen = F64(xs.count(x => x < limit)) / 20_000.0
     expect (seen - share).abs() <= 4.0 * (share * (1.0 - share) / 20_000.0).sqrt()
   }
+}
+
+// Each name is between 0 and 1, and is made from the last few, so there are long ways to a link.
+fn any_sheet_of_odds(edit rng: random.Rng) -> Text {
+  var sheet = "months = 2\nj[m] = link(90%)\nk[m] = link({["0%", "90%"][rng.below(2)]})\n"
+  var names: List<Text> = ["j", "k"]
+  for i in 0..5 {
+    [a, b] = List.filled_by(2, _ => {
+      "{names[max(names.size - 1 - rng.below(4), 0)]}[{["m", "m", "1", "2"][rng.below(4)]}]"
+    }) else panic("there are two")
+
+    tie = ["", "with j[m]", "against j[m]", "with k[m]"][rng.below(4)]
+    formula = ["uniform(0 to 1) {tie}", "uniform(0 to {a}) {tie}", "max({a}, {b})", "1 - {a}"]
+    sheet.add("x{i}[m] = {formula[rng.below(4)]}\n")
+    names.push("x{i}")
+  }
+
+  sheet + "odds[m] = x4[m]\nwin[m] = chance(odds[m]) {["with", "against"][rng.below(2)]} k[m]"
+}
+
+// A chance can be yes too often at high odds and too seldom at low ones, so each half is measured.
+test "in any sheet that's accepted, a linked chance is yes as often as its odds say" {
+  var accepted = 0
+  for seed in 0..200 {
+    var rng = random.new(u64(seed))
+    values = run(any_sheet_of_odds(edit rng), 4000) catch _ { continue }
+    accepted += 1
+    for (month, is_high) in [(1, false), (1, true), (2, false), (2, true)] {
+      (odds, wins) = (of(values, "odds[{month}]"), of(values, "win[{month}]"))
+      var surplus = 0.0
+      for i, own in odds {
+        if (own > 0.5) == is_high { surplus += wins[i] - own }
+      }
+
+      expect surplus.abs() < 4.0 * (0.25 * 4000.0).sqrt()
+    }
+  }
+
+  expect accepted > 100
 }
 
 fn share_below(z: F64) -> F64 { (-z / 2.0.sqrt()).erfc() / 2.0 }

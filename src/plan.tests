@@ -239,6 +239,39 @@ test "a member has to name a link of the right kind" {
   expect outcome("{sheet}\n{member}") == "6: {refusal}"
 }
 
+// Each of three months has the link, a member, and a formula that uses one month's formula or
+// member.
+test "a chance is refused exactly when its odds lead to its own month of its link" {
+  (strength, first) = (each("0%", "1%"), each(1..=3))
+  (second, is_member, last) = (each(1..=3), each(true, false), each(1..=3))
+  sheet = """
+    months = 3
+    w[m] = link({strength})
+    x[m] = uniform(0 to 1) against w[m]
+    late[m] = chance(odds[m]) with w[m]
+    odds[m] = 50%
+    odds[{first}] = if 1 then y[{second}] else 0 * {if is_member { "x" } else { "w" }}[{last}]
+    y[m] = uniform(0 to x[m]) with other[m]
+    other[m] = link(50%)
+    """
+  is_refused = strength != "0%" and (second == first or last == first)
+  expect outcome(sheet).starts_with("4: `late[{first}]` can't follow `w[{first}]`") == is_refused
+  expect outcome(sheet).contains("late[3]=") != is_refused
+}
+
+test "odds lead to a link through a total, a condition or another chance" {
+  odds = each("mean(x)", "0 and x[2]", "1 or w[2]", "z[2]", "(0 * x[2]) ^ 0")
+  sheet = """
+    months = 2
+    late[m] = chance(if m == 2 then p else 0) with w[m]
+    p = {odds}
+    w[m] = link(100%)
+    x[m] = uniform(0 to 1) with w[m]
+    z[m] = chance(50%) against w[m]
+    """
+  expect outcome(sheet).starts_with("2: `late[") and outcome(sheet).contains("can't follow")
+}
+
 type Few = Int where 0 <= it < 5
 
 test "a sheet is refused exactly when its names go round in a circle" (uses: List<(Few, Few)>) {
