@@ -16,7 +16,8 @@
    circular definition is refused.
 6. My ranges mean what I wrote: 5% of trials fall below the low and 5% above the high, with or
    without limits. A link changes only how inputs move together: each keeps its own range or odds, and
-   inputs that share no link are independent.
+   inputs that share no link are independent. In any sheet that's accepted, linking a chance leaves its
+   odds as they were.
 7. The input at the top of a ranking is the one that's most worth pinning down, by the measure that its
    heading names. One that can't change the answer, and shares no link with one that can, narrows it by
    nothing. Of two chances, the one that's clearly more worth pinning down comes first in a ranking by

@@ -1,5 +1,5 @@
 // Turns a sheet's formulas into steps, in an order in which they can be worked out.
-part limits
+part limits, odds
 
 import graph
 import ./cells { Cell, CellId, Layout }
@@ -41,7 +41,7 @@ pub fn build(sheet: Sheet) -> Plan {
     node_months.grow_to(draft.nodes.size, cell.month else 0)
   }
 
-  var (ordered, placed) = draft.put_in_order(node_months)
+  var (ordered, placed) = draft.put_in_order(sheet, node_months)
   ordered.members = draft.members.map(member => member.renumbered(node => step_of(placed, node)))
   cell_steps = List.filled_by(layout.cells.size, id => step_of(placed, id))
   titles = Map.of(sheet.formulas, formula => (formula.line, formula.title))
@@ -133,16 +133,8 @@ fn Draft.position(
   sheet: Sheet,
   odds: NodeId? = none,
 ) -> NodeId {
-  formula = sheet.formulas[cell.formula]
-  tie = formula.tie else return @draw(cell, shape)
-  link = @layout.cells[
-    if formula.scope is :every_month(_) and cell.month is some(month) {
-      @layout.in_month(tie.link, month, cell.line)
-    } else {
-      @layout.single(tie.link, cell.line)
-    }
-  ]
-
+  tie = sheet.formulas[cell.formula].tie else return @draw(cell, shape)
+  link = @layout.cells[@link_followed(cell, sheet) else panic("it has a tie")]
   :link(strength) = sheet.formulas[link.formula].body else {
     message = "`{link.title()}` isn't a link, since it has its own formula on line {link.line}"
     fail Mistake { line: cell.line, message }
@@ -166,6 +158,17 @@ fn Draft.position(
   })
 
   position
+}
+
+// Returns none unless the cell is a member.
+fn Draft.link_followed(self, cell: Cell, sheet: Sheet) -> CellId? {
+  formula = sheet.formulas[cell.formula]
+  tie = try formula.tie
+  if formula.scope is :every_month(_) and cell.month is some(month) {
+    @layout.in_month(tie.link, month, cell.line)
+  } else {
+    @layout.single(tie.link, cell.line)
+  }
 }
 
 // A natural range that doesn't include zero is spread by ratios, which makes it lognormal, so that
@@ -289,7 +292,7 @@ fn Draft.total(edit self, total: Total, name: Text, place: Place) -> NodeId {
 }
 
 // Returns the steps, and the one for each node.
-fn Draft.put_in_order(self, node_months: [Int]) -> (Steps, List<StepId?>) {
+fn Draft.put_in_order(self, sheet: Sheet, node_months: [Int]) -> (Steps, List<StepId?>) {
   // A node has one step, which all of its readers use, and which has the value that was written.
   claim if succeeds { are_placed(@nodes, result.1, result.0.list) }
 
@@ -300,7 +303,11 @@ fn Draft.put_in_order(self, node_months: [Int]) -> (Steps, List<StepId?>) {
   })
 
   var order = uses.reverse_toposort() catch cycle { fail @circle_mistake(cycle) }
-  if not @members.is_empty() { order = @draw_by_draw(order, uses) }
+  if not @members.is_empty() {
+    @check_odds(sheet, order, uses)
+    order = @draw_by_draw(order, uses)
+  }
+
   var ordered = Steps.new(), placed: List<StepId?> = List.filled(@nodes.size, none)
 
   // A running total keeps pace with the months that it adds up, so few values are held at once.

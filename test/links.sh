@@ -34,5 +34,21 @@ expect_line '^ +a\[m\] +5[3-7]% '
 expect_line '^ +b\[m\] +5[3-7]% '
 expect_line '^ +k\[m\] +(48|49|50|51|52)% '
 
+# Each month's odds use all of the months before it, and then all of those after it, and
+# every month of another link.
+for other in 'm - 1' 'm + 1'; do
+  cat > odds <<END
+months = 12_000
+k[m] = link(60%)
+j[m] = link(60%)
+odds[0] = 50%
+odds[months + 1] = 50%
+odds[m] = (odds[$other] + late[m] + mean(j)) / 3
+late[m] = chance(odds[$other]) with k[m]
+END
+  "$PROGRAM" odds --replay 1 > out
+  expect_line '^  late\[12000\] = [01]$'
+done
+
 "$PROGRAM" "$(dirname "$0")/../examples/warehouse.sheet" > out
 grep -A1 'Pinning down' out | grep -q ' market '

@@ -22,7 +22,7 @@ set -eu
   echo 'k = link(60%)'
   echo 'linked = 1 to 9 with k'
   echo 'opposed = uniform(1 to 9) against k'
-  echo 'strike = chance(k) with k'
+  echo 'strike = chance(1 / (1 + a)) with k'
   echo 'capped = 1 to 9 at least 0.5 at most 10 with k'
   echo 'floored = b to 9 at least -50 at most 9.5'
   echo 'show checksum'

@@ -1,0 +1,66 @@
+// A chance is yes when its position is below its odds. It only keeps those odds if the two are
+// independent, and they aren't if both move with the same link.
+part of plan
+
+// Refuses a chance whose odds use its own link, or a member of it. `order` has each node after
+// those that it uses.
+fn Draft.check_odds(self, sheet: Sheet, order: [u32], uses: graph.Graph) {
+  var members_by_line = Map<Size, List<(CellId, CellId)>>()
+  for id, cell in @layout.cells {
+    link = @link_followed(cell, sheet) else continue
+    if sheet.formulas[@layout.cells[link].formula].body == :link(0.0) { continue }
+    members_by_line.get_or_insert(@layout.cells[link].line, []).push((id, link))
+  }
+
+  for _, members in members_by_line {
+    chances = members.filter(((id, _)) => {
+      sheet.formulas[@layout.cells[id].formula].body is :chance(odds) and odds is not :number(_)
+    })
+
+    if chances.is_empty() { continue }
+    var link_of: List<CellId?> = List.filled(@nodes.size, none)
+    for (id, link) in members { (link_of[id], link_of[link]) = (link, link) }
+    spans = link_spans(link_of, order, uses)
+    for (id, link) in chances {
+      used = graph.first_reachable(
+        [u32(id)],
+        node => node != id and link_of[node] == link,
+        node => {
+          uses.successors(node).filter(next => spans[next].first <= link <= spans[next].last)
+        },
+      )
+
+      if used is some(cell) { fail @odds_mistake(id, link, cell) }
+    }
+  }
+}
+
+// The first and the last of a link's months that a node leads to. These keep the search for one
+// month from going through all the others.
+data LinkSpan { first: Int = Int.max_value(), last: Int = -1 }
+
+fn link_spans(link_of: [CellId?], order: [u32], uses: graph.Graph) -> List<LinkSpan> {
+  var spans = List.filled(link_of.size, LinkSpan {})
+  for node in order {
+    var span = LinkSpan {}
+    if link_of[node] is some(link) { span = LinkSpan { first: link, last: link } }
+    for operand in uses.successors(node) {
+      span.first = min(span.first, spans[operand].first)
+      span.last = max(span.last, spans[operand].last)
+    }
+
+    spans[node] = span
+  }
+
+  spans
+}
+
+fn Draft.odds_mistake(self, chance: CellId, link: CellId, used: CellId) -> Mistake {
+  cells = @layout.cells
+  refusal = "`{cells[chance].title()}` can't follow `{cells[link].title()}`"
+  what = if used == link { "that link" } else { "that link's member `{cells[used].title()}`" }
+  Mistake {
+    line: cells[chance].line,
+    message: "{refusal}, since its odds use {what}, so it might not be yes as often as they say",
+  }
+}
