@@ -371,6 +371,26 @@ test "twenty values are ranked by standard deviation, and twenty-one by the 90% 
   expect by == measure and found == [("u", 100)]
 }
 
+test "a member that's already been quoted is listed at 0%, and the others keep their percents" {
+  sheet = """
+    market = link(80%)
+    steel = 600k to 600k with market
+    concrete = 300k to 500k with market
+    permits = 50k to 150k
+    cost = steel + concrete + permits
+    """
+  expect ranking_in(sheet).1 == [("concrete", 56), ("market", 40), ("permits", 11), ("steel", 0)]
+
+  by_formula = """
+    market = link(100%)
+    quote = 600k
+    steel = quote to quote with market
+    concrete = 300k to 500k with market
+    cost = steel + concrete
+    """
+  expect ranking_in(by_formula).1 == [("market", 100), ("concrete", 100), ("steel", 0)]
+}
+
 test "a closing value is in the table, but month `months` is the one that's reported in full" {
   sheet = """
     months = 3
