@@ -434,9 +434,46 @@ test "a linked chance that's certain tells nothing" {
   expect ranked(sheet).last() is some(("c", narrowing)) and narrowing.abs() < 1e-6
 }
 
+// It has the same value either way, so there's nothing for a ranking to tell apart.
+test "a member whose value is certain is ranked as it is unlinked, and so is all else" {
+  input = each(
+    "7 to 7",
+    "-0 to 0",
+    "normal(-m to (0 - m))",
+    "uniform(quote to (2 * 3))",
+    "7 to 7 at least 7 at most 9",
+    "(if m > 0 then 6 else z) to quote",
+    "chance(100%)",
+    "chance(0%)",
+  )
+
+  sheet = """
+    y = x[1] + {each("0", "x[2]")} + sum(other) + z
+    months = 2
+    k[m] = link({each("60%", "100%")})
+    x[m] = {input} ?
+    other[m] = 1 to 9 with k[m]
+    z = 1 to 5
+    quote = 6
+    """
+  measure = each(Measure.all)
+  linked = ranked(sheet.replace("?", each("with k[m]", "against k[m]")), measure)
+  unlinked = ranked(sheet.replace("?", ""), measure)
+  expect linked.size == 4 and linked[3].0 == "x[m]"
+  for i, (name, narrowing) in linked {
+    expect name == unlinked[i].0 and (narrowing - unlinked[i].1).abs() < 1e-6
+  }
+}
+
+test "a monthly member tells nothing of a month in which its ends are equal" {
+  sheet = "y = k[?] + 0 * sum(x)\nmonths = 2\nk[m] = link(100%)\nx[m] = 1 to m with k[m]"
+  expect ranked(sheet.replace("?", "1")) == [("k[m]", 1.0), ("x[m]", 0.0)]
+  expect ranked(sheet.replace("?", "2")) == [("k[m]", 1.0), ("x[m]", 1.0)]
+}
+
 // Given the percentile of `x`, `a` has 1 - 0.8^2 of its variance left.
 test "a member with uncertain ends or odds has its percentile pinned, and its link leans by that" {
-  member = each("z to 9", "uniform(z to 9)", "chance(z)")
+  member = each("z to 9", "z to z", "uniform(z to 9)", "chance(z)")
   sheet = """
     y = a + 0 * x
     k = link(80%)
