@@ -55,12 +55,8 @@ pub fn needed_for(steps: Steps, outputs: [StepId]) -> List<StepId> {
   needed
 }
 
-fn number(steps: Steps, id: StepId) -> F64? {
-  if steps.list[id] is :number(bits) { F64.from_bits(bits) } else { none }
-}
-
 fn whole_exponent(steps: Steps, id: StepId) -> Exponent? {
-  powers.whole_exponent(try number(steps, id))
+  powers.whole_exponent(try steps.number_at(id))
 }
 
 // The plan writes a range with constant ends as `low * exp(log_ratio * draw)`. A draw is small, so
@@ -69,15 +65,15 @@ fn lognormal(steps: Steps, low: StepId, factor: StepId) -> Input? {
   :unary(:exp, exponent, _) = steps.list[factor] else return none
   :binary(:multiply, a, b, _) = steps.list[exponent] else return none
   :draw(draw) = steps.list[b] else return none
-  log_ratio = try number(steps, a)
+  log_ratio = try steps.number_at(a)
   if log_ratio.abs() > 2000.0 { return none }
-  Input { draw, lognormal: lanes.Lognormal { low: try number(steps, low), log_ratio } }
+  Input { draw, lognormal: lanes.Lognormal { low: try steps.number_at(low), log_ratio } }
 }
 
 // A condition such as `profit > 0` doesn't need a row of its own.
 fn test_of_sign(steps: Steps, condition: StepId) -> (Test, StepId)? {
   :binary(op, subject, zero, _) = steps.list[condition] else return none
-  if number(steps, zero) != 0.0 { return none }
+  if steps.number_at(zero) != 0.0 { return none }
   (try test_against_zero(op), subject)
 }
 

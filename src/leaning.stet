@@ -21,6 +21,8 @@ pub fn for_pins(take free: Steps, edit outputs: [Output], lines: [Size]) -> Step
       continue
     }
 
+    // A value that's the same in every trial says nothing about the link.
+    if member.has_one_value(free) { continue }
     changes.get_or_insert(member.link, []).push(member)
 
     // At 100% it just follows its link, and so stays exactly equal to any that's written alike.

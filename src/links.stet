@@ -12,8 +12,10 @@ pub data Member {
   pull: Pull,
   position: StepId,
   shape: Shape,
-  odds: StepId?,  // if it's a chance
+  kind: Kind,
 }
+
+pub type Kind = range(low: StepId, high: StepId) | chance(odds: StepId)
 
 pub fn Member.renumbered(self, new_id: fn(StepId) -> StepId) -> Member {
   Member {
@@ -21,13 +23,21 @@ pub fn Member.renumbered(self, new_id: fn(StepId) -> StepId) -> Member {
     link: new_id(@link),
     own: new_id(@own),
     position: new_id(@position),
-    odds: @odds.map(id => new_id(id)),
+    kind: match @kind {
+      :range(low, high) => :range(new_id(low), new_id(high))
+      :chance(odds) => :chance(new_id(odds))
+    },
   }
 }
 
 // Returns none unless it's a chance whose odds depend on no input.
 pub fn Member.fixed_odds(self, planned: Steps) -> F64? {
-  if planned.list[try @odds] is :number(bits) { F64.from_bits(bits) } else { none }
+  if @kind is :chance(odds) { planned.number_at(odds) } else { none }
+}
+
+// Whether it's a range whose ends are equal, and depend on no input.
+pub fn Member.has_one_value(self, planned: Steps) -> Bool {
+  @kind is :range(low, high) and planned.number_at(low) is some(x) and planned.number_at(high) == x
 }
 
 // A step whose value says where something falls, on the scale that a draw of this shape has.

@@ -3,7 +3,7 @@ part limits, odds
 
 import graph
 import ./cells { Cell, CellId, Layout }
-import ./links { Member, Position }
+import ./links { Kind, Member, Position }
 import ./luck { Draw, Shape }
 import ./meaning { Run }
 import ./steps { Step, StepId, Steps }
@@ -103,19 +103,14 @@ fn Draft.lower_cell(edit self, cell: Cell, sheet: Sheet) -> NodeId {
     :expression(expr) => @lower(expr, place)
     :range(spread, low, high) => {
       shape: Shape = if spread == :uniform { :flat } else { :bell }
-      range = Range {
-        spread,
-        low: @lower(low, place),
-        high: @lower(high, place),
-        position: @position(cell, shape, sheet),
-        line,
-      }
-
+      ends = (@lower(low, place), @lower(high, place))
+      position = @position(cell, shape, sheet, :range(ends.0, ends.1))
+      range = Range { spread, low: ends.0, high: ends.1, position, line }
       @limited_range(range, sheet.formulas[cell.formula].limits)
     }
     :chance(probability) => {
       odds = @lower(probability, place)
-      @chance(odds, @position(cell, :flat, sheet, odds), line)
+      @chance(odds, @position(cell, :flat, sheet, :chance(odds)), line)
     }
     :link(_) => @range(:uniform, @number(0.0), @number(1.0), @draw(cell, :flat), line)
   }
@@ -126,13 +121,7 @@ fn Draft.draw(edit self, cell: Cell, shape: Shape) -> NodeId {
 }
 
 // Where an input falls. A member's position uses nothing but draws, so it's never invalid.
-fn Draft.position(
-  edit self,
-  cell: Cell,
-  shape: Shape,
-  sheet: Sheet,
-  odds: NodeId? = none,
-) -> NodeId {
+fn Draft.position(edit self, cell: Cell, shape: Shape, sheet: Sheet, kind: Kind) -> NodeId {
   tie = sheet.formulas[cell.formula].tie else return @draw(cell, shape)
   link = @layout.cells[@link_followed(cell, sheet) else panic("it has a tie")]
   :link(strength) = sheet.formulas[link.formula].body else {
@@ -141,7 +130,7 @@ fn Draft.position(
   }
 
   // A chance is yes when its position is low.
-  is_opposite = tie.is_against != (odds is not none)
+  is_opposite = tie.is_against != (kind is :chance(_))
   pull = if is_opposite { -strength.sqrt() } else { strength.sqrt() }
   (leader, own) = (Position.flat(@draw(link, :flat)), Position.flat(@draw(cell, :flat)))
 
@@ -154,7 +143,7 @@ fn Draft.position(
     pull,
     position,
     shape,
-    odds,
+    kind,
   })
 
   position

@@ -119,6 +119,10 @@ fn Steps.known(self, id: StepId) -> Value? {
   }
 }
 
+pub fn Steps.number_at(self, id: StepId) -> F64? {
+  if @list[id] is :number(bits) { F64.from_bits(bits) } else { none }
+}
+
 pub fn Steps.draw_at(self, id: StepId) -> Draw {
   :draw(draw) = @list[id] else panic("the step is a draw")
   draw
