@@ -391,6 +391,29 @@ test "a member that's already been quoted is listed at 0%, and the others keep t
   expect ranking_in(by_formula).1 == [("market", 100), ("concrete", 100), ("steel", 0)]
 }
 
+test "a monthly input that settles a rare answer comes first, whatever its name" {
+  set_time_limit(120s)
+  name = each("demand", "units", "snow")
+  sheet = """
+    months = 12
+    {name}[m] = 50 to 150
+    refused = chance(10%)
+    bust = sum({name}) < 920 and refused
+    """
+  (_, found) = ranking_in(sheet, u64(each(1..=20)))
+  expect found[0].0 == "{name}[m]" and (found[0].1 - 81).abs() <= 8
+}
+
+test "a monthly input that makes no difference is shown at 0%" {
+  sheet = """
+    months = 12
+    idle[m] = 1 to 2
+    demand[m] = 50 to 150
+    slump = sum(demand) + 0 * sum(idle) < 920
+    """
+  expect ranking_in(sheet) == ("standard deviation", [("demand[m]", 100), ("idle[m]", 0)])
+}
+
 test "a closing value is in the table, but month `months` is the one that's reported in full" {
   sheet = """
     months = 3
