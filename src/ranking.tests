@@ -1,5 +1,6 @@
 import math
 import random
+import ./machine
 import ./plan
 import ./syntax
 
@@ -60,6 +61,45 @@ test "an input gets no credit for one lucky value" {
 test "a monthly input is pinned in all its months" {
   found = ranked("y = sum(x) + z\nmonths = 16\nx[m] = -1 to 1\nz = -3 to 3")
   expect is_close(found, [("x[m]", 1.0 - 3.0 / 5.0), ("z", 1.0 - 4.0 / 5.0)])
+}
+
+// Each uses the months in its own way. The first limit makes it rare, and the second common.
+const monthly_events = [
+  ("sum(?) < !", "920", "1060"),
+  ("max(?) > !", "215", "155"),
+  ("min(cash) < !", "-185", "-50"),
+  ("sum(is_low) > !", "5", "3"),
+  ("?[1] + ?[2] - ?[11] - ?[12] > !", "110", "15"),
+]
+
+// Knowing the months settles the event, so what's left follows from its odds alone.
+test "a monthly input narrows an answer by about what it really would, whatever its name" {
+  set_time_limit(120s)
+  ((event, rare, common), measure) = (each(monthly_events), each(Measure.all))
+  name = "x{each(0..12)}"
+  sheet = """
+    y = {if measure == :range { "if event then 10 * z else z" } else { "event and z < -0.8" }}
+    event = {event.replace("!", if measure == :range { common } else { rare })}
+    z = uniform(-1 to 1)
+    months = 12
+    ?[m] = 50 to 150 {each("", "with k[m]")}
+    k[m] = link(50%)
+    cash[0] = 0
+    cash[m] = cash[m - 1] + ?[m] - 90
+    is_low[m] = ?[m] < 70
+    """.replace("?", name)
+  planned = plan.build(syntax.parse(sheet))
+  results = machine.compile(planned.steps, [planned.cell_steps[1]])
+    .run(2, List.filled_by(20_000, i => i + 1))[0].numbers
+  odds = math.sum(results) / 20_000.0
+  left = if measure == :range {
+    0.9 * (1.0 + 9.0 * (2.0 * odds - 0.5).clamp(0.0, 1.0)) / (10.0 - 1.0 / odds)
+  } else {
+    0.3 * odds / (0.1 * odds * (1.0 - 0.1 * odds)).sqrt()
+  }
+
+  found = ranked(sheet, measure, 100_000).first_where(gain => gain.0 == "{name}[m]")
+  expect found is some(gain) and (gain.1 - (1.0 - left)).abs() < 0.08
 }
 
 // Seven trials in ten have a quake, so knowing the quakes leaves most of the doubt.
