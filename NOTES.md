@@ -87,6 +87,10 @@
 - Pinning a monthly input pins all the months that the answer uses, each at 64 percentiles of its own,
   so that what's rare in one month happens about as often over those months as it does unpinned.
   Pinning a monthly member makes its link lean in just those months.
+- If an answer uses several months of an input, that input's typical spread is then moved by as much as
+  the spread of 32 trials moves, from those pins to fresh ones for each 32. For a 90% range, that's the
+  width of their middle three quarters. It leaves out any 32 with fewer than 9 valid, and makes no move
+  unless over 64 sets are left.
 - Pinning an input whose ends or chance are uncertain pins only its luck, and the inputs behind those
   are ranked separately. A member's luck is the percentile that it falls at, so its link leans by that,
   even for a chance.

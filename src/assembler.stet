@@ -16,6 +16,7 @@ pub type Action =
   | store(Name)
   | set_mask(Test, Name)
   | draw(List<(Input, Name)>)
+  | pin_by_cluster(Input, Name)
   | unary(Unary, Name)
   | power(Name, exponents: Name)
   | whole_powers(base: Name, List<(Exponent, Name)>)
@@ -45,6 +46,10 @@ pub fn Assembler.prepend(edit self, actions: [Action]) {
       :draw(batch) => {
         targets = batch.map(((input, name)) => DrawInto { input, row: @release(name) })
         @tasks.push(:draw(targets))
+      }
+      // A bare draw may only be read by an output that isn't ranked.
+      :pin_by_cluster(input, name) => if @row_of.has(name) {
+        @tasks.push(:pin_by_cluster(DrawInto { input, row: @release(name) }))
       }
       :unary(op, name) => @tasks.push(:unary(op, @hold(name)))
       :power(name, exponents) => @tasks.push(:power(@hold(name), @hold(exponents)))

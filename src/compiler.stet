@@ -13,16 +13,23 @@ import ./value { Binary }
 pub data Output { step: StepId, is_ranked: Bool = false }
 
 // Leaves out the steps that no output needs. `pinned` has the line of the input that each version
-// pins.
-pub fn compile(steps: Steps, outputs: [Output], pinned: [Size] = []) -> Program {
-  require pinned.size <= pins.most_pins
+// pins. After those come the versions that pin the lines in `by_cluster`, afresh for each cluster.
+pub fn compile(
+  steps: Steps,
+  outputs: [Output],
+  pinned: [Size] = [],
+  by_cluster: [Size] = [],
+) -> Program {
+  require pinned.size + by_cluster.size <= pins.most_pins
 
-  reach = Reach.of(steps, outputs.filter(each => each.is_ranked).map(each => each.step), pinned)
+  lines = pinned + by_cluster
+  reach = Reach.of(steps, outputs.filter(each => each.is_ranked).map(each => each.step), lines)
   needed = forms.needed_for(steps, outputs.map(output => output.step))
   var writer = Writer {
     steps,
     reach,
     outputs,
+    last_by_group: pinned.size,
     spans: bounds.spans(steps),
     batch_at: batches(steps, needed, reach),
   }
@@ -32,7 +39,7 @@ pub fn compile(steps: Steps, outputs: [Output], pinned: [Size] = []) -> Program 
   }
 
   var assembler = Assembler.new()
-  var by_version = List.filled(pinned.size + 1, List<StepId>())
+  var by_version = List.filled(lines.size + 1, List<StepId>())
   for block in reverse blocks(steps, needed, reach) {
     by_version[unpinned].extend(block)
     for id in block {
@@ -127,6 +134,7 @@ type Writer {
   steps: read Steps,
   reach: read Reach,
   outputs: [Output],
+  last_by_group: Version,  // Any later version pins by cluster, and so holds nothing still.
   spans: List<bounds.Span?>,
   outputs_of: Map<StepId, List<Size>> = Map(),
   batch_at: Map<StepId, List<StepId>>,
@@ -174,6 +182,7 @@ fn Writer.raise(edit self, base: StepId, first: StepId) {
 fn Writer.compute(edit self, id: StepId) {
   match form_of(@steps, id) {
     :constant => {}
+    :input(input) if @version > @last_by_group => @add_task(:pin_by_cluster(input, @name(id)))
     :input(_) => @draw(id)
     :unary(op, a) => {
       @load(a)
@@ -264,7 +273,8 @@ fn Writer.taint_stored(edit self, id: StepId, operands: [StepId]) {
 }
 
 fn Writer.is_scalar(self, id: StepId) -> Bool {
-  @steps.list[id] is :number(_) | :fault(_) or @reach.holds_still(id, @version)
+  @steps.list[id] is :number(_) | :fault(_)
+    or (@version <= @last_by_group and @reach.holds_still(id, @version))
 }
 
 fn Writer.put_in_a_row(edit self, id: StepId) {

@@ -110,22 +110,22 @@ test "a long recurrence needs only a few rows, besides a batch of draws" {
   expect needs_of_first_cell("{answer}\n{recurrence}").0 < batch_size + 10
 }
 
-// Every cell is an output, and every other one is ranked.
+// Every cell is an output, and every other one is ranked. Each input is pinned both ways.
 fn check_versions(sheet: Str) {
   var planned = plan.build(syntax.parse(sheet))
   var outputs = List<Output>()
   for i, step in planned.cell_steps { outputs.push(Output { step, is_ranked: i % 2 == 0 }) }
   lines = planned.steps.inputs_of(planned.cell_steps[0])
   planned.steps = leaning.for_pins(planned.steps, edit outputs, lines)
-  program = compile(planned.steps, outputs, lines)
+  program = compile(planned.steps, outputs, lines, by_cluster: lines)
   var engine = Engine.new(program, 5, group: 9), rows = Map<(Size, Version), lanes.Lanes>()
-  engine.run(101, (output, version, row) => {
+  engine.run(129, (output, version, row) => {
     expect not rows.has((output, version))
     rows[(output, version)] = row
   })
 
   for lane in 0..lanes.width by 9 {
-    alone = planned.steps.evaluate(5, 101 + lane)
+    alone = planned.steps.evaluate(5, 129 + lane)
     for i, output in outputs {
       row = rows.get((i, unpinned)) else panic("every output is recorded")
       expect agrees(row[lane], alone[output.step])
@@ -133,16 +133,21 @@ fn check_versions(sheet: Str) {
   }
 
   for i, output in outputs {
-    for version in 1..=lines.size {
-      line = lines[version - 1]
+    for version in 1..=2 * lines.size {
+      line = lines[(version - 1) % lines.size]
       row = rows.get((i, version)) else {
         expect not output.is_ranked or not planned.steps.inputs_of(output.step).has(line)
         continue
       }
 
-      (pinned, answer) = plain.with_pin(planned.steps, output.step, line, 9)
       for lane in 0..lanes.width by 9 {
-        expect agrees(row[lane], pinned.evaluate(5, 101 + lane)[answer])
+        (pinned, answer) = if version <= lines.size {
+          plain.with_pin(planned.steps, output.step, line, 9)
+        } else {
+          plain.with_cluster_pin(planned.steps, output.step, line, 5, 129 + lane)
+        }
+
+        expect agrees(row[lane], pinned.evaluate(5, 129 + lane)[answer])
       }
     }
   }

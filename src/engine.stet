@@ -12,6 +12,7 @@ import ./value { Binary, Unary }
 pub type Task =
   | arithmetic(instruction_count: Size)
   | draw(List<DrawInto>)
+  | pin_by_cluster(DrawInto)
   | unary(Unary, RowId)
   | power(RowId, exponents: RowId)
   | whole_powers(base: RowId, List<PowerInto>)
@@ -50,7 +51,7 @@ pub spec fn Program.code_before(self, count: Int) -> Int {
 }
 
 // The cells hold whatever an earlier trial left in them.
-pub spec data Start { key: u64, group: Group, cells: List<F64> }
+pub spec data Start { key: u64, cluster_key: u64, group: Group, cells: List<F64> }
 
 pub spec fn Program.cells_after(self, count: Int, start: Start) -> [F64] {
   decreases count
@@ -66,6 +67,8 @@ pub spec fn Program.cells_after(self, count: Int, start: Start) -> [F64] {
       accumulator.in_one_lane(@code[from..from + size], size, cells, scalars).cells
     }
     :draw(batch) => lanes.with_draws(cells, batch, batch.size, start.key)
+    :pin_by_cluster(target) =>
+      with_cell(cells, target.row, target.input.in_trial(start.cluster_key))
     :unary(op, row) => with_cell(cells, row, op.compute(cell(cells, row)))
     :power(row, other) =>
       with_cell(cells, row, Binary.power.compute(cell(cells, row), cell(cells, other)))
@@ -120,6 +123,7 @@ pub type Engine {
         column(@rows, lane),
         @program.cells_after(@tasks_done, Start {
           key: @keys[lane],
+          cluster_key: lanes.cluster_key(@keys, lane),
           group: @group,
           cells: column(@first_rows, lane),
         }),
@@ -128,7 +132,12 @@ pub type Engine {
   }
 
 pub spec fn Engine.start_of(self, lane: Lane) -> Start {
-  Start { key: @keys[lane], group: @group, cells: column(@first_rows, lane) }
+  Start {
+    key: @keys[lane],
+    cluster_key: lanes.cluster_key(@keys, lane),
+    group: @group,
+    cells: column(@first_rows, lane),
+  }
 }
 
 // The group only matters to a program that pins inputs.
@@ -190,6 +199,7 @@ inline fn Engine.run_task(edit self) {
       @code_done += count
     }
     :draw(batch) => lanes.draw(edit @rows, batch, @keys, edit @leftovers)
+    :pin_by_cluster(target) => pin_by_cluster(edit @rows, target, @keys)
     :unary(op, row) => unary(edit @rows, op, row)
     :power(row, exponents) => power_or_modulo(edit @rows, :power, row, exponents)
     :whole_powers(base, batch) => powers.raise(edit @rows, base, batch, edit @leftovers)
@@ -198,6 +208,15 @@ inline fn Engine.run_task(edit self) {
   }
 
   @tasks_done += 1
+}
+
+inline fn pin_by_cluster(edit rows: [Row], target: DrawInto, keys: Keys) {
+  claim every lane: Lane {
+    pin = target.input.in_trial(lanes.cluster_key(keys, lane))
+    identical(column(rows, lane), with_cell(column(old rows, lane), target.row, pin))
+  }
+
+  lanes.pin_by_cluster(edit rows[target.row], target.input, keys)
 }
 
 inline fn unary(edit rows: [Row], op: Unary, row: RowId) {

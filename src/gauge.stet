@@ -23,7 +23,7 @@ pub fn measure_for(answer: Summary, few: Size = histogram.max_bins) -> Measure {
 // Valid numbers between the cuts are only counted. A range needs just the two ends of the group, so
 // its cuts move out as the ends become clear. A deviation's cuts are on either side of one number.
 pub type Gauge {
-  measure: Measure,
+  pub readonly measure: Measure,
   usual: F64,
   group_size: Size,
   low_cut: F64 = F64.infinity(),

@@ -6,7 +6,7 @@ import masks
 import cpu/filters
 import cpu/simd
 import cpu/simd512
-import ./luck { Draw }
+import ./luck { Draw, cluster_size }
 import ./meaning
 import ./value { Binary, Unary }
 
@@ -165,6 +165,29 @@ pub simd fn draw(edit rows: [Row], batch: [DrawInto], keys: Keys, edit tails: Le
         with_cell(column(earlier, lane), target.row, target.input.in_trial(keys[lane])),
       )
     }
+  }
+}
+
+pub spec fn cluster_key(keys: Keys, lane: Lane) -> u64 {
+  luck.cluster_key(keys[lane / cluster_size * cluster_size])
+}
+
+pub simd fn pin_by_cluster(edit row: Lanes, input: Input, keys: Keys) {
+  claim every lane: Lane {
+    identical(row[lane], input.in_trial(cluster_key(keys, lane)))
+  }
+
+  simd512.enable()
+  for cluster in 0..width / cluster_size {
+    first = cluster * cluster_size
+    drawn = input.draw.in_trial(luck.cluster_key(keys[first]))
+    x = if input.lognormal is some(range) {
+      range.low * (range.log_ratio * drawn).exp()
+    } else {
+      drawn
+    }
+
+    for k in 0..cluster_size { row[first + k] = x }
   }
 }
 

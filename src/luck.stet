@@ -66,6 +66,12 @@ pub inline fn trial_key(seed: u64, trial: u64) -> u64 {
   splitmix.mix(splitmix.mix(seed) +% trial *% splitmix.increment)
 }
 
+// A monthly input is also pinned afresh for each cluster of this many trials.
+pub const cluster_size = 32
+
+// Those pins come from this number, which is no trial's own.
+pub inline fn cluster_key(first_trial_key: u64) -> u64 { splitmix.mix(first_trial_key) }
+
 // Returns the middle of one of 2^52 equal parts of the range from 0 to 1, so never 0 or 1 itself.
 pub inline fn fraction(key: u64, stream: u64) -> F64 {
   from_one_to_two = F64.from_bits((splitmix.mix(key +% stream) >> 12) | 0x3ff0_0000_0000_0000)

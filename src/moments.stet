@@ -6,8 +6,9 @@ import ./lanes { Lanes }
 pub data Moments { count: F64 = 0.0, half_mean: F64 = 0.0, half_deviation: F64 = 0.0 }
 
 // Leaves out the invalid lanes.
-pub fn Moments.of(row: Lanes) -> Moments {
-  valid = row.filter(x => x.is_finite())
+pub fn Moments.of(row: Lanes) -> Moments { Moments.of_valid(row.filter(x => x.is_finite())) }
+
+pub fn Moments.of_valid(valid: [F64]) -> Moments {
   first = valid.first() else return Moments {}
   var scale = 0.0
   for x in valid { scale = max(scale, (x / 2.0 - first / 2.0).abs()) }

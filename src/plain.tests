@@ -6,6 +6,7 @@ import ./gauge { Measure }
 import ./jumps { Gaps }
 import ./luck { Draw, Group, Trial, group_count }
 import ./machine
+import ./moments { Moments }
 import ./ranking { Gain }
 import ./steps { StepId, Steps }
 
@@ -72,7 +73,7 @@ pub fn weigh(free: Steps, answer: StepId, line: Size, odds: F64, seed: u64, coun
 
 // The valid results of each group that has enough, with nothing pinned and then with each input.
 fn by_pin(planned: Steps, answer: StepId, seed: u64, trial_count: Size) -> List<List<List<F64>>> {
-  group_size = min(trial_count.ceil_div(group_count).round_up(256), 2048)
+  group_size = group_size_for(trial_count)
   free = planned.with_turns(planned.turns_for(answer))
   var pins: List<Size?> = [none]
   for line in free.inputs_of(answer) { pins.push(line) }
@@ -88,9 +89,64 @@ fn by_pin(planned: Steps, answer: StepId, seed: u64, trial_count: Size) -> List<
 }
 
 fn typical(groups: [List<F64>], measure: Measure) -> F64? {
-  spreads = groups.filter_map(valid => spread(valid, measure)).sorted()
+  middle_of(groups.filter_map(valid => spread(valid, measure)), measure)
+}
+
+fn middle_of(spreads: [F64], measure: Measure) -> F64? {
   trimmed = if measure == :range { spreads.size / 4 } else { 0 }
-  Distribution.of(copy spreads[trimmed..spreads.size - trimmed])?.mean()
+  Distribution.of(copy spreads.sorted()[trimmed..spreads.size - trimmed])?.mean()
+}
+
+// Returns steps in which the input on this line is pinned for the cluster that has this trial.
+pub fn with_cluster_pin(
+  free: Steps,
+  answer: StepId,
+  line: Size,
+  seed: u64,
+  trial: Trial,
+) -> (Steps, StepId) {
+  key = luck.cluster_key(luck.trial_key(seed, u64(trial - (trial - 1) % 32)))
+  with_draws(free, answer, line, draw => draw.in_trial(key))
+}
+
+// How much more spread 32 trials typically have with months of their own than with their group's.
+fn shift(
+  planned: Steps,
+  answer: StepId,
+  line: Size,
+  measure: Measure,
+  seed: u64,
+  group_size: Size,
+) -> F64 {
+  free = planned.with_turns(planned.turns_for(answer))
+  var before = List<F64>(), after = List<F64>()
+  for done in 0..group_count * group_size by 32 {
+    trials: List<Trial> = List.filled_by(32, i => done + i + 1)
+    for is_afresh in [false, true] {
+      (pinned, id) = if is_afresh {
+        with_cluster_pin(free, answer, line, seed, done + 1)
+      } else {
+        with_pin(free, answer, line, done / group_size)
+      }
+
+      valid = machine.compile(pinned, [id]).run(seed, trials).remove(0).numbers
+      if valid.size < 9 { continue }
+      (ascending, rank) = (valid.sorted(), valid.size.ceil_div(8))
+      edit spreads = if is_afresh { after } else { before }
+      spreads.push(match measure {
+        :range => ascending[valid.size - rank] / 2.0 - ascending[rank - 1] / 2.0
+        :deviation => Moments.of_valid(valid).half_deviation
+      })
+    }
+  }
+
+  if before.size <= 64 or after.size <= 64 { return 0.0 }
+  (middle_of(after, measure) else panic("there are some"))
+    - (middle_of(before, measure) else panic("there are some"))
+}
+
+fn group_size_for(trial_count: Size) -> Size {
+  min(trial_count.ceil_div(group_count).round_up(256), 2048)
 }
 
 // It pins every input at percentiles, even a chance.
@@ -106,7 +162,15 @@ pub fn rank(
   if whole == 0.0 { return none }
   var gains = List<Gain>()
   for i, line in planned.inputs_of(answer) {
-    gains.push(Gain { line, narrowing: 1.0 - (try typical(pins[i + 1], measure)) / whole })
+    var left = try typical(pins[i + 1], measure)
+    months = planned.needed_for([answer])
+      .count(id => planned.list[id] is :draw(draw) and draw.line == line)
+    if months > 1 {
+      left =
+        max(left + shift(planned, answer, line, measure, seed, group_size_for(trial_count)), 0.0)
+    }
+
+    gains.push(Gain { line, narrowing: 1.0 - left / whole })
   }
 
   gains.sorted_by(gain => -gain.narrowing)

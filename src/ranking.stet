@@ -5,7 +5,9 @@
 // very same trials with nothing pinned, so an input that makes no difference narrows it by exactly
 // nothing. In a ranking by standard deviation, a chance with fixed odds is weighed by them instead.
 import parallel
+import sorted/numbers
 import ./chances { Chance }
+import ./clusters
 import ./compiler { Output }
 import ./distribution { Distribution }
 import ./engine { Engine, Program }
@@ -42,6 +44,7 @@ pub type Ranking {
   pub readonly measure: Measure,
   usual: F64,
   inputs: List<Size>,
+  monthly: Set<Size>,  // those that are pinned by cluster too
 
   // Those of the inputs that are weighed by their odds, and the narrowing for each one's line.
   chances: List<Chance>,
@@ -66,6 +69,7 @@ pub fn Ranking.by_measure(steps: Steps, answer: StepId, measure: Measure, usual:
     measure,
     usual,
     inputs: steps.inputs_of(answer),
+    monthly: clusters.monthly_inputs(steps, answer),
     chances: if measure == :deviation { chances.with_fixed_odds(steps, answer) } else { [] },
   }
 }
@@ -185,6 +189,7 @@ pub type Pass {
   gauges: List<Gauge>,    // an empty one for each
   errors: List<F64>,      // of each one's spreads
   pinned: List<Size>,
+  monthly: List<Size>,  // the first of those, which are pinned by cluster too
 }
 
 // Returns none if the rankings are all finished.
@@ -208,11 +213,20 @@ pub fn Pass.next(
   }
 
   if positions.is_empty() { return none }
-  pinned = copy lines.keys().first_items(pins.most_pins)
   entered = positions.map(i => rankings[i])
-  (program, errors) = compile_pass(entered, steps.with_turns(turns), watched, pinned)
+
+  // A monthly input takes two versions.
+  var monthly = List<Size>(), others = List<Size>()
+  for line in lines {
+    is_monthly = entered.any(ranking => ranking.monthly.has(line))
+    if 2 * monthly.size + others.size + 1 + Int(is_monthly) > pins.most_pins { break }
+    if is_monthly { monthly.push(line) } else { others.push(line) }
+  }
+
+  pinned = monthly + others
+  (program, errors) = compile_pass(entered, steps.with_turns(turns), watched, pinned, monthly)
   gauges = entered.map(ranking => Gauge.new(ranking.measure, ranking.usual, group_size))
-  Pass { program, seed, group_size, positions, gauges, errors, pinned }
+  Pass { program, seed, group_size, positions, gauges, errors, pinned, monthly }
 }
 
 // Returns the program, and how far each ranking's spreads may be from the real ones.
@@ -221,6 +235,7 @@ fn compile_pass(
   take free: Steps,
   watched: [StepId],
   pinned: [Size],
+  monthly: [Size],
 ) -> (Program, List<F64>) {
   var outputs = rankings.map(ranking => Output { step: ranking.answer, is_ranked: true })
     + watched.map(step => Output { step })
@@ -230,7 +245,7 @@ fn compile_pass(
     .filled_by(rankings.size, i => i)
     .filter(i => rankings[i].may_estimate and rankings[i].measure == :range)
   regrouped = sums.regroup(steps, willing.map(i => outputs[i].step), pinned)
-    else return (compiler.compile(steps, outputs, pinned), errors)
+    else return (compiler.compile(steps, outputs, pinned, monthly), errors)
 
   for k, i in willing {
     estimate = regrouped.estimates[k] else continue
@@ -239,13 +254,19 @@ fn compile_pass(
     // No percentile moves by more than the numbers do, so neither does half a range, or a mean of
     // those. The second term is for the rounding in them, and in the gains.
     errors[i] = estimate.error + 100.0 * F64.epsilon() * (estimate.size + estimate.error)
+
+    // A monthly input's spread is made of three such means.
+    if not rankings[i].monthly.is_empty() { errors[i] *= 3.0 }
   }
 
-  (compiler.compile(regrouped.steps, outputs, pinned), errors)
+  (compiler.compile(regrouped.steps, outputs, pinned, monthly), errors)
 }
 
-// A group's spread for each of a pass's rankings, in each version.
-pub type Spreads = List<List<Spread?>>
+// What a group found for each of a pass's rankings, in each version.
+pub type Spreads = List<List<Measured>>
+
+// Only a monthly input's two versions have clusters, and the second has nothing else.
+pub data Measured { spread: Spread? = none, of_clusters: List<F64> = [] }
 
 // Passes each row of each watched step to `watch`, with its first trial. They have nothing pinned.
 pub fn Pass.run(self, group: Group, watch: fn(Size, Lanes, Trial)) -> Spreads {
@@ -257,19 +278,30 @@ pub fn Pass.run(self, group: Group, watch: fn(Size, Lanes, Trial)) -> Spreads {
 fn Pass.measure(self, group: Group, is_trimmed: Bool, watch: fn(Size, Lanes, Trial)) -> Spreads {
   var engine = Engine.new(@program, @seed, group)
   var gauges = @gauges.map(empty => List.filled(@pinned.size + 1, empty))
+  version_count = 1 + @pinned.size + @monthly.size
+  var spreads: Spreads = List.filled(gauges.size, List.filled(version_count, Measured {}))
   for done in 0..@group_size by width {
     first_trial = group * @group_size + done + 1
     engine.run(first_trial, (output, version, row) => {
       if output >= gauges.size { return watch(output - gauges.size, row, first_trial) }
+      is_by_cluster = version > @pinned.size
+      if is_by_cluster or 1 <= version <= @monthly.size {
+        clusters.add_spreads(
+          edit spreads[output][version].of_clusters,
+          row,
+          @gauges[output].measure,
+        )
+      }
+
+      if is_by_cluster { return }
       edit gauge = gauges[output][version]
       gauge.add_row(row)
       if is_trimmed { gauge.trim() }
     })
   }
 
-  var spreads: Spreads = List.filled(gauges.size, [])
   for output, edit versions in gauges {
-    for edit gauge in versions { spreads[output].push(gauge.spread()) }
+    for version, edit gauge in versions { spreads[output][version].spread = gauge.spread() }
   }
 
   spreads
@@ -281,10 +313,18 @@ pub fn Pass.record(self, edit rankings: [Ranking], by_group: [Spreads]) {
     edit ranking = rankings[position]
     for version in 0..=@pinned.size {
       line = if version == unpinned { none } else { @pinned[version - 1] }
-      spreads = by_group.filter_map(group => group[output][version])
+      spreads = by_group.filter_map(group => group[output][version].spread)
       ranking.spreads[line] = typical(spreads.map(each => each.size), ranking.measure)
       if ranking.spreads.get(none) is some(some(whole)) and not spreads.is_empty() {
         ranking.jump_excess[line] = jumps.excess(spreads, whole)
+      }
+    }
+
+    measure = ranking.measure
+    shifts = parallel.filled_by(@monthly.size, i => @shift(by_group, output, i, measure))
+    for i, line in @monthly {
+      if ranking.monthly.has(line) and ranking.spreads.get(line) is some(some(spread)) {
+        ranking.spreads[line] = max(spread + shifts[i], 0.0)  // Luck could take it just below zero.
       }
     }
 
@@ -293,10 +333,20 @@ pub fn Pass.record(self, edit rankings: [Ranking], by_group: [Spreads]) {
   }
 }
 
+// How far a cluster's typical spread moves, from a monthly input's 64 pins to a fresh one for each.
+// Clusters are only a better guide than the groups if there are more of them.
+fn Pass.shift(self, by_group: [Spreads], output: Size, input: Size, measure: Measure) -> F64 {
+  of_pins = by_group.flat_map(group => group[output][1 + input].of_clusters)
+  afresh = by_group.flat_map(group => group[output][1 + @pinned.size + input].of_clusters)
+  if min(of_pins.size, afresh.size) <= group_count { return 0.0 }
+  (typical(afresh, measure) else panic("there are some"))
+    - (typical(of_pins, measure) else panic("there are some"))
+}
+
 // For ranges, this is the mean of the middle half. When inputs span orders of magnitude, the plain
 // mean is swamped by the few groups that were pinned high, and puts the widest input last.
 fn typical(take spreads: List<F64>, measure: Measure) -> F64? {
-  spreads.sort()
+  numbers.sort_floats(edit spreads)
   trimmed = if measure == :range { spreads.size / 4 } else { 0 }
   Distribution.of(copy spreads[trimmed..spreads.size - trimmed])?.mean()
 }

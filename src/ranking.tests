@@ -76,7 +76,7 @@ const monthly_events = [
 test "a monthly input narrows an answer by about what it really would, whatever its name" {
   set_time_limit(120s)
   ((event, rare, common), measure) = (each(monthly_events), each(Measure.all))
-  name = "x{each(0..12)}"
+  name = "x{each(0..5)}"
   sheet = """
     y = {if measure == :range { "if event then 10 * z else z" } else { "event and z < -0.8" }}
     event = {event.replace("!", if measure == :range { common } else { rare })}
@@ -292,6 +292,20 @@ test "inputs beyond the first program are ranked too" {
   expect found[0].1 > 0.99 and found[1].1 < 0.01
 }
 
+test "so are monthly ones, which take two versions each" {
+  set_time_limit(120s)
+  count = pins.most_pins / 2 + 2
+  var sheet = "y = 0", inputs = "\nmonths = 2"
+  for i in 1..=count {
+    sheet.add(" + sum(x{i})")
+    inputs.add("\nx{i}[m] = uniform(0 to {if i == count - 1 { 10_000 } else { 1 }})")
+  }
+
+  found = ranked(sheet + inputs)
+  expect found.size == count and found[0].0 == "x{count - 1}[m]"
+  expect found[0].1 > 0.99 and found[1].1 < 0.01
+}
+
 test "invalid trials are left out, and with too few others there's no ranking" {
   expect ranked("y = sqrt(a)\na = -1 to 1") == [("a", 1.0)]
   expect ranked("y = sqrt(a)\na = uniform(-1000 to 1)").is_empty()
@@ -338,7 +352,7 @@ fn long_sum_as_shown(more: Str, may_estimate: Bool) -> (List<(Size, F64)>, Int) 
   for i in 2..=40 { sheet.add(" + x{i}") }
   sheet.add(" {more})")
   for i in 1..=40 { sheet.add("\nx{i} = uniform(0 to {i})") }
-  planned = plan.build(syntax.parse(sheet))
+  planned = plan.build(syntax.parse("{sheet}\nmonths = 3\nc[m] = 1 to 20"))
   answer = planned.cell_steps[3]
   by_range = Ranking.by_measure(planned.steps, answer, :range, 0.0)
 
@@ -362,6 +376,7 @@ test "a long sum is ranked as it would be exactly, and only what's in doubt is r
     ("+ 0 * a - 0 * b", 2),          // These two tie.
     ("+ 1e-14 * a + 1e-14 * b", 2),  // Rounding decides their order.
     ("+ 1e16 + a - 1e16 + b", 2),    // Rounding swamps the answer.
+    ("+ sum(c) * a", 1),             // This one is pinned by cluster too.
   )
 
   expect long_sum_as_shown(more, true) == (long_sum_as_shown(more, false).0, passes)

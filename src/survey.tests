@@ -89,7 +89,8 @@ const ranked_sheet = """
   is_high = x[3] > 4
   rare = max(rate - 0.17, 0) * x[0]
   seldom_high = if x[0] > 0.93 then rate else 0
-  show x[3], root, is_high, rare, seldom_high
+  often_invalid = sqrt(x[3] - 5)
+  show x[3], root, is_high, rare, seldom_high, often_invalid
   """
 
 test "the gains are those of running the whole sheet again for each pin" {

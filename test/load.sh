@@ -12,7 +12,7 @@ expect_report() {
   [ "$(cksum < out)" = "$3" ] || { echo "$1 has changed, at $2 trials:"; cat out; exit 1; }
 }
 
-expect_report company 100000 '2324123081 19805'
-expect_report company 1000000 '739888525 19812'
+expect_report company 100000 '4245502522 19805'
+expect_report company 1000000 '3235183252 19812'
 expect_report project 100000 '1681086509 12679'
 expect_report project 1000000 '2811345155 12683'

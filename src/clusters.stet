@@ -1,0 +1,51 @@
+// Makes up for how few a monthly input's pins are.
+//
+// Evenly spaced pins cover one draw well. But they're only 64 of the ways that many months could
+// turn out, and may happen to have too many bad years, or none. So the same trials are also run
+// with the months drawn afresh for each small cluster of them. A cluster is too small to show all
+// of the spread, but the two runs miss alike, so the gap between them says how far off the pins
+// were.
+import sorted/numbers
+import ./gauge { Measure }
+import ./lanes { Lanes }
+import ./luck { cluster_size }
+import ./moments { Moments }
+import ./steps { StepId, Steps }
+
+// Returns the inputs of which the answer uses several months. An answer's only input leaves no
+// spread under any pin, so it's left out.
+pub fn monthly_inputs(steps: Steps, answer: StepId) -> Set<Size> {
+  var lines = Set<Size>(), monthly = Set<Size>()
+  for id in steps.needed_for([answer]) {
+    :draw(draw) = steps.list[id] else continue
+    if lines.has(draw.line) { monthly.add(draw.line) } else { lines.add(draw.line) }
+  }
+
+  if lines.size > 1 { monthly } else { Set() }
+}
+
+// A cluster's range leaves out about an eighth of it at each end. Any nearer to 90%, and it would
+// often have a large risk that the real range doesn't.
+const share_left_out = 8
+
+// Adds the spread of each cluster in the row that has enough valid trials. Like a group's, it's
+// halved.
+pub fn add_spreads(edit spreads: List<F64>, row: Lanes, measure: Measure) {
+  var valid = [0.0; cluster_size]
+  for cluster in row.chunks(cluster_size) {
+    var count = 0
+    for x in cluster {
+      valid[count] = x
+      count += Int(x.is_finite())
+    }
+
+    if count <= share_left_out { continue }
+    if measure == :deviation {
+      spreads.push(Moments.of_valid(valid[..count]).half_deviation)
+    } else {
+      numbers.sort_floats(edit valid[..count])
+      low = (count - 1) / share_left_out
+      spreads.push(valid[count - 1 - low] / 2.0 - valid[low] / 2.0)
+    }
+  }
+}
