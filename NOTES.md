@@ -1,10 +1,10 @@
 # Notes
 
 ## Open questions about the spec
-- **What should a limit do if it's at or inside its range's ends,** as in `0 to 10 at least 0` or
-  `10 to 20 at most 15`? No values can keep both rule 6, which puts 5% beyond that end, and rule 13. So
-  the trial is invalid, and is traced to that line. With ends that are formulas, that's just the trials
-  in which an end reaches the limit. Giving those trials values would take an exception to rule 6.
+- **Should a range be refused if its ends use its own link,** as a chance is for its odds? With
+  `a = 1 to 9 with k` and `b = a to 20 with k`, 5% of trials are still beyond each of b's ends, so it's
+  accepted. But b's percentiles aren't those that it has unlinked, since it tends to be high in its range
+  when its low is high.
 
 ## Rules that must always hold
 1. A name has one value within a trial, so subtracting it from itself gives exactly zero.
@@ -37,6 +37,7 @@
   `at most` give hard limits.
 - What would have passed a limit is spread between the nearer end and that limit, and doesn't heap up
   on it. Trials keep their order, and one that's between the ends keeps its value.
+- A trial in which an end of a range reaches or passes its limit is invalid, and is traced to that line.
 - A range whose ends are equal is that one value, even on a limit. Beyond one, it's invalid.
 - A limit is a number with at most a minus sign before it, so `at most (5)` is refused.
 - An invalid formula spoils only the answers that use it. One that's named only in a branch which the
@@ -94,4 +95,5 @@
 - Pinning an input whose ends or chance are uncertain pins only its luck, and the inputs behind those
   are ranked separately. A member's luck is the percentile that it falls at, so its link leans by that,
   even for a chance.
+- A monthly member whose ends are equal in some months doesn't make its link lean in those.
 - A link at 0% is still listed if the answer uses one of its members.
