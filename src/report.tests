@@ -327,6 +327,13 @@ test "a large risk just under 5% doesn't lead a ranking by the 90% range" {
   expect (found[0].0 == "base") == (measure == "90% range")
 }
 
+test "a large risk at 2% hardly counts in the 90% range, and one at 4.8% changes the measure" {
+  sheet = "base = 100k to 200k\nrisk = chance(?)\ncost = base + risk * 5M"
+  expect ranking_in(sheet.replace("?", "2%")) == ("90% range", [("base", 100), ("risk", 9)])
+  expect ranking_in(sheet.replace("?", "4.8%"))
+    == ("standard deviation", [("risk", 97), ("base", 0)])
+}
+
 test "a jump that's clear of the ends, or a long tail, is still ranked by the 90% range" {
   (formula, trial_count) = each(
     ("base + (luck < 4%) * 5M", 100_000),
