@@ -31,7 +31,7 @@ pub fn Layout.of(sheet: Sheet) -> Layout {
   for index, formula in sheet.formulas { layout.declare(formula, index) }
   for formula in sheet.formulas {
     layout.check_variable(formula)
-    layout.check_tie(formula)
+    layout.check_membership(formula)
   }
 
   if layout.month_count is some(last) {
@@ -100,8 +100,8 @@ fn Layout.check_variable(self, formula: Formula) {
   }
 }
 
-fn Layout.check_tie(self, formula: Formula) {
-  (name, line) = (formula.tie?.link else return, formula.line)
+fn Layout.check_membership(self, formula: Formula) {
+  (name, line) = (formula.membership?.link else return, formula.line)
   followed = @quantity(name, line)
   if not followed.is_link {
     fail Mistake { line, message: "`{name}` isn't a link, such as `link(50%)`" }

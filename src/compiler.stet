@@ -34,9 +34,7 @@ pub fn compile(
     batch_at: batches(steps, needed, reach),
   }
 
-  for position, output in outputs {
-    writer.outputs_of.get_or_insert(output.step, []).push(position)
-  }
+  for index, output in outputs { writer.outputs_of.get_or_insert(output.step, []).push(index) }
 
   var assembler = Assembler.new()
   var by_version = List.filled(lines.size + 1, List<StepId>())

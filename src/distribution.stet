@@ -31,8 +31,8 @@ pub spec fn Distribution.sorts(self, xs: [F64]) -> Bool {
 // Returns none if there are no numbers.
 pub fn Distribution.of(take values: List<F64>) -> Distribution? {
   claim (result is none) == (old values).is_empty()
-  claim if result is some(spread) and every x in old values { not x.is_nan() } {
-    spread.sorts(old values)
+  claim if result is some(found) and every x in old values { not x.is_nan() } {
+    found.sorts(old values)
   }
 
   if values.is_empty() { return none }

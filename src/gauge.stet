@@ -68,7 +68,7 @@ pub fn Gauge.trim(edit self) {
   (_, to_the_end) = window.likely_ranks(5, @valid_count, share_done)
 
   // These trials have only their share of the results that are near an end of the whole group.
-  near = jumps.reach(@valid_count * min(@trial_count, @group_size) / @group_size)
+  near = jumps.near_count(@valid_count * min(@trial_count, @group_size) / @group_size)
   at_each_end = to_the_end + near
   if 2 * at_each_end >= @kept.size { return }
 
@@ -100,7 +100,7 @@ pub fn Gauge.spread(edit self) -> Spread? {
   numbers.sort_floats(edit @kept)
   above_p95 = @valid_count - distribution.rank(95, @valid_count)
   (low, high) = (distribution.rank(5, @valid_count) - 1, @kept.size - 1 - above_p95)
-  near = jumps.reach(@valid_count)
+  near = jumps.near_count(@valid_count)
   inner_low = @kept.get(low + near) else fail Overtrimmed {}
   inner_high = @kept.get(high - near) else fail Overtrimmed {}
   if @kept.size < @valid_count and (inner_low > @low_cut or inner_high < @high_cut) {
@@ -110,10 +110,10 @@ pub fn Gauge.spread(edit self) -> Spread? {
   Spread { size: @kept[high] / 2.0 - @kept[low] / 2.0, gaps: Gaps.near(@kept, low, high, near) }
 }
 
-fn half_deviation(spread: Distribution) -> F64 {
-  scale = spread.greatest() / 2.0 - spread.least() / 2.0
+fn half_deviation(valid: Distribution) -> F64 {
+  scale = valid.greatest() / 2.0 - valid.least() / 2.0
   if scale == 0.0 { return 0.0 }
-  half_mean = spread.mean() / 2.0
-  squares = math.sum_of(spread.ascending, x => ((x / 2.0 - half_mean) / scale).powi(2))
-  scale * (squares / F64(spread.ascending.size)).sqrt()
+  half_mean = valid.mean() / 2.0
+  squares = math.sum_of(valid.ascending, x => ((x / 2.0 - half_mean) / scale).powi(2))
+  scale * (squares / F64(valid.ascending.size)).sqrt()
 }

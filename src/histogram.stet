@@ -28,13 +28,13 @@ pub spec fn Counts.divides(self, valid: [F64]) -> Bool {
   }
 }
 
-// `results` has the same numbers as `spread`, and those of the invalid trials, in trial order.
-pub fn Counts.of(spread: Distribution, results: [F64]) -> Counts {
-  claim result.total() == spread.ascending.size
+// `results` has the same numbers as `valid`, and those of the invalid trials, in trial order.
+pub fn Counts.of(valid: Distribution, results: [F64]) -> Counts {
+  claim result.total() == valid.ascending.size
 
-  if each_value(spread, results) is some(outcomes) { return :each_value(outcomes) }
-  edges = edges_for(spread.least(), spread.percentile(1), spread.percentile(99), spread.greatest())
-  :between(edges, counts_between(spread.ascending, edges))
+  if each_value(valid, results) is some(outcomes) { return :each_value(outcomes) }
+  edges = edges_for(valid.least(), valid.percentile(1), valid.percentile(99), valid.greatest())
+  :between(edges, counts_between(valid.ascending, edges))
 }
 
 data Bin { label: Text, count: Size }
@@ -71,7 +71,7 @@ pub fn edges_for(least: F64, p1: F64, p99: F64, greatest: F64) -> List<F64> {
   var edges = if has_ratio_edges(low, high) {
     ratio_edges(low, high, decades_of(low, high))
   } else {
-    Step.to_cover(min(high - low, F64.max_value())).edges(low, high)
+    BinWidth.to_cover(min(high - low, F64.max_value())).edges(low, high)
   }
 
   edges.retain(edge => edge.is_finite())
@@ -87,13 +87,13 @@ pub fn possible_edges(p1: (F64, F64), p99: (F64, F64)) -> List<F64> {
   if not (p1.0 <= p1.1 < p99.0 <= p99.1 and (p99.1 - p1.0).is_finite()) { return [] }
   var edges = List<F64>()
   if not (p1.0 > 0.0 and has_ratio_edges(p1.1, p99.0)) {
-    // Each size of step suits spans that differ by a factor of two or more. There are three sizes
+    // Each width of bin suits spans that differ by a factor of two or more. There are three widths
     // to a decade, and only the widest few decades are worth counting for.
     var span = p99.1 - p1.0
     for _ in 0..12 {
-      step = Step.to_cover(span)
-      reach = F64(max_bins) * step.size()
-      edges += step.edges(max(p1.0, p99.0 - reach), min(p99.1, p1.1 + reach))
+      bin_width = BinWidth.to_cover(span)
+      widest = F64(max_bins) * bin_width.size()
+      edges += bin_width.edges(max(p1.0, p99.0 - widest), min(p99.1, p1.1 + widest))
       span = max(span / 1.9, p99.0 - p1.1)
     }
   }
@@ -153,14 +153,14 @@ fn own_label(number: F64, outcomes: [Outcome], fewest: figures.Digits, limits: [
 }
 
 // Returns none if there are too many different values.
-fn each_value(spread: Distribution, results: [F64]) -> List<Outcome>? {
+fn each_value(valid: Distribution, results: [F64]) -> List<Outcome>? {
   claim if result is some(outcomes) {
-    outcomes.sum(outcome => outcome.count) == spread.ascending.size
+    outcomes.sum(outcome => outcome.count) == valid.ascending.size
   }
 
-  var runs = List<(F64, Size)>(), rest = spread.ascending[..]
+  var runs = List<(F64, Size)>(), rest = valid.ascending[..]
   while rest.first() is some(number) {
-    invariant runs.sum(run => run.1) + rest.size == spread.ascending.size
+    invariant runs.sum(run => run.1) + rest.size == valid.ascending.size
 
     if runs.size == max_bins { return none }
     count = rest.partition_point(x => x <= number)
@@ -192,18 +192,18 @@ fn counts_between(ascending: [F64], edges: [F64]) -> List<Size> {
 }
 
 // Even edges are multiples of 1, 2 or 5 times a power of ten.
-type Step { multiple: Int, exponent: Int }
+type BinWidth { multiple: Int, exponent: Int }
 
-fn Step.to_cover(span: F64) -> Step {
+fn BinWidth.to_cover(span: F64) -> BinWidth {
   exponent = max(whole(span.log10().floor()) - 1, least_exponent)
   units = span / F64.from_decimal(1, exponent)
   multiple = if units <= F64(max_bins) { 1 } else if units <= F64(2 * max_bins) { 2 } else { 5 }
-  Step { multiple, exponent }
+  BinWidth { multiple, exponent }
 }
 
-fn Step.size(self) -> F64 { F64.from_decimal(@multiple, @exponent) }
+fn BinWidth.size(self) -> F64 { F64.from_decimal(@multiple, @exponent) }
 
-fn Step.edges(self, low: F64, high: F64) -> List<F64> {
+fn BinWidth.edges(self, low: F64, high: F64) -> List<F64> {
   var edges = List<F64>()
   for i in whole((low / @size()).floor())..=whole((high / @size()).floor()) + 1 {
     edges.push(F64.from_decimal(i * @multiple, @exponent))

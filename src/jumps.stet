@@ -9,7 +9,7 @@ import ./gauge { Spread }
 pub data Gaps { inside: F64 = 0.0, outside: F64 = 0.0 }
 
 // How many results from an end count as near it. That's a little over two standard errors.
-pub fn reach(valid_count: Size) -> Size { valid_count.isqrt() / 2 }
+pub fn near_count(valid_count: Size) -> Size { valid_count.isqrt() / 2 }
 
 // `low` and `high` are the positions of the range's ends.
 pub fn Gaps.near(ascending: [F64], low: Int, high: Int, near: Size) -> Gaps {

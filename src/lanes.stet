@@ -88,7 +88,7 @@ pub fn apply_modulo(edit row: Lanes, divisors: Lanes) {
 pub const batch_size = 16
 const batch_lanes = batch_size * width
 
-// A place is a row's position in the batch times the width, plus a lane.
+// A place is a row's slot in the batch times the width, plus a lane.
 pub data Leftovers {
   drawn: [Lanes; batch_size] = [[0.0; width]; batch_size],
   places: [u32; batch_lanes + 16] = [0; batch_lanes + 16],
@@ -149,10 +149,10 @@ pub simd fn draw(edit rows: [Row], batch: [DrawInto], keys: Keys, edit tails: Le
 
   simd512.enable()
   tails.draw(batch, keys)
-  for position, target in batch {
+  for slot, target in batch {
     spec earlier = rows
     edit row = rows[target.row]
-    drawn = tails.drawn[position]
+    drawn = tails.drawn[slot]
     if target.input.lognormal is some(range) {
       spread_by_ratio(edit row, drawn, range.low, range.log_ratio)
     } else {
@@ -194,20 +194,20 @@ pub simd fn pin_by_cluster(edit row: Lanes, input: Input, keys: Keys) {
 inline fn Leftovers.draw(edit self, batch: [DrawInto], keys: Keys) {
   require batch.size <= batch_size
 
-  claim every position, target in batch {
+  claim every slot, target in batch {
     every lane: Lane {
-      identical(@drawn[position][lane], meaning.drawn(target.input.draw, keys[lane], none))
+      identical(@drawn[slot][lane], meaning.drawn(target.input.draw, keys[lane], none))
     }
   }
 
   var count = 0
-  for position, target in batch {
-    invariant 0 <= count <= position * width
+  for slot, target in batch {
+    invariant 0 <= count <= slot * width
     invariant every place: Int {
-      if @lists(count, place) { place < position * width }
+      if @lists(count, place) { place < slot * width }
     }
 
-    invariant every done in 0..position {
+    invariant every done in 0..slot {
       every lane: Lane {
         identical(
           @finished(count, done, lane),
@@ -216,8 +216,8 @@ inline fn Leftovers.draw(edit self, batch: [DrawInto], keys: Keys) {
       }
     }
 
-    fill_with_fractions(edit @drawn[position], keys, target.input.draw.stream)
-    if target.input.draw.shape == :bell { count = @bend_middle(position, count) }
+    fill_with_fractions(edit @drawn[slot], keys, target.input.draw.stream)
+    if target.input.draw.shape == :bell { count = @bend_middle(slot, count) }
   }
 
   prove every i in 0..count { @lists(count, @places[i]) }
@@ -231,12 +231,13 @@ inline fn fill_with_fractions(edit row: Lanes, keys: Keys, stream: u64) {
   for lane in 0..width { row[lane] = luck.fraction(keys[lane], stream) }
 }
 
-pub type Position = Int where 0 <= it < batch_size
+// Which of a batch's rows.
+pub type Slot = Int where 0 <= it < batch_size
 
 // What a lane will hold once the tails are bent.
-spec fn Leftovers.finished(self, count: Int, position: Position, lane: Lane) -> F64 {
-  x = @drawn[position][lane]
-  if @lists(count, position * width + lane) { luck.bell_tail(x) } else { x }
+spec fn Leftovers.finished(self, count: Int, slot: Slot, lane: Lane) -> F64 {
+  x = @drawn[slot][lane]
+  if @lists(count, slot * width + lane) { luck.bell_tail(x) } else { x }
 }
 
 // In these lanes of one row, each fraction is now either bent or listed. Nothing else has changed.
@@ -245,15 +246,15 @@ spec fn Leftovers.has_bent(
   count: Int,
   earlier: Leftovers,
   had: Int,
-  position: Position,
+  slot: Slot,
   start: Int,
   end: Int,
 ) -> Bool {
-  (every other: Position {
+  (every other: Slot {
     every lane: Lane {
       identical(
         @drawn[other][lane],
-        if other == position and start <= lane < end {
+        if other == slot and start <= lane < end {
           bent_unless_tail(earlier.drawn[other][lane])
         } else {
           earlier.drawn[other][lane]
@@ -264,8 +265,8 @@ spec fn Leftovers.has_bent(
     and every place: Int {
       @lists(count, place)
         == (earlier.lists(had, place)
-          or (start <= place - position * width < end
-            and earlier.drawn[position].get(place - position * width) is some(x)
+          or (start <= place - slot * width < end
+            and earlier.drawn[slot].get(place - slot * width) is some(x)
             and luck.is_in_tail(x)))
     }
 }
@@ -276,19 +277,19 @@ spec fn bent_unless_tail(x: F64) -> F64 {
 
 // About one fraction in twenty is in a bell's tail, which costs several times what the middle does.
 // Those are left as they are, and added to the `count` places that it has. Returns the new count.
-inline fn Leftovers.bend_middle(edit self, position: Position, count: Int) -> Int {
-  proved require 0 <= count <= position * width
+inline fn Leftovers.bend_middle(edit self, slot: Slot, count: Int) -> Int {
+  proved require 0 <= count <= slot * width
 
   claim count <= result <= count + width
-  claim @has_bent(result, old self, count, position, 0, width)
+  claim @has_bent(result, old self, count, slot, 0, width)
 
   var so_far = count
   for part in 0..width / 16 {
     invariant count <= so_far <= count + part * 16
-    invariant @has_bent(so_far, old self, count, position, 0, part * 16)
+    invariant @has_bent(so_far, old self, count, slot, 0, part * 16)
 
-    in_tail = bend_16_lanes(edit @drawn[position], part * 16)
-    so_far = @add(so_far, u32(position * width + part * 16), in_tail)
+    in_tail = bend_16_lanes(edit @drawn[slot], part * 16)
+    so_far = @add(so_far, u32(slot * width + part * 16), in_tail)
   }
 
   so_far
@@ -319,9 +320,9 @@ inline fn bend_16_lanes(edit row: Lanes, start: Int) -> u16 {
 inline fn Leftovers.bend_tails(edit self, count: Int) {
   proved require 0 <= count <= batch_lanes, every i in 0..count { @places[i] < batch_lanes }
 
-  claim every position: Position {
+  claim every slot: Slot {
     every lane: Lane {
-      identical(@drawn[position][lane], (old self).finished(count, position, lane))
+      identical(@drawn[slot][lane], (old self).finished(count, slot, lane))
     }
   }
 
@@ -340,9 +341,9 @@ inline fn Leftovers.bend_tails(edit self, count: Int) {
   }
 
   for i in 0..count {
-    invariant every position: Position {
+    invariant every slot: Slot {
       every lane: Lane {
-        identical(@drawn[position][lane], (old self).finished(i, position, lane))
+        identical(@drawn[slot][lane], (old self).finished(i, slot, lane))
       }
     }
 

@@ -3,7 +3,7 @@
 part of plan
 
 // A range's ends, and where between or beyond them it would fall without limits.
-data Range { spread: Spread, low: NodeId, high: NodeId, position: NodeId, line: Size }
+data Range { kind: RangeKind, low: NodeId, high: NodeId, position: NodeId, line: Size }
 
 // `end` is the position of the end on that side, and `outward` is the way to its limit. Of two
 // values, `inner` picks the one that's less far out.
@@ -19,7 +19,7 @@ fn Draft.limited_range(edit self, range: Range, limits: Limits) -> NodeId {
   }
 
   line = range.line
-  var drawn = @range(range.spread, range.low, range.high, range.position, line)
+  var drawn = @range(range.kind, range.low, range.high, range.position, line)
   if limits.least is some(limit) { drawn = @squeeze(drawn, range, :lower, limit) }
   if limits.most is some(limit) { drawn = @squeeze(drawn, range, :upper, limit) }
 
@@ -52,9 +52,9 @@ fn Draft.squeeze(edit self, drawn: NodeId, range: Range, side: Side, limit: Fini
   lacks_room =
     @push(:choice(width, @binary(room, :at_most, zero, line), @binary(room, :less, zero, line)))
 
-  (is_in_reach, offset) = @offset_in_gap(gap, width, range, side)
-  var place = @push(:choice(is_in_reach, @binary(end, :add, offset, line), drawn))
-  if range.spread == :natural {
+  (may_pass, offset) = @offset_in_gap(gap, width, range, side)
+  var place = @push(:choice(may_pass, @binary(end, :add, offset, line), drawn))
+  if range.kind == :natural {
     has_one_sign = @has_one_sign(range.low, range.high, line)
     place = @push(:choice(has_one_sign, @place_by_ratio(drawn, end, range, side, limit), place))
   }
@@ -74,10 +74,10 @@ fn Draft.place_by_ratio(
   if limit == 0.0 { return drawn }
   line = range.line
   gap = @log_ratio(@number(limit), end, line)
-  (is_in_reach, offset) = @offset_in_gap(gap, @log_ratio(range.high, range.low, line), range, side)
+  (may_pass, offset) = @offset_in_gap(gap, @log_ratio(range.high, range.low, line), range, side)
   place = @binary(end, :multiply, @push(:unary(:exp, offset, line)), line)
   has_its_sign = @binary(end, if limit > 0.0 { :greater } else { :less }, @number(0.0), line)
-  @push(:choice(@binary(has_its_sign, :min, is_in_reach, line), place, drawn))
+  @push(:choice(@binary(has_its_sign, :min, may_pass, line), place, drawn))
 }
 
 // The ratio itself could overflow.
@@ -88,7 +88,7 @@ fn Draft.log_ratio(edit self, a: NodeId, b: NodeId, line: Size) -> NodeId {
 }
 
 // No trial falls this many widths beyond an end, even a member's.
-const reach = 4.0
+const deepest = 4.0
 
 // Just past an end, about exp(-tail_decay * w) of a bell's tail is more than w widths beyond it.
 const tail_decay = 6.786
@@ -103,12 +103,12 @@ fn Draft.offset_in_gap(
 ) -> (NodeId, NodeId) {
   line = range.line
   (gap_size, width_size) = (@push(:unary(:abs, gap, line)), @push(:unary(:abs, width, line)))
-  is_in_reach = @binary(@binary(gap_size, :divide, @number(reach), line), :less, width_size, line)
+  may_pass = @binary(@binary(gap_size, :divide, @number(deepest), line), :less, width_size, line)
   room = @binary(gap_size, :divide, width_size, line)
   from_end = @binary(range.position, :subtract, @number(side.end), line)
   outward = @binary(from_end, :multiply, @number(side.outward), line)
   depth = @binary(outward, :max, @number(0.0), line)
-  (is_in_reach, @binary(gap, :multiply, @part_of_room(depth, room, line), line))
+  (may_pass, @binary(gap, :multiply, @part_of_room(depth, room, line), line))
 }
 
 // Returns how far through the room a trial falls, from 0 to 1, once the tail is cut off there. The

@@ -87,8 +87,13 @@ fn any_sheet_of_odds(edit rng: random.Rng) -> Text {
       "{names[max(names.size - 1 - rng.below(4), 0)]}[{["m", "m", "1", "2"][rng.below(4)]}]"
     }) else panic("there are two")
 
-    tie = ["", "with j[m]", "against j[m]", "with k[m]"][rng.below(4)]
-    formula = ["uniform(0 to 1) {tie}", "uniform(0 to {a}) {tie}", "max({a}, {b})", "1 - {a}"]
+    membership = ["", "with j[m]", "against j[m]", "with k[m]"][rng.below(4)]
+    formula = [
+      "uniform(0 to 1) {membership}",
+      "uniform(0 to {a}) {membership}",
+      "max({a}, {b})",
+      "1 - {a}",
+    ]
     sheet.add("x{i}[m] = {formula[rng.below(4)]}\n")
     names.push("x{i}")
   }
@@ -138,9 +143,9 @@ test "every shape falls at the percentile that a normal range would" (
   is_against: Bool,
 ) {
   (sign, strength) = (if is_against { -1.0 } else { 1.0 }, F64(percent) / 100.0)
-  tie = "{if is_against { "against" } else { "with" }} k\nk = link({percent}%)"
+  membership = "{if is_against { "against" } else { "with" }} k\nk = link({percent}%)"
   found = ["normal(-1 to 1)", "1 to 100", "-100 to -1", "uniform(2 to 6)", "chance(30%)"].map(
-    input => copy of(run("x = {input} {tie}", 20, seed), "x")
+    input => copy of(run("x = {input} {membership}", 20, seed), "x")
   )
   for i in 0..20 {
     key = luck.trial_key(seed, u64(i + 1))
@@ -207,8 +212,8 @@ test "no other input changes when one gains, changes or loses a limit" (seed: u6
   others = "k = link(60%)\nz = uniform(2 to 9)\na = 1 to 9 at most 10 with k\nb = chance(40%)"
   expected = run(others, 100, seed)
   for limits in ["", "at least 0.5", "at most 5", "at least 0.9 at most 20", "at least 30"] {
-    for tie in ["", "with k"] {
-      values = run("x = 1 to z {limits} {tie}\n{others}", 100, seed)
+    for membership in ["", "with k"] {
+      values = run("x = 1 to z {limits} {membership}\n{others}", 100, seed)
       expect expected.all((name, numbers) => of(values, name) == numbers)
     }
   }

@@ -7,7 +7,7 @@ import ./links { Kind, Member, Position }
 import ./luck { Draw, Shape }
 import ./meaning { Run }
 import ./steps { Step, StepId, Steps }
-import ./syntax { Expr, Formula, Limits, Month, Request, Sheet, Spread, Total }
+import ./syntax { Expr, Formula, Limits, Month, Request, Sheet, RangeKind, Total }
 import ./tokens { Mistake }
 import ./value { Binary, Fault, Finite }
 
@@ -101,11 +101,11 @@ fn Draft.lower_cell(edit self, cell: Cell, sheet: Sheet) -> NodeId {
   place = Place { line, month: cell.month }
   match sheet.formulas[cell.formula].body {
     :expression(expr) => @lower(expr, place)
-    :range(spread, low, high) => {
-      shape: Shape = if spread == :uniform { :flat } else { :bell }
+    :range(kind, low, high) => {
+      shape: Shape = if kind == :uniform { :flat } else { :bell }
       ends = (@lower(low, place), @lower(high, place))
       position = @position(cell, shape, sheet, :range(ends.0, ends.1))
-      range = Range { spread, low: ends.0, high: ends.1, position, line }
+      range = Range { kind, low: ends.0, high: ends.1, position, line }
       @limited_range(range, sheet.formulas[cell.formula].limits)
     }
     :chance(probability) => {
@@ -122,15 +122,15 @@ fn Draft.draw(edit self, cell: Cell, shape: Shape) -> NodeId {
 
 // Where an input falls. A member's position uses nothing but draws, so it's never invalid.
 fn Draft.position(edit self, cell: Cell, shape: Shape, sheet: Sheet, kind: Kind) -> NodeId {
-  tie = sheet.formulas[cell.formula].tie else return @draw(cell, shape)
-  link = @layout.cells[@link_followed(cell, sheet) else panic("it has a tie")]
+  membership = sheet.formulas[cell.formula].membership else return @draw(cell, shape)
+  link = @layout.cells[@link_followed(cell, sheet) else panic("it's a member")]
   :link(strength) = sheet.formulas[link.formula].body else {
     message = "`{link.title()}` isn't a link, since it has its own formula on line {link.line}"
     fail Mistake { line: cell.line, message }
   }
 
   // A chance is yes when its position is low.
-  is_opposite = tie.is_against != (kind is :chance(_))
+  is_opposite = membership.is_against != (kind is :chance(_))
   pull = if is_opposite { -strength.sqrt() } else { strength.sqrt() }
   (leader, own) = (Position.flat(@draw(link, :flat)), Position.flat(@draw(cell, :flat)))
 
@@ -152,11 +152,11 @@ fn Draft.position(edit self, cell: Cell, shape: Shape, sheet: Sheet, kind: Kind)
 // Returns none unless the cell is a member.
 fn Draft.link_followed(self, cell: Cell, sheet: Sheet) -> CellId? {
   formula = sheet.formulas[cell.formula]
-  tie = try formula.tie
+  membership = try formula.membership
   if formula.scope is :every_month(_) and cell.month is some(month) {
-    @layout.in_month(tie.link, month, cell.line)
+    @layout.in_month(membership.link, month, cell.line)
   } else {
-    @layout.single(tie.link, cell.line)
+    @layout.single(membership.link, cell.line)
   }
 }
 
@@ -164,7 +164,7 @@ fn Draft.link_followed(self, cell: Cell, sheet: Sheet) -> CellId? {
 // it never changes sign. If the ends are constants, most of these steps are folded away.
 fn Draft.range(
   edit self,
-  spread: Spread,
+  kind: RangeKind,
   low: NodeId,
   high: NodeId,
   position: NodeId,
@@ -172,7 +172,7 @@ fn Draft.range(
 ) -> NodeId {
   offset = @binary(@binary(high, :subtract, low, line), :multiply, position, line)
   var drawn = @binary(low, :add, offset, line)
-  if spread == :natural {
+  if kind == :natural {
     log_ratio = @push(:unary(:ln, @binary(high, :divide, low, line), line))
     factor = @push(:unary(:exp, @binary(log_ratio, :multiply, position, line), line))
     has_one_sign = @has_one_sign(low, high, line)
@@ -209,10 +209,10 @@ fn Draft.lower(edit self, expr: Expr, place: Place) -> NodeId {
     :current_month => @number(F64(place.month else panic("only a monthly formula has a variable")))
     :total(total, name) => @total(total, name, Place { ..place, month: none })
     :unary(op, operand) => @push(:unary(op, @lower(operand, place), line))
-    :chain(first, links) => {
+    :chain(first, operations) => {
       var so_far = @lower(first, place)
-      for link in links {
-        so_far = @binary(so_far, link.op, @lower(link.operand, place), line)
+      for operation in operations {
+        so_far = @binary(so_far, operation.op, @lower(operation.operand, place), line)
       }
 
       so_far

@@ -6,9 +6,7 @@
 // lanes.
 import masks
 import cpu/simd512
-import ./lanes {
-  Lane, Lanes, Leftovers, Position, Row, RowId, batch_size, column, width, with_cell,
-}
+import ./lanes { Lane, Lanes, Leftovers, Slot, Row, RowId, batch_size, column, width, with_cell }
 import ./premises { Chain, Product }
 
 // Up to here, the products' error is under a ten-thousandth of a gap.
@@ -40,7 +38,7 @@ type Power {
   high: Lanes,
   low: Lanes = [0.0; width],
   exponent: Exponent = 1,
-  is_square: ProofOnly<List<Bool>> = proof_only([]),  // for each link in the chain that made it
+  is_square: ProofOnly<List<Bool>> = proof_only([]),  // for each product in the chain that made it
 }
 
 spec fn Power.product(self, lane: Lane) -> Product {
@@ -132,10 +130,10 @@ spec fn are_right_or_listed(
   unsure: Leftovers,
   count: Int,
 ) -> Bool {
-  every position, target in batch {
+  every slot, target in batch {
     every lane: Lane {
-      position >= done
-        or unsure.lists(count, position * width + lane)
+      slot >= done
+        or unsure.lists(count, slot * width + lane)
         or is_raised(rows, base, target, lane)
     }
   }
@@ -156,7 +154,7 @@ inline fn multiply_out(
   }
 
   var power = Power { high: base }, count = 0
-  for position, target in batch {
+  for slot, target in batch {
     power.advance(base, target.exponent)
     prove every lane: Lane {
       if premises.hold() and is_near_a_float(power.high[lane], power.low[lane]) {
@@ -166,7 +164,7 @@ inline fn multiply_out(
       a_sure_lane_is_exact(Chain { base: base[lane], is_square: power.is_square }, target)
     }
 
-    count = power.round_into(edit rows[target.row], position, edit unsure, count)
+    count = power.round_into(edit rows[target.row], slot, edit unsure, count)
   }
 
   count
@@ -183,11 +181,11 @@ proof fn a_sure_lane_is_exact(chain: Chain, target: PowerInto) {
 inline fn Power.round_into(
   self,
   edit row: Lanes,
-  position: Position,
+  slot: Slot,
   edit unsure: Leftovers,
   count: Int,
 ) -> Int {
-  proved require 0 <= count <= position * width
+  proved require 0 <= count <= slot * width
 
   claim count <= result <= count + width
   claim every place: Int {
@@ -195,17 +193,17 @@ inline fn Power.round_into(
   }
 
   claim every lane: Lane {
-    unsure.lists(result, position * width + lane) or @is_rounded(row, lane)
+    unsure.lists(result, slot * width + lane) or @is_rounded(row, lane)
   }
 
   var so_far = count
   for part in 0..width / 16 {
     invariant every lane in 0..part * 16 {
-      unsure.lists(so_far, position * width + lane) or @is_rounded(row, lane)
+      unsure.lists(so_far, slot * width + lane) or @is_rounded(row, lane)
     }
 
     in_doubt = @round_16_lanes(edit row, part * 16)
-    so_far = unsure.add(so_far, u32(position * width + part * 16), in_doubt)
+    so_far = unsure.add(so_far, u32(slot * width + part * 16), in_doubt)
   }
 
   so_far
@@ -264,11 +262,11 @@ inline fn settle(
 
   for i, place in unsure.places[..count] {
     invariant leaves_others(old rows, rows, batch)
-    invariant every position, target in batch {
+    invariant every slot, target in batch {
       every lane: Lane {
         if has_own_rows(batch)
             and (is_raised(old rows, base, target, lane)
-              or (old unsure).lists(i, position * width + lane)) {
+              or (old unsure).lists(i, slot * width + lane)) {
           is_raised(rows, base, target, lane)
         }
       }

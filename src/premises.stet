@@ -89,7 +89,7 @@ pub fn is_exact_if_sure(base: F64, exponent: Int?, product: Product) -> Bool {
   not product.is_sure() or (product.high + product.low).bits() == base.pow(F64(whole)).bits()
 }
 
-// It starts from the base, and at each link either squares or multiplies by the base.
+// It starts from the base, and each time either squares or multiplies by the base.
 pub spec data Chain { base: F64, is_square: List<Bool> }
 
 pub spec fn Chain.product(self) -> Product {

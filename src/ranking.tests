@@ -41,8 +41,9 @@ test "an input that cancels out narrows nothing, and the only one that's left na
 // Pinned at the highest percentile without its limit, `a` would be 11.1, and `y` would vary with
 // `b`.
 test "a range is ranked under its own name, and is never pinned beyond its limits" {
-  tie = each("", "with k")
-  sheet = "y = c + (a > 10) * b\na = 1 to 7 at most 10 {tie}\nb = 1 to 1M\nc = 0 to 1 at least -1"
+  membership = each("", "with k")
+  sheet =
+    "y = c + (a > 10) * b\na = 1 to 7 at most 10 {membership}\nb = 1 to 1M\nc = 0 to 1 at least -1"
   found = ranked("{sheet}\nk = link(50%)", :deviation)
   expect found[0] == ("c", 1.0) and found[1..].all(gain => gain.1 == 0.0)
   expect found.any(gain => gain.0 == "a")

@@ -83,14 +83,14 @@ fn Writer.add_cell(edit self, cell: CellId, finding: Finding) {
   if not finding.causes.is_empty() { paragraphs.push(@invalid_trials(finding.causes)) }
   match finding.summary {
     none => @lacks_an_answer = true
-    some(spread) if spread.least == spread.greatest => {
-      paragraphs.push("{figures.rounded(spread.least, 12, limits)} in every valid trial\n")
+    some(summary) if summary.least == summary.greatest => {
+      paragraphs.push("{figures.rounded(summary.least, 12, limits)} in every valid trial\n")
     }
-    some(spread) => {
-      if spread.is_yes_or_no() {
-        paragraphs.push(odds(spread))
+    some(summary) => {
+      if summary.is_yes_or_no() {
+        paragraphs.push(odds(summary))
       } else {
-        paragraphs += [percentiles(spread, limits), histogram.draw(spread.counts, limits)]
+        paragraphs += [percentiles(summary, limits), histogram.draw(summary.counts, limits)]
       }
 
       paragraphs.push(@ranked_inputs(finding.ranked))
@@ -127,8 +127,8 @@ fn Writer.describe(self, cause: Cause) -> Text {
 }
 
 // For a condition that came out both ways.
-fn odds(spread: Summary) -> Text {
-  :each_value([no, yes]) = spread.counts else panic("it came out both ways")
+fn odds(summary: Summary) -> Text {
+  :each_value([no, yes]) = summary.counts else panic("it came out both ways")
   valid = no.count + yes.count
   var rows: List<List<Text>> = [["outcome", "share", "as in trial"]]
   for (label, outcome) in [("yes (1)", yes), ("no (0)", no)] {
@@ -143,14 +143,14 @@ fn odds(spread: Summary) -> Text {
   unicode.format_table(rows, [:right, :right, :right])
 }
 
-fn percentiles(spread: Summary, limits: [F64]) -> Text {
-  digits = spread.digits()
+fn percentiles(summary: Summary, limits: [F64]) -> Text {
+  digits = summary.digits()
   var rows: List<List<Text>> = [["percentile", "value", "as in trial"]]
-  for each in spread.percentiles {
+  for each in summary.percentiles {
     rows.push(["{each.percent}%", figures.rounded(each.number, digits, limits), "{each.trial}"])
   }
 
-  rows.push(["mean", figures.rounded(spread.mean, digits, limits)])
+  rows.push(["mean", figures.rounded(summary.mean, digits, limits)])
   unicode.format_table(rows, [:right, :right, :right])
 }
 

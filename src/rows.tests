@@ -45,12 +45,12 @@ fn Row.holds(self, expected: Row) -> Bool {
 fn used_row() -> Row { row_of(lane => odd_value(15 - lane % 16)) }
 
 // Rows that have faults, rows that have none, and rows that can't cause any take different paths.
-fn operand(position: fn(Lane) -> Int) -> Row {
+fn operand(index: fn(Lane) -> Int) -> Row {
   kinds = each(16, 14, 0)
   row_of(lane => if kinds == 0 {
     :number(F64(lane + 1) / 64.0)
   } else {
-    odd_value(position(lane) % kinds)
+    odd_value(index(lane) % kinds)
   })
 }
 

@@ -33,18 +33,18 @@ pub fn Summary.of(results: [F64]) -> Summary? {
     none => ranks.valid_among(results).is_empty()
   }
 
-  spread = try Distribution.of(results.filter(x => x.is_finite()))
+  valid = try Distribution.of(results.filter(x => x.is_finite()))
   percentiles = shown_percents.map(percent => {
-    number = spread.percentile(percent)
+    number = valid.percentile(percent)
     Percentile { percent, number, trial: distribution.first_trial_with(results, number) }
   })
 
   Summary {
-    least: spread.least(),
-    greatest: spread.greatest(),
-    mean: spread.mean(),
+    least: valid.least(),
+    greatest: valid.greatest(),
+    mean: valid.mean(),
     percentiles,
-    counts: Counts.of(spread, results),
+    counts: Counts.of(valid, results),
   }
 }
 

@@ -24,8 +24,8 @@ pub fn regroup(steps: Steps, answers: [StepId], pinned: [Size]) -> Regrouped? {
   for id in needed {
     var is_changed = false
     steps.list[id].each_operand(operand => { is_changed |= rewrite.changed.has(operand) })
-    if sums.get(id) is some(links) {
-      rewrite.changed[id] = rewrite.sum(links)
+    if sums.get(id) is some(additions) {
+      rewrite.changed[id] = rewrite.sum(additions)
     } else if is_changed {
       rewrite.changed[id] = rewrite.follow(id)
     }
@@ -37,24 +37,24 @@ pub fn regroup(steps: Steps, answers: [StepId], pinned: [Size]) -> Regrouped? {
 }
 
 // One addition or subtraction in a sum.
-data Link { id: StepId, so_far: StepId, term: StepId, is_negative: Bool, line: Size }
+data Addition { id: StepId, so_far: StepId, term: StepId, is_negative: Bool, line: Size }
 
-fn link_at(steps: Steps, id: StepId) -> Link? {
+fn addition_at(steps: Steps, id: StepId) -> Addition? {
   :binary(op, so_far, term, line) = steps.list[id] else return none
   if op is :add | :subtract {
-    Link { id, so_far, term, is_negative: op == :subtract, line }
+    Addition { id, so_far, term, is_negative: op == :subtract, line }
   } else {
     none
   }
 }
 
-// Returns the links of each sum that's worth regrouping, in order, under the step of its total.
+// Returns the additions of each sum that's worth regrouping, in order, under the step of its total.
 fn long_sums(
   steps: Steps,
   needed: [StepId],
   answers: [StepId],
   reach: Reach,
-) -> Map<StepId, List<Link>> {
+) -> Map<StepId, List<Addition>> {
   var readers = List.filled(steps.list.size, 0), is_inside = List.filled(steps.list.size, false)
   for id in needed {
     steps.list[id].each_operand(operand => { readers[operand] += 1 })
@@ -62,27 +62,27 @@ fn long_sums(
 
   for answer in answers { readers[answer] += 1 }
 
-  var sums = Map<StepId, List<Link>>()
+  var sums = Map<StepId, List<Addition>>()
   for id in reverse needed {
     if is_inside[id] { continue }
-    var link = link_at(steps, id) else continue
-    var links: List<Link> = [link]
-    while readers[link.so_far] == 1 and link_at(steps, link.so_far) is some(earlier) {
+    var addition = addition_at(steps, id) else continue
+    var additions: List<Addition> = [addition]
+    while readers[addition.so_far] == 1 and addition_at(steps, addition.so_far) is some(earlier) {
       is_inside[earlier.id] = true
-      links.push(earlier)
-      link = earlier
+      additions.push(earlier)
+      addition = earlier
     }
 
-    work_in_line = links.sum(each => reach.versions_of(each.id).count())
-    at_each_level = links.sum(each => reach.versions_of(each.term).count())
-      + reach.versions_of(link.so_far).count()
-    if work_in_line > 2 * at_each_level * levels(links) { sums[id] = links.reversed() }
+    work_in_line = additions.sum(each => reach.versions_of(each.id).count())
+    at_each_level = additions.sum(each => reach.versions_of(each.term).count())
+      + reach.versions_of(addition.so_far).count()
+    if work_in_line > 2 * at_each_level * levels(additions) { sums[id] = additions.reversed() }
   }
 
   sums
 }
 
-fn levels(links: [Link]) -> Int { u64(links.size).bit_width() }
+fn levels(additions: [Addition]) -> Int { u64(additions.size).bit_width() }
 
 // A changed step has no estimate if its error can't be bounded.
 type Rewrite { steps: Steps, spans: List<Span?>, changed: Map<StepId, Estimate?> = Map() }
@@ -105,20 +105,20 @@ fn Rewrite.finish(self, id: StepId, step: StepId, error: F64) -> Estimate? {
   if total < 1e290 { Estimate { step, error: total, size } } else { none }
 }
 
-fn Rewrite.sum(edit self, links: [Link]) -> Estimate? {
-  first = try @estimate(links[0].so_far)
+fn Rewrite.sum(edit self, additions: [Addition]) -> Estimate? {
+  first = try @estimate(additions[0].so_far)
   var terms: List<(StepId, Bool)> = [(first.step, false)]
   var inherited = first.error, of_terms = first.size, of_partial_sums = 0.0
-  for link in links {
-    term = try @estimate(link.term)
-    terms.push((term.step, link.is_negative))
+  for addition in additions {
+    term = try @estimate(addition.term)
+    terms.push((term.step, addition.is_negative))
     inherited += term.error
     of_terms += term.size
-    of_partial_sums += try @size(link.id)
+    of_partial_sums += try @size(addition.id)
   }
 
   if of_terms >= 1e290 { return none }
-  last = links[links.size - 1]
+  last = additions[additions.size - 1]
   while terms.size > 1 {
     var pairs = List<(StepId, Bool)>()
     for pair in terms.chunks(2) {
@@ -129,7 +129,7 @@ fn Rewrite.sum(edit self, links: [Link]) -> Estimate? {
   }
 
   // Each addition rounds by at most half an epsilon of its result, in either order.
-  rounded = of_partial_sums + F64(levels(links)) * (of_terms + inherited)
+  rounded = of_partial_sums + F64(levels(additions)) * (of_terms + inherited)
   @finish(last.id, terms[0].0, inherited + F64.epsilon() / 2.0 * rounded)
 }
 

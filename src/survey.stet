@@ -103,11 +103,11 @@ fn Survey.run_groups(self, edit progress: Progress, subjects: [Subject]) {
 
 // Ranks each answer that varies. The pilot's rankings are kept if it guessed their measures.
 fn Survey.rank(self, edit findings: [Finding], subjects: [Subject], guessed: [Ranking]) {
-  var rankings = List<Ranking>(), positions = List<Size>()
-  for position, finding in findings {
+  var rankings = List<Ranking>(), indexes = List<Size>()
+  for index, finding in findings {
     found = finding.summary else continue
     if found.least == found.greatest { continue }
-    (answer, measure) = (subjects[position].step, gauge.measure_for(found))
+    (answer, measure) = (subjects[index].step, gauge.measure_for(found))
     begun = guessed.first_where(each => each.answer == answer and each.measure == measure)
     rankings.push(
       if begun is some(same) {
@@ -117,11 +117,11 @@ fn Survey.rank(self, edit findings: [Finding], subjects: [Subject], guessed: [Ra
       }
     )
 
-    positions.push(position)
+    indexes.push(index)
   }
 
   ranked = ranking.conclude(rankings, @steps, @seed, ranking.group_size_for(@trial_count))
-  for i, position in positions { findings[position].ranked = ranked[i] }
+  for i, index in indexes { findings[index].ranked = ranked[i] }
 }
 
 // Enough to keep the cores busy. The results don't depend on it.

@@ -14,7 +14,7 @@ pub data Formula {
   scope: Scope,
   body: Body,
   limits: Limits = Limits {},
-  tie: Tie? = none,
+  membership: Membership? = none,
   line: Size,
 }
 
@@ -23,7 +23,7 @@ pub data Limits { least: Finite? = none, most: Finite? = none }
   where if least is some(lower) and most is some(upper) { lower < upper } else { true }
 
 // An ending such as `with market`, which makes a range or a chance a member of that link.
-pub data Tie { link: Text, is_against: Bool }
+pub data Membership { link: Text, is_against: Bool }
 
 pub type Scope = once | every_month(variable: Text) | one_month(Month)
 
@@ -37,11 +37,12 @@ pub const months_name = "months"
 // ranked by, and has just one value in a trial.
 pub type Body =
   | expression(Expr)
-  | range(Spread, low: Expr, high: Expr)
+  | range(RangeKind, low: Expr, high: Expr)
   | chance(Expr)
   | link(Strength)
 
-pub type Spread = natural | normal | uniform
+// A natural range is written with no function around it, as in `10 to 20`.
+pub type RangeKind = natural | normal | uniform
 
 // The correlation between two of a link's members.
 pub type Strength = F64 where 0.0 <= it <= 1.0
@@ -54,13 +55,15 @@ pub type Expr =
   | current_month
   | total(Total, Text)
   | unary(Unary, Expr)
-  | chain(Expr, List<Link>)
+  | chain(Expr, List<Operation>)
   | all(List<Expr>)
   | any(List<Expr>)
   | choice(Expr, Expr, Expr)
 
 pub type Total = sum | mean | min | max
-pub data Link { op: Binary, operand: Expr }
+
+// An operator in a chain, and the operand after it.
+pub data Operation { op: Binary, operand: Expr }
 
 pub fn parse(text: Str) -> Sheet {
   var sheet = Sheet { formulas: [], shown: [] }
@@ -137,7 +140,7 @@ fn Parser.formula(edit self) -> Formula {
     fail Mistake { line, message }
   }
 
-  Formula { name, title, scope, body, limits: @limits(body), tie: @tie(body), line }
+  Formula { name, title, scope, body, limits: @limits(body), membership: @membership(body), line }
 }
 
 // `at`, `least` and `most` aren't keywords, since no name can come just after a formula.
@@ -169,7 +172,7 @@ fn Parser.limit(edit self, word: Str, body: Body) -> Finite? {
 }
 
 // `with` and `against` aren't keywords, since no name can come just after a formula.
-fn Parser.tie(edit self, body: Body) -> Tie? {
+fn Parser.membership(edit self, body: Body) -> Membership? {
   is_against = @eat("against")
   if not (is_against or @eat("with")) { return none }
   if body is :expression(_) | :link(_) {
@@ -192,7 +195,7 @@ fn Parser.tie(edit self, body: Body) -> Tie? {
     fail @mistake("an input can follow just one link, which ends its line")
   }
 
-  Tie { link, is_against }
+  Membership { link, is_against }
 }
 
 fn Parser.scope(edit self) -> Scope {
@@ -262,13 +265,13 @@ fn Parser.input(edit self) -> Body? {
     return :chance(probability)
   }
 
-  for spread in [Spread.normal, :uniform] {
-    if not @eat_call(spread.name) { continue }
+  for kind in [RangeKind.normal, :uniform] {
+    if not @eat_call(kind.name) { continue }
     low = @factor()
     @need("to")
     high = @factor()
     @need(")")
-    return :range(spread, low, high)
+    return :range(kind, low, high)
   }
 
   // The ends are single terms, since `a + 1 to 2` could be read in two ways.
@@ -324,16 +327,22 @@ fn Parser.comparison(edit self) -> Expr {
 
 fn Parser.sum(edit self) -> Expr {
   first = @product()
-  var links = List<Link>()
-  while @eat_operator(sum_named) is some(op) { links.push(Link { op, operand: @product() }) }
-  chain(first, links)
+  var operations = List<Operation>()
+  while @eat_operator(sum_named) is some(op) {
+    operations.push(Operation { op, operand: @product() })
+  }
+
+  chain(first, operations)
 }
 
 fn Parser.product(edit self) -> Expr {
   first = @factor()
-  var links = List<Link>()
-  while @eat_operator(product_named) is some(op) { links.push(Link { op, operand: @factor() }) }
-  chain(first, links)
+  var operations = List<Operation>()
+  while @eat_operator(product_named) is some(op) {
+    operations.push(Operation { op, operand: @factor() })
+  }
+
+  chain(first, operations)
 }
 
 // As in mathematics, -2^2 is -4, and 2^3^2 is 2^9.
@@ -395,7 +404,7 @@ fn Parser.call(edit self, function: Str) -> Expr {
       }
 
       op: Binary = if function == "min" { :min } else { :max }
-      chain(first, arguments.map(operand => Link { op, operand }))
+      chain(first, arguments.map(operand => Operation { op, operand }))
     }
     "sum" | "mean" => fail @mistake("`{function}` takes a monthly name, as in `{function}(sales)`")
     else => fail @mistake("there's no function called `{function}`")
@@ -403,11 +412,11 @@ fn Parser.call(edit self, function: Str) -> Expr {
 }
 
 fn binary(take left: Expr, op: Binary, take right: Expr) -> Expr {
-  :chain(left, [Link { op, operand: right }])
+  :chain(left, [Operation { op, operand: right }])
 }
 
-fn chain(take first: Expr, take links: List<Link>) -> Expr {
-  if links.is_empty() { first } else { :chain(first, links) }
+fn chain(take first: Expr, take operations: List<Operation>) -> Expr {
+  if operations.is_empty() { first } else { :chain(first, operations) }
 }
 
 fn Parser.peek(self) -> Token? { @tokens.get(@at) }

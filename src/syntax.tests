@@ -6,7 +6,7 @@ fn refusal(text: Str) -> Text {
 }
 
 test "a formula has a name, a body and a line" {
-  sum = Expr.chain(:name("a"), [Link { op: :add, operand: :number(2.0) }])
+  sum = Expr.chain(:name("a"), [Operation { op: :add, operand: :number(2.0) }])
   expect parse("\nx = a + 2").formulas
     == [Formula { name: "x", title: "x", scope: :once, body: :expression(sum), line: 2 }]
 }
@@ -60,16 +60,16 @@ test "a link is a whole formula, and isn't for one month alone" {
     == "1: a link can't be for one month alone, so write `x` or `x[m]`"
 }
 
-fn tie(text: Str) -> Tie? { parse(text).formulas[0].tie }
+fn membership(text: Str) -> Membership? { parse(text).formulas[0].membership }
 
 test "any range or chance can end in a link, whatever its name" {
   input = each("1 to 2", "normal(1 to 2)", "uniform(1 to 2)", "chance(1%)", "with to against")
   (word, link) = (each("with", "against"), each("k", "link", "with", "against"))
-  expected = Tie { link, is_against: word == "against" }
-  expect tie("x = {input} {word} {link}") == expected
-  expect tie("x[3] = {input}\n  {word} {link}") == expected
-  expect tie("x[t] = {input} {word} {link}[t]") == expected
-  expect body("{input} {word} {link}") == body(input) and tie("x = {input}") is none
+  expected = Membership { link, is_against: word == "against" }
+  expect membership("x = {input} {word} {link}") == expected
+  expect membership("x[3] = {input}\n  {word} {link}") == expected
+  expect membership("x[t] = {input} {word} {link}[t]") == expected
+  expect body("{input} {word} {link}") == body(input) and membership("x = {input}") is none
 }
 
 test "nothing else can, and none can have two" {
@@ -99,7 +99,7 @@ test "a range can have either limit or both, before any link" {
     ("at least -2\n  at most -1", Limits { least: -2.0, most: -1.0 }),
   ] {
     text = "{name} = {range} {written} {link}"
-    expect limits(text) == expected and tie(text) == tie("{name} = {range} {link}")
+    expect limits(text) == expected and membership(text) == membership("{name} = {range} {link}")
   }
 }
 

@@ -62,7 +62,7 @@ fn Totals.add(edit self, more: Totals) {
 pub fn Tally.after_pilot(pilot: Distribution?, detail: Detail, share_done: F64) -> Tally {
   claim result.numbers.is_empty()
 
-  ascending: [F64] = if pilot is some(spread) { spread.ascending } else { [] }
+  ascending: [F64] = if pilot is some(valid) { valid.ascending } else { [] }
   percents: [Percent] = if detail == :band { band_percents } else { summary.shown_percents }
   var tally = Tally {
     watches: percents.map(percent => {

@@ -25,14 +25,14 @@ pub fn Band.of(take numbers: List<F64>) -> Band? {
     band.is_true_of(old numbers)
   }
 
-  spread = try Distribution.of(numbers)
+  valid = try Distribution.of(numbers)
   Band {
-    p5: spread.percentile(5),
-    p25: spread.percentile(25),
-    p50: spread.percentile(50),
-    p75: spread.percentile(75),
-    p95: spread.percentile(95),
-    mean: spread.mean(),
+    p5: valid.percentile(5),
+    p25: valid.percentile(25),
+    p50: valid.percentile(50),
+    p75: valid.percentile(75),
+    p95: valid.percentile(95),
+    mean: valid.mean(),
   }
 }
 

@@ -297,9 +297,9 @@ fn Window.number_at(self, rank: Int, ascending: [F64]) -> F64? {
     @covers(number) and @count(ranks.before(number)) < rank <= @count(ranks.through(number))
   }
 
-  position = rank - 1 - @below - @low.count
-  if position < -@low.count or position >= ascending.size + @high.count { return none }
-  if position < 0 { @low.number } else { ascending.get(position) else @high.number }
+  index = rank - 1 - @below - @low.count
+  if index < -@low.count or index >= ascending.size + @high.count { return none }
+  if index < 0 { @low.number } else { ascending.get(index) else @high.number }
 }
 
 pub fn Window.first_trial_with(self, number: F64) -> Trial? {
