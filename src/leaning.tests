@@ -1,7 +1,7 @@
 import math
 import ./gauge { Measure }
 import ./luck { group_count }
-import ./machine
+import ./tracing_machine
 import ./plain
 import ./plan
 import ./survey { Subject, Survey }
@@ -54,7 +54,7 @@ test "a pin narrows an answer as much as picking out the trials where it came ou
     e = 0 to 5
     """
   planned = plan.build(syntax.parse(sheet))
-  samples = machine.compile(planned.steps, planned.cell_steps)
+  samples = tracing_machine.compile(planned.steps, planned.cell_steps)
     .run(2, List.filled_by(trial_count, i => i + 1))
   subject = Subject { step: planned.cell_steps[0], detail: :summary }
   findings = Survey { steps: planned.steps, seed: 1, trial_count }.findings([subject])

@@ -1,11 +1,11 @@
-import ./machine
+import ./tracing_machine
 
 const trial_count = 20_000
 
 // The first cell's value in each trial, all of which have to be valid.
 fn values_of(sheet: Str, count: Size = trial_count, seed: u64 = 1) -> List<F64> {
   planned = build(syntax.parse(sheet))
-  program = machine.compile(planned.steps, [planned.cell_steps[0]])
+  program = tracing_machine.compile(planned.steps, [planned.cell_steps[0]])
   numbers = program.run(seed, List.filled_by(count, i => i + 1)).remove(0).numbers
   expect numbers.size == count
   numbers

@@ -1,14 +1,14 @@
 import math
 import random
 import ./luck { Draw }
-import ./machine
+import ./tracing_machine
 import ./plan
 import ./syntax
 
 // Each name's valid values, in the first trials.
 fn run(sheet: Str, trial_count: Size, seed: u64 = 1) -> Map<Text, List<F64>> {
   planned = plan.build(syntax.parse(sheet))
-  program = machine.compile(planned.steps, planned.cell_steps)
+  program = tracing_machine.compile(planned.steps, planned.cell_steps)
   var values = Map<Text, List<F64>>()
   for id, sample in program.run(seed, List.filled_by(trial_count, i => i + 1)) {
     values[planned.layout.cells[id].title()] = sample.numbers

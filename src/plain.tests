@@ -5,7 +5,7 @@ import ./distribution { Distribution }
 import ./gauge { Measure }
 import ./jumps { Gaps }
 import ./luck { Draw, Group, Trial, group_count }
-import ./machine
+import ./tracing_machine
 import ./moments { Moments }
 import ./ranking { Gain }
 import ./steps { StepId, Steps }
@@ -61,7 +61,7 @@ pub fn weigh(free: Steps, answer: StepId, line: Size, odds: F64, seed: u64, coun
   var left = 0.0, weight = 0.0, sum = 0.0, squares = 0.0
   for (position, share) in [(0.0, odds), (1.0, 1.0 - odds)] {
     (pinned, id) = with_draws(free, answer, line, _ => position)
-    valid = machine.compile(pinned, [id]).run(seed, trials).remove(0).numbers
+    valid = tracing_machine.compile(pinned, [id]).run(seed, trials).remove(0).numbers
     left += share * 2.0 * (spread(valid, :deviation) else panic("each outcome has valid trials"))
     weight += share * F64(valid.size)
     sum += share * math.sum(valid)
@@ -81,7 +81,7 @@ fn by_pin(planned: Steps, answer: StepId, seed: u64, trial_count: Size) -> List<
     groups = List.filled_by(group_count, group => {
       (pinned, id) = with_pin(free, answer, pin, group)
       trials: List<Trial> = List.filled_by(group_size, i => group * group_size + i + 1)
-      machine.compile(pinned, [id]).run(seed, trials).remove(0).numbers
+      tracing_machine.compile(pinned, [id]).run(seed, trials).remove(0).numbers
     })
 
     groups.filter(valid => valid.size >= 21)
@@ -129,7 +129,7 @@ fn shift(
         with_pin(free, answer, line, done / group_size)
       }
 
-      valid = machine.compile(pinned, [id]).run(seed, trials).remove(0).numbers
+      valid = tracing_machine.compile(pinned, [id]).run(seed, trials).remove(0).numbers
       if valid.size < 9 { continue }
       (ascending, rank) = (valid.sorted(), valid.size.ceil_div(8))
       edit spreads = if is_afresh { after } else { before }

@@ -1,6 +1,6 @@
 import math
 import random
-import ./machine
+import ./tracing_machine
 import ./plan
 import ./syntax
 
@@ -90,7 +90,7 @@ test "a monthly input narrows an answer by about what it really would, whatever 
     is_low[m] = ?[m] < 70
     """.replace("?", name)
   planned = plan.build(syntax.parse(sheet))
-  results = machine.compile(planned.steps, [planned.cell_steps[1]])
+  results = tracing_machine.compile(planned.steps, [planned.cell_steps[1]])
     .run(2, List.filled_by(20_000, i => i + 1))[0].numbers
   odds = math.sum(results) / 20_000.0
   left = if measure == :range {

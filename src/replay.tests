@@ -5,7 +5,7 @@ import random
 import ./bounds
 import ./compiler
 import ./engine { Engine }
-import ./machine
+import ./tracing_machine
 import ./sample { Sample }
 import ./syntax
 import ./value { Value }
@@ -142,7 +142,8 @@ test "a trial comes to what the model says, alone or in its lane" (seed: u64) {
   for name in inputs.size..name_count { formulas.push(any_term(edit rng, name, 3)) }
   lines = shuffled_lines(edit rng, formulas)
   sheet = plan.build(syntax.parse(lines.join("\n")))
-  samples = machine.compile(sheet.steps, sheet.cell_steps).run(seed, List.filled_by(12, i => i + 1))
+  samples =
+    tracing_machine.compile(sheet.steps, sheet.cell_steps).run(seed, List.filled_by(12, i => i + 1))
   program = compiler.compile(sheet.steps, sheet.cell_steps.map(step => compiler.Output { step }))
   var engine = Engine.new(program, seed), rows = List.filled(sheet.cell_steps.size, List<F64>())
   engine.run(1, (output, _, row) => rows[output].extend(row))

@@ -1,11 +1,13 @@
-// What one value came to in a run of trials.
+// What one value came to in some trials on the tracing machine.
 import ./luck { Trial }
-import ./rows { Row }
+import ./tracing_rows { Row }
 import ./value { Fault }
 
 pub data Invalid { trial: Trial, fault: Fault }
 
-// Both lists are in the order of the trials.
+// Both lists are in the order of the trials. The program itself only reads `invalid`. The valid
+// `numbers` are kept for the tests, which run whole sheets on the tracing machine to check the
+// engine.
 pub type Sample {
   pub readonly numbers: List<F64> = [],
   pub readonly invalid: List<Invalid> = [],
@@ -22,7 +24,7 @@ pub fn Sample.with_room(trial_count: Size) -> Sample {
 
 // Adds these trials, which are in the row's first lanes.
 pub fn Sample.add_row(edit self, row: Row, trials: [Trial]) {
-  require trials.size <= rows.width
+  require trials.size <= tracing_rows.width
 
   claim @trial_count == old @trial_count + trials.size
 

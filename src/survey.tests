@@ -1,12 +1,12 @@
 import ./figures
-import ./machine
+import ./tracing_machine
 import ./plain
 import ./plan
 import ./syntax
 
 // The plain way: the machine that keeps track of faults runs every trial, and all are kept.
 fn Survey.plain_findings(self, subjects: [Subject]) -> List<Finding> {
-  program = machine.compile(@steps, subjects.map(subject => subject.step))
+  program = tracing_machine.compile(@steps, subjects.map(subject => subject.step))
   var findings = List<Finding>()
   for i, sample in program.run(@seed, List.filled_by(@trial_count, done => done + 1)) {
     var results = copy sample.numbers

@@ -2,8 +2,8 @@
 // track of faults.
 import parallel
 import ./luck { Trial }
-import ./machine { Program }
-import ./rows
+import ./tracing_machine { Program }
+import ./tracing_rows
 import ./sample { Cause, blamed_on, total }
 import ./steps { StepId, Steps }
 import ./value { Fault }
@@ -24,14 +24,14 @@ const part_count = 16
 // The trials are in order, and come after any that it has traced.
 pub fn Tracer.trace(edit self, steps: Steps, seed: u64, trials: [Trial]) {
   if trials.is_empty() { return }
-  if @program is none { @program = machine.compile(steps, @outputs) }
+  if @program is none { @program = tracing_machine.compile(steps, @outputs) }
   program = @program else panic("it's just been compiled")
   output_count = @outputs.size
 
-  parts = trials.chunks(trials.size.ceil_div(part_count).round_up(rows.width)).list()
+  parts = trials.chunks(trials.size.ceil_div(part_count).round_up(tracing_rows.width)).list()
   found = parallel.map(parts, part => {
     var causes: Causes = List.filled(output_count, [])
-    for row in part.chunks(rows.width) {
+    for row in part.chunks(tracing_rows.width) {
       for i, sample in program.run(seed, row) { add(edit causes[i], sample.causes()) }
     }
 

@@ -1,7 +1,7 @@
-// Runs steps on rows that keep track of each lane's fault. It's slower than the engine, so it only
-// gets the trials that were invalid there.
+// Traces faults, by running steps on rows that keep track of each lane's. It's slower than the
+// engine, so it only gets the trials that were invalid there.
 import ./luck { Trial }
-import ./rows { Row, width }
+import ./tracing_rows { Row, width }
 import ./sample { Sample }
 import ./steps { Step, StepId, Steps }
 
@@ -54,7 +54,7 @@ pub fn Program.run(self, seed: u64, trials: [Trial]) -> List<Sample> {
   var samples = List.filled_by(@output_count, _ => Sample.with_room(trials.size))
   var machine = Machine.new(@row_count)
   for in_row in trials.chunks(width) {
-    rows.trial_keys(edit machine.keys, seed, in_row)
+    tracing_rows.trial_keys(edit machine.keys, seed, in_row)
     for instruction in @instructions {
       match instruction {
         :compute(step, into) => machine.compute(step, into)
@@ -68,7 +68,7 @@ pub fn Program.run(self, seed: u64, trials: [Trial]) -> List<Sample> {
 
 // A result goes into the spare row, which then trades places with its destination. So the
 // destination may also be an operand, and nothing is copied.
-type Machine { rows: List<Box<Row>>, spare: Box<Row>, keys: rows.Keys = [0; width] }
+type Machine { rows: List<Box<Row>>, spare: Box<Row>, keys: tracing_rows.Keys = [0; width] }
 
 fn Machine.new(row_count: Size) -> Machine {
   Machine { rows: List.filled_by(row_count, _ => Box.of(Row.new())), spare: Box.of(Row.new()) }
