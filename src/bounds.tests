@@ -1,6 +1,5 @@
 import ./luck
-import ./plan
-import ./syntax
+import ./plan { Plan }
 import ./value { Finite, Value }
 
 fn Span.holds(self, found: Value) -> Bool { found is :number(x) and @low <= x <= @high }
@@ -44,7 +43,7 @@ test "and so is one of small numbers, between the ends" (a: [i8; 3], b: [i8; 3])
 }
 
 fn is_always_valid(formula: Str) -> Bool {
-  planned = plan.build(syntax.parse("y = {formula}\nrate = normal(-1% to 2%)\nprice = 10 to 20"))
+  planned = Plan.of("y = {formula}\nrate = normal(-1% to 2%)\nprice = 10 to 20")
   spans(planned.steps)[planned.cell_steps[0]] is not none
 }
 

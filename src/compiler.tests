@@ -2,8 +2,7 @@ import random
 import ./engine { Engine }
 import ./leaning
 import ./plain
-import ./plan
-import ./syntax
+import ./plan { Plan }
 import ./value { Unary, Value }
 
 fn agrees(in_lane: F64, alone: Value) -> Bool {
@@ -12,10 +11,10 @@ fn agrees(in_lane: F64, alone: Value) -> Bool {
 
 // The outputs are the first `count` cells. With few of them, more values stay in the accumulator.
 fn check_against_replays(sheet: Str, count: Size) {
-  check_plan_against_replays(plan.build(syntax.parse(sheet)), count)
+  check_plan_against_replays(Plan.of(sheet), count)
 }
 
-fn check_plan_against_replays(planned: plan.Plan, count: Size) {
+fn check_plan_against_replays(planned: Plan, count: Size) {
   outputs = planned.cell_steps.first_items(count)
   program = compile(planned.steps, outputs.map(step => Output { step }))
   alone = List.filled_by(lanes.width, lane => planned.steps.evaluate(5, 301 + lane))
@@ -63,7 +62,7 @@ test "so do whole powers, in any order" {
 
 // Not all of these can be written in a sheet.
 test "so does a unary one" {
-  var planned = plan.build(syntax.parse("y = a\n{odd_inputs}"))
+  var planned = Plan.of("y = a\n{odd_inputs}")
   planned.cell_steps[0] = planned.steps.add(:unary(each(Unary.all), planned.cell_steps[0], 1))
   check_plan_against_replays(planned, 1)
 }
@@ -95,7 +94,7 @@ test "so do months, constants, and inputs whose ends are uncertain" {
 
 // Returns how many rows it needs, and whether it draws anything.
 fn needs_of_first_cell(sheet: Str) -> (Size, Bool) {
-  planned = plan.build(syntax.parse(sheet))
+  planned = Plan.of(sheet)
   program = compile(planned.steps, [Output { step: planned.cell_steps[0] }])
   (program.row_count, program.tasks.any(task => task is :draw(_)))
 }
@@ -112,7 +111,7 @@ test "a long recurrence needs only a few rows, besides a batch of draws" {
 
 // Every cell is an output, and every other one is ranked. Each input is pinned both ways.
 fn check_versions(sheet: Str) {
-  var planned = plan.build(syntax.parse(sheet))
+  var planned = Plan.of(sheet)
   var outputs = List<Output>()
   for i, step in planned.cell_steps { outputs.push(Output { step, is_ranked: i % 2 == 0 }) }
   lines = planned.steps.inputs_of(planned.cell_steps[0])
@@ -254,7 +253,7 @@ test "a block ends where a month does, and not in the middle of one" {
   sheet.add("\ntotal = 0")
   for i in 1..=10 { sheet.add(" + x{i}") }
   for i in 1..=10 { sheet.add("\nx{i} = 1 to 2") }
-  planned = plan.build(syntax.parse(sheet))
+  planned = Plan.of(sheet)
   answer = planned.cell_steps[0]
   needed = forms.needed_for(planned.steps, [answer])
   found = blocks(
@@ -274,7 +273,7 @@ test "a block ends where a month does, and not in the middle of one" {
 
 // For a pass that ranks all the answers, and pins the first one's inputs.
 fn rows_to_rank(sheet: Str) -> Size {
-  planned = plan.build(syntax.parse(sheet))
+  planned = Plan.of(sheet)
   var outputs =
     planned.answers.map(cells => Output { step: planned.cell_steps[cells[0]], is_ranked: true })
   lines = planned.steps.inputs_of(outputs[0].step)

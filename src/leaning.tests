@@ -1,11 +1,10 @@
 import math
 import ./gauge { Measure }
 import ./luck { group_count }
-import ./tracing_machine
 import ./plain
-import ./plan
+import ./plan { Plan }
+import ./sheets { samples_of }
 import ./survey { Subject, Survey }
-import ./syntax
 
 // The model pins nothing. It sorts ordinary trials by how an input came out, and measures the
 // answer in each of 64 equal shares of them, or for a chance, in those with each outcome.
@@ -53,9 +52,8 @@ test "a pin narrows an answer as much as picking out the trials where it came ou
     d = chance(75%) against k
     e = 0 to 5
     """
-  planned = plan.build(syntax.parse(sheet))
-  samples = tracing_machine.compile(planned.steps, planned.cell_steps)
-    .run(2, List.filled_by(trial_count, i => i + 1))
+  planned = Plan.of(sheet)
+  samples = samples_of(planned.steps, planned.cell_steps, trial_count, seed: 2)
   subject = Subject { step: planned.cell_steps[0], detail: :summary }
   findings = Survey { steps: planned.steps, seed: 1, trial_count }.findings([subject])
   ranked = findings[0].ranked else panic("it varies")
@@ -84,7 +82,7 @@ test "with nothing pinned, every value and fault is the one in the replay" (
   seed: u64,
   percent: Percent,
 ) {
-  planned = plan.build(syntax.parse(odd_members.replace("?", "{percent}%")))
+  planned = Plan.of(odd_members.replace("?", "{percent}%"))
   var outputs = planned.cell_steps.map(step => Output { step, is_ranked: true })
   pinnable = for_pins(planned.steps, edit outputs, planned.steps.inputs_of(planned.cell_steps[0]))
   for trial in 1..=10 {

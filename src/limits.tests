@@ -1,15 +1,4 @@
-import ./tracing_machine
-
-const trial_count = 20_000
-
-// The first cell's value in each trial, all of which have to be valid.
-fn values_of(sheet: Str, count: Size = trial_count, seed: u64 = 1) -> List<F64> {
-  planned = build(syntax.parse(sheet))
-  program = tracing_machine.compile(planned.steps, [planned.cell_steps[0]])
-  numbers = program.run(seed, List.filled_by(count, i => i + 1)).remove(0).numbers
-  expect numbers.size == count
-  numbers
-}
+import ./sheets { first_values, has_share_below, outcome }
 
 // The ends, and then the limits. Some of those are very near, and some are out of reach.
 const limited_ranges = [
@@ -28,7 +17,7 @@ const limited_ranges = [
 test "a range stays inside its limits, and still has 5% beyond each end" {
   (low, high, least, most) = each(limited_ranges)
   range = each("{low} to {high}", "normal({low} to {high})")
-  xs = values_of("x = {range} at least {least} at most {most}")
+  xs = first_values("x = {range} at least {least} at most {most}")
   expect xs.all(x => least < x < most)
   expect has_share_below(xs, low, 0.05) and has_share_below(xs, high, 0.95)
 }
@@ -36,17 +25,17 @@ test "a range stays inside its limits, and still has 5% beyond each end" {
 test "trials keep their order, and only those in a limit's own tail move" {
   (low, high, least, most) = each(limited_ranges)
   range = each("{low} to {high}", "normal({low} to {high})")
-  free = values_of("x = {range}")
-  raised = values_of("x = {range} at least {least}")
-  lowered = values_of("x = {range} at most {most}")
-  both = values_of("x = {range} at least {least} at most {most}")
+  free = first_values("x = {range}")
+  raised = first_values("x = {range} at least {least}")
+  lowered = first_values("x = {range} at most {most}")
+  both = first_values("x = {range} at least {least} at most {most}")
   for i, x in free {
     expect if x < low { x <= raised[i] < low } else { raised[i] == x }
     expect if x > high { high < lowered[i] <= x } else { lowered[i] == x }
     expect both[i] == if x < low { raised[i] } else { lowered[i] }
   }
 
-  expect List.filled_by(trial_count, i => i).sorted_by(i => free[i]).map(i => both[i]).is_sorted()
+  expect List.filled_by(free.size, i => i).sorted_by(i => free[i]).map(i => both[i]).is_sorted()
 }
 
 // The model throws away the trials that pass the limit. Sampling alone leaves gaps of up to 5%.
@@ -61,7 +50,7 @@ test "a tail is spread much as the trials that never passed the limit are" {
   )
 
   (free, limited) =
-    (values_of("x = {range}", 100_000), values_of("x = {range} at {word} {limit}", 100_000))
+    (first_values("x = {range}", 100_000), first_values("x = {range} at {word} {limit}", 100_000))
   for tenths in 1..10 {
     part = F64(tenths) / 10.0
     expect (share_of_tail(limited, end, limit, part) - share_of_tail(free, end, limit, part)).abs()
@@ -77,7 +66,7 @@ fn share_of_tail(xs: [F64], end: F64, limit: F64, part: F64) -> F64 {
 
 test "a tail thins out toward its limit, however little room it has" {
   limit = 20.0 + each(5.0, 0.1, 1e-5, 1e-10)
-  xs = values_of("x = {each("10 to 20", "normal(10 to 20)")} at most {limit}")
+  xs = first_values("x = {each("10 to 20", "normal(10 to 20)")} at most {limit}")
   expect 0.9 < share_of_tail(xs, 20.0, limit, 0.9) < 1.0
   expect share_of_tail(xs, 20.0, limit, 0.99) > 0.99
 }
@@ -86,7 +75,7 @@ test "rounding never carries a value past a limit that's next to its end" (a: i1
   (low, high) = (F64(a) / 7.0, (F64(a) + F64(b) + 1.0) / 7.0)
   (least, most) = (low.nextafter(-1e9), high.nextafter(1e9))
   for range in ["{low} to {high}", "normal({low} to {high})"] {
-    expect values_of("x = {range} at least {least} at most {most}", 200)
+    expect first_values("x = {range} at least {least} at most {most}", 200)
       .all(x => least <= x <= most)
   }
 }
@@ -99,15 +88,15 @@ test "a limit that no trial could reach changes nothing" {
     ("normal(10 to 20)", "at least -100"),
   )
 
-  expect values_of("x = {range} {limit}") == values_of("x = {range}")
+  expect first_values("x = {range} {limit}") == first_values("x = {range}")
 }
 
 test "ends that are formulas are limited as the same numbers would be" {
   (low, high, least, most) = each(limited_ranges)
   limits = "at least {least} at most {most}"
   ends = "a = {low} * sure\nb = {high} * sure\nsure = chance(100%)"
-  expect values_of("x = a to b {limits}\n{ends}", 500)
-    == values_of("x = {low} to {high} {limits}", 500)
+  expect first_values("x = a to b {limits}\n{ends}", 500)
+    == first_values("x = {low} to {high} {limits}", 500)
 }
 
 test outcome {
@@ -126,7 +115,7 @@ test outcome {
 }
 
 test "just the trials in which an end reaches its limit are invalid" {
-  planned = build(syntax.parse("x = 1 to top at most 4\ntop = floor(u)\nu = uniform(1 to 6)"))
+  planned = Plan.of("x = 1 to top at most 4\ntop = floor(u)\nu = uniform(1 to 6)")
   for trial in 1..=500 {
     values = planned.steps.evaluate(1, trial)
     :number(top) = values[planned.cell_steps[1]] else panic("it's always valid")

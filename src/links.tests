@@ -1,23 +1,7 @@
 import math
 import random
 import ./luck { Draw }
-import ./tracing_machine
-import ./plan
-import ./syntax
-
-// Each name's valid values, in the first trials.
-fn run(sheet: Str, trial_count: Size, seed: u64 = 1) -> Map<Text, List<F64>> {
-  planned = plan.build(syntax.parse(sheet))
-  program = tracing_machine.compile(planned.steps, planned.cell_steps)
-  var values = Map<Text, List<F64>>()
-  for id, sample in program.run(seed, List.filled_by(trial_count, i => i + 1)) {
-    values[planned.layout.cells[id].title()] = sample.numbers
-  }
-
-  values
-}
-
-fn of(values: Map<Text, List<F64>>, name: Str) -> [F64] { values.get(name) else panic("a name") }
+import ./sheets { Values, first_values, has_share_below }
 
 fn correlation(xs: [F64], ys: [F64]) -> F64 {
   (x_mean, y_mean) = (math.sum(xs) / F64(xs.size), math.sum(ys) / F64(ys.size))
@@ -43,7 +27,7 @@ test "the strength is the correlation between normal members, and others are ind
     y[m] = -1 to 1 with w[m]
     alone = -1 to 1
     """
-  values = run(sheet, 40_000)
+  values = Values.of(sheet, 40_000)
   for (first, second, sign) in [
     ("a", "b", 1.0),
     ("a", "c", -1.0),
@@ -54,7 +38,7 @@ test "the strength is the correlation between normal members, and others are ind
     ("a", "x[1]", 0.0),
     ("a", "alone", 0.0),
   ] {
-    expect (correlation(of(values, first), of(values, second)) - sign * strength).abs() < 0.02
+    expect (correlation(values.named(first), values.named(second)) - sign * strength).abs() < 0.02
   }
 }
 
@@ -70,12 +54,8 @@ test "a member keeps its own range or odds" {
   )
 
   sheet = "x = {input} {each("with", "against")} k\nk = link({each("30%", "99%", "100%")})"
-  xs = of(run(sheet, 20_000), "x")
-  expect xs.size == 20_000
-  for (limit, share) in limits {
-    seen = F64(xs.count(x => x < limit)) / 20_000.0
-    expect (seen - share).abs() <= 4.0 * (share * (1.0 - share) / 20_000.0).sqrt()
-  }
+  xs = first_values(sheet)
+  for (limit, share) in limits { expect has_share_below(xs, limit, share) }
 }
 
 // Each name is between 0 and 1, and is made from the last few, so there are long ways to a link.
@@ -106,10 +86,10 @@ test "in any sheet that's accepted, a linked chance is yes as often as its odds 
   var accepted = 0
   for seed in 0..200 {
     var rng = random.new(u64(seed))
-    values = run(any_sheet_of_odds(edit rng), 4000) catch _ { continue }
+    values = Values.of(any_sheet_of_odds(edit rng), 4000) catch _ { continue }
     accepted += 1
     for (month, is_high) in [(1, false), (1, true), (2, false), (2, true)] {
-      (odds, wins) = (of(values, "odds[{month}]"), of(values, "win[{month}]"))
+      (odds, wins) = (values.named("odds[{month}]"), values.named("win[{month}]"))
       var surplus = 0.0
       for i, own in odds {
         if (own > 0.5) == is_high { surplus += wins[i] - own }
@@ -145,7 +125,7 @@ test "every shape falls at the percentile that a normal range would" (
   (sign, strength) = (if is_against { -1.0 } else { 1.0 }, F64(percent) / 100.0)
   membership = "{if is_against { "against" } else { "with" }} k\nk = link({percent}%)"
   found = ["normal(-1 to 1)", "1 to 100", "-100 to -1", "uniform(2 to 6)", "chance(30%)"].map(
-    input => copy of(run("x = {input} {membership}", 20, seed), "x")
+    input => first_values("x = {input} {membership}", 20, seed)
   )
   for i in 0..20 {
     key = luck.trial_key(seed, u64(i + 1))
@@ -176,20 +156,20 @@ test "at 0%, a member has exactly the values that it has unlinked" (seed: u64) {
   for input in inputs {
     sheet = "k = link(0%)\nz = uniform(0 to 1)\nx = {input}"
     for word in ["with", "against"] {
-      expect run("{sheet} {word} k", 300, seed) == run(sheet, 300, seed)
+      expect Values.of("{sheet} {word} k", 300, seed) == Values.of(sheet, 300, seed)
     }
   }
 }
 
 test "at 100%, members are exactly at the link's percentile, or the opposite one" (seed: u64) {
   sheet = "k = link(100%)\nup = uniform(0 to 1) with k\ndown = uniform(0 to 1) against k"
-  ends = run("{sheet}\nopposite = 1 - k", 300, seed)
-  expect of(ends, "up") == of(ends, "k") and of(ends, "down") == of(ends, "opposite")
+  ends = Values.of("{sheet}\nopposite = 1 - k", 300, seed)
+  expect ends.named("up") == ends.named("k") and ends.named("down") == ends.named("opposite")
   for input in inputs {
     for word in ["with", "against"] {
       members = "x = {input} {word} k\ny = {input} {word} k"
-      values = run("k = link(100%)\nz = uniform(0 to 1)\n{members}", 300, seed)
-      expect of(values, "x") == of(values, "y")
+      values = Values.of("k = link(100%)\nz = uniform(0 to 1)\n{members}", 300, seed)
+      expect values.named("x") == values.named("y")
     }
   }
 }
@@ -201,20 +181,22 @@ test "no other input changes when one is linked, unlinked or invalid" (percent: 
     a = 1 to 9 with k
     b = chance(40%) against k
     """
-  expected = run(others, 100)
+  expected = Values.of(others, 100)
   for input in inputs[..] + ["9 to 1", "0.5 to z", "chance(2 * z)", "1 to (1 / 0)"] {
-    values = run("x = {input} with k\n{others}", 100)
-    expect expected.all((name, numbers) => numbers.size == 100 and of(values, name) == numbers)
+    values = Values.of("x = {input} with k\n{others}", 100)
+    expect expected.by_name.all(
+      (name, numbers) => numbers.size == 100 and values.named(name) == numbers
+    )
   }
 }
 
 test "no other input changes when one gains, changes or loses a limit" (seed: u64) {
   others = "k = link(60%)\nz = uniform(2 to 9)\na = 1 to 9 at most 10 with k\nb = chance(40%)"
-  expected = run(others, 100, seed)
+  expected = Values.of(others, 100, seed)
   for limits in ["", "at least 0.5", "at most 5", "at least 0.9 at most 20", "at least 30"] {
     for membership in ["", "with k"] {
-      values = run("x = 1 to z {limits} {membership}\n{others}", 100, seed)
-      expect expected.all((name, numbers) => of(values, name) == numbers)
+      values = Values.of("x = 1 to z {limits} {membership}\n{others}", 100, seed)
+      expect expected.by_name.all((name, numbers) => values.named(name) == numbers)
     }
   }
 }

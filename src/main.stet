@@ -4,10 +4,9 @@ import cli
 import io
 import system
 import ./luck { Trial }
-import ./plan
+import ./plan { Plan }
 import ./replay
 import ./report
-import ./syntax
 
 type TrialCount = Int where it >= 1
 
@@ -38,7 +37,7 @@ fn main() -> u8 {
   }
 
   text = bytes.utf8() else return complain(exit_unreadable, "the sheet isn't UTF-8 text")
-  planned = plan.build(syntax.parse(text)) catch mistake {
+  planned = Plan.of(text) catch mistake {
     return complain(exit_no_answer, "line {mistake.line}: {mistake.message}")
   }
 

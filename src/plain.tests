@@ -5,10 +5,10 @@ import ./distribution { Distribution }
 import ./gauge { Measure }
 import ./jumps { Gaps }
 import ./luck { Draw, Group, Trial, group_count }
-import ./tracing_machine
 import ./moments { Moments }
 import ./ranking { Gain }
 import ./steps { StepId, Steps }
+import ./tracing_machine
 
 // Returns steps in which the input on this line is a constant, and the answer's step among them.
 pub fn with_pin(free: Steps, answer: StepId, line: Size?, group: Group) -> (Steps, StepId) {

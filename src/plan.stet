@@ -32,7 +32,9 @@ pub fn Plan.title(self, line: Size) -> Str { @titles.get(line) else panic("a for
 // A name that only stands for a range has the same step, and so the same limits.
 pub fn Plan.limits_of(self, cell: CellId) -> [F64] { @limits.get(@cell_steps[cell]) else [] }
 
-pub fn build(sheet: Sheet) -> Plan {
+// Fails with the first mistake in the sheet.
+pub fn Plan.of(text: Str) -> Plan {
+  sheet = syntax.parse(text)
   layout = Layout.of(sheet)
   var draft = Draft { layout, nodes: List.filled(layout.cells.size, Node.pending) }
   var node_months = List.filled(layout.cells.size, 0)

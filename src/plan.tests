@@ -1,25 +1,4 @@
-import ./value { Value }
-
-// The value of each cell, or why the sheet is refused.
-fn outcome(text: Str) -> Text {
-  plan = build(syntax.parse(text)) catch mistake { return "{mistake.line}: {mistake.message}" }
-  values = plan.steps.evaluate(1, 1)
-  var parts = List<Text>()
-  for id, cell in plan.layout.cells {
-    if cell.name != "months" {
-      parts.push("{cell.title()}={shown(values[plan.cell_steps[id]])}")
-    }
-  }
-
-  parts.join(" ")
-}
-
-fn shown(cell: Value) -> Text {
-  match cell {
-    :number(x) => "{x}"
-    :invalid(fault) => "{fault.reason.name}@{fault.line}"
-  }
-}
+import ./sheets { first_values, has_share_below, outcome }
 
 test "formulas can be in any order" {
   expect outcome("c = a * b\nb = a + 1\na = 2") == "c=6 b=3 a=2"
@@ -48,21 +27,6 @@ test "a name is defined exactly once" {
   expect outcome("a = 1\n\na = 2") == "3: `a` is already defined on line 1"
 }
 
-// The first cell's value in each of 10,000 trials, all of which have to be valid.
-fn draws(text: Str) -> List<F64> {
-  plan = build(syntax.parse(text))
-  List.filled_by(10_000, i => {
-    :number(x) = plan.steps.evaluate(1, i + 1)[plan.cell_steps[0]] else panic("an invalid trial")
-    x
-  })
-}
-
-// The margin is four standard errors.
-fn has_share_below(xs: [F64], limit: F64, share: F64) -> Bool {
-  seen = F64(xs.count(x => x < limit)) / F64(xs.size)
-  (seen - share).abs() <= 4.0 * (share * (1.0 - share) / F64(xs.size)).sqrt()
-}
-
 test "a range has 5% below its low, 5% above its high, and the right middle" {
   (range, low, middle, high) = each(
     ("1 to 100", 1.0, 10.0, 100.0),
@@ -73,16 +37,16 @@ test "a range has 5% below its low, 5% above its high, and the right middle" {
     ("normal(1 to 99)", 1.0, 50.0, 99.0),
   )
 
-  xs = draws("x = {range}")
+  xs = first_values("x = {range}")
   expect has_share_below(xs, low, 0.05) and has_share_below(xs, high, 0.95)
   expect has_share_below(xs, middle, 0.5)
 }
 
 test "uniform ranges and chances" {
-  xs = draws("x = uniform(2 to 6)")
+  xs = first_values("x = uniform(2 to 6)")
   expect xs.all(x => 2.0 <= x <= 6.0) and has_share_below(xs, 3.0, 0.25)
-  expect has_share_below(draws("x = chance(30%)"), 0.5, 0.7)
-  expect has_share_below(draws("x = chance(p)\np = uniform(0 to 40%)"), 0.5, 0.8)
+  expect has_share_below(first_values("x = chance(30%)"), 0.5, 0.7)
+  expect has_share_below(first_values("x = chance(p)\np = uniform(0 to 40%)"), 0.5, 0.8)
   expect outcome("a = chance(0)\nb = chance(1)\nc = 0.1 to 0.1") == "a=0 b=1 c=0.1"
 }
 
@@ -92,13 +56,13 @@ test "a range or a chance that makes no sense is invalid" {
 }
 
 test "a name has one value within a trial, and two names have two" {
-  expect draws("zero = x - x\nx = 1 to 1000").all(x => x == 0.0)
-  expect draws("zero = y - x\ny = x\nx = -5 to 5").all(x => x == 0.0)
-  expect draws("gap = y - x\ny = 1 to 9\nx = 1 to 9").all(x => x != 0.0)
+  expect first_values("zero = x - x\nx = 1 to 1000").all(x => x == 0.0)
+  expect first_values("zero = y - x\ny = x\nx = -5 to 5").all(x => x == 0.0)
+  expect first_values("gap = y - x\ny = 1 to 9\nx = 1 to 9").all(x => x != 0.0)
 }
 
 test "other lines don't change an input's luck" {
-  expect draws("y = x\nx = 1 to 9") == draws("y = x\nother = 1 to 9\n\nx = 1 to 9")
+  expect first_values("y = x\nx = 1 to 9") == first_values("y = x\nother = 1 to 9\n\nx = 1 to 9")
 }
 
 test "a recurrence runs forward from its starting value" {
@@ -168,8 +132,8 @@ test "a circle through the months is refused" {
 }
 
 test "a monthly input is drawn afresh each month, and any other keeps its value" {
-  expect draws("gap = x[1] - x[2]\nmonths = 2\nx[m] = 1 to 9").all(x => x != 0.0)
-  expect draws("gap = x[1] - x[2]\nmonths = 2\nx[m] = y\ny = 1 to 9").all(x => x == 0.0)
+  expect first_values("gap = x[1] - x[2]\nmonths = 2\nx[m] = 1 to 9").all(x => x != 0.0)
+  expect first_values("gap = x[1] - x[2]\nmonths = 2\nx[m] = y\ny = 1 to 9").all(x => x == 0.0)
 }
 
 // The margin is four standard errors of real draws, and one more for rounding.
@@ -178,7 +142,7 @@ test "a monthly input's pins are spread as its draws are, even far into the tail
   extra_months: u8,
 ) {
   sheet = "y = sum(x{name})\nmonths = {1 + Int(extra_months)}\nx{name}[m] = uniform(0 to 1)"
-  plan = build(syntax.parse(sheet))
+  plan = Plan.of(sheet)
   var pins = List<F64>()
   for step in plan.steps.with_turns(plan.steps.turns_for(plan.cell_steps[0])).list {
     :draw(draw) = step else continue
@@ -200,7 +164,7 @@ test "the answers are those after show, or else the last formula" {
 }
 
 fn answers(text: Str) -> List<Text> {
-  plan = build(syntax.parse(text))
+  plan = Plan.of(text)
   plan.answers.map(answer => answer.map(id => plan.layout.cells[id].title()).join(" "))
 }
 

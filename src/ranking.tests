@@ -1,13 +1,12 @@
 import math
 import random
-import ./tracing_machine
-import ./plan
-import ./syntax
+import ./plan { Plan }
+import ./sheets { samples_of }
 
 // Ranks the inputs of the first formula. By default, it's with the fewest trials that a ranking
 // runs.
 fn ranked(sheet: Str, measure: Measure = :range, trial_count: Size = 1) -> List<(Text, F64)> {
-  planned = plan.build(syntax.parse(sheet))
+  planned = Plan.of(sheet)
   answer = planned.cell_steps[0]
   var rankings = [Ranking.by_measure(planned.steps, answer, measure, 0.0)]
   finish(edit rankings, planned.steps, 1, group_size_for(trial_count))
@@ -89,10 +88,9 @@ test "a monthly input narrows an answer by about what it really would, whatever 
     cash[m] = cash[m - 1] + ?[m] - 90
     is_low[m] = ?[m] < 70
     """.replace("?", name)
-  planned = plan.build(syntax.parse(sheet))
-  results = tracing_machine.compile(planned.steps, [planned.cell_steps[1]])
-    .run(2, List.filled_by(20_000, i => i + 1))[0].numbers
-  odds = math.sum(results) / 20_000.0
+  planned = Plan.of(sheet)
+  events = samples_of(planned.steps, [planned.cell_steps[1]], 20_000, seed: 2)[0].numbers
+  odds = math.sum(events) / 20_000.0
   left = if measure == :range {
     0.9 * (1.0 + 9.0 * (2.0 * odds - 0.5).clamp(0.0, 1.0)) / (10.0 - 1.0 / odds)
   } else {
@@ -122,7 +120,7 @@ test "one month is ranked as a lone input is, whatever else is ranked with it" {
   narrowings = ["m", "{month}"].map(scope => {
     total = if scope == "m" { "sum(x)" } else { "z" }
     sheet = "all = {total}\ny = x[{month}] * z\nmonths = 6\nx[{scope}] = {input}\nz = 1 to 9"
-    planned = plan.build(syntax.parse(sheet))
+    planned = Plan.of(sheet)
     var rankings = planned.cell_steps[..2].map(answer => {
       Ranking.by_measure(planned.steps, answer, :deviation, 0.0)
     })
@@ -227,7 +225,7 @@ test "the top input is the one most worth pinning by the heading's measure, wher
     a = chance({a.odds})
     b = chance({b.odds})
     """
-  planned = plan.build(syntax.parse(sheet))
+  planned = Plan.of(sheet)
   by_range = Ranking.by_measure(planned.steps, planned.cell_steps[0], :range, 0.0)
   group_size = group_size_for(each(16_384, 100_000))
   [some(shown)] = conclude([by_range], planned.steps, seed, group_size) else panic("it varies")
@@ -321,7 +319,7 @@ test "a spread too wide for a float is still measured" {
 }
 
 test "answers beyond the first pass are ranked too" {
-  planned = plan.build(syntax.parse("months = {rankings_in_a_pass + 1}\nx[m] = 1 to 2"))
+  planned = Plan.of("months = {rankings_in_a_pass + 1}\nx[m] = 1 to 2")
   var rankings =
     planned.cell_steps[1..].map(step => Ranking.by_measure(planned.steps, step, :range, 0.0))
   finish(edit rankings, planned.steps, 1, group_size_for(1))
@@ -329,7 +327,7 @@ test "answers beyond the first pass are ranked too" {
 }
 
 test "a group whose gauges trim too much is run again, and is only watched once" {
-  planned = plan.build(syntax.parse("x = 1 to 2"))
+  planned = Plan.of("x = 1 to 2")
   answer = planned.cell_steps[0]
   rankings = [Ranking.by_measure(planned.steps, answer, :range, 0.0)]
   pass = Pass.next(rankings, planned.steps, [answer], 1, 2048) else panic("it isn't finished")
@@ -353,7 +351,7 @@ fn long_sum_as_shown(more: Str, may_estimate: Bool) -> (List<(Size, F64)>, Int) 
   for i in 2..=40 { sheet.add(" + x{i}") }
   sheet.add(" {more})")
   for i in 1..=40 { sheet.add("\nx{i} = uniform(0 to {i})") }
-  planned = plan.build(syntax.parse("{sheet}\nmonths = 3\nc[m] = 1 to 20"))
+  planned = Plan.of("{sheet}\nmonths = 3\nc[m] = 1 to 20")
   answer = planned.cell_steps[3]
   by_range = Ranking.by_measure(planned.steps, answer, :range, 0.0)
 
@@ -454,7 +452,7 @@ test "a monthly link only leans in the months of a member that the answer uses" 
     w[m] = link(90%)
     x[m] = 1 to 9 with w[m]
     """
-  planned = plan.build(syntax.parse(sheet))
+  planned = Plan.of(sheet)
   var rankings = planned.cell_steps[..2].map(answer => {
     Ranking.by_measure(planned.steps, answer, :range, 0.0)
   })

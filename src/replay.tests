@@ -5,9 +5,8 @@ import random
 import ./bounds
 import ./compiler
 import ./engine { Engine }
-import ./tracing_machine
 import ./sample { Sample }
-import ./syntax
+import ./sheets { samples_of }
 import ./value { Value }
 
 const month_count = 3
@@ -141,9 +140,8 @@ test "a trial comes to what the model says, alone or in its lane" (seed: u64) {
   var rng = random.new(seed), formulas = List<Term>()
   for name in inputs.size..name_count { formulas.push(any_term(edit rng, name, 3)) }
   lines = shuffled_lines(edit rng, formulas)
-  sheet = plan.build(syntax.parse(lines.join("\n")))
-  samples =
-    tracing_machine.compile(sheet.steps, sheet.cell_steps).run(seed, List.filled_by(12, i => i + 1))
+  sheet = Plan.of(lines.join("\n"))
+  samples = samples_of(sheet.steps, sheet.cell_steps, 12, seed)
   program = compiler.compile(sheet.steps, sheet.cell_steps.map(step => compiler.Output { step }))
   var engine = Engine.new(program, seed), rows = List.filled(sheet.cell_steps.size, List<F64>())
   engine.run(1, (output, _, row) => rows[output].extend(row))

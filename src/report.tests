@@ -1,11 +1,8 @@
 import random
-import ./syntax
 import ./value { Finite, Value }
 
-fn planned(sheet: Str) -> Plan { plan.build(syntax.parse(sheet)) }
-
 fn report(sheet: Str, trial_count: Size = 1000) -> Text {
-  write(planned(sheet), 1, trial_count).text
+  write(Plan.of(sheet), 1, trial_count).text
 }
 
 // The last cell's value in one trial that's run alone.
@@ -25,7 +22,7 @@ test "each percentile names a trial that has its value, even among invalid ones"
   for line in report(flawed).lines() {
     [percent, shown, trial] = line.words().list() else continue
     if not percent.ends_with("%") { continue }
-    expect alone(planned(flawed), trial.to_int() else panic("a trial")) is :number(x)
+    expect alone(Plan.of(flawed), trial.to_int() else panic("a trial")) is :number(x)
       and figures.rounded(x, 3) == shown
     checked += 1
   }
@@ -34,7 +31,7 @@ test "each percentile names a trial that has its value, even among invalid ones"
 }
 
 test "invalid trials are counted under the formula where each went wrong" {
-  sheet = planned(flawed)
+  sheet = Plan.of(flawed)
   var by_line = List.filled(4, List<Int>())
   for trial in 1..=1000 {
     if alone(sheet, trial) is :invalid(fault) { by_line[fault.line].push(trial) }
@@ -77,12 +74,12 @@ test "a monthly answer has a line for each month, and then its last month in ful
       1 in every valid trial
 
     """
-  expect write(planned("months = 4\nx[m] = 1 / (m - 3)"), 1, 10)
+  expect write(Plan.of("months = 4\nx[m] = 1 / (m - 3)"), 1, 10)
     == Report { text: expected, lacks_an_answer: true }
 }
 
 test "a month's line has its percentiles, and the size of a batch makes no difference" {
-  sheet = planned("months = 5\nx[m] = uniform(0 to (100 * m))")
+  sheet = Plan.of("months = 5\nx[m] = uniform(0 to (100 * m))")
   survey = Survey { steps: sheet.steps, seed: 1, trial_count: 4000 }
   months = survey.findings(subjects_of(sheet))
   expect Survey { ..survey, numbers_at_once: 8000 }.findings(subjects_of(sheet)) == months
@@ -121,7 +118,7 @@ test "a link is reported and ranked as `uniform(0 to 1)` is" {
 
 test "a condition is shown as its odds" {
   sheet = "wins = chance(30%)"
-  wins = List.filled_by(1000, i => alone(planned(sheet), i + 1) == :number(1.0))
+  wins = List.filled_by(1000, i => alone(Plan.of(sheet), i + 1) == :number(1.0))
   lines = report(sheet).lines().map(line => line.words().list().join(" "))
   for (line, label, outcome) in [(4, "yes (1)", true), (5, "no (0)", false)] {
     (count, first) =
@@ -150,7 +147,7 @@ test "any range at all gets a report" (a: Finite, b: Finite, is_uniform: Bool) {
 
 // What the last ranking in a full-size report is by, and each input's percent, in order.
 fn ranking_in(sheet: Str, seed: u64 = 1, trial_count: Size = 100_000) -> (Text, List<(Text, Int)>) {
-  lines = write(planned(sheet), seed, trial_count).text.lines().map(line => "{line.trim()}")
+  lines = write(Plan.of(sheet), seed, trial_count).text.lines().map(line => "{line.trim()}")
   at = lines.find_last_where(line => line.starts_with("Pinning")) else panic("it's ranked")
   percents: List<(Text, Int)> = lines[at + 1..].map(line => {
     [name, percent, ..] = line.words().list() else panic("a row of the ranking")

@@ -1,6 +1,5 @@
 import random
 import ./plan { Plan }
-import ./syntax
 
 // `total` has 60 terms, which nearly cancel.
 fn with_long_sum(formula: Str) -> Plan {
@@ -10,7 +9,7 @@ fn with_long_sum(formula: Str) -> Plan {
     sheet.add("\nx{i} = uniform({if i % 5 < 2 { "3e9 to 3.1e9" } else { "2e9 to 2.1e9" }})")
   }
 
-  plan.build(syntax.parse(sheet))
+  Plan.of(sheet)
 }
 
 fn regrouped(planned: Plan) -> Regrouped? {
@@ -62,7 +61,7 @@ test "there's no estimate of what can jump, overflow or be invalid" {
 test "a sum is left alone if it's short, or if each pin changes all its terms" {
   sheet = "months = 100\nrate = 0.5 to 2\nx[m] = rate * m\na = 1 to 2\nb = 1 to 2"
   formula = each("sum(x)", "a + b + rate")
-  expect regrouped(plan.build(syntax.parse("y = {formula}\n{sheet}"))) is none
+  expect regrouped(Plan.of("y = {formula}\n{sheet}")) is none
 }
 
 test "the error holds for terms of any sizes, and formulas that magnify it" (seed: u64) {
@@ -75,7 +74,7 @@ test "the error holds for terms of any sizes, and formulas that magnify it" (see
     inputs.add("\nx{i} = uniform(1e{decade} to 1.001e{decade})")
   }
 
-  planned = plan.build(syntax.parse(sheet + inputs))
+  planned = Plan.of(sheet + inputs)
   found = regrouped(planned) else panic("it's worth it")
   estimate = found.estimates[0] else panic("it's the only answer")
   for trial in 1..=20 {

@@ -1,14 +1,13 @@
 import ./figures
-import ./tracing_machine
 import ./plain
-import ./plan
-import ./syntax
+import ./plan { Plan }
+import ./sheets { samples_of }
 
 // The plain way: the machine that keeps track of faults runs every trial, and all are kept.
 fn Survey.plain_findings(self, subjects: [Subject]) -> List<Finding> {
-  program = tracing_machine.compile(@steps, subjects.map(subject => subject.step))
+  outputs = subjects.map(subject => subject.step)
   var findings = List<Finding>()
-  for i, sample in program.run(@seed, List.filled_by(@trial_count, done => done + 1)) {
+  for i, sample in samples_of(@steps, outputs, @trial_count, @seed) {
     var results = copy sample.numbers
     for each in sample.invalid { results.insert(each.trial - 1, F64.nan()) }
     findings.push(match subjects[i].detail {
@@ -63,7 +62,7 @@ const sheet = """
   """
 
 test "a survey finds what keeping every trial does, wherever rows, parts and rounds end" {
-  planned = plan.build(syntax.parse(sheet))
+  planned = Plan.of(sheet)
   trial_count = each(1, width - 1, width, width + 1, 1025, 5000)
   check_survey(
     Survey { steps: planned.steps, seed: 5, trial_count, pilot_size: 256 },
@@ -72,7 +71,7 @@ test "a survey finds what keeping every trial does, wherever rows, parts and rou
 }
 
 test "the sizes of the pilot and of a batch make no difference" {
-  planned = plan.build(syntax.parse(sheet))
+  planned = Plan.of(sheet)
   (pilot_size, numbers_at_once) = each((1, 1 << 24), (700, 1), (100, 4000))
   survey = Survey { steps: planned.steps, seed: 2, trial_count: 900, pilot_size, numbers_at_once }
   check_survey(survey, planned.cell_steps)
@@ -95,7 +94,7 @@ const ranked_sheet = """
 
 test "the gains are those of running the whole sheet again for each pin" {
   set_time_limit(120s)
-  planned = plan.build(syntax.parse(ranked_sheet))
+  planned = Plan.of(ranked_sheet)
   subjects =
     planned.answers.map(cells => Subject { step: planned.cell_steps[cells[0]], detail: :summary })
   (trial_count, pilot_size) = each((1000, 10), (20_000, 2048))
@@ -129,7 +128,7 @@ test "a risk's ranking is by standard deviation just when the 90% range would mi
     luck = uniform(0 to 1)
     loss = 100k to 5M
     """
-  planned = plan.build(syntax.parse(text))
+  planned = Plan.of(text)
   subject = Subject { step: planned.cell_steps[0], detail: :summary }
   findings = Survey { steps: planned.steps, seed, trial_count: 4000 }.findings([subject])
   check_ranking(planned.steps, subject.step, findings[0], seed, 4000)
@@ -142,7 +141,7 @@ test "a ranking is by standard deviation just when its range ends too near a jum
     base = 100 to 200
     luck = uniform(0 to 1)
     """
-  planned = plan.build(syntax.parse(text))
+  planned = Plan.of(text)
   subject = Subject { step: planned.cell_steps[0], detail: :summary }
   findings = Survey { steps: planned.steps, seed: 1, trial_count: 4000 }.findings([subject])
   check_ranking(planned.steps, subject.step, findings[0], 1, 4000)
@@ -164,7 +163,7 @@ const sheet_of_chances = """
 
 test "only a lone draw with fixed odds is weighed by them, and only for a standard deviation" {
   set_time_limit(120s)
-  planned = plan.build(syntax.parse(sheet_of_chances))
+  planned = Plan.of(sheet_of_chances)
   subjects =
     planned.answers.map(cells => Subject { step: planned.cell_steps[cells[0]], detail: :summary })
   findings = Survey { steps: planned.steps, seed: 3, trial_count: 1000 }.findings(subjects)

@@ -2,10 +2,10 @@
 // track of faults.
 import parallel
 import ./luck { Trial }
-import ./tracing_machine { Program }
-import ./tracing_rows
 import ./sample { Cause, blamed_on, total }
 import ./steps { StepId, Steps }
+import ./tracing_machine { Program }
+import ./tracing_rows
 import ./value { Fault }
 
 // Most sheets have no invalid trials, so there's no program until there's one.

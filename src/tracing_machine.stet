@@ -1,9 +1,9 @@
 // Traces faults, by running steps on rows that keep track of each lane's. It's slower than the
 // engine, so it only gets the trials that were invalid there.
 import ./luck { Trial }
-import ./tracing_rows { Row, width }
 import ./sample { Sample }
 import ./steps { Step, StepId, Steps }
+import ./tracing_rows { Row, width }
 
 type RowId = Size
 

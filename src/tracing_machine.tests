@@ -1,6 +1,5 @@
 import ./plan { Plan }
 import ./sample { Invalid }
-import ./syntax
 
 const sheet = """
   months = 3
@@ -19,7 +18,7 @@ fn trials(first: Trial, count: Size) -> List<Trial> { List.filled_by(count, i =>
 
 test "every trial has the result that it has alone, wherever rows end" {
   trial_count = each(1, width - 1, width, width + 1, 3 * width + 7)
-  planned = plan.build(syntax.parse(sheet))
+  planned = Plan.of(sheet)
   samples = compile(planned.steps, planned.cell_steps).run(5, trials(1, trial_count))
   alone = List.filled_by(trial_count, i => planned.steps.evaluate(5, i + 1))
   for cell, step in planned.cell_steps {
@@ -36,7 +35,7 @@ test "every trial has the result that it has alone, wherever rows end" {
 }
 
 fn program_for_first_cell(text: Str) -> Program {
-  planned = plan.build(syntax.parse(text))
+  planned = Plan.of(text)
   compile(planned.steps, planned.cell_steps[..1])
 }
 
