@@ -1,6 +1,6 @@
 // Keeps a range within its limits. Its ends still have 5% of the trials beyond them, so only those
 // trials move: each tail is squeezed into the room between its end and its limit.
-part of plan
+part of draft
 
 // A range's ends, and where between or beyond them it would fall without limits.
 data Range { kind: RangeKind, low: NodeId, high: NodeId, position: NodeId, line: Size }
@@ -33,7 +33,7 @@ spec fn is_within(x: F64, limits: Limits) -> Bool {
   (if limits.least is some(least) { x >= least }) and (if limits.most is some(most) { x <= most })
 }
 
-// The run has a value for each node, as `put_in_order` gives it.
+// The run has a value for each node, as `Order.to_steps` gives it.
 spec fn follows_nodes(run: Run, nodes: [Node]) -> Bool {
   every id, node in nodes {
     if node is :step(step) { identical(run.at(id), run.result_of(step)) }

@@ -1,4 +1,5 @@
 import ./sheets { first_values, has_share_below, outcome }
+import ./luck
 
 test "formulas can be in any order" {
   expect outcome("c = a * b\nb = a + 1\na = 2") == "c=6 b=3 a=2"
