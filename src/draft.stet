@@ -7,7 +7,7 @@ import ./links { Kind, Member, Position }
 import ./luck { Draw, Shape }
 import ./meaning { Run }
 import ./steps { Step }
-import ./syntax { Expr, Formula, Limits, Month, RangeKind, Sheet, Total }
+import ./syntax { Expr, Limits, Membership, Month, RangeKind, Sheet, Total }
 import ./tokens { Mistake }
 import ./value { Binary, Fault, Finite }
 
@@ -20,7 +20,7 @@ pub type Draft {
   pub readonly layout: Layout,
   pub readonly nodes: List<Node>,
   pub readonly node_months: List<Int>,  // of the cell that each was written for, or else 0
-  pub readonly members: List<Member> = [],
+  pub readonly members: List<MemberCell> = [],
 
   // A monthly formula's total is the same in every month, so it's only added up once.
   totals: Map<(Total, Text, Place), NodeId> = Map(),
@@ -35,14 +35,14 @@ pub fn Draft.of(sheet: Sheet) -> Draft {
   }
 
   for id, cell in layout.cells {
-    draft.nodes[id] = :same_as(draft.lower_cell(cell, sheet))
+    draft.nodes[id] = :same_as(draft.lower_cell(id, cell, sheet))
     draft.node_months.grow_to(draft.nodes.size, cell.month else 0)
   }
 
   draft
 }
 
-fn Draft.lower_cell(edit self, cell: Cell, sheet: Sheet) -> NodeId {
+fn Draft.lower_cell(edit self, id: CellId, cell: Cell, sheet: Sheet) -> NodeId {
   line = cell.line
   place = Place { line, month: cell.month }
   match sheet.formulas[cell.formula].body {
@@ -50,15 +50,18 @@ fn Draft.lower_cell(edit self, cell: Cell, sheet: Sheet) -> NodeId {
     :range(kind, low, high) => {
       shape: Shape = if kind == :uniform { :flat } else { :bell }
       ends = (@lower(low, place), @lower(high, place))
-      position = @position(cell, shape, sheet, :range(ends.0, ends.1))
+      position = @position(id, cell, shape, sheet, :range(ends.0, ends.1))
       range = Range { kind, low: ends.0, high: ends.1, position, line }
       @limited_range(range, sheet.formulas[cell.formula].limits)
     }
     :chance(probability) => {
       odds = @lower(probability, place)
-      @chance(odds, @position(cell, :flat, sheet, :chance(odds)), line)
+      @chance(odds, @position(id, cell, :flat, sheet, :chance(odds)), line)
     }
-    :link(_) => @range(:uniform, @number(0.0), @number(1.0), @draw(cell, :flat), line)
+    :link(_) => {
+      (low, high) = (@number(0.0), @number(1.0))
+      @range(Range { kind: :uniform, low, high, position: @draw(cell, :flat), line })
+    }
   }
 }
 

@@ -2,9 +2,6 @@
 // trials move: each tail is squeezed into the room between its end and its limit.
 part of draft
 
-// A range's ends, and where between or beyond them it would fall without limits.
-data Range { kind: RangeKind, low: NodeId, high: NodeId, position: NodeId, line: Size }
-
 // `end` is the position of the end on that side, and `outward` is the way to its limit. Of two
 // values, `inner` picks the one that's less far out.
 table Side | end: F64 | outward: F64 | inner: Binary {
@@ -19,7 +16,7 @@ fn Draft.limited_range(edit self, range: Range, limits: Limits) -> NodeId {
   }
 
   line = range.line
-  var drawn = @range(range.kind, range.low, range.high, range.position, line)
+  var drawn = @range(range)
   if limits.least is some(limit) { drawn = @squeeze(drawn, range, :lower, limit) }
   if limits.most is some(limit) { drawn = @squeeze(drawn, range, :upper, limit) }
 
@@ -55,7 +52,7 @@ fn Draft.squeeze(edit self, drawn: NodeId, range: Range, side: Side, limit: Fini
   (may_pass, offset) = @offset_in_gap(gap, width, range, side)
   var place = @push(:choice(may_pass, @binary(end, :add, offset, line), drawn))
   if range.kind == :natural {
-    has_one_sign = @has_one_sign(range.low, range.high, line)
+    has_one_sign = @has_one_sign(range)
     place = @push(:choice(has_one_sign, @place_by_ratio(drawn, end, range, side, limit), place))
   }
 

@@ -1,5 +1,5 @@
 import ./sheets { first_values, has_share_below, outcome }
-import ./plan
+import ./plan { Plan }
 
 // The ends, and then the limits. Some of those are very near, and some are out of reach.
 const limited_ranges = [
@@ -116,7 +116,7 @@ test outcome {
 }
 
 test "just the trials in which an end reaches its limit are invalid" {
-  planned = plan.Plan.of("x = 1 to top at most 4\ntop = floor(u)\nu = uniform(1 to 6)")
+  planned = Plan.of("x = 1 to top at most 4\ntop = floor(u)\nu = uniform(1 to 6)")
   for trial in 1..=500 {
     values = planned.steps.evaluate(1, trial)
     :number(top) = values[planned.cell_steps[1]] else panic("it's always valid")

@@ -34,10 +34,10 @@ pub fn Plan.of(text: Str) -> Plan {
   sheet = syntax.parse(text)
   draft = Draft.of(sheet)
   order = Order.of(draft)
-  odds.refuse_any_that_use_their_link(draft, sheet, order)
+  odds.refuse_any_that_use_their_link(draft, order)
 
   var (steps, placed) = order.to_steps(draft)
-  steps.members = draft.members.map(member => member.renumbered(node => step_of(placed, node)))
+  steps.members = draft.members.map(each => each.member.renumbered(node => step_of(placed, node)))
   layout = draft.layout
   cell_steps = List.filled_by(layout.cells.size, id => step_of(placed, id))
   Plan {
