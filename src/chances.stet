@@ -18,23 +18,10 @@ pub data Chance { line: Size, odds: F64 }
 
 // Returns the chances whose odds depend on no input, and of which the answer uses just one draw.
 pub fn with_fixed_odds(steps: Steps, answer: StepId) -> List<Chance> {
-  var found = List<Chance>(), draws_by_line = Map<Size, Int>()
-  members = Map.of(steps.members, member => (member.own, member))
-  for id in steps.needed_for([answer]) {
-    if steps.list[id] is :draw(draw) { draws_by_line.increment(draw.line) }
-    if members.get(id) is some(member) and member.fixed_odds(steps) is some(odds) {
-      found.push(Chance { line: member.line, odds })
-    }
-
-    // The plan writes any other chance as `draw < odds`, and compares no other input's bare draw.
-    if steps.list[id] is :binary(:less, a, b, _)
-        and steps.list[a] is :draw(draw)
-        and steps.list[b] is :number(bits) {
-      found.push(Chance { line: draw.line, odds: F64.from_bits(bits) })
-    }
-  }
-
-  found.filter(chance => draws_by_line.get(chance.line) == 1)
+  steps.draws_for(answer).filter_map((line, draws) => {
+    [only] = draws else return none
+    Chance { line, odds: try steps.fixed_odds.get(only) }
+  })
 }
 
 // Returns the narrowing for each chance's line. It's none if there are too few valid trials, or no

@@ -15,13 +15,9 @@ import ./steps { StepId, Steps }
 // Returns the inputs of which the answer uses several months. An answer's only input leaves no
 // spread under any pin, so it's left out.
 pub fn monthly_inputs(steps: Steps, answer: StepId) -> Set<Size> {
-  var lines = Set<Size>(), monthly = Set<Size>()
-  for id in steps.needed_for([answer]) {
-    :draw(draw) = steps.list[id] else continue
-    if lines.has(draw.line) { monthly.add(draw.line) } else { lines.add(draw.line) }
-  }
-
-  if lines.size > 1 { monthly } else { Set() }
+  draws = steps.draws_for(answer)
+  if draws.size == 1 { return Set() }
+  Set.of(draws.filter_map((line, months) => if months.size > 1 { line } else { none }))
 }
 
 // A cluster's range leaves out about an eighth of it at each end. Any nearer to 90%, and it would

@@ -21,6 +21,7 @@ pub type Draft {
   pub readonly nodes: List<Node>,
   pub readonly node_months: List<Int>,  // of the cell that each was written for, or else 0
   pub readonly members: List<MemberCell> = [],
+  pub readonly odds: Map<NodeId, NodeId> = Map(),  // of each chance, under its own draw
 
   // A monthly formula's total is the same in every month, so it's only added up once.
   totals: Map<(Total, Text, Place), NodeId> = Map(),
@@ -50,13 +51,13 @@ fn Draft.lower_cell(edit self, id: CellId, cell: Cell, sheet: Sheet) -> NodeId {
     :range(kind, low, high) => {
       shape: Shape = if kind == :uniform { :flat } else { :bell }
       ends = (@lower(low, place), @lower(high, place))
-      position = @position(id, cell, shape, sheet, :range(ends.0, ends.1))
+      position = @drawn(id, cell, shape, sheet, :range(ends.0, ends.1)).position
       range = Range { kind, low: ends.0, high: ends.1, position, line }
       @limited_range(range, sheet.formulas[cell.formula].limits)
     }
     :chance(probability) => {
       odds = @lower(probability, place)
-      @chance(odds, @position(id, cell, :flat, sheet, :chance(odds)), line)
+      @chance(odds, @drawn(id, cell, :flat, sheet, :chance), line)
     }
     :link(_) => {
       (low, high) = (@number(0.0), @number(1.0))

@@ -30,9 +30,10 @@ fn Draft.has_one_sign(edit self, range: Range) -> NodeId {
   @binary(@binary(low, :greater, zero, line), :max, @binary(high, :less, zero, line), line)
 }
 
-fn Draft.chance(edit self, probability: NodeId, position: NodeId, line: Size) -> NodeId {
-  is_negative = @binary(probability, :less, @number(0.0), line)
-  is_outside = @binary(is_negative, :max, @binary(probability, :greater, @number(1.0), line), line)
-  happens = @binary(position, :less, probability, line)
+fn Draft.chance(edit self, odds: NodeId, drawn: Drawn, line: Size) -> NodeId {
+  @odds[drawn.own] = odds
+  is_negative = @binary(odds, :less, @number(0.0), line)
+  is_outside = @binary(is_negative, :max, @binary(odds, :greater, @number(1.0), line), line)
+  happens = @binary(drawn.position, :less, odds, line)
   @invalid_if(is_outside, Fault { line, reason: :bad_chance }, happens)
 }

@@ -133,7 +133,7 @@ fn leaned_link(
 
   // Only yes or no is known of a chance, so the position that it would have had is squeezed into
   // that side of its odds. The link keeps the part of its luck that's independent of that position.
-  if member.fixed_odds(free) is some(odds) {
+  if free.fixed_odds.get(member.own) is some(odds) {
     (leader, own) = (Position.flat(link), Position.flat(luck.free))
     usual = links.mix(leader, own, pull, :flat, line, add).step
     (yes, no) = (links.number(odds, add), links.number(1.0 - odds, add))

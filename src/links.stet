@@ -15,7 +15,7 @@ pub data Member {
   kind: Kind,
 }
 
-pub type Kind = range(low: StepId, high: StepId) | chance(odds: StepId)
+pub type Kind = range(low: StepId, high: StepId) | chance
 
 pub fn Member.renumbered(self, new_id: fn(StepId) -> StepId) -> Member {
   Member {
@@ -25,14 +25,9 @@ pub fn Member.renumbered(self, new_id: fn(StepId) -> StepId) -> Member {
     position: new_id(@position),
     kind: match @kind {
       :range(low, high) => :range(new_id(low), new_id(high))
-      :chance(odds) => :chance(new_id(odds))
+      :chance => :chance
     },
   }
-}
-
-// Returns none unless it's a chance whose odds depend on no input.
-pub fn Member.fixed_odds(self, planned: Steps) -> F64? {
-  if @kind is :chance(odds) { planned.number_at(odds) } else { none }
 }
 
 // Whether it's a range whose ends are equal, and depend on no input.

@@ -25,7 +25,7 @@ pub fn refuse_any_that_use_their_link(draft: Draft, order: Order) {
 }
 
 fn has_odds_to_search(draft: Draft, each: MemberCell) -> Bool {
-  each.member.kind is :chance(odds) and draft.nodes[odds] is not :step(:number(_))
+  draft.odds.get(each.member.own) is some(odds) and draft.nodes[odds] is not :step(:number(_))
 }
 
 // Looks for the cells of one link, in any of its months, and those of its members. Both lists are

@@ -38,6 +38,11 @@ pub fn Plan.of(text: Str) -> Plan {
 
   var (steps, placed) = order.to_steps(draft)
   steps.members = draft.members.map(each => each.member.renumbered(node => step_of(placed, node)))
+  for draw, node in draft.odds {
+    known = steps.number_at(step_of(placed, node)) else continue
+    steps.fixed_odds[step_of(placed, draw)] = known
+  }
+
   layout = draft.layout
   cell_steps = List.filled_by(layout.cells.size, id => step_of(placed, id))
   Plan {

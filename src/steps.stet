@@ -70,6 +70,10 @@ pub spec fn marks_operands(list: [Step], is_marked: [Bool], start: Int) -> Bool 
 pub type Steps {
   pub readonly list: List<Step> = [],
   pub members: List<Member> = [],  // of the sheet's links
+
+  // The odds of each chance that depend on no input, under its own draw, whether it's linked or
+  // not.
+  pub fixed_odds: Map<StepId, F64> = Map(),
   ids: Map<Step, StepId> = Map(),
 }
   // No step depends on itself, or on one that hasn't been worked out yet.
@@ -179,18 +183,27 @@ pub fn Steps.inputs_of(self, answer: StepId) -> List<Size> {
   lines.keys().sorted()
 }
 
+// The draws of each input that an answer uses, in order, under the input's line.
+pub type Draws = Map<Size, List<StepId>>
+
+pub fn Steps.draws_for(self, answer: StepId) -> Draws {
+  var draws: Draws = Map()
+  for id in @needed_for([answer]) {
+    if @list[id] is :draw(draw) { draws.get_or_insert(draw.line, []).push(id) }
+  }
+
+  draws
+}
+
 pub type Turns = Map<StepId, u32>
 
 // Gives a turn to each draw that an answer uses, so that an input's pins are spread evenly over
 // just those months. The latest comes first, since answers that end in the same month then tend to
 // agree.
 pub fn Steps.turns_for(self, answer: StepId) -> Turns {
-  var turns: Turns = Map(), taken_by_line = Map<Size, u32>()
-  for id in reverse @needed_for([answer]) {
-    :draw(draw) = @list[id] else continue
-    edit taken = taken_by_line.get_or_insert(draw.line, 0)
-    turns[id] = taken
-    taken += 1
+  var turns: Turns = Map()
+  for _, draws in @draws_for(answer) {
+    for i, id in draws { turns[id] = u32(draws.size - 1 - i) }
   }
 
   turns
@@ -212,6 +225,7 @@ pub fn Steps.with_turns(self, turns: Turns) -> Steps {
       other => other
     }),
     members: @members,
+    fixed_odds: @fixed_odds,
   }
 }
 
@@ -223,6 +237,7 @@ pub fn Steps.with_pins_at_ends(self) -> Steps {
       other => other
     }),
     members: @members,
+    fixed_odds: @fixed_odds,
   }
 }
 
