@@ -9,7 +9,7 @@ import ./engine { Engine, Program }
 import ./gauge
 import ./lanes { width }
 import ./leaning
-import ./luck { Group, group_count }
+import ./luck { PinnedAs, group_count }
 import ./moments { Moments }
 import ./pins { unpinned }
 import ./steps { StepId, Steps }
@@ -37,10 +37,10 @@ pub fn narrowings(
   for batch in chances.chunks(pins.most_pins) {
     var outputs = [Output { step: answer, is_ranked: true }]
     lines = batch.map(each => each.line)
-    pinnable = leaning.for_pins(steps.with_pins_at_ends(), edit outputs, lines)
+    pinnable = leaning.for_pins(steps, edit outputs, lines)
     program = compiler.compile(pinnable, outputs, lines)
-    if_yes = measure(program, batch.size, luck.lowest_group, seed, group_size)
-    if_no = measure(program, batch.size, luck.highest_group, seed, group_size)
+    if_yes = measure(program, batch.size, :yes, seed, group_size)
+    if_no = measure(program, batch.size, :no, seed, group_size)
     for i, chance in batch {
       found[chance.line] = narrowing(chance.odds, if_yes[i], if_no[i])
     }
@@ -49,12 +49,12 @@ pub fn narrowings(
   found
 }
 
-// Runs the trials of all the groups with one group's pins, and returns the answer's moments for
-// each of the pinned inputs.
+// Runs the trials of all the groups with one outcome, and returns the answer's moments for each of
+// the pinned chances.
 fn measure(
   program: Program,
   pinned_count: Size,
-  pinned_as: Group,
+  pinned_as: PinnedAs,
   seed: u64,
   group_size: Size,
 ) -> List<Moments> {

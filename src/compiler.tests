@@ -117,7 +117,7 @@ fn check_versions(sheet: Str) {
   lines = planned.steps.inputs_of(planned.cell_steps[0])
   planned.steps = leaning.for_pins(planned.steps, edit outputs, lines)
   program = compile(planned.steps, outputs, lines, by_cluster: lines)
-  var engine = Engine.new(program, 5, group: 9), rows = Map<(Size, Version), lanes.Lanes>()
+  var engine = Engine.new(program, 5, :in_group(9)), rows = Map<(Size, Version), lanes.Lanes>()
   engine.run(129, (output, version, row) => {
     expect not rows.has((output, version))
     rows[(output, version)] = row

@@ -1,7 +1,7 @@
 // Runs a compiled sheet, a row of trials at a time.
 import ./accumulator { Instruction }
 import ./lanes { DrawInto, Keys, Lane, Lanes, Leftovers, Row, RowId, cell, column, with_cell }
-import ./luck { Group, Trial }
+import ./luck { PinnedAs, Trial }
 import ./pins { Version }
 import ./powers { PowerInto }
 import ./premises
@@ -33,13 +33,13 @@ pub data Program {
 
 // What a program does in just one lane, whose cells are its numbers in each row.
 
-pub spec fn Program.scalars_after(self, count: Int, group: Group) -> [F64] {
+pub spec fn Program.scalars_after(self, count: Int, pinned_as: PinnedAs) -> [F64] {
   decreases count
   claim result.size == @constants.size
 
   (id, step) = @still.get(count - 1) else return @constants
-  earlier = @scalars_after(count - 1, group)
-  with_cell(earlier, id, pins.scalar_for(step, earlier, group))
+  earlier = @scalars_after(count - 1, pinned_as)
+  with_cell(earlier, id, pins.scalar_for(step, earlier, pinned_as))
 }
 
 pub spec fn Program.code_before(self, count: Int) -> Int {
@@ -51,7 +51,7 @@ pub spec fn Program.code_before(self, count: Int) -> Int {
 }
 
 // The cells hold whatever an earlier trial left in them.
-pub spec data Start { key: u64, cluster_key: u64, group: Group, cells: List<F64> }
+pub spec data Start { key: u64, cluster_key: u64, pinned_as: PinnedAs, cells: List<F64> }
 
 pub spec fn Program.cells_after(self, count: Int, start: Start) -> [F64] {
   decreases count
@@ -63,7 +63,7 @@ pub spec fn Program.cells_after(self, count: Int, start: Start) -> [F64] {
     :arithmetic(size) => {
       from = @code_before(count - 1)
       if from + size > @code.size { return cells }
-      scalars = @scalars_after(@still.size, start.group)
+      scalars = @scalars_after(@still.size, start.pinned_as)
       accumulator.in_one_lane(@code[from..from + size], size, cells, scalars).cells
     }
     :draw(batch) => lanes.with_draws(cells, batch, batch.size, start.key)
@@ -99,7 +99,7 @@ pub spec fn Program.times_recorded(self, output: Int, count: Int) -> Int {
 pub type Engine {
   pub readonly program: read Program,
   pub readonly seed: u64,
-  pub readonly group: Group,
+  pub readonly pinned_as: PinnedAs,
   pub readonly first_trial: Trial = 1,
   pub readonly tasks_done: Size = 0,
   code_done: Size = 0,
@@ -111,7 +111,7 @@ pub type Engine {
 }
   claim @tasks_done <= @program.tasks.size and @code_done == @program.code_before(@tasks_done)
   claim @rows.size == @program.row_count and @first_rows.size == @program.row_count
-  claim identical(@scalars[..], @program.scalars_after(@program.still.size, @group))
+  claim identical(@scalars[..], @program.scalars_after(@program.still.size, @pinned_as))
   claim every lane: Lane {
     @keys[lane] == luck.trial_key(@seed, u64(@first_trial) +% u64(lane))
   }
@@ -124,7 +124,7 @@ pub type Engine {
         @program.cells_after(@tasks_done, Start {
           key: @keys[lane],
           cluster_key: lanes.cluster_key(@keys, lane),
-          group: @group,
+          pinned_as: @pinned_as,
           cells: column(@first_rows, lane),
         }),
       )
@@ -135,21 +135,21 @@ pub spec fn Engine.start_of(self, lane: Lane) -> Start {
   Start {
     key: @keys[lane],
     cluster_key: lanes.cluster_key(@keys, lane),
-    group: @group,
+    pinned_as: @pinned_as,
     cells: column(@first_rows, lane),
   }
 }
 
-// The group only matters to a program that pins inputs.
-pub fn Engine.new(program: Program, seed: u64, group: Group = 0) -> Engine {
-  claim identical(result.program, program) and result.seed == seed and result.group == group
+// `pinned_as` only matters to a program that pins inputs.
+pub fn Engine.new(program: Program, seed: u64, pinned_as: PinnedAs = :in_group(0)) -> Engine {
+  claim identical(result.program, program) and result.seed == seed and result.pinned_as == pinned_as
 
   var scalars = copy program.constants, keys: Keys = [0; lanes.width]
-  for (id, step) in program.still { scalars[id] = pins.still_value(step, scalars, group) }
+  for (id, step) in program.still { scalars[id] = pins.still_value(step, scalars, pinned_as) }
 
   lanes.trial_keys(edit keys, seed, 1)
   rows = lanes.new_rows(program.row_count)
-  Engine { program, seed, group, scalars, keys, first_rows: proof_only(rows), rows }
+  Engine { program, seed, pinned_as, scalars, keys, first_rows: proof_only(rows), rows }
 }
 
 // Begins a row of trials.

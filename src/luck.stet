@@ -14,13 +14,7 @@ pub type Shape =
 
 // `line` is the input's. A monthly input has a draw for each month, each with its own stream.
 // Those that are pinned together each get a `turn`, from 0 up, which only affects their pins.
-pub data Draw {
-  stream: u64,
-  shape: Shape,
-  line: Size,
-  turn: u32 = 0,
-  is_pinned_at_ends: Bool = false,
-}
+pub data Draw { stream: u64, shape: Shape, line: Size, turn: u32 = 0 }
 
 pub fn Draw.of(name: Str, shape: Shape, line: Size) -> Draw {
   Draw { stream: xxh.xxh64(name), shape, line }
@@ -32,18 +26,21 @@ pub fn Draw.in_trial(self, key: u64) -> F64 { @shape.at_fraction(fraction(key, @
 pub const group_count = 64
 pub type Group = Int where 0 <= it < group_count
 
-// A draw that's pinned at its ends is as low as it can be in the one, and as high in the other.
-pub const lowest_group: Group = 0
-pub const highest_group: Group = 1
+// What a pinned input is taken to be. Only a chance is ever pinned as one of its outcomes.
+pub type PinnedAs = in_group(Group) | yes | no
 
-// Otherwise the groups take evenly spaced percentiles. Each stream shuffles them in its own way, so
-// that the months of a monthly input aren't all high in the same group.
-pub fn Draw.pinned_in(self, group: Group) -> F64 {
-  if @is_pinned_at_ends {
-    margin = F64.epsilon() / 2.0
-    return @shape.at_fraction(if group == lowest_group { margin } else { 1.0 - margin })
+// A chance is yes when its draw is below its odds.
+pub fn Draw.pinned(self, pinned_as: PinnedAs) -> F64 {
+  match pinned_as {
+    :in_group(group) => @pinned_in(group)
+    :yes => @shape.at_fraction(least_fraction)
+    :no => @shape.at_fraction(1.0 - least_fraction)
   }
+}
 
+// The groups take evenly spaced percentiles. Each stream shuffles them in its own way, so that the
+// months of a monthly input aren't all high in the same group.
+pub fn Draw.pinned_in(self, group: Group) -> F64 {
   own = splitmix.mix(@stream +% u64(group))
   var place = 0
   for other in 0..group_count { place += Int(splitmix.mix(@stream +% u64(other)) < own) }

@@ -1,10 +1,10 @@
 // What the steps mean, for claims to refer to. None of this is run.
-import ./luck { Draw, Group }
+import ./luck { Draw, PinnedAs }
 import ./steps { Step, StepId, Steps }
 import ./value { Fault, Value }
 
-// The input on this line has its group's value, in place of its own luck.
-pub data Pin { line: Size, group: Group }
+// The input on this line is taken to be this, in place of its own luck.
+pub data Pin { line: Size, pinned_as: PinnedAs }
 
 // One trial's luck, and a value for each step.
 pub spec data Run { key: u64, pin: Pin?, values: List<Value> }
@@ -20,21 +20,21 @@ pub spec fn Run.result_of(self, step: Step) -> Value {
   match step {
     :number(bits) => as_value(F64.from_bits(bits))
     :fault(fault) => :invalid(fault)
-    :draw(draw) => as_value(drawn(draw, @key, @group_for(draw)))
+    :draw(draw) => as_value(drawn(draw, @key, @pin_for(draw)))
     :unary(op, a, line) => op.apply(@at(a), line)
     :binary(op, a, b, line) => op.apply(@at(a), @at(b), line)
     :choice(a, b, c) => value.choose(@at(a), @at(b), @at(c))
   }
 }
 
-pub spec fn Run.group_for(self, draw: Draw) -> Group? {
-  if @pin is some(pin) and pin.line == draw.line { pin.group } else { none }
+pub spec fn Run.pin_for(self, draw: Draw) -> PinnedAs? {
+  if @pin is some(pin) and pin.line == draw.line { pin.pinned_as } else { none }
 }
 
-pub spec fn drawn(draw: Draw, key: u64, pinned: Group?) -> F64 {
+pub spec fn drawn(draw: Draw, key: u64, pinned: PinnedAs?) -> F64 {
   opaque
 
-  if pinned is some(group) { draw.pinned_in(group) } else { draw.in_trial(key) }
+  if pinned is some(pinned_as) { draw.pinned(pinned_as) } else { draw.in_trial(key) }
 }
 
 // Constants and draws are always finite, so no sheet gets this fault.

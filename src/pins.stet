@@ -2,7 +2,7 @@
 // only works out the steps that depend on it. It shares the rest with the version that pins
 // nothing.
 import ./lanes { cell }
-import ./luck { Group }
+import ./luck { PinnedAs }
 import ./meaning { depends_on }
 import ./steps { Step, StepId, Steps }
 
@@ -170,11 +170,11 @@ pub fn Reach.still_steps(self) -> List<StepId> {
 }
 
 // Works out a step that's held still. A value that isn't finite is invalid, as in a lane.
-pub fn still_value(step: Step, earlier: [F64], group: Group) -> F64 {
-  claim identical(result, scalar_for(step, earlier, group))
+pub fn still_value(step: Step, earlier: [F64], pinned_as: PinnedAs) -> F64 {
+  claim identical(result, scalar_for(step, earlier, pinned_as))
 
   match step {
-    :draw(draw) => draw.pinned_in(group)
+    :draw(draw) => draw.pinned(pinned_as)
     :unary(op, a, _) if earlier[a].is_finite() => op.compute(earlier[a])
     :binary(op, a, b, _) if earlier[a].is_finite() and earlier[b].is_finite() => {
       op.compute(earlier[a], earlier[b])
@@ -185,11 +185,11 @@ pub fn still_value(step: Step, earlier: [F64], group: Group) -> F64 {
   }
 }
 
-pub spec fn scalar_for(step: Step, earlier: [F64], group: Group) -> F64 {
+pub spec fn scalar_for(step: Step, earlier: [F64], pinned_as: PinnedAs) -> F64 {
   opaque
 
   match step {
-    :draw(draw) => meaning.drawn(draw, 0, group)
+    :draw(draw) => meaning.drawn(draw, 0, pinned_as)
     :unary(op, a, _) if cell(earlier, a).is_finite() => op.compute(cell(earlier, a))
     :binary(op, a, b, _) if cell(earlier, a).is_finite() and cell(earlier, b).is_finite() => {
       op.compute(cell(earlier, a), cell(earlier, b))

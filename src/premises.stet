@@ -1,7 +1,7 @@
 // Facts about single numbers that the prover can't establish, since it doesn't follow `exp`, `ln`
 // or `pow`. Some claims are only made on condition that they hold. Each is an ordinary function, so
 // that the tests try the very same statement. The program never calls them.
-import ./luck { Draw, Group }
+import ./luck { Draw, PinnedAs }
 import ./meaning
 import ./value { Finite, Unary }
 
@@ -26,7 +26,7 @@ pub spec fn hold() -> Bool {
     })
 }
 
-pub data DrawAt { draw: Draw, key: u64, pinned: Group? }
+pub data DrawAt { draw: Draw, key: u64, pinned: PinnedAs? }
 
 pub data Between { low: Finite, number: Finite, high: Finite } where low <= number <= high
 

@@ -49,9 +49,9 @@ test "and where results overflow, underflow or round up" {
   }
 }
 
-test "a draw is in range, pinned or not" (draw: Draw, key: u64, group: Group) {
+test "a draw is in range, pinned or not" (draw: Draw, key: u64, pinned_as: PinnedAs) {
   expect draw_is_in_range(draw, draw.in_trial(key))
-    and draw_is_in_range(draw, draw.pinned_in(group))
+    and draw_is_in_range(draw, draw.pinned(pinned_as))
   for fraction in [F64.epsilon() / 2.0, 1.0 - F64.epsilon() / 2.0] {
     expect draw_is_in_range(draw, draw.shape.at_fraction(fraction))
   }

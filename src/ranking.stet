@@ -276,7 +276,7 @@ pub fn Pass.run(self, group: Group, watch: fn(Size, Lanes, Trial)) -> Spreads {
 }
 
 fn Pass.measure(self, group: Group, is_trimmed: Bool, watch: fn(Size, Lanes, Trial)) -> Spreads {
-  var engine = Engine.new(@program, @seed, group)
+  var engine = Engine.new(@program, @seed, :in_group(group))
   var gauges = @gauges.map(empty => List.filled(@pinned.size + 1, empty))
   version_count = 1 + @pinned.size + @monthly.size
   var spreads: Spreads = List.filled(gauges.size, List.filled(version_count, Measured {}))

@@ -229,18 +229,6 @@ pub fn Steps.with_turns(self, turns: Turns) -> Steps {
   }
 }
 
-// Every step keeps its id.
-pub fn Steps.with_pins_at_ends(self) -> Steps {
-  Steps {
-    list: List.filled_by(@list.size, id => match @list[id] {
-      :draw(draw) => Step.draw(Draw { ..draw, is_pinned_at_ends: true })
-      other => other
-    }),
-    members: @members,
-    fixed_odds: @fixed_odds,
-  }
-}
-
 // Works out the value of every step in one trial.
 pub fn Steps.evaluate(self, seed: u64, trial: luck.Trial) -> List<Value> {
   claim result.size == @list.size
