@@ -3,21 +3,13 @@ import math
 import cpu/simd512
 import sorted/numbers
 import ./distribution { Distribution }
-import ./histogram
 import ./jumps { Gaps }
 import ./lanes { Lanes, width }
-import ./summary { Summary }
 import ./window { lanes_where }
 
 pub table Measure | title: Str {
   range           | "90% range"
   deviation       | "standard deviation"
-}
-
-// The 90% range says little about an answer with few values, and nothing about a rare event.
-pub fn measure_for(answer: Summary, few: Size = histogram.max_bins) -> Measure {
-  has_no_range = answer.percentile(5) == answer.percentile(95)
-  if has_no_range or answer.has_values_at_most(few) { :deviation } else { :range }
 }
 
 // Valid numbers between the cuts are only counted. A range needs just the two ends of the group, so

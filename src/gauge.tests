@@ -32,14 +32,3 @@ test "it says so if the first trials misled it" {
   sign = each(1.0, -1.0)
   expect gauged(List.filled_by(2048, i => sign * F64(i)), :range, 0.0) fails Overtrimmed {}
 }
-
-test "the measure suits the answer" {
-  (results, measure) = each(
-    (List.filled_by(3, i => F64(min(i, 1))), Measure.deviation),
-    (List.filled_by(20, i => F64(i)), Measure.deviation),
-    (List.filled_by(21, i => F64(i)), Measure.range),
-    (List.filled(980, 0.0) + List.filled_by(30, i => F64(i)), Measure.deviation),
-  )
-
-  expect Summary.of(results).map(found => measure_for(found)) == measure
-}

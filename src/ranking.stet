@@ -26,11 +26,6 @@ pub data Gain { line: Size, narrowing: F64 }
 // As it's shown. Adding zero turns -0 into 0.
 pub fn Gain.percent(self) -> F64 { (@narrowing * 100.0).round() + 0.0 }
 
-// A finished ranking, with the greatest gain first.
-pub type Ranked { pub readonly measure: Measure, pub readonly gains: List<Gain> }
-  // No report shows the 90% range as widened by 10% or more.
-  claim @measure == :deviation or every gain in @gains { gain.percent() > -10.0 }
-
 // More trials than this wouldn't move a ranking that's shown in whole percents.
 const largest_group = 2048
 
@@ -42,7 +37,7 @@ pub fn group_size_for(trial_count: Size) -> Size {
 pub type Ranking {
   pub readonly answer: StepId,
   pub readonly measure: Measure,
-  usual: F64,
+  pub readonly usual: F64,
   inputs: List<Size>,
   monthly: Set<Size>,  // those that are pinned by cluster too
 
@@ -82,7 +77,7 @@ fn Ranking.inputs_left(self) -> List<Size> {
 
 // Returns the greatest gain first, or none if the groups have too few valid trials, or no spread,
 // to measure.
-fn Ranking.gains(self) -> List<Gain>? {
+pub fn Ranking.gains(self) -> List<Gain>? {
   if @inputs.is_empty() { return none }
   var gains = List<Gain>()
   for line in @inputs { gains.push(Gain { line, narrowing: try @narrowing(line) }) }
@@ -97,6 +92,9 @@ fn Ranking.narrowing(self, line: Size) -> F64? {
   pinned = try (@spreads.get(line) else panic("it's finished"))
   1.0 - pinned / whole
 }
+
+// Whether the range ends too near a jump, with any one input pinned or none.
+pub fn Ranking.is_near_a_jump(self) -> Bool { @jump_excess.any((_, excess) => excess > 0.0) }
 
 // Forgets the spreads that might be in another order, show another percent or be judged otherwise
 // for a jump, without their error.
@@ -130,43 +128,8 @@ fn has_one_percent(pinned: F64, whole: F64, error: F64) -> Bool {
   least.percent() == most.percent()
 }
 
-// Finishes the rankings, and returns what to show for each, if it can be measured.
-//
-// With a risk just over 5%, the 90% range ends among the smallest losses, and pinning their size
-// widens it. With one very near 5%, the range can't be measured. An answer whose range misleads in
-// either way is ranked again, by its standard deviation.
-pub fn conclude(
-  take rankings: List<Ranking>,
-  steps: Steps,
-  seed: u64,
-  group_size: Size,
-) -> List<Ranked?> {
-  finish(edit rankings, steps, seed, group_size)
-  var shown: List<Ranked?> = List.filled(rankings.size, none)
-  var again = List<Ranking>(), positions = List<Size>()
-  for position, ranking in rankings {
-    gains = ranking.gains() else continue
-    is_near_a_jump = ranking.jump_excess.any((_, excess) => excess > 0.0)
-    is_sound = not is_near_a_jump and gains.all(gain => gain.percent() > -10.0)
-    if ranking.measure == :deviation or is_sound {
-      shown[position] = Ranked { measure: ranking.measure, gains }
-    } else {
-      again.push(Ranking.by_measure(steps, ranking.answer, :deviation, ranking.usual))
-      positions.push(position)
-    }
-  }
-
-  finish(edit again, steps, seed, group_size)
-  for i, position in positions {
-    gains = again[i].gains() else continue
-    shown[position] = Ranked { measure: :deviation, gains }
-  }
-
-  shown
-}
-
 // Runs as many passes as the rankings still need, and weighs their chances.
-fn finish(edit rankings: [Ranking], steps: Steps, seed: u64, group_size: Size) {
+pub fn finish(edit rankings: [Ranking], steps: Steps, seed: u64, group_size: Size) {
   while Pass.next(rankings, steps, [], seed, group_size) is some(pass) {
     pass.record(edit rankings, parallel.filled_by(group_count, g => pass.run(g, (_, _, _) => {})))
   }

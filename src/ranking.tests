@@ -1,5 +1,6 @@
 import math
 import random
+import ./measures
 import ./plan { Plan }
 import ./sheets { samples_of }
 
@@ -228,7 +229,8 @@ test "the top input is the one most worth pinning by the heading's measure, wher
   planned = Plan.of(sheet)
   by_range = Ranking.by_measure(planned.steps, planned.cell_steps[0], :range, 0.0)
   group_size = group_size_for(each(16_384, 100_000))
-  [some(shown)] = conclude([by_range], planned.steps, seed, group_size) else panic("it varies")
+  [some(shown)] =
+    measures.conclude([by_range], planned.steps, seed, group_size) else panic("it varies")
 
   whole = real_spread(100.0, [a, b], shown.measure)
   left = [(0.0, [a, b][..]), (100.0, [b][..]), (100.0, [a][..])].map(((size, risks)) => {

@@ -3,8 +3,8 @@ import unicode
 import ./cells { CellId }
 import ./figures
 import ./histogram
+import ./measures { Ranked }
 import ./plan { Plan }
-import ./ranking { Ranked }
 import ./sample { Cause }
 import ./summary { Summary }
 import ./survey { Finding, Subject, Survey }

@@ -3,12 +3,10 @@ import parallel
 import ./compiler { Output }
 import ./distribution { Distribution }
 import ./engine { Engine, Program }
-import ./gauge
-import ./histogram
 import ./lanes { Lanes, width }
 import ./luck { Trial, group_count }
-import ./ranking { Pass, Ranked, Ranking }
-
+import ./measures { Ranked }
+import ./ranking { Pass, Ranking }
 import ./ranks { valid_among }
 import ./sample { Cause }
 import ./steps { StepId, Steps }
@@ -107,7 +105,7 @@ fn Survey.rank(self, edit findings: [Finding], subjects: [Subject], guessed: [Ra
   for index, finding in findings {
     found = finding.summary else continue
     if found.least == found.greatest { continue }
-    (answer, measure) = (subjects[index].step, gauge.measure_for(found))
+    (answer, measure) = (subjects[index].step, measures.first_choice(found))
     begun = guessed.first_where(each => each.answer == answer and each.measure == measure)
     rankings.push(
       if begun is some(same) {
@@ -120,7 +118,7 @@ fn Survey.rank(self, edit findings: [Finding], subjects: [Subject], guessed: [Ra
     indexes.push(index)
   }
 
-  ranked = ranking.conclude(rankings, @steps, @seed, ranking.group_size_for(@trial_count))
+  ranked = measures.conclude(rankings, @steps, @seed, ranking.group_size_for(@trial_count))
   for i, index in indexes { findings[index].ranked = ranked[i] }
 }
 
@@ -146,8 +144,7 @@ fn Survey.pilot(self, program: Program, subjects: [Subject]) -> Progress {
   for i, (tally, guess) in take guesses {
     progress.tallies.push(tally)
     if any_varies and guess is some(found) {
-      // A count tends to have more values in the whole run than in its first trials.
-      measure = gauge.measure_for(found, few: histogram.max_bins / 2)
+      measure = measures.guess(found)
       begun = Ranking.by_measure(@steps, subjects[i].step, measure, found.percentile(50))
       progress.rankings.push(begun)
     }

@@ -1,4 +1,5 @@
 import ./figures
+import ./gauge
 import ./plain
 import ./plan { Plan }
 import ./sheets { samples_of }
@@ -107,7 +108,7 @@ test "the gains are those of running the whole sheet again for each pin" {
 // It's by standard deviation if an input would be shown to narrow the 90% range by -10% or less, or
 // if that range ends too near a jump.
 fn check_ranking(steps: Steps, answer: StepId, finding: Finding, seed: u64, trial_count: Size) {
-  var measure = gauge.measure_for(finding.summary else panic("some trials are valid"))
+  var measure = measures.first_choice(finding.summary else panic("some trials are valid"))
   var gains = plain.rank(steps, answer, measure, seed, trial_count) else panic("it varies")
   is_widened = gains.any(gain => (100.0 * gain.narrowing).round() <= -10.0)
   if measure == :range and (is_widened or plain.is_near_a_jump(steps, answer, seed, trial_count)) {
