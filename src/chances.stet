@@ -9,9 +9,10 @@ import ./engine { Engine, Program }
 import ./gauge
 import ./lanes { width }
 import ./leaning
+import ./lineup { Lineup }
 import ./luck { PinnedAs, group_count }
 import ./moments { Moments }
-import ./pins { unpinned }
+import ./pins
 import ./steps { StepId, Steps }
 
 pub data Chance { line: Size, odds: F64 }
@@ -36,11 +37,11 @@ pub fn narrowings(
   var found = Map<Size, F64?>()
   for batch in chances.chunks(pins.most_pins) {
     var outputs = [Output { step: answer, is_ranked: true }]
-    lines = batch.map(each => each.line)
-    pinnable = leaning.for_pins(steps, edit outputs, lines)
-    program = compiler.compile(pinnable, outputs, lines)
-    if_yes = measure(program, batch.size, :yes, seed, group_size)
-    if_no = measure(program, batch.size, :no, seed, group_size)
+    lineup = Lineup.of(batch.map(each => each.line))
+    pinnable = leaning.for_pins(steps, edit outputs, lineup.inputs)
+    program = compiler.compile(pinnable, outputs, lineup)
+    if_yes = measure(program, lineup, :yes, seed, group_size)
+    if_no = measure(program, lineup, :no, seed, group_size)
     for i, chance in batch {
       found[chance.line] = narrowing(chance.odds, if_yes[i], if_no[i])
     }
@@ -53,23 +54,24 @@ pub fn narrowings(
 // the pinned chances.
 fn measure(
   program: Program,
-  pinned_count: Size,
+  lineup: Lineup,
   pinned_as: PinnedAs,
   seed: u64,
   group_size: Size,
 ) -> List<Moments> {
   by_group = parallel.filled_by(group_count, group => {
-    var engine = Engine.new(program, seed, pinned_as), own = List.filled(pinned_count, Moments {})
+    var engine = Engine.new(program, seed, pinned_as)
+    var own = List.filled(lineup.inputs.size, Moments {})
     for done in 0..group_size by width {
       engine.run(group * group_size + done + 1, (_, version, row) => {
-        if version != unpinned { own[version - 1] = own[version - 1].with(Moments.of(row)) }
+        if lineup.roles[version] is :by_group(i) { own[i] = own[i].with(Moments.of(row)) }
       })
     }
 
     own
   })
 
-  var joined = List.filled(pinned_count, Moments {})
+  var joined = List.filled(lineup.inputs.size, Moments {})
   for own in by_group {
     for i, edit so_far in joined { so_far = so_far.with(own[i]) }
   }

@@ -8,7 +8,7 @@
 import sorted/numbers
 import ./gauge { Measure }
 import ./lanes { Lanes }
-import ./luck { cluster_size }
+import ./luck { cluster_size, group_count }
 import ./moments { Moments }
 import ./steps { StepId, Steps }
 
@@ -18,6 +18,17 @@ pub fn monthly_inputs(steps: Steps, answer: StepId) -> Set<Size> {
   draws = steps.draws_for(answer)
   if draws.size == 1 { return Set() }
   Set.of(draws.filter_map((line, months) => if months.size > 1 { line } else { none }))
+}
+
+// The spreads of some clusters, with one monthly input pinned in each of the two ways.
+pub data Clusters { by_group: List<F64> = [], afresh: List<F64> = [] }
+
+// How far a cluster's typical spread moves, from a monthly input's 64 pins to a fresh one for each.
+// Clusters are only a better guide than the groups if there are more of them.
+pub fn shift(take all: Clusters, measure: Measure) -> F64 {
+  if min(all.by_group.size, all.afresh.size) <= group_count { return 0.0 }
+  (measure.typical(all.afresh) else panic("there are some"))
+    - (measure.typical(all.by_group) else panic("there are some"))
 }
 
 // A cluster's range leaves out about an eighth of it at each end. Any nearer to 90%, and it would

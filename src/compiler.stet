@@ -5,6 +5,7 @@ import ./bounds
 import ./engine { Program }
 import ./forms { form_of }
 import ./lanes { batch_size }
+import ./lineup { Lineup, Role }
 import ./pins { Reach, Version, unpinned }
 import ./steps { StepId, Steps }
 import ./value { Binary }
@@ -12,24 +13,15 @@ import ./value { Binary }
 // A ranked output is also recorded in each version that changes it.
 pub data Output { step: StepId, is_ranked: Bool = false }
 
-// Leaves out the steps that no output needs. `pinned` has the line of the input that each version
-// pins. After those come the versions that pin the lines in `by_cluster`, afresh for each cluster.
-pub fn compile(
-  steps: Steps,
-  outputs: [Output],
-  pinned: [Size] = [],
-  by_cluster: [Size] = [],
-) -> Program {
-  require pinned.size + by_cluster.size <= pins.most_pins
-
-  lines = pinned + by_cluster
+// Leaves out the steps that no output needs. By default, it has only the version that pins nothing.
+pub fn compile(steps: Steps, outputs: [Output], lineup: Lineup = Lineup.of([])) -> Program {
+  lines = lineup.pinned_lines()
   reach = Reach.of(steps, outputs.filter(each => each.is_ranked).map(each => each.step), lines)
   needed = forms.needed_for(steps, outputs.map(output => output.step))
   var writer = Writer {
     steps,
     reach,
     outputs,
-    last_by_group: pinned.size,
     spans: bounds.spans(steps),
     batch_at: batches(steps, needed, reach),
   }
@@ -37,7 +29,7 @@ pub fn compile(
   for index, output in outputs { writer.outputs_of.get_or_insert(output.step, []).push(index) }
 
   var assembler = Assembler.new()
-  var by_version = List.filled(lines.size + 1, List<StepId>())
+  var by_version = List.filled(lineup.roles.size, List<StepId>())
   for block in reverse blocks(steps, needed, reach) {
     by_version[unpinned].extend(block)
     for id in block {
@@ -45,7 +37,7 @@ pub fn compile(
     }
 
     for version, edit ids in by_version {
-      writer.write(ids, version)
+      writer.write(ids, version, lineup.roles[version])
       ids.clear()
     }
 
@@ -132,17 +124,17 @@ type Writer {
   steps: read Steps,
   reach: read Reach,
   outputs: [Output],
-  last_by_group: Version,  // Any later version pins by cluster, and so holds nothing still.
   spans: List<bounds.Span?>,
   outputs_of: Map<StepId, List<Size>> = Map(),
   batch_at: Map<StepId, List<StepId>>,
   actions: List<Action> = [],
   version: Version = unpinned,
-  held: StepId? = none,  // the step whose value is in the accumulator
+  is_by_cluster: Bool = false,  // If it is, this version holds nothing still.
+  held: StepId? = none,         // the step whose value is in the accumulator
 }
 
-fn Writer.write(edit self, ids: [StepId], version: Version) {
-  (@version, @held) = (version, none)
+fn Writer.write(edit self, ids: [StepId], version: Version, role: Role) {
+  (@version, @is_by_cluster, @held) = (version, role is :by_cluster(_), none)
   for id in ids {
     if not @is_scalar(id) { @compute(id) }
     for output in copy (@outputs_of.get(id) else continue) {
@@ -180,7 +172,7 @@ fn Writer.raise(edit self, base: StepId, first: StepId) {
 fn Writer.compute(edit self, id: StepId) {
   match form_of(@steps, id) {
     :constant => {}
-    :input(input) if @version > @last_by_group => @add_task(:pin_by_cluster(input, @name(id)))
+    :input(input) if @is_by_cluster => @add_task(:pin_by_cluster(input, @name(id)))
     :input(_) => @draw(id)
     :unary(op, a) => {
       @load(a)
@@ -272,7 +264,7 @@ fn Writer.taint_stored(edit self, id: StepId, operands: [StepId]) {
 
 fn Writer.is_scalar(self, id: StepId) -> Bool {
   @steps.list[id] is :number(_) | :fault(_)
-    or (@version <= @last_by_group and @reach.holds_still(id, @version))
+    or (not @is_by_cluster and @reach.holds_still(id, @version))
 }
 
 fn Writer.put_in_a_row(edit self, id: StepId) {

@@ -116,7 +116,9 @@ fn check_versions(sheet: Str) {
   for i, step in planned.cell_steps { outputs.push(Output { step, is_ranked: i % 2 == 0 }) }
   lines = planned.steps.inputs_of(planned.cell_steps[0])
   planned.steps = leaning.for_pins(planned.steps, edit outputs, lines)
-  program = compile(planned.steps, outputs, lines, by_cluster: lines)
+  var lineup = Lineup.of([])
+  for line in lines { lineup.add(line, is_monthly: true) }
+  program = compile(planned.steps, outputs, lineup)
   var engine = Engine.new(program, 5, :in_group(9)), rows = Map<(Size, Version), lanes.Lanes>()
   engine.run(129, (output, version, row) => {
     expect not rows.has((output, version))
@@ -133,14 +135,14 @@ fn check_versions(sheet: Str) {
 
   for i, output in outputs {
     for version in 1..=2 * lines.size {
-      line = lines[(version - 1) % lines.size]
+      (line, is_by_group) = (lines[(version - 1) / 2], version % 2 == 1)
       row = rows.get((i, version)) else {
         expect not output.is_ranked or not planned.steps.inputs_of(output.step).has(line)
         continue
       }
 
       for lane in 0..lanes.width by 9 {
-        (pinned, answer) = if version <= lines.size {
+        (pinned, answer) = if is_by_group {
           plain.with_pin(planned.steps, output.step, line, 9)
         } else {
           plain.with_cluster_pin(planned.steps, output.step, line, 5, 129 + lane)
@@ -278,7 +280,7 @@ fn rows_to_rank(sheet: Str) -> Size {
     planned.answers.map(cells => Output { step: planned.cell_steps[cells[0]], is_ranked: true })
   lines = planned.steps.inputs_of(outputs[0].step)
   pinnable = leaning.for_pins(planned.steps, edit outputs, lines)
-  compile(pinnable, outputs, lines).row_count
+  compile(pinnable, outputs, Lineup.of(lines)).row_count
 }
 
 // Each member has a value for each pin, so holding them all would take 10,000 rows.

@@ -12,6 +12,14 @@ pub table Measure | title: Str {
   deviation       | "standard deviation"
 }
 
+// For ranges, this is the mean of the middle half. When inputs span orders of magnitude, the plain
+// mean is swamped by the few groups that were pinned high, and puts the widest input last.
+pub fn Measure.typical(self, take spreads: List<F64>) -> F64? {
+  numbers.sort_floats(edit spreads)
+  trimmed = if self == :range { spreads.size / 4 } else { 0 }
+  Distribution.of(copy spreads[trimmed..spreads.size - trimmed])?.mean()
+}
+
 // Valid numbers between the cuts are only counted. A range needs just the two ends of the group, so
 // its cuts move out as the ends become clear. A deviation's cuts are on either side of one number.
 pub type Gauge {

@@ -5,20 +5,18 @@
 // very same trials with nothing pinned, so an input that makes no difference narrows it by exactly
 // nothing. In a ranking by standard deviation, a chance with fixed odds is weighed by them instead.
 import parallel
-import sorted/numbers
 import ./chances { Chance }
 import ./clusters
 import ./compiler { Output }
-import ./distribution { Distribution }
 import ./engine { Engine, Program }
-import ./gauge { Gauge, Measure, Spread }
-import ./jumps
+import ./gauge { Gauge, Measure }
 import ./lanes { Lanes, width }
 import ./leaning
+import ./lineup { Lineup }
 import ./luck { Group, Trial, group_count }
-import ./pins { unpinned }
+import ./readings { Meter, Readings, Typical }
 import ./steps { StepId, Steps, Turns }
-import ./sums
+import ./sums { Estimate }
 
 // `narrowing` is the share of the spread that would go. It's negative if the spread would grow.
 pub data Gain { line: Size, narrowing: F64 }
@@ -70,9 +68,42 @@ pub fn Ranking.by_measure(steps: Steps, answer: StepId, measure: Measure, usual:
 }
 
 // The inputs that a pass still has to pin.
-fn Ranking.inputs_left(self) -> List<Size> {
+fn Ranking.lines_to_pin(self) -> List<Size> {
   to_weigh = Set.of(@chances.map(chance => chance.line))
   @inputs.filter(line => not (@spreads.has(line) or to_weigh.has(line)))
+}
+
+fn Ranking.is_monthly(self, line: Size) -> Bool { @monthly.has(line) }
+
+fn Ranking.accepts_an_estimate(self) -> Bool { @may_estimate and @measure == :range }
+
+// How far its spreads may be from the real ones, if they're measured on this estimate.
+fn Ranking.error_from(self, estimate: Estimate) -> F64 {
+  // No percentile moves by more than the numbers do, so neither does half a range, or a mean of
+  // those. The second term is for the rounding in them, and in the gains.
+  error = estimate.error + 100.0 * F64.epsilon() * (estimate.size + estimate.error)
+
+  // A monthly input's spread is made of three such means.
+  if @monthly.is_empty() { error } else { 3.0 * error }
+}
+
+// Takes every group's readings from a pass that pinned the inputs on these lines.
+fn Ranking.record(edit self, groups: [Readings], lines: [Size], error: F64) {
+  measure = @measure
+  whole = readings.unpinned(groups, measure)
+  pinned = parallel.filled_by(lines.size, input => {
+    readings.pinned(groups, input, measure, (try whole).spread)
+  })
+
+  @keep(none, whole)
+  for input, line in lines { @keep(line, pinned[input]) }
+  @error = max(@error, error)
+  if @may_estimate and @lines_to_pin().is_empty() { @drop_doubtful() }
+}
+
+fn Ranking.keep(edit self, line: Size?, found: Typical?) {
+  @spreads[line] = found?.spread
+  if found is some(typical) { @jump_excess[line] = typical.jump_excess }
 }
 
 // Returns the greatest gain first, or none if the groups have too few valid trials, or no spread,
@@ -143,16 +174,20 @@ pub fn finish(edit rankings: [Ranking], steps: Steps, seed: u64, group_size: Siz
 const rankings_in_a_pass = 8
 
 // One run of all the groups, for several rankings and many pins at once. The program's first
-// outputs are the rankings' answers, and the rest are only watched.
+// outputs are the entries' answers, and the rest are only watched.
 pub type Pass {
   program: Program,
+  lineup: Lineup,
+  entries: List<Entry>,
   seed: u64,
   group_size: Size,
-  positions: List<Size>,  // of its rankings, among them all
-  gauges: List<Gauge>,    // an empty one for each
-  errors: List<F64>,      // of each one's spreads
-  pinned: List<Size>,
-  monthly: List<Size>,  // the first of those, which are pinned by cluster too
+}
+
+// One ranking's part in a pass.
+data Entry {
+  index: Size,   // among all the rankings
+  meter: Meter,  // an empty one
+  error: F64,    // how far its spreads may be from the real ones
 }
 
 // Returns none if the rankings are all finished.
@@ -163,153 +198,119 @@ pub fn Pass.next(
   seed: u64,
   group_size: Size,
 ) -> Pass? {
-  var positions = List<Size>(), lines = Set<Size>(), turns: Turns = Map()
-  for position, ranking in rankings {
-    left = ranking.inputs_left()
-    if left.is_empty() or positions.size == rankings_in_a_pass { continue }
+  (indexes, turns) = next_to_pin_together(rankings, steps)
+  if indexes.is_empty() { return none }
+  entered = indexes.map(i => rankings[i])
+  lineup = line_up(entered)
+  (program, errors) = compile(entered, steps.with_turns(turns), watched, lineup)
+  entries = List.filled_by(entered.size, i => Entry {
+    index: indexes[i],
+    meter: meter_for(entered[i], lineup, group_size),
+    error: errors[i],
+  })
 
-    own = steps.turns_for(ranking.answer)
+  Pass { program, lineup, entries, seed, group_size }
+}
+
+// Returns the indexes of the first unfinished rankings that can share a pass, and the turns of
+// their draws.
+fn next_to_pin_together(rankings: [Ranking], steps: Steps) -> (List<Size>, Turns) {
+  var indexes = List<Size>(), turns: Turns = Map()
+  for index, each in rankings {
+    if indexes.size == rankings_in_a_pass { break }
+    if each.lines_to_pin().is_empty() { continue }
+
+    own = steps.turns_for(each.answer)
     if not steps.pins_agree(own, turns) { break }
     for id, turn in own { turns[id] = turn }
-    positions.push(position)
-    lines.extend(left)
+    indexes.push(index)
   }
 
-  if positions.is_empty() { return none }
-  entered = positions.map(i => rankings[i])
+  (indexes, turns)
+}
 
-  // A monthly input takes two versions.
-  var monthly = List<Size>(), others = List<Size>()
-  for line in lines {
-    is_monthly = entered.any(ranking => ranking.monthly.has(line))
-    if 2 * monthly.size + others.size + 1 + Int(is_monthly) > pins.most_pins { break }
-    if is_monthly { monthly.push(line) } else { others.push(line) }
+// Takes as many of the inputs that are still to be pinned as there's room for.
+fn line_up(rankings: [Ranking]) -> Lineup {
+  var lineup = Lineup.of([])
+  for line in Set.of(rankings.flat_map(each => each.lines_to_pin())) {
+    is_monthly = rankings.any(each => each.is_monthly(line))
+    if not lineup.has_room(is_monthly) { break }
+    lineup.add(line, is_monthly)
   }
 
-  pinned = monthly + others
-  (program, errors) = compile_pass(entered, steps.with_turns(turns), watched, pinned, monthly)
-  gauges = entered.map(ranking => Gauge.new(ranking.measure, ranking.usual, group_size))
-  Pass { program, seed, group_size, positions, gauges, errors, pinned, monthly }
+  lineup
+}
+
+fn meter_for(entered: Ranking, lineup: Lineup, group_size: Size) -> Meter {
+  var monthly = List<Size>()
+  for input, line in lineup.inputs {
+    if entered.is_monthly(line) { monthly.push(input) }
+  }
+
+  Meter.new(Gauge.new(entered.measure, entered.usual, group_size), lineup.inputs.size, monthly)
 }
 
 // Returns the program, and how far each ranking's spreads may be from the real ones.
-fn compile_pass(
+fn compile(
   rankings: [Ranking],
   take free: Steps,
   watched: [StepId],
-  pinned: [Size],
-  monthly: [Size],
+  lineup: Lineup,
 ) -> (Program, List<F64>) {
-  var outputs = rankings.map(ranking => Output { step: ranking.answer, is_ranked: true })
+  var outputs = rankings.map(each => Output { step: each.answer, is_ranked: true })
     + watched.map(step => Output { step })
-  steps = leaning.for_pins(free, edit outputs, pinned)
+  steps = leaning.for_pins(free, edit outputs, lineup.inputs)
   var errors = List.filled(rankings.size, 0.0)
-  willing = List
-    .filled_by(rankings.size, i => i)
-    .filter(i => rankings[i].may_estimate and rankings[i].measure == :range)
-  regrouped = sums.regroup(steps, willing.map(i => outputs[i].step), pinned)
-    else return (compiler.compile(steps, outputs, pinned, monthly), errors)
+  willing = List.filled_by(rankings.size, i => i).filter(i => rankings[i].accepts_an_estimate())
+  regrouped = sums.regroup(steps, willing.map(i => outputs[i].step), lineup.inputs)
+    else return (compiler.compile(steps, outputs, lineup), errors)
 
   for k, i in willing {
     estimate = regrouped.estimates[k] else continue
     outputs[i].step = estimate.step
-
-    // No percentile moves by more than the numbers do, so neither does half a range, or a mean of
-    // those. The second term is for the rounding in them, and in the gains.
-    errors[i] = estimate.error + 100.0 * F64.epsilon() * (estimate.size + estimate.error)
-
-    // A monthly input's spread is made of three such means.
-    if not rankings[i].monthly.is_empty() { errors[i] *= 3.0 }
+    errors[i] = rankings[i].error_from(estimate)
   }
 
-  (compiler.compile(regrouped.steps, outputs, pinned, monthly), errors)
+  (compiler.compile(regrouped.steps, outputs, lineup), errors)
 }
 
-// What a group found for each of a pass's rankings, in each version.
-pub type Spreads = List<List<Measured>>
-
-// Only a monthly input's two versions have clusters, and the second has nothing else.
-pub data Measured { spread: Spread? = none, of_clusters: List<F64> = [] }
-
-// Passes each row of each watched step to `watch`, with its first trial. They have nothing pinned.
-pub fn Pass.run(self, group: Group, watch: fn(Size, Lanes, Trial)) -> Spreads {
+// Returns one group's readings for each entry. It passes each row of each watched step to `watch`,
+// with its first trial. They have nothing pinned.
+pub fn Pass.run(self, group: Group, watch: fn(Size, Lanes, Trial)) -> List<Readings> {
   @measure(group, is_trimmed: true, watch) catch _ {
     @measure(group, is_trimmed: false, (_, _, _) => {}) catch _ { panic("nothing was trimmed") }
   }
 }
 
-fn Pass.measure(self, group: Group, is_trimmed: Bool, watch: fn(Size, Lanes, Trial)) -> Spreads {
+fn Pass.measure(
+  self,
+  group: Group,
+  is_trimmed: Bool,
+  watch: fn(Size, Lanes, Trial),
+) -> List<Readings> {
   var engine = Engine.new(@program, @seed, :in_group(group))
-  var gauges = @gauges.map(empty => List.filled(@pinned.size + 1, empty))
-  version_count = 1 + @pinned.size + @monthly.size
-  var spreads: Spreads = List.filled(gauges.size, List.filled(version_count, Measured {}))
+  var meters = @entries.map(entry => entry.meter)
   for done in 0..@group_size by width {
     first_trial = group * @group_size + done + 1
     engine.run(first_trial, (output, version, row) => {
-      if output >= gauges.size { return watch(output - gauges.size, row, first_trial) }
-      is_by_cluster = version > @pinned.size
-      if is_by_cluster or 1 <= version <= @monthly.size {
-        clusters.add_spreads(
-          edit spreads[output][version].of_clusters,
-          row,
-          @gauges[output].measure,
-        )
-      }
-
-      if is_by_cluster { return }
-      edit gauge = gauges[output][version]
-      gauge.add_row(row)
-      if is_trimmed { gauge.trim() }
+      if output >= meters.size { return watch(output - meters.size, row, first_trial) }
+      meters[output].add_row(@lineup.roles[version], row, is_trimmed)
     })
   }
 
-  for output, edit versions in gauges {
-    for version, edit gauge in versions { spreads[output][version].spread = gauge.spread() }
-  }
-
-  spreads
+  var found = List<Readings>()
+  for meter in take meters { found.push(meter.finish()) }
+  found
 }
 
 // `by_group` has what `run` returned for every group.
-pub fn Pass.record(self, edit rankings: [Ranking], by_group: [Spreads]) {
-  for output, position in @positions {
-    edit ranking = rankings[position]
-    for version in 0..=@pinned.size {
-      line = if version == unpinned { none } else { @pinned[version - 1] }
-      spreads = by_group.filter_map(group => group[output][version].spread)
-      ranking.spreads[line] = typical(spreads.map(each => each.size), ranking.measure)
-      if ranking.spreads.get(none) is some(some(whole)) and not spreads.is_empty() {
-        ranking.jump_excess[line] = jumps.excess(spreads, whole)
-      }
-    }
-
-    measure = ranking.measure
-    shifts = parallel.filled_by(@monthly.size, i => @shift(by_group, output, i, measure))
-    for i, line in @monthly {
-      if ranking.monthly.has(line) and ranking.spreads.get(line) is some(some(spread)) {
-        ranking.spreads[line] = max(spread + shifts[i], 0.0)  // Luck could take it just below zero.
-      }
-    }
-
-    ranking.error = max(ranking.error, @errors[output])
-    if ranking.may_estimate and ranking.inputs_left().is_empty() { ranking.drop_doubtful() }
+pub fn Pass.record(self, edit rankings: [Ranking], take by_group: List<List<Readings>>) {
+  var by_entry = List.filled(@entries.size, List<Readings>())
+  for group in take by_group {
+    for i, own in take group { by_entry[i].push(own) }
   }
-}
 
-// How far a cluster's typical spread moves, from a monthly input's 64 pins to a fresh one for each.
-// Clusters are only a better guide than the groups if there are more of them.
-fn Pass.shift(self, by_group: [Spreads], output: Size, input: Size, measure: Measure) -> F64 {
-  of_pins = by_group.flat_map(group => group[output][1 + input].of_clusters)
-  afresh = by_group.flat_map(group => group[output][1 + @pinned.size + input].of_clusters)
-  if min(of_pins.size, afresh.size) <= group_count { return 0.0 }
-  (typical(afresh, measure) else panic("there are some"))
-    - (typical(of_pins, measure) else panic("there are some"))
-}
-
-// For ranges, this is the mean of the middle half. When inputs span orders of magnitude, the plain
-// mean is swamped by the few groups that were pinned high, and puts the widest input last.
-fn typical(take spreads: List<F64>, measure: Measure) -> F64? {
-  numbers.sort_floats(edit spreads)
-  trimmed = if measure == :range { spreads.size / 4 } else { 0 }
-  Distribution.of(copy spreads[trimmed..spreads.size - trimmed])?.mean()
+  for i, entry in @entries {
+    rankings[entry.index].record(by_entry[i], @lineup.inputs, entry.error)
+  }
 }

@@ -3,6 +3,7 @@ import random
 import ./measures
 import ./plan { Plan }
 import ./sheets { samples_of }
+import ./pins
 
 // Ranks the inputs of the first formula. By default, it's with the fewest trials that a ranking
 // runs.
@@ -334,8 +335,9 @@ test "a group whose gauges trim too much is run again, and is only watched once"
   rankings = [Ranking.by_measure(planned.steps, answer, :range, 0.0)]
   pass = Pass.next(rankings, planned.steps, [answer], 1, 2048) else panic("it isn't finished")
 
-  // This gauge expects a tiny group, so it leaves almost no margin.
-  hasty = Pass { ..pass, gauges: [Gauge.new(:range, 0.0, 1)] }
+  // This meter expects a tiny group, so it leaves almost no margin.
+  var hasty = copy pass
+  hasty.entries[0].meter = meter_for(rankings[0], pass.lineup, group_size: 1)
   var reruns = 0
   for group in 0..group_count {
     var rows_watched = 0

@@ -8,6 +8,7 @@ import ./luck { Trial, group_count }
 import ./measures { Ranked }
 import ./ranking { Pass, Ranking }
 import ./ranks { valid_among }
+import ./readings { Readings }
 import ./sample { Cause }
 import ./steps { StepId, Steps }
 import ./summary { Summary }
@@ -77,20 +78,20 @@ fn Survey.run_groups(self, edit progress: Progress, subjects: [Subject]) {
   group_size = ranking.group_size_for(@trial_count)
   watched = subjects.map(subject => subject.step)
   pass = Pass.next(progress.rankings, @steps, watched, @seed, group_size) else return
-  var by_group = List<ranking.Spreads>()
+  var by_group = List<List<Readings>>()
   for end in rounds_of_groups {
     start = by_group.size
     ran = parallel.filled_by(end - start, i => {
       done = (start + i) * group_size
       var part = Part.new(progress.tallies, done + 1, min(done + group_size, @trial_count))
-      spreads = pass.run(start + i, (output, row, first) => part.add_row(output, row, first))
-      (part, spreads)
+      readings = pass.run(start + i, (output, row, first) => part.add_row(output, row, first))
+      (part, readings)
     })
 
     var parts = List<Part>()
-    for (part, spreads) in take ran {
+    for (part, readings) in take ran {
       parts.push(part)
-      by_group.push(spreads)
+      by_group.push(readings)
     }
 
     @finish_round(edit progress, parts, min(end * group_size, @trial_count))
