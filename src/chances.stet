@@ -15,15 +15,8 @@ import ./moments { Moments }
 import ./pins
 import ./steps { StepId, Steps }
 
+// One whose odds depend on no input, and of which the answer uses just one draw.
 pub data Chance { line: Size, odds: F64 }
-
-// Returns the chances whose odds depend on no input, and of which the answer uses just one draw.
-pub fn with_fixed_odds(steps: Steps, answer: StepId) -> List<Chance> {
-  steps.draws_for(answer).filter_map((line, draws) => {
-    [only] = draws else return none
-    Chance { line, odds: try steps.fixed_odds.get(only) }
-  })
-}
 
 // Returns the narrowing for each chance's line. It's none if there are too few valid trials, or no
 // spread, to measure.

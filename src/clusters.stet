@@ -10,15 +10,6 @@ import ./gauge { Measure }
 import ./lanes { Lanes }
 import ./luck { cluster_size, group_count }
 import ./moments { Moments }
-import ./steps { StepId, Steps }
-
-// Returns the inputs of which the answer uses several months. An answer's only input leaves no
-// spread under any pin, so it's left out.
-pub fn monthly_inputs(steps: Steps, answer: StepId) -> Set<Size> {
-  draws = steps.draws_for(answer)
-  if draws.size == 1 { return Set() }
-  Set.of(draws.filter_map((line, months) => if months.size > 1 { line } else { none }))
-}
 
 // The spreads of some clusters, with one monthly input pinned in each of the two ways.
 pub data Clusters { by_group: List<F64> = [], afresh: List<F64> = [] }

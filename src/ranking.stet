@@ -4,9 +4,10 @@
 // different percentile. The answer's spread within the groups is compared with its spread in the
 // very same trials with nothing pinned, so an input that makes no difference narrows it by exactly
 // nothing. In a ranking by standard deviation, a chance with fixed odds is weighed by them instead.
+part doubts
+
 import parallel
 import ./chances { Chance }
-import ./clusters
 import ./compiler { Output }
 import ./engine { Engine, Program }
 import ./gauge { Gauge, Measure }
@@ -35,19 +36,9 @@ pub fn group_size_for(trial_count: Size) -> Size {
 pub type Ranking {
   pub readonly answer: StepId,
   pub readonly measure: Measure,
-  pub readonly usual: F64,
-  inputs: List<Size>,
-  monthly: Set<Size>,  // those that are pinned by cluster too
-
-  // Those of the inputs that are weighed by their odds, and the narrowing for each one's line.
-  chances: List<Chance>,
-  weighed: Map<Size, F64?> = Map(),
-
-  // The typical spread with the input on each line pinned, or with none.
-  spreads: Map<Size?, F64?> = Map(),
-
-  // For each of those, this is positive if the range ends too near a jump.
-  jump_excess: Map<Size?, F64> = Map(),
+  pub readonly usual: F64,    // a guess at the answer's commonest number
+  inputs: Map<Size, Input>,   // by line, in the sheet's order
+  unpinned: Typical? = none,  // once a pass has measured it
 
   // Spreads may be measured on an estimate of the answer, and then each is within `error` of the
   // real one. Any that could change the report by that are measured again, exactly.
@@ -55,108 +46,112 @@ pub type Ranking {
   may_estimate: Bool = true,
 }
 
-// `usual` is a guess at the answer's commonest number.
+data Input { method: Method, status: Status = :to_do }
+
+// How to find out what knowing an input would gain.
+type Method = pins | pins_and_clusters | odds(F64)
+
+type Status =
+  | to_do
+  | pinned(Typical)
+  | weighed(narrowing: F64)
+  | unmeasurable  // There are too few valid trials, or there's no spread.
+
 pub fn Ranking.by_measure(steps: Steps, answer: StepId, measure: Measure, usual: F64) -> Ranking {
-  Ranking {
-    answer,
-    measure,
-    usual,
-    inputs: steps.inputs_of(answer),
-    monthly: clusters.monthly_inputs(steps, answer),
-    chances: if measure == :deviation { chances.with_fixed_odds(steps, answer) } else { [] },
+  (lines, draws) = (steps.inputs_of(answer), steps.draws_for(answer))
+  inputs = Map.of(lines, line => {
+    own = draws.get(line) else panic("the answer uses it")
+    (line, Input { method: method_for(own, steps, measure, is_alone: lines.size == 1) })
+  })
+
+  Ranking { answer, measure, usual, inputs }
+}
+
+// `draws` are those of the input that the answer uses. An answer's only input leaves no spread
+// under any pin, so it needs no clusters.
+fn method_for(draws: [StepId], steps: Steps, measure: Measure, is_alone: Bool) -> Method {
+  [only] = draws else return if is_alone { :pins } else { :pins_and_clusters }
+  if measure == :deviation and steps.fixed_odds.get(only) is some(odds) {
+    :odds(odds)
+  } else {
+    :pins
   }
 }
 
 // The inputs that a pass still has to pin.
 fn Ranking.lines_to_pin(self) -> List<Size> {
-  to_weigh = Set.of(@chances.map(chance => chance.line))
-  @inputs.filter(line => not (@spreads.has(line) or to_weigh.has(line)))
+  @inputs.filter_map((line, input) => {
+    if input.status is :to_do and input.method is not :odds(_) { line } else { none }
+  })
 }
 
-fn Ranking.is_monthly(self, line: Size) -> Bool { @monthly.has(line) }
-
-fn Ranking.accepts_an_estimate(self) -> Bool { @may_estimate and @measure == :range }
-
-// How far its spreads may be from the real ones, if they're measured on this estimate.
-fn Ranking.error_from(self, estimate: Estimate) -> F64 {
-  // No percentile moves by more than the numbers do, so neither does half a range, or a mean of
-  // those. The second term is for the rounding in them, and in the gains.
-  error = estimate.error + 100.0 * F64.epsilon() * (estimate.size + estimate.error)
-
-  // A monthly input's spread is made of three such means.
-  if @monthly.is_empty() { error } else { 3.0 * error }
+fn Ranking.needs_clusters(self, line: Size) -> Bool {
+  @inputs.get(line) is some(input) and input.method is :pins_and_clusters
 }
 
-// Takes every group's readings from a pass that pinned the inputs on these lines.
+// Takes every group's readings from a pass that pinned the inputs on these lines. Some of those may
+// only be other rankings' inputs.
 fn Ranking.record(edit self, groups: [Readings], lines: [Size], error: F64) {
   measure = @measure
-  whole = readings.unpinned(groups, measure)
-  pinned = parallel.filled_by(lines.size, input => {
-    readings.pinned(groups, input, measure, (try whole).spread)
+  unpinned = readings.unpinned(groups, measure)
+  pinned = parallel.filled_by(lines.size, i => {
+    readings.pinned(groups, i, measure, whole: (try unpinned).spread)
   })
 
-  @keep(none, whole)
-  for input, line in lines { @keep(line, pinned[input]) }
+  @unpinned = unpinned
+  for i, line in lines {
+    edit input = @inputs.get(line) else continue
+    if input.method is :odds(_) { continue }
+    input.status = if pinned[i] is some(typical) { :pinned(typical) } else { :unmeasurable }
+  }
+
   @error = max(@error, error)
   if @may_estimate and @lines_to_pin().is_empty() { @drop_doubtful() }
 }
 
-fn Ranking.keep(edit self, line: Size?, found: Typical?) {
-  @spreads[line] = found?.spread
-  if found is some(typical) { @jump_excess[line] = typical.jump_excess }
+fn Ranking.weigh_chances(edit self, steps: Steps, seed: u64, group_size: Size) {
+  to_weigh = @inputs.filter_map((line, input) => {
+    if input.method is :odds(odds) { Chance { line, odds } } else { none }
+  })
+
+  for line, found in chances.narrowings(steps, @answer, to_weigh, seed, group_size) {
+    @set_status(line, if found is some(narrowing) { :weighed(narrowing) } else { :unmeasurable })
+  }
 }
 
-// Returns the greatest gain first, or none if the groups have too few valid trials, or no spread,
-// to measure.
+fn Ranking.set_status(edit self, line: Size, status: Status) {
+  edit input = @inputs.get(line) else panic("it's one of the answer's inputs")
+  input.status = status
+}
+
+// Returns the greatest gain first, or none if any input can't be measured.
 pub fn Ranking.gains(self) -> List<Gain>? {
   if @inputs.is_empty() { return none }
   var gains = List<Gain>()
-  for line in @inputs { gains.push(Gain { line, narrowing: try @narrowing(line) }) }
+  for line, input in @inputs {
+    gains.push(Gain { line, narrowing: try @narrowing(input.status) })
+  }
+
   gains.sort_by(gain => -gain.narrowing)
   gains
 }
 
-fn Ranking.narrowing(self, line: Size) -> F64? {
-  if @weighed.get(line) is some(found) { return found }
-  whole = try (@spreads.get(none) else panic("it's finished"))
-  if whole == 0.0 { return none }
-  pinned = try (@spreads.get(line) else panic("it's finished"))
-  1.0 - pinned / whole
-}
-
-// Whether the range ends too near a jump, with any one input pinned or none.
-pub fn Ranking.is_near_a_jump(self) -> Bool { @jump_excess.any((_, excess) => excess > 0.0) }
-
-// Forgets the spreads that might be in another order, show another percent or be judged otherwise
-// for a jump, without their error.
-fn Ranking.drop_doubtful(edit self) {
-  @may_estimate = false
-  if @error == 0.0 { return }
-  whole = @estimated_spread(none)
-  ordered = @inputs.map(line => (@estimated_spread(line), line)).sorted_by(each => each.0)
-  for i, (spread, line) in ordered {
-    neighbors = ordered[max(i - 1, 0)..min(i + 2, ordered.size)]
-    is_apart = neighbors.all(other => other.1 == line or (other.0 - spread).abs() > 2.0 * @error)
-    is_judged = @is_clear_about_jumps(none) and @is_clear_about_jumps(line)
-    if not (is_apart and is_judged and has_one_percent(spread, whole, @error)) {
-      _ = @spreads.swap_remove(line)
+fn Ranking.narrowing(self, status: Status) -> F64? {
+  match status {
+    :to_do => panic("it's finished")
+    :pinned(typical) => {
+      whole = @unpinned?.spread else panic("it was measured with the pins")
+      if whole == 0.0 { none } else { 1.0 - typical.spread / whole }
     }
+    :weighed(narrowing) => narrowing
+    :unmeasurable => none
   }
 }
 
-fn Ranking.is_clear_about_jumps(self, line: Size?) -> Bool {
-  (@jump_excess.get(line) else panic("it has a spread")).abs() > 2.0 * @error
-}
-
-fn Ranking.estimated_spread(self, line: Size?) -> F64 {
-  (@spreads.get(line) else none) else panic("an answer that has an estimate is always valid")
-}
-
-fn has_one_percent(pinned: F64, whole: F64, error: F64) -> Bool {
-  if whole <= 2.0 * error { return false }
-  least = Gain { line: 0, narrowing: 1.0 - (pinned + error) / (whole - error) }
-  most = Gain { line: 0, narrowing: 1.0 - (pinned - error) / (whole + error) }
-  least.percent() == most.percent()
+// Whether the range ends too near a jump, with any one input pinned or none.
+pub fn Ranking.is_near_a_jump(self) -> Bool {
+  if @unpinned is some(whole) and whole.is_near_a_jump() { return true }
+  @inputs.any((_, input) => input.status is :pinned(typical) and typical.is_near_a_jump())
 }
 
 // Runs as many passes as the rankings still need, and weighs their chances.
@@ -165,9 +160,7 @@ pub fn finish(edit rankings: [Ranking], steps: Steps, seed: u64, group_size: Siz
     pass.record(edit rankings, parallel.filled_by(group_count, g => pass.run(g, (_, _, _) => {})))
   }
 
-  for edit ranking in rankings {
-    ranking.weighed = chances.narrowings(steps, ranking.answer, ranking.chances, seed, group_size)
-  }
+  for edit each in rankings { each.weigh_chances(steps, seed, group_size) }
 }
 
 // This bounds the memory that a pass needs.
@@ -233,7 +226,7 @@ fn next_to_pin_together(rankings: [Ranking], steps: Steps) -> (List<Size>, Turns
 fn line_up(rankings: [Ranking]) -> Lineup {
   var lineup = Lineup.of([])
   for line in Set.of(rankings.flat_map(each => each.lines_to_pin())) {
-    is_monthly = rankings.any(each => each.is_monthly(line))
+    is_monthly = rankings.any(each => each.needs_clusters(line))
     if not lineup.has_room(is_monthly) { break }
     lineup.add(line, is_monthly)
   }
@@ -244,7 +237,7 @@ fn line_up(rankings: [Ranking]) -> Lineup {
 fn meter_for(entered: Ranking, lineup: Lineup, group_size: Size) -> Meter {
   var monthly = List<Size>()
   for input, line in lineup.inputs {
-    if entered.is_monthly(line) { monthly.push(input) }
+    if entered.needs_clusters(line) { monthly.push(input) }
   }
 
   Meter.new(Gauge.new(entered.measure, entered.usual, group_size), lineup.inputs.size, monthly)

@@ -57,6 +57,8 @@ pub fn Meter.finish(take self) -> Readings {
 // `jump_excess` is positive if the range ends too near a jump.
 pub data Typical { spread: F64, jump_excess: F64 }
 
+pub fn Typical.is_near_a_jump(self) -> Bool { @jump_excess > 0.0 }
+
 // Returns none if no group has a spread.
 pub fn unpinned(groups: [Readings], measure: Measure) -> Typical? {
   spreads = groups.filter_map(group => group.unpinned)

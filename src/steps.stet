@@ -183,11 +183,9 @@ pub fn Steps.inputs_of(self, answer: StepId) -> List<Size> {
   lines.keys().sorted()
 }
 
-// The draws of each input that an answer uses, in order, under the input's line.
-pub type Draws = Map<Size, List<StepId>>
-
-pub fn Steps.draws_for(self, answer: StepId) -> Draws {
-  var draws: Draws = Map()
+// Returns the draws that an answer uses, in order, under the line of their input.
+pub fn Steps.draws_for(self, answer: StepId) -> Map<Size, List<StepId>> {
+  var draws = Map<Size, List<StepId>>()
   for id in @needed_for([answer]) {
     if @list[id] is :draw(draw) { draws.get_or_insert(draw.line, []).push(id) }
   }
