@@ -2,10 +2,10 @@
 // could change the report, so that the next pass measures them exactly.
 part of ranking
 
-fn Ranking.accepts_an_estimate(self) -> Bool { @may_estimate and @measure == :range }
+pub fn Ranking.accepts_an_estimate(self) -> Bool { @may_estimate and @measure == :range }
 
 // How far its spreads may be from the real ones, if they're measured on this estimate.
-fn Ranking.error_from(self, estimate: Estimate) -> F64 {
+pub fn Ranking.error_from(self, estimate: Estimate) -> F64 {
   // No percentile moves by more than the numbers do, so neither does half a range, or a mean of
   // those. The second term is for the rounding in them, and in the gains.
   error = estimate.error + 100.0 * F64.epsilon() * (estimate.size + estimate.error)

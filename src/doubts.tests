@@ -1,4 +1,7 @@
-import ./plan
+import ./luck { group_count }
+import ./passes { Pass }
+
+import ./plan { Plan }
 
 // Returns the ranking of a long sum with more terms after it, and how many passes it took.
 fn long_sum_as_shown(more: Str, may_estimate: Bool) -> (List<(Size, F64)>, Int) {
@@ -6,7 +9,7 @@ fn long_sum_as_shown(more: Str, may_estimate: Bool) -> (List<(Size, F64)>, Int) 
   for i in 2..=40 { sheet.add(" + x{i}") }
   sheet.add(" {more})")
   for i in 1..=40 { sheet.add("\nx{i} = uniform(0 to {i})") }
-  planned = plan.Plan.of("{sheet}\nmonths = 3\nc[m] = 1 to 20")
+  planned = Plan.of("{sheet}\nmonths = 3\nc[m] = 1 to 20")
   answer = planned.cell_steps[3]
   by_range = Ranking.by_measure(planned.steps, answer, :range, 0.0)
 

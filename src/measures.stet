@@ -4,6 +4,7 @@
 // finished ranking shows that it would mislead. Then it's the standard deviation.
 import ./gauge { Measure }
 import ./histogram
+import ./passes
 import ./ranking { Gain, Ranking }
 import ./steps { Steps }
 import ./summary { Summary }
@@ -39,7 +40,7 @@ pub fn conclude(
   seed: u64,
   group_size: Size,
 ) -> List<Ranked?> {
-  ranking.finish(edit rankings, steps, seed, group_size)
+  passes.finish(edit rankings, steps, seed, group_size)
   var shown: List<Ranked?> = List.filled(rankings.size, none)
   var again = List<Ranking>(), indexes = List<Size>()
   for index, first in rankings {
@@ -52,7 +53,7 @@ pub fn conclude(
     }
   }
 
-  ranking.finish(edit again, steps, seed, group_size)
+  passes.finish(edit again, steps, seed, group_size)
   for i, index in indexes {
     gains = again[i].gains() else continue
     shown[index] = Ranked { measure: :deviation, gains }

@@ -6,7 +6,8 @@ import ./engine { Engine, Program }
 import ./lanes { Lanes, width }
 import ./luck { Trial, group_count }
 import ./measures { Ranked }
-import ./ranking { Pass, Ranking }
+import ./passes { Pass }
+import ./ranking { Ranking }
 import ./ranks { valid_among }
 import ./readings { Readings }
 import ./sample { Cause }
@@ -75,7 +76,7 @@ const rounds_of_groups = [8, 20, 40, group_count]
 
 // A ranking's groups are the run's first trials, so its pass feeds the tallies too.
 fn Survey.run_groups(self, edit progress: Progress, subjects: [Subject]) {
-  group_size = ranking.group_size_for(@trial_count)
+  group_size = passes.group_size_for(@trial_count)
   watched = subjects.map(subject => subject.step)
   pass = Pass.next(progress.rankings, @steps, watched, @seed, group_size) else return
   var by_group = List<List<Readings>>()
@@ -119,7 +120,7 @@ fn Survey.rank(self, edit findings: [Finding], subjects: [Subject], guessed: [Ra
     indexes.push(index)
   }
 
-  ranked = measures.conclude(rankings, @steps, @seed, ranking.group_size_for(@trial_count))
+  ranked = measures.conclude(rankings, @steps, @seed, passes.group_size_for(@trial_count))
   for i, index in indexes { findings[index].ranked = ranked[i] }
 }
 
