@@ -1,6 +1,5 @@
 import ./luck { group_count }
 import ./passes { Pass }
-
 import ./plan { Plan }
 
 // Returns the ranking of a long sum with more terms after it, and how many passes it took.

@@ -17,7 +17,7 @@ pub type Node = pending | same_as(NodeId) | step(Step)
 pub type NodeId = Size
 
 pub type Draft {
-  pub readonly layout: Layout,
+  pub readonly layout: read Layout,
   pub readonly nodes: List<Node>,
   pub readonly node_months: List<Int>,  // of the cell that each was written for, or else 0
   pub readonly members: List<MemberCell> = [],
@@ -27,8 +27,7 @@ pub type Draft {
   totals: Map<(Total, Text, Place), NodeId> = Map(),
 }
 
-pub fn Draft.of(sheet: Sheet) -> Draft {
-  layout = Layout.of(sheet)
+pub fn Draft.of(sheet: Sheet, layout: Layout) -> Draft {
   var draft = Draft {
     layout,
     nodes: List.filled(layout.cells.size, Node.pending),

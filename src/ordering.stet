@@ -28,20 +28,23 @@ fn circle_mistake(layout: Layout, cycle: graph.Cycle) -> Mistake {
 }
 
 // Returns the steps, and the one for each node.
-pub fn Order.to_steps(self, draft: Draft) -> (Steps, List<StepId?>) {
+pub fn Order.to_steps(take self, draft: Draft) -> (Steps, List<StepId?>) {
   // A node has one step, which all of its readers use, and which has the value that was written.
   claim are_placed(draft.nodes, result.1, result.0.list)
 
-  order = if draft.members.is_empty() { copy @nodes } else { @draw_by_draw(draft.nodes) }
+  schedule = @schedule(draft)
   var ordered = Steps.new(), placed: List<StepId?> = List.filled(draft.nodes.size, none)
-
-  // A running total keeps pace with the months that it adds up, so few values are held at once.
-  for node in soonest_first(order, @uses, draft.node_months) {
-    place_node(draft.nodes, node, edit placed, edit ordered)
-  }
+  for node in schedule { place_node(draft.nodes, node, edit placed, edit ordered) }
 
   ordered.drop_index()
   (ordered, placed)
+}
+
+// A running total keeps pace with the months that it adds up, so few values are held at once. This
+// takes the order, so that its graph is freed before the steps are made.
+fn Order.schedule(take self, draft: Draft) -> List<u32> {
+  nodes = if draft.members.is_empty() { take @nodes } else { @draw_by_draw(draft.nodes) }
+  soonest_first(nodes, @uses, draft.node_months)
 }
 
 fn place_node(nodes: [Node], node: NodeId, edit placed: [StepId?], edit ordered: Steps) {

@@ -32,7 +32,21 @@ pub fn Plan.limits_of(self, cell: CellId) -> [F64] { @limits.get(@cell_steps[cel
 // Fails with the first mistake in the sheet.
 pub fn Plan.of(text: Str) -> Plan {
   sheet = syntax.parse(text)
-  draft = Draft.of(sheet)
+  layout = Layout.of(sheet)
+  (steps, cell_steps) = steps_for(sheet, layout)
+  Plan {
+    steps,
+    titles: Map.of(sheet.formulas, formula => (formula.line, formula.title)),
+    answers: requests(sheet).map(request => layout.requested(request)),
+    limits: limits_by_step(sheet, layout, cell_steps),
+    layout,
+    cell_steps,
+  }
+}
+
+// Returns the steps, and the one for each cell.
+fn steps_for(sheet: Sheet, layout: Layout) -> (Steps, List<StepId>) {
+  draft = Draft.of(sheet, layout)
   order = Order.of(draft)
   odds.refuse_any_that_use_their_link(draft, order)
 
@@ -43,16 +57,7 @@ pub fn Plan.of(text: Str) -> Plan {
     steps.fixed_odds[step_of(placed, draw)] = known
   }
 
-  layout = draft.layout
-  cell_steps = List.filled_by(layout.cells.size, id => step_of(placed, id))
-  Plan {
-    steps,
-    titles: Map.of(sheet.formulas, formula => (formula.line, formula.title)),
-    answers: requests(sheet).map(request => layout.requested(request)),
-    limits: limits_by_step(sheet, layout, cell_steps),
-    layout,
-    cell_steps,
-  }
+  (steps, List.filled_by(layout.cells.size, id => step_of(placed, id)))
 }
 
 fn limits_by_step(sheet: Sheet, layout: Layout, cell_steps: [StepId]) -> Map<StepId, List<F64>> {
