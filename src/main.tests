@@ -7,6 +7,24 @@ fn with_sheet(sheet: Str, scene: fn()) {
   scenarios.run(main, autostart: false, files: [("sheet", sheet)], scene)
 }
 
+fn expect_run(sheet: Str, options: Str, expected: CommandResult) {
+  with_sheet(sheet, () => { expect run_command("sheet {options}".trim()) == expected })
+}
+
+// The report has just these answers, each of which comes to one value in every trial.
+fn expect_constants(sheet: Str, answers: [(Str, Str)], trial_count: Int? = none) {
+  var stdout = "{(trial_count else 100_000).with_commas()} trials, seed 1\n"
+  for (name, value) in answers { stdout.add("\n{name}\n  {value} in every valid trial\n") }
+  options = if trial_count is some(count) { "-n {count}" } else { "" }
+  expect_run(sheet, options, CommandResult { stdout })
+}
+
+// A report and a replay are refused alike.
+fn expect_refusal(sheet: Str, message: Str) {
+  stderr = "estimate: {message}\n"
+  expect_run(sheet, each("", "--replay 1"), CommandResult { exit_code: 1, stderr })
+}
+
 test "a replay lists each name's values together, in the sheet's order" with scenarios {
   sheet = """
     months = 2
@@ -57,18 +75,11 @@ test "over 12,000 months are refused, for a report or a replay" with scenarios {
     ("months = 12M\nx[m] = 1 to 2\ntotal = sum(x)\n", 1),
   )
 
-  with_sheet(sheet, () => {
-    refusal = "estimate: line {line}: `months` can't be over 12,000\n"
-    expect run_command(each("sheet", "sheet --replay 1"))
-      == CommandResult { exit_code: 1, stderr: refusal }
-  })
+  expect_refusal(sheet, "line {line}: `months` can't be over 12,000")
 }
 
 test "12,000 months are allowed" with scenarios {
-  with_sheet("months = 12_000\nx[m] = m\ntotal = sum(x)\n", () => {
-    expected = "100,000 trials, seed 1\n\ntotal\n  72.006M in every valid trial\n"
-    expect run_command("sheet") == CommandResult { stdout: expected }
-  })
+  expect_constants("months = 12_000\nx[m] = m\ntotal = sum(x)\n", [("total", "72.006M")])
 }
 
 test "an answer with no valid trial is reported, and the exit code is 1" with scenarios {
@@ -80,9 +91,7 @@ test "an answer with no valid trial is reported, and the exit code is 1" with sc
         10  line 1, a: a range whose low is above its high (first in trial 1)
 
     """
-  with_sheet("a = 9 to 1", () => {
-    expect run_command("sheet --trials 10") == CommandResult { exit_code: 1, stdout: expected }
-  })
+  expect_run("a = 9 to 1", "--trials 10", CommandResult { exit_code: 1, stdout: expected })
 }
 
 test "a count of trials that no list could hold is refused" with scenarios {
@@ -111,22 +120,7 @@ test "at 100%, members are at the link's percentile" with scenarios {
     apart = round(1000 * (up - market))
     show gap, both, apart
     """
-  expected = """
-    100,000 trials, seed 1
-
-    gap
-      0 in every valid trial
-
-    both
-      1000 in every valid trial
-
-    apart
-      0 in every valid trial
-
-    """
-  with_sheet(sheet, () => {
-    expect run_command("sheet") == CommandResult { stdout: expected }
-  })
+  expect_constants(sheet, [("gap", "0"), ("both", "1000"), ("apart", "0")])
 }
 
 test "a linked chance is yes when its link is high, or low" with scenarios {
@@ -138,19 +132,7 @@ test "a linked chance is yes when its link is high, or low" with scenarios {
     low = if rebate then market < 30.1% else market > 29.9%
     show high, low
     """
-  expected = """
-    100,000 trials, seed 1
-
-    high
-      1 in every valid trial
-
-    low
-      1 in every valid trial
-
-    """
-  with_sheet(sheet, () => {
-    expect run_command("sheet") == CommandResult { stdout: expected }
-  })
+  expect_constants(sheet, [("high", "1"), ("low", "1")])
 }
 
 test "`link`, `with` and `against` are still names, and 0% changes nothing" with scenarios {
@@ -170,9 +152,7 @@ test "`link`, `with` and `against` are still names, and 0% changes nothing" with
       cost = 28.890786606147927
 
     """
-  with_sheet(sheet, () => {
-    expect run_command("sheet --replay 7") == CommandResult { stdout: expected }
-  })
+  expect_run(sheet, "--replay 7", CommandResult { stdout: expected })
 }
 
 test "a monthly link is drawn afresh each month" with scenarios {
@@ -186,19 +166,7 @@ test "a monthly link is drawn afresh each month" with scenarios {
     afresh = ices[1] != ices[2]
     show same, afresh
     """
-  expected = """
-    100,000 trials, seed 1
-
-    same
-      1 in every valid trial
-
-    afresh
-      1 in every valid trial
-
-    """
-  with_sheet(sheet, () => {
-    expect run_command("sheet") == CommandResult { stdout: expected }
-  })
+  expect_constants(sheet, [("same", "1"), ("afresh", "1")])
 }
 
 test "over 12,000 months, members have their correlation, range and odds" with scenarios {
@@ -216,22 +184,11 @@ test "over 12,000 months, members have their correlation, range and odds" with s
     odds = round(20 * mean(late)) / 20
     show correlation, below, odds
     """
-  expected = """
-    10 trials, seed 1
-
-    correlation
-      -0.6 in every valid trial
-
-    below
-      0.05 in every valid trial
-
-    odds
-      0.2 in every valid trial
-
-    """
-  with_sheet(sheet, () => {
-    expect run_command("sheet -n 10") == CommandResult { stdout: expected }
-  })
+  expect_constants(
+    sheet,
+    [("correlation", "-0.6"), ("below", "0.05"), ("odds", "0.2")],
+    trial_count: 10,
+  )
 }
 
 test "a wrong link is refused, with its line" with scenarios {
@@ -250,9 +207,7 @@ test "a wrong link is refused, with its line" with scenarios {
     ),
   )
 
-  with_sheet(sheet, () => {
-    expect run_command("sheet") == CommandResult { exit_code: 1, stderr: "estimate: {refusal}\n" }
-  })
+  expect_refusal(sheet, refusal)
 }
 
 test "a linked chance whose odds use its link is refused, for a report or a replay" with scenarios {
@@ -282,10 +237,7 @@ test "a linked chance whose odds use its link is refused, for a report or a repl
     ),
   )
 
-  with_sheet(sheet, () => {
-    stderr = "estimate: {refusal}, so it might not be yes as often as they say\n"
-    expect run_command(each("sheet", "sheet --replay 1")) == CommandResult { exit_code: 1, stderr }
-  })
+  expect_refusal(sheet, "{refusal}, so it might not be yes as often as they say")
 }
 
 test "a linked chance's odds can use last month's members, and a link at 0%" with scenarios {
@@ -318,9 +270,7 @@ test "a linked chance's odds can use last month's members, and a link at 0%" wit
       bid = 0
 
     """
-  with_sheet(sheet, () => {
-    expect run_command("sheet --replay 7") == CommandResult { stdout: expected }
-  })
+  expect_run(sheet, "--replay 7", CommandResult { stdout: expected })
 }
 
 test "a limit keeps a chance and a root valid" with scenarios {
@@ -333,22 +283,7 @@ test "a limit keeps a chance and a root valid" with scenarios {
     nothing = passes * 0 + sqrt(delay) * 0
     show under, later, nothing
     """
-  expected = """
-    100,000 trials, seed 1
-
-    under
-      1 in every valid trial
-
-    later
-      1 in every valid trial
-
-    nothing
-      0 in every valid trial
-
-    """
-  with_sheet(sheet, () => {
-    expect run_command("sheet") == CommandResult { stdout: expected }
-  })
+  expect_constants(sheet, [("under", "1"), ("later", "1"), ("nothing", "0")])
 }
 
 test "limits go on a monthly member, and on a range whose end is a formula" with scenarios {
@@ -362,19 +297,7 @@ test "limits go on a monthly member, and on a range whose end is a formula" with
     afresh = season[1] != season[2]
     show inside, afresh
     """
-  expected = """
-    100,000 trials, seed 1
-
-    inside
-      1 in every valid trial
-
-    afresh
-      1 in every valid trial
-
-    """
-  with_sheet(sheet, () => {
-    expect run_command("sheet") == CommandResult { stdout: expected }
-  })
+  expect_constants(sheet, [("inside", "1"), ("afresh", "1")])
 }
 
 test "at 100%, members with the same limits are equal, and stay near their ends" with scenarios {
@@ -387,19 +310,7 @@ test "at 100%, members with the same limits are equal, and stay near their ends"
     kept = a < 100% and (free < 100% or a > 90%)
     show gap, kept
     """
-  expected = """
-    100,000 trials, seed 1
-
-    gap
-      0 in every valid trial
-
-    kept
-      1 in every valid trial
-
-    """
-  with_sheet(sheet, () => {
-    expect run_command("sheet") == CommandResult { stdout: expected }
-  })
+  expect_constants(sheet, [("gap", "0"), ("kept", "1")])
 }
 
 test "`at`, `least` and `most` are still names, and equal ends are one value" with scenarios {
@@ -417,9 +328,7 @@ test "`at`, `least` and `most` are still names, and equal ends are one value" wi
       most = 6.700797565387814
 
     """
-  with_sheet(sheet, () => {
-    expect run_command("sheet --replay 7") == CommandResult { stdout: expected }
-  })
+  expect_run(sheet, "--replay 7", CommandResult { stdout: expected })
 }
 
 test "a limit changes no other input's luck" with scenarios {
@@ -441,9 +350,7 @@ test "a limit changes no other input's luck" with scenarios {
         price  100%  ████████████████████████████████████████
 
     """
-  with_sheet(sheet, () => {
-    expect run_command("sheet") == CommandResult { stdout: expected }
-  })
+  expect_run(sheet, "", CommandResult { stdout: expected })
 }
 
 test "a wrong limit is refused, with its line" with scenarios {
@@ -462,9 +369,7 @@ test "a wrong limit is refused, with its line" with scenarios {
     ),
   )
 
-  with_sheet(sheet, () => {
-    expect run_command("sheet") == CommandResult { exit_code: 1, stderr: "estimate: {refusal}\n" }
-  })
+  expect_refusal(sheet, refusal)
 }
 
 test "a limit that leaves no room for 5% of the trials gives no answer" with scenarios {
@@ -476,7 +381,9 @@ test "a limit that leaves no room for 5% of the trials gives no answer" with sce
         10  line 1, a: a range whose low or high isn't strictly inside its limits (first in trial 1)
 
     """
-  with_sheet(each("a = 0 to 10 at least 0", "a = 10 to 20 at most 15"), () => {
-    expect run_command("sheet --trials 10") == CommandResult { exit_code: 1, stdout: expected }
-  })
+  expect_run(
+    each("a = 0 to 10 at least 0", "a = 10 to 20 at most 15"),
+    "--trials 10",
+    CommandResult { exit_code: 1, stdout: expected },
+  )
 }

@@ -1,10 +1,7 @@
 #!/bin/sh
 # Runs many trials, many months, many inputs and a long chain of formulas through the built program.
 set -eu
-
-expect_line() {
-  grep -qE -- "$1" out || { echo "expected a line like '$1', but got:"; head -60 out; exit 1; }
-}
+. "$(dirname "$0")/helpers.sh"
 
 # With this many trials, the ends of a range come out right to the digits that are shown.
 echo 'x = 20 to 80' | "$PROGRAM" - --trials 20000000 > out

@@ -1,10 +1,7 @@
 #!/bin/sh
 # Runs ranges with limits through the built program, with many trials and with the most months.
 set -eu
-
-expect_line() {
-  grep -qE -- "$1" out || { echo "expected a line like '$1', but got:"; head -60 out; exit 1; }
-}
+. "$(dirname "$0")/helpers.sh"
 
 # With this many trials, the ends come out right to the digits that are shown.
 printf 'x = 20 to 80 at least 19 at most 90\ninside = x > 19 and x < 90\nshow x, inside\n' \

@@ -1,10 +1,7 @@
 #!/bin/sh
 # Runs many members, and the most months, through the built program.
 set -eu
-
-expect_line() {
-  grep -qE -- "$1" out || { echo "expected a line like '$1', but got:"; head -60 out; exit 1; }
-}
+. "$(dirname "$0")/helpers.sh"
 
 # Unlinked, these come to 28.2k to 29.6k.
 {
