@@ -50,6 +50,69 @@ test "a replay lists each name's values together, in the sheet's order" with sce
   })
 }
 
+test "a sheet can have CR LF, comments, continued lines and suffixes" with scenarios {
+  lines = [
+    "total = a + b   # in any order",
+    "  + c",
+    "a = -2 ^ 2",
+    "b = 2 ^ 3 ^ 2",
+    "c = mod(-1, 12) + round(-2.5)",
+    "fee = 25% * 1_200 + 1.5k",
+    "",
+  ]
+  stdout = "Trial 3, seed 2\n  total = 516\n  a = -4\n  b = 512\n  c = 8\n  fee = 1800\n"
+  expect_run(lines.join("\r\n"), "--replay 3 --seed 2", CommandResult { stdout })
+}
+
+test "a replay blames an invalid month, even for a total that's multiplied by zero" with scenarios {
+  sheet = """
+    months = 3
+    left[0] = 2
+    left[m] = left[m - 1] - 1
+    share[m] = 6 / left[m]
+    hidden = 0 * sum(share)
+    lagged[m] = if m > 2 then left[m - 3] else 0
+    """
+  expected = """
+    Trial 1, seed 1
+      months = 3
+      left[0] = 2
+      left[1] = 1
+      left[2] = 0
+      left[3] = -1
+      share[1] = 6
+      share[2] = invalid, from line 4, share[m]: division by zero
+      share[3] = -6
+      hidden = invalid, from line 4, share[m]: division by zero
+      lagged[1] = 0
+      lagged[2] = 0
+      lagged[3] = 2
+
+    """
+  expect_run(sheet, "--replay 1", CommandResult { stdout: expected })
+}
+
+test "a name less itself is zero, and what a trial doesn't reach can't spoil it" with scenarios {
+  sheet = """
+    x = -1 to 1
+    zero = x - x
+    masked = (if x >= 0 then sqrt(x) else sqrt(-x)) >= 0
+    settled = x > 100 and 1 / 0
+    show zero, masked, settled
+    """
+  expect_constants(sheet, [("zero", "0"), ("masked", "1"), ("settled", "0")])
+}
+
+test "a circle through a branch that's never taken is refused" with scenarios {
+  sheet = "price = 10 to 20\ncost = if 1 then price else margin\nmargin = 2 * cost\n"
+  expect_refusal(sheet, "line 2: circular definition: cost -> margin -> cost")
+}
+
+test "a comma between thousands is refused" with scenarios {
+  advice = "write thousands as in 1_500 or 1.5k, or put a space after a comma between two numbers"
+  expect_refusal("rent = 900 to 2k\npaid = max(1,500, rent)\n", "line 2: {advice}")
+}
+
 test "the bakery example can be replayed" with scenarios {
   with_sheet(bakery.utf8_lossy(), () => {
     run = run_command("sheet --replay 1")
@@ -189,6 +252,16 @@ test "over 12,000 months, members have their correlation, range and odds" with s
     [("correlation", "-0.6"), ("below", "0.05"), ("odds", "0.2")],
     trial_count: 10,
   )
+}
+
+test "a range whose end uses its own link is accepted, and follows that link" with scenarios {
+  sheet = """
+    k = link(100%)
+    a = uniform(1 to 2) with k
+    b = uniform(a to 3) with k
+    follows = abs(b - (a + (3 - a) * k)) < 1e-9
+    """
+  expect_constants(sheet, [("follows", "1")])
 }
 
 test "a wrong link is refused, with its line" with scenarios {
@@ -386,4 +459,25 @@ test "a limit that leaves no room for 5% of the trials gives no answer" with sce
     "--trials 10",
     CommandResult { exit_code: 1, stdout: expected },
   )
+}
+
+test "an end that's on its limit spoils only the answers that use it" with scenarios {
+  sheet = """
+    parts = 5k
+    yield = 60% to 100% at most 100%
+    good = parts * yield
+    show good, parts
+    """
+  expected = """
+    50 trials, seed 1
+
+    good
+      Invalid in 50 trials (100.0%):
+        50  line 2, yield: a range whose low or high isn't strictly inside its limits (first in trial 1)
+
+    parts
+      5000 in every valid trial
+
+    """
+  expect_run(sheet, "-n 50", CommandResult { exit_code: 1, stdout: expected })
 }
