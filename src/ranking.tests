@@ -1,7 +1,11 @@
+// The tests of which input comes first, by what percent and by which measure. `ranked` tries a
+// ranking by a given measure, and `reported` reads the one that a whole report shows. Comparisons
+// with the slow models are in survey.tests and leaning.tests.
 import math
 import random
 import ./measures
 import ./plan { Plan }
+import ./report
 import ./sheets { samples_of }
 import ./passes { finish, group_size_for }
 import ./pins
@@ -17,6 +21,19 @@ fn ranked(sheet: Str, measure: Measure = :range, trial_count: Size = 1) -> List<
   gains.map(gain => (planned.title(gain.line), gain.narrowing))
 }
 
+// What the last ranking in a full-size report is by, and each input's percent, in order.
+fn reported(sheet: Str, seed: u64 = 1, trial_count: Size = 100_000) -> (Text, List<(Text, Int)>) {
+  lines = report.write(Plan.of(sheet), seed, trial_count).text.lines().map(line => "{line.trim()}")
+  at = lines.find_last_where(line => line.starts_with("Pinning")) else panic("it's ranked")
+  percents: List<(Text, Int)> = lines[at + 1..].map(line => {
+    [name, percent, ..] = line.words().list() else panic("a row of the ranking")
+    ("{name}", percent.trim_suffix("%").to_int() else panic("a percent"))
+  })
+
+  measure = lines[at].trim_prefix("Pinning down one input would typically narrow the ")
+  ("{measure.trim_suffix(" by:")}", percents)
+}
+
 fn is_close(found: [(Text, F64)], expected: [(Str, F64)]) -> Bool {
   for i, (name, narrowing) in found {
     if name != expected[i].0 or (narrowing - expected[i].1).abs() > 0.025 { return false }
@@ -24,6 +41,8 @@ fn is_close(found: [(Text, F64)], expected: [(Str, F64)]) -> Bool {
 
   found.size == expected.size
 }
+
+// Plain ranges
 
 // Normal spreads add as squares, and 3, 4 and 12 make 13.
 test "a sum narrows as the algebra says" {
@@ -60,6 +79,39 @@ test "the widest of several orders of magnitude comes first" {
 test "an input gets no credit for one lucky value" {
   expect ranked("y = a * b\na = -1 to 1\nb = -1 to 1").all(gain => 0.2 < gain.1 < 0.4)
 }
+
+// Given a, the answer is yes with chance a, and the mean of sqrt(a (1 - a)) is pi / 8.
+test "a yes or a no is ranked by its deviation" {
+  found = ranked("y = b < a\na = uniform(0 to 1)\nb = uniform(0 to 1)", :deviation)
+  expect found.size == 2 and found.all(gain => (gain.1 - (1.0 - math.pi / 4.0)).abs() < 0.02)
+}
+
+test "inputs beyond the first program are ranked too" {
+  var sheet = "y = 0", inputs = ""
+  for i in 1..=pins.most_pins + 2 {
+    sheet.add(" + x{i}")
+    inputs.add("\nx{i} = uniform(0 to {if i == pins.most_pins + 1 { 10_000 } else { 1 }})")
+  }
+
+  found = ranked(sheet + inputs)
+  expect found.size == pins.most_pins + 2 and found[0].0 == "x{pins.most_pins + 1}"
+  expect found[0].1 > 0.99 and found[1].1 < 0.01
+}
+
+test "invalid trials are left out, and with too few others there's no ranking" {
+  expect ranked("y = sqrt(a)\na = -1 to 1") == [("a", 1.0)]
+  expect ranked("y = sqrt(a)\na = uniform(-1000 to 1)").is_empty()
+}
+
+test "an answer that never varies has no ranking" {
+  expect ranked("y = a - a\na = 1 to 2", each(Measure.all)).is_empty()
+}
+
+test "a spread too wide for a float is still measured" {
+  expect ranked("y = 1.7e308 * a\na = uniform(-1 to 1)", each(Measure.all)) == [("a", 1.0)]
+}
+
+// Monthly inputs
 
 test "a monthly input is pinned in all its months" {
   found = ranked("y = sum(x) + z\nmonths = 16\nx[m] = -1 to 1\nz = -3 to 3")
@@ -111,7 +163,7 @@ test "a monthly chance that's rare in any one month still happens when it's pinn
   expect found.map(gain => gain.0) == ["damage", "quake[m]"] and found[1].1 < 0.25
 }
 
-test "but it stays rare for an answer that uses only one month" {
+test "a rare monthly chance stays rare for an answer that uses only one month" {
   sheet = "y = quake[10] * damage\nmonths = 24\nquake[m] = chance(0.1%)\ndamage = 1k to 1M"
   found = ranked(sheet, :deviation)
   expect found[0].0 == "quake[m]" and found[0].1 > 0.9
@@ -135,10 +187,64 @@ test "one month is ranked as a lone input is, whatever else is ranked with it" {
   expect narrowings[0] == narrowings[1]
 }
 
-// Given a, the answer is yes with chance a, and the mean of sqrt(a (1 - a)) is pi / 8.
-test "a yes or a no is ranked by its deviation" {
-  found = ranked("y = b < a\na = uniform(0 to 1)\nb = uniform(0 to 1)", :deviation)
-  expect found.size == 2 and found.all(gain => (gain.1 - (1.0 - math.pi / 4.0)).abs() < 0.02)
+test "a monthly input that settles a rare answer comes first, whatever its name" {
+  set_time_limit(120s)
+  name = each("demand", "units", "snow")
+  sheet = """
+    months = 12
+    {name}[m] = 50 to 150
+    refused = chance(10%)
+    bust = sum({name}) < 920 and refused
+    """
+  (_, found) = reported(sheet, u64(each(1..=20)))
+  expect found[0].0 == "{name}[m]" and (found[0].1 - 81).abs() <= 8
+}
+
+test "a monthly input that makes no difference is shown at 0%" {
+  sheet = """
+    months = 12
+    idle[m] = 1 to 2
+    demand[m] = 50 to 150
+    slump = sum(demand) + 0 * sum(idle) < 920
+    """
+  expect reported(sheet) == ("standard deviation", [("demand[m]", 100), ("idle[m]", 0)])
+}
+
+test "monthly inputs beyond the first program are ranked too, though each takes two versions" {
+  set_time_limit(120s)
+  count = pins.most_pins / 2 + 2
+  var sheet = "y = 0", inputs = "\nmonths = 2"
+  for i in 1..=count {
+    sheet.add(" + sum(x{i})")
+    inputs.add("\nx{i}[m] = uniform(0 to {if i == count - 1 { 10_000 } else { 1 }})")
+  }
+
+  found = ranked(sheet + inputs)
+  expect found.size == count and found[0].0 == "x{count - 1}[m]"
+  expect found[0].1 > 0.99 and found[1].1 < 0.01
+}
+
+// Chances
+
+test "the rarer of two safeguards comes first, by about the right percent, for any seed" {
+  set_time_limit(120s)
+  (rare, rare_odds, common, common_odds, percent) = each(
+    ("pump", "0.8%", "backup", "2%", 91),
+    ("pump", "1%", "backup", "2.3%", 90),
+    ("pump", "0.7%", "backup", "30%", 93),
+    ("a", "1%", "b", "2.3%", 90),
+    ("a", "0.7%", "b", "30%", 93),
+  )
+
+  sheet = """
+    {rare} = chance({rare_odds})
+    {common} = chance({common_odds})
+    flood = {rare} and {common}
+    """
+  (measure, found) = reported(sheet, u64(each(1..=20)))
+  expect measure == "standard deviation"
+    and found[0].0 == rare
+    and (found[0].1 - percent).abs() <= 2
 }
 
 // What knowing one of two chances really gains. `y` is the answer for each outcome of it, and then
@@ -181,6 +287,130 @@ test "any two chances narrow any answer by about what they really would" (
   if (by_a - by_b).abs() > 0.05 {
     expect found[0].0 == if by_a > by_b { "a" } else { "b" }
   }
+}
+
+// Most groups never see `a`, so their mean deviation would make too little of it.
+test "a rare and costly risk comes before a common one that matters less" {
+  found = ranked("y = 1M * a + 100k * b\na = chance(0.05%)\nb = chance(3%)", :deviation, 100_000)
+  expect is_close(found, [("a", 0.39), ("b", 0.21)])
+}
+
+test "a chance that can't change the answer narrows it by exactly nothing" {
+  (formula, odds) = each(
+    ("x + 0 * a", "0.3%"),
+    ("x + (a - a)", "37%"),
+    ("if a then x else x", "99.9%"),
+    ("if a then 1 / 0 else x", "37%"),
+    ("if a then x else 1 / 0", "37%"),
+    ("x + a", "0%"),
+    ("x + a", "100%"),
+  )
+
+  sheet = "y = {formula}\na = chance({odds})\nx = {each("1 to 9", "chance(1%)")}"
+  expect ranked(sheet, :deviation) == [("x", 1.0), ("a", 0.0)]
+}
+
+test "a chance is ranked at any size, but not with no spread or too few valid trials" {
+  expect ranked("y = if a then 1.7e308 else -1.7e308\na = chance(1%)", :deviation) == [("a", 1.0)]
+  formula = each("a - a", "a / 0", "if b and c then a else 1 / 0")
+  sheet = "y = {formula}\na = chance(50%)\nb = chance(1%)\nc = chance(1%)"
+  expect ranked(sheet, :deviation).is_empty()
+}
+
+test "chances beyond the first program are weighed too" {
+  set_time_limit(120s)
+  var sheet = "y = 0", inputs = ""
+  for i in 1..=pins.most_pins + 2 {
+    sheet.add(" + x{i}")
+    inputs.add("\nx{i} = chance({if i == pins.most_pins + 1 { "1%" } else { "0%" }})")
+  }
+
+  found = ranked(sheet + inputs, :deviation)
+  expect found.size == pins.most_pins + 2 and found[0] == ("x{pins.most_pins + 1}", 1.0)
+  expect found[1..].all(gain => gain.1 == 0.0)
+}
+
+// The choice of measure
+
+test "a rare event is ranked, though the 90% range doesn't show it" {
+  (measure, found) =
+    reported("fire = chance(2%)\ndamage = 100 to 110\nloss = if fire then damage else 0", 1, 1000)
+  expect measure == "standard deviation" and found[0].0 == "fire"
+}
+
+test "the size of a loss is worth pinning down when its risk is just over 5%" {
+  (measure, found) = reported("risk = chance(6%)\nloss = 100k to 5M\ny = if risk then loss else 0")
+  expect measure == "standard deviation" and found.map(each => each.0) == ["risk", "loss"]
+  expect (found[0].1 - 78).abs() <= 2 and (found[1].1 - 54).abs() <= 2
+}
+
+// At the first of these odds, the loss narrows the 90% range by a share that only rounds to -10%.
+test "the measure changes at -10% as it's shown, and not at -9%" {
+  sheet = "loss = 100k to 5M\ny = if risk then loss else 0"
+  expect reported("risk = chance(10.14%)\n{sheet}").0 == "standard deviation"
+  expect reported("risk = chance(10.17%)\n{sheet}") == ("90% range", [("risk", 100), ("loss", -9)])
+}
+
+test "a large risk just under 5% doesn't lead a ranking by the 90% range" {
+  set_time_limit(120s)
+  (risk, trial_count) = each(
+    ("risk = chance(4.8%)\ncost = base + risk * 5M", 100_000),
+    ("risk = chance(4.5%)\ncost = base + risk * 5M", 16_384),
+    ("months = 12\nrisk[m] = chance(0.4%)\ncost = base + sum(risk) * 5M", 100_000),
+  )
+
+  (measure, found) = reported("base = 100k to 200k\n{risk}", u64(each(1..=20)), trial_count)
+  expect (found[0].0 == "base") == (measure == "90% range")
+}
+
+test "a large risk at 2% hardly counts in the 90% range, and one at 4.8% changes the measure" {
+  sheet = "base = 100k to 200k\nrisk = chance(?)\ncost = base + risk * 5M"
+  expect reported(sheet.replace("?", "2%")) == ("90% range", [("base", 100), ("risk", 9)])
+  expect reported(sheet.replace("?", "4.8%")) == ("standard deviation", [("risk", 97), ("base", 0)])
+}
+
+test "a jump that's clear of the ends, or a long tail, is still ranked by the 90% range" {
+  (formula, trial_count) = each(
+    ("base + (luck < 4%) * 5M", 100_000),
+    ("base + (luck < 6%) * 5M", 100_000),
+    ("base - (luck < 3%) * 5M", 1000),
+    ("base + (luck < 4.8%) * 20k", 100_000),
+    ("base * wide", 1000),
+  )
+
+  sheet = "base = 100k to 200k\nluck = uniform(0 to 1)\nwide = 1 to 1B\ny = {formula}"
+  expect reported(sheet, u64(each(1..=5)), trial_count).0 == "90% range"
+}
+
+test "a small count is ranked by standard deviation" {
+  expect reported("pump = chance(6%)\ngrid = chance(40%)\noutages = pump + grid")
+    == ("standard deviation", [("grid", 56), ("pump", 10)])
+
+  sheet = "idle = 1 to 2\npump = chance(6%)\ngrid = chance(40%)\noutages = pump + grid + 0 * idle"
+  expect reported(sheet, 1, each(10_000, 100_000))
+    == ("standard deviation", [("grid", 56), ("pump", 10), ("idle", 0)])
+}
+
+// Variances add, so the input with the largest is the one that's most worth pinning.
+test "any answer that gets a bar for each value is led by the input that varies it most" {
+  var rng = random.new(u64(each(0..60))), sheet = "idle = 1 to 2\n", formula = "0 * idle"
+  var variances = Map<Text, F64>()
+  for name in ["a", "b", "c", "d"] {
+    (odds, weight) = (F64(1 + rng.below(99)) / 100.0, F64(1 + rng.below(3)))
+    sheet.add("{name} = chance({odds})\n")
+    formula.add(" + {weight} * {name}")
+    variances[name] = weight * weight * odds * (1.0 - odds)
+  }
+
+  (measure, found) = reported("{sheet}y = {formula}")
+  top = variances.get(found[0].0) else 0.0
+  expect variances.all((_, variance) => variance < 1.05 * top) and measure == "standard deviation"
+}
+
+test "twenty values are ranked by standard deviation, and twenty-one by the 90% range" {
+  (count, measure) = each((20, "standard deviation"), (21, "90% range"))
+  (by, found) = reported("u = uniform(0 to 1)\ny = floor({count} * u)")
+  expect by == measure and found == [("u", 100)]
 }
 
 data Risk { odds: F64, loss: F64 }
@@ -242,85 +472,7 @@ test "the top input is the one most worth pinning by the heading's measure, wher
   expect left.all(share => left[shown.gains[0].line - 2] < share + 0.1)
 }
 
-// Most groups never see `a`, so their mean deviation would make too little of it.
-test "a rare and costly risk comes before a common one that matters less" {
-  found = ranked("y = 1M * a + 100k * b\na = chance(0.05%)\nb = chance(3%)", :deviation, 100_000)
-  expect is_close(found, [("a", 0.39), ("b", 0.21)])
-}
-
-test "a chance that can't change the answer narrows it by exactly nothing" {
-  (formula, odds) = each(
-    ("x + 0 * a", "0.3%"),
-    ("x + (a - a)", "37%"),
-    ("if a then x else x", "99.9%"),
-    ("if a then 1 / 0 else x", "37%"),
-    ("if a then x else 1 / 0", "37%"),
-    ("x + a", "0%"),
-    ("x + a", "100%"),
-  )
-
-  sheet = "y = {formula}\na = chance({odds})\nx = {each("1 to 9", "chance(1%)")}"
-  expect ranked(sheet, :deviation) == [("x", 1.0), ("a", 0.0)]
-}
-
-test "a chance is ranked at any size, but not with no spread or too few valid trials" {
-  expect ranked("y = if a then 1.7e308 else -1.7e308\na = chance(1%)", :deviation) == [("a", 1.0)]
-  formula = each("a - a", "a / 0", "if b and c then a else 1 / 0")
-  sheet = "y = {formula}\na = chance(50%)\nb = chance(1%)\nc = chance(1%)"
-  expect ranked(sheet, :deviation).is_empty()
-}
-
-test "chances beyond the first program are weighed too" {
-  set_time_limit(120s)
-  var sheet = "y = 0", inputs = ""
-  for i in 1..=pins.most_pins + 2 {
-    sheet.add(" + x{i}")
-    inputs.add("\nx{i} = chance({if i == pins.most_pins + 1 { "1%" } else { "0%" }})")
-  }
-
-  found = ranked(sheet + inputs, :deviation)
-  expect found.size == pins.most_pins + 2 and found[0] == ("x{pins.most_pins + 1}", 1.0)
-  expect found[1..].all(gain => gain.1 == 0.0)
-}
-
-test "inputs beyond the first program are ranked too" {
-  var sheet = "y = 0", inputs = ""
-  for i in 1..=pins.most_pins + 2 {
-    sheet.add(" + x{i}")
-    inputs.add("\nx{i} = uniform(0 to {if i == pins.most_pins + 1 { 10_000 } else { 1 }})")
-  }
-
-  found = ranked(sheet + inputs)
-  expect found.size == pins.most_pins + 2 and found[0].0 == "x{pins.most_pins + 1}"
-  expect found[0].1 > 0.99 and found[1].1 < 0.01
-}
-
-test "so are monthly ones, which take two versions each" {
-  set_time_limit(120s)
-  count = pins.most_pins / 2 + 2
-  var sheet = "y = 0", inputs = "\nmonths = 2"
-  for i in 1..=count {
-    sheet.add(" + sum(x{i})")
-    inputs.add("\nx{i}[m] = uniform(0 to {if i == count - 1 { 10_000 } else { 1 }})")
-  }
-
-  found = ranked(sheet + inputs)
-  expect found.size == count and found[0].0 == "x{count - 1}[m]"
-  expect found[0].1 > 0.99 and found[1].1 < 0.01
-}
-
-test "invalid trials are left out, and with too few others there's no ranking" {
-  expect ranked("y = sqrt(a)\na = -1 to 1") == [("a", 1.0)]
-  expect ranked("y = sqrt(a)\na = uniform(-1000 to 1)").is_empty()
-}
-
-test "an answer that never varies has no ranking" {
-  expect ranked("y = a - a\na = 1 to 2", each(Measure.all)).is_empty()
-}
-
-test "a spread too wide for a float is still measured" {
-  expect ranked("y = 1.7e308 * a\na = uniform(-1 to 1)", each(Measure.all)) == [("a", 1.0)]
-}
+// Links
 
 const two_members = "a = normal(0 to 10) with k\nb = normal(0 to 10) with k"
 
@@ -456,6 +608,26 @@ test "a member whose value is certain is ranked as it is unlinked, and so is all
   for i, (name, narrowing) in linked {
     expect name == unlinked[i].0 and (narrowing - unlinked[i].1).abs() < 1e-6
   }
+}
+
+test "a member that's already been quoted is listed at 0%, and the others keep their percents" {
+  sheet = """
+    market = link(80%)
+    steel = 600k to 600k with market
+    concrete = 300k to 500k with market
+    permits = 50k to 150k
+    cost = steel + concrete + permits
+    """
+  expect reported(sheet).1 == [("concrete", 56), ("market", 40), ("permits", 11), ("steel", 0)]
+
+  by_formula = """
+    market = link(100%)
+    quote = 600k
+    steel = quote to quote with market
+    concrete = 300k to 500k with market
+    cost = steel + concrete
+    """
+  expect reported(by_formula).1 == [("market", 100), ("concrete", 100), ("steel", 0)]
 }
 
 test "a monthly member tells nothing of a month in which its ends are equal" {

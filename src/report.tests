@@ -1,4 +1,5 @@
-import random
+// These tests are about how a report is written. Those of a ranking's order, percents and measure
+// are in ranking.tests.
 import ./value { Finite, Value }
 
 fn report(sheet: Str, trial_count: Size = 1000) -> Text {
@@ -134,37 +135,13 @@ test "a fault that lasts for months is traced once, to the month where it starts
   )
 }
 
-test "a rare event is ranked, though the 90% range doesn't show it" {
-  text = report("fire = chance(2%)\ndamage = 100 to 110\nloss = if fire then damage else 0")
-  expect text.contains("standard deviation by:\n    fire ")
-}
-
 test "any range at all gets a report" (a: Finite, b: Finite, is_uniform: Bool) {
   range = "{min(a, b)} to {max(a, b)}"
   text = report("months = 2\nx[m] = {if is_uniform { "uniform({range})" } else { range }}", 50)
   expect text.contains("\nx[2]\n") and not text.contains("NaN") and not text.contains("inf")
 }
 
-// What the last ranking in a full-size report is by, and each input's percent, in order.
-fn ranking_in(sheet: Str, seed: u64 = 1, trial_count: Size = 100_000) -> (Text, List<(Text, Int)>) {
-  lines = write(Plan.of(sheet), seed, trial_count).text.lines().map(line => "{line.trim()}")
-  at = lines.find_last_where(line => line.starts_with("Pinning")) else panic("it's ranked")
-  percents: List<(Text, Int)> = lines[at + 1..].map(line => {
-    [name, percent, ..] = line.words().list() else panic("a row of the ranking")
-    ("{name}", percent.trim_suffix("%").to_int() else panic("a percent"))
-  })
-
-  measure = lines[at].trim_prefix("Pinning down one input would typically narrow the ")
-  ("{measure.trim_suffix(" by:")}", percents)
-}
-
-test "the rarer of two safeguards comes first" {
-  (pump, backup, percent) = each(("0.8%", "2%", 91), ("1%", "2.3%", 90), ("0.7%", "30%", 93))
-  (_, found) = ranking_in("pump = chance({pump})\nbackup = chance({backup})\ny = pump and backup")
-  expect found[0].0 == "pump" and (found[0].1 - percent).abs() <= 2
-}
-
-test "a rare chance that makes no difference is shown at 0%" {
+test "a whole report of a rare yes or no has its odds, and an input at 0%" {
   sheet = """
     pump = chance(0.8%)
     backup = chance(2%)
@@ -186,14 +163,7 @@ test "a rare chance that makes no difference is shown at 0%" {
   expect report(sheet, 100_000) == expected
 }
 
-test "the size of a loss is worth pinning down when its risk is just over 5%" {
-  (measure, found) =
-    ranking_in("risk = chance(6%)\nloss = 100k to 5M\ny = if risk then loss else 0")
-  expect measure == "standard deviation" and found.map(each => each.0) == ["risk", "loss"]
-  expect (found[0].1 - 78).abs() <= 2 and (found[1].1 - 54).abs() <= 2
-}
-
-test "each answer's measure is decided on its own" {
+test "a whole report of two answers has each one's own measure in its heading" {
   sheet = """
     luck = uniform(0 to 1)
     loss = 100k to 5M
@@ -265,7 +235,7 @@ test "each answer's measure is decided on its own" {
   expect report(sheet, 100_000) == expected
 }
 
-test "a commoner risk is still ranked by the 90% range" {
+test "a whole report of a common risk has an open last bin, and a ranking by the 90% range" {
   sheet = """
     risk = chance(15%)
     loss = 100k to 5M
@@ -302,120 +272,6 @@ test "a commoner risk is still ranked by the 90% range" {
 
     """
   expect report(sheet, 100_000) == expected
-}
-
-// At the first of these odds, the loss narrows the 90% range by a share that only rounds to -10%.
-test "the measure changes at -10% as it's shown, and not at -9%" {
-  sheet = "loss = 100k to 5M\ny = if risk then loss else 0"
-  expect ranking_in("risk = chance(10.14%)\n{sheet}").0 == "standard deviation"
-  expect ranking_in("risk = chance(10.17%)\n{sheet}")
-    == ("90% range", [("risk", 100), ("loss", -9)])
-}
-
-test "a large risk just under 5% doesn't lead a ranking by the 90% range" {
-  set_time_limit(120s)
-  (risk, trial_count) = each(
-    ("risk = chance(4.8%)\ncost = base + risk * 5M", 100_000),
-    ("risk = chance(4.5%)\ncost = base + risk * 5M", 16_384),
-    ("months = 12\nrisk[m] = chance(0.4%)\ncost = base + sum(risk) * 5M", 100_000),
-  )
-
-  (measure, found) = ranking_in("base = 100k to 200k\n{risk}", u64(each(1..=20)), trial_count)
-  expect (found[0].0 == "base") == (measure == "90% range")
-}
-
-test "a large risk at 2% hardly counts in the 90% range, and one at 4.8% changes the measure" {
-  sheet = "base = 100k to 200k\nrisk = chance(?)\ncost = base + risk * 5M"
-  expect ranking_in(sheet.replace("?", "2%")) == ("90% range", [("base", 100), ("risk", 9)])
-  expect ranking_in(sheet.replace("?", "4.8%"))
-    == ("standard deviation", [("risk", 97), ("base", 0)])
-}
-
-test "a jump that's clear of the ends, or a long tail, is still ranked by the 90% range" {
-  (formula, trial_count) = each(
-    ("base + (luck < 4%) * 5M", 100_000),
-    ("base + (luck < 6%) * 5M", 100_000),
-    ("base - (luck < 3%) * 5M", 1000),
-    ("base + (luck < 4.8%) * 20k", 100_000),
-    ("base * wide", 1000),
-  )
-
-  sheet = "base = 100k to 200k\nluck = uniform(0 to 1)\nwide = 1 to 1B\ny = {formula}"
-  expect ranking_in(sheet, u64(each(1..=5)), trial_count).0 == "90% range"
-}
-
-test "a small count is ranked by standard deviation" {
-  expect ranking_in("pump = chance(6%)\ngrid = chance(40%)\noutages = pump + grid")
-    == ("standard deviation", [("grid", 56), ("pump", 10)])
-
-  sheet = "idle = 1 to 2\npump = chance(6%)\ngrid = chance(40%)\noutages = pump + grid + 0 * idle"
-  expect ranking_in(sheet, 1, each(10_000, 100_000))
-    == ("standard deviation", [("grid", 56), ("pump", 10), ("idle", 0)])
-}
-
-// Variances add, so the input with the largest is the one that's most worth pinning.
-test "any answer that gets a bar for each value is led by the input that varies it most" {
-  var rng = random.new(u64(each(0..60))), sheet = "idle = 1 to 2\n", formula = "0 * idle"
-  var variances = Map<Text, F64>()
-  for name in ["a", "b", "c", "d"] {
-    (odds, weight) = (F64(1 + rng.below(99)) / 100.0, F64(1 + rng.below(3)))
-    sheet.add("{name} = chance({odds})\n")
-    formula.add(" + {weight} * {name}")
-    variances[name] = weight * weight * odds * (1.0 - odds)
-  }
-
-  (measure, found) = ranking_in("{sheet}y = {formula}")
-  top = variances.get(found[0].0) else 0.0
-  expect variances.all((_, variance) => variance < 1.05 * top) and measure == "standard deviation"
-}
-
-test "twenty values are ranked by standard deviation, and twenty-one by the 90% range" {
-  (count, measure) = each((20, "standard deviation"), (21, "90% range"))
-  (by, found) = ranking_in("u = uniform(0 to 1)\ny = floor({count} * u)")
-  expect by == measure and found == [("u", 100)]
-}
-
-test "a member that's already been quoted is listed at 0%, and the others keep their percents" {
-  sheet = """
-    market = link(80%)
-    steel = 600k to 600k with market
-    concrete = 300k to 500k with market
-    permits = 50k to 150k
-    cost = steel + concrete + permits
-    """
-  expect ranking_in(sheet).1 == [("concrete", 56), ("market", 40), ("permits", 11), ("steel", 0)]
-
-  by_formula = """
-    market = link(100%)
-    quote = 600k
-    steel = quote to quote with market
-    concrete = 300k to 500k with market
-    cost = steel + concrete
-    """
-  expect ranking_in(by_formula).1 == [("market", 100), ("concrete", 100), ("steel", 0)]
-}
-
-test "a monthly input that settles a rare answer comes first, whatever its name" {
-  set_time_limit(120s)
-  name = each("demand", "units", "snow")
-  sheet = """
-    months = 12
-    {name}[m] = 50 to 150
-    refused = chance(10%)
-    bust = sum({name}) < 920 and refused
-    """
-  (_, found) = ranking_in(sheet, u64(each(1..=20)))
-  expect found[0].0 == "{name}[m]" and (found[0].1 - 81).abs() <= 8
-}
-
-test "a monthly input that makes no difference is shown at 0%" {
-  sheet = """
-    months = 12
-    idle[m] = 1 to 2
-    demand[m] = 50 to 150
-    slump = sum(demand) + 0 * sum(idle) < 920
-    """
-  expect ranking_in(sheet) == ("standard deviation", [("demand[m]", 100), ("idle[m]", 0)])
 }
 
 test "a closing value is in the table, but month `months` is the one that's reported in full" {
