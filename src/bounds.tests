@@ -34,7 +34,7 @@ fn check_span(a: [Finite], b: [Finite]) {
 
 test "a result is within its span" (a: [Finite; 3], b: [Finite; 3]) { check_span(a, b) }
 
-test "and so is one of small numbers, between the ends" (a: [i8; 3], b: [i8; 3]) {
+test "a result of small numbers between the ends is within its span" (a: [i8; 3], b: [i8; 3]) {
   xs: List<Finite> = a.map(n => F64(n) / 8.0)
   ys: List<Finite> = b.map(n => F64(n) / 8.0)
   if xs.any(x => x < 0.0) and xs.any(x => x > 0.0) { check_span(xs + [0.0], ys) }

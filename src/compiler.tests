@@ -52,7 +52,7 @@ test "a binary operation gives each lane its replay's result, and hides no inval
   }
 }
 
-test "so do whole powers, in any order" {
+test "whole powers, in any order, give each lane its replay's result" {
   exponent = each("m", "(41 - m)", "(m - 3)", "(m * m * m)", "(m / 2)")
   check_against_replays(
     "y = sum(x)\nmonths = 40\nx[m] = (1 + b / 1k) ^ {exponent}\n{odd_inputs}",
@@ -61,7 +61,7 @@ test "so do whole powers, in any order" {
 }
 
 // Not all of these can be written in a sheet.
-test "so does a unary one" {
+test "a unary operation gives each lane its replay's result, and hides no invalid value" {
   var planned = Plan.of("y = a\n{odd_inputs}")
   planned.cell_steps[0] = planned.steps.add(:unary(each(Unary.all), planned.cell_steps[0], 1))
   check_plan_against_replays(planned, 1)
@@ -76,7 +76,7 @@ test "a lane only sees the branch that it takes" {
   check_against_replays("y = {formula}\n{odd_inputs}", 1)
 }
 
-test "so do months, constants, and inputs whose ends are uncertain" {
+test "months, constants and inputs with uncertain ends give each lane its replay's result" {
   sheet = """
     months = 20
     total = sum(size)
@@ -167,7 +167,7 @@ test "a version gives the results of the sheet with that input pinned" {
   check_versions("y = {formula}\n{odd_inputs}")
 }
 
-test "so does one that pins a link or a member" {
+test "a version that pins a link or a member gives the results of the sheet pinned so" {
   strength = each("0%", "60%", "100%")
   sheet = """
     y = a * b + c + d + k + sum(x)
@@ -184,7 +184,7 @@ test "so does one that pins a link or a member" {
   check_against_replays(sheet, each(1, 100))
 }
 
-test "so does one that pins a range with limits, or its ends" {
+test "a version that pins a limited range, or its ends, gives the results of the sheet pinned so" {
   sheet = """
     y = a + b + sum(c) + (if d then e else 0)
     k = link({each("0%", "60%", "100%")})
@@ -292,7 +292,7 @@ test "a ranking holds only a few members at once, wherever the sheet uses them" 
   expect rows_to_rank("{sheet}\nk = link(50%)\nshow total, worst") < 1500
 }
 
-test "and only a few months of a monthly link" {
+test "a ranking holds only a few months of a monthly link at once" {
   sheet = """
     months = 500
     w[m] = link(60%)

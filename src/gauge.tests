@@ -28,7 +28,7 @@ test "a gauge gives the spread that all the numbers would" (
   if measure == :range and found is some(spread) { expect spread.gaps == plain.gaps(valid) }
 }
 
-test "it says so if the first trials misled it" {
+test "a gauge fails if its first trials misled it" {
   sign = each(1.0, -1.0)
   expect gauged(List.filled_by(2048, i => sign * F64(i)), :range, 0.0) fails Overtrimmed {}
 }

@@ -45,7 +45,7 @@ test "orders of magnitude get bins of equal ratio" {
     .starts_with("1 to 1.6: 2, 1.6 to 2.5: 2, 2.5 to 4: 2, 4 to 6.3: 2, 6.3 to 10: 2, 10 to 16: 2")
 }
 
-test "with many orders of magnitude, the ratio is larger" {
+test "with many orders of magnitude, the bins have a larger ratio" {
   expect bins(List.filled_by(32, i => 10.0.pow(F64(2 * i + 1) / 8.0)))
     .starts_with("1 to 3.2: 2, 3.2 to 10: 2, ")
   expect bins(List.filled_by(30, i => 5.0 * 10.0.powi(i)))
@@ -71,7 +71,7 @@ test "every trial is in one of a few bins, however far apart the numbers are" (
   check_bins(List.filled_by(50, i => a / 50.0 * F64(i)) + [b])
 }
 
-test "the ends of what a float can hold" {
+test "every trial is in a bin, even at the ends of what a float can hold" {
   largest = F64.max_value()
   start = each(0.0, 5e-324, 1e-300, 1.0, -9.9, 1e22, -largest, 1.797693134862e308)
   var neighbors: List<F64> = [start]

@@ -43,7 +43,7 @@ test "a range has 5% below its low, 5% above its high, and the right middle" {
   expect has_share_below(xs, middle, 0.5)
 }
 
-test "uniform ranges and chances" {
+test "a uniform range is even between its ends, and a chance is yes as often as its odds say" {
   xs = first_values("x = uniform(2 to 6)")
   expect xs.all(x => 2.0 <= x <= 6.0) and has_share_below(xs, 3.0, 0.25)
   expect has_share_below(first_values("x = chance(30%)"), 0.5, 0.7)

@@ -19,13 +19,16 @@ test "powers of a rate of growth have every bit that pow gives" (seed: u64, firs
   check_powers(base, List.filled_by(batch_size, i => Int(first) + 1 + i * gap))
 }
 
-test "so do any powers of any numbers" (numbers: List<F64>, exponents: List<Exponent>) {
+test "any powers of any numbers have every bit that pow gives" (
+  numbers: List<F64>,
+  exponents: List<Exponent>,
+) {
   var base = [1.0; width]
   for lane, x in numbers.first_items(width) { base[lane] = x }
   check_powers(base, exponents.first_items(batch_size))
 }
 
-test "and powers that are exact, halfway between two floats, or at the ends of what one can hold" {
+test "powers that are exact, halfway between floats or at their ends have every bit that pow gives" {
   var base = [0.0; width]
   odd = [-0.0, 5e-324, 1e-160, 1e-125, 1e154, 1.4e154, F64.infinity(), F64.nan(), 94_906_267.0]
   for lane in 0..width { base[lane] = odd.get(lane) else F64(lane - 64) / 4.0 }

@@ -21,14 +21,14 @@ test "the premises hold of any numbers" (xs: [Finite; 3], ys: [Finite; 3]) {
   check(neighbors(xs[0]), neighbors(ys[0]))
 }
 
-test "and of everyday ones" (xs: [i16; 3], ys: [i16; 3]) {
+test "the premises hold of everyday numbers" (xs: [i16; 3], ys: [i16; 3]) {
   bases: List<Finite> = xs.map(n => F64(n) / 1000.0)
   exponents: List<Finite> = ys.map(n => F64(n) / 250.0)
   check(between(bases), between(exponents))
   check(neighbors(bases[0]), neighbors(exponents[0]))
 }
 
-test "and where results overflow, underflow or round up" {
+test "the premises hold where results overflow, underflow or round up" {
   sizes = [
     0.0,
     5e-324,
@@ -74,7 +74,7 @@ test "a product that's sure is what pow gives, however it was reached" (seed: u6
   }
 }
 
-test "even by the longest chain" {
+test "a product that's sure is what pow gives, even by the longest chain" {
   base = each(1.0000001, 0.9937, -1.0101)
   var product = Product { high: base, low: 0.0 }
   for exponent in 1..=65_536 {

@@ -19,7 +19,7 @@ test "operators bind as they do in mathematics" {
     == body("if a then b else (if c then d else (e + 1))")
 }
 
-test "ranges and chances" {
+test "each kind of range, and a chance, is read as its own body" {
   expect body("-1 to a") == :range(:natural, :unary(:negate, :number(1.0)), :name("a"))
   expect body("uniform(1 to (a))") == :range(:uniform, :number(1.0), :name("a"))
   expect body("normal(1 to 2)") == :range(:normal, :number(1.0), :number(2.0))
@@ -72,7 +72,7 @@ test "any range or chance can end in a link, whatever its name" {
   expect body("{input} {word} {link}") == body(input) and membership("x = {input}") is none
 }
 
-test "nothing else can, and none can have two" {
+test "only a range or a chance can follow a link, and none can follow two" {
   expect refusal("x = {each("5", "a + b", "link(1)", "if a then 1 else 2")} with k")
     == "1: only a range or a chance can follow a link"
   expect refusal("x = 1 to 2 with k {each("with j", "against k", ", j", "and j", "* 2", "(1)")}")
@@ -103,7 +103,7 @@ test "a range can have either limit or both, before any link" {
   }
 }
 
-test "nothing else can have a limit" {
+test "only a natural or a normal range can have a limit" {
   formula =
     each("5", "at", "a + b", "uniform(1 to 2)", "chance(1%)", "link(1)", "if a then 1 else 2")
   expect refusal("x = {formula} at {each("least", "most")} 0")

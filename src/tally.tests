@@ -79,20 +79,20 @@ test "a tally knows what all the trials would say" {
   expect is_known(results_of(each(Shape.all), each(u64(1), 2, 3)))
 }
 
-test "and is never wrong, whatever the luck" (shape: Shape, seed: u64) {
+test "a tally is never wrong, whatever the luck" (shape: Shape, seed: u64) {
   _ = is_known(results_of(shape, seed))
 }
 
-test "or the numbers" (some_numbers: List<F64>, seed: u64) {
+test "a tally is never wrong, whatever the numbers" (some_numbers: List<F64>, seed: u64) {
   var rng = random.new(seed)
   _ = is_known(List.filled_by(700, _ => rng.choice(some_numbers) else 0.0))
 }
 
-test "it doesn't know if the pilot misleads it" {
+test "a tally doesn't know if the pilot misleads it" {
   expect not is_known(results_of(:skewed, 1).sorted())
 }
 
-test "or if the mean is too near to a tie, or too large to add up" {
+test "a tally doesn't know if the mean is too near to a tie, or too large to add up" {
   (low, high) = each((0.0, 24.7), (-1.0, 1.0), (1e308, 1.7e308))
   expect not is_known(List.filled_by(trial_count, i => if i % 2 == 0 { low } else { high }))
 }

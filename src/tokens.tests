@@ -16,7 +16,7 @@ test "a line without an = continues the statement above" {
   expect statements("\na = 1\n+ 2")[0].map(token => token.line) == [2, 2, 2, 3, 3]
 }
 
-test "numbers" {
+test "a number can have separators, an exponent or a suffix" {
   expect is_read_as("1_000", 1000.0) and is_read_as(".5", 0.5)
   expect is_read_as("2.5e-3", 0.0025) and is_read_as("1E6", 1e6) and is_read_as("1e+2", 100.0)
   expect is_read_as("7%", 0.07) and is_read_as("1.1k", 1100.0)

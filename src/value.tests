@@ -2,7 +2,7 @@ fn invalid(reason: Reason, line: Size = 7) -> Value { :invalid(Fault { line, rea
 fn unary(op: Unary, x: Finite) -> Value { op.apply(:number(x), 7) }
 fn binary(x: Finite, op: Binary, y: Finite) -> Value { op.apply(:number(x), :number(y), 7) }
 
-test "operations on one number" {
+test "an operation on one number gives its result, or the reason why it has none" {
   expect unary(:negate, 2.0) == :number(-2.0)
   expect unary(:abs, -2.0) == :number(2.0)
   expect unary(:sqrt, 9.0) == :number(3.0)
@@ -18,7 +18,7 @@ test "operations on one number" {
   expect unary(:round, -2.5) == :number(-3.0)
 }
 
-test "operations on two numbers" {
+test "an operation on two numbers gives its result, or the reason why it has none" {
   expect binary(1.0, :add, 2.0) == :number(3.0)
   expect binary(1e308, :add, 1e308) == invalid(:too_large)
   expect binary(1.0, :subtract, 3.0) == :number(-2.0)
@@ -36,7 +36,7 @@ test "operations on two numbers" {
   expect binary(1.0, :max, 2.0) == :number(2.0)
 }
 
-test "comparisons below, at and above a tie" {
+test "each comparison is right below, at and above a tie" {
   for (op, expected) in [
     (Binary.less, [1.0, 0.0, 0.0]),
     (:at_most, [1.0, 1.0, 0.0]),
