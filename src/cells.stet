@@ -2,7 +2,7 @@
 import ./syntax { Formula, Month, Request, Sheet, months_name }
 import ./tokens { Mistake }
 
-// `formula` is a position among the sheet's formulas.
+// `formula` is an index into the sheet's formulas.
 pub data Cell { name: Text, month: Int?, formula: Size, line: Size }
 pub type CellId = Size
 

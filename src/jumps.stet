@@ -11,7 +11,7 @@ pub data Gaps { inside: F64 = 0.0, outside: F64 = 0.0 }
 // How many results from an end count as near it. That's a little over two standard errors.
 pub fn near_count(valid_count: Size) -> Size { valid_count.isqrt() / 2 }
 
-// `low` and `high` are the positions of the range's ends.
+// `low` and `high` are the indexes of the range's ends.
 pub fn Gaps.near(ascending: [F64], low: Int, high: Int, near: Size) -> Gaps {
   Gaps {
     inside: max(widest(ascending[low..=low + near]), widest(ascending[high - near..=high])),

@@ -103,7 +103,7 @@ fn with_choices(
   chosen
 }
 
-// A member's own draw, and the same one out of reach of any pin. They differ while it's pinned.
+// A member's own draw, and a copy of it that nothing pins. They differ while it's pinned.
 data Luck { pinned: StepId, free: StepId, is_pinned: StepId }
 
 // Lines are numbered from 1, so nothing pins this one.

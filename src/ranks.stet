@@ -29,7 +29,7 @@ pub spec fn is_percentile(xs: [F64], percent: Percent, number: F64) -> Bool {
   100 * before(number).count(xs) < percent * xs.size <= 100 * through(number).count(xs)
 }
 
-// If the numbers were sorted, this one would be at that position, counting from 1.
+// If the numbers were sorted, this one would be at that rank, counting from 1.
 pub spec fn has_rank(xs: [F64], number: F64, rank: Int) -> Bool {
   before(number).count(xs) < rank <= through(number).count(xs)
 }

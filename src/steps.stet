@@ -4,7 +4,7 @@ import ./luck { Draw }
 import ./meaning { Run, depends_on }
 import ./value { Binary, Fault, Finite, Unary, Value }
 
-// A position in a list of steps.
+// An index into a list of steps.
 pub type StepId = Size
 
 pub type Step =
